@@ -1,0 +1,24 @@
+# Notes
+
+## Open questions
+- **When is an alternate "needed"?** We take it to mean that the delegate is away, or that there is none. The brief also asks for the fewest hours, so each date says what alternates would save, the chair can seat one while reviewing, and a setting seats whoever costs less everywhere.
+- **May the allowance be overdrawn?** We say no. The chair can raise it. There is one allowance, and it doesn't renew.
+- **What if availability changes after a session is confirmed?** We never refuse the member. The session keeps its people and its charge, and is flagged until the chair confirms it again or cancels it.
+- **What if a session falls through after its start time?** It stays charged. If the employer gives the hours back, the chair raises the allowance.
+
+## Rules that must always hold
+Who may see and do what:
+- A visitor sees only the sign-in form. People join by the chair's invitation.
+- A member sees the committee, the dates, the sessions and the hours. Of someone else's schedule they see only when it last changed, whether it has shifts as far ahead as a date, and whether that person is away or at work during it.
+- Only you can change your shifts and absences, and only you can read your notes on them. That goes for the chair too.
+- Only the chair changes the departments, the settings and the dates, and only the chair confirms or cancels a session.
+
+Sessions:
+- A session is confirmed only with exactly one person from every department: its delegate or its alternate.
+- Nobody holds two posts, so nobody speaks for two departments.
+- Nobody is confirmed for a session if they're away for any part of it.
+- Only the minutes of a session that overlap someone's shifts are charged, and each of those once.
+- If anyone's availability has changed since the chair's screen was loaded, the chair must review it again before confirming.
+- Two confirmed sessions never overlap.
+- The hours charged are the sum of the confirmed sessions' hours, and never exceed the allowance.
+- Once a session has started it can't be confirmed, changed or canceled.
