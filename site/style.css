@@ -26,3 +26,12 @@
 .sign-in-again > .row { order: -1 }
 .sign-in-again::backdrop { background: var(--background) }
 fieldset[name=code] { display: contents }
+
+/* What several screens share */
+.card-title { --gap: .25rem; flex-wrap: nowrap }
+.card-title > :first-child { flex: 1; min-width: 0; overflow-wrap: anywhere }
+.person { display: flex; gap: .625rem; align-items: center; min-width: 0 }
+.person > div { display: grid; line-height: 1.3; overflow-wrap: anywhere }
+.person strong { font-weight: 600 }
+.person small { color: var(--muted-foreground) }
+.vacant { border: 1px dashed var(--muted-foreground); background: none }

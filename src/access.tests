@@ -39,7 +39,10 @@ fn set_up_users(name: Str) -> Customer {
   Customer {
     people: [member],
     staff: [copy chair],
-    staff_only: ["/_calls/people/*", "/_calls/departments/add"],
+    staff_only: [
+      "/_calls/people/*", "/_calls/departments/add", "/_calls/departments/update",
+      "/_calls/departments/remove",
+    ],
     refused: [(signed_out, "/_calls/account/me")],
     leavers: [(leaver, chair.new_call(Server.people.set_disabled(leaver_id, true)))],
   }

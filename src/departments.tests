@@ -1,13 +1,61 @@
 import test_tabs { css }
 import server/scenarios
-import ./account { joined, signed_in }
+import ./account { signed_in }
 import ./main { play }
+import ./people { invited }
 
-test "the chair adds a department, and a member sees it" with scenarios, test_tabs {
+with scenarios
+
+test "the chair adds, edits and removes a department" with test_tabs {
   play(() => {
+    ((ann, ann_id), (_, bo_id)) = (invited("ann"), invited("bo"))
     tab = signed_in("chair").open_tab("/")
+    tab.click("Add a department")
     tab.type("Name", "Kitchen")
-    tab.click("Add department")
-    expect joined("ann").open_tab("/").texts(css("main li")) == ["Kitchen"]
+    tab.type("Delegate", ann_id)
+    tab.click("Save")
+    expect tab.texts(css(".person strong")) == ["ann", "Vacant"]
+
+    tab.click("Edit Kitchen")
+    tab.type("Alternate", ann_id)
+    tab.click("Save")
+    expect tab.is_visible("The delegate can't be their own alternate.")
+    tab.type("Alternate", bo_id)
+    tab.click("Save")
+
+    anns_tab = ann.open_tab("/")
+    expect anns_tab.texts(css(".person strong")) == ["ann", "bo"]
+    expect not anns_tab.is_visible("Edit Kitchen")
+
+    tab.click("Remove Kitchen")
+    tab.click("Remove")
+    expect tab.is_visible("There are no departments yet.")
+  })
+}
+
+test "nobody speaks for two departments, and no two have one name" {
+  play(() => {
+    (chair, (_, ann_id)) = (signed_in("chair"), invited("ann"))
+    _ = chair.send(Server.departments.add(Details { name: "Kitchen", alternate_id: ann_id }))
+    expect chair.send(Server.departments.add(Details {
+      name: "Stores",
+      delegate_id: ann_id,
+    })) fails e and e.message == "ann already speaks for Kitchen."
+
+    expect chair.send(Server.departments.add(Details { name: "KITCHEN" })) fails e
+      and e.message == "There's already a department with that name."
+  })
+}
+
+test "someone who is disabled loses their post, and can't be given another" {
+  play(() => {
+    (chair, (_, ann_id)) = (signed_in("chair"), invited("ann"))
+    _ = chair.send(Server.departments.add(Details { name: "Kitchen", delegate_id: ann_id }))
+    chair.send(Server.people.set_disabled(ann_id, true))
+    expect chair.send(Server.departments.list())[0].delegate is none
+    for id in [ann_id, "a-stranger"] {
+      expect chair.send(Server.departments.add(Details { name: "Stores", delegate_id: id })) fails e
+        and e.message == "That person is no longer on the committee."
+    }
   })
 }

@@ -9,6 +9,7 @@ import server/password_reset
 import ./account
 import ./account { UserName }
 import ./account_mail
+import ./departments
 import ./roles
 import ./roles { Role }
 import ./state { database, State }
@@ -65,10 +66,11 @@ Invitation is backend.Change {
   }
 }
 
-// Removes someone who hasn't accepted, which ends their link and frees their address.
+// Removes someone who hasn't accepted, which ends their link and frees their address. Their name
+// stays, since a confirmed session may show it.
 export mutation withdraw(chair: Staff, edit db: State, edit tx: Tx, id: Text) {
   members.withdraw_invitation(edit tx, id, members.as_staff(chair), database)
-  db.names.remove(id)
+  departments.vacate(edit db, id)
 }
 
 export mutation set_role(chair: Staff, edit _db: State, edit tx: Tx, id: Text, role: Role) {
@@ -78,13 +80,14 @@ export mutation set_role(chair: Staff, edit _db: State, edit tx: Tx, id: Text, r
 // For someone who has left. They're signed out and can't sign in, and their rows stay.
 export mutation set_disabled(
   chair: Staff,
-  edit _db: State,
+  edit db: State,
   edit tx: Tx,
   id: Text,
   is_disabled: Bool,
 ) {
   if is_disabled {
     members.disable(edit tx, id, members.as_staff(chair), database)
+    departments.vacate(edit db, id)
   } else {
     members.enable(edit tx, id, members.as_staff(chair), database)
   }

@@ -1,5 +1,6 @@
-// What the server saves, and the rules that it follows. Rows are held in memory, and each change is
-// synced to a log on disk before the reply is sent.
+// What the server saves. rules.stet says how it may change.
+part rules
+
 import server/members
 import server/saved_state
 import server/store
@@ -12,12 +13,33 @@ pub type UserName = Text
 pub type DepartmentName = Text
   where not it.is_blank() and it.char_count() <= 60, "Enter a name of up to 60 characters."
 
-pub data Department { name: DepartmentName }
+pub type Post = delegate | alternate
+
+pub data Department { name: DepartmentName, delegate_id: Text? = none, alternate_id: Text? = none }
+  where delegate_id is none or delegate_id != alternate_id
+
+pub fn Department.holder(self, post: Post) -> Text? {
+  match post {
+    :delegate => @delegate_id
+    :alternate => @alternate_id
+  }
+}
+
+// This is unique, so nobody can speak for two departments.
+pub data DepartmentIndexes { holder: store.Index<Text> }
+
+pub DepartmentIndexes is store.Indexes<Text, Department> {
+  fn add_keys(edit self, _id: Text, department: Department) {
+    if department.delegate_id is some(id) { @holder.add_unique(id) }
+    if department.alternate_id is some(id) { @holder.add_unique(id) }
+  }
+}
 
 pub type State {
   // By user id. Show these to others, and not email addresses.
   pub names: store.Table<Text, UserName> = store.Table(),
-  pub departments: store.Table<Text, Department> = store.Table(),  // by id, oldest first
+  // By id, which puts the oldest first.
+  pub departments: store.Table<Text, Department, store.InMemory, DepartmentIndexes> = store.Table(),
 }
 
 pub State is store.Tables
@@ -32,23 +54,4 @@ pub const store_options: saved_state.Options = saved_state.Options {
     // So that a chair who leaves can be removed by another.
     top_role: Role.chair.rank(),
   },
-}
-
-pub State is saved_state.Stored {
-  keeps_members = true
-  keeps_jobs = true
-  staff_role = Role.chair.rank()  // The lowest rank for an export that takes `Staff`.
-
-  // This runs after every change, whichever mutation, job or sign-up made it. If a rule is broken,
-  // nothing is saved.
-  fn rules(before: State, after: State, edit tx: saved_state.Tx) {
-    State { names, departments } = after
-    is_chair = tx.role >= Role.chair.rank()
-
-    only_own_name = names.all_changes(before.names, (member_id, _, _) => member_id == tx.user_id)
-    tx.guard_rule("only the chair can set someone else's name", only_own_name or is_chair)
-
-    same_departments = departments.all_changes(before.departments, (_, _, _) => false)
-    tx.guard_rule("only the chair changes the committee", same_departments or is_chair)
-  }
 }

@@ -17,9 +17,9 @@ test "only the chair can set someone else's name" {
     == "only the chair can set someone else's name"
 }
 
-test "only the chair changes the committee" {
+test "only the chair changes the committee's plans" {
   stores = Department { name: "Stores" }
   expect broken_by("chair", db => db.departments.put("stores", stores)) is none
   expect broken_by("ann", db => db.departments.put("stores", stores))
-    == "only the chair changes the committee"
+    == "only the chair changes the committee's plans"
 }
