@@ -1,6 +1,15 @@
 // Who may see and do what. An export that takes `Staff` is the chair's alone, and every other test
 // of who the user is goes here.
 import server/backend { User }
+import server/private_rows
+import ../share/schedules { Entry }
 import ./roles
+import ./state { State }
 
 pub fn is_chair(user: User) -> Bool { roles.with_rank(user.role) is :chair }
+
+pub fn own_entries(db: State, user: User) -> List<Entry> {
+  stored = db.schedules.get(user.id) else return []
+  stored.read(private_rows.read_as(user.id))?.entries
+    else panic("a schedule is saved under its owner's id")
+}

@@ -1,9 +1,11 @@
 import server/access_test { Customer }
 import server/scenarios { anonymous }
 import server/two_worlds
+import ../share/schedules { away }
 import ./account { joined, signed_in }
 import ./main { play }
 import ./people { invited }
+import ./schedule
 
 // The committee shares its data, so this tests that nobody uses what's only for the chair. It finds
 // each export by itself.
@@ -27,6 +29,19 @@ test "only the chair can tell what a member's email address is" with scenarios {
       outsiders: [bo, anonymous()],
       () => chair.post_call(Server.people.invite("Ann", "ann@example.com", :member)),
       () => chair.post_call(Server.people.invite("Ann", "amy@example.com", :member)),
+    )
+  })
+}
+
+test "nobody else can tell why someone is away" with scenarios {
+  set_time_limit(5m)
+  two_worlds.run(play, worlds => {
+    (chair, ann, bo) = (signed_in("chair"), joined("ann"), joined("bo"))
+    _ = worlds.secretly_either(
+      owner: ann,
+      outsiders: [chair, bo, anonymous()],
+      () => ann.post_call(Server.schedule.add(away(9, note: "Surgery"))),
+      () => ann.post_call(Server.schedule.add(away(9, note: "Holiday"))),
     )
   })
 }

@@ -32,6 +32,7 @@ fn details_of(saved: state.Department) -> Details {
 export mutation add(_: Staff, edit db: State, edit tx: Tx, details: Details) -> Text {
   id = tx.new_id()
   db.departments.insert(id, checked(db, tx, id, details))
+  db.revision += 1
   id
 }
 
@@ -45,6 +46,7 @@ export mutation update(
   saved = db.departments.get(id) else fail calls.not_found("That department has been removed.")
   details = change.over(details_of(saved))
   db.departments.put(id, checked(db, tx, id, details))
+  db.revision += 1
   details
 }
 
@@ -53,6 +55,7 @@ export mutation remove(_: Staff, edit db: State, seen: Seen<Department>) {
   saved = db.departments.get(id) else return
   seen.check_unchanged(Department { id, details: details_of(saved) })
   db.departments.remove(id)
+  db.revision += 1
 }
 
 // Takes someone who has left out of their post, so that they're never seated.
@@ -62,6 +65,8 @@ pub fn vacate(edit db: State, person_id: Str) {
     if department.delegate_id == person_id { department.delegate_id = none }
     if department.alternate_id == person_id { department.alternate_id = none }
   })
+
+  db.revision += 1
 }
 
 fn checked(db: State, tx: Tx, id: Str, details: Details) -> state.Department {

@@ -9,7 +9,7 @@ pub State is saved_state.Stored {
 
   fn rules(before: State, after: State, edit tx: saved_state.Tx) {
     // A new table won't compile until it's listed here.
-    State { names, departments } = after
+    State { names, departments, schedules, updates, revision } = after
     is_chair = tx.role >= Role.chair.rank()
 
     only_own_name = names.all_changes(before.names, (member_id, _, _) => member_id == tx.user_id)
@@ -17,5 +17,14 @@ pub State is saved_state.Stored {
 
     same_departments = departments.all_changes(before.departments, (_, _, _) => false)
     tx.guard_rule("only the chair changes the committee's plans", is_chair or same_departments)
+
+    only_own_schedule = schedules.all_changes(before.schedules, (id, _, _) => id == tx.user_id)
+      and updates.all_changes(before.updates, (id, _, _) => id == tx.user_id)
+    tx.guard_rule("only you can change your schedule", only_own_schedule)
+
+    same_schedules = schedules.all_changes(before.schedules, (_, _, _) => false)
+    is_noticed = revision > before.revision
+      or (revision == before.revision and same_schedules and same_departments)
+    tx.guard_rule("a change of availability outdates every review", is_noticed)
   }
 }

@@ -17,9 +17,33 @@ test "only the chair can set someone else's name" {
     == "only the chair can set someone else's name"
 }
 
+fn add_stores(edit db: State) {
+  db.departments.put("stores", Department { name: "Stores" })
+  db.revision += 1
+}
+
 test "only the chair changes the committee's plans" {
-  stores = Department { name: "Stores" }
-  expect broken_by("chair", db => db.departments.put("stores", stores)) is none
-  expect broken_by("ann", db => db.departments.put("stores", stores))
+  expect broken_by("chair", db => add_stores(edit db)) is none
+  expect broken_by("ann", db => add_stores(edit db))
     == "only the chair changes the committee's plans"
+}
+
+fn empty_schedule(owner: Str) -> Private<Schedule> { Private(owner, Schedule { entries: [] }) }
+
+test "only you can change your schedule" {
+  user_id = each("ann", "bo", "chair")
+  broken = broken_by(user_id, db => {
+    db.schedules.put("ann", empty_schedule("ann"))
+    db.revision += 1
+  })
+
+  expect broken == if user_id == "ann" { none } else { some("only you can change your schedule") }
+}
+
+test "a change of availability outdates every review" {
+  rule = "a change of availability outdates every review"
+  expect broken_by("ann", db => db.schedules.put("ann", empty_schedule("ann"))) == rule
+  expect broken_by("chair", db => db.departments.put("stores", Department { name: "Stores" }))
+    == rule
+  expect broken_by("chair", db => { db.revision -= 1 }) == rule
 }

@@ -2,8 +2,10 @@
 part rules
 
 import server/members
+import server/private_rows { Private }
 import server/saved_state
 import server/store
+import ../share/schedules { Entry }
 import ./roles { Role }
 
 // A form shows the message that follows each `where`.
@@ -35,14 +37,29 @@ pub DepartmentIndexes is store.Indexes<Text, Department> {
   }
 }
 
+pub data Schedule { entries: List<Entry> }
+
+// When someone last changed their schedule, and the State's revision just before that.
+pub data Update { at: Moment, previous_revision: Int }
+
 pub type State {
   // By user id. Show these to others, and not email addresses.
   pub names: store.Table<Text, UserName> = store.Table(),
   // By id, which puts the oldest first.
   pub departments: store.Table<Text, Department, store.InMemory, DepartmentIndexes> = store.Table(),
+  pub schedules: store.Table<Text, Private<Schedule>> = store.Table(),  // by user id
+  pub updates: store.Table<Text, Update> = store.Table(),               // by user id
+  // This goes up whenever a schedule or a department changes, and so dates a review.
+  pub revision: Int = 0,
 }
 
 pub State is store.Tables
+
+pub fn State.save_own_schedule(edit self, tx: saved_state.Tx, take entries: List<Entry>) {
+  @schedules.put(tx.user_id, Private(tx.user_id, Schedule { entries }))
+  @updates.put(tx.user_id, Update { at: tx.now, previous_revision: @revision })
+  @revision += 1
+}
 
 pub const database = saved_state.Database<State>.new()
 

@@ -1,0 +1,63 @@
+import tasks
+import server/scenarios { kill, start }
+import ../share/schedules { away, shift }
+import ../share/spans { march }
+import ./account { joined, signed_in }
+import ./main { play }
+
+with scenarios
+
+test "nobody else, not even the chair, can read or change someone's schedule" {
+  play(() => {
+    ann = joined("ann")
+    ann.send(Server.schedule.add(shift(1, "07:00", "15:00", :daily)))
+    entry = copy ann.send(Server.schedule.mine())[0]
+    for other in [joined("bo"), signed_in("chair")] {
+      expect other.send(Server.schedule.mine()).is_empty()
+      expect other.send(Server.schedule.remove(Seen.of(entry))) fails e and e.kind is :not_found
+      expect other.send(Server.schedule.set_skipped(entry.id, march(2), true)) fails e
+        and e.kind is :not_found
+      expect other.send(Server.schedule.update(entry.id, Edit.of(entry.details, away(2)))) fails e
+        and e.kind is :not_found
+    }
+
+    expect ann.send(Server.schedule.mine()) == [entry]
+  })
+}
+
+test "an entry can't be edited or removed from a screen that's out of date" {
+  play(() => {
+    ann = joined("ann")
+    ann.send(Server.schedule.add(away(9)))
+    seen = copy ann.send(Server.schedule.mine())[0]
+    _ = ann.send(Server.schedule.update(seen.id, Edit.of(away(9), away(10))))
+    expect ann.send(Server.schedule.update(seen.id, Edit.of(away(9), away(11)))) fails e
+      and e.code == "changed_elsewhere"
+    expect ann.send(Server.schedule.remove(Seen.of(seen))) fails e and e.code == "changed_elsewhere"
+  })
+}
+
+test "an edit keeps the skipped days that are still in the pattern" {
+  play(() => {
+    (ann, daily) = (joined("ann"), shift(1, "07:00", "15:00", :daily))
+    ann.send(Server.schedule.add(daily))
+    id = copy ann.send(Server.schedule.mine())[0].id
+    for day in [2, 9, 9] { ann.send(Server.schedule.set_skipped(id, march(day), true)) }
+    _ = ann.send(Server.schedule.update(id, Edit.of(daily, shift(5, "07:00", "15:00", :daily))))
+    expect ann.send(Server.schedule.mine())[0].skipped == [march(9)]
+    expect ann.send(Server.schedule.set_skipped(id, march(2), true)) fails e
+      and e.message == "That entry doesn't fall on that day."
+  })
+}
+
+test "an entry is added once, even if it's sent again after the server is killed" {
+  play(() => {
+    ann = joined("ann")
+    same_call = ann.with_header("idempotency-key", "k1")
+    same_call.send(Server.schedule.add(away(9)))
+    kill()
+    start([])
+    same_call.send(Server.schedule.add(away(9)))
+    expect ann.send(Server.schedule.mine()).size == 1
+  })
+}
