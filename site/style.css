@@ -35,3 +35,4 @@ fieldset[name=code] { display: contents }
 .person strong { font-weight: 600 }
 .person small { color: var(--muted-foreground) }
 .vacant { border: 1px dashed var(--muted-foreground); background: none }
+.short-form { max-width: 34rem }

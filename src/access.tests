@@ -1,7 +1,9 @@
+import calls { Edit, Seen }
 import server/access_test { Customer }
-import server/scenarios { anonymous }
+import server/scenarios { TestClient, anonymous }
 import server/two_worlds
-import ../share/schedules { away }
+import ../share/schedules { away, shift }
+import ../share/spans { march }
 import ./account { joined, signed_in }
 import ./main { play }
 import ./people { invited }
@@ -13,6 +15,7 @@ test "each route refuses those whom it isn't for" with scenarios {
   set_time_limit(5m)
   access_test.run(play, set_up_users, [
     :shared("/_calls/reset/*"),
+    :shared("/_calls/agreement/terms"),
     :shared("/_calls/departments/list"),
     :untested("/_calls/account/join"),  // It refuses everyone, as account.tests shows.
   ])
@@ -51,14 +54,25 @@ fn set_up_users(name: Str) -> Customer {
   (member, signed_out, chair) = (joined(name), joined("old-{name}"), signed_in("chair"))
   expect signed_out.post("/_calls/sign_out", "").status() == 204
   (leaver, leaver_id) = invited("left-{name}", :chair)
+  use_schedule(member)
   Customer {
     people: [member],
     staff: [copy chair],
     staff_only: [
-      "/_calls/people/*", "/_calls/departments/add", "/_calls/departments/update",
-      "/_calls/departments/remove",
+      "/_calls/people/*", "/_calls/agreement/update", "/_calls/departments/add",
+      "/_calls/departments/update", "/_calls/departments/remove",
     ],
     refused: [(signed_out, "/_calls/account/me")],
     leavers: [(leaver, chair.new_call(Server.people.set_disabled(leaver_id, true)))],
   }
+}
+
+// Gives the test a request of each kind to copy.
+fn use_schedule(member: TestClient) {
+  (early, late) = (shift(1, "07:00", "15:00", :daily), shift(1, "15:00", "23:00", :daily))
+  for _ in 0..3 { member.send(Server.schedule.add(early)) }
+  entries = member.send(Server.schedule.mine())
+  member.send(Server.schedule.set_skipped(entries[0].id, march(2), true))
+  _ = member.send(Server.schedule.update(entries[1].id, Edit.of(early, late)))
+  member.send(Server.schedule.remove(Seen.of(entries[2])))
 }

@@ -1,19 +1,24 @@
 // Joining, signing in, and a user's own account.
 import calls
-import server/backend { Password, Session, User }
+import time
+import server/backend { Now, Password, Session, User }
 import ../share/joining { anyone_may_join }
+import ../share/spans
 import ./access
 import ./account_mail
 import ./state { database, State }
+import ./workplace
 
 pub type UserName = state.UserName
 
 pub fn name_of(db: State, user_id: Str) -> Text { db.names.get(user_id) else "" }
 
-pub data Me { id: Text, name: Text, is_chair: Bool }
+// `today` is the workplace's.
+pub data Me { id: Text, name: Text, is_chair: Bool, today: time.Date }
 
-export query me(user: User, db: State) -> Me {
-  Me { id: user.id, name: name_of(db, user.id), is_chair: access.is_chair(user) }
+export query me(user: User, db: State, now: Now) -> Me {
+  today = spans.day_of(workplace.clock_at(db.terms, now))
+  Me { id: user.id, name: name_of(db, user.id), is_chair: access.is_chair(user), today }
 }
 
 // The page calls this twice: the first call mails a code, and the second brings it. Without that, a

@@ -23,6 +23,8 @@ fn add_stores(edit db: State) {
 }
 
 test "only the chair changes the committee's plans" {
+  expect broken_by("ann", db => { db.terms.allowance_hours = 99 })
+    == "only the chair changes the committee's plans"
   expect broken_by("chair", db => add_stores(edit db)) is none
   expect broken_by("ann", db => add_stores(edit db))
     == "only the chair changes the committee's plans"

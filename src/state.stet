@@ -15,6 +15,18 @@ pub type UserName = Text
 pub type DepartmentName = Text
   where not it.is_blank() and it.char_count() <= 60, "Enter a name of up to 60 characters."
 
+pub type AllowanceHours = Int
+  where 0 <= it <= 1_000_000, "Enter a whole number of hours, up to a million."
+
+// Who is seated when a department's delegate and its alternate can both attend.
+pub type Preference = delegates_first | fewest_hours
+
+pub data Terms {
+  allowance_hours: AllowanceHours = 0,
+  zone: Text = "UTC",
+  preference: Preference = :delegates_first,
+}
+
 pub type Post = delegate | alternate
 
 pub data Department { name: DepartmentName, delegate_id: Text? = none, alternate_id: Text? = none }
@@ -43,6 +55,7 @@ pub data Schedule { entries: List<Entry> }
 pub data Update { at: Moment, previous_revision: Int }
 
 pub type State {
+  pub terms: Terms = Terms {},
   // By user id. Show these to others, and not email addresses.
   pub names: store.Table<Text, UserName> = store.Table(),
   // By id, which puts the oldest first.

@@ -20,6 +20,7 @@ view CommitteeScreen() at "/" in Shell {
       <p>"Every session needs one person from each department."</p>
     </hgroup>
     if @me.is_chair {
+      <a class="button" href="/settings"><Icon name={icons.settings}/>"Settings"</a>
       <a class="button" href="/people"><Icon name={icons.user_plus}/>"People"</a>
       <button class="primary" on.click={@is_adding = true}>
         <Icon name={icons.plus}/>"Add a department"

@@ -1,0 +1,24 @@
+// The terms that the committee works under: its allowance, its clock and its rule for alternates.
+import calls { Edit }
+import tzdata
+import server/backend { Staff, User }
+import ./state { State }
+
+pub data Terms { allowance_hours: state.AllowanceHours, zone: Text, preference: state.Preference }
+
+fn shown(saved: state.Terms) -> Terms {
+  Terms { allowance_hours: saved.allowance_hours, zone: saved.zone, preference: saved.preference }
+}
+
+export query terms(_: User, db: State) -> Terms { shown(db.terms) }
+export query zone_names(_: Staff) -> List<Text> { tzdata.names() }
+
+export mutation update(_: Staff, edit db: State, change: Edit<Terms>) -> Terms {
+  Terms { allowance_hours, zone, preference } = change.over(shown(db.terms))
+  if tzdata.load(zone) is none {
+    fail calls.invalid("Choose a time zone from the list.", field: "zone")
+  }
+
+  db.terms = state.Terms { allowance_hours, zone, preference }
+  shown(db.terms)
+}
