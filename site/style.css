@@ -36,3 +36,6 @@ fieldset[name=code] { display: contents }
 .person small { color: var(--muted-foreground) }
 .vacant { border: 1px dashed var(--muted-foreground); background: none }
 .short-form { max-width: 34rem }
+.pair { display: grid; grid-auto-flow: column; grid-auto-columns: minmax(0, 1fr); gap: .75rem }
+.weekdays { display: flex; flex-flow: row wrap; gap: .5rem .875rem }
+.weekdays label { gap: .3rem }

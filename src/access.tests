@@ -59,8 +59,8 @@ fn set_up_users(name: Str) -> Customer {
     people: [member],
     staff: [copy chair],
     staff_only: [
-      "/_calls/people/*", "/_calls/agreement/update", "/_calls/departments/add",
-      "/_calls/departments/update", "/_calls/departments/remove",
+      "/_calls/people/*", "/_calls/agreement/update", "/_calls/agreement/zone_names",
+      "/_calls/departments/add", "/_calls/departments/update", "/_calls/departments/remove",
     ],
     refused: [(signed_out, "/_calls/account/me")],
     leavers: [(leaver, chair.new_call(Server.people.set_disabled(leaver_id, true)))],

@@ -1,4 +1,5 @@
 import tasks
+import test_tabs { css }
 import server/scenarios { kill, start }
 import ../share/schedules { away, shift }
 import ../share/spans { march }
@@ -59,5 +60,50 @@ test "an entry is added once, even if it's sent again after the server is killed
     start([])
     same_call.send(Server.schedule.add(away(9)))
     expect ann.send(Server.schedule.mine()).size == 1
+  })
+}
+
+// ## Through the page
+
+test "a member adds a weekly shift, edits it and removes it" with test_tabs {
+  play(() => {
+    tab = joined("ann").open_tab("/schedule")
+    tab.click("Add a shift")
+    tab.type("When", "weekly")
+    tab.click("Save")
+    expect tab.is_visible("Choose at least one day.")
+    tab.click(css("dialog input[value=thursday]"))
+    tab.click(css("dialog input[value=monday]"))
+    tab.type("Starts", "22:00")
+    tab.type("Ends", "06:30")
+    expect tab.is_visible("It ends on the next day.")
+    tab.click("Save")
+    expect tab.texts(css(".entries li span, .entries li small"))
+      == ["Mon, Thu, from Mar 1", "10 PM – 6:30 AM"]
+
+    tab.click("Edit Mon, Thu, from Mar 1")
+    tab.type("When", "rotation")
+    tab.type("Then days off", "3")
+    tab.click("Save")
+    tab.click("Remove 4 on, 3 off, from Mar 1")
+    tab.click("Remove")
+    expect tab.is_visible("You have no shifts coming up.")
+  })
+}
+
+test "an absence can't end before it begins" with test_tabs {
+  play(() => {
+    tab = joined("ann").open_tab("/schedule")
+    tab.click("Add an absence")
+    tab.type("When", "daily")
+    tab.type("First day", "2027-03-09")
+    tab.type("Last day, if any", "2027-03-08")
+    tab.type("Note, which only you see", "Lisbon")
+    tab.click("Save")
+    expect tab.is_visible("The last day can't be before the first.")
+    tab.type("Last day, if any", "2027-03-12")
+    tab.click("Save")
+    expect tab.texts(css(".entries li span, .entries li small"))
+      == ["Every day, Mar 9 to Mar 12", "All day · Lisbon"]
   })
 }

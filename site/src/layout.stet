@@ -32,6 +32,9 @@ pub view Shell(children: view()) in Layout {
     <header class="dark">
       <a class="brand" href="/"><Icon name={icons.handshake}/>"Quorum"</a>
       <nav>
+        <a href="/schedule" aria-current={current(["schedule"])}>
+          <Icon name={icons.calendar_days}/>"Schedule"
+        </a>
         <a href="/" aria-current={current([""])}><Icon name={icons.users}/>"Committee"</a>
       </nav>
       <div class="row me">

@@ -1,0 +1,51 @@
+// Dates and times, as the screens write them.
+import locale
+import time { Date, TimeOfDay }
+import ../../share/schedules { Details, Rotation, Weekday, Weekly }
+import ../../share/spans { Span }
+
+// As in "Tue, Mar 9".
+pub fn day(date: Date) -> Text {
+  "{locale.date(date, :short_weekday)}, {locale.date(date, :month_and_day)}"
+}
+
+// As in "9 AM" or "9:30 AM". Some browsers put a narrow space before the "AM".
+pub fn clock(at: TimeOfDay) -> Text {
+  locale.time(at).replace("\u{202f}", " ").replace(":00 ", " ")
+}
+
+pub fn times(span: Span) -> Text {
+  "{clock(spans.time_of(span.from))} – {clock(spans.time_of(span.to))}"
+}
+
+pub fn weekday(of_week: Weekday) -> Text { capitalized(of_week.name.first_bytes(3)) }
+
+pub fn capitalized(word: Str) -> Text { "{word[..1].upper_ascii()}{word[1..]}" }
+
+pub fn hours_of(details: Details) -> Text {
+  if details.hours is none { "All day" } else { times(details.span_on(details.first_day)) }
+}
+
+// Says which days an entry falls on, as in "Mon, Wed every 2 weeks, from Mar 1".
+pub fn pattern(details: Details) -> Text {
+  first = locale.date(details.first_day, :month_and_day)
+  dates: Text = if details.last_day is some(last) {
+    "{first} to {locale.date(last, :month_and_day)}"
+  } else {
+    "from {first}"
+  }
+
+  match details.repeat {
+    :once => day(details.first_day)
+    :daily => "Every day, {dates}"
+    :weekly(Weekly { days, weeks_apart }) => {
+      names = Weekday.all.filter(it => days.has(it)).map(weekday).join(", ")
+      if weeks_apart == 1 {
+        "{names}, {dates}"
+      } else {
+        "{names} every {weeks_apart} weeks, {dates}"
+      }
+    }
+    :rotation(Rotation { days_on, days_off }) => "{days_on} on, {days_off} off, {dates}"
+  }
+}
