@@ -5,6 +5,10 @@
 :root {
   --navy: #14284a;
   --gold: #f2b63d;
+  /* Gold always means paid time, and stripes always mean away. */
+  --paid-soft: light-dark(#fdf0cf, #47370f);
+  --paid-text: light-dark(#6b4700, #f8d98f);
+  --away-stripes: repeating-linear-gradient(135deg, light-dark(#e6e4e0, #3b3a38) 0 5px, light-dark(#f4f3f0, #2a2928) 5px 10px);
   --font-heading: "Iowan Old Style", Charter, Georgia, "Noto Serif", serif;
 }
 

@@ -107,3 +107,21 @@ test "an absence can't end before it begins" with test_tabs {
       == ["Every day, Mar 9 to Mar 12", "All day · Lisbon"]
   })
 }
+
+test "the calendar shows each day's entries, and one day can be skipped" with test_tabs {
+  play(() => {
+    ann = joined("ann")
+    ann.send(Server.schedule.add(shift(27, "07:00", "15:00", :daily)))
+    tab = ann.open_tab("/schedule")
+    tab.click("Add to Tue, Mar 9")
+    tab.click("An absence")
+    tab.click("Save")
+    expect tab.texts(css(`[aria-label="Tue, Mar 9"] .event`)) == ["Away All day"]
+
+    tab.click(css(`[aria-label="Sat, Mar 27"] .event`))
+    tab.click("Skip this day")
+    expect tab.texts(css(".shift")) == ["Skipped: 7 AM – 3 PM", "7 AM – 3 PM"]
+    tab.click("Later weeks")
+    expect tab.is_visible("Mar 29 – Apr 25, 2027") and tab.count(css(".shift")) == 28
+  })
+}

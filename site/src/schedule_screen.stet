@@ -6,6 +6,7 @@ import widgets/dialog
 import ../../share/schedules { Entry, Kind }
 import ../../src/account
 import ../../src/schedule
+import ./calendar_grid { CalendarGrid }
 import ./entry_form { EditEntryDialog, NewEntryDialog }
 import ./layout { Shell }
 import ./wording
@@ -29,6 +30,12 @@ view ScheduleScreen() at "/schedule" in Shell {
       <Icon name={icons.plus}/>"Add a shift"
     </button>
   </header>
+  <CalendarGrid
+    entries={@entries}
+    today={@me.today}
+    on.add={@adding = value}
+    on.edit={@editing_id = value}
+  />
   <div class="columns">
     for kind in Kind.all {
       <EntryList
