@@ -2,9 +2,10 @@
 import calls { Edit }
 import tzdata
 import server/backend { Staff, User }
+import ../share/seating { Preference }
 import ./state { State }
 
-pub data Terms { allowance_hours: state.AllowanceHours, zone: Text, preference: state.Preference }
+pub data Terms { allowance_hours: state.AllowanceHours, zone: Text, preference: Preference }
 
 fn shown(saved: state.Terms) -> Terms {
   Terms { allowance_hours: saved.allowance_hours, zone: saved.zone, preference: saved.preference }

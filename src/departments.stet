@@ -2,8 +2,9 @@
 import calls { Edit, Seen }
 import unicode
 import server/backend { Staff, Tx, User }
+import ../share/seating { Post }
 import ./account
-import ./state { Post, State }
+import ./state { State }
 
 pub data Details {
   name: state.DepartmentName,

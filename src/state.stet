@@ -6,6 +6,7 @@ import server/private_rows { Private }
 import server/saved_state
 import server/store
 import ../share/schedules { Entry }
+import ../share/seating { Post, Preference }
 import ./roles { Role }
 
 // A form shows the message that follows each `where`.
@@ -18,16 +19,11 @@ pub type DepartmentName = Text
 pub type AllowanceHours = Int
   where 0 <= it <= 1_000_000, "Enter a whole number of hours, up to a million."
 
-// Who is seated when a department's delegate and its alternate can both attend.
-pub type Preference = delegates_first | fewest_hours
-
 pub data Terms {
   allowance_hours: AllowanceHours = 0,
   zone: Text = "UTC",
   preference: Preference = :delegates_first,
 }
-
-pub type Post = delegate | alternate
 
 pub data Department { name: DepartmentName, delegate_id: Text? = none, alternate_id: Text? = none }
   where delegate_id is none or delegate_id != alternate_id

@@ -1,0 +1,68 @@
+// Who should speak for each department on a date. These are plain functions of who is available.
+import ./schedules { Availability }
+import ./spans
+
+pub type Post = delegate | alternate
+
+// Who is seated when a department's delegate and its alternate can both attend.
+pub type Preference = delegates_first | fewest_hours
+
+pub data Candidate { key id: Text, name: Text, post: Post, availability: Availability }
+
+// A department's people for one date.
+pub data Bench {
+  key department_id: Text,
+  department: Text,
+  delegate: Candidate?,
+  alternate: Candidate?,
+}
+
+pub fn Candidate.minutes(self) -> Int { spans.total_minutes(@availability.time_off) }
+
+fn can_attend(candidate: Candidate?) -> Bool {
+  candidate is some(person) and not person.availability.is_away
+}
+
+// Returns who to seat, or none if the department can't be represented.
+pub fn Bench.choose(self, preference: Preference) -> Candidate? {
+  spec is_delegate_free = @delegate?.availability.is_away == false
+  spec is_alternate_free = @alternate?.availability.is_away == false
+
+  // A department is represented whenever it can be, by one of its own who isn't away.
+  claim (result is not none) == (is_delegate_free or is_alternate_free)
+  claim if result is some(seated) {
+    not seated.availability.is_away and (result == @delegate or result == @alternate)
+  }
+
+  // A delegate who can attend only loses their seat to save hours, and if the committee wants that.
+  claim if @delegate is some(first)
+      and @alternate is some(second)
+      and is_delegate_free
+      and is_alternate_free {
+    result
+      == if preference is :fewest_hours and second.minutes() < first.minutes() {
+        @alternate
+      } else {
+        @delegate
+      }
+  }
+
+  if not can_attend(@alternate) {
+    return if can_attend(@delegate) { @delegate } else { none }
+  }
+
+  if not can_attend(@delegate) { return @alternate }
+  if preference is :fewest_hours and cost(@alternate) < cost(@delegate) {
+    @alternate
+  } else {
+    @delegate
+  }
+}
+
+fn cost(candidate: Candidate?) -> Int { candidate?.minutes() else 0 }
+
+// Returns the paid minutes that a date would use, or none if it has no quorum.
+pub fn minutes_used(benches: [Bench], preference: Preference) -> Int? {
+  if benches.is_empty() or benches.any(bench => bench.choose(preference) is none) { return none }
+  benches.sum(bench => cost(bench.choose(preference)))
+}
