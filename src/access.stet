@@ -2,7 +2,8 @@
 // of who the user is goes here.
 import server/backend { User }
 import server/private_rows
-import ../share/schedules { Entry }
+import ../share/schedules { Availability, Entry }
+import ../share/spans { Span }
 import ./roles
 import ./state { State }
 
@@ -12,4 +13,12 @@ pub fn own_entries(db: State, user: User) -> List<Entry> {
   stored = db.schedules.get(user.id) else return []
   stored.read(private_rows.read_as(user.id))?.entries
     else panic("a schedule is saved under its owner's id")
+}
+
+// This is all that anyone else can learn of a schedule, and it has none of the notes.
+pub fn availability(db: State, person_id: Str, session: Span) -> Availability {
+  stored = db.schedules.get(person_id) else return schedules.availability([], session)
+  schedule = stored.read(private_rows.read_as(person_id))
+    else panic("a schedule is saved under its owner's id")
+  schedules.availability(schedule.entries, session)
 }

@@ -5,6 +5,7 @@ import server/two_worlds
 import ../share/schedules { away, shift }
 import ../share/spans { march }
 import ./account { joined, signed_in }
+import ./fixtures { propose }
 import ./main { play }
 import ./people { invited }
 import ./schedule
@@ -16,6 +17,7 @@ test "each route refuses those whom it isn't for" with scenarios {
   access_test.run(play, set_up_users, [
     :shared("/_calls/reset/*"),
     :shared("/_calls/agreement/terms"),
+    :shared("/_calls/dates/ranking"),
     :shared("/_calls/departments/list"),
     :untested("/_calls/account/join"),  // It refuses everyone, as account.tests shows.
   ])
@@ -55,12 +57,14 @@ fn set_up_users(name: Str) -> Customer {
   expect signed_out.post("/_calls/sign_out", "").status() == 204
   (leaver, leaver_id) = invited("left-{name}", :chair)
   use_schedule(member)
+  _ = propose(chair, name.size)
   Customer {
     people: [member],
     staff: [copy chair],
     staff_only: [
-      "/_calls/people/*", "/_calls/agreement/update", "/_calls/agreement/zone_names",
-      "/_calls/departments/add", "/_calls/departments/update", "/_calls/departments/remove",
+      "/_calls/people/*", "/_calls/agreement/update", "/_calls/dates/add", "/_calls/dates/remove",
+      "/_calls/agreement/zone_names", "/_calls/departments/add", "/_calls/departments/update",
+      "/_calls/departments/remove",
     ],
     refused: [(signed_out, "/_calls/account/me")],
     leavers: [(leaver, chair.new_call(Server.people.set_disabled(leaver_id, true)))],

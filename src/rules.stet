@@ -9,16 +9,17 @@ pub State is saved_state.Stored {
 
   fn rules(before: State, after: State, edit tx: saved_state.Tx) {
     // A new table won't compile until it's listed here.
-    State { terms, names, departments, schedules, updates, revision } = after
+    State { terms, names, departments, schedules, updates, sessions, revision } = after
     is_chair = tx.role >= Role.chair.rank()
 
     only_own_name = names.all_changes(before.names, (member_id, _, _) => member_id == tx.user_id)
     tx.guard_rule("only the chair can set someone else's name", only_own_name or is_chair)
 
+    same_sessions = sessions.all_changes(before.sessions, (_, _, _) => false)
     same_departments = departments.all_changes(before.departments, (_, _, _) => false)
     tx.guard_rule(
       "only the chair changes the committee's plans",
-      is_chair or (same_departments and terms == before.terms),
+      is_chair or (same_departments and same_sessions and terms == before.terms),
     )
 
     only_own_schedule = schedules.all_changes(before.schedules, (id, _, _) => id == tx.user_id)

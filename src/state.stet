@@ -7,6 +7,7 @@ import server/saved_state
 import server/store
 import ../share/schedules { Entry }
 import ../share/seating { Post, Preference }
+import ../share/spans { Span }
 import ./roles { Role }
 
 // A form shows the message that follows each `where`.
@@ -50,6 +51,12 @@ pub data Schedule { entries: List<Entry> }
 // When someone last changed their schedule, and the State's revision just before that.
 pub data Update { at: Moment, previous_revision: Int }
 
+pub type Place = Text where it.char_count() <= 100, "Keep the place to 100 characters."
+
+pub type Status = proposed | canceled
+
+pub data Session { span: Span, place: Place, status: Status }
+
 pub type State {
   pub terms: Terms = Terms {},
   // By user id. Show these to others, and not email addresses.
@@ -58,6 +65,7 @@ pub type State {
   pub departments: store.Table<Text, Department, store.InMemory, DepartmentIndexes> = store.Table(),
   pub schedules: store.Table<Text, Private<Schedule>> = store.Table(),  // by user id
   pub updates: store.Table<Text, Update> = store.Table(),               // by user id
+  pub sessions: store.Table<Text, Session> = store.Table(),             // by id
   // This goes up whenever a schedule or a department changes, and so dates a review.
   pub revision: Int = 0,
 }

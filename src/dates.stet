@@ -1,0 +1,76 @@
+// The dates that the employer has proposed, ranked by the paid hours that each would use.
+import calls
+import time { Date, TimeOfDay }
+import server/backend { Now, Staff, Tx, User }
+import ../share/seating { Bench, Preference }
+import ../share/spans { Span }
+import ./planning
+import ./state { Session, State }
+import ./workplace
+
+pub data Offer { day: Date, starts: TimeOfDay, ends: TimeOfDay, place: state.Place = "" }
+
+// `minutes` is none if there's no quorum.
+pub data Proposal { key id: Text, span: Span, place: Text, benches: List<Bench>, minutes: Int? }
+
+pub data Ranking { ranked: List<Proposal>, blocked: List<Proposal>, preference: Preference }
+
+// Dates that have passed are left out.
+export query ranking(_: User, db: State, now: Now) -> Ranking {
+  clock = workplace.clock_at(db.terms, now)
+  proposals = db.sessions.all()
+    .to_list()
+    .filter(((_, session)) => session.status is :proposed and clock < session.span.from)
+    .map(((id, session)) => proposal(db, id, session))
+
+  Ranking {
+    ranked: rank(proposals.filter(it => it.is_workable())),
+    blocked: proposals.filter(it => not it.is_workable()).sorted_by(it => it.span.from),
+    preference: db.terms.preference,
+  }
+}
+
+pub fn proposal(db: State, id: Str, session: Session) -> Proposal {
+  benches = planning.benches(db, session.span)
+  minutes = seating.minutes_used(benches, db.terms.preference)
+  Proposal { id, span: session.span, place: session.place, benches, minutes }
+}
+
+fn Proposal.is_workable(self) -> Bool { @minutes is not none }
+
+// Puts the cheapest first, and of two that cost the same, the earlier.
+fn rank(proposals: [Proposal]) -> List<Proposal> {
+  claim is_permutation(result, proposals)
+  claim every i in 1..result.size { (result[i - 1].minutes else 0) <= (result[i].minutes else 0) }
+
+  proposals.sorted_by(it => (it.minutes else 0, it.span.from))
+}
+
+export mutation add(_: Staff, edit db: State, edit tx: Tx, offer: Offer) -> Text {
+  span = spans.on_day(offer.day, offer.starts, offer.ends)
+  if span.minutes() == spans.minutes_a_day {
+    fail calls.invalid("A session can't end at the time that it starts.", field: "ends")
+  }
+
+  if workplace.refusal(db.terms, span, tx.now) is some(reason) {
+    fail calls.invalid(reason, field: "day")
+  }
+
+  if db.sessions.all().values().any(other => other.span == span and other.status is not :canceled) {
+    fail calls.invalid("That date has already been entered.", field: "day")
+  }
+
+  id = tx.new_id()
+  db.sessions.insert(id, Session { span, place: offer.place, status: :proposed })
+  id
+}
+
+// A date's times are never edited, so its id is enough to say what the chair saw.
+export mutation remove(_: Staff, edit db: State, id: Text) {
+  session = db.sessions.get(id) else return
+  if session.status is not :proposed {
+    fail calls.invalid("That date has been confirmed since you saw it, so it can't be removed.")
+  }
+
+  db.sessions.remove(id)
+}

@@ -1,0 +1,57 @@
+// A small committee that the scenes share.
+import calls { Edit }
+import server/scenarios { TestClient }
+import ../share/schedules { shift }
+import ../share/seating { Preference }
+import ../share/spans { clock, march }
+import ./account { signed_in }
+import ./agreement { Terms }
+import ./dates { Offer }
+import ./departments
+import ./people { invited }
+import ./schedule
+
+pub data Committee {
+  chair: TestClient,
+  ann: TestClient,
+  bo: TestClient,
+  cy: TestClient,
+  di: TestClient,
+}
+
+// It has 10 paid hours, and each of its members works every day:
+//
+//     Kitchen   delegate ann, 07:00 to 15:00   alternate bo, 15:00 to 23:00
+//     Stores    delegate cy,  22:00 to 09:45   alternate di, 11:30 to 19:00
+pub fn committee() -> Committee {
+  chair = signed_in("chair")
+  set_terms(chair, hours: 10)
+  (ann, bo) = staff(chair, "Kitchen", "ann", "bo")
+  (cy, di) = staff(chair, "Stores", "cy", "di")
+  ann.send(Server.schedule.add(shift(1, "07:00", "15:00", :daily)))
+  bo.send(Server.schedule.add(shift(1, "15:00", "23:00", :daily)))
+  cy.send(Server.schedule.add(shift(1, "22:00", "09:45", :daily)))
+  di.send(Server.schedule.add(shift(1, "11:30", "19:00", :daily)))
+  Committee { chair, ann, bo, cy, di }
+}
+
+fn staff(chair: TestClient, name: Str, first: Str, second: Str) -> (TestClient, TestClient) {
+  ((delegate, delegate_id), (alternate, alternate_id)) = (invited(first), invited(second))
+  _ = chair.send(Server.departments.add(departments.Details { name, delegate_id, alternate_id }))
+  (delegate, alternate)
+}
+
+pub fn set_terms(
+  chair: TestClient,
+  hours: Int = 10,
+  zone: Str = "UTC",
+  preference: Preference = :delegates_first,
+) {
+  wanted = Terms { allowance_hours: hours, zone, preference }
+  _ = chair.send(Server.agreement.update(Edit.of(chair.send(Server.agreement.terms()), wanted)))
+}
+
+// Adds a date in March, and returns its id.
+pub fn propose(chair: TestClient, day: Int, starts: Str = "09:00", ends: Str = "12:00") -> Text {
+  chair.send(Server.dates.add(Offer { day: march(day), starts: clock(starts), ends: clock(ends) }))
+}
