@@ -19,6 +19,8 @@ test "each route refuses those whom it isn't for" with scenarios {
     :shared("/_calls/agreement/terms"),
     :shared("/_calls/dates/ranking"),
     :shared("/_calls/departments/list"),
+    :shared("/_calls/hours/*"),
+    :shared("/_calls/sessions/*"),
     :untested("/_calls/account/join"),  // It refuses everyone, as account.tests shows.
   ])
 }
@@ -62,9 +64,9 @@ fn set_up_users(name: Str) -> Customer {
     people: [member],
     staff: [copy chair],
     staff_only: [
-      "/_calls/people/*", "/_calls/agreement/update", "/_calls/dates/add", "/_calls/dates/remove",
-      "/_calls/agreement/zone_names", "/_calls/departments/add", "/_calls/departments/update",
-      "/_calls/departments/remove",
+      "/_calls/people/*", "/_calls/agreement/update", "/_calls/confirming/*", "/_calls/dates/add",
+      "/_calls/dates/remove", "/_calls/agreement/zone_names", "/_calls/departments/add",
+      "/_calls/departments/update", "/_calls/departments/remove",
     ],
     refused: [(signed_out, "/_calls/account/me")],
     leavers: [(leaver, chair.new_call(Server.people.set_disabled(leaver_id, true)))],

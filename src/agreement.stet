@@ -2,6 +2,7 @@
 import calls { Edit }
 import tzdata
 import server/backend { Staff, User }
+import ../share/durations
 import ../share/seating { Preference }
 import ./state { State }
 
@@ -18,6 +19,13 @@ export mutation update(_: Staff, edit db: State, change: Edit<Terms>) -> Terms {
   Terms { allowance_hours, zone, preference } = change.over(shown(db.terms))
   if tzdata.load(zone) is none {
     fail calls.invalid("Choose a time zone from the list.", field: "zone")
+  }
+
+  if allowance_hours * 60 < db.charged_minutes {
+    fail calls.invalid(
+      "Confirmed sessions already use {durations.text(db.charged_minutes)}.",
+      field: "allowance_hours",
+    )
   }
 
   db.terms = state.Terms { allowance_hours, zone, preference }

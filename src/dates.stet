@@ -11,7 +11,14 @@ import ./workplace
 pub data Offer { day: Date, starts: TimeOfDay, ends: TimeOfDay, place: state.Place = "" }
 
 // `minutes` is none if there's no quorum.
-pub data Proposal { key id: Text, span: Span, place: Text, benches: List<Bench>, minutes: Int? }
+pub data Proposal {
+  key id: Text,
+  span: Span,
+  place: Text,
+  benches: List<Bench>,
+  minutes: Int?,
+  has_clash: Bool,
+}
 
 pub data Ranking { ranked: List<Proposal>, blocked: List<Proposal>, preference: Preference }
 
@@ -30,13 +37,20 @@ export query ranking(_: User, db: State, now: Now) -> Ranking {
   }
 }
 
-pub fn proposal(db: State, id: Str, session: Session) -> Proposal {
+fn proposal(db: State, id: Str, session: Session) -> Proposal {
   benches = planning.benches(db, session.span)
   minutes = seating.minutes_used(benches, db.terms.preference)
-  Proposal { id, span: session.span, place: session.place, benches, minutes }
+  Proposal {
+    id,
+    span: session.span,
+    place: session.place,
+    benches,
+    minutes,
+    has_clash: db.has_clash(id, session.span),
+  }
 }
 
-fn Proposal.is_workable(self) -> Bool { @minutes is not none }
+fn Proposal.is_workable(self) -> Bool { @minutes is not none and not @has_clash }
 
 // Puts the cheapest first, and of two that cost the same, the earlier.
 fn rank(proposals: [Proposal]) -> List<Proposal> {

@@ -1,15 +1,18 @@
 // A small committee that the scenes share.
-import calls { Edit }
+import calls { Edit, ExportCall }
 import server/scenarios { TestClient }
 import ../share/schedules { shift }
 import ../share/seating { Preference }
 import ../share/spans { clock, march }
 import ./account { signed_in }
 import ./agreement { Terms }
+import ./confirming
 import ./dates { Offer }
 import ./departments
+import ./hours
 import ./people { invited }
 import ./schedule
+import ./sessions
 
 pub data Committee {
   chair: TestClient,
@@ -55,3 +58,11 @@ pub fn set_terms(
 pub fn propose(chair: TestClient, day: Int, starts: Str = "09:00", ends: Str = "12:00") -> Text {
   chair.send(Server.dates.add(Offer { day: march(day), starts: clock(starts), ends: clock(ends) }))
 }
+
+// Reviews a session now, and returns the call that would confirm it with these people.
+pub fn reviewed(chair: TestClient, id: Str, attendees: [TestClient]) -> ExportCall<()> {
+  attendee_ids = attendees.map(person => copy person.send(Server.account.me()).id)
+  Server.confirming.confirm(id, chair.send(Server.sessions.review(id)).revision, attendee_ids)
+}
+
+pub fn minutes_left(member: TestClient) -> Int { member.send(Server.hours.balance()).left }

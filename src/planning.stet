@@ -1,9 +1,22 @@
 // What a date would take, as things stand.
+import calls
 import ../share/seating { Bench, Candidate, Post }
 import ../share/spans { Span }
 import ./access
 import ./account
-import ./state { Department, State }
+import ./state { Department, Session, State }
+import ./workplace
+
+pub fn find_session(db: State, id: Str) -> Session {
+  db.sessions.get(id) else fail calls.not_found("That date has been removed.")
+}
+
+// Returns why a session can't be confirmed, whoever is seated, if that's so.
+pub fn refusal(db: State, id: Str, session: Session, now: Moment) -> Text? {
+  if session.status is :canceled { return "That session has been canceled." }
+  if db.has_clash(id, session.span) { return "It overlaps a confirmed session." }
+  workplace.refusal(db.terms, session.span, now)
+}
 
 // Returns a bench for each department.
 pub fn benches(db: State, session: Span) -> List<Bench> {

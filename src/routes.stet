@@ -4,11 +4,14 @@ import server/http
 import ./account
 import ./account_mail
 import ./agreement
+import ./confirming
 import ./dates
 import ./departments
+import ./hours
 import ./people
 import ./reset
 import ./schedule
+import ./sessions
 import ./state { database }
 
 // To keep one user from filling the server, add `calls_per_tenant` (`stet doc OVERLOAD`).
@@ -22,11 +25,14 @@ pub fn config() -> http.Config {
 pub fn add(edit router: backend.Router) {
   account.add_routes(edit router)
   agreement.add_routes(edit router)
+  confirming.add_routes(edit router)
   dates.add_routes(edit router)
   departments.add_routes(edit router)
+  hours.add_routes(edit router)
   people.add_routes(edit router)
   reset.add_routes(edit router)
   schedule.add_routes(edit router)
+  sessions.add_routes(edit router)
   backend.add_sign_out(edit router, database)
   router.background(() => account_mail.send_codes(database))
   router.background(() => account_mail.send_links(database))

@@ -9,7 +9,17 @@ pub State is saved_state.Stored {
 
   fn rules(before: State, after: State, edit tx: saved_state.Tx) {
     // A new table won't compile until it's listed here.
-    State { terms, names, departments, schedules, updates, sessions, revision } = after
+    State {
+      terms,
+      names,
+      departments,
+      schedules,
+      updates,
+      sessions,
+      charged_minutes: _,
+      revision,
+    } = after
+
     is_chair = tx.role >= Role.chair.rank()
 
     only_own_name = names.all_changes(before.names, (member_id, _, _) => member_id == tx.user_id)

@@ -53,9 +53,27 @@ pub data Update { at: Moment, previous_revision: Int }
 
 pub type Place = Text where it.char_count() <= 100, "Keep the place to 100 characters."
 
-pub type Status = proposed | canceled
+// This keeps the department's name, so that it still makes sense if that's removed.
+pub data Seat {
+  department_id: Text,
+  department: Text,
+  person_id: Text,
+  post: Post,
+  time_off: List<Span>,
+}
+
+pub fn minutes_of(seats: [Seat]) -> Int { seats.sum(seat => spans.total_minutes(seat.time_off)) }
+
+// What the chair confirmed, which later changes to schedules don't alter.
+pub data Confirmation { seats: List<Seat>, minutes: Size, reviewed_revision: Int }
+
+pub type Status = proposed | confirmed(Confirmation) | canceled
 
 pub data Session { span: Span, place: Place, status: Status }
+
+pub fn Session.charge(self) -> Size {
+  if @status is :confirmed(confirmation) { confirmation.minutes } else { 0 }
+}
 
 pub type State {
   pub terms: Terms = Terms {},
@@ -66,11 +84,26 @@ pub type State {
   pub schedules: store.Table<Text, Private<Schedule>> = store.Table(),  // by user id
   pub updates: store.Table<Text, Update> = store.Table(),               // by user id
   pub sessions: store.Table<Text, Session> = store.Table(),             // by id
-  // This goes up whenever a schedule or a department changes, and so dates a review.
+  pub charged_minutes: Int = 0,
+  // This goes up whenever a schedule, a department or a confirmation changes, and so dates a
+  // review.
   pub revision: Int = 0,
 }
 
 pub State is store.Tables
+
+pub fn State.minutes_left(self) -> Int { @terms.allowance_hours * 60 - @charged_minutes }
+
+// Whether a confirmed session, apart from the one with this id, overlaps `span`.
+pub fn State.has_clash(self, id: Str, span: Span) -> Bool {
+  @sessions.all()
+    .to_list()
+    .any(
+      ((other_id, other)) => other_id != id
+        and other.status is :confirmed(_)
+        and other.span.overlaps(span)
+    )
+}
 
 pub fn State.save_own_schedule(edit self, tx: saved_state.Tx, take entries: List<Entry>) {
   @schedules.put(tx.user_id, Private(tx.user_id, Schedule { entries }))

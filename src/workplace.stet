@@ -9,9 +9,13 @@ pub fn clock_at(terms: Terms, moment: Moment) -> Minute {
   spans.minute_at(local.date, local.time)
 }
 
+pub fn has_started(terms: Terms, session: Span, now: Moment) -> Bool {
+  session.from <= clock_at(terms, now)
+}
+
 // Returns why no session can be held at this time, if that's so.
-pub fn refusal(terms: Terms, session: Span, now: Moment) -> Literal? {
-  if session.from <= clock_at(terms, now) { return "That time has already passed." }
+pub fn refusal(terms: Terms, session: Span, now: Moment) -> Text? {
+  if has_started(terms, session, now) { return "That time has already passed." }
   if not runs_evenly(zone_of(terms), session) {
     return "The clocks change during that session. Enter the parts before and after as two."
   }

@@ -1,0 +1,101 @@
+// Confirming a session, and canceling one.
+import calls
+import server/backend { Staff, Tx }
+import ../share/durations
+import ../share/seating { Post }
+import ../share/spans { Span }
+import ./access
+import ./account
+import ./planning
+import ./state { Confirmation, Department, Seat, Session, State }
+import ./workplace
+
+// `revision` is the one that the chair reviewed, and `attendee_ids` are the people whom they saw
+// seated. Confirming a session again replaces its people and its charge.
+export mutation confirm(
+  _: Staff,
+  edit db: State,
+  edit tx: Tx,
+  id: Text,
+  revision: Int,
+  attendee_ids: List<Text>,
+) {
+  session = planning.find_session(db, id)
+  if planning.refusal(db, id, session, tx.now) is some(reason) { fail calls.invalid(reason) }
+  if revision != db.revision {
+    fail calls.invalid("Availability or plans have changed since you opened this. Review it again.")
+      .with_code("review_again")
+  }
+
+  seats = seats_for(db, session.span, attendee_ids)
+  minutes = state.minutes_of(seats)
+  available = db.minutes_left() + session.charge()
+  if minutes > available {
+    fail calls.invalid(
+      "That needs {durations.text(minutes)}, and the allowance has only {durations.text(available)} left."
+    )
+  }
+
+  confirmation = Confirmation { seats, minutes, reviewed_revision: revision }
+  set_status(edit db, id, session, :confirmed(confirmation))
+}
+
+export mutation cancel(_: Staff, edit db: State, edit tx: Tx, id: Text) {
+  session = planning.find_session(db, id)
+  if session.status is :canceled { return }
+  if session.status is :proposed { fail calls.invalid("That session hasn't been confirmed.") }
+  if workplace.has_started(db.terms, session.span, tx.now) {
+    fail calls.invalid("That session has started, so it can't be canceled.")
+  }
+
+  set_status(edit db, id, session, :canceled)
+}
+
+// The new revision keeps a co-chair from undoing this from a screen that doesn't show it.
+fn set_status(edit db: State, id: Str, saved: Session, take status: state.Status) {
+  changed = Session { ..saved, status }
+  db.charged_minutes += changed.charge() - saved.charge()
+  db.sessions.put(id, changed)
+  db.revision += 1
+}
+
+fn seats_for(db: State, session: Span, attendee_ids: [Text]) -> List<Seat> {
+  departments = db.departments.all().to_list()
+  if departments.is_empty() { fail calls.invalid("Add the committee's departments first.") }
+
+  var seats = List<Seat>()
+  for (id, department) in departments {
+    seats.push(seat_for(db, session, id, department, attendee_ids))
+  }
+
+  if attendee_ids.size != seats.size {
+    fail calls.invalid("Only one person from each department can be seated.")
+  }
+
+  seats
+}
+
+fn seat_for(
+  db: State,
+  session: Span,
+  department_id: Str,
+  department: Department,
+  attendee_ids: [Text],
+) -> Seat {
+  attending = Post.all.filter(post => department.holder(post) is some(id) and attendee_ids.has(id))
+  [post] = attending else fail calls.invalid("Seat exactly one person from {department.name}.")
+  person_id = department.holder(post) else panic("only a post that's filled can attend")
+
+  availability = access.availability(db, person_id, session)
+  if availability.is_away {
+    fail calls.invalid("{account.name_of(db, person_id)} is away then.")
+  }
+
+  Seat {
+    department_id,
+    department: department.name,
+    person_id,
+    post,
+    time_off: availability.time_off,
+  }
+}

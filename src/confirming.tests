@@ -1,0 +1,133 @@
+import tasks
+import server/scenarios { anonymous, kill, start, wait }
+import ../share/schedules { away }
+import ./account { signed_in }
+import ./dates
+import ./fixtures { Committee, committee, minutes_left, propose, reviewed, set_terms }
+import ./main { play }
+import ./schedule
+
+with scenarios
+
+test "confirming charges the overlap, reseating replaces the charge, and canceling returns it" {
+  play(() => {
+    Committee { chair, ann, bo, cy, di } = committee()
+    id = propose(chair, 9)
+    chair.send(reviewed(chair, id, [ann, cy]))
+    expect minutes_left(chair) == 600 - 180 - 45
+    chair.send(reviewed(chair, id, [bo, di]))
+    expect minutes_left(chair) == 600 - 30
+    for _ in 0..2 { chair.send(Server.confirming.cancel(id)) }
+    expect minutes_left(chair) == 600
+    expect chair.send(reviewed(chair, id, [bo, di])) fails e
+      and e.message == "That session has been canceled."
+  })
+}
+
+test "only the chair confirms or cancels" {
+  play(() => {
+    Committee { chair, ann, cy, .. } = committee()
+    id = propose(chair, 9)
+    call = reviewed(chair, id, [ann, cy])
+    expect ann.send(call) fails e and e.kind is :forbidden
+    expect anonymous().send(call) fails e and e.kind is :signed_out
+    chair.send(call)
+    expect ann.send(Server.confirming.cancel(id)) fails e and e.kind is :forbidden
+  })
+}
+
+test "it takes exactly one person from each department, who isn't away" {
+  play(() => {
+    chair = signed_in("chair")
+    id = propose(chair, 9)
+    expect chair.send(reviewed(chair, id, [])) fails e
+      and e.message == "Add the committee's departments first."
+
+    Committee { ann, bo, cy, di, .. } = committee()
+    di.send(Server.schedule.add(away(9)))
+    expect chair.send(reviewed(chair, id, [ann])) fails e
+      and e.message == "Seat exactly one person from Stores."
+    expect chair.send(reviewed(chair, id, [ann, bo, cy])) fails e
+      and e.message == "Seat exactly one person from Kitchen."
+    expect chair.send(reviewed(chair, id, [ann, cy, chair])) fails e
+      and e.message == "Only one person from each department can be seated."
+    expect chair.send(reviewed(chair, id, [ann, di])) fails e and e.message == "di is away then."
+  })
+}
+
+test "anyone's change outdates a review, even one to another day by someone who isn't seated" {
+  play(() => {
+    Committee { chair, ann, bo, cy, .. } = committee()
+    id = propose(chair, 9)
+    outdated = reviewed(chair, id, [ann, cy])
+    bo.send(Server.schedule.add(away(30)))
+    kill()
+    start([])
+    expect chair.send(outdated) fails e and e.code == "review_again"
+    chair.send(reviewed(chair, id, [ann, cy]))
+  })
+}
+
+test "the allowance can be used to the minute, but not overdrawn or cut below what's charged" {
+  play(() => {
+    Committee { chair, ann, bo, cy, .. } = committee()
+    set_terms(chair, hours: 3)
+    id = propose(chair, 9, "10:00", "13:00")
+    for _ in 0..2 { chair.send(reviewed(chair, id, [ann, cy])) }
+    expect chair.send(reviewed(chair, propose(chair, 10, "09:44"), [bo, cy])) fails e
+      and e.message == "That needs 1 min, and the allowance has only 0 h left."
+    expect set_terms(chair, hours: 2) fails e and e.message == "Confirmed sessions already use 3 h."
+  })
+}
+
+test "confirmed sessions can meet, but not overlap" {
+  play(() => {
+    Committee { chair, bo, cy, .. } = committee()
+    (first, clashing) = (propose(chair, 9), propose(chair, 9, "11:59", "14:00"))
+    chair.send(reviewed(chair, first, [bo, cy]))
+    expect chair.send(Server.dates.ranking()).blocked.map(it => it.id) == [clashing]
+    expect chair.send(reviewed(chair, clashing, [bo, cy])) fails e
+      and e.message == "It overlaps a confirmed session."
+    chair.send(reviewed(chair, propose(chair, 9, "12:00", "14:00"), [bo, cy]))
+  })
+}
+
+test "a session that has started can't be confirmed, reseated, canceled or removed" {
+  play(() => {
+    Committee { chair, ann, bo, cy, .. } = committee()
+    (held, missed) = (propose(chair, 1, "09:30", "09:40"), propose(chair, 1, "09:45"))
+    chair.send(reviewed(chair, held, [ann, cy]))
+    wait(1h)
+    for id in [held, missed] {
+      expect chair.send(reviewed(chair, id, [bo, cy])) fails e
+        and e.message == "That time has already passed."
+    }
+
+    expect chair.send(Server.confirming.cancel(held)) fails e and e.message.contains("has started")
+    expect chair.send(Server.dates.remove(held)) fails e
+      and e.message.contains("has been confirmed")
+  })
+}
+
+test "of three confirmations at once for the last hours, just one is saved" {
+  play(() => {
+    Committee { chair, ann, cy, .. } = committee()
+    set_terms(chair, hours: 4)
+    racing = [9, 10, 11].map(day => reviewed(chair, propose(chair, day), [ann, cy]))
+    replies = simulate(only: [], () => tasks.map_index(3, i => chair.post_call(racing[i])))
+    expect replies.count(reply => reply.status() == 200) == 1
+    expect minutes_left(chair) == 15
+  })
+}
+
+test "a session is charged once, even if the server crashes or its disk fails" {
+  set_time_limit(5m)
+  play(() => {
+    Committee { chair, ann, cy, .. } = committee()
+    call = reviewed(chair, propose(chair, 9), [ann, cy])
+    same_call = chair.with_header("idempotency-key", "k1")
+    _ = simulate(() => same_call.post_call(call))
+    same_call.send(call)
+    expect minutes_left(chair) == 375
+  })
+}

@@ -1,0 +1,39 @@
+// What the screens show of a session.
+import server/backend { Now, User }
+import ../share/seating { Bench, Preference }
+import ../share/spans { Span }
+import ./account
+import ./planning
+import ./state { State }
+
+// Someone's last change to their schedule, which a review at `previous_revision` or earlier missed.
+pub data Change { name: Text, previous_revision: Int }
+
+// All that the chair decides on. It's one query, so that `revision` is true of the rest.
+pub data Review {
+  span: Span,
+  place: Text,
+  benches: List<Bench>,
+  preference: Preference,
+  minutes_available: Int,  // This includes what the session is already charged.
+  refusal: Text?,          // Why it can't be confirmed, whoever is seated.
+  revision: Int,
+  changes: List<Change>,
+}
+
+export query review(_: User, db: State, now: Now, id: Text) -> Review {
+  session = planning.find_session(db, id)
+  Review {
+    span: session.span,
+    place: session.place,
+    benches: planning.benches(db, session.span),
+    preference: db.terms.preference,
+    minutes_available: db.minutes_left() + session.charge(),
+    refusal: planning.refusal(db, id, session, now),
+    revision: db.revision,
+    changes: db.updates.all().map(row => Change {
+      name: account.name_of(db, row.key()),
+      previous_revision: row.value().previous_revision,
+    }),
+  }
+}
