@@ -27,7 +27,7 @@ export mutation confirm(
       .with_code("review_again")
   }
 
-  seats = seats_for(db, session.span, attendee_ids)
+  seats = seats_for(db, session.span, db.departments.all().to_list(), attendee_ids)
   minutes = state.minutes_of(seats)
   available = db.minutes_left() + session.charge()
   if minutes > available {
@@ -59,8 +59,20 @@ fn set_status(edit db: State, id: Str, saved: Session, take status: state.Status
   db.revision += 1
 }
 
-fn seats_for(db: State, session: Span, attendee_ids: [Text]) -> List<Seat> {
-  departments = db.departments.all().to_list()
+fn seats_for(
+  db: State,
+  session: Span,
+  departments: [(Text, Department)],
+  attendee_ids: [Text],
+) -> List<Seat> {
+  claim if succeeds {
+    result.size == departments.size and result.size > 0 and every i in 0..result.size {
+      result[i].department_id == departments[i].0
+        and departments[i].1.holder(result[i].post) == result[i].person_id
+        and state.fits_schedule(db, session, result[i])
+    }
+  }
+
   if departments.is_empty() { fail calls.invalid("Add the committee's departments first.") }
 
   var seats = List<Seat>()

@@ -1,5 +1,7 @@
 // The rules that every change to the saved data has to pass, whichever mutation makes it. If one is
 // broken, nothing is saved. The mutations test first, so that they can say what's wrong.
+//
+// A rule that's followed by `proved require` is also proved, for every mutation.
 part of state
 
 pub State is saved_state.Stored {
@@ -8,7 +10,7 @@ pub State is saved_state.Stored {
   staff_role = Role.chair.rank()  // The lowest rank for an export that takes `Staff`.
 
   fn rules(before: State, after: State, edit tx: saved_state.Tx) {
-    // A new table won't compile until it's listed here.
+    // A new field won't compile until it's listed here.
     State {
       terms,
       names,
@@ -21,24 +23,114 @@ pub State is saved_state.Stored {
     } = after
 
     is_chair = tx.role >= Role.chair.rank()
+    same_departments = departments.all_changes(before.departments, (_, _, _) => false)
+    same_schedules = schedules.all_changes(before.schedules, (_, _, _) => false)
+    same_sessions = sessions.all_changes(before.sessions, (_, _, _) => false)
 
     only_own_name = names.all_changes(before.names, (member_id, _, _) => member_id == tx.user_id)
     tx.guard_rule("only the chair can set someone else's name", only_own_name or is_chair)
 
-    same_sessions = sessions.all_changes(before.sessions, (_, _, _) => false)
-    same_departments = departments.all_changes(before.departments, (_, _, _) => false)
-    tx.guard_rule(
-      "only the chair changes the committee's plans",
-      is_chair or (same_departments and same_sessions and terms == before.terms),
-    )
+    same_plans = same_departments and same_sessions and terms == before.terms
+    kept_chair =
+      tx.keeps_rule("only the chair changes the committee's plans", is_chair or same_plans)
+    proved require kept_chair
 
     only_own_schedule = schedules.all_changes(before.schedules, (id, _, _) => id == tx.user_id)
       and updates.all_changes(before.updates, (id, _, _) => id == tx.user_id)
-    tx.guard_rule("only you can change your schedule", only_own_schedule)
+    kept_owners = tx.keeps_rule("only you can change your schedule", only_own_schedule)
+    proved require kept_owners
 
-    same_schedules = schedules.all_changes(before.schedules, (_, _, _) => false)
     is_noticed = revision > before.revision
       or (revision == before.revision and same_schedules and same_departments)
-    tx.guard_rule("a change of availability outdates every review", is_noticed)
+    kept_noticed = tx.keeps_rule("a change of availability outdates every review", is_noticed)
+    proved require kept_noticed
+
+    is_reviewed =
+      all_confirmed(before, after, (_, _, made) => made.reviewed_revision == before.revision)
+    kept_reviewed = tx.keeps_rule("an outdated review confirms nothing", is_reviewed)
+    proved require kept_reviewed
+
+    has_quorum = all_confirmed(
+      before,
+      after,
+      (_, _, made) => is_quorum(before.departments.all().to_list(), made.seats),
+    )
+    kept_quorum = tx.keeps_rule("each department has exactly one seat", has_quorum)
+    proved require kept_quorum
+
+    fits_schedules = all_confirmed(
+      before,
+      after,
+      (_, span, made) => made.seats.all(seat => fits_schedule(before, span, seat)),
+    )
+    kept_schedules =
+      tx.keeps_rule("nobody seated is away, and their time off is their overlap", fits_schedules)
+    proved require kept_schedules
+
+    adds_up = all_confirmed(before, after, (_, _, made) => made.minutes == minutes_of(made.seats))
+    kept_charge = tx.keeps_rule("a session is charged just its time off", adds_up)
+    proved require kept_charge
+
+    is_apart = all_confirmed(before, after, (id, span, _) => not after.has_clash(id, span))
+    kept_apart = tx.keeps_rule("confirmed sessions never overlap", is_apart)
+    proved require kept_apart
+
+    is_in_time = sessions.all_changes(before.sessions, (_, old_session, new_session) => {
+      not is_held(before, old_session, tx.now) and not is_held(before, new_session, tx.now)
+    })
+
+    kept_past = tx.keeps_rule("a session that has started is never changed", is_in_time)
+    proved require kept_past
   }
+
+  fn invariants(before: State, after: State, edit checks: saved_state.Checks) {
+    added = after.sessions.total_change(before.sessions, session => session.charge())
+    adds_up = added == i128(after.charged_minutes) - i128(before.charged_minutes)
+    kept_total = checks.keeps_rule("the hours charged are the confirmed sessions'", adds_up)
+    proved require kept_total
+
+    is_covered = after.is_within_allowance() or not before.is_within_allowance()
+    kept_allowance = checks.keeps_rule("the allowance is never overdrawn", is_covered)
+    proved require kept_allowance
+  }
+}
+
+fn State.is_within_allowance(self) -> Bool { @charged_minutes <= @terms.allowance_hours * 60 }
+
+// Tests the id, the time and the confirmation of each session that a change confirms or reseats.
+fn all_confirmed(before: State, after: State, holds: fn(Str, Span, Confirmation) -> Bool) -> Bool {
+  after.sessions.all_changes(before.sessions, (id, _, changed) => {
+    session = changed else return true
+    :confirmed(confirmation) = session.status else return true
+    holds(id, session.span, confirmation)
+  })
+}
+
+// Seats are in the order of their departments.
+fn is_quorum(departments: [(Text, Department)], seats: [Seat]) -> Bool {
+  claim result
+    == (seats.size == departments.size and seats.size > 0 and every i in 0..seats.size {
+      seats[i].department_id == departments[i].0
+        and departments[i].1.holder(seats[i].post) == seats[i].person_id
+    })
+
+  if departments.is_empty() or seats.size != departments.size { return false }
+  for i, (id, department) in departments {
+    if seats[i].department_id != id or department.holder(seats[i].post) != seats[i].person_id {
+      return false
+    }
+  }
+
+  true
+}
+
+pub fn fits_schedule(db: State, session: Span, seat: Seat) -> Bool {
+  availability = access.availability(db, seat.person_id, session)
+  not availability.is_away and seat.time_off == availability.time_off
+}
+
+fn is_held(db: State, session: Session?, now: Moment) -> Bool {
+  session is some(it)
+    and it.status is :confirmed(_)
+    and workplace.has_started(db.terms, it.span, now)
 }

@@ -1,11 +1,57 @@
 // These tests break each rule in `State.rules` on purpose. The mutations never do, so nothing else
 // would notice if a rule were weakened or removed.
 
+import ../share/schedules { away, shift }
+import ../share/spans { in_march, march }
+
+// Ann is the Kitchen's delegate, and works from 10:00. Bo, the alternate, is away on the 9th. Cy
+// speaks for the Laundry. Today is the 5th, and a session was held on the 2nd.
+fn sample_state() -> State {
+  var db = State { terms: Terms { allowance_hours: 5 } }
+  db.departments.put("kitchen", Department {
+    name: "Kitchen",
+    delegate_id: "ann",
+    alternate_id: "bo",
+  })
+
+  db.departments.put("laundry", Department { name: "Laundry", delegate_id: "cy" })
+  for (id, details) in [("ann", shift(1, "10:00", "18:00", :daily)), ("bo", away(9))] {
+    db.schedules.put(id, Private(id, Schedule { entries: [Entry { id: "1", details }] }))
+  }
+
+  force_confirm(edit db, "held", 2, sound())
+  db
+}
+
+fn seat(department_id: Str, person_id: Str, post: Post = :delegate) -> Seat {
+  Seat { department_id, department: department_id, person_id, post, time_off: [] }
+}
+
+// This is right for a session from 09:00 to 11:00 on the 9th.
+fn sound() -> Confirmation {
+  ann = Seat { ..seat("kitchen", "ann"), time_off: [in_march(9, "10:00", "11:00")] }
+  Confirmation { seats: [ann, seat("laundry", "cy")], minutes: 60, reviewed_revision: 0 }
+}
+
+fn force_confirm(edit db: State, id: Str, day: Int, made: Confirmation) {
+  db.sessions.put(id, Session {
+    span: in_march(day, "09:00", "11:00"),
+    place: "",
+    status: :confirmed(made),
+  })
+
+  db.charged_minutes += made.minutes
+}
+
+fn broken_by_confirming(made: Confirmation) -> Text? {
+  broken_by("chair", db => force_confirm(edit db, "new", 9, made))
+}
+
 // Returns the name of the rule that stops `user_id` from making this edit, if any does.
 fn broken_by(user_id: Str, make_edit: fn(edit State)) -> Text? {
-  before = State {}
+  before = sample_state()
   role = if user_id == "chair" { Role.chair } else { Role.member }
-  var after = copy before, tx = saved_state.fake_tx(user_id, Moment.epoch(), role.rank())
+  var after = copy before, tx = saved_state.fake_tx(user_id, march(5).start_of_day(), role.rank())
   make_edit(edit after)
   saved_state.run_rules(before, after, edit tx)
   tx.broken_rule.map(rule => "{rule.text()}")
@@ -48,4 +94,57 @@ test "a change of availability outdates every review" {
   expect broken_by("chair", db => db.departments.put("stores", Department { name: "Stores" }))
     == rule
   expect broken_by("chair", db => { db.revision -= 1 }) == rule
+}
+
+test "only the chair confirms, and only on a current review" {
+  expect broken_by_confirming(sound()) is none
+  expect broken_by("ann", db => force_confirm(edit db, "new", 9, sound()))
+    == "only the chair changes the committee's plans"
+  expect broken_by_confirming(Confirmation { ..sound(), reviewed_revision: -1 })
+    == "an outdated review confirms nothing"
+}
+
+test "each department has exactly one seat" {
+  (ann, cy) = (copy sound().seats[0], seat("laundry", "cy"))
+  wrong: List<List<Seat>> = [[], [ann], [ann, ann], [ann, cy, cy], [ann, seat("laundry", "ann")]]
+  for seats in wrong {
+    expect broken_by_confirming(Confirmation { ..sound(), seats })
+      == "each department has exactly one seat"
+  }
+}
+
+test "nobody seated is away, and only their overlap is charged" {
+  kitchen = each(seat("kitchen", "bo", :alternate), seat("kitchen", "ann"))
+  expect broken_by_confirming(Confirmation {
+    ..sound(),
+    seats: [kitchen, seat("laundry", "cy")],
+    minutes: 0,
+  }) == "nobody seated is away, and their time off is their overlap"
+
+  expect broken_by_confirming(Confirmation { ..sound(), minutes: 120 })
+    == "a session is charged just its time off"
+}
+
+test "confirmed sessions never overlap" {
+  broken = broken_by("chair", db => {
+    for id in ["one", "two"] { force_confirm(edit db, id, 9, sound()) }
+  })
+
+  expect broken == "confirmed sessions never overlap"
+}
+
+test "a session that has started is never changed" {
+  broken = broken_by("chair", db => {
+    db.sessions.remove("held")
+    db.charged_minutes = 0
+  })
+
+  expect broken == "a session that has started is never changed"
+}
+
+test "the hours charged add up, and fit the allowance" {
+  expect broken_by("chair", db => { db.charged_minutes = 0 })
+    == "the hours charged are the confirmed sessions'"
+  expect broken_by("chair", db => { db.terms.allowance_hours = 0 })
+    == "the allowance is never overdrawn"
 }

@@ -8,7 +8,9 @@ import server/store
 import ../share/schedules { Entry }
 import ../share/seating { Post, Preference }
 import ../share/spans { Span }
+import ./access
 import ./roles { Role }
+import ./workplace
 
 // A form shows the message that follows each `where`.
 pub type UserName = Text

@@ -9,11 +9,9 @@ import ./layout { DialogButtons, Field }
 import ./wording
 
 pub view NewEntryDialog(kind: Kind, day: Date, on.close) {
-  var draft = Draft.of(Details {
-    kind,
-    first_day: day,
-    hours: if kind is :shift { office_hours } else { none },
-  })
+  live hours: Hours? = if kind is :shift { office_hours } else { none }
+  var draft = Draft<Details>.blank()
+    .preset((edit new) => new.set(Details { kind, first_day: day, hours: @hours }))
 
   <dialog.Dialog aria-label="New {kind.name}" on.close={on.close()}>
     <form
