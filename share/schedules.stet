@@ -85,12 +85,14 @@ pub data Availability {
 
 pub fn availability(entries: [Entry], session: Span) -> Availability {
   shifts = occurrences(entries, :shift, session)
-  day = spans.day_of(session.from)
-  has_later_shifts =
-    entries.any(entry => entry.details.kind is :shift and not entry.details.is_over_by(day))
   Availability {
     is_away: not occurrences(entries, :absence, session).is_empty(),
     time_off: spans.time_off(session, shifts),
-    has_entered_shifts: has_later_shifts or not shifts.is_empty(),
+    has_entered_shifts: has_shifts_from(entries, spans.day_of(session.from))
+      or not shifts.is_empty(),
   }
+}
+
+pub fn has_shifts_from(entries: [Entry], day: Date) -> Bool {
+  entries.any(entry => entry.details.kind is :shift and not entry.details.is_over_by(day))
 }

@@ -43,3 +43,26 @@ fieldset[name=code] { display: contents }
 .pair { display: grid; grid-auto-flow: column; grid-auto-columns: minmax(0, 1fr); gap: .75rem }
 .weekdays { display: flex; flex-flow: row wrap; gap: .5rem .875rem }
 .weekdays label { gap: .3rem }
+.notice { display: flex; flex-flow: row wrap; gap: .5rem 1rem; align-items: center; justify-content: space-between }
+.cards { display: grid; gap: .75rem; padding: 0; list-style: none }
+.cards > li { margin: 0 }
+.cards:empty { display: none }
+.cost { display: grid; line-height: 1.25; text-align: end }
+.cost strong, .allowance strong { font-size: 1.4rem; font-weight: 650; font-variant-numeric: tabular-nums; white-space: nowrap }
+.cost small { color: var(--muted-foreground) }
+
+.session-heading { display: flex; gap: .875rem; align-items: center; min-width: 0; overflow-wrap: anywhere }
+.session-heading h3 { font-size: 1.1rem }
+.session-heading a { color: inherit; text-decoration: none }
+.session-heading a:hover { text-decoration: underline }
+.date-tile { display: grid; flex: none; width: 3rem; overflow: hidden; border: 1px solid var(--border); border-radius: .4rem; text-align: center }
+.date-tile small { background: var(--navy); color: #fff; font-size: .68rem; letter-spacing: .06em; text-transform: uppercase }
+.date-tile b { font-size: 1.2rem; line-height: 1.6 }
+
+/* Bars of time */
+.allowance { display: flex; flex-wrap: wrap; gap: .5rem 1rem; align-items: baseline; justify-content: space-between }
+.bar { position: relative; display: flex; width: 100%; height: .625rem; overflow: hidden; border-radius: .3rem; background: var(--muted) }
+.legend { display: flex; flex-wrap: wrap; gap: .25rem 1rem; color: var(--muted-foreground); font-size: .85rem }
+.swatch { display: inline-block; width: .7rem; height: .7rem; margin-inline-end: .35rem; border-radius: .2rem }
+.used { background: var(--primary) }
+.paid { background: var(--gold) }

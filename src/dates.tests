@@ -1,8 +1,11 @@
+import test_tabs { css }
 import server/scenarios { wait }
 import ../share/schedules { away }
 import ./account { signed_in }
-import ./fixtures { Committee, committee, propose, set_terms }
+import ./fixtures { Committee, committee, propose, reviewed, set_terms }
+import ./departments
 import ./main { play }
+import ./people { invited }
 import ./schedule
 
 with scenarios
@@ -44,5 +47,59 @@ test "a date is refused if it's a repeat, has no length, or spans a change of th
     expect propose(chair, 13, "20:00", "04:00") fails e and e.message.contains("clocks change")
     expect propose(chair, 14, "02:30", "05:00") fails e and e.message.contains("clocks change")
     _ = (propose(chair, 13, "20:00", "02:00"), propose(chair, 14, "03:00", "04:00"))
+  })
+}
+
+// ## Through the page
+
+test "each date shows its cost, its seats and what stands in its way" with test_tabs {
+  play(() => {
+    Committee { chair, ann, bo, cy, .. } = committee()
+    set_terms(chair, hours: 4)
+    chair.send(reviewed(chair, propose(chair, 8), [bo, cy]))
+    _ = (propose(chair, 8, "10:00"), propose(chair, 9), propose(chair, 10), propose(chair, 11))
+    for day in [10, 11] { ann.send(Server.schedule.add(away(day))) }
+    bo.send(Server.schedule.add(away(11)))
+
+    tab = cy.open_tab("/")
+    expect tab.is_visible("3 h 15 min left of 4 h") and tab.is_visible("45 min booked")
+    expect tab.texts(css(".ranked h3")) == ["Wednesday, March 10, 2027", "Tuesday, March 9, 2027"]
+    expect tab.texts(css(".cost strong")) == ["45 min", "3 h 45 min"]
+    expect tab.texts(css(".cost small")) == List.filled(2, "30 min with more alternates")
+    expect tab.texts(css(".ranked .seats span")) == ["bo alt.", "cy", "ann", "cy"]
+    expect tab.texts(css(".unfilled small")) == ["Kitchen"]
+    expect tab.texts(css(".verdict .badge"))
+      == ["Fewest hours", "Over the allowance", "Overlaps a confirmed session", "No quorum"]
+    expect not tab.is_visible("Add dates") and tab.count(css(".actions")) == 0
+  })
+}
+
+test "the chair enters two dates in a row, and removes one" with test_tabs {
+  play(() => {
+    tab = signed_in("chair").open_tab("/")
+    expect tab.is_visible("Open the settings") and tab.is_visible("Set up the committee")
+    tab.click("Add dates")
+    tab.type("Ends", "01:00")
+    tab.type("Place, if it's known", "Room 4")
+    for day in ["2027-03-10", "2027-03-09"] {
+      tab.type("Day", day)
+      tab.click("Add this date")
+    }
+
+    tab.click("Close")
+    tab.click("Remove Tue, Mar 9, 9 AM – 1 AM")
+    tab.click("Remove")
+    expect tab.texts(css(".session-heading h3, .session-heading p"))
+      == ["Wednesday, March 10, 2027", "9 AM – 1 AM the next day · Room 4"]
+  })
+}
+
+test "someone who has entered no shifts is flagged, and reminded" with test_tabs {
+  play(() => {
+    (chair, (ann, delegate_id)) = (signed_in("chair"), invited("ann"))
+    _ = chair.send(Server.departments.add(departments.Details { name: "Kitchen", delegate_id }))
+    _ = propose(chair, 9)
+    tab = ann.open_tab("/")
+    expect tab.is_visible("No shifts entered") and tab.is_visible("Enter your shifts")
   })
 }

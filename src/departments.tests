@@ -9,7 +9,7 @@ with scenarios
 test "the chair adds, edits and removes a department" with test_tabs {
   play(() => {
     ((ann, ann_id), (_, bo_id)) = (invited("ann"), invited("bo"))
-    tab = signed_in("chair").open_tab("/")
+    tab = signed_in("chair").open_tab("/committee")
     tab.click("Add a department")
     tab.type("Name", "Kitchen")
     tab.type("Delegate", ann_id)
@@ -23,7 +23,7 @@ test "the chair adds, edits and removes a department" with test_tabs {
     tab.type("Alternate", bo_id)
     tab.click("Save")
 
-    anns_tab = ann.open_tab("/")
+    anns_tab = ann.open_tab("/committee")
     expect anns_tab.texts(css(".person strong")) == ["ann", "bo"]
     expect not anns_tab.is_visible("Edit Kitchen")
 

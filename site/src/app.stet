@@ -4,6 +4,7 @@ import site
 import ./layout { Layout }
 import ./account_screen
 import ./committee_screen
+import ./dates_screen
 import ./people_screen
 import ./reset_screens
 import ./schedule_screen
@@ -22,7 +23,7 @@ view ErrorPage(error: CallError) at else in Layout {
   } else {
     <main class="flow narrow">
       <h1>{error.message}</h1>
-      <a href="/">"Go to the first page"</a>
+      <a href="/">"Go to the proposed dates"</a>
     </main>
   }
 }

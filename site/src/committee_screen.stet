@@ -8,7 +8,7 @@ import ../../src/departments { Holder, Listed }
 import ./department_form { DepartmentDialog }
 import ./layout { Shell }
 
-view CommitteeScreen() at "/" in Shell {
+view CommitteeScreen() at "/committee" in Shell {
   live me = await Server.account.me()
   live everyone = await Server.departments.list()
   var is_adding = false

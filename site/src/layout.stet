@@ -32,10 +32,13 @@ pub view Shell(children: view()) in Layout {
     <header class="dark">
       <a class="brand" href="/"><Icon name={icons.handshake}/>"Quorum"</a>
       <nav>
-        <a href="/schedule" aria-current={current(["schedule"])}>
+        <NavLink href="/" sections={["", "find"]}><Icon name={icons.list_ordered}/>"Dates"</NavLink>
+        <NavLink href="/schedule" sections={["schedule"]}>
           <Icon name={icons.calendar_days}/>"Schedule"
-        </a>
-        <a href="/" aria-current={current([""])}><Icon name={icons.users}/>"Committee"</a>
+        </NavLink>
+        <NavLink href="/committee" sections={["committee", "people", "settings"]}>
+          <Icon name={icons.users}/>"Committee"
+        </NavLink>
       </nav>
       <div class="row me">
         <a href="/account" aria-label="Your account">
@@ -50,9 +53,11 @@ pub view Shell(children: view()) in Layout {
   <toasts.ToastList/>
 }
 
-// Marks a link as the current one if the address begins with any of these words.
-fn current(sections: [Str]) -> Literal? {
-  if sections.has(router.segments().first() else "") { "page" } else { none }
+// It's marked as the current one if the address begins with any of `sections`.
+view NavLink(href: Href, sections: List<Text>, children: view()) {
+  <a href={href} aria-current={if sections.has(router.segments().first() else "") { "page" }}>
+    children()
+  </a>
 }
 
 // An input and its label. If what's typed is refused, Stet puts the reason after the label, inside

@@ -18,6 +18,15 @@ pub fn times(span: Span) -> Text {
   "{clock(spans.time_of(span.from))} – {clock(spans.time_of(span.to))}"
 }
 
+pub fn day_and_times(span: Span) -> Text { "{day(spans.day_of(span.from))}, {times(span)}" }
+
+pub fn times_and_place(span: Span, place: Str) -> Text {
+  var text = times(span)
+  if spans.day_of(span.to - 1) != spans.day_of(span.from) { text.add(" the next day") }
+  if not place.is_blank() { text.add(" · {place}") }
+  text
+}
+
 pub fn weekday(of_week: Weekday) -> Text { capitalized(of_week.name.first_bytes(3)) }
 
 pub fn capitalized(word: Str) -> Text { "{word[..1].upper_ascii()}{word[1..]}" }

@@ -1,0 +1,35 @@
+// The form with which the chair enters a date.
+import time { Date, TimeOfDay }
+import widgets/dialog
+import widgets/toasts
+import ../../share/spans
+import ../../src/dates
+import ./layout { Field }
+import ./wording
+
+// It stays open and keeps its times, since an employer usually offers several dates at once.
+pub view NewDateDialog(day: Date, starts: TimeOfDay, ends: TimeOfDay, on.close) {
+  fn add(offer: dates.Offer) {
+    _ = await Server.dates.add(offer)
+    toasts.show(
+      "Added {wording.day_and_times(spans.on_day(offer.day, offer.starts, offer.ends))}.",
+      kind: :success,
+    )
+  }
+
+  <dialog.Dialog aria-label="Proposed dates" on.close={on.close()}>
+    <form on.submit={await add(form)} data-never-store="">
+      <h2>"Add a proposed date"</h2>
+      <Field label="Day" name="day" type="date" value={day} required autofocus/>
+      <div class="pair">
+        <Field label="Starts" name="starts" type="time" value={starts} required/>
+        <Field label="Ends" name="ends" type="time" value={ends} required/>
+      </div>
+      <Field label="Place, if it's known" name="place"/>
+      <footer>
+        <button type="button" on.click={on.close()}>"Close"</button>
+        <button class="primary">"Add this date"</button>
+      </footer>
+    </form>
+  </dialog.Dialog>
+}

@@ -1,0 +1,78 @@
+// One proposed date, with who would be seated and what that would cost.
+import icons { Icon }
+import widgets/dialog
+import ../../share/durations
+import ../../share/seating { Bench, Preference }
+import ../../src/dates { Proposal }
+import ./parts { SessionHeading }
+import ./wording
+
+pub view ProposalCard(
+  proposal: Proposal,
+  preference: Preference,
+  minutes_left: Int,
+  is_cheapest: Bool,
+  is_chair: Bool,
+) {
+  live name = wording.day_and_times(proposal.span)
+  live cost = if proposal.has_clash { none } else { proposal.minutes }
+  live least = seating.minutes_used(proposal.benches, :fewest_hours)
+
+  fn remove() {
+    if await dialog.confirm("Remove this date?", @name, accept: "Remove", is_destructive: true) {
+      await Server.dates.remove(proposal.id)
+    }
+  }
+
+  <li class="card proposal" class.cheapest={is_cheapest}>
+    <SessionHeading id={proposal.id} span={proposal.span} place={proposal.place}/>
+    <div class="verdict">
+      match @cost {
+        none if proposal.has_clash => <span class="badge">"Overlaps a confirmed session"</span>
+        none => <span class="badge danger">"No quorum"</span>
+        some(minutes) if minutes > minutes_left => <span class="badge danger">
+          "Over the allowance"
+        </span>
+        some(_) => if is_cheapest { <span class="badge success">"Fewest hours"</span> }
+      }
+      if @cost is some(minutes) {
+        <p class="cost">
+          <strong>{durations.text(minutes)}</strong>
+          if @least is some(least) and least < minutes {
+            <small>"{durations.text(least)} with more alternates"</small>
+          }
+        </p>
+      }
+    </div>
+    <ul class="seats">
+      for bench in proposal.benches { <SeatChip bench={bench} preference={preference}/> }
+    </ul>
+    if is_chair {
+      <div class="row actions">
+        <a class="button" href="/sessions/{proposal.id}" aria-label="Review {@name}">"Review"</a>
+        <button class="ghost icon" aria-label="Remove {@name}" on.click={await remove()}>
+          <Icon name={icons.trash}/>
+        </button>
+      </div>
+    }
+  </li>
+}
+
+view SeatChip(bench: Bench, preference: Preference) {
+  live seated = bench.choose(preference)
+
+  <li class.unfilled={@seated is none} class.alternate={@seated?.post == :alternate}>
+    <small>{bench.department}</small>
+    if @seated is some(person) {
+      <span>
+        {person.name}
+        if person.post is :alternate { <em>" alt."</em> }
+      </span>
+      if not person.availability.has_entered_shifts {
+        <small class="warning">"No shifts entered"</small>
+      }
+    } else {
+      <span>"Nobody available"</span>
+    }
+  </li>
+}
