@@ -19,6 +19,8 @@ pub data Bench {
 
 pub fn Candidate.minutes(self) -> Int { spans.total_minutes(@availability.time_off) }
 
+pub fn Bench.people(self) -> List<Candidate> { [@delegate, @alternate].filter_map(it => copy it) }
+
 fn can_attend(candidate: Candidate?) -> Bool {
   candidate is some(person) and not person.availability.is_away
 }

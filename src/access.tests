@@ -20,7 +20,7 @@ test "each route refuses those whom it isn't for" with scenarios {
     :shared("/_calls/dates/ranking"),
     :shared("/_calls/departments/list"),
     :shared("/_calls/hours/*"),
-    :shared("/_calls/sessions/*"),
+    :shared("/_calls/review/*"),
     :untested("/_calls/account/join"),  // It refuses everyone, as account.tests shows.
   ])
 }

@@ -29,5 +29,6 @@ export mutation update(_: Staff, edit db: State, change: Edit<Terms>) -> Terms {
   }
 
   db.terms = state.Terms { allowance_hours, zone, preference }
+  db.revision += 1
   shown(db.terms)
 }

@@ -11,8 +11,8 @@ import ./dates { Offer }
 import ./departments
 import ./hours
 import ./people { invited }
+import ./review
 import ./schedule
-import ./sessions
 
 pub data Committee {
   chair: TestClient,
@@ -62,7 +62,7 @@ pub fn propose(chair: TestClient, day: Int, starts: Str = "09:00", ends: Str = "
 // Reviews a session now, and returns the call that would confirm it with these people.
 pub fn reviewed(chair: TestClient, id: Str, attendees: [TestClient]) -> ExportCall<()> {
   attendee_ids = attendees.map(person => copy person.send(Server.account.me()).id)
-  Server.confirming.confirm(id, chair.send(Server.sessions.review(id)).revision, attendee_ids)
+  Server.confirming.confirm(id, chair.send(Server.review.of(id)).revision, attendee_ids)
 }
 
 pub fn minutes_left(member: TestClient) -> Int { member.send(Server.hours.balance()).left }

@@ -10,8 +10,8 @@ import ./departments
 import ./hours
 import ./people
 import ./reset
+import ./review
 import ./schedule
-import ./sessions
 import ./state { database }
 
 // To keep one user from filling the server, add `calls_per_tenant` (`stet doc OVERLOAD`).
@@ -31,8 +31,8 @@ pub fn add(edit router: backend.Router) {
   hours.add_routes(edit router)
   people.add_routes(edit router)
   reset.add_routes(edit router)
+  review.add_routes(edit router)
   schedule.add_routes(edit router)
-  sessions.add_routes(edit router)
   backend.add_sign_out(edit router, database)
   router.background(() => account_mail.send_codes(database))
   router.background(() => account_mail.send_links(database))

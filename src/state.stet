@@ -77,6 +77,10 @@ pub fn Session.charge(self) -> Size {
   if @status is :confirmed(confirmation) { confirmation.minutes } else { 0 }
 }
 
+pub fn Session.seats(self) -> List<Seat> {
+  if @status is :confirmed(confirmation) { confirmation.seats } else { [] }
+}
+
 pub type State {
   pub terms: Terms = Terms {},
   // By user id. Show these to others, and not email addresses.
@@ -87,8 +91,8 @@ pub type State {
   pub updates: store.Table<Text, Update> = store.Table(),               // by user id
   pub sessions: store.Table<Text, Session> = store.Table(),             // by id
   pub charged_minutes: Int = 0,
-  // This goes up whenever a schedule, a department or a confirmation changes, and so dates a
-  // review.
+  // This goes up whenever a schedule, a department, the terms or a confirmation changes, and so
+  // dates a review.
   pub revision: Int = 0,
 }
 

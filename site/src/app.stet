@@ -7,6 +7,7 @@ import ./committee_screen
 import ./dates_screen
 import ./people_screen
 import ./reset_screens
+import ./review_screen
 import ./schedule_screen
 import ./settings_screen
 import ./sign_in { Welcome }

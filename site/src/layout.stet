@@ -32,7 +32,9 @@ pub view Shell(children: view()) in Layout {
     <header class="dark">
       <a class="brand" href="/"><Icon name={icons.handshake}/>"Quorum"</a>
       <nav>
-        <NavLink href="/" sections={["", "find"]}><Icon name={icons.list_ordered}/>"Dates"</NavLink>
+        <NavLink href="/" sections={["", "dates", "find"]}>
+          <Icon name={icons.list_ordered}/>"Dates"
+        </NavLink>
         <NavLink href="/schedule" sections={["schedule"]}>
           <Icon name={icons.calendar_days}/>"Schedule"
         </NavLink>

@@ -27,7 +27,7 @@ pub fn percent(part: Int, whole: Int) -> F64 {
 }
 
 // A session's day, times and place, with a link to it.
-pub view SessionHeading(id: Text, span: Span, place: Str) {
+pub view SessionHeading(href: Href, span: Span, place: Str) {
   live day = spans.day_of(span.from)
 
   <div class="session-heading">
@@ -36,7 +36,7 @@ pub view SessionHeading(id: Text, span: Span, place: Str) {
       <b>"{@day.day}"</b>
     </div>
     <div>
-      <h3><a href="/sessions/{id}">{locale.date(@day, :full)}</a></h3>
+      <h3><a href={href}>{locale.date(@day, :full)}</a></h3>
       <p class="muted">{wording.times_and_place(span, place)}</p>
     </div>
   </div>

@@ -25,7 +25,7 @@ pub view ProposalCard(
   }
 
   <li class="card proposal" class.cheapest={is_cheapest}>
-    <SessionHeading id={proposal.id} span={proposal.span} place={proposal.place}/>
+    <SessionHeading href="/dates/{proposal.id}" span={proposal.span} place={proposal.place}/>
     <div class="verdict">
       match @cost {
         none if proposal.has_clash => <span class="badge">"Overlaps a confirmed session"</span>
@@ -49,7 +49,7 @@ pub view ProposalCard(
     </ul>
     if is_chair {
       <div class="row actions">
-        <a class="button" href="/sessions/{proposal.id}" aria-label="Review {@name}">"Review"</a>
+        <a class="button" href="/dates/{proposal.id}" aria-label="Review {@name}">"Review"</a>
         <button class="ghost icon" aria-label="Remove {@name}" on.click={await remove()}>
           <Icon name={icons.trash}/>
         </button>

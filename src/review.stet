@@ -1,4 +1,4 @@
-// What the screens show of a session.
+// What the chair looks at before confirming a session.
 import server/backend { Now, User }
 import ../share/seating { Bench, Preference }
 import ../share/spans { Span }
@@ -7,7 +7,7 @@ import ./planning
 import ./state { State }
 
 // Someone's last change to their schedule, which a review at `previous_revision` or earlier missed.
-pub data Change { name: Text, previous_revision: Int }
+pub data Change { person_id: Text, name: Text, previous_revision: Int }
 
 // All that the chair decides on. It's one query, so that `revision` is true of the rest.
 pub data Review {
@@ -15,23 +15,26 @@ pub data Review {
   place: Text,
   benches: List<Bench>,
   preference: Preference,
-  minutes_available: Int,  // This includes what the session is already charged.
-  refusal: Text?,          // Why it can't be confirmed, whoever is seated.
+  confirmed_ids: List<Text>,  // Who attends, if it has been confirmed before.
+  minutes_available: Int,     // This includes what the session is already charged.
+  refusal: Text?,             // Why it can't be confirmed, whoever is seated.
   revision: Int,
   changes: List<Change>,
 }
 
-export query review(_: User, db: State, now: Now, id: Text) -> Review {
+export query of(_: User, db: State, now: Now, id: Text) -> Review {
   session = planning.find_session(db, id)
   Review {
     span: session.span,
     place: session.place,
     benches: planning.benches(db, session.span),
     preference: db.terms.preference,
+    confirmed_ids: session.seats().map(seat => copy seat.person_id),
     minutes_available: db.minutes_left() + session.charge(),
     refusal: planning.refusal(db, id, session, now),
     revision: db.revision,
     changes: db.updates.all().map(row => Change {
+      person_id: row.key(),
       name: account.name_of(db, row.key()),
       previous_revision: row.value().previous_revision,
     }),

@@ -1,0 +1,83 @@
+import test_tabs { css }
+import server/scenarios { becomes_true }
+import ../share/schedules { away }
+import ./fixtures { Committee, committee, minutes_left, propose, set_terms }
+import ./main { play }
+import ./schedule
+
+with scenarios, test_tabs
+
+test "the chair compares the seats, swaps in an alternate and confirms" {
+  play(() => {
+    chair = committee().chair
+    tab = chair.open_tab("/dates/{propose(chair, 9, "09:00", "14:00")}")
+    expect tab.texts(css(".minutes")) == ["5 h", "0 h", "45 min", "2 h 30 min"]
+    expect tab.texts(css(".bar .paid")) == ["9 AM – 2 PM", "9 AM – 9:45 AM", "11:30 AM – 2 PM"]
+    expect tab.attribute(css(".paid", text: "11:30 AM – 2 PM"), "style") == "left: 50%; width: 50%;"
+    expect tab.attribute(css(".paid", text: "9 AM – 9:45 AM"), "style") == "left: 0%; width: 15%;"
+    expect tab.texts(css(".decision dd")) == ["2 of 2", "5 h 45 min", "4 h 15 min"]
+
+    tab.click("Seat bo")
+    expect tab.texts(css(".seated b")) == ["bo", "cy"]
+    expect tab.texts(css(".decision dd")) == ["2 of 2", "45 min", "9 h 15 min"]
+    tab.set_network(each(:ok, :lost_reply(1)))
+    tab.click("Confirm this session")
+    expect becomes_true(45s, () => tab.is_visible("The session is confirmed."))
+    expect minutes_left(chair) == 555
+  })
+}
+
+test "a change that arrives while the screen is open has to be reviewed" {
+  play(() => {
+    Committee { chair, ann, .. } = committee()
+    tab = chair.open_tab("/dates/{propose(chair, 9)}")
+    ann.send(Server.schedule.add(away(9)))
+    expect becomes_true(15s, () => tab.is_disabled("Confirm this session"))
+    expect tab.is_visible(
+      "ann changed their availability since you opened this. Check the seats again."
+    )
+    expect tab.texts(css(".seated b")) == ["bo", "cy"] and tab.count(css(".who .badge")) == 1
+
+    tab.click("I've reviewed it again")
+    tab.click("Confirm this session")
+    expect minutes_left(chair) == 555
+  })
+}
+
+test "a change that overtakes the chair's click stops the confirmation" {
+  play(() => {
+    Committee { chair, di, .. } = committee()
+    tab = chair.open_tab("/dates/{propose(chair, 9)}")
+    tab.set_network(:late_request(2s))
+    tab.click("Confirm this session")
+    di.send(Server.schedule.add(away(20)))
+    expect becomes_true(15s, () => tab.is_visible("I've reviewed it again"))
+    expect tab.has_text(css("body"), "Review it again.")
+    expect minutes_left(chair) == 600
+  })
+}
+
+test "the screen says why a date can't be confirmed" {
+  play(() => {
+    Committee { chair, ann, bo, .. } = committee()
+    set_terms(chair, hours: 3)
+    for person in [ann, bo] { person.send(Server.schedule.add(away(10))) }
+    tab = chair.open_tab("/dates/{propose(chair, 9)}")
+    expect tab.is_visible("The allowance doesn't cover this.") and tab.is_visible("Short by")
+    expect tab.texts(css(".decision dd")) == ["2 of 2", "3 h 45 min", "45 min"]
+
+    tab.visit("/dates/{propose(chair, 10)}")
+    expect tab.is_visible("Every department has to be represented.") and tab.is_visible("1 of 2")
+    expect not tab.is_visible("Confirm this session") and not tab.is_visible("Seat ann")
+  })
+}
+
+test "a member sees the seats, but can't change or confirm them" {
+  play(() => {
+    Committee { chair, ann, .. } = committee()
+    set_terms(chair, preference: :fewest_hours)
+    tab = ann.open_tab("/dates/{propose(chair, 9)}")
+    expect tab.texts(css(".seated b")) == ["bo", "di"]
+    expect tab.count(css("main button")) == 0
+  })
+}
