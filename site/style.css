@@ -16,6 +16,9 @@
 .shell > header { background: var(--navy); color: var(--foreground); --accent: #ffffff1f }
 .brand { font-family: var(--font-heading); font-size: 1.3rem }
 .brand svg { color: var(--gold) }
+nav a { position: relative }
+.attention { position: absolute; top: calc(50% - .3rem); inset-inline-end: .6rem; width: .6rem; height: .6rem; border-radius: 50%; background: var(--gold) }
+@media (width < 48rem) { .attention { top: .4rem } }
 .me a { display: flex; gap: .5rem; align-items: center; color: inherit; text-decoration: none }
 
 /* Signing in */

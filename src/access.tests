@@ -21,6 +21,7 @@ test "each route refuses those whom it isn't for" with scenarios {
     :shared("/_calls/departments/list"),
     :shared("/_calls/hours/*"),
     :shared("/_calls/review/*"),
+    :shared("/_calls/sessions/*"),
     :untested("/_calls/account/join"),  // It refuses everyone, as account.tests shows.
   ])
 }

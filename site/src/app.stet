@@ -9,6 +9,7 @@ import ./people_screen
 import ./reset_screens
 import ./review_screen
 import ./schedule_screen
+import ./sessions_screen
 import ./settings_screen
 import ./sign_in { Welcome }
 

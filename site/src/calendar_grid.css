@@ -10,6 +10,8 @@
 .event { display: block; padding: .25rem .4rem; border-radius: .3rem; font-size: .78rem; font-weight: 400; line-height: 1.3; text-align: start; white-space: normal }
 .shift { background: var(--paid-soft); color: var(--paid-text) }
 .absence { background: var(--away-stripes); color: var(--foreground) }
+.session { background: var(--primary); color: var(--primary-foreground); text-decoration: none }
+.session b { display: block }
 .skipped { background: none; color: var(--muted-foreground); text-decoration: line-through }
 
 @media (width < 48rem) {

@@ -4,12 +4,20 @@ import locale
 import time { Date }
 import widgets/menus
 import ../../share/schedules { Entry, Kind, Weekday }
+import ../../share/spans
 import ../../src/schedule
+import ../../src/sessions { Booking }
 import ./wording
 
 const days_shown = 28
 
-pub view CalendarGrid(entries: List<Entry>, today: Date, on.add: (Kind, Date), on.edit: Text) {
+pub view CalendarGrid(
+  entries: List<Entry>,
+  bookings: List<Booking>,
+  today: Date,
+  on.add: (Kind, Date),
+  on.edit: Text,
+) {
   var first = today.monday()
   live last = @first.plus_days(days_shown - 1) else @first
 
@@ -39,6 +47,11 @@ pub view CalendarGrid(entries: List<Entry>, today: Date, on.add: (Kind, Date), o
       >
         <DayMenu day={day} on.add={on.add((value, day))}/>
         <div class="events">
+          for booking in bookings if spans.day_of(booking.span.from) == day {
+            <a class="event session" href="/sessions">
+              <b>"Bargaining "</b>{wording.times(booking.span)}
+            </a>
+          }
           for entry in entries if entry.details.falls_on(day) {
             <EntryMenu entry={entry} day={day} on.edit={on.edit(entry.id)}/>
           }

@@ -5,6 +5,7 @@ import router
 import widgets/dialog
 import widgets/toasts
 import ../../src/account
+import ../../src/sessions
 import ./sign_in { SignInAgain }
 
 // Goes around every screen.
@@ -25,6 +26,7 @@ pub view Narrow(children: view()) in Layout { <main class="flow narrow">children
 // Goes around the screens that need an account.
 pub view Shell(children: view()) in Layout {
   live me = await Server.account.me()
+  live bookings = await Server.sessions.list()
 
   task live { await Server.follow_changes() }
 
@@ -34,6 +36,12 @@ pub view Shell(children: view()) in Layout {
       <nav>
         <NavLink href="/" sections={["", "dates", "find"]}>
           <Icon name={icons.list_ordered}/>"Dates"
+        </NavLink>
+        <NavLink href="/sessions" sections={["sessions"]}>
+          <Icon name={icons.calendar_check}/>"Sessions"
+          if @bookings.any(booking => not booking.problems.is_empty()) {
+            <i class="attention" role="img" aria-label="A session needs review"></i>
+          }
         </NavLink>
         <NavLink href="/schedule" sections={["schedule"]}>
           <Icon name={icons.calendar_days}/>"Schedule"

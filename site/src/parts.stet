@@ -26,9 +26,10 @@ pub fn percent(part: Int, whole: Int) -> F64 {
   if whole == 0 { 0.0 } else { 100.0 * F64(part) / F64(whole) }
 }
 
-// A session's day, times and place, with a link to it.
-pub view SessionHeading(href: Href, span: Span, place: Str) {
+// A session's day, times and place.
+pub view SessionHeading(span: Span, place: Str, href: Href? = none) {
   live day = spans.day_of(span.from)
+  live title = locale.date(@day, :full)
 
   <div class="session-heading">
     <div class="date-tile" aria-hidden="true">
@@ -36,7 +37,9 @@ pub view SessionHeading(href: Href, span: Span, place: Str) {
       <b>"{@day.day}"</b>
     </div>
     <div>
-      <h3><a href={href}>{locale.date(@day, :full)}</a></h3>
+      <h3>
+        if href is some(target) { <a href={target}>{@title}</a> } else { {@title} }
+      </h3>
       <p class="muted">{wording.times_and_place(span, place)}</p>
     </div>
   </div>

@@ -38,7 +38,7 @@ view ReviewScreen(id: Text) at "/dates/{id}" in Shell {
     await Server.confirming.confirm(id, @reviewed_revision, @seated_ids)
     @is_confirmed = true
     toasts.show("The session is confirmed.", kind: :success)
-    router.push("/")
+    router.push("/sessions")
   }
 
   <title>{wording.day_and_times(@plan.span)}</title>

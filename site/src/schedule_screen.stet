@@ -6,6 +6,7 @@ import widgets/dialog
 import ../../share/schedules { Entry, Kind }
 import ../../src/account
 import ../../src/schedule
+import ../../src/sessions
 import ./calendar_grid { CalendarGrid }
 import ./entry_form { EditEntryDialog, NewEntryDialog }
 import ./layout { Shell }
@@ -14,6 +15,8 @@ import ./wording
 view ScheduleScreen() at "/schedule" in Shell {
   live me = await Server.account.me()
   live entries = await Server.schedule.mine()
+  live bookings = await Server.sessions.list()
+  live mine = @bookings.filter(booking => booking.attendees.any(person => person.id == @me.id))
   var adding: (Kind, Date)? = none
   var editing_id: Text? = none
 
@@ -31,6 +34,7 @@ view ScheduleScreen() at "/schedule" in Shell {
     </button>
   </header>
   <CalendarGrid
+    bookings={@mine}
     entries={@entries}
     today={@me.today}
     on.add={@adding = value}

@@ -27,6 +27,8 @@ pub fn times_and_place(span: Span, place: Str) -> Text {
   text
 }
 
+pub fn all_times(parts: [Span]) -> Text { locale.list(parts.map(times)) }
+
 pub fn weekday(of_week: Weekday) -> Text { capitalized(of_week.name.first_bytes(3)) }
 
 pub fn capitalized(word: Str) -> Text { "{word[..1].upper_ascii()}{word[1..]}" }

@@ -1,0 +1,86 @@
+// The sessions that the chair has confirmed, and who needs time off for each.
+import server/backend { Now, User }
+import ../share/seating { Bench, Post }
+import ../share/spans { Minute, Span }
+import ./account
+import ./planning
+import ./state { Seat, Session, State }
+import ./workplace
+
+pub type Stage = upcoming | held | canceled
+
+pub data Attendee { key id: Text, name: Text, department: Text, post: Post, time_off: List<Span> }
+
+pub data Booking {
+  key id: Text,
+  span: Span,
+  place: Text,
+  stage: Stage,
+  attendees: List<Attendee>,
+  minutes: Int,
+  problems: List<Text>,  // What has changed since it was confirmed, if it's still to come.
+}
+
+// Gives the earliest first. A canceled session is listed until its time, so that nobody turns up.
+export query list(_: User, db: State, now: Now) -> List<Booking> {
+  clock = workplace.clock_at(db.terms, now)
+  db.sessions.all()
+    .to_list()
+    .filter_map(
+      ((id, session)) => stage_of(session, clock).map(stage => booking(db, id, session, stage))
+    )
+    .sorted_by(it => it.span.from)
+}
+
+fn stage_of(session: Session, clock: Minute) -> Stage? {
+  match session.status {
+    :confirmed(_) => if clock < session.span.from { :upcoming } else { :held }
+    :canceled if clock < session.span.to => :canceled
+    :canceled | :proposed => none
+  }
+}
+
+fn booking(db: State, id: Str, session: Session, stage: Stage) -> Booking {
+  attendees = session.seats().map(seat => Attendee {
+    id: seat.person_id,
+    name: account.name_of(db, seat.person_id),
+    department: seat.department,
+    post: seat.post,
+    time_off: seat.time_off,
+  })
+
+  problems: List<Text> = if stage is :upcoming { problems_with(db, session) } else { [] }
+  Booking {
+    id,
+    span: session.span,
+    place: session.place,
+    stage,
+    attendees,
+    minutes: session.charge(),
+    problems,
+  }
+}
+
+fn problems_with(db: State, session: Session) -> List<Text> {
+  (seats, benches) = (session.seats(), planning.benches(db, session.span))
+  var problems =
+    seats.filter_map(seat => problem_with(seat, account.name_of(db, seat.person_id), benches))
+  for bench in benches {
+    if not seats.any(seat => seat.department_id == bench.department_id) {
+      problems.push("Nobody is seated for {bench.department}.")
+    }
+  }
+
+  problems
+}
+
+fn problem_with(seat: Seat, name: Str, benches: [Bench]) -> Text? {
+  bench = benches.first_where(it => it.department_id == seat.department_id)
+    else return "{seat.department} is no longer a department."
+  people = bench.people()
+  person = people.first_where(it => it.id == seat.person_id)
+    else return "{name} no longer speaks for {seat.department}."
+  if person.availability.is_away { return "{name} is now away." }
+  if person.availability.time_off != seat.time_off { return "{name}'s shifts have changed." }
+  none
+}

@@ -1,0 +1,81 @@
+import calls { Seen }
+import test_tabs { css }
+import server/scenarios { wait }
+import ../share/schedules { away, shift }
+import ./departments
+import ./fixtures { Committee, committee, minutes_left, propose, reviewed }
+import ./main { play }
+import ./people
+import ./schedule
+
+with scenarios
+
+test "each session shows who needs time off, and each member their own part" with test_tabs {
+  play(() => {
+    Committee { chair, ann, bo, cy, di } = committee()
+    chair.send(reviewed(chair, propose(chair, 10), [bo, di]))
+    chair.send(reviewed(chair, propose(chair, 9), [ann, cy]))
+    _ = propose(chair, 11)
+
+    tab = cy.open_tab("/sessions")
+    expect tab.texts(css(".cost strong")) == ["3 h 45 min", "30 min"]
+    expect tab.texts(css(".released strong")) == ["ann", "cy", "di"]
+    expect tab.texts(css(".time-off"))
+      == ["9 AM – 12 PM · 3 h", "9 AM – 9:45 AM · 45 min", "11:30 AM – 12 PM · 30 min"]
+    expect tab.is_visible("In their own time: bo (Kitchen alternate)")
+    expect tab.texts(css(".own-part")) == ["You're attending, with 9 AM – 9:45 AM off work."]
+    expect tab.count(css(".buttons, .alert, .attention")) == 0
+
+    tab.click("Schedule")
+    expect tab.count(css(".session")) == 1
+    expect tab.texts(css(`[aria-label="Tue, Mar 9"] .session`)) == ["Bargaining 9 AM – 12 PM"]
+  })
+}
+
+test "a later absence flags the session, and reseating keeps the chair's other picks"
+    with test_tabs {
+  play(() => {
+    Committee { chair, ann, di, .. } = committee()
+    chair.send(reviewed(chair, propose(chair, 9), [ann, di]))
+    ann.send(Server.schedule.add(away(9)))
+    tab = chair.open_tab("/sessions")
+    expect tab.is_visible("ann is now away. The chair needs to review this session.")
+    expect tab.count(css(".attention")) == 1 and minutes_left(chair) == 390
+
+    tab.click("Review Tue, Mar 9, 9 AM – 12 PM")
+    expect tab.texts(css(".seated b")) == ["bo", "di"]
+    expect tab.texts(css(".decision dd")) == ["2 of 2", "30 min", "9 h 30 min"]
+    tab.click("Confirm it again")
+    expect tab.count(css(".alert, .attention")) == 0 and minutes_left(chair) == 570
+
+    tab.click("Cancel Tue, Mar 9, 9 AM – 12 PM")
+    tab.click("Cancel it")
+    expect tab.is_visible("Canceled") and minutes_left(chair) == 600
+  })
+}
+
+test "every kind of change flags a session, until it has been held" {
+  play(() => {
+    Committee { chair, bo, cy, .. } = committee()
+    cy.send(Server.schedule.add(shift(1, "06:00", "09:45")))
+    chair.send(reviewed(chair, propose(chair, 1, "09:30"), [bo, cy]))
+    bo.send(Server.schedule.add(shift(1, "11:00", "13:00")))
+    chair.send(Server.people.set_disabled(cy.send(Server.account.me()).id, true))
+    _ = chair.send(Server.departments.add(departments.Details { name: "Laundry" }))
+    expect bo.send(Server.sessions.list())[0].problems == [
+      "bo's shifts have changed.",
+      "cy no longer speaks for Stores.",
+      "Nobody is seated for Laundry.",
+    ]
+
+    chair.send(
+      Server.departments.remove(Seen.of(chair.send(Server.departments.list())[0].department))
+    )
+    expect bo.send(Server.sessions.list())[0].problems[0] == "Kitchen is no longer a department."
+
+    wait(1h)
+    held = copy bo.send(Server.sessions.list())[0]
+    expect held.stage is :held and held.problems.is_empty() and held.minutes == 15
+    expect held.attendees.map(it => it.department) == ["Kitchen", "Stores"]
+  })
+}
