@@ -13,9 +13,13 @@
 }
 
 /* The frame */
-.shell > header { background: var(--navy); color: var(--foreground); --accent: #ffffff1f }
+.shell > header { background: var(--navy); color: var(--foreground) }
+.shell > header nav { background: var(--navy) }
+.shell > header nav a { color: #c3cee2 }
+.shell > header nav a:is(:hover, [aria-current]) { background: #ffffff1c; color: #fff }
+.shell > header nav [aria-current] svg { color: var(--gold) }
 .brand { font-family: var(--font-heading); font-size: 1.3rem }
-.brand svg { color: var(--gold) }
+.brand svg { background: var(--gold); color: var(--navy) }
 nav a { position: relative }
 .attention { position: absolute; top: calc(50% - .3rem); inset-inline-end: .6rem; width: .6rem; height: .6rem; border-radius: 50%; background: var(--gold) }
 @media (width < 48rem) { .attention { top: .4rem } }
@@ -35,6 +39,7 @@ nav a { position: relative }
 fieldset[name=code] { display: contents }
 
 /* What several screens share */
+.card p, .notice p, .session-heading h3 { max-width: none; margin-block: 0 }
 .card-title { --gap: .25rem; flex-wrap: nowrap }
 .card-title > :first-child { flex: 1; min-width: 0; overflow-wrap: anywhere }
 .person { display: flex; gap: .625rem; align-items: center; min-width: 0 }
@@ -44,8 +49,9 @@ fieldset[name=code] { display: contents }
 .vacant { border: 1px dashed var(--muted-foreground); background: none }
 .short-form { max-width: 34rem }
 .pair { display: grid; grid-auto-flow: column; grid-auto-columns: minmax(0, 1fr); gap: .75rem }
-.weekdays { display: flex; flex-flow: row wrap; gap: .5rem .875rem }
-.weekdays label { gap: .3rem }
+.weekdays { display: flex; flex-flow: row wrap; gap: .25rem }
+.weekdays label { display: flex; flex: 1; flex-direction: column; gap: .2rem; align-items: center; padding-block: .5rem .3rem; border-radius: .4rem; background: var(--muted) }
+.weekdays > :not(label, legend) { order: 1; width: 100% }
 .notice { display: flex; flex-flow: row wrap; gap: .5rem 1rem; align-items: center; justify-content: space-between }
 .cards { display: grid; gap: .75rem; padding: 0; list-style: none }
 .cards > li { margin: 0 }

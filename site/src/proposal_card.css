@@ -1,5 +1,5 @@
 .proposal { display: grid; grid-template-columns: 1fr auto auto; row-gap: .875rem; align-items: center }
-.cheapest { border-color: var(--success); box-shadow: inset 4px 0 0 var(--success) }
+.cheapest { border-color: var(--success) }
 .verdict { display: flex; gap: .75rem; align-items: center }
 .actions { grid-area: 1 / 3; margin-inline-start: 1.25rem; --gap: .25rem; flex-wrap: nowrap }
 .seats { grid-column: 1 / -1; display: grid; grid-template-columns: repeat(auto-fit, minmax(8.5rem, 1fr)); gap: .375rem; margin: 0; padding: 0 }
