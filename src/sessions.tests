@@ -79,3 +79,23 @@ test "every kind of change flags a session, until it has been held" {
     expect held.attendees.map(it => it.department) == ["Kitchen", "Stores"]
   })
 }
+
+test "the request to the employer names just those who need time off" with test_tabs {
+  play(() => {
+    Committee { chair, bo, cy, .. } = committee()
+    chair.send(reviewed(chair, propose(chair, 9), [bo, cy]))
+    tab = chair.open_tab("/sessions")
+    tab.click("Time-off request for Tue, Mar 9, 9 AM – 12 PM")
+    tab.click("Copy")
+    expect tab.copied() == """
+      Please release these members from work for the bargaining session on Tuesday, March 9, 2027:
+
+      - cy, Stores: 9 AM – 9:45 AM (45 min)
+
+      That uses 45 min of the committee's paid allowance.
+
+      Chair
+      for the bargaining committee
+      """
+  })
+}

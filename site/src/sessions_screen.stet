@@ -10,6 +10,7 @@ import ../../src/confirming
 import ../../src/sessions { Attendee, Booking }
 import ./layout { Shell }
 import ./parts { SessionHeading }
+import ./request_letter { RequestDialog }
 import ./wording
 
 view SessionsScreen() at "/sessions" in Shell {
@@ -65,7 +66,7 @@ view BookingCard(booking: Booking, me: Me) {
       </p>
     }
     if booking.stage is not :canceled { <Attendees everyone={booking.attendees}/> }
-    if @is_upcoming and me.is_chair { <ChairsButtons booking={booking}/> }
+    if @is_upcoming and me.is_chair { <ChairsButtons booking={booking} me={me}/> }
   </li>
 }
 
@@ -99,7 +100,8 @@ view Attendees(everyone: List<Attendee>) {
 
 fn introduced(person: Attendee) -> Text { "{person.name} ({person.department} {person.post.name})" }
 
-view ChairsButtons(booking: Booking) {
+view ChairsButtons(booking: Booking, me: Me) {
+  var is_writing = false
   live name = wording.day_and_times(booking.span)
 
   fn cancel() {
@@ -124,8 +126,16 @@ view ChairsButtons(booking: Booking) {
     >
       "Review the seats"
     </a>
+    if booking.minutes > 0 and booking.problems.is_empty() {
+      <button aria-label="Time-off request for {@name}" on.click={@is_writing = true}>
+        <Icon name={icons.file_text}/>"Time-off request"
+      </button>
+    }
     <button class="ghost end" aria-label="Cancel {@name}" on.click={await cancel()}>
       "Cancel session"
     </button>
   </div>
+  if @is_writing {
+    <RequestDialog booking={booking} signed_by={me.name} on.close={@is_writing = false}/>
+  }
 }

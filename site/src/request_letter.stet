@@ -1,0 +1,52 @@
+// A letter that asks the employer to release people for a session.
+import locale
+import widgets/dialog
+import widgets/toasts
+import ../../share/durations
+import ../../share/spans
+import ../../src/sessions { Booking }
+import ./wording
+
+pub view RequestDialog(booking: Booking, signed_by: Str, on.close) {
+  live text = letter(booking, signed_by)
+
+  fn copy_text() {
+    if await Clipboard.write(@text) {
+      toasts.show("The request is copied.", kind: :success)
+    } else {
+      toasts.show("This browser wouldn't copy it. Select the text instead.", kind: :error)
+    }
+  }
+
+  <dialog.Dialog aria-label="Time-off request" class="request" on.close={on.close()}>
+    <div class="stack">
+      <h2>"Time-off request"</h2>
+      <p class="letter">{@text}</p>
+      <div class="row buttons">
+        <button class="ghost" on.click={on.close()}>"Close"</button>
+        <button class="end" on.click={Window.print()}>"Print"</button>
+        <button class="primary" on.click={await copy_text()}>"Copy"</button>
+      </div>
+    </div>
+  </dialog.Dialog>
+}
+
+// It leaves out those who attend in their own time, which is none of the employer's business.
+fn letter(booking: Booking, signed_by: Str) -> Text {
+  day = locale.date(spans.day_of(booking.span.from), :full)
+  lines = booking.attendees.filter(person => not person.time_off.is_empty()).map(person => {
+    length = durations.text(spans.total_minutes(person.time_off))
+    "- {person.name}, {person.department}: {wording.all_times(person.time_off)} ({length})"
+  })
+
+  """
+    Please release these members from work for the bargaining session on {day}:
+
+    {lines.join("\n")}
+
+    That uses {durations.text(booking.minutes)} of the committee's paid allowance.
+
+    {signed_by}
+    for the bargaining committee
+    """
+}
