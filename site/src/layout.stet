@@ -47,6 +47,7 @@ pub view Shell(children: view()) in Layout {
         <NavLink href="/schedule" sections={["schedule"]}>
           <Icon name={icons.calendar_days}/>"Schedule"
         </NavLink>
+        <NavLink href="/hours" sections={["hours"]}><Icon name={icons.hourglass}/>"Hours"</NavLink>
         <NavLink href="/committee" sections={["committee", "people", "settings"]}>
           <Icon name={icons.users}/>"Committee"
         </NavLink>
