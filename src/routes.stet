@@ -7,6 +7,7 @@ import ./agreement
 import ./confirming
 import ./dates
 import ./departments
+import ./finder
 import ./hours
 import ./people
 import ./reset
@@ -29,6 +30,7 @@ pub fn add(edit router: backend.Router) {
   confirming.add_routes(edit router)
   dates.add_routes(edit router)
   departments.add_routes(edit router)
+  finder.add_routes(edit router)
   hours.add_routes(edit router)
   people.add_routes(edit router)
   reset.add_routes(edit router)

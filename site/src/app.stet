@@ -5,6 +5,7 @@ import ./layout { Layout }
 import ./account_screen
 import ./committee_screen
 import ./dates_screen
+import ./finder_screen
 import ./hours_screen
 import ./people_screen
 import ./reset_screens

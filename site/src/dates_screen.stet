@@ -31,6 +31,7 @@ view DatesScreen() at "/" in Shell {
       <p>"Ranked by the paid hours that it takes to seat every department."</p>
     </hgroup>
     if @me.is_chair {
+      <a class="button" href="/find"><Icon name={icons.search}/>"Find a better time"</a>
       <button class="primary" on.click={@is_adding = true}>
         <Icon name={icons.plus}/>"Add dates"
       </button>

@@ -1,0 +1,39 @@
+// What other times would cost, for when the chair wants to make a counter-proposal.
+import time { Date }
+import server/backend { Now, Staff }
+import ../share/seating
+import ../share/spans { Span }
+import ./planning
+import ./state { State }
+import ./workplace
+
+pub type SessionHours = Int where 1 <= it <= 12, "Choose from 1 to 12 hours."
+
+// A time is closed if it has passed, or overlaps a confirmed session.
+pub type Outcome = costs(Int) | no_quorum | closed
+
+pub data Slot { span: Span, outcome: Outcome }
+pub data Day { date: Date, slots: List<Slot> }
+
+const days_searched = 14
+const start_hours = [7, 8, 9, 10, 11, 12, 13, 14, 15, 16, 17, 18]
+
+export query search(_: Staff, db: State, now: Now, from: Date?, hours: SessionHours) -> List<Day> {
+  first_day = from else spans.day_of(workplace.clock_at(db.terms, now))
+  first_day.through(first_day.plus_days(days_searched - 1) else first_day).map(date => {
+    midnight = spans.whole_day(date).from
+    slots = start_hours.map(hour => {
+      span = Span { from: midnight + hour * 60, to: midnight + (hour + hours) * 60 }
+      Slot { span, outcome: outcome_of(db, span, now) }
+    })
+
+    Day { date, slots }
+  })
+}
+
+fn outcome_of(db: State, span: Span, now: Moment) -> Outcome {
+  if db.has_clash("", span) or workplace.refusal(db.terms, span, now) is not none { return :closed }
+  minutes =
+    seating.minutes_used(planning.benches(db, span), db.terms.preference) else return :no_quorum
+  :costs(minutes)
+}
