@@ -30,9 +30,12 @@ test "the chair invites a co-chair, demotes them, and disables them" with scenar
 
     ann = signed_in("ann")
     expect ann.send(Server.people.list()).size == 2
-    office.click("Make ann@example.com member")
+    for target in ["Change ann@example.com", "Make a member"] { office.click(target) }
     expect ann.send(Server.people.list()) fails e and e.kind is :forbidden
-    office.click("Disable ann@example.com")
+    for target in ["Change ann@example.com", "Disable the account", "Disable"] {
+      office.click(target)
+    }
+
     expect ann.send(Server.people.list()) fails e and e.kind is :signed_out
   })
 }

@@ -1,73 +1,80 @@
 // The chair's list of accounts. For anyone else the query is refused, and they get the error page.
-import ../../src/account
+import avatar { Avatar }
+import icons { Icon }
+import extra/data_table { column }
+import widgets/dialog
+import widgets/menus
+import widgets/toasts
 import ../../src/people { Person }
 import ../../src/roles { Role }
 import ./layout { Field, Shell }
+import ./wording
 
 view PeopleScreen() at "/people" in Shell {
   live everyone = await Server.people.list()
+  live columns = [column("name", "Name"), column("email", "Email"), column("role", "Role"), data_table.actions_column("Actions")]
+  live table = data_table.table(@everyone, person => person.id, @columns, default_sort: "name")
 
   <title>"People"</title>
-  <h1>"People"</h1>
-  <ul class="list">
-    for person in @everyone { <PersonRow person={person}/> }
-  </ul>
-  <h2>"Invite someone"</h2>
+  <hgroup>
+    <h1>"People"</h1>
+    <p>"Invite each member, and then give them a post in the " <a href="/committee">"committee"</a> "."</p>
+  </hgroup>
+  <InvitationForm/>
+  <data_table.DataTable table={@table} label="People">
+    view cell(person, field) {
+      match field {
+        "name" => <span class="person"><Avatar name={person.name}/>{person.name}</span>
+        "email" => "{person.email}"
+        "role" => <span class="row">
+          {wording.capitalized(person.role.name)}
+          if person.is_invited { <span class="badge warning">"Invited"</span> }
+          if person.is_disabled { <span class="badge">"Disabled"</span> }
+        </span>
+        else => if person.may_change { <PersonMenu person={person}/> }
+      }
+    }
+  </data_table.DataTable>
+}
+
+view InvitationForm() {
   <form
-    class="card"
+    class="card invitation"
     on.submit={
       await Server.people.invite(form)
       form.reset()
+      toasts.show("The invitation is on its way.", kind: :success)
     }
   >
     <Field label="Their name" name="name" required autocomplete="off"/>
     <Field label="Their email" name="email" type="email" required autocomplete="off"/>
     <label>
       "Their role"
-      <select name="role">
-        for role in Role.all key role {
-          <option value={role}>{role.name}</option>
-        }
-      </select>
+      <select name="role">for role in Role.all { <option value={role}>{wording.capitalized(role.name)}</option> }</select>
     </label>
-    <p class="muted">"A chair can demote or disable any other chair, including you."</p>
     <button class="primary">"Invite"</button>
+    <p class="muted">"A chair can confirm sessions, and can demote or disable any other chair, including you."</p>
   </form>
 }
 
-view PersonRow(person: Person) {
-  <li tabindex="-1">
-    <div>
-      "{person.name} ({person.email})"
-      <small>
-        {person.role.name}
-        if person.is_invited { ", invited" }
-      </small>
-    </div>
-    if person.may_change {
-      for role in Role.all.filter(it => it != person.role) key role {
-        <button
-          aria-label="Make {person.email} {role.name}"
-          on.click={await Server.people.set_role(person.id, role)}
-        >
-          "Make {role.name}"
-        </button>
-      }
-      verb = if person.is_disabled { "Enable" } else { "Disable" }
-      <button
-        aria-label="{verb} {person.email}"
-        on.click={await Server.people.set_disabled(person.id, not person.is_disabled)}
-      >
-        {verb}
-      </button>
-      if person.is_invited {
-        <button
-          aria-label="Delete {person.email}"
-          on.click={await Server.people.withdraw(person.id)}
-        >
-          "Delete"
-        </button>
-      }
+view PersonMenu(person: Person) {
+  live other_role = if person.role is :chair { Role.member } else { Role.chair }
+
+  fn disable() {
+    if await dialog.confirm("Disable {person.name}?", "They'll be signed out, and will lose any post.", accept: "Disable", is_destructive: true) {
+      await Server.people.set_disabled(person.id, true)
     }
-  </li>
+  }
+
+  <menus.Menu class="ghost icon" aria-label="Change {person.email}">
+    view label() { <Icon name={icons.ellipsis}/> }
+    <menus.MenuItem on.click={await Server.people.set_role(person.id, @other_role)}>"Make a {@other_role.name}"</menus.MenuItem>
+    if person.is_invited {
+      <menus.MenuItem on.click={await Server.people.withdraw(person.id)}>"Withdraw the invitation"</menus.MenuItem>
+    } else if person.is_disabled {
+      <menus.MenuItem on.click={await Server.people.set_disabled(person.id, false)}>"Enable the account"</menus.MenuItem>
+    } else {
+      <menus.MenuItem on.click={await disable()}>"Disable the account"</menus.MenuItem>
+    }
+  </menus.Menu>
 }
