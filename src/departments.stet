@@ -13,7 +13,9 @@ pub data Details {
 }
 
 pub data Department { key id: Text, details: Details }
-pub data Holder { name: Text }
+
+// `updated_at` is when they last changed their schedule.
+pub data Holder { name: Text, updated_at: Moment? }
 pub data Listed { department: Department, delegate: Holder?, alternate: Holder? }
 
 export query list(_: User, db: State) -> List<Listed> {
@@ -24,7 +26,9 @@ export query list(_: User, db: State) -> List<Listed> {
   })
 }
 
-fn holder(db: State, person_id: Str) -> Holder { Holder { name: account.name_of(db, person_id) } }
+fn holder(db: State, person_id: Str) -> Holder {
+  Holder { name: account.name_of(db, person_id), updated_at: db.updates.get(person_id)?.at }
+}
 
 fn details_of(saved: state.Department) -> Details {
   Details { name: saved.name, delegate_id: saved.delegate_id, alternate_id: saved.alternate_id }

@@ -1,8 +1,10 @@
 import test_tabs { css }
-import server/scenarios
+import server/scenarios { wait }
+import ../share/schedules { away }
 import ./account { signed_in }
 import ./main { play }
 import ./people { invited }
+import ./schedule
 
 with scenarios
 
@@ -23,8 +25,12 @@ test "the chair adds, edits and removes a department" with test_tabs {
     tab.type("Alternate", bo_id)
     tab.click("Save")
 
+    ann.send(Server.schedule.add(away(9)))
+    wait(5m)
     anns_tab = ann.open_tab("/committee")
     expect anns_tab.texts(css(".person strong")) == ["ann", "bo"]
+    expect anns_tab.texts(css(".person small"))
+      == ["Delegate · updated 5 minutes ago", "Alternate · no schedule yet"]
     expect not anns_tab.is_visible("Edit Kitchen")
 
     tab.click("Remove Kitchen")

@@ -3,6 +3,7 @@ import avatar { Avatar }
 import calls
 import icons { Icon }
 import widgets/dialog
+import widgets/relative_time
 import ../../src/account
 import ../../src/departments { Holder, Listed }
 import ./department_form { DepartmentDialog }
@@ -74,7 +75,17 @@ view PostRow(title: Str, holder: Holder?) {
   <div class="person">
     if holder is some(person) {
       <Avatar name={person.name}/>
-      <div><strong>{person.name}</strong><small>{title}</small></div>
+      <div>
+        <strong>{person.name}</strong>
+        <small>
+          "{title} · "
+          if person.updated_at is some(at) {
+            "updated " <relative_time.RelativeTime at={at}/>
+          } else {
+            <span class="warning">"no schedule yet"</span>
+          }
+        </small>
+      </div>
     } else {
       <span class="avatar vacant"></span>
       <div><strong class="warning">"Vacant"</strong><small>{title}</small></div>
