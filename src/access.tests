@@ -66,8 +66,9 @@ fn set_up_users(name: Str) -> Customer {
     staff: [copy chair],
     staff_only: [
       "/_calls/people/*", "/_calls/agreement/update", "/_calls/confirming/*", "/_calls/finder/*",
-      "/_calls/dates/add", "/_calls/dates/remove", "/_calls/agreement/zone_names",
-      "/_calls/departments/add", "/_calls/departments/update", "/_calls/departments/remove",
+      "/_calls/dates/add", "/_calls/dates/remove", "/_calls/dates/set_place",
+      "/_calls/agreement/zone_names", "/_calls/departments/add", "/_calls/departments/update",
+      "/_calls/departments/remove",
     ],
     refused: [(signed_out, "/_calls/account/me")],
     leavers: [(leaver, chair.new_call(Server.people.set_disabled(leaver_id, true)))],

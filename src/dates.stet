@@ -1,14 +1,14 @@
 // The dates that the employer has proposed, ranked by the paid hours that each would use.
-import calls
+import calls { Edit }
 import time { Date, TimeOfDay }
 import server/backend { Now, Staff, Tx, User }
 import ../share/seating { Bench, Preference }
 import ../share/spans { Span }
 import ./planning
-import ./state { Session, State }
+import ./state { Place, Session, State }
 import ./workplace
 
-pub data Offer { day: Date, starts: TimeOfDay, ends: TimeOfDay, place: state.Place = "" }
+pub data Offer { day: Date, starts: TimeOfDay, ends: TimeOfDay, place: Place = "" }
 
 // `minutes` is none if there's no quorum.
 pub data Proposal {
@@ -77,6 +77,24 @@ export mutation add(_: Staff, edit db: State, edit tx: Tx, offer: Offer) -> Text
   id = tx.new_id()
   db.sessions.insert(id, Session { span, place: offer.place, status: :proposed })
   id
+}
+
+// The place is often settled after the date, and doesn't affect who can attend.
+export mutation set_place(
+  _: Staff,
+  edit db: State,
+  edit tx: Tx,
+  id: Text,
+  change: Edit<Place>,
+) -> Place {
+  session = planning.find_session(db, id)
+  if workplace.has_started(db.terms, session.span, tx.now) {
+    fail calls.invalid("That time has already passed.")
+  }
+
+  place = change.over(session.place)
+  db.sessions.put(id, Session { ..session, place })
+  place
 }
 
 // A date's times are never edited, so its id is enough to say what the chair saw.

@@ -12,7 +12,7 @@ pub data Change { person_id: Text, name: Text, previous_revision: Int }
 // All that the chair decides on. It's one query, so that `revision` is true of the rest.
 pub data Review {
   span: Span,
-  place: Text,
+  place: state.Place,
   benches: List<Bench>,
   preference: Preference,
   confirmed_ids: List<Text>,  // Who attends, if it has been confirmed before.

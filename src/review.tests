@@ -1,7 +1,7 @@
 import test_tabs { css }
 import server/scenarios { becomes_true }
 import ../share/schedules { away }
-import ./fixtures { Committee, committee, minutes_left, propose, set_terms }
+import ./fixtures { Committee, committee, minutes_left, propose, reviewed, set_terms }
 import ./main { play }
 import ./schedule
 
@@ -79,5 +79,18 @@ test "a member sees the seats, but can't change or confirm them" {
     tab = ann.open_tab("/dates/{propose(chair, 9)}")
     expect tab.texts(css(".seated b")) == ["bo", "di"]
     expect tab.count(css("main button")) == 0
+  })
+}
+
+test "the chair gives a confirmed session its place" {
+  play(() => {
+    Committee { chair, ann, cy, .. } = committee()
+    id = propose(chair, 9)
+    chair.send(reviewed(chair, id, [ann, cy]))
+    tab = chair.open_tab("/dates/{id}")
+    tab.click("Change the place")
+    tab.type("Place", "Union hall")
+    tab.click("Save")
+    expect ann.open_tab("/sessions").is_visible("9 AM – 12 PM · Union hall")
   })
 }

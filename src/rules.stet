@@ -99,8 +99,9 @@ fn State.is_within_allowance(self) -> Bool { @charged_minutes <= @terms.allowanc
 
 // Tests the id, the time and the confirmation of each session that a change confirms or reseats.
 fn all_confirmed(before: State, after: State, holds: fn(Str, Span, Confirmation) -> Bool) -> Bool {
-  after.sessions.all_changes(before.sessions, (id, _, changed) => {
+  after.sessions.all_changes(before.sessions, (id, previous, changed) => {
     session = changed else return true
+    if previous?.span == session.span and previous?.status == session.status { return true }
     :confirmed(confirmation) = session.status else return true
     holds(id, session.span, confirmation)
   })

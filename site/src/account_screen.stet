@@ -10,7 +10,12 @@ view AccountScreen() at "/account" in Shell {
 
   <title>"Your account"</title>
   <h1>"Your account"</h1>
-  <form class="card short-form" edits={edit @name} key={@me.id} on.submit={await Server.account.rename(form)}>
+  <form
+    class="card short-form"
+    edits={edit @name}
+    key={@me.id}
+    on.submit={await Server.account.rename(form)}
+  >
     <Field label="Your name" value={edit @name} required autocomplete="name"/>
     <button>"Change name"</button>
   </form>

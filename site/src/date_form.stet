@@ -1,10 +1,12 @@
-// The form with which the chair enters a date.
+// The forms with which the chair enters a date, and changes its place.
+import editing { Draft }
 import time { Date, TimeOfDay }
 import widgets/dialog
 import widgets/toasts
 import ../../share/spans
 import ../../src/dates
-import ./layout { Field }
+import ../../src/state { Place }
+import ./layout { DialogButtons, Field }
 import ./wording
 
 // It stays open and keeps its times, since an employer usually offers several dates at once.
@@ -30,6 +32,25 @@ pub view NewDateDialog(day: Date, starts: TimeOfDay, ends: TimeOfDay, on.close) 
         <button type="button" on.click={on.close()}>"Close"</button>
         <button class="primary">"Add this date"</button>
       </footer>
+    </form>
+  </dialog.Dialog>
+}
+
+pub view PlaceDialog(id: Text, saved: Place, on.close) {
+  var draft = Draft.of(saved)
+
+  <dialog.Dialog aria-label="Where it's held" on.close={on.close()}>
+    <form
+      edits={edit @draft}
+      key={id}
+      on.submit={
+        await Server.dates.set_place(id, form)
+        on.close()
+      }
+    >
+      <h2>"Where it's held"</h2>
+      <Field label="Place" value={edit @draft} autofocus/>
+      <DialogButtons on.cancel={on.close()}/>
     </form>
   </dialog.Dialog>
 }

@@ -12,13 +12,19 @@ import ./wording
 
 view PeopleScreen() at "/people" in Shell {
   live everyone = await Server.people.list()
-  live columns = [column("name", "Name"), column("email", "Email"), column("role", "Role"), data_table.actions_column("Actions")]
+  live columns = [
+    column("name", "Name"), column("email", "Email"), column("role", "Role"),
+    data_table.actions_column("Actions"),
+  ]
   live table = data_table.table(@everyone, person => person.id, @columns, default_sort: "name")
 
   <title>"People"</title>
   <hgroup>
     <h1>"People"</h1>
-    <p>"Invite each member, and then give them a post in the " <a href="/committee">"committee"</a> "."</p>
+    <p>
+      "Invite each member, and then give them a post in the "
+      <a href="/committee">"committee"</a> "."
+    </p>
   </hgroup>
   <InvitationForm/>
   <data_table.DataTable table={@table} label="People">
@@ -50,10 +56,16 @@ view InvitationForm() {
     <Field label="Their email" name="email" type="email" required autocomplete="off"/>
     <label>
       "Their role"
-      <select name="role">for role in Role.all { <option value={role}>{wording.capitalized(role.name)}</option> }</select>
+      <select name="role">
+        for role in Role.all {
+          <option value={role}>{wording.capitalized(role.name)}</option>
+        }
+      </select>
     </label>
     <button class="primary">"Invite"</button>
-    <p class="muted">"A chair can confirm sessions, and can demote or disable any other chair, including you."</p>
+    <p class="muted">
+      "A chair can confirm sessions, and can demote or disable any other chair, including you."
+    </p>
   </form>
 }
 
@@ -61,18 +73,29 @@ view PersonMenu(person: Person) {
   live other_role = if person.role is :chair { Role.member } else { Role.chair }
 
   fn disable() {
-    if await dialog.confirm("Disable {person.name}?", "They'll be signed out, and will lose any post.", accept: "Disable", is_destructive: true) {
+    if await dialog.confirm(
+      "Disable {person.name}?",
+      "They'll be signed out, and will lose any post.",
+      accept: "Disable",
+      is_destructive: true,
+    ) {
       await Server.people.set_disabled(person.id, true)
     }
   }
 
   <menus.Menu class="ghost icon" aria-label="Change {person.email}">
     view label() { <Icon name={icons.ellipsis}/> }
-    <menus.MenuItem on.click={await Server.people.set_role(person.id, @other_role)}>"Make a {@other_role.name}"</menus.MenuItem>
+    <menus.MenuItem on.click={await Server.people.set_role(person.id, @other_role)}>
+      "Make a {@other_role.name}"
+    </menus.MenuItem>
     if person.is_invited {
-      <menus.MenuItem on.click={await Server.people.withdraw(person.id)}>"Withdraw the invitation"</menus.MenuItem>
+      <menus.MenuItem on.click={await Server.people.withdraw(person.id)}>
+        "Withdraw the invitation"
+      </menus.MenuItem>
     } else if person.is_disabled {
-      <menus.MenuItem on.click={await Server.people.set_disabled(person.id, false)}>"Enable the account"</menus.MenuItem>
+      <menus.MenuItem on.click={await Server.people.set_disabled(person.id, false)}>
+        "Enable the account"
+      </menus.MenuItem>
     } else {
       <menus.MenuItem on.click={await disable()}>"Disable the account"</menus.MenuItem>
     }

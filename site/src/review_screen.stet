@@ -1,4 +1,5 @@
 // One date, department by department. This is where the chair confirms it.
+import icons { Icon }
 import locale
 import router
 import widgets/toasts
@@ -7,14 +8,16 @@ import ../../share/seating { Bench, Candidate }
 import ../../share/spans
 import ../../src/account
 import ../../src/confirming
-import ../../src/review { Change }
+import ../../src/review { Change, Review }
 import ./bench_rows { BenchRows, TimeAxis }
+import ./date_form { PlaceDialog }
 import ./layout { Shell }
 import ./wording
 
 view ReviewScreen(id: Text) at "/dates/{id}" in Shell {
   live me = await Server.account.me()
   live plan = await Server.review.of(id)
+  live may_change = @me.is_chair and @plan.refusal is none
 
   // The screen follows other people's changes, but this only moves when the chair says that they've
   // looked again. The server refuses to confirm on any revision but its latest.
@@ -41,12 +44,7 @@ view ReviewScreen(id: Text) at "/dates/{id}" in Shell {
     router.push("/sessions")
   }
 
-  <title>{wording.day_and_times(@plan.span)}</title>
-  <hgroup>
-    <h1>{locale.date(spans.day_of(@plan.span.from), :full)}</h1>
-    <p>{wording.times_and_place(@plan.span, @plan.place)}</p>
-  </hgroup>
-
+  <Heading id={id} plan={@plan} may_edit={@may_change}/>
   <div class="card benches">
     <TimeAxis session={@plan.span}/>
     for bench in @plan.benches {
@@ -55,7 +53,7 @@ view ReviewScreen(id: Text) at "/dates/{id}" in Shell {
         session={@plan.span}
         seated_ids={@seated_ids}
         changed_ids={@missed.map(change => copy change.person_id)}
-        may_pick={@me.is_chair and @plan.refusal is none}
+        may_pick={@may_change}
         on.pick={@picked_ids[bench.department_id] = value}
       />
     }
@@ -90,8 +88,36 @@ view ReviewScreen(id: Text) at "/dates/{id}" in Shell {
   </div>
 }
 
+view Heading(id: Text, plan: Review, may_edit: Bool) {
+  var is_editing = false
+
+  <title>{wording.day_and_times(plan.span)}</title>
+  <header>
+    <hgroup>
+      <h1>{locale.date(spans.day_of(plan.span.from), :full)}</h1>
+      <p>{wording.times_and_place(plan.span, plan.place)}</p>
+    </hgroup>
+    if may_edit {
+      <button class="ghost" on.click={@is_editing = true}>
+        <Icon name={icons.map_pin}/>"Change the place"
+      </button>
+    }
+  </header>
+  if not plan.confirmed_ids.is_empty() {
+    <div class="alert notice">
+      <p>
+        "This session is confirmed. These seats follow today's schedules, and only count if it's confirmed again."
+      </p>
+      <a href="/sessions">"See what was confirmed"</a>
+    </div>
+  }
+  if @is_editing {
+    <PlaceDialog id={id} saved={plan.place} on.close={@is_editing = false}/>
+  }
+}
+
 // The chair's pick comes first, then whoever is already confirmed, and then the usual choice.
-fn seated_from(bench: Bench, picked_ids: Map<Text, Text>, plan: review.Review) -> Candidate? {
+fn seated_from(bench: Bench, picked_ids: Map<Text, Text>, plan: Review) -> Candidate? {
   free = bench.people().filter(person => not person.availability.is_away)
   if free.first_where(person => person.id == picked_ids.get(bench.department_id)) is some(picked) {
     return picked
@@ -101,7 +127,7 @@ fn seated_from(bench: Bench, picked_ids: Map<Text, Text>, plan: review.Review) -
   bench.choose(plan.preference)
 }
 
-fn obstacle_to(plan: review.Review, seat_count: Int, minutes: Int) -> Text? {
+fn obstacle_to(plan: Review, seat_count: Int, minutes: Int) -> Text? {
   if plan.refusal is some(reason) { return reason }
   if plan.benches.is_empty() { return "The committee has no departments yet." }
   if seat_count < plan.benches.size { return "Every department has to be represented." }
