@@ -29,7 +29,10 @@ nav a { position: relative }
 .welcome { display: grid; grid-template-columns: repeat(auto-fit, minmax(min(26rem, 100%), 1fr)); gap: 1.5rem; align-items: center; min-height: 100dvh }
 .pitch { display: grid; gap: 1.25rem; align-content: center; align-self: stretch; padding: clamp(1.5rem, 6vw, 5rem); background: var(--navy); color: #fff }
 .pitch .brand { display: flex; gap: .5rem; align-items: center }
+.pitch > * { margin: 0 }
+.pitch .brand svg { box-sizing: content-box; padding: .35rem; border-radius: .4rem }
 .pitch h1 { font-size: clamp(1.6rem, 3.4vw, 2.75rem); line-height: 1.15 }
+.welcome .sign-in { width: calc(100% - 2rem) }
 .sign-in { width: 100%; max-width: 24rem; margin-inline: auto }
 .signed-out { visibility: hidden }
 .sign-in-again { width: 26rem; border: 0; background: none; box-shadow: none }

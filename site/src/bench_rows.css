@@ -1,9 +1,9 @@
-.axis { display: grid; grid-template-columns: 22.5rem 1fr 11rem; gap: .75rem; padding-bottom: .5rem }
+.axis { display: grid; grid-template-columns: 24rem 1fr 11rem; gap: .75rem; padding-bottom: .5rem }
 .ends { display: flex; justify-content: space-between; color: var(--muted-foreground); font-size: .8rem }
 .bench { display: grid; grid-template-columns: 9rem 1fr; padding-block: .4rem; border-top: 1px solid var(--border) }
 h2 { display: grid; align-content: start; padding: .5rem .5rem .25rem 0; font-size: 1rem; overflow-wrap: anywhere }
 h2 small { font: 400 .8rem var(--font-sans) }
-.candidate { display: grid; grid-template-columns: 13rem 1fr 5.5rem 4.25rem; gap: .25rem .75rem; align-items: center; min-height: 2.3rem; padding: .15rem .5rem; border-radius: .4rem }
+.candidate { display: grid; grid-template-columns: 14.5rem 1fr 5.5rem 4.25rem; gap: .25rem .75rem; align-items: center; min-height: 2.3rem; padding: .15rem .5rem; border-radius: .4rem }
 .seated { background: color-mix(in srgb, var(--primary) 7%, var(--card)) }
 .who { display: flex; flex-wrap: wrap; gap: 0 .4rem; align-items: baseline; overflow-wrap: anywhere }
 .who b { font-weight: 400 }
