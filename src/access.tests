@@ -5,10 +5,16 @@ import server/two_worlds
 import ../share/schedules { away, shift }
 import ../share/spans { march }
 import ./account { joined, signed_in }
-import ./fixtures { propose }
+import ./fixtures { Committee, committee, propose, reviewed }
 import ./main { play }
 import ./people { invited }
 import ./schedule
+import ./agreement
+import ./dates
+import ./departments
+import ./hours
+import ./review
+import ./sessions
 
 // The committee shares its data, so this tests that nobody uses what's only for the chair. It finds
 // each export by itself.
@@ -26,7 +32,23 @@ test "each route refuses those whom it isn't for" with scenarios {
   ])
 }
 
-// The test above lets a `:shared` route send anything. This one plays a scene twice, changing only
+test "a visitor can read nothing of the committee's" with scenarios {
+  play(() => {
+    (id, visitor) = (propose(signed_in("chair"), 9), anonymous())
+    replies = [
+      visitor.post_call(Server.agreement.terms()),
+      visitor.post_call(Server.dates.ranking()),
+      visitor.post_call(Server.departments.list()),
+      visitor.post_call(Server.hours.balance()),
+      visitor.post_call(Server.review.of(id)),
+      visitor.post_call(Server.sessions.list()),
+    ]
+
+    expect replies.all(reply => reply.status() == 401)
+  })
+}
+
+// The first test lets a `:shared` route send anything. This one plays a scene twice, changing only
 // a secret, and fails if any route then sends an outsider something different.
 test "only the chair can tell what a member's email address is" with scenarios {
   set_time_limit(5m)
@@ -44,7 +66,9 @@ test "only the chair can tell what a member's email address is" with scenarios {
 test "nobody else can tell why someone is away" with scenarios {
   set_time_limit(5m)
   two_worlds.run(play, worlds => {
-    (chair, ann, bo) = (signed_in("chair"), joined("ann"), joined("bo"))
+    Committee { chair, ann, bo, cy, .. } = committee()
+    chair.send(reviewed(chair, propose(chair, 9), [ann, cy]))
+    _ = propose(chair, 9, "14:00", "17:00")
     _ = worlds.secretly_either(
       owner: ann,
       outsiders: [chair, bo, anonymous()],
@@ -54,6 +78,13 @@ test "nobody else can tell why someone is away" with scenarios {
   })
 }
 
+// This lists what a member may use, so that a route that's added later has to refuse them.
+const not_for_members = """
+  /_calls/* except /_calls/account/* /_calls/reset/* /_calls/schedule/* /_calls/hours/balance
+  /_calls/agreement/terms /_calls/dates/ranking /_calls/departments/list /_calls/review/of
+  /_calls/sessions/list /_calls/session /_calls/sign_out
+  """
+
 // This is called for each of two users, on one server.
 fn set_up_users(name: Str) -> Customer {
   (member, signed_out, chair) = (joined(name), joined("old-{name}"), signed_in("chair"))
@@ -62,7 +93,7 @@ fn set_up_users(name: Str) -> Customer {
   use_schedule(member)
   _ = propose(chair, name.size)
   Customer {
-    people: [member],
+    people: [copy member],
     staff: [copy chair],
     staff_only: [
       "/_calls/people/*", "/_calls/agreement/update", "/_calls/confirming/*", "/_calls/finder/*",
@@ -70,7 +101,7 @@ fn set_up_users(name: Str) -> Customer {
       "/_calls/agreement/zone_names", "/_calls/departments/add", "/_calls/departments/update",
       "/_calls/departments/remove",
     ],
-    refused: [(signed_out, "/_calls/account/me")],
+    refused: [(signed_out, "/_calls/account/me"), (copy member, not_for_members)],
     leavers: [(leaver, chair.new_call(Server.people.set_disabled(leaver_id, true)))],
   }
 }

@@ -20,6 +20,7 @@ pub view NewDateDialog(day: Date, starts: TimeOfDay, ends: TimeOfDay, on.close) 
   }
 
   <dialog.Dialog aria-label="Proposed dates" on.close={on.close()}>
+    // allow(unchecked-edit): it only adds, and its day and times are suggestions.
     <form on.submit={await add(form)} data-never-store="">
       <h2>"Add a proposed date"</h2>
       <Field label="Day" name="day" type="date" value={day} required autofocus/>

@@ -35,7 +35,9 @@ view FinderScreen(edit from: Date? = none, edit hours: Int = 3) at "/find" in Sh
     </label>
   </header>
   <HeatMap days={@days} on.pick={@chosen = value}/>
-  <p class="muted">"Someone who hasn't entered their shifts looks free here. A date says so once it's added."</p>
+  <p class="muted">
+    "Someone who hasn't entered their shifts looks free here. A date says so once it's added."
+  </p>
   if @chosen is some(span) {
     <NewDateDialog
       day={spans.day_of(span.from)}
