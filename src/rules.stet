@@ -45,42 +45,7 @@ pub State is saved_state.Stored {
     kept_noticed = tx.keeps_rule("a change of availability outdates every review", is_noticed)
     proved require kept_noticed
 
-    is_reviewed =
-      all_confirmed(before, after, (_, _, made) => made.reviewed_revision == before.revision)
-    kept_reviewed = tx.keeps_rule("an outdated review confirms nothing", is_reviewed)
-    proved require kept_reviewed
-
-    has_quorum = all_confirmed(
-      before,
-      after,
-      (_, _, made) => is_quorum(before.departments.all().to_list(), made.seats),
-    )
-    kept_quorum = tx.keeps_rule("each department has exactly one seat", has_quorum)
-    proved require kept_quorum
-
-    fits_schedules = all_confirmed(
-      before,
-      after,
-      (_, span, made) => made.seats.all(seat => fits_schedule(before, span, seat)),
-    )
-    kept_schedules =
-      tx.keeps_rule("nobody seated is away, and their time off is their overlap", fits_schedules)
-    proved require kept_schedules
-
-    adds_up = all_confirmed(before, after, (_, _, made) => made.minutes == minutes_of(made.seats))
-    kept_charge = tx.keeps_rule("a session is charged just its time off", adds_up)
-    proved require kept_charge
-
-    is_apart = all_confirmed(before, after, (id, span, _) => not after.has_clash(id, span))
-    kept_apart = tx.keeps_rule("confirmed sessions never overlap", is_apart)
-    proved require kept_apart
-
-    is_in_time = sessions.all_changes(before.sessions, (_, old_session, new_session) => {
-      not is_held(before, old_session, tx.now) and not is_held(before, new_session, tx.now)
-    })
-
-    kept_past = tx.keeps_rule("a session that has started is never changed", is_in_time)
-    proved require kept_past
+    session_rules(before, after, edit tx)
   }
 
   fn invariants(before: State, after: State, edit checks: saved_state.Checks) {
@@ -93,6 +58,45 @@ pub State is saved_state.Stored {
     kept_allowance = checks.keeps_rule("the allowance is never overdrawn", is_covered)
     proved require kept_allowance
   }
+}
+
+fn session_rules(before: State, after: State, edit tx: saved_state.Tx) {
+  is_reviewed =
+    all_confirmed(before, after, (_, _, made) => made.reviewed_revision == before.revision)
+  kept_reviewed = tx.keeps_rule("an outdated review confirms nothing", is_reviewed)
+  proved require kept_reviewed
+
+  has_quorum = all_confirmed(
+    before,
+    after,
+    (_, _, made) => is_quorum(before.departments.all().to_list(), made.seats),
+  )
+  kept_quorum = tx.keeps_rule("each department has exactly one seat", has_quorum)
+  proved require kept_quorum
+
+  fits_schedules = all_confirmed(
+    before,
+    after,
+    (_, span, made) => made.seats.all(seat => fits_schedule(before, span, seat)),
+  )
+  kept_schedules =
+    tx.keeps_rule("nobody seated is away, and their time off is their overlap", fits_schedules)
+  proved require kept_schedules
+
+  adds_up = all_confirmed(before, after, (_, _, made) => made.minutes == minutes_of(made.seats))
+  kept_charge = tx.keeps_rule("a session is charged just its time off", adds_up)
+  proved require kept_charge
+
+  is_apart = all_confirmed(before, after, (id, span, _) => not after.has_clash(id, span))
+  kept_apart = tx.keeps_rule("confirmed sessions never overlap", is_apart)
+  proved require kept_apart
+
+  is_in_time = after.sessions.all_changes(before.sessions, (_, old_session, new_session) => {
+    not is_held(before, old_session, tx.now) and not is_held(before, new_session, tx.now)
+  })
+
+  kept_past = tx.keeps_rule("a session that has started is never changed", is_in_time)
+  proved require kept_past
 }
 
 fn State.is_within_allowance(self) -> Bool { @charged_minutes <= @terms.allowance_hours * 60 }
