@@ -5,6 +5,7 @@ import ./account { signed_in }
 import ./dates
 import ./fixtures { Committee, committee, minutes_left, propose, reviewed, set_terms }
 import ./main { play }
+import ./people { invited }
 import ./schedule
 
 with scenarios
@@ -65,6 +66,16 @@ test "anyone's change outdates a review, even one to another day by someone who 
     start([])
     expect chair.send(outdated) fails e and e.code == "review_again"
     chair.send(reviewed(chair, id, [ann, cy]))
+  })
+}
+
+test "a co-chair can't replace a confirmation that they haven't seen" {
+  play(() => {
+    Committee { chair, ann, bo, cy, di } = committee()
+    (id, (co_chair, _)) = (propose(chair, 9), invited("eve", :chair))
+    late = reviewed(co_chair, id, [bo, di])
+    chair.send(reviewed(chair, id, [ann, cy]))
+    expect co_chair.send(late) fails e and e.code == "review_again"
   })
 }
 

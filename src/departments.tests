@@ -65,3 +65,14 @@ test "someone who is disabled loses their post, and can't be given another" {
     }
   })
 }
+
+test "withdrawing an invitation vacates the post that was waiting" {
+  play(() => {
+    chair = signed_in("chair")
+    chair.send(Server.people.invite("ann", "ann@example.com", :member))
+    delegate_id = copy chair.send(Server.people.list()).filter(it => it.is_invited)[0].id
+    _ = chair.send(Server.departments.add(Details { name: "Kitchen", delegate_id }))
+    chair.send(Server.people.withdraw(delegate_id))
+    expect chair.send(Server.departments.list())[0].delegate is none
+  })
+}

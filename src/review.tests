@@ -94,3 +94,16 @@ test "the chair gives a confirmed session its place" {
     expect ann.open_tab("/sessions").is_visible("9 AM – 12 PM · Union hall")
   })
 }
+
+test "a date that takes exactly what's left can be confirmed" {
+  play(() => {
+    chair = committee().chair
+    set_terms(chair, hours: 2)
+    _ = propose(chair, 9, "10:00")
+    tab = chair.open_tab("/")
+    expect tab.texts(css(".verdict .badge")) == ["Fewest hours"]
+    tab.click("Review Tue, Mar 9, 10 AM – 12 PM")
+    tab.click("Confirm this session")
+    expect minutes_left(chair) == 0
+  })
+}

@@ -99,3 +99,17 @@ test "the request to the employer names just those who need time off" with test_
       """
   })
 }
+
+test "a session that has started moves below those to come, and loses its buttons" with test_tabs {
+  play(() => {
+    Committee { chair, ann, cy, .. } = committee()
+    for day in [1, 9] {
+      chair.send(reviewed(chair, propose(chair, day, "09:10"), [ann, cy]))
+    }
+
+    wait(10m)
+    tab = chair.open_tab("/sessions")
+    expect tab.texts(css("h3")) == ["Tuesday, March 9, 2027", "Monday, March 1, 2027"]
+    expect tab.count(css(".held .buttons")) == 0 and tab.count(css(".buttons")) == 1
+  })
+}
