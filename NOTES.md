@@ -9,7 +9,7 @@
 ## Rules that must always hold
 Who may see and do what:
 - A visitor sees only the sign-in form. People join by the chair's invitation.
-- A member sees the committee, the dates, the sessions and the hours. Of someone else's schedule they see only when it last changed, whether it has shifts as far ahead as a date, and whether that person is away or at work during it.
+- A member sees the committee, the dates, the sessions and the hours. Of someone else's schedule they see only when it last changed, whether it has shifts as far ahead as a date, and whether that person is away or at work during it. The chair can try any date, so could work out when you're at work or away, though never why.
 - Only you can change your shifts and absences, and only you can read your notes on them. That goes for the chair too.
 - Only the chair changes the departments, the settings and the dates, and only the chair confirms or cancels a session.
 
@@ -22,3 +22,17 @@ Sessions:
 - Two confirmed sessions never overlap.
 - The hours charged are the sum of the confirmed sessions' hours, and never exceed the allowance.
 - Once a session has started it can't be confirmed, changed or canceled.
+
+## Other rules that a user would notice
+- All times are the workplace's, to the minute, in the zone that the chair sets. Changing the zone leaves them reading the same.
+- A shift, an absence or a session that ends before it starts runs into the next day. A shift or an absence that ends when it starts lasts 24 hours.
+- A session can't span a change of the clocks, or have the same times as another that isn't canceled.
+- A date's times can't be edited, so the chair removes it and adds another. Its place can be, until it starts.
+- Of two dates that cost the same, the earlier ranks first. One that's over the allowance is still ranked, and marked. One that has passed isn't listed.
+- Someone with no shifts entered as far ahead as a date counts as free, with a warning.
+- Saving a department or the settings, or confirming or canceling any session, also makes the chair review again.
+- A canceled session gives its hours back, and stays listed until its time is over.
+- A chair may hold a post, and there may be several chairs. Someone who is disabled, or whose invitation is withdrawn, loses their post.
+- The allowance is a whole number of hours, and can't be cut below what's charged.
+- A schedule holds 1,000 entries, and a pattern can skip 500 days.
+- Mail is only sent for invitations and passwords. Members see confirmations and cancellations in the app.
