@@ -12,7 +12,7 @@ NOTES.md has the rules, and the questions that the brief leaves open.
 `stet prove` shows that no mutation can break these. They're also checked on every change, in src/rules.stet.
 - Only a chair changes the departments, the settings, the dates or the sessions. Only you change your schedule.
 - When a session is confirmed, it has exactly one seat for each department, held by its delegate or its alternate.
-- Nobody who was found to be away is seated, and the charge is the sum of the time off that was found.
+- Nobody who was found to be away is seated, and the charge comes from the time off that was found. Adding that up over the seats is only tested.
 - Every change to a schedule or a department makes a new revision, and a confirmation has to carry the latest. That the page sends the revision which the chair reviewed, and that the server saves that one, are only tested.
 - Confirmed sessions don't overlap. The hours charged are their sum, and never exceed the allowance.
 - A session isn't confirmed once it's found to have started, and a confirmed one isn't changed then. Reading the workplace's clock is only tested.

@@ -102,6 +102,14 @@ pub fn State.minutes_left(self) -> Int { @terms.allowance_hours * 60 - @charged_
 
 // Whether a confirmed session, apart from the one with this id, overlaps `span`.
 pub fn State.has_clash(self, id: Str, span: Span) -> Bool {
+  // The rules and the mutations both call this, so only this claim would notice a mistake in it.
+  claim result or every (other_id, other) in @sessions.entries() {
+    other_id == id
+      or other.status is not :confirmed(_)
+      or other.span.to <= span.from
+      or span.to <= other.span.from
+  }
+
   @sessions.all()
     .to_list()
     .any(
