@@ -45,19 +45,33 @@ pub fn total_minutes(parts: [Span]) -> Int {
   parts.sum(part => part.minutes())
 }
 
-spec fn length(parts: [Span]) -> Int { parts.sum(part => part.to - part.from) }
+// The claims use these two in place of the code's own helpers, so that no slip is in both.
+pub spec fn length(parts: [Span]) -> Int { parts.sum(part => part.to - part.from) }
+
+pub spec fn is_in_any(parts: [Span], minute: Int) -> Bool {
+  any part in parts { part.from <= minute and minute < part.to }
+}
 
 fn covers(parts: [Span], minute: Int) -> Bool { parts.any(part => part.has(minute)) }
 
 // Returns the parts of a session during which someone would be at work, in order. Their shifts may
 // be in any order, and may overlap.
 pub fn time_off(session: Span, shifts: [Span]) -> List<Span> {
+  // The parts, which the employer is sent, hold just the minutes that are in the session and a
+  // shift.
+  claim every minute: Int {
+    is_in_any(result, minute) == (session.from <= minute < session.to and is_in_any(shifts, minute))
+  }
+
+  // They're in order, with a gap after each, so no minute is asked for twice.
+  claim every i in 1..result.size { result[i - 1].to < result[i].from }
+
   // Each minute of the session that's in a shift is charged once, and no other is.
   claim length(result)
-    == range_list(session.from, session.to).count(minute => covers(shifts, minute))
+    == range_list(session.from, session.to).count(minute => is_in_any(shifts, minute))
 
   // Whatever the shifts, nobody is charged for longer than the session, or for time outside it.
-  claim length(result) <= session.minutes()
+  claim length(result) <= session.to - session.from
   claim every part in result { session.from <= part.from and part.to <= session.to }
 
   var parts = List<Span>()
@@ -65,7 +79,12 @@ pub fn time_off(session: Span, shifts: [Span]) -> List<Span> {
   for minute in session.from..session.to {
     invariant session.from <= part_began <= minute
     invariant length(parts) + minute - part_began
-      == range_list(session.from, minute).count(earlier => covers(shifts, earlier))
+      == range_list(session.from, minute).count(earlier => is_in_any(shifts, earlier))
+    invariant every part in parts { part.to < part_began }
+    invariant every earlier: Int {
+      (is_in_any(parts, earlier) or part_began <= earlier < minute)
+        == (session.from <= earlier < minute and is_in_any(shifts, earlier))
+    }
 
     if covers(shifts, minute) { continue }
     if part_began < minute { parts.push(Span { from: part_began, to: minute }) }
