@@ -1,4 +1,6 @@
 // A person's shifts and absences, and the times that they fall on.
+part schedules_spec
+
 import time { Date, TimeOfDay }
 import ./spans { Span }
 
@@ -35,11 +37,13 @@ pub data Entry { key id: Text, details: Details, skipped: List<Date> = [] }
 
 // Whether the pattern has it begin on this day.
 pub fn Details.falls_on(self, day: Date) -> Bool {
+  claim result == is_in_pattern(self, day)
+
   if day < @first_day or @is_over_by(day) { return false }
   match @repeat {
     :once | :daily => true
     :weekly(Weekly { days, weeks_apart }) => {
-      week = time.days_between(@first_day.monday(), day) / 7
+      week = (time.days_between(@first_day, day) + @first_day.weekday() - 1) / 7
       week % weeks_apart == 0 and days.has(Weekday.all[day.weekday() - 1])
     }
     :rotation(Rotation { days_on, days_off }) =>
@@ -52,20 +56,36 @@ pub fn Details.is_over_by(self, day: Date) -> Bool {
 }
 
 pub fn Details.span_on(self, day: Date) -> Span {
+  claim result.from == first_minute(self, day) and result.to == result.from + duration(self)
+
   hours = @hours else return spans.whole_day(day)
   spans.on_day(day, hours.starts, hours.ends)
 }
 
 // Returns each shift, or each absence, that overlaps `window`.
 pub fn occurrences(entries: [Entry], kind: Kind, window: Span) -> List<Span> {
-  // One that began the day before may run past midnight.
-  first_day = spans.day_of(window.from)
-  days = (first_day.plus_days(-1) else first_day).through(spans.day_of(window.to))
+  claim every minute in window.from..window.to {
+    spans.is_in_any(result, minute) == is_scheduled(entries, kind, minute)
+  }
+
+  claim every span in result { span.from < window.to and window.from < span.to }
+
+  days = days_around(window)
 
   var found = List<Span>()
-  for entry in entries {
+  for at, entry in entries {
+    invariant every minute in window.from..window.to {
+      spans.is_in_any(found, minute) == is_scheduled(entries[..at], kind, minute)
+    }
+
     if entry.details.kind != kind { continue }
-    for day in days {
+    for done, day in days {
+      invariant every minute in window.from..window.to {
+        spans.is_in_any(found, minute)
+          == (is_scheduled(entries[..at], kind, minute)
+            or any earlier in days[..done] { takes(entry, earlier, minute) })
+      }
+
       if entry.details.falls_on(day) and not entry.skipped.has(day) {
         found.push(entry.details.span_on(day))
       }
@@ -73,6 +93,19 @@ pub fn occurrences(entries: [Entry], kind: Kind, window: Span) -> List<Span> {
   }
 
   found.filter(span => span.overlaps(window))
+}
+
+// Returns the days on which an entry could begin and reach `window`. Last night's may run past
+// midnight.
+fn days_around(window: Span) -> List<Date> {
+  claim every day: Date {
+    if time.epoch_day(day) * 1440 < window.to and window.from < (time.epoch_day(day) + 2) * 1440 {
+      result.has(day)
+    }
+  }
+
+  first_day = spans.day_of(window.from)
+  (first_day.plus_days(-1) else first_day).through(spans.day_of(window.to))
 }
 
 // All that the committee learns of someone's schedule, for one date.
@@ -84,9 +117,17 @@ pub data Availability {
 }
 
 pub fn availability(entries: [Entry], session: Span) -> Availability {
+  claim result.is_away == is_away_during(entries, session)
+  claim is_time_off_for(entries, session, result.time_off)
+
   shifts = occurrences(entries, :shift, session)
+  absences = occurrences(entries, :absence, session)
+  prove if absences.size > 0 {
+    spans.is_in_any(absences, max(absences[0].from, session.from))
+  }
+
   Availability {
-    is_away: not occurrences(entries, :absence, session).is_empty(),
+    is_away: not absences.is_empty(),
     time_off: spans.time_off(session, shifts),
     has_entered_shifts: has_shifts_from(entries, spans.day_of(session.from))
       or not shifts.is_empty(),

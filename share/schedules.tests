@@ -33,6 +33,13 @@ test "each pattern falls on the days that it names" {
   expect days_in_march(shift(20, "07:00", "15:00", rotation)) == [20, 21, 25, 26, 30, 31]
 }
 
+test "weeks are counted from Monday even in the calendar's first, which has none" {
+  saturday = Date { year: 0, month: 1, day: 1 }
+  fortnightly = Repeat.weekly(Weekly { days: [:monday], weeks_apart: 2 })
+  details = Details { kind: :shift, repeat: fortnightly, first_day: saturday }
+  expect [3, 10, 17].map(day => details.falls_on(saturday.with_day(day))) == [false, true, false]
+}
+
 test "last night's shift is charged to a morning session" {
   found = with_only(shift(8, "22:00", "09:30"), in_march(9, "09:00", "12:00"))
   expect found == Availability { time_off: [in_march(9, "09:00", "09:30")] }
