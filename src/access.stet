@@ -10,6 +10,8 @@ import ./state { State }
 pub fn is_chair(user: User) -> Bool { roles.with_rank(user.role) is :chair }
 
 pub fn own_entries(db: State, user: User) -> List<Entry> {
+  claim result == saved_entries(db, user.id)
+
   stored = db.schedules.get(user.id) else return []
   stored.read(private_rows.read_as(user.id))?.entries
     else panic("a schedule is saved under its owner's id")
@@ -17,8 +19,18 @@ pub fn own_entries(db: State, user: User) -> List<Entry> {
 
 // This is all that anyone else can learn of a schedule, and it has none of the notes.
 pub fn availability(db: State, person_id: Str, session: Span) -> Availability {
+  claim result.is_away == schedules.is_away_during(saved_entries(db, person_id), session)
+  claim schedules.is_time_off_for(saved_entries(db, person_id), session, result.time_off)
+
   stored = db.schedules.get(person_id) else return schedules.availability([], session)
   schedule = stored.read(private_rows.read_as(person_id))
     else panic("a schedule is saved under its owner's id")
   schedules.availability(schedule.entries, session)
+}
+
+// What someone has entered. Only claims can call this.
+pub spec fn saved_entries(db: State, person_id: Str) -> [Entry] {
+  stored = db.schedules.row(person_id) else return []
+  schedule = stored.read(private_rows.read_as(stored.owner)) else return []
+  schedule.entries
 }

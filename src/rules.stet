@@ -130,6 +130,14 @@ fn is_quorum(departments: [(Text, Department)], seats: [Seat]) -> Bool {
 }
 
 pub fn fits_schedule(db: State, session: Span, seat: Seat) -> Bool {
+  spec entries = access.saved_entries(db, seat.person_id)
+
+  // A confirmation calls `availability` too, so only this claim would notice a mistake there.
+  claim if result {
+    not schedules.is_away_during(entries, session)
+      and schedules.is_time_off_for(entries, session, seat.time_off)
+  }
+
   availability = access.availability(db, seat.person_id, session)
   not availability.is_away and seat.time_off == availability.time_off
 }
