@@ -2,6 +2,7 @@
 import calls
 import server/backend { Staff, Tx }
 import ../share/durations
+import ../share/schedules
 import ../share/seating { Post }
 import ../share/spans { Span }
 import ./access
@@ -20,6 +21,12 @@ export mutation confirm(
   revision: Int,
   attendee_ids: List<Text>,
 ) {
+  // The charge is the minutes of the session that those seated would have spent at work.
+  claim if succeeds {
+    db.sessions.row(id) is some(Session { span, status: :confirmed(made), .. })
+      and made.minutes == minutes_on_shift(old db, span, made.seats)
+  }
+
   session = planning.find_session(db, id)
   if planning.refusal(db, id, session, tx.now) is some(reason) { fail calls.invalid(reason) }
   if revision != db.revision {
@@ -38,6 +45,10 @@ export mutation confirm(
 
   confirmation = Confirmation { seats, minutes, reviewed_revision: revision }
   set_status(edit db, id, session, :confirmed(confirmation))
+}
+
+spec fn minutes_on_shift(db: State, session: Span, seats: [Seat]) -> Int {
+  seats.sum(seat => schedules.minutes_on_shift(access.saved_entries(db, seat.person_id), session))
 }
 
 export mutation cancel(_: Staff, edit db: State, edit tx: Tx, id: Text) {
@@ -71,6 +82,10 @@ fn seats_for(
         and departments[i].1.holder(result[i].post) == result[i].person_id
         and state.fits_schedule(db, session, result[i])
     }
+  }
+
+  claim if succeeds {
+    result.sum(seat => spans.length(seat.time_off)) == minutes_on_shift(db, session, result)
   }
 
   if departments.is_empty() { fail calls.invalid("Add the committee's departments first.") }

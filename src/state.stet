@@ -1,4 +1,7 @@
 // What the server saves. rules.stet says how it may change.
+//
+// The rules and the mutations share several functions here. A mistake in one would be in both, so
+// each has a claim of its own.
 part rules
 
 import server/members
@@ -32,6 +35,8 @@ pub data Department { name: DepartmentName, delegate_id: Text? = none, alternate
   where delegate_id is none or delegate_id != alternate_id
 
 pub fn Department.holder(self, post: Post) -> Text? {
+  claim result == if post is :delegate { @delegate_id } else { @alternate_id }
+
   match post {
     :delegate => @delegate_id
     :alternate => @alternate_id
@@ -64,7 +69,11 @@ pub data Seat {
   time_off: List<Span>,
 }
 
-pub fn minutes_of(seats: [Seat]) -> Int { seats.sum(seat => spans.total_minutes(seat.time_off)) }
+pub fn minutes_of(seats: [Seat]) -> Int {
+  claim result == seats.sum(seat => spans.length(seat.time_off))
+
+  seats.sum(seat => spans.total_minutes(seat.time_off))
+}
 
 // What the chair confirmed, which later changes to schedules don't alter.
 pub data Confirmation { seats: List<Seat>, minutes: Size, reviewed_revision: Int }
@@ -74,6 +83,11 @@ pub type Status = proposed | confirmed(Confirmation) | canceled
 pub data Session { span: Span, place: Place, status: Status }
 
 pub fn Session.charge(self) -> Size {
+  claim match @status {
+    :confirmed(made) => result == made.minutes
+    :proposed | :canceled => result == 0
+  }
+
   if @status is :confirmed(confirmation) { confirmation.minutes } else { 0 }
 }
 
@@ -102,8 +116,7 @@ pub fn State.minutes_left(self) -> Int { @terms.allowance_hours * 60 - @charged_
 
 // Whether a confirmed session, apart from the one with this id, overlaps `span`.
 pub fn State.has_clash(self, id: Str, span: Span) -> Bool {
-  // The rules and the mutations both call this, so only this claim would notice a mistake in it.
-  claim result or every (other_id, other) in @sessions.entries() {
+  claim result != every (other_id, other) in @sessions.entries() {
     other_id == id
       or other.status is not :confirmed(_)
       or other.span.to <= span.from
