@@ -17,7 +17,11 @@ pub data Bench {
   alternate: Candidate?,
 }
 
-pub fn Candidate.minutes(self) -> Int { spans.total_minutes(@availability.time_off) }
+pub fn Candidate.minutes(self) -> Int {
+  claim result == spans.length(@availability.time_off)
+
+  spans.total_minutes(@availability.time_off)
+}
 
 pub fn Bench.people(self) -> List<Candidate> { [@delegate, @alternate].filter_map(it => copy it) }
 
@@ -65,6 +69,30 @@ fn cost(candidate: Candidate?) -> Int { candidate?.minutes() else 0 }
 
 // Returns the paid minutes that a date would use, or none if it has no quorum.
 pub fn minutes_used(benches: [Bench], preference: Preference) -> Int? {
+  claim is_cost_of(benches, preference, result)
+
   if benches.is_empty() or benches.any(bench => bench.choose(preference) is none) { return none }
   benches.sum(bench => cost(bench.choose(preference)))
+}
+
+// The claims say what a date costs in these terms, which use none of the code above.
+pub spec fn is_cost_of(benches: [Bench], preference: Preference, minutes: Int?) -> Bool {
+  has_quorum = benches.size > 0
+    and every bench in benches { is_free(bench.delegate) or is_free(bench.alternate) }
+  match minutes {
+    none => not has_quorum
+    some(total) => has_quorum and total == benches.sum(bench => bench_cost(bench, preference))
+  }
+}
+
+spec fn bench_cost(bench: Bench, preference: Preference) -> Int {
+  (first, second) = (minutes_off(bench.delegate), minutes_off(bench.alternate))
+  if not is_free(bench.delegate) { return second }
+  if is_free(bench.alternate) and preference is :fewest_hours { min(first, second) } else { first }
+}
+
+spec fn is_free(candidate: Candidate?) -> Bool { candidate?.availability.is_away == false }
+
+spec fn minutes_off(candidate: Candidate?) -> Int {
+  if candidate is some(person) { spans.length(person.availability.time_off) } else { 0 }
 }

@@ -24,6 +24,15 @@ pub data Ranking { ranked: List<Proposal>, blocked: List<Proposal>, preference: 
 
 // Dates that have passed are left out.
 export query ranking(_: User, db: State, now: Now) -> Ranking {
+  claim succeeds and is_ranked(result.ranked)
+  claim succeeds and every date in result.ranked {
+    is_costed(db, date) and date.minutes is not none and not date.has_clash
+  }
+
+  claim succeeds and every date in result.blocked {
+    is_costed(db, date) and (date.minutes is none or date.has_clash)
+  }
+
   clock = workplace.clock_at(db.terms, now)
   proposals = db.sessions.all()
     .to_list()
@@ -38,6 +47,8 @@ export query ranking(_: User, db: State, now: Now) -> Ranking {
 }
 
 fn proposal(db: State, id: Str, session: Session) -> Proposal {
+  claim result.id == id and result.span == session.span and is_costed(db, result)
+
   benches = planning.benches(db, session.span)
   minutes = seating.minutes_used(benches, db.terms.preference)
   Proposal {
@@ -50,12 +61,27 @@ fn proposal(db: State, id: Str, session: Session) -> Proposal {
   }
 }
 
+spec fn is_costed(db: State, date: Proposal) -> Bool {
+  planning.are_benches_for(db, date.span, date.benches)
+    and seating.is_cost_of(date.benches, db.terms.preference, date.minutes)
+    and date.has_clash == db.has_clash(date.id, date.span)
+}
+
 fn Proposal.is_workable(self) -> Bool { @minutes is not none and not @has_clash }
 
-// Puts the cheapest first, and of two that cost the same, the earlier.
+// The cheapest comes first, and of two that cost the same, the earlier.
+spec fn is_ranked(dates: [Proposal]) -> Bool {
+  every i in 1..dates.size {
+    (dates[i - 1].minutes else 0) <= (dates[i].minutes else 0)
+      and if dates[i - 1].minutes == dates[i].minutes {
+        dates[i - 1].span.from <= dates[i].span.from
+      }
+  }
+}
+
 fn rank(proposals: [Proposal]) -> List<Proposal> {
   claim is_permutation(result, proposals)
-  claim every i in 1..result.size { (result[i - 1].minutes else 0) <= (result[i].minutes else 0) }
+  claim is_ranked(result)
 
   proposals.sorted_by(it => (it.minutes else 0, it.span.from))
 }

@@ -1,5 +1,6 @@
 // What a date would take, as things stand.
 import calls
+import ../share/schedules
 import ../share/seating { Bench, Candidate, Post }
 import ../share/spans { Span }
 import ./access
@@ -20,6 +21,8 @@ pub fn refusal(db: State, id: Str, session: Session, now: Moment) -> Text? {
 
 // Returns a bench for each department.
 pub fn benches(db: State, session: Span) -> List<Bench> {
+  claim are_benches_for(db, session, result)
+
   db.departments.all().to_list().map(((department_id, department)) => Bench {
     department_id,
     department: department.name,
@@ -29,6 +32,8 @@ pub fn benches(db: State, session: Span) -> List<Bench> {
 }
 
 fn candidate(db: State, department: Department, post: Post, session: Span) -> Candidate? {
+  claim describes(db, session, department.holder(post), post, result)
+
   id = try department.holder(post)
   Candidate {
     id,
@@ -36,4 +41,29 @@ fn candidate(db: State, department: Department, post: Post, session: Span) -> Ca
     post,
     availability: access.availability(db, id, session),
   }
+}
+
+// Whether each department has a bench, with its own two people as their own schedules have them.
+pub spec fn are_benches_for(db: State, session: Span, found: [Bench]) -> Bool {
+  departments = db.departments.entries()
+  found.size == departments.size and every i, bench in found {
+    bench.department_id == departments[i].0
+      and describes(db, session, departments[i].1.delegate_id, :delegate, bench.delegate)
+      and describes(db, session, departments[i].1.alternate_id, :alternate, bench.alternate)
+  }
+}
+
+spec fn describes(
+  db: State,
+  session: Span,
+  holder_id: Text?,
+  post: Post,
+  found: Candidate?,
+) -> Bool {
+  person = found else return holder_id is none
+  entries = access.saved_entries(db, person.id)
+  holder_id == person.id
+    and person.post == post
+    and person.availability.is_away == schedules.is_away_during(entries, session)
+    and schedules.is_time_off_for(entries, session, person.availability.time_off)
 }
