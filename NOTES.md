@@ -5,6 +5,7 @@
 - **May the allowance be overdrawn?** We say no. The chair can raise it. There is one allowance, and it doesn't renew.
 - **What if availability changes after a session is confirmed?** We never refuse the member. The session keeps its people and its charge, and is flagged until the chair confirms it again or cancels it.
 - **What if a session falls through after its start time?** It stays charged. If the employer gives the hours back, the chair raises the allowance.
+- **What if a session only started because the zone was wrong?** We say that it stays started, since otherwise a change of zone would win back its hours. The zone can always be corrected, but no time up to the start of that session, or of a date that passed, opens again.
 
 ## Rules that must always hold
 Who may see and do what:
@@ -21,7 +22,7 @@ Sessions:
 - If anyone's availability has changed since the chair's screen was loaded, the chair must review it again before confirming.
 - Two confirmed sessions never overlap.
 - The hours charged are the sum of the confirmed sessions' hours, and never exceed the allowance.
-- Once a session has started it can't be confirmed, changed or canceled.
+- Once a session has started it can't be confirmed, changed or canceled. It stays started if the zone is changed, or the clocks go back.
 
 ## Other rules that a user would notice
 - All times are the workplace's, to the minute, in the zone that the chair sets. Changing the zone leaves them reading the same.

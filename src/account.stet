@@ -3,7 +3,6 @@ import calls
 import time
 import server/backend { Now, Password, Session, User }
 import ../share/joining { anyone_may_join }
-import ../share/spans
 import ./access
 import ./account_mail
 import ./state { database, State }
@@ -21,7 +20,7 @@ fn own_name(db: State, user: User) -> UserName {
 pub data Me { id: Text, name: UserName, is_chair: Bool, today: time.Date }
 
 export query me(user: User, db: State, now: Now) -> Me {
-  today = spans.day_of(workplace.clock_at(db.terms, now))
+  today = workplace.today(db.terms, now)
   Me { id: user.id, name: own_name(db, user), is_chair: access.is_chair(user), today }
 }
 

@@ -1,12 +1,15 @@
+import calls { Edit }
 import tasks
 import server/scenarios { anonymous, kill, start, wait }
 import ../share/schedules { away }
 import ./account { signed_in }
 import ./dates
 import ./fixtures { Committee, committee, minutes_left, propose, reviewed, set_terms }
+import ./hours { Balance }
 import ./main { play }
 import ./people { invited }
 import ./schedule
+import ./sessions
 
 with scenarios
 
@@ -117,6 +120,38 @@ test "a session that has started can't be confirmed, reseated, canceled or remov
     expect chair.send(Server.confirming.cancel(held)) fails e and e.message.contains("has started")
     expect chair.send(Server.dates.remove(held)) fails e
       and e.message.contains("has been confirmed")
+  })
+}
+
+test "a change of zone doesn't bring back a session that has started, or a date that has passed" {
+  play(() => {
+    Committee { chair, ann, bo, cy, .. } = committee()
+    (held, missed) = (propose(chair, 1, "10:00", "11:00"), propose(chair, 1, "11:00"))
+    coming = propose(chair, 1, "11:01")
+    chair.send(reviewed(chair, held, [ann, cy]))
+    wait(2h)
+
+    for zone in ["America/New_York", "Pacific/Honolulu"] {
+      set_terms(chair, zone: zone)
+      kill()
+      start([])
+      expect chair.send(Server.confirming.cancel(held)) fails e
+        and e.message.contains("has started")
+      for id in [held, missed] {
+        expect chair.send(reviewed(chair, id, [bo, cy])) fails e
+          and e.message == "That time has already passed."
+        expect chair.send(Server.dates.set_place(id, Edit.of("", "Room 4"))) fails e
+          and e.message == "That time has already passed."
+      }
+
+      expect chair.send(Server.sessions.list()).map(it => it.stage) == [:held]
+      expect chair.send(Server.hours.balance())
+        == Balance { allowance: 600, used: 60, booked: 0, left: 540 }
+      expect chair.send(Server.dates.ranking()).ranked.map(it => it.id) == [coming]
+    }
+
+    chair.send(reviewed(chair, coming, [ann, cy]))
+    chair.send(Server.confirming.cancel(coming))
   })
 }
 

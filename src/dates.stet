@@ -33,10 +33,12 @@ export query ranking(_: User, db: State, now: Now) -> Ranking {
     is_costed(db, date) and (date.minutes is none or date.has_clash)
   }
 
-  clock = workplace.clock_at(db.terms, now)
+  present = workplace.present(db.terms, now)
   proposals = db.sessions.all()
     .to_list()
-    .filter(((_, session)) => session.status is :proposed and clock < session.span.from)
+    .filter(
+      ((_, session)) => session.status is :proposed and not present.has_reached(session.span.from)
+    )
     .map(((id, session)) => proposal(db, id, session))
 
   Ranking {

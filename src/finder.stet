@@ -19,7 +19,7 @@ const days_searched = 14
 const start_hours = [7, 8, 9, 10, 11, 12, 13, 14, 15, 16, 17, 18]
 
 export query search(_: Staff, db: State, now: Now, from: Date?, hours: SessionHours) -> List<Day> {
-  first_day = from else spans.day_of(workplace.clock_at(db.terms, now))
+  first_day = from else workplace.today(db.terms, now)
   first_day.through(first_day.plus_days(days_searched - 1) else first_day).map(date => {
     midnight = spans.whole_day(date).from
     slots = start_hours.map(hour => {

@@ -7,10 +7,10 @@ import ./workplace
 pub data Balance { allowance: Int, used: Int, booked: Int, left: Int }
 
 export query balance(_: User, db: State, now: Now) -> Balance {
-  clock = workplace.clock_at(db.terms, now)
+  present = workplace.present(db.terms, now)
   used = db.sessions.all()
     .values()
-    .filter(session => session.span.from <= clock)
+    .filter(session => present.has_reached(session.span.from))
     .sum(session => session.charge())
   Balance {
     allowance: db.terms.allowance_hours * 60,

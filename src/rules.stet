@@ -97,6 +97,24 @@ fn session_rules(before: State, after: State, edit tx: saved_state.Tx) {
 
   kept_past = tx.keeps_rule("a session that has started is never changed", is_in_time)
   proved require kept_past
+
+  // Otherwise one change could turn the clock back, and the next would pass the rule above.
+  stays_started = after.terms == before.terms or keeps_starts(before, after.terms, tx.now)
+  kept_started = tx.keeps_rule("a session that has started stays started", stays_started)
+  proved require kept_started
+}
+
+fn keeps_starts(db: State, new_terms: Terms, now: Moment) -> Bool {
+  claim result == every (_, session) in db.sessions.entries() {
+    if workplace.has_started(db.terms, session.span, now) {
+      workplace.has_started(new_terms, session.span, now)
+    }
+  }
+
+  (before, after) = (workplace.present(db.terms, now), workplace.present(new_terms, now))
+  db.sessions.all().to_list().all(((_, session)) => {
+    after.has_reached(session.span.from) or not before.has_reached(session.span.from)
+  })
 }
 
 fn State.is_within_allowance(self) -> Bool { @charged_minutes <= @terms.allowance_hours * 60 }

@@ -48,10 +48,14 @@ fn broken_by_confirming(made: Confirmation) -> Text? {
 }
 
 // Returns the name of the rule that stops `user_id` from making this edit, if any does.
-fn broken_by(user_id: Str, make_edit: fn(edit State)) -> Text? {
+fn broken_by(
+  user_id: Str,
+  make_edit: fn(edit State),
+  now: Moment = march(5).start_of_day(),
+) -> Text? {
   before = sample_state()
   role = if user_id == "chair" { Role.chair } else { Role.member }
-  var after = copy before, tx = saved_state.fake_tx(user_id, march(5).start_of_day(), role.rank())
+  var after = copy before, tx = saved_state.fake_tx(user_id, now, role.rank())
   make_edit(edit after)
   saved_state.run_rules(before, after, edit tx)
   tx.broken_rule.map(rule => "{rule.text()}")
@@ -140,6 +144,23 @@ test "a session that has started is never changed" {
   })
 
   expect broken == "a session that has started is never changed"
+}
+
+test "a session that has started stays started" {
+  // It's an hour into the session of the 2nd, and 05:00 in New York.
+  (start, now) = (in_march(2, "09:00", "11:00").from, march(2).start_of_day() + 10h)
+  started_through = each(none, some(start - 1), some(start))
+  broken = broken_by("chair", db => {
+    db.terms = Terms { ..db.terms, zone: "America/New_York", started_through }
+    db.revision += 1
+  }, now: now)
+
+  expect broken
+    == if started_through == start {
+      none
+    } else {
+      some("a session that has started stays started")
+    }
 }
 
 test "the hours charged add up, and fit the allowance" {

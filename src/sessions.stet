@@ -1,11 +1,11 @@
 // The sessions that the chair has confirmed, and who needs time off for each.
 import server/backend { Now, User }
 import ../share/seating { Bench, Post }
-import ../share/spans { Minute, Span }
+import ../share/spans { Span }
 import ./account
 import ./planning
 import ./state { Seat, Session, State }
-import ./workplace
+import ./workplace { Present }
 
 pub type Stage = upcoming | held | canceled
 
@@ -23,19 +23,19 @@ pub data Booking {
 
 // Gives the earliest first. A canceled session is listed until its time, so that nobody turns up.
 export query list(_: User, db: State, now: Now) -> List<Booking> {
-  clock = workplace.clock_at(db.terms, now)
+  present = workplace.present(db.terms, now)
   db.sessions.all()
     .to_list()
     .filter_map(
-      ((id, session)) => stage_of(session, clock).map(stage => booking(db, id, session, stage))
+      ((id, session)) => stage_of(session, present).map(stage => booking(db, id, session, stage))
     )
     .sorted_by(it => it.span.from)
 }
 
-fn stage_of(session: Session, clock: Minute) -> Stage? {
+fn stage_of(session: Session, present: Present) -> Stage? {
   match session.status {
-    :confirmed(_) => if clock < session.span.from { :upcoming } else { :held }
-    :canceled if clock < session.span.to => :canceled
+    :confirmed(_) => if present.has_reached(session.span.from) { :held } else { :upcoming }
+    :canceled if not present.has_reached(session.span.to) => :canceled
     :canceled | :proposed => none
   }
 }

@@ -10,7 +10,7 @@ import server/saved_state
 import server/store
 import ../share/schedules { Entry }
 import ../share/seating { Post, Preference }
-import ../share/spans { Span }
+import ../share/spans { Minute, Span }
 import ./access
 import ./roles { Role }
 import ./workplace
@@ -29,6 +29,9 @@ pub data Terms {
   allowance_hours: AllowanceHours = 0,
   zone: Text = "UTC",
   preference: Preference = :delegates_first,
+  // The start of the last session to have started before the zone was changed. That time stays
+  // passed, whatever the new zone's clock shows.
+  started_through: Minute? = none,
 }
 
 pub data Department { name: DepartmentName, delegate_id: Text? = none, alternate_id: Text? = none }

@@ -1,16 +1,40 @@
 // The workplace's clock, by which every shift and session is written.
+import time { Date }
 import tzdata
 import zone { LocalTime, Zone }
 import ../share/spans { Minute, Span }
 import ./state { Terms }
 
-pub fn clock_at(terms: Terms, moment: Moment) -> Minute {
-  local = zone_of(terms).to_local(moment)
-  spans.minute_at(local.date, local.time)
+pub fn today(terms: Terms, now: Moment) -> Date { zone_of(terms).to_local(now).date }
+
+// How far the workplace has got. Its clock's reading can't say, since that goes back in the autumn,
+// and when the chair picks a zone further west.
+pub type Present { place: Zone, now: Moment, started_through: Minute? }
+
+pub fn present(terms: Terms, now: Moment) -> Present {
+  Present { place: zone_of(terms), now, started_through: terms.started_through }
+}
+
+pub fn Present.has_reached(self, minute: Minute) -> Bool {
+  (@started_through is some(last) and minute <= last) or first_reached(@place, minute) <= @now
+}
+
+fn first_reached(place: Zone, minute: Minute) -> Moment {
+  match place.to_moment(local_time(minute)) {
+    :unique(moment) | :ambiguous(moment, _) => moment
+    :skipped(before_jump, after_jump) => place.next_change(before_jump) else after_jump
+  }
 }
 
 pub fn has_started(terms: Terms, session: Span, now: Moment) -> Bool {
-  session.from <= clock_at(terms, now)
+  present(terms, now).has_reached(session.from)
+}
+
+// This covers the time between two changes, and a rule in rules.stet covers each change.
+pub proof fn waiting_never_undoes_a_start(terms: Terms, session: Span, now: Moment, later: Moment) {
+  require now <= later
+
+  claim if has_started(terms, session, now) { has_started(terms, session, later) }
 }
 
 // Returns why no session can be held at this time, if that's so.
