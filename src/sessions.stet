@@ -71,6 +71,11 @@ fn problems_with(db: State, session: Session) -> List<Text> {
     }
   }
 
+  // It was confirmed in another zone, and its minutes may no longer be the true ones.
+  if not workplace.runs_evenly(db.terms, session.span) {
+    problems.push("In this time zone, the clocks change during it.")
+  }
+
   problems
 }
 

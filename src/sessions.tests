@@ -3,7 +3,7 @@ import test_tabs { css }
 import server/scenarios { wait }
 import ../share/schedules { away, shift }
 import ./departments
-import ./fixtures { Committee, committee, minutes_left, propose, reviewed }
+import ./fixtures { Committee, committee, minutes_left, propose, reviewed, set_terms }
 import ./main { play }
 import ./people
 import ./schedule
@@ -77,6 +77,20 @@ test "every kind of change flags a session, until it has been held" {
     held = copy bo.send(Server.sessions.list())[0]
     expect held.stage is :held and held.problems.is_empty() and held.minutes == 15
     expect held.attendees.map(it => it.department) == ["Kitchen", "Stores"]
+  })
+}
+
+test "a session is flagged if a new zone's clocks change during it" {
+  play(() => {
+    Committee { chair, ann, di, .. } = committee()
+    for day in [12, 13] {
+      chair.send(reviewed(chair, propose(chair, day, "20:00", "04:00"), [ann, di]))
+    }
+
+    set_terms(chair, zone: "America/New_York")
+    listed = chair.send(Server.sessions.list())
+    expect listed[0].problems.is_empty()
+    expect listed[1].problems == ["In this time zone, the clocks change during it."]
   })
 }
 

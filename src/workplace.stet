@@ -40,7 +40,7 @@ pub proof fn waiting_never_undoes_a_start(terms: Terms, session: Span, now: Mome
 // Returns why no session can be held at this time, if that's so.
 pub fn refusal(terms: Terms, session: Span, now: Moment) -> Text? {
   if has_started(terms, session, now) { return "That time has already passed." }
-  if not runs_evenly(zone_of(terms), session) {
+  if not runs_evenly(terms, session) {
     return "The clocks change during that session. Enter the parts before and after as two."
   }
 
@@ -48,7 +48,8 @@ pub fn refusal(terms: Terms, session: Span, now: Moment) -> Text? {
 }
 
 // Minutes are counted on the clock, which gives the true number unless it's put forward or back.
-fn runs_evenly(place: Zone, session: Span) -> Bool {
+pub fn runs_evenly(terms: Terms, session: Span) -> Bool {
+  place = zone_of(terms)
   :unique(first) = place.to_moment(local_time(session.from)) else return false
   :unique(last) = place.to_moment(local_time(session.to - 1)) else return false
   last - first == 1m * (session.minutes() - 1)
