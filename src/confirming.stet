@@ -21,6 +21,15 @@ export mutation confirm(
   revision: Int,
   attendee_ids: List<Text>,
 ) {
+  // The rules only see what's saved, so these two tie that to what the chair sent.
+  claim if succeeds { revision == old db.revision }
+  claim if succeeds {
+    db.sessions.row(id)?.status is some(:confirmed(made))
+      and made.reviewed_revision == revision
+      and made.seats.size == attendee_ids.size
+      and every seat in made.seats { attendee_ids.has(seat.person_id) }
+  }
+
   // The charge is the minutes of the session that those seated would have spent at work.
   claim if succeeds {
     db.sessions.row(id) is some(Session { span, status: :confirmed(made), .. })
@@ -82,6 +91,10 @@ fn seats_for(
         and departments[i].1.holder(result[i].post) == result[i].person_id
         and state.fits_schedule(db, session, result[i])
     }
+  }
+
+  claim if succeeds {
+    result.size == attendee_ids.size and every seat in result { attendee_ids.has(seat.person_id) }
   }
 
   claim if succeeds {

@@ -23,6 +23,13 @@ pub data Review {
 }
 
 export query of(_: User, db: State, now: Now, id: Text) -> Review {
+  // What the chair is shown is how things stand at the revision that comes with it.
+  claim if succeeds {
+    result.revision == db.revision
+      and db.sessions.row(id)?.span == result.span
+      and planning.are_benches_for(db, result.span, result.benches)
+  }
+
   session = planning.find_session(db, id)
   Review {
     span: session.span,

@@ -45,6 +45,14 @@ pub State is saved_state.Stored {
     kept_noticed = tx.keeps_rule("a change of availability outdates every review", is_noticed)
     proved require kept_noticed
 
+    same_confirmations = sessions.all_changes(before.sessions, (_, previous, changed) => {
+      (previous?.status else :proposed) == (changed?.status else :proposed)
+    })
+
+    is_dated = revision > before.revision or (terms == before.terms and same_confirmations)
+    kept_dated = tx.keeps_rule("a chair's decision outdates every review", is_dated)
+    proved require kept_dated
+
     session_rules(before, after, edit tx)
   }
 
@@ -65,6 +73,14 @@ fn session_rules(before: State, after: State, edit tx: saved_state.Tx) {
     all_confirmed(before, after, (_, _, made) => made.reviewed_revision == before.revision)
   kept_reviewed = tx.keeps_rule("an outdated review confirms nothing", is_reviewed)
   proved require kept_reviewed
+
+  // A confirmation names its date by id, which is only safe if that always means the same times.
+  same_times = after.sessions.all_changes(before.sessions, (_, previous, changed) => {
+    previous is none or changed is none or previous?.span == changed?.span
+  })
+
+  kept_times = tx.keeps_rule("a date's times are never edited", same_times)
+  proved require kept_times
 
   has_quorum = all_confirmed(
     before,

@@ -5,7 +5,8 @@ import ../share/schedules { away, shift }
 import ../share/spans { in_march, march }
 
 // Ann is the Kitchen's delegate, and works from 10:00. Bo, the alternate, is away on the 9th. Cy
-// speaks for the Laundry. Today is the 5th, and a session was held on the 2nd.
+// speaks for the Laundry. Today is the 5th, a session was held on the 2nd, and the 10th is
+// proposed.
 fn sample_state() -> State {
   var db = State { terms: Terms { allowance_hours: 5 } }
   db.departments.put("kitchen", Department {
@@ -20,7 +21,12 @@ fn sample_state() -> State {
   }
 
   force_confirm(edit db, "held", 2, sound())
+  db.sessions.put("offered", proposed_on(10))
   db
+}
+
+fn proposed_on(day: Int) -> Session {
+  Session { span: in_march(day, "09:00", "11:00"), place: "", status: :proposed }
 }
 
 fn seat(department_id: Str, person_id: Str, post: Post = :delegate) -> Seat {
@@ -44,7 +50,15 @@ fn force_confirm(edit db: State, id: Str, day: Int, made: Confirmation) {
 }
 
 fn broken_by_confirming(made: Confirmation) -> Text? {
-  broken_by("chair", db => force_confirm(edit db, "new", 9, made))
+  broken_by_deciding(db => force_confirm(edit db, "new", 9, made))
+}
+
+// The chair makes this edit, with a new revision.
+fn broken_by_deciding(make_edit: fn(edit State)) -> Text? {
+  broken_by("chair", db => {
+    make_edit(edit db)
+    db.revision += 1
+  })
 }
 
 // Returns the name of the rule that stops `user_id` from making this edit, if any does.
@@ -100,6 +114,18 @@ test "a change of availability outdates every review" {
   expect broken_by("chair", db => { db.revision -= 1 }) == rule
 }
 
+test "a chair's decision outdates every review" {
+  rule = "a chair's decision outdates every review"
+  expect broken_by("chair", db => { db.terms.preference = :fewest_hours }) == rule
+  expect broken_by("chair", db => force_confirm(edit db, "new", 9, sound())) == rule
+  expect broken_by("chair", db => db.sessions.put("another", proposed_on(11))) is none
+}
+
+test "a date's times are never edited" {
+  expect broken_by_deciding(db => db.sessions.put("offered", proposed_on(11)))
+    == "a date's times are never edited"
+}
+
 test "only the chair confirms, and only on a current review" {
   expect broken_by_confirming(sound()) is none
   expect broken_by("ann", db => force_confirm(edit db, "new", 9, sound()))
@@ -130,7 +156,7 @@ test "nobody seated is away, and only their overlap is charged" {
 }
 
 test "confirmed sessions never overlap" {
-  broken = broken_by("chair", db => {
+  broken = broken_by_deciding(db => {
     for id in ["one", "two"] { force_confirm(edit db, id, 9, sound()) }
   })
 
@@ -138,12 +164,16 @@ test "confirmed sessions never overlap" {
 }
 
 test "a session that has started is never changed" {
-  broken = broken_by("chair", db => {
+  broken = broken_by_deciding(db => {
     db.sessions.remove("held")
     db.charged_minutes = 0
   })
 
   expect broken == "a session that has started is never changed"
+
+  ann = Seat { ..seat("kitchen", "ann"), time_off: [in_march(3, "10:00", "11:00")] }
+  late = Confirmation { ..sound(), seats: [ann, seat("laundry", "cy")] }
+  expect broken_by_deciding(db => force_confirm(edit db, "late", 3, late)) == broken
 }
 
 test "a session that has started stays started" {
@@ -166,6 +196,6 @@ test "a session that has started stays started" {
 test "the hours charged add up, and fit the allowance" {
   expect broken_by("chair", db => { db.charged_minutes = 0 })
     == "the hours charged are the confirmed sessions'"
-  expect broken_by("chair", db => { db.terms.allowance_hours = 0 })
+  expect broken_by_deciding(db => { db.terms.allowance_hours = 0 })
     == "the allowance is never overdrawn"
 }
