@@ -1,4 +1,6 @@
 // Confirming a session, and canceling one.
+part confirming_spec
+
 import calls
 import server/backend { Staff, Tx }
 import ../share/durations
@@ -36,6 +38,9 @@ export mutation confirm(
       and made.minutes == minutes_on_shift(old db, span, made.seats)
   }
 
+  // A server that refused everything would keep every rule, but not this.
+  claim if is_sound(old db, (old tx).now, id, revision, attendee_ids) { succeeds }
+
   session = planning.find_session(db, id)
   if planning.refusal(db, id, session, tx.now) is some(reason) { fail calls.invalid(reason) }
   if revision != db.revision {
@@ -54,10 +59,6 @@ export mutation confirm(
 
   confirmation = Confirmation { seats, minutes, reviewed_revision: revision }
   set_status(edit db, id, session, :confirmed(confirmation))
-}
-
-spec fn minutes_on_shift(db: State, session: Span, seats: [Seat]) -> Int {
-  seats.sum(seat => schedules.minutes_on_shift(access.saved_entries(db, seat.person_id), session))
 }
 
 export mutation cancel(_: Staff, edit db: State, edit tx: Tx, id: Text) {
@@ -85,6 +86,11 @@ fn seats_for(
   departments: [(Text, Department)],
   attendee_ids: [Text],
 ) -> List<Seat> {
+  claim succeeds == makes_quorum(db, session, departments, attendee_ids)
+  claim if succeeds {
+    minutes_on_shift(db, session, result) == cost(db, session, departments, attendee_ids)
+  }
+
   claim if succeeds {
     result.size == departments.size and result.size > 0 and every i in 0..result.size {
       result[i].department_id == departments[i].0
@@ -122,6 +128,11 @@ fn seat_for(
   department: Department,
   attendee_ids: [Text],
 ) -> Seat {
+  claim succeeds
+    == (sole_attendee(department, attendee_ids) is some(id)
+      and not schedules.is_away_during(access.saved_entries(db, id), session))
+  claim if succeeds { sole_attendee(department, attendee_ids) == result.person_id }
+
   attending = Post.all.filter(post => department.holder(post) is some(id) and attendee_ids.has(id))
   [post] = attending else fail calls.invalid("Seat exactly one person from {department.name}.")
   person_id = department.holder(post) else panic("only a post that's filled can attend")

@@ -33,6 +33,13 @@ export query ranking(_: User, db: State, now: Now) -> Ranking {
     is_costed(db, date) and (date.minutes is none or date.has_clash)
   }
 
+  // No date that's still to come is left out.
+  claim succeeds and every (id, session) in db.sessions.entries() {
+    if session.status is :proposed and not workplace.has_started(db.terms, session.span, now) {
+      is_listed(result.ranked, id, session) or is_listed(result.blocked, id, session)
+    }
+  }
+
   present = workplace.present(db.terms, now)
   proposals = db.sessions.all()
     .to_list()
@@ -41,11 +48,21 @@ export query ranking(_: User, db: State, now: Now) -> Ranking {
     )
     .map(((id, session)) => proposal(db, id, session))
 
-  Ranking {
-    ranked: rank(proposals.filter(it => it.is_workable())),
-    blocked: proposals.filter(it => not it.is_workable()).sorted_by(it => it.span.from),
-    preference: db.terms.preference,
+  prove every (id, session) in db.sessions.entries() {
+    if session.status is :proposed and not present.has_reached(session.span.from) {
+      is_listed(proposals, id, session)
+    }
   }
+
+  ranked = rank(proposals.filter(it => it.is_workable()))
+  blocked = proposals.filter(it => not it.is_workable()).sorted_by(it => it.span.from)
+  prove every date in proposals { ranked.has(date) or blocked.has(date) }
+
+  Ranking { ranked, blocked, preference: db.terms.preference }
+}
+
+spec fn is_listed(dates: [Proposal], id: Str, session: Session) -> Bool {
+  any date in dates { date.id == id and date.span == session.span }
 }
 
 fn proposal(db: State, id: Str, session: Session) -> Proposal {

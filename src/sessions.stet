@@ -23,6 +23,10 @@ pub data Booking {
 
 // Gives the earliest first. A canceled session is listed until its time, so that nobody turns up.
 export query list(_: User, db: State, now: Now) -> List<Booking> {
+  claim succeeds and every shown in result {
+    db.sessions.row(shown.id) is some(session) and shows(shown, session)
+  }
+
   present = workplace.present(db.terms, now)
   db.sessions.all()
     .to_list()
@@ -30,6 +34,17 @@ export query list(_: User, db: State, now: Now) -> List<Booking> {
       ((id, session)) => stage_of(session, present).map(stage => booking(db, id, session, stage))
     )
     .sorted_by(it => it.span.from)
+}
+
+// Whether it has the people, the time off and the charge that were confirmed.
+spec fn shows(shown: Booking, session: Session) -> Bool {
+  :confirmed(made) = session.status else return shown.attendees.is_empty() and shown.minutes == 0
+  shown.span == session.span
+    and shown.minutes == made.minutes
+    and shown.attendees.size == made.seats.size
+    and every i, seat in made.seats {
+      shown.attendees[i].id == seat.person_id and shown.attendees[i].time_off == seat.time_off
+    }
 }
 
 fn stage_of(session: Session, present: Present) -> Stage? {
@@ -41,6 +56,8 @@ fn stage_of(session: Session, present: Present) -> Stage? {
 }
 
 fn booking(db: State, id: Str, session: Session, stage: Stage) -> Booking {
+  claim result.id == id and shows(result, session)
+
   attendees = session.seats().map(seat => Attendee {
     id: seat.person_id,
     name: account.name_of(db, seat.person_id),
