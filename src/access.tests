@@ -2,7 +2,7 @@ import calls { Edit, Seen }
 import server/access_test { Customer }
 import server/scenarios { TestClient, anonymous }
 import server/two_worlds
-import ../share/schedules { away, shift }
+import ../share/schedules { Entry, away, shift }
 import ../share/spans { march }
 import ./account { joined, signed_in }
 import ./fixtures { Committee, committee, propose, reviewed }
@@ -60,6 +60,21 @@ test "only the chair can tell what a member's email address is" with scenarios {
       () => chair.post_call(Server.people.invite("Ann", "ann@example.com", :member)),
       () => chair.post_call(Server.people.invite("Ann", "amy@example.com", :member)),
     )
+
+    // The test can't make up these writes, so the scene sends them.
+    alternate_id = invitee_id(chair)
+    add_kitchen = Server.departments.add(departments.Details { name: "Kitchen", alternate_id })
+    bo.send(Server.schedule.add(away(10)))
+    own_entry = copy bo.send(Server.schedule.mine())[0].id
+    edit_absence = Server.schedule.update(own_entry, Edit.of(away(10), away(11)))
+    expect bo.send(edit_absence) == away(11)
+    expect anonymous().send(edit_absence) fails e and e.kind is :signed_out
+    for outsider in [bo, anonymous()] {
+      expect outsider.send(add_kitchen) fails e and e.kind is :forbidden | :signed_out
+      expect propose(outsider, 9) fails e and e.kind is :forbidden | :signed_out
+    }
+
+    _ = (chair.send(add_kitchen), propose(chair, 9))
   })
 }
 
@@ -75,7 +90,34 @@ test "nobody else can tell why someone is away" with scenarios {
       () => ann.post_call(Server.schedule.add(away(9, note: "Surgery"))),
       () => ann.post_call(Server.schedule.add(away(9, note: "Holiday"))),
     )
+
+    // An edit says what it began from, so a different refusal would confirm a guess at the note.
+    guess = Entry { id: ann.send(Server.schedule.mine())[1].id, details: away(9, note: "Surgery") }
+    for outsider in [chair, bo, anonymous()] {
+      expect outsider.send(
+        Server.schedule.update(guess.id, Edit.of(guess.details, away(10)))
+      ) fails e and e.kind is :not_found | :signed_out
+      expect outsider.send(Server.schedule.remove(Seen.of(guess))) fails e
+        and e.kind is :not_found | :signed_out
+    }
+
+    // The chair adds a date on which Ann is away, and makes her an alternate once she has no post.
+    _ = propose(chair, 9, "18:00", "20:00")
+    kitchen = copy chair.send(Server.departments.list())[0].department
+    laundry = departments.Details { name: "Laundry", alternate_id: kitchen.details.delegate_id }
+    expect chair.send(Server.departments.add(laundry)) fails e and e.field == "alternate_id"
+    vacated = departments.Details { ..kitchen.details, delegate_id: none }
+    _ = chair.send(Server.departments.update(kitchen.id, Edit.of(kitchen.details, vacated)))
+    _ = chair.send(Server.departments.add(laundry))
+
+    chair.send(Server.people.invite("Eve", "eve@example.com", :member))
+    withdraw = Server.people.withdraw(invitee_id(chair))
+    expect [anonymous(), bo, chair].map(it => it.post_call(withdraw).status()) == [401, 403, 200]
   })
+}
+
+fn invitee_id(chair: TestClient) -> Text {
+  copy chair.send(Server.people.list()).filter(it => it.is_invited)[0].id
 }
 
 // This lists what a member may use, so that a route that's added later has to refuse them.
@@ -91,6 +133,9 @@ fn set_up_users(name: Str) -> Customer {
   expect signed_out.post("/_calls/sign_out", "").status() == 204
   (leaver, leaver_id) = invited("left-{name}", :chair)
   use_schedule(member)
+  (_, alternate_id) = invited("alternate-{name}")
+  ward = departments.Details { name: "Ward {name.size}", alternate_id }
+  _ = chair.send(Server.departments.add(ward))
   _ = propose(chair, name.size)
   Customer {
     people: [copy member],
