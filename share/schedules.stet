@@ -119,9 +119,13 @@ pub data Availability {
 pub fn availability(entries: [Entry], session: Span) -> Availability {
   claim result.is_away == is_away_during(entries, session)
   claim is_time_off_for(entries, session, result.time_off)
+  claim result.has_entered_shifts
+    == (has_shifts_from(entries, spans.day_of(session.from))
+      or any minute in session.from..session.to { is_scheduled(entries, :shift, minute) })
 
   shifts = occurrences(entries, :shift, session)
   absences = occurrences(entries, :absence, session)
+  prove if shifts.size > 0 { spans.is_in_any(shifts, max(shifts[0].from, session.from)) }
   prove if absences.size > 0 {
     spans.is_in_any(absences, max(absences[0].from, session.from))
   }
@@ -131,6 +135,26 @@ pub fn availability(entries: [Entry], session: Span) -> Availability {
     time_off: spans.time_off(session, shifts),
     has_entered_shifts: has_shifts_from(entries, spans.day_of(session.from))
       or not shifts.is_empty(),
+  }
+}
+
+// Whatever someone writes in their notes, the committee learns the same.
+pub proof fn availability_ignores_notes(entries: [Entry], others: [Entry], session: Span) {
+  require differ_only_in_notes(entries, others)
+
+  claim if availability(entries, session) returns first
+      and availability(others, session) returns second {
+    first.is_away == second.is_away
+      and first.has_entered_shifts == second.has_entered_shifts
+      and every minute: Int {
+        spans.is_in_any(first.time_off, minute) == spans.is_in_any(second.time_off, minute)
+      }
+  }
+
+  prove every kind: Kind {
+    every minute: Int {
+      is_scheduled(entries, kind, minute) == is_scheduled(others, kind, minute)
+    }
   }
 }
 

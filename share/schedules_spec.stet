@@ -65,3 +65,10 @@ pub spec fn duration(details: Details) -> Int {
 }
 
 spec fn past_midnight(clock: TimeOfDay) -> Int { clock.hour * 60 + clock.minute }
+
+pub spec fn differ_only_in_notes(entries: [Entry], others: [Entry]) -> Bool {
+  entries.size == others.size and every i, entry in entries {
+    entry.skipped == others[i].skipped
+      and entry.details == Details { ..others[i].details, note: entry.details.note }
+  }
+}
