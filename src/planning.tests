@@ -1,0 +1,217 @@
+// Plays generated steps on the server and on a plain model, and compares the two after each. The
+// store's rules see one change at a time, and this looks for what takes several.
+//
+// The model is written from NOTES.md, and has to use none of the server's code. Its times are
+// minutes since March 1 began.
+import server/scenarios { TestClient, kill, start, wait }
+import ../share/schedules { Details, shift }
+import ./account
+import ./confirming
+import ./dates
+import ./fixtures { Committee, committee, propose, set_terms }
+import ./hours { Balance }
+import ./main { play }
+import ./review
+import ./schedule
+import ./sessions
+
+with scenarios
+
+// These are the fixture's people, with their daily shifts.
+table Member | starts: Int | length: Int {
+  ann        | 420         | 480
+  bo         | 900         | 480
+  cy         | 1320        | 705
+  di         | 690         | 450
+}
+
+// The first two overlap, and the last runs past midnight.
+table Slot  | starts: Str | ends: Str | from: Int | to: Int {
+  morning   | "09:30"     | "12:00"   | 570       | 720
+  midday    | "11:00"     | "13:00"   | 660       | 780
+  afternoon | "13:00"     | "16:00"   | 780       | 960
+  night     | "21:00"     | "01:00"   | 1260      | 1500
+}
+
+table Zone | title: Str         | offset: Int {
+  utc      | "UTC"              | 0
+  west     | "America/New_York" | -300
+  east     | "Europe/Helsinki"  | 120
+}
+
+type Seating = delegates | alternates | one_department
+
+table people_in(seating: Seating) -> List<Member> {
+  :delegates      => [:ann, :cy]
+  :alternates     => [:bo, :di]
+  :one_department => [:ann, :bo]
+}
+
+type Step =
+  | review_and_confirm(Slot, Seating)
+  | confirm_on_last_review(Slot)
+  | review
+  | cancel(Slot)
+  | add_absence(Member, Slot)
+  | add_shift(Member, Slot)
+  | set_zone(Zone)
+  | wait_two_hours
+  | restart
+
+type Steps = List<Step> where 8 <= it.size <= 20
+
+const allowance = 360
+
+data Model {
+  utc_time: Int = 540,
+  zone: Zone = :utc,
+  started: List<Slot> = [],
+  absences: List<(Member, Slot)> = [],
+  extra_shifts: List<(Member, Slot)> = [],
+  charges: Map<Slot, Int> = Map(),
+  canceled: List<Slot> = [],
+  is_review_current: Bool = false,
+}
+
+fn overlap(a: Slot, b: Slot) -> Bool { max(a.from, b.from) < min(a.to, b.to) }
+
+fn Model.is_away(self, member: Member, slot: Slot) -> Bool {
+  @absences.any(((who, when)) => who == member and overlap(when, slot))
+}
+
+fn Model.minutes_at_work(self, member: Member, slot: Slot) -> Int {
+  List.filled_by(slot.to - slot.from, i => slot.from + i).count(minute => {
+    (minute >= member.starts and (minute - member.starts) % 1440 < member.length)
+      or @extra_shifts.any(((who, when)) => who == member and when.from <= minute < when.to)
+  })
+}
+
+fn Model.is_open(self, slot: Slot) -> Bool {
+  not @started.has(slot)
+    and not @canceled.has(slot)
+    and not @charges.any((other, _) => other != slot and overlap(other, slot))
+}
+
+fn Model.confirm(edit self, slot: Slot, seating: Seating) -> Bool {
+  if not @is_review_current or not @is_open(slot) or seating is :one_department { return false }
+  if people_in(seating).any(member => @is_away(member, slot)) { return false }
+  charge = people_in(seating).sum(member => @minutes_at_work(member, slot))
+  if @charges.values().sum() - (@charges.get(slot) else 0) + charge > allowance { return false }
+  @charges[slot] = charge
+  true
+}
+
+// Returns whether the server should accept the step.
+fn Model.follow(edit self, step: Step) -> Bool {
+  if step is :review | :review_and_confirm(_, _) { @is_review_current = true }
+  match step {
+    :review | :restart => return true
+    :review_and_confirm(slot, seating) => if not @confirm(slot, seating) { return false }
+    :confirm_on_last_review(slot) => if not @confirm(slot, :alternates) { return false }
+    :cancel(slot) => {
+      if @canceled.has(slot) { return true }
+      if @started.has(slot) or @charges.swap_remove(slot) is none { return false }
+      @canceled.push(slot)
+    }
+    :add_absence(member, slot) => @absences.push((member, slot))
+    :add_shift(member, slot) => @extra_shifts.push((member, slot))
+    :set_zone(zone) => @zone = zone
+    :wait_two_hours => @utc_time += 120
+  }
+
+  if step is not :wait_two_hours { @is_review_current = false }
+  @started = Slot.all.filter(slot => @started.has(slot) or slot.from <= @utc_time + @zone.offset)
+  true
+}
+
+// Returns the cost of each date that's waiting and has a quorum, with the cheapest first.
+fn Model.ranking(self) -> List<(Int, Slot)> {
+  posts: List<List<Member>> = [[:ann, :bo], [:cy, :di]]
+  var costs = List<(Int, Slot)>()
+  for slot in Slot.all {
+    seated = posts.filter_map(pair => copy pair.first_where(member => not @is_away(member, slot)))
+    if @is_open(slot) and not @charges.has(slot) and seated.size == 2 {
+      costs.push((seated.sum(member => @minutes_at_work(member, slot)), slot))
+    }
+  }
+
+  costs.sorted_by(((cost, slot)) => (cost, slot.from))
+}
+
+// The real server's side. Its lists are in the order of Member and of Slot.
+data Scene {
+  chair: TestClient,
+  members: List<TestClient>,
+  date_ids: List<Text>,
+  reviewed_revision: Int = -1,
+}
+
+fn Scene.confirm(self, slot: Slot, seating: Seating) {
+  ids = people_in(seating).map(member => copy @members[Int(member)].send(Server.account.me()).id)
+  @chair.send(Server.confirming.confirm(@date_ids[Int(slot)], @reviewed_revision, ids))
+}
+
+fn Scene.follow(edit self, step: Step) {
+  if step is :review | :review_and_confirm(_, _) {
+    @reviewed_revision = @chair.send(Server.review.of(@date_ids[0])).revision
+  }
+
+  match step {
+    :review => {}
+    :review_and_confirm(slot, seating) => @confirm(slot, seating)
+    :confirm_on_last_review(slot) => @confirm(slot, :alternates)
+    :cancel(slot) => @chair.send(Server.confirming.cancel(@date_ids[Int(slot)]))
+    :add_absence(member, slot) | :add_shift(member, slot) => {
+      var details = shift(1, slot.starts, slot.ends)
+      if step is :add_absence(_, _) { details.kind = :absence }
+      @members[Int(member)].send(Server.schedule.add(details))
+    }
+    :set_zone(zone) => set_terms(@chair, hours: allowance / 60, zone: zone.title)
+    :wait_two_hours => wait(2h)
+    :restart => {
+      kill()
+      start([])
+    }
+  }
+}
+
+fn Scene.compare(self, model: Model) {
+  ranked = @chair.send(Server.dates.ranking()).ranked
+  expect ranked.map(it => (it.minutes, copy it.id))
+    == model.ranking().map(((cost, slot)) => (some(cost), copy @date_ids[Int(slot)]))
+
+  booked = @chair.send(Server.sessions.list()).filter(it => it.stage is not :canceled)
+  expect booked.map(it => (copy it.id, it.minutes, it.stage is :held))
+    == Slot.all.filter_map(slot => {
+      some((copy @date_ids[Int(slot)], try model.charges.get(slot), model.started.has(slot)))
+    })
+
+  (charged, used) =
+    (model.charges.values().sum(), model.started.sum(slot => model.charges.get(slot) else 0))
+  expect @chair.send(Server.hours.balance())
+    == Balance { allowance, used, booked: charged - used, left: allowance - charged }
+}
+
+test "the server agrees with a plain model, whatever the order of changes" (steps: Steps) {
+  set_time_limit(2m)
+  play(() => {
+    Committee { chair, ann, bo, cy, di } = committee()
+    date_ids = Slot.all.map(slot => propose(chair, 1, slot.starts, slot.ends))
+    var scene = Scene { chair, members: [ann, bo, cy, di], date_ids }, model = Model {}
+
+    // Beginning with a session makes it likelier that the steps reach one that has started.
+    opening: List<Step> = [:set_zone(:utc), :review_and_confirm(:morning, :delegates)]
+    for step in opening + steps {
+      is_accepted = {
+        scene.follow(step)
+        true
+      } catch refusal {
+        expect refusal.kind is :invalid
+        false
+      }
+
+      expect is_accepted == model.follow(step)
+      scene.compare(model)
+    }
+  })
+}
