@@ -53,6 +53,19 @@ pub State is saved_state.Stored {
     kept_dated = tx.keeps_rule("a chair's decision outdates every review", is_dated)
     proved require kept_dated
 
+    has_own_people = departments.all_new_values(
+      before.departments,
+      it => it.delegate_id,
+      id => after.holds_one_post(id),
+    )
+      and departments.all_new_values(
+        before.departments,
+        it => it.alternate_id,
+        id => after.holds_one_post(id),
+      )
+    kept_posts = tx.keeps_rule("nobody holds two posts", has_own_people)
+    proved require kept_posts
+
     session_rules(before, after, edit tx)
   }
 
@@ -131,6 +144,11 @@ fn keeps_starts(db: State, new_terms: Terms, now: Moment) -> Bool {
   db.sessions.all().to_list().all(((_, session)) => {
     after.has_reached(session.span.from) or not before.has_reached(session.span.from)
   })
+}
+
+fn State.holds_one_post(self, person_id: Text?) -> Bool {
+  id = person_id else return true
+  @departments.count_by(it => it.holder, id) == 1
 }
 
 fn State.is_within_allowance(self) -> Bool { @charged_minutes <= @terms.allowance_hours * 60 }

@@ -94,6 +94,16 @@ test "only the chair changes the committee's plans" {
     == "only the chair changes the committee's plans"
 }
 
+test "nobody holds two posts" {
+  person_id: Text = each("ann", "bo", "di")
+  stores = each(
+    Department { name: "Stores", delegate_id: person_id },
+    Department { name: "Stores", alternate_id: person_id },
+  )
+  expect broken_by_deciding(db => db.departments.put("stores", stores))
+    == if person_id == "di" { none } else { some("nobody holds two posts") }
+}
+
 fn empty_schedule(owner: Str) -> Private<Schedule> { Private(owner, Schedule { entries: [] }) }
 
 test "only you can change your schedule" {
