@@ -166,6 +166,23 @@ test "of three confirmations at once for the last hours, just one is saved" {
   })
 }
 
+test "an absence that races a confirmation either stops it or flags it" {
+  play(() => {
+    Committee { chair, ann, cy, .. } = committee()
+    senders = [chair, ann]
+    racing = [reviewed(chair, propose(chair, 9), [ann, cy]), Server.schedule.add(away(9))]
+    replies = simulate(only: [], () => tasks.map_index(2, i => senders[i].post_call(racing[i])))
+    expect replies[1].status() == 200
+
+    listed = chair.send(Server.sessions.list())
+    if replies[0].status() == 200 {
+      expect listed[0].problems == ["ann is now away."]
+    } else {
+      expect replies[0].text_at("code") == "review_again" and listed.is_empty()
+    }
+  })
+}
+
 test "a session is charged once, even if the server crashes or its disk fails" {
   set_time_limit(5m)
   play(() => {
