@@ -114,6 +114,21 @@ test "the request to the employer names just those who need time off" with test_
   })
 }
 
+test "the request says when time off begins on the day after the session does" with test_tabs {
+  play(() => {
+    Committee { chair, bo, cy, .. } = committee()
+    bo.send(Server.schedule.add(shift(10, "00:00", "01:00")))
+    chair.send(reviewed(chair, propose(chair, 9, "21:00", "02:00"), [bo, cy]))
+    tab = chair.open_tab("/sessions")
+    tab.click("Time-off request for Tue, Mar 9, 9 PM – 2 AM")
+    tab.click("Copy")
+    expect (tab.copied() else "").lines()[2..4] == [
+      "- bo, Kitchen: 9 PM – 11 PM and 12 AM – 1 AM the next day (3 h)",
+      "- cy, Stores: 10 PM – 2 AM (4 h)",
+    ]
+  })
+}
+
 test "a session that has started moves below those to come, and loses its buttons" with test_tabs {
   play(() => {
     Committee { chair, ann, cy, .. } = committee()

@@ -76,7 +76,7 @@ fn charges_for(booking: Booking) -> List<Charge> {
     day: spans.day_of(booking.span.from),
     name: person.name,
     department: person.department,
-    times: wording.all_times(person.time_off),
+    times: wording.all_times(booking.span, person.time_off),
     status: if booking.stage is :held { "Used" } else { "Booked" },
     minutes: spans.total_minutes(person.time_off),
   })

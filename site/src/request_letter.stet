@@ -36,7 +36,7 @@ fn letter(booking: Booking, signed_by: Str) -> Text {
   day = locale.date(spans.day_of(booking.span.from), :full)
   lines = booking.attendees.filter(person => not person.time_off.is_empty()).map(person => {
     length = durations.text(spans.total_minutes(person.time_off))
-    "- {person.name}, {person.department}: {wording.all_times(person.time_off)} ({length})"
+    "- {person.name}, {person.department}: {wording.all_times(booking.span, person.time_off)} ({length})"
   })
 
   """

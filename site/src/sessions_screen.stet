@@ -61,16 +61,18 @@ view BookingCard(booking: Booking, me: Me) {
         if own.time_off.is_empty() {
           "You're attending in your own time."
         } else {
-          "You're attending, with {wording.all_times(own.time_off)} off work."
+          "You're attending, with {wording.all_times(booking.span, own.time_off)} off work."
         }
       </p>
     }
-    if booking.stage is not :canceled { <Attendees everyone={booking.attendees}/> }
+    if booking.stage is not :canceled {
+      <Attendees session={booking.span} everyone={booking.attendees}/>
+    }
     if @is_upcoming and me.is_chair { <ChairsButtons booking={booking} me={me}/> }
   </li>
 }
 
-view Attendees(everyone: List<Attendee>) {
+view Attendees(session: spans.Span, everyone: List<Attendee>) {
   live released = everyone.filter(person => not person.time_off.is_empty())
   live others = everyone.filter(person => person.time_off.is_empty())
 
@@ -86,7 +88,7 @@ view Attendees(everyone: List<Attendee>) {
             <strong>{person.name}</strong>
             <small>"{person.department} {person.post.name}"</small>
             <span class="time-off">
-              "{wording.all_times(person.time_off)} · {durations.text(spans.total_minutes(person.time_off))}"
+              "{wording.all_times(session, person.time_off)} · {durations.text(spans.total_minutes(person.time_off))}"
             </span>
           </div>
         </li>

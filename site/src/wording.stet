@@ -27,7 +27,14 @@ pub fn times_and_place(span: Span, place: Str) -> Text {
   text
 }
 
-pub fn all_times(parts: [Span]) -> Text { locale.list(parts.map(times)) }
+// These are read under the session's date, so a part that begins after midnight has to say so.
+pub fn all_times(session: Span, parts: [Span]) -> Text {
+  locale.list(parts.map(part => {
+    var text = times(part)
+    if spans.day_of(part.from) != spans.day_of(session.from) { text.add(" the next day") }
+    text
+  }))
+}
 
 pub fn weekday(of_week: Weekday) -> Text { capitalized(of_week.name.first_bytes(3)) }
 
