@@ -12,24 +12,39 @@ NOTES.md has the rules, and the questions that the brief leaves open.
 `stet prove` shows that no mutation can break these. They're also checked on every change, in src/rules.stet.
 - Only a chair changes the departments, the settings, the dates or the sessions. Only you change your schedule.
 - When a session is confirmed, it has exactly one seat for each department, held by its delegate or its alternate.
-- Nobody who was found to be away is seated, and the charge comes from the time off that was found. Adding that up over the seats is only tested.
-- Every change to a schedule or a department makes a new revision, and a confirmation has to carry the latest. That the page sends the revision which the chair reviewed, and that the server saves that one, are only tested.
+- Nobody is given a second post. That the store's index lists both posts of each department is only tested.
+- Nobody is seated if their saved schedule has them away for any minute of the session. Their time off is just the minutes of it that are in their shifts, each once, and the charge is the sum of those.
+- Every change to a schedule, a department, the settings or a confirmation makes a new revision, and a confirmation has to carry the latest. A date's times are never edited.
 - Confirmed sessions don't overlap. The hours charged are their sum, and never exceed the allowance.
-- A session isn't confirmed once it's found to have started, and a confirmed one isn't changed then. Reading the workplace's clock is only tested.
+- A session isn't confirmed once it's found to have started, and a confirmed one isn't changed then. No change makes it unstarted again, even a change of zone. Finding the instant at which it starts is only tested.
 
-These are proved of the functions that do the sums:
-- Given someone's shifts, their time off is as long as the minutes of the session that are in any of them, and lies within it. Finding the shifts and absences that fall on a date is only tested.
+These are proved of particular calls:
+- Confirming only succeeds if the revision that the chair sent is the latest, and it seats only people whom they sent. A review's revision is that of the schedules it shows. That the page sends back the revision which the chair reviewed is only tested.
+- A chair's confirmation is accepted if it keeps the rules above, the session isn't canceled, and no change of the clocks is found in it. Finding one is only tested.
+- A session that has started stays so as time passes, even when the workplace's clocks go back. That doesn't cover the server's own clock being set back.
 - A department gets a seat whenever its delegate or its alternate isn't away. If both can come, the delegate is suggested, unless the committee prefers fewer hours and the alternate costs less.
-- Sorting the dates loses none, and never puts a dearer one first. Adding up each date's cost is only tested.
+- Every proposed date that hasn't started is listed, and is ranked if it has a quorum and no clash. Its cost is the minutes on shift of those who'd be suggested. The cheapest comes first, and on a tie, the earlier.
+- Each session that's listed has the people, the time off and the charge that were confirmed. That none is missing, and how the page words the employer's request, are only tested.
+- Someone's notes make no difference to whether they're found to be away, at work or without shifts.
 
-The compiler checks that only two functions, in src/access.stet, can look inside a saved schedule. The store checks on every change that nobody holds two posts.
+What "away" and "in a shift" mean for each kind of pattern is defined, minute by minute, in share/schedules_spec.stet. It shares no code with the search that it judges.
+
+The proofs say nothing of a call that panics, which saves nothing. They take the word of Stet's store and its sign-in. Apart from the total and the allowance, the rules are about changes, and not about rows that an earlier release saved.
+
+The compiler checks that only two functions, in src/access.stet, can look inside a saved schedule.
 
 ## What's only tested
-Everything else, by `stet test --scripts`. That includes all that the page shows, that a sound confirmation is accepted, that nobody else can read your notes, and what happens with races, lost replies and crashes. A script runs the built server with 15 departments and 100 dates.
+Everything else, by `stet test --scripts`:
+- All that the page shows, the map of cheaper times, and that a schedule is saved as it was typed.
+- Who may read what. Scenes are played twice, with a different note or email address, and every reply to those who mustn't know has to be the same.
+- What takes several changes. The server is compared with a plain model over generated runs of reviews, absences, cancellations, waits, restarts and changes of zone.
+- What happens with races, lost replies and crashes. Each race is only tried in about eight orders, unless you add `--for 1m`.
+- That the built server copes with 15 departments and 100 dates.
 
 ## Reading the code
 - share/ has the plain functions for times, schedules and seating, which both sides use.
 - src/ is the server. Start with state.stet, rules.stet and confirming.stet. Its .tests files play scenes through the real page.
+- A file whose name ends in _spec.stet has the terms that its module's claims are written in, and is never built.
 - site/ is the page, which starts in site/src/app.stet.
 
 Both tables use extra/data_table. The calendar, the review's bars and the map of times don't, since they're drawings with a fixed order and nothing to sort or filter. Delegates are chosen with a plain select and not a combobox, since a committee is small.
