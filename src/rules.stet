@@ -53,17 +53,17 @@ pub State is saved_state.Stored {
     kept_dated = tx.keeps_rule("a chair's decision outdates every review", is_dated)
     proved require kept_dated
 
-    has_own_people = departments.all_new_values(
+    has_own_delegates = departments.all_new_values(
       before.departments,
       it => it.delegate_id,
       id => after.holds_one_post(id),
     )
-      and departments.all_new_values(
-        before.departments,
-        it => it.alternate_id,
-        id => after.holds_one_post(id),
-      )
-    kept_posts = tx.keeps_rule("nobody holds two posts", has_own_people)
+    has_own_alternates = departments.all_new_values(
+      before.departments,
+      it => it.alternate_id,
+      id => after.holds_one_post(id),
+    )
+    kept_posts = tx.keeps_rule("nobody holds two posts", has_own_delegates and has_own_alternates)
     proved require kept_posts
 
     session_rules(before, after, edit tx)
