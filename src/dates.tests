@@ -74,6 +74,21 @@ test "each date shows its cost, its seats and what stands in its way" with test_
   })
 }
 
+test "a date isn't ranked while a new zone's clocks change during it" with test_tabs {
+  play(() => {
+    chair = committee().chair
+    _ = (propose(chair, 14, "01:30", "03:30"), propose(chair, 9))
+    set_terms(chair, zone: "America/New_York")
+    tab = chair.open_tab("/")
+    expect tab.texts(css(".ranked h3")) == ["Tuesday, March 9, 2027"]
+    expect tab.texts(css(".verdict .badge")) == ["Fewest hours", "The clocks change during it"]
+    expect tab.texts(css(".cost strong")) == ["3 h 45 min"]
+
+    set_terms(chair, zone: "Europe/London")
+    expect chair.send(Server.dates.ranking()).ranked.map(it => it.minutes) == [120, 225]
+  })
+}
+
 test "the chair enters two dates in a row, and removes one" with test_tabs {
   play(() => {
     tab = signed_in("chair").open_tab("/")
