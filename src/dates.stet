@@ -33,6 +33,13 @@ export query ranking(_: User, db: State, now: Now) -> Ranking {
     is_costed(db, date) and (date.minutes is none or date.has_clash)
   }
 
+  // A date is only recommended if it's waiting for a decision, and its time wouldn't be refused.
+  claim succeeds and every date in result.ranked {
+    db.sessions.row(date.id) is some(session)
+      and session.status is :proposed
+      and planning.refusal(db, date.id, session, now) is none
+  }
+
   // No date that's still to come is left out.
   claim succeeds and every (id, session) in db.sessions.entries() {
     if session.status is :proposed and not workplace.has_started(db.terms, session.span, now) {
