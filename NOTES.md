@@ -28,7 +28,7 @@ Sessions:
 - All times are the workplace's, to the minute, in the zone that the chair sets. Changing the zone leaves them reading the same.
 - A shift, an absence or a session that ends before it starts runs into the next day. A shift or an absence that ends when it starts lasts 24 hours.
 - Time off that begins after midnight in an overnight session is marked "the next day", on screen and in the request.
-- A session can't span a change of the clocks, or have the same times as another that isn't canceled. If a new zone puts such a change in a confirmed session, it's flagged for the chair to cancel.
+- A session can't span a change of the clocks, or have the same times as another that isn't canceled. If a new zone puts such a change in a confirmed session, it's flagged for the chair to cancel. If it puts one in a proposed date, that's listed with those that don't work.
 - A date's times can't be edited, so the chair removes it and adds another. Its place can be, until it starts.
 - Of two dates that cost the same, the earlier ranks first. One that's over the allowance is still ranked, and marked. One that has passed isn't listed.
 - Someone with no shifts entered as far ahead as a date counts as free, with a warning.

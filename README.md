@@ -23,7 +23,7 @@ These are proved of particular calls:
 - A chair's confirmation is accepted if it keeps the rules above, the session isn't canceled, and no change of the clocks is found in it. Finding one is only tested.
 - A session that has started stays so as time passes, even when the workplace's clocks go back. That doesn't cover the server's own clock being set back.
 - A department gets a seat whenever its delegate or its alternate isn't away. If both can come, the delegate is suggested, unless the committee prefers fewer hours and the alternate costs less.
-- Every proposed date that hasn't started is listed, and is ranked if it has a quorum and no clash. Its cost is the minutes on shift of those who'd be suggested. The cheapest comes first, and on a tie, the earlier.
+- Every proposed date that hasn't started is listed, and is ranked just when it has a quorum and its time wouldn't be refused. Its cost is the minutes on shift of those who'd be suggested. The cheapest comes first, and on a tie, the earlier.
 - Each session that's listed has the people, the time off and the charge that were confirmed. That none is missing, and how the page words the employer's request, are only tested.
 - Someone's notes make no difference to whether they're found to be away, at work or without shifts.
 

@@ -10,6 +10,10 @@ import ./workplace
 
 pub data Offer { day: Date, starts: TimeOfDay, ends: TimeOfDay, place: Place = "" }
 
+// What keeps a session from being held at a time, whoever is seated. A date is tested for a change
+// of the clocks when it's entered, but a new zone can put one in it.
+pub type Conflict = confirmed_session | clock_change
+
 // `minutes` is none if there's no quorum.
 pub data Proposal {
   key id: Text,
@@ -17,7 +21,7 @@ pub data Proposal {
   place: Text,
   benches: List<Bench>,
   minutes: Int?,
-  has_clash: Bool,
+  conflict: Conflict?,
 }
 
 pub data Ranking { ranked: List<Proposal>, blocked: List<Proposal>, preference: Preference }
@@ -26,11 +30,11 @@ pub data Ranking { ranked: List<Proposal>, blocked: List<Proposal>, preference: 
 export query ranking(_: User, db: State, now: Now) -> Ranking {
   claim succeeds and is_ranked(result.ranked)
   claim succeeds and every date in result.ranked {
-    is_costed(db, date) and date.minutes is not none and not date.has_clash
+    is_costed(db, date) and date.minutes is not none and date.conflict is none
   }
 
   claim succeeds and every date in result.blocked {
-    is_costed(db, date) and (date.minutes is none or date.has_clash)
+    is_costed(db, date) and (date.minutes is none or date.conflict is not none)
   }
 
   // A date is only recommended if it's waiting for a decision, and its time wouldn't be refused.
@@ -61,6 +65,13 @@ export query ranking(_: User, db: State, now: Now) -> Ranking {
     }
   }
 
+  prove every date in proposals {
+    db.sessions.row(date.id) is some(session)
+      and session.status is :proposed
+      and session.span == date.span
+      and not present.has_reached(session.span.from)
+  }
+
   ranked = rank(proposals.filter(it => it.is_workable()))
   blocked = proposals.filter(it => not it.is_workable()).sorted_by(it => it.span.from)
   prove every date in proposals { ranked.has(date) or blocked.has(date) }
@@ -83,17 +94,24 @@ fn proposal(db: State, id: Str, session: Session) -> Proposal {
     place: session.place,
     benches,
     minutes,
-    has_clash: db.has_clash(id, session.span),
+    conflict: conflict_with(db, id, session.span),
   }
+}
+
+fn conflict_with(db: State, id: Str, span: Span) -> Conflict? {
+  if db.has_clash(id, span) { return :confirmed_session }
+  if not workplace.runs_evenly(db.terms, span) { return :clock_change }
+  none
 }
 
 spec fn is_costed(db: State, date: Proposal) -> Bool {
   planning.are_benches_for(db, date.span, date.benches)
     and seating.is_cost_of(date.benches, db.terms.preference, date.minutes)
-    and date.has_clash == db.has_clash(date.id, date.span)
+    and (date.conflict is none)
+      == (not db.has_clash(date.id, date.span) and workplace.runs_evenly(db.terms, date.span))
 }
 
-fn Proposal.is_workable(self) -> Bool { @minutes is not none and not @has_clash }
+fn Proposal.is_workable(self) -> Bool { @minutes is not none and @conflict is none }
 
 // The cheapest comes first, and of two that cost the same, the earlier.
 spec fn is_ranked(dates: [Proposal]) -> Bool {

@@ -3,7 +3,7 @@ import icons { Icon }
 import widgets/dialog
 import ../../share/durations
 import ../../share/seating { Bench, Preference }
-import ../../src/dates { Proposal }
+import ../../src/dates { Conflict, Proposal }
 import ./parts { SessionHeading }
 import ./wording
 
@@ -15,7 +15,7 @@ pub view ProposalCard(
   is_chair: Bool,
 ) {
   live name = wording.day_and_times(proposal.span)
-  live cost = if proposal.has_clash { none } else { proposal.minutes }
+  live cost = if proposal.conflict is none { proposal.minutes } else { none }
   live least = seating.minutes_used(proposal.benches, :fewest_hours)
 
   fn remove() {
@@ -28,7 +28,7 @@ pub view ProposalCard(
     <SessionHeading href="/dates/{proposal.id}" span={proposal.span} place={proposal.place}/>
     <div class="verdict">
       match @cost {
-        none if proposal.has_clash => <span class="badge">"Overlaps a confirmed session"</span>
+        none if proposal.conflict is some(conflict) => <span class="badge">{label(conflict)}</span>
         none => <span class="badge danger">"No quorum"</span>
         some(minutes) if minutes > minutes_left => <span class="badge danger">
           "Over the allowance"
@@ -56,6 +56,11 @@ pub view ProposalCard(
       </div>
     }
   </li>
+}
+
+table label(conflict: Conflict) -> Str {
+  :confirmed_session => "Overlaps a confirmed session"
+  :clock_change      => "The clocks change during it"
 }
 
 view SeatChip(bench: Bench, preference: Preference) {
