@@ -129,6 +129,20 @@ test "the request says when time off begins on the day after the session does" w
   })
 }
 
+test "a request that's open can't be sent once its session is flagged" with test_tabs {
+  play(() => {
+    Committee { chair, ann, cy, .. } = committee()
+    chair.send(reviewed(chair, propose(chair, 9), [ann, cy]))
+    tab = chair.open_tab("/sessions")
+    tab.click("Time-off request for Tue, Mar 9, 9 AM – 12 PM")
+    ann.send(Server.schedule.add(away(9)))
+    wait(15s)
+    expect not tab.is_visible("Copy") and not tab.is_visible("Print")
+    expect tab.texts(css("dialog p"))
+      == ["ann is now away. Review the seats before you ask for time off."]
+  })
+}
+
 test "a session that has started moves below those to come, and loses its buttons" with test_tabs {
   play(() => {
     Committee { chair, ann, cy, .. } = committee()
