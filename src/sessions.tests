@@ -2,6 +2,7 @@ import calls { Seen }
 import test_tabs { css }
 import server/scenarios { wait }
 import ../share/schedules { away, shift }
+import ./confirming
 import ./departments
 import ./fixtures { Committee, committee, minutes_left, propose, reviewed, set_terms }
 import ./main { play }
@@ -140,6 +141,36 @@ test "a request that's open can't be sent once its session is flagged" with test
     expect not tab.is_visible("Copy") and not tab.is_visible("Print")
     expect tab.texts(css("dialog p"))
       == ["ann is now away. Review the seats before you ask for time off."]
+  })
+}
+
+type Change = absence | extra_shift | departure | new_department | reseating | no_time_off | cancel
+
+test "whatever changes, an open request reads as one that's opened afterward would" with test_tabs {
+  set_time_limit(2m)
+  play(() => {
+    Committee { chair, ann, bo, cy, di } = committee()
+    id = propose(chair, 9, "10:00", "11:00")
+    chair.send(reviewed(chair, id, [ann, cy]))
+    (earlier, button) =
+      (chair.open_tab("/sessions"), "Time-off request for Tue, Mar 9, 10 AM – 11 AM")
+    earlier.click(button)
+    match each(Change.all) {
+      :absence => cy.send(Server.schedule.add(away(9)))
+      :extra_shift => cy.send(Server.schedule.add(shift(9, "10:30", "18:00")))
+      :departure => chair.send(Server.people.set_disabled(ann.send(Server.account.me()).id, true))
+      :new_department =>
+        _ = chair.send(Server.departments.add(departments.Details { name: "Yard" }))
+      :reseating => chair.send(reviewed(chair, id, [ann, di]))
+      :no_time_off => chair.send(reviewed(chair, id, [bo, di]))
+      :cancel => chair.send(Server.confirming.cancel(id))
+    }
+
+    wait(15s)
+    later = chair.open_tab("/sessions")
+    if later.is_visible(button) { later.click(button) }
+    expect earlier.texts(css(".letter")) == later.texts(css(".letter"))
+    expect earlier.is_visible("Copy") == later.is_visible("Copy")
   })
 }
 
