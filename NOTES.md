@@ -33,6 +33,7 @@ Sessions:
 - Of two dates that cost the same, the earlier ranks first. One that's over the allowance is still ranked, and marked. One that has passed isn't listed.
 - Someone with no shifts entered as far ahead as a date counts as free, with a warning.
 - Saving a department or the settings, or confirming or canceling any session, also makes the chair review again.
+- There's no time-off request for a session while it's flagged, even if the request was already open.
 - A canceled session gives its hours back, and stays listed until its time is over.
 - A chair may hold a post, and there may be several chairs. Someone who is disabled, or whose invitation is withdrawn, loses their post.
 - The allowance is a whole number of hours, and can't be cut below what's charged.

@@ -7,7 +7,19 @@ import ../../share/spans
 import ../../src/sessions { Booking }
 import ./wording
 
+// Returns why there's no request to send, if that's so.
+pub fn reason_to_withhold(booking: Booking) -> Text? {
+  if not booking.problems.is_empty() {
+    return "{booking.problems.join(" ")} Review the seats before you ask for time off."
+  }
+
+  if booking.minutes == 0 { return "Nobody needs time off." }
+  none
+}
+
+// The booking may change while this is open.
 pub view RequestDialog(booking: Booking, signed_by: Str, on.close) {
+  live withheld = reason_to_withhold(booking)
   live text = letter(booking, signed_by)
 
   fn copy_text() {
@@ -21,11 +33,17 @@ pub view RequestDialog(booking: Booking, signed_by: Str, on.close) {
   <dialog.Dialog aria-label="Time-off request" class="request" on.close={on.close()}>
     <div class="stack">
       <h2>"Time-off request"</h2>
-      <p class="letter">{@text}</p>
+      if @withheld is some(reason) {
+        <p class="alert warning" role="alert">{reason}</p>
+      } else {
+        <p class="letter">{@text}</p>
+      }
       <div class="row buttons">
         <button class="ghost" on.click={on.close()}>"Close"</button>
-        <button class="end" on.click={Window.print()}>"Print"</button>
-        <button class="primary" on.click={await copy_text()}>"Copy"</button>
+        if @withheld is none {
+          <button class="end" on.click={Window.print()}>"Print"</button>
+          <button class="primary" on.click={await copy_text()}>"Copy"</button>
+        }
       </div>
     </div>
   </dialog.Dialog>

@@ -128,7 +128,7 @@ view ChairsButtons(booking: Booking, me: Me) {
     >
       "Review the seats"
     </a>
-    if booking.minutes > 0 and booking.problems.is_empty() {
+    if request_letter.reason_to_withhold(booking) is none {
       <button aria-label="Time-off request for {@name}" on.click={@is_writing = true}>
         <Icon name={icons.file_text}/>"Time-off request"
       </button>
