@@ -2,11 +2,12 @@ import calls { Seen }
 import test_tabs { css }
 import server/scenarios { wait }
 import ../share/schedules { away, shift }
+import ./account { signed_in }
 import ./confirming
 import ./departments
 import ./fixtures { Committee, committee, minutes_left, propose, reviewed, set_terms }
 import ./main { play }
-import ./people
+import ./people { invited }
 import ./schedule
 
 with scenarios
@@ -52,6 +53,24 @@ test "a later absence flags the session, and reseating keeps the chair's other p
     tab.click("Cancel Tue, Mar 9, 9 AM – 12 PM")
     tab.click("Cancel it")
     expect tab.is_visible("Canceled") and minutes_left(chair) == 600
+  })
+}
+
+test "someone whose shifts stop short of a session is warned, until it has been held"
+    with test_tabs {
+  play(() => {
+    (chair, (ann, delegate_id)) = (signed_in("chair"), invited("ann"))
+    _ = chair.send(Server.departments.add(departments.Details { name: "Kitchen", delegate_id }))
+    ann.send(Server.schedule.add(shift(1, "07:00", "15:00")))
+    chair.send(reviewed(chair, propose(chair, 2), [ann]))
+    tab = ann.open_tab("/sessions")
+    expect tab.texts(css(".own-part"))
+      == ["You're attending. Enter your shifts, in case you need time off."]
+    expect tab.is_visible("No shifts entered this far ahead: ann")
+
+    wait(25h)
+    tab.reload()
+    expect tab.count(css(".held .card")) == 1 and tab.count(css(".warning")) == 0
   })
 }
 
