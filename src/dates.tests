@@ -1,6 +1,7 @@
 import test_tabs { css }
-import server/scenarios { wait }
-import ../share/schedules { away }
+import server/scenarios { TestClient, wait }
+import ../share/schedules { Details, away, shift }
+import ../share/spans { march }
 import ./account { signed_in }
 import ./fixtures { Committee, committee, propose, reviewed, set_terms }
 import ./departments
@@ -117,4 +118,41 @@ test "someone who has entered no shifts is flagged, and reminded" with test_tabs
     tab = ann.open_tab("/")
     expect tab.is_visible("No shifts entered") and tab.is_visible("Enter your shifts")
   })
+}
+
+type Entered = nothing | only_absences | up_to_the_day_before | up_to_the_day | only_later
+
+test "wherever someone is counted as free, it says if their shifts stop short" with test_tabs {
+  set_time_limit(2m)
+  play(() => {
+    (chair, (ann, delegate_id), (bo, alternate_id)) =
+      (signed_in("chair"), invited("ann"), invited("bo"))
+    kitchen = departments.Details { name: "Kitchen", delegate_id, alternate_id }
+    _ = chair.send(Server.departments.add(kitchen))
+    ann.send(Server.schedule.add(shift(1, "07:00", "15:00", :daily)))
+
+    (entered, evenings) = (each(Entered.all), shift(1, "15:00", "23:00", :daily))
+    entries: List<Details> = match entered {
+      :nothing => []
+      :only_absences => [away(20)]
+      :up_to_the_day_before => [Details { ..evenings, last_day: march(8) }]
+      :up_to_the_day => [Details { ..evenings, last_day: march(9) }]
+      :only_later => [shift(20, "15:00", "23:00")]
+    }
+
+    for details in entries { bo.send(Server.schedule.add(details)) }
+    needs_warning = entered is not :up_to_the_day | :only_later
+
+    // Bo is first an alternate who would save hours, then suggested, and then confirmed.
+    id = propose(chair, 9)
+    expect warns(chair, "/") == needs_warning and warns(chair, "/dates/{id}") == needs_warning
+    set_terms(chair, preference: :fewest_hours)
+    expect warns(chair, "/") == needs_warning
+    chair.send(reviewed(chair, id, [bo]))
+    expect warns(chair, "/sessions") == needs_warning
+  })
+}
+
+fn warns(member: TestClient, address: Str) -> Bool {
+  member.open_tab(address).has_text(css("main"), "No shifts entered")
 }
