@@ -31,7 +31,7 @@ Sessions:
 - A session can't span a change of the clocks, or have the same times as another that isn't canceled. If a new zone puts such a change in a confirmed session, it's flagged for the chair to cancel. If it puts one in a proposed date, that's listed with those that don't work.
 - A date's times can't be edited, so the chair removes it and adds another. Its place can be, until it starts.
 - Of two dates that cost the same, the earlier ranks first. One that's over the allowance is still ranked, and marked. One that has passed isn't listed.
-- Someone with no shifts entered as far ahead as a date counts as free, with a warning.
+- Someone with no shifts entered as far ahead as a date counts as free, with a warning, which stays on a confirmed session until it starts.
 - Saving a department or the settings, or confirming or canceling any session, also makes the chair review again.
 - There's no time-off request for a session while it's flagged, even if the request was already open.
 - A canceled session gives its hours back, and stays listed until its time is over.

@@ -61,7 +61,7 @@ fieldset[name=code] { display: contents }
 .cards:empty { display: none }
 .cost { display: grid; line-height: 1.25; text-align: end }
 .cost strong, .allowance strong { font-size: 1.4rem; font-weight: 650; font-variant-numeric: tabular-nums; white-space: nowrap }
-.cost small { color: var(--muted-foreground) }
+.cost small:not(.warning) { color: var(--muted-foreground) }
 
 .session-heading { display: flex; gap: .875rem; align-items: center; min-width: 0; overflow-wrap: anywhere }
 .session-heading h3 { font-size: 1.1rem }

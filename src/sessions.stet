@@ -2,6 +2,7 @@
 import server/backend { Now, User }
 import ../share/seating { Bench, Post }
 import ../share/spans { Span }
+import ./access
 import ./account
 import ./planning
 import ./state { Seat, Session, State }
@@ -9,7 +10,14 @@ import ./workplace { Present }
 
 pub type Stage = upcoming | held | canceled
 
-pub data Attendee { key id: Text, name: Text, department: Text, post: Post, time_off: List<Span> }
+pub data Attendee {
+  key id: Text,
+  name: Text,
+  department: Text,
+  post: Post,
+  time_off: List<Span>,
+  lacks_shifts: Bool,  // It's still to come, and they've entered no shifts that far ahead.
+}
 
 pub data Booking {
   key id: Text,
@@ -64,6 +72,8 @@ fn booking(db: State, id: Str, session: Session, stage: Stage) -> Booking {
     department: seat.department,
     post: seat.post,
     time_off: seat.time_off,
+    lacks_shifts: stage is :upcoming
+      and not access.availability(db, seat.person_id, session.span).has_entered_shifts,
   })
 
   problems: List<Text> = if stage is :upcoming { problems_with(db, session) } else { [] }

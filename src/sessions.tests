@@ -58,6 +58,7 @@ test "a later absence flags the session, and reseating keeps the chair's other p
 
 test "someone whose shifts stop short of a session is warned, until it has been held"
     with test_tabs {
+  set_time_limit(2m)
   play(() => {
     (chair, (ann, delegate_id)) = (signed_in("chair"), invited("ann"))
     _ = chair.send(Server.departments.add(departments.Details { name: "Kitchen", delegate_id }))
@@ -68,9 +69,10 @@ test "someone whose shifts stop short of a session is warned, until it has been 
       == ["You're attending. Enter your shifts, in case you need time off."]
     expect tab.is_visible("No shifts entered this far ahead: ann")
 
+    tab.close()
     wait(25h)
-    tab.reload()
-    expect tab.count(css(".held .card")) == 1 and tab.count(css(".warning")) == 0
+    next_day = ann.open_tab("/sessions")
+    expect next_day.count(css(".held .card")) == 1 and next_day.count(css(".warning")) == 0
   })
 }
 

@@ -17,6 +17,10 @@ pub view ProposalCard(
   live name = wording.day_and_times(proposal.span)
   live cost = if proposal.conflict is none { proposal.minutes } else { none }
   live least = seating.minutes_used(proposal.benches, :fewest_hours)
+  live is_least_unsure = proposal.benches.any(bench => {
+    cheapest = bench.choose(:fewest_hours)
+    cheapest != bench.choose(preference) and cheapest?.availability.has_entered_shifts == false
+  })
 
   fn remove() {
     if await dialog.confirm("Remove this date?", @name, accept: "Remove", is_destructive: true) {
@@ -40,6 +44,7 @@ pub view ProposalCard(
           <strong>{durations.text(minutes)}</strong>
           if @least is some(least) and least < minutes {
             <small>"{durations.text(least)} with more alternates"</small>
+            if @is_least_unsure { <small class="warning">"No shifts entered for some of those"</small> }
           }
         </p>
       }

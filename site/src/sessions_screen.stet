@@ -58,7 +58,9 @@ view BookingCard(booking: Booking, me: Me) {
     if @is_upcoming and booking.attendees.first_where(person => person.id == me.id) is some(own) {
       <p class="own-part">
         <Icon name={icons.user_check}/>
-        if own.time_off.is_empty() {
+        if own.lacks_shifts {
+          "You're attending. Enter your shifts, in case you need time off."
+        } else if own.time_off.is_empty() {
           "You're attending in your own time."
         } else {
           "You're attending, with {wording.all_times(booking.span, own.time_off)} off work."
@@ -75,6 +77,7 @@ view BookingCard(booking: Booking, me: Me) {
 view Attendees(session: spans.Span, everyone: List<Attendee>) {
   live released = everyone.filter(person => not person.time_off.is_empty())
   live others = everyone.filter(person => person.time_off.is_empty())
+  live unsure = everyone.filter(person => person.lacks_shifts).map(person => copy person.name)
 
   <h4>
     if @released.is_empty() { "Nobody needs time off" } else { "Time off work" }
@@ -97,6 +100,9 @@ view Attendees(session: spans.Span, everyone: List<Attendee>) {
   }
   if not @others.is_empty() {
     <p class="muted">"In their own time: {locale.list(@others.map(introduced))}"</p>
+  }
+  if not @unsure.is_empty() {
+    <p class="warning">"No shifts entered this far ahead: {locale.list(@unsure)}"</p>
   }
 }
 
