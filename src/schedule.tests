@@ -108,6 +108,18 @@ test "an absence can't end before it begins" with test_tabs {
   })
 }
 
+test "an absence that ends in another year says so" with test_tabs {
+  play(() => {
+    tab = joined("ann").open_tab("/schedule")
+    tab.click("Add an absence")
+    tab.type("When", "daily")
+    tab.type("First day", "2027-03-09")
+    tab.type("Last day, if any", "2028-03-12")
+    tab.click("Save")
+    expect tab.texts(css(".entries li span")) == ["Every day, Mar 9, 2027 to Mar 12, 2028"]
+  })
+}
+
 test "the calendar shows each day's entries, and one day can be skipped" with test_tabs {
   play(() => {
     ann = joined("ann")
