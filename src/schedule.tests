@@ -1,7 +1,7 @@
 import tasks
 import test_tabs { css }
 import server/scenarios { kill, start }
-import ../share/schedules { away, shift }
+import ../share/schedules { Repeat, Rotation, Weekly, away, shift }
 import ../share/spans { march }
 import ./account { joined, signed_in }
 import ./main { play }
@@ -117,6 +117,30 @@ test "an absence that ends in another year says so" with test_tabs {
     tab.type("Last day, if any", "2028-03-12")
     tab.click("Save")
     expect tab.texts(css(".entries li span")) == ["Every day, Mar 9, 2027 to Mar 12, 2028"]
+  })
+}
+
+test "entries that fall in different years never read the same" with test_tabs {
+  play(() => {
+    ann = joined("ann")
+    repeat: Repeat =
+      each(:once, :daily, :weekly(Weekly { days: [:tuesday] }), :rotation(Rotation {}))
+
+    // March 9 is a Tuesday in each of these years.
+    years = [2021, 2027, 2032]
+    for first in years {
+      details = Details { ..away(9), repeat, first_day: Date { year: first, month: 3, day: 9 } }
+      ann.send(Server.schedule.add(details))
+      for last in years {
+        if repeat is :once or last < first { continue }
+        last_day = Date { year: last, month: 3, day: 12 }
+        ann.send(Server.schedule.add(Details { ..details, last_day }))
+      }
+    }
+
+    tab = ann.open_tab("/schedule")
+    tab.click("Show past absences")
+    expect Set.of(tab.texts(css(".entries li span"))).size == ann.send(Server.schedule.mine()).size
   })
 }
 
