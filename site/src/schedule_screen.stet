@@ -70,7 +70,7 @@ view EntryList(kind: Kind, entries: List<Entry>, today: Date, on.edit: Text) {
     </h2>
     if @listed.is_empty() { <p class="empty">"You have no {kind.name}s coming up."</p> }
     <ul class="list">
-      for entry in @listed { <EntryRow entry={entry} on.edit={on.edit(entry.id)}/> }
+      for entry in @listed { <EntryRow entry={entry} today={today} on.edit={on.edit(entry.id)}/> }
     </ul>
     if @listed.size < entries.size {
       <p><button class="link" on.click={@shows_past = true}>"Show past {kind.name}s"</button></p>
@@ -78,9 +78,9 @@ view EntryList(kind: Kind, entries: List<Entry>, today: Date, on.edit: Text) {
   </section>
 }
 
-view EntryRow(entry: Entry, on.edit) {
+view EntryRow(entry: Entry, today: Date, on.edit) {
   live details = entry.details
-  live days = wording.pattern(@details)
+  live days = wording.pattern(@details, today)
   live decision = calls.deciding_on(entry)
 
   fn remove() {

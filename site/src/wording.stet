@@ -1,5 +1,6 @@
 // Dates and times, as the screens write them.
 import locale
+import messages { DateStyle }
 import time { Date, TimeOfDay }
 import ../../share/schedules { Details, Rotation, Weekday, Weekly }
 import ../../share/spans { Span }
@@ -44,17 +45,21 @@ pub fn hours_of(details: Details) -> Text {
   if details.hours is none { "All day" } else { times(details.span_on(details.first_day)) }
 }
 
-// Says which days an entry falls on, as in "Mon, Wed every 2 weeks, from Mar 1".
-pub fn pattern(details: Details) -> Text {
-  first = locale.date(details.first_day, :month_and_day)
+// Says which days an entry falls on, as in "Mon, Wed every 2 weeks, from Mar 1". The years
+// are left out only if it's all in this one.
+pub fn pattern(details: Details, today: Date) -> Text {
+  is_this_year =
+    details.first_day.year == today.year and (details.last_day else today).year == today.year
+  style: DateStyle = if is_this_year { :month_and_day } else { :medium }
+  first = locale.date(details.first_day, style)
   dates: Text = if details.last_day is some(last) {
-    "{first} to {locale.date(last, :month_and_day)}"
+    "{first} to {locale.date(last, style)}"
   } else {
     "from {first}"
   }
 
   match details.repeat {
-    :once => day(details.first_day)
+    :once => "{locale.date(details.first_day, :short_weekday)}, {first}"
     :daily => "Every day, {dates}"
     :weekly(Weekly { days, weeks_apart }) => {
       names = Weekday.all.filter(it => days.has(it)).map(weekday).join(", ")
