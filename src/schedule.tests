@@ -1,6 +1,6 @@
 import tasks
 import test_tabs { css }
-import server/scenarios { kill, start }
+import server/scenarios { kill, start, wait }
 import ../share/schedules { Repeat, Rotation, Weekly, away, shift }
 import ../share/spans { march }
 import ./account { joined, signed_in }
@@ -159,5 +159,20 @@ test "the calendar shows each day's entries, and one day can be skipped" with te
     expect tab.texts(css(".shift")) == ["Skipped: 7 AM – 3 PM", "7 AM – 3 PM"]
     tab.click("Later weeks")
     expect tab.is_visible("Mar 29 – Apr 25, 2027") and tab.count(css(".shift")) == 28
+  })
+}
+
+test "a skip that arrives after its pattern has become one day is refused" with test_tabs {
+  play(() => {
+    (ann, leave) = (joined("ann"), Details { ..away(9), repeat: :daily, last_day: march(12) })
+    ann.send(Server.schedule.add(leave))
+    (tab, id) = (ann.open_tab("/schedule"), copy ann.send(Server.schedule.mine())[0].id)
+    tab.click(css(`[aria-label="Tue, Mar 9"] .event`))
+    tab.set_network(:late_request(2s))
+    tab.click("Skip this day")
+    _ = ann.send(Server.schedule.update(id, Edit.of(leave, away(9))))
+    wait(15s)
+    expect tab.texts(css(".event")) == ["Away All day"]
+    expect tab.has_text(css("body"), "That entry is for one day, so remove it instead.")
   })
 }
