@@ -51,6 +51,43 @@ test "an edit keeps the skipped days that are still in the pattern" {
   })
 }
 
+type Pattern = one_day | two_days | every_day | tuesdays | from_wednesday
+type EntryDay = Int where 8 <= it <= 11
+type EntryChange = edit_to(Pattern) | skip(EntryDay) | put_back(EntryDay)
+type EntryChanges = List<EntryChange> where 6 <= it.size <= 12
+
+fn absence_on(pattern: Pattern) -> Details {
+  match pattern {
+    :one_day => away(9)
+    :two_days => Details { ..away(9), repeat: :daily, last_day: march(10) }
+    :every_day => Details { ..away(9), repeat: :daily }
+    :tuesdays => Details { ..away(9), repeat: :weekly(Weekly { days: [:tuesday] }) }
+    :from_wednesday => Details { ..away(10), repeat: :daily }
+  }
+}
+
+// The calendar only offers to put back a day of an entry that repeats.
+test "in any order of changes, each skipped day can be put back" (changes: EntryChanges) {
+  play(() => {
+    ann = joined("ann")
+    ann.send(Server.schedule.add(away(9)))
+    for change in changes {
+      Entry { id, details, .. } = copy ann.send(Server.schedule.mine())[0]
+      _ = match change {
+        :edit_to(next) =>
+          ann.post_call(Server.schedule.update(id, Edit.of(details, absence_on(next))))
+        :skip(day) => ann.post_call(Server.schedule.set_skipped(id, march(day), true))
+        :put_back(day) => ann.post_call(Server.schedule.set_skipped(id, march(day), false))
+      }
+
+      saved = copy ann.send(Server.schedule.mine())[0]
+      expect saved.skipped.all(
+        day => saved.details.repeat is not :once and saved.details.falls_on(day)
+      )
+    }
+  })
+}
+
 test "an entry is added once, even if it's sent again after the server is killed" {
   play(() => {
     ann = joined("ann")
