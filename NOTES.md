@@ -37,5 +37,5 @@ Sessions:
 - A canceled session gives its hours back, and stays listed until its time is over.
 - A chair may hold a post, and there may be several chairs. Someone who is disabled, or whose invitation is withdrawn, loses their post.
 - The allowance is a whole number of hours, and can't be cut below what's charged.
-- A schedule holds 1,000 entries, and a pattern can skip 500 days.
+- A schedule holds 1,000 entries, and a pattern can skip 500 days. A one-day entry can't be skipped, and an edit forgets the skipped days that are no longer in the pattern.
 - Mail is only sent for invitations and passwords. Members see confirmations and cancellations in the app.

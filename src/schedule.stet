@@ -56,6 +56,9 @@ export mutation set_skipped(
   edit entry = entries[position_of(entries, id)]
   if entry.skipped.has(day) == is_skipped { return }
   if not entry.details.falls_on(day) { fail calls.invalid("That entry doesn't fall on that day.") }
+  if is_skipped and entry.details.repeat is :once {
+    fail calls.invalid("That entry is for one day, so remove it instead.")
+  }
 
   if is_skipped { entry.skipped.push(day) } else { entry.skipped.retain(other => other != day) }
   if entry.skipped.size > max_skipped_days {
