@@ -1,4 +1,4 @@
-import test_tabs { css }
+import test_tabs { css, role }
 import server/scenarios { becomes_true }
 import ../share/schedules { away }
 import ./fixtures { Committee, committee, minutes_left, propose, reviewed, set_terms }
@@ -24,6 +24,17 @@ test "the chair compares the seats, swaps in an alternate and confirms" {
     tab.click("Confirm this session")
     expect becomes_true(45s, () => tab.is_visible("The session is confirmed."))
     expect minutes_left(chair) == 555
+  })
+}
+
+test "the keyboard can show the times of a stretch that's too short to hold them" {
+  play(() => {
+    chair = committee().chair
+    tab = chair.open_tab("/dates/{propose(chair, 9, "09:00", "14:00")}")
+    tab.focus("Seat bo")
+    tab.press("tab")
+    expect tab.is_focused(css(".paid", text: "9 AM – 9:45 AM"))
+    expect becomes_true(2s, () => tab.texts(role(:tooltip)) == ["9 AM – 9:45 AM"])
   })
 }
 
