@@ -38,6 +38,32 @@ test "the keyboard can show the times of a stretch that's too short to hold them
   })
 }
 
+test "on every screen, whatever has a tip for the mouse has one for the keyboard" {
+  set_time_limit(2m)
+  play(() => {
+    Committee { chair, ann, cy, .. } = committee()
+    chair.send(reviewed(chair, propose(chair, 8), [ann, cy]))
+    review: Text = "/dates/{propose(chair, 9)}"
+    tab = chair.open_tab("/")
+    for address in [
+      "/",
+      review[..],
+      "/find",
+      "/sessions",
+      "/schedule",
+      "/hours",
+      "/committee",
+      "/people",
+      "/settings",
+      "/account",
+    ] {
+      tab.visit(address)
+      expect tab.texts(css(`[data-tip]:not(button, a[href], [tabindex="0"])`)).is_empty()
+      expect tab.texts(css("[title]:not([data-tip])")).is_empty()
+    }
+  })
+}
+
 test "a change that arrives while the screen is open has to be reviewed" {
   play(() => {
     Committee { chair, ann, .. } = committee()
