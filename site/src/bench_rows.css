@@ -11,6 +11,7 @@ h2 small { font: 400 .8rem var(--font-sans) }
 .minutes, .choice { text-align: end; white-space: nowrap }
 .bar { height: 1.3rem }
 .bar .paid { position: absolute; inset-block: 0; container-type: inline-size; color: #3d2800; font-size: .72rem; line-height: 1.3rem; text-align: center; white-space: nowrap }
+.bar .paid:focus-visible { outline: 2px solid #3d2800; outline-offset: -2px }
 .free { background: light-dark(#dcebe0, #24402f) }
 .away { background: var(--away-stripes) }
 

@@ -73,6 +73,7 @@ view CandidateCells(person: Candidate, session: Span, has_changed: Bool) {
     for part in person.availability.time_off if not @is_away key part.from {
       <span
         class="paid"
+        tabindex="0"
         data-tip={wording.times(part)}
         style.left="{percent(part.from - session.from, session.minutes())}%"
         style.width="{percent(part.minutes(), session.minutes())}%"

@@ -2,6 +2,7 @@
 import avatar { Avatar }
 import calls
 import icons { Icon }
+import locale
 import widgets/dialog
 import widgets/relative_time
 import ../../src/account
@@ -80,7 +81,8 @@ view PostRow(title: Str, holder: Holder?) {
         <small>
           "{title} · "
           if person.updated_at is some(at) {
-            "updated " <relative_time.RelativeTime at={at}/>
+            "updated "
+            <relative_time.RelativeTime at={at} tabindex="0" data-tip={locale.date_time(at)}/>
           } else {
             <span class="warning">"no schedule yet"</span>
           }
