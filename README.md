@@ -13,7 +13,7 @@ NOTES.md has the rules, and the questions that the brief leaves open.
 - Only a chair changes the departments, the settings, the dates or the sessions. Only you change your schedule.
 - When a session is confirmed, it has exactly one seat for each department, held by its delegate or its alternate.
 - Nobody is given a second post. That the store's index lists both posts of each department is only tested.
-- Nobody is seated if their saved schedule has them away for any minute of the session. Their time off is just the minutes of it that are in their shifts, each once, and the charge is the sum of those.
+- When a session is confirmed, nobody seated is away for any minute of it. Their time off is just the minutes of it that are in their shifts, each once, and the charge is the sum of those. That a later change flags the session is only tested.
 - Every change to a schedule, a department, the settings or a confirmation makes a new revision, and a confirmation has to carry the latest. A date's times are never edited.
 - Confirmed sessions don't overlap. The hours charged are their sum, and never exceed the allowance.
 - A session isn't confirmed once it's found to have started, and a confirmed one isn't changed then. No change makes it unstarted again, even a change of zone. Finding the instant at which it starts is only tested.
@@ -23,8 +23,8 @@ These are proved of particular calls:
 - A chair's confirmation is accepted if it keeps the rules above, the session isn't canceled, and no change of the clocks is found in it. Finding one is only tested.
 - A session that has started stays so as time passes, even when the workplace's clocks go back. That doesn't cover the server's own clock being set back.
 - A department gets a seat whenever its delegate or its alternate isn't away. If both can come, the delegate is suggested, unless the committee prefers fewer hours and the alternate costs less.
-- Every proposed date that hasn't started is listed, and is ranked just when it has a quorum and its time wouldn't be refused. Its cost is the minutes on shift of those who'd be suggested. The cheapest comes first, and on a tie, the earlier.
-- Each session that's listed has the people, the time off and the charge that were confirmed. That none is missing, and how the page words the employer's request, are only tested.
+- Every proposed date that hasn't started is listed, and is ranked just when it has a quorum, no clash and no change of the clocks that's found. Its cost is the minutes on shift of those who'd be suggested. The cheapest comes first, and on a tie, the earlier.
+- Each session that's listed has the people, the time off and the charge that were confirmed. That none is missing, the names that it shows, and how the page words the employer's request, are only tested.
 - Someone's notes make no difference to whether they're found to be away, at work or without shifts.
 
 What "away" and "in a shift" mean for each kind of pattern is defined, minute by minute, in share/schedules_spec.stet. It shares no code with the search that it judges.
@@ -35,7 +35,7 @@ The compiler checks that only two functions, in src/access.stet, can look inside
 
 ## What's only tested
 Everything else, by `stet test --scripts`:
-- All that the page shows, the map of cheaper times, and that a schedule is saved as it was typed.
+- All that the page shows, the warning that someone has entered no shifts, the map of cheaper times, and that a schedule is saved as it was typed.
 - Who may read what. Scenes are played twice, with a different note or email address, and every reply to those who mustn't know has to be the same.
 - What takes several changes. The server is compared with a plain model over generated runs of reviews, absences, cancellations, waits, restarts and changes of zone.
 - What happens with races, lost replies and crashes. Each race is only tried in about eight orders, unless you add `--for 1m`.
