@@ -44,7 +44,9 @@ pub view ProposalCard(
           <strong>{durations.text(minutes)}</strong>
           if @least is some(least) and least < minutes {
             <small>"{durations.text(least)} with more alternates"</small>
-            if @is_least_unsure { <small class="warning">"No shifts entered for some of those"</small> }
+            if @is_least_unsure {
+              <small class="warning">"No shifts entered for some of those"</small>
+            }
           }
         </p>
       }

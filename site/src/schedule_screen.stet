@@ -70,7 +70,9 @@ view EntryList(kind: Kind, entries: List<Entry>, today: Date, on.edit: Text) {
     </h2>
     if @listed.is_empty() { <p class="empty">"You have no {kind.name}s coming up."</p> }
     <ul class="list">
-      for entry in @listed { <EntryRow entry={entry} today={today} on.edit={on.edit(entry.id)}/> }
+      for entry in @listed {
+        <EntryRow entry={entry} today={today} on.edit={on.edit(entry.id)}/>
+      }
     </ul>
     if @listed.size < entries.size {
       <p><button class="link" on.click={@shows_past = true}>"Show past {kind.name}s"</button></p>
