@@ -107,6 +107,7 @@ fn conflict_with(db: State, id: Str, span: Span) -> Conflict? {
 spec fn is_costed(db: State, date: Proposal) -> Bool {
   planning.are_benches_for(db, date.span, date.benches)
     and seating.is_cost_of(date.benches, db.terms.preference, date.minutes)
+    and (date.conflict is some(:confirmed_session)) == db.has_clash(date.id, date.span)
     and (date.conflict is none)
       == (not db.has_clash(date.id, date.span) and workplace.runs_evenly(db.terms, date.span))
 }
