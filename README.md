@@ -8,6 +8,10 @@ Open http://127.0.0.1:8081 and sign in with those, as the chair. The first scree
 
 NOTES.md has the rules, and the questions that the brief leaves open.
 
+## Limits
+- Quorum follows the server's clock. If that's set back, a session that was held can be canceled again until the clock catches up.
+- Any shift on or after a date means that someone's shifts are entered that far. So one shift next month silences the "No shifts entered" warning for the weeks before it.
+
 ## What's proved
 `stet prove` shows that no mutation can break these. They're also checked on every change, in src/rules.stet.
 - Only a chair changes the departments, the settings, the dates or the sessions. Only you change your schedule.
