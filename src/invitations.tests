@@ -1,3 +1,4 @@
+import tasks
 import test_tabs { css }
 import server/scenarios { TestClient, anonymous, checkpoint, kill, start, wait }
 import ./account { mailed_code, signed_in }
@@ -93,5 +94,118 @@ test "making a chair a member withdraws what they were the last to send" with te
 
     expect not is_accepted(eds_link) and is_accepted(flos_link)
     expect signed_in("hal").send(Server.account.me()).name == "hal"
+  })
+}
+
+type Sender = chair | di | jo
+type Guest = ed | flo | gus
+
+// The first chair takes each step that doesn't say who does.
+type Step =
+  | invite(Sender, Guest, Role)
+  | accept(Guest)
+  | withdraw(Guest)
+  | set_role(Sender, Role)
+  | set_disabled(Sender, Bool)
+  | restart
+
+type Steps = List<Step> where 6 <= it.size <= 16
+
+// This is written from NOTES.md, and has to use none of the server's code.
+data Model {
+  demoted: List<Sender> = [],
+  disabled: List<Sender> = [],
+  last_senders: Map<Guest, Sender> = Map(),  // of those who can still accept
+  joined: List<Guest> = [],
+}
+
+fn Model.is_chair(self, sender: Sender) -> Bool {
+  not @demoted.has(sender) and not @disabled.has(sender)
+}
+
+// Returns false for a step that nobody is in a position to take.
+fn Model.follow(edit self, step: Step) -> Bool {
+  match step {
+    :invite(sender, guest, _) => {
+      if not @is_chair(sender) or @joined.has(guest) { return false }
+      @last_senders[guest] = sender
+    }
+    :accept(guest) | :withdraw(guest) => {
+      if @last_senders.swap_remove(guest) is none { return false }
+      if step is :accept(_) { @joined.push(guest) }
+    }
+    :set_role(:chair, _) | :set_disabled(:chair, _) => return false
+    :set_role(sender, :member) => @demoted.push(sender)
+    :set_role(sender, :chair) => @demoted.retain(other => other != sender)
+    :set_disabled(sender, true) => @disabled.push(sender)
+    :set_disabled(sender, false) => @disabled.retain(other => other != sender)
+    :restart => {}
+  }
+
+  chairs = Sender.all.filter(sender => @is_chair(sender))
+  @last_senders.retain((_, sender) => chairs.has(sender))
+  true
+}
+
+// `links` has the last that each guest was sent.
+fn take_step(chair: TestClient, edit links: Map<Guest, Text>, step: Step) {
+  match step {
+    :invite(sender, guest, role) => links[guest] = invite(signed_in(sender.name), guest.name, role)
+    :accept(guest) => expect is_accepted(links.get(guest) else panic("they were invited"))
+    :withdraw(guest) => chair.send(Server.people.withdraw(id_of(chair, guest.name)))
+    :set_role(sender, role) => chair.send(Server.people.set_role(id_of(chair, sender.name), role))
+    :set_disabled(sender, is_disabled) =>
+      chair.send(Server.people.set_disabled(id_of(chair, sender.name), is_disabled))
+    :restart => {
+      kill()
+      start([])
+    }
+  }
+}
+
+test "a link works just while its last sender has stayed a chair, in any order of changes" (
+  steps: Steps,
+) {
+  set_time_limit(2m)
+  play(() => {
+    (chair, _, _) = (signed_in("chair"), invited("di", :chair), invited("jo", :chair))
+    var model = Model {}, links = Map<Guest, Text>()
+
+    // Beginning with these makes it likelier that a chair who is removed has sent some.
+    opening: List<Step> = [:invite(:di, :ed, :chair), :invite(:jo, :flo, :member)]
+    for step in opening + steps {
+      if not model.follow(step) { continue }
+      take_step(chair, edit links, step)
+      listed = listed_names(chair)
+      for guest in Guest.all {
+        expect listed.has(guest.name) == (model.last_senders.has(guest) or model.joined.has(guest))
+      }
+    }
+
+    for guest, code in links { expect is_accepted(code) == model.last_senders.has(guest) }
+  })
+}
+
+test "an invitation that races its sender's removal is refused or withdrawn" {
+  play(() => {
+    (chair, (di, di_id)) = (signed_in("chair"), invited("di", :chair))
+    removal = each(Server.people.set_disabled(di_id, true), Server.people.set_role(di_id, :member))
+    senders = [chair, di]
+    racing = [removal, Server.people.invite("ed", "ed@example.com", :chair)]
+    replies = simulate(only: [], () => tasks.map_index(2, i => senders[i].post_call(racing[i])))
+    expect replies[0].status() == 200
+    expect listed_names(chair) == ["Chair", "di"]
+  })
+}
+
+test "someone who accepts as their sender is removed either stays or is refused" {
+  play(() => {
+    (chair, (di, di_id)) = (signed_in("chair"), invited("di", :chair))
+    senders = [chair, anonymous()]
+    accepting = Server.reset.set_password(invite(di, "ed"), "a-password")
+    racing = [Server.people.set_disabled(di_id, true), accepting]
+    replies = simulate(only: [], () => tasks.map_index(2, i => senders[i].post_call(racing[i])))
+    expect replies[0].status() == 200
+    expect listed_names(chair).has("ed") == (replies[1].status() == 200)
   })
 }
