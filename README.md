@@ -9,6 +9,8 @@ Open http://127.0.0.1:8081 and sign in with those, as the chair. The first scree
 NOTES.md has the rules, and the questions that the brief leaves open.
 
 ## Limits
+- Removing a chair withdraws only the invitations that are still waiting. People who have already accepted stay, even as chairs, so check the list of people.
+- An invitation that was saved before Quorum recorded senders stays too, whoever sent it. Withdraw it by hand, or send it again so that it has a sender.
 - Quorum follows the server's clock. If that's set back, a session that was held can be canceled again until the clock catches up.
 - Any shift on or after a date means that someone's shifts are entered that far. So one shift next month silences the "No shifts entered" warning for the weeks before it.
 
@@ -41,6 +43,7 @@ The compiler checks that only two functions, in src/access.stet, can look inside
 Everything else, by `stet test --scripts`:
 - All that the page shows, the warning that someone has entered no shifts, the map of cheaper times, and that a schedule is saved as it was typed.
 - Who may read what. Scenes are played twice, with a different note or email address, and every reply to those who mustn't know has to be the same.
+- That a removed chair's invitations are withdrawn, over generated runs of invitations and changes of role. src/rules.stet also checks on every change that none is left waiting.
 - What takes several changes. The server is compared with a plain model over generated runs of reviews, absences, cancellations, waits, restarts and changes of zone.
 - What happens with races, lost replies and crashes. Each race is only tried in about eight orders, unless you add `--for 1m`.
 - That the built server copes with 15 departments and 100 dates.

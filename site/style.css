@@ -50,6 +50,7 @@ fieldset[name=code] { display: contents }
 .person strong { font-weight: 600 }
 .person small { color: var(--muted-foreground) }
 .vacant { border: 1px dashed var(--muted-foreground); background: none }
+dialog.confirm p { white-space: pre-line }
 .short-form { max-width: 34rem }
 .pair { display: grid; grid-auto-flow: column; grid-auto-columns: minmax(0, 1fr); gap: .75rem }
 .weekdays { display: flex; flex-flow: row wrap; gap: .25rem }

@@ -30,13 +30,13 @@ fn listed_names(chair: TestClient) -> List<Text> {
   chair.send(Server.people.list()).map(person => copy person.name).sorted()
 }
 
+// `texts` reads a line break as a space.
 fn warning(names: [Str]) -> Text {
   """
     These invitations that they sent will be withdrawn:
     {names.map(name => "{name} ({name}@example.com)").join("\n")}
-
     To keep an invitation, invite that person again first.
-    """
+    """.replace("\n", " ")
 }
 
 test "disabling a chair withdraws the invitations that they sent" with test_tabs {
@@ -52,8 +52,7 @@ test "disabling a chair withdraws the invitations that they sent" with test_tabs
     question = tab.texts(css("dialog p"))
     tab.click("Disable")
     expect not is_accepted(eds_link) and not is_accepted(flos_link)
-    expect question
-      == ["They'll be signed out, and will lose any post.\n\n{warning(["ed", "flo"])}"]
+    expect question == ["They'll be signed out, and will lose any post. {warning(["ed", "flo"])}"]
     expect listed_names(chair) == ["Chair", "di", "gus"]
     expect chair.send(Server.departments.list())[0].alternate is none
     tab.close()

@@ -5,7 +5,7 @@
 // read what's private to them. People choose their own passwords, by a link that's mailed to them.
 import fields
 import server/backend { After, Staff, Tx }
-import server/members
+import server/members { Member }
 import server/password_reset
 import ./account
 import ./account { UserName }
@@ -40,7 +40,16 @@ pub data Person {
 pub Person is fields.Fields
 
 export query list(chair: Staff) -> List<Person> {
-  database.members().list().items.map(member => Person {
+  database.members().list().items.map(member => shown_to(chair, member))
+}
+
+// Those whose invitations would be withdrawn if this person stopped being a chair.
+export query invited_by(chair: Staff, id: Text) -> List<Person> {
+  waiting_on(database.state(), database.members(), id).map(member => shown_to(chair, member))
+}
+
+fn shown_to(chair: Staff, member: Member) -> Person {
+  Person {
     id: member.id,
     name: account.name_of(database.state(), member.id),
     email: member.name,
@@ -48,7 +57,12 @@ export query list(chair: Staff) -> List<Person> {
     is_invited: member.invited,
     is_disabled: member.disabled,
     may_change: member.id != chair.id,
-  })
+  }
+}
+
+// Returns those whom this chair was the last to invite, and who haven't accepted.
+fn waiting_on(db: State, everyone: members.Members, inviter_id: Str) -> List<Member> {
+  everyone.list().items.filter(it => it.invited and db.inviters.get(it.id) == inviter_id)
 }
 
 // Adds a member, and mails them a link. Until they've used it, inviting them again sends a new one.
@@ -66,18 +80,32 @@ Invitation is backend.Change {
     member = password_reset.invite(edit tx, @email, members.as_staff(chair), database)
     members.set_role(edit tx, member.id, @role.rank(), members.as_staff(chair), database)
     db.names.put(member.id, @name)
+    db.inviters.put(member.id, chair.id)
   }
 }
 
 // Removes someone who hasn't accepted, which ends their link and frees their address. Their name
 // stays, since a confirmed session may show it.
 export mutation withdraw(chair: Staff, edit db: State, edit tx: Tx, id: Text) {
+  withdraw_one(chair, edit db, edit tx, id)
+}
+
+fn withdraw_one(chair: Staff, edit db: State, edit tx: Tx, id: Str) {
   members.withdraw_invitation(edit tx, id, members.as_staff(chair), database)
+  db.inviters.remove(id)
   departments.vacate(edit db, id)
 }
 
-export mutation set_role(chair: Staff, edit _db: State, edit tx: Tx, id: Text, role: Role) {
+// Otherwise a chair who is removed could come back under another address.
+fn withdraw_all_from(chair: Staff, edit db: State, edit tx: Tx, inviter_id: Str) {
+  for invitee in waiting_on(db, tx.members, inviter_id) {
+    withdraw_one(chair, edit db, edit tx, invitee.id)
+  }
+}
+
+export mutation set_role(chair: Staff, edit db: State, edit tx: Tx, id: Text, role: Role) {
   members.set_role(edit tx, id, role.rank(), members.as_staff(chair), database)
+  if role is not :chair { withdraw_all_from(chair, edit db, edit tx, id) }
 }
 
 // For someone who has left. They're signed out and can't sign in, and their rows stay.
@@ -91,6 +119,7 @@ export mutation set_disabled(
   if is_disabled {
     members.disable(edit tx, id, members.as_staff(chair), database)
     departments.vacate(edit db, id)
+    withdraw_all_from(chair, edit db, edit tx, id)
   } else {
     members.enable(edit tx, id, members.as_staff(chair), database)
   }

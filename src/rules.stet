@@ -14,6 +14,7 @@ pub State is saved_state.Stored {
     State {
       terms,
       names,
+      inviters,
       departments,
       schedules,
       updates,
@@ -29,6 +30,13 @@ pub State is saved_state.Stored {
 
     only_own_name = names.all_changes(before.names, (member_id, _, _) => member_id == tx.user_id)
     tx.guard_rule("only the chair can set someone else's name", only_own_name or is_chair)
+
+    // A chair's removal needn't touch this table, so every row is tested.
+    are_backed = inviters.all().to_list().all(((invitee_id, inviter_id)) => {
+      tx.members.get(invitee_id)?.invited != true or is_sitting_chair(tx.members.get(inviter_id))
+    })
+
+    tx.guard_rule("an invitation only waits while its sender is a chair", are_backed)
 
     same_plans = same_departments and same_sessions and terms == before.terms
     kept_chair =
@@ -79,6 +87,10 @@ pub State is saved_state.Stored {
     kept_allowance = checks.keeps_rule("the allowance is never overdrawn", is_covered)
     proved require kept_allowance
   }
+}
+
+fn is_sitting_chair(member: members.Member?) -> Bool {
+  member is some(it) and it.role >= Role.chair.rank() and not it.disabled
 }
 
 fn session_rules(before: State, after: State, edit tx: saved_state.Tx) {

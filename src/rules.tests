@@ -81,6 +81,27 @@ test "only the chair can set someone else's name" {
     == "only the chair can set someone else's name"
 }
 
+test "an invitation only waits while its sender is a chair" {
+  (role, is_disabled) = (each(Role.all), each(false, true))
+  var db = sample_state()
+  var tx = saved_state.fake_tx("chair", march(5).start_of_day(), Role.chair.rank())
+  di = members.add_account(edit tx, "di@example.com", members.no_password(), database)
+  ed = members.add_account(edit tx, "ed@example.com", members.no_password(), database)
+  db.inviters.put(ed.id, di.id)
+  members.set_role(edit tx, di.id, role.rank(), members.allowed_by_app(), database)
+  if is_disabled {
+    members.disable(edit tx, di.id, members.allowed_by_app(), database)
+  }
+
+  saved_state.run_rules(db, db, edit tx)
+  expect tx.broken_rule.map(rule => "{rule.text()}")
+    == if role is :chair and not is_disabled {
+      none
+    } else {
+      some("an invitation only waits while its sender is a chair")
+    }
+}
+
 fn add_stores(edit db: State) {
   db.departments.put("stores", Department { name: "Stores" })
   db.revision += 1

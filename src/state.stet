@@ -102,6 +102,9 @@ pub type State {
   pub terms: Terms = Terms {},
   // By user id. Show these to others, and not email addresses.
   pub names: store.Table<Text, UserName> = store.Table(),
+  // The id of the chair who last invited each person, by user id. An invitation that was sent
+  // before this table was added has no row.
+  pub inviters: store.Table<Text, Text> = store.Table(),
   // By id, which puts the oldest first.
   pub departments: store.Table<Text, Department, store.InMemory, DepartmentIndexes> = store.Table(),
   pub schedules: store.Table<Text, Private<Schedule>> = store.Table(),  // by user id

@@ -69,13 +69,36 @@ view InvitationForm() {
   </form>
 }
 
+// Names the invitations that would go with this chair, if there are any.
+fn invitations_warning(chair_id: Str) -> Text? {
+  invitees = await Server.people.invited_by(chair_id)
+  if invitees.is_empty() { return none }
+  """
+    These invitations that they sent will be withdrawn:
+    {invitees.map(it => "{it.name} ({it.email})").join("\n")}
+
+    To keep an invitation, invite that person again first.
+    """
+}
+
 view PersonMenu(person: Person) {
-  live other_role = if person.role is :chair { Role.member } else { Role.chair }
+  fn demote() {
+    if await invitations_warning(person.id) is some(warning) {
+      title: Text = "Make {person.name} a member?"
+      if not await dialog.confirm(title, warning, accept: "Make them a member", is_destructive: true) {
+        return
+      }
+    }
+
+    await Server.people.set_role(person.id, :member)
+  }
 
   fn disable() {
+    var detail = "They'll be signed out, and will lose any post."
+    if await invitations_warning(person.id) is some(warning) { detail.add("\n\n{warning}") }
     if await dialog.confirm(
       "Disable {person.name}?",
-      "They'll be signed out, and will lose any post.",
+      detail,
       accept: "Disable",
       is_destructive: true,
     ) {
@@ -85,9 +108,13 @@ view PersonMenu(person: Person) {
 
   <menus.Menu class="ghost icon" aria-label="Change {person.email}">
     view label() { <Icon name={icons.ellipsis}/> }
-    <menus.MenuItem on.click={await Server.people.set_role(person.id, @other_role)}>
-      "Make a {@other_role.name}"
-    </menus.MenuItem>
+    if person.role is :chair {
+      <menus.MenuItem on.click={await demote()}>"Make a member"</menus.MenuItem>
+    } else {
+      <menus.MenuItem on.click={await Server.people.set_role(person.id, :chair)}>
+        "Make a chair"
+      </menus.MenuItem>
+    }
     if person.is_invited {
       <menus.MenuItem on.click={await Server.people.withdraw(person.id)}>
         "Withdraw the invitation"
