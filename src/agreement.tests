@@ -1,8 +1,18 @@
-import test_tabs
-import server/scenarios
-import ../share/spans { march }
+import test_tabs { BrowserTab, css }
+import time { Date }
+import server/scenarios { TestClient, move_clock }
+import ../share/schedules { Details, shift }
+import ../share/spans { clock, march }
 import ./account { signed_in }
+import ./confirming
+import ./dates { Offer }
+import ./departments
+import ./fixtures { minutes_left, reviewed, set_terms }
+import ./hours
 import ./main { play }
+import ./people { invited }
+import ./schedule
+import ./sessions
 
 test "the chair sets the terms, and today is then the workplace's" with scenarios, test_tabs {
   play(() => {
@@ -21,5 +31,113 @@ test "the chair sets the terms, and today is then the workplace's" with scenario
     expect chair.send(Server.agreement.terms())
       == Terms { allowance_hours: 120, zone: "Pacific/Honolulu", preference: :fewest_hours }
     expect "{chair.send(Server.account.me()).today}" == "2027-02-28"
+  })
+}
+
+// It's 6 PM on February 1 in Honolulu, and 3 PM on the 2nd on Guadalcanal. A session on the 2nd is
+// confirmed, with 3 hours of time off, and its id is returned. There are two dates to come.
+fn in_honolulu() -> (TestClient, Text) {
+  move_clock(february(2).at(clock("04:00")) - march(1).at(clock("09:00")))
+  (chair, (ann, delegate_id)) = (signed_in("chair"), invited("ann"))
+  set_terms(chair, hours: 10, zone: "Pacific/Honolulu")
+  _ = chair.send(Server.departments.add(departments.Details { name: "Kitchen", delegate_id }))
+  ann.send(Server.schedule.add(Details { ..shift(1, "07:00", "15:00"), first_day: february(2) }))
+
+  // They're entered out of order, so that a list by id would be too.
+  _ = (offer(chair, 3, "09:00", "12:00"), offer(chair, 2, "13:00", "14:00"))
+  session_id = offer(chair, 2, "09:00", "12:00")
+  chair.send(reviewed(chair, session_id, [ann]))
+  (chair, session_id)
+}
+
+fn february(day: Int) -> Date {
+  Date.parse("2027-02-{day.zero_pad(2)}") else panic("no such day")
+}
+
+fn offer(chair: TestClient, day: Int, starts: Str, ends: Str) -> Text {
+  chair.send(Server.dates.add(Offer {
+    day: february(day),
+    starts: clock(starts),
+    ends: clock(ends),
+  }))
+}
+
+fn proposed_days(chair: TestClient) -> List<Int> {
+  chair.send(Server.dates.ranking()).ranked.map(it => Int(spans.day_of(it.span.from).day)).sorted()
+}
+
+fn saved_terms(chair: TestClient) -> (Text, Int) {
+  saved = chair.send(Server.agreement.terms())
+  (saved.zone, saved.allowance_hours)
+}
+
+fn save_on_screen(tab: BrowserTab, zone: Str) {
+  tab.type("Allowance of paid hours", "20")
+  tab.type("Workplace time zone", zone)
+  tab.click(zone)
+  tab.click("Save")
+}
+
+// `texts` reads a line break as a space.
+fn question(lines: [Str]) -> Text {
+  """
+    In that zone, these would start at once:
+    {lines.join("\n")}
+    This can't be undone, even by changing the zone back. A confirmed session stays charged, and a proposed date is no longer listed.
+    """.replace("\n", " ")
+}
+
+const session_line = "Tue, Feb 2, 9 AM – 12 PM (confirmed)"
+const date_line = "Tue, Feb 2, 1 PM – 2 PM (proposed)"
+
+test "a zone that would start a session asks first, and going back saves nothing"
+    with scenarios, test_tabs {
+  play(() => {
+    (chair, session_id) = in_honolulu()
+    tab = chair.open_tab("/settings")
+    save_on_screen(tab, "Pacific/Guadalcanal")
+    expect saved_terms(chair) == ("Pacific/Honolulu", 10)
+    expect tab.texts(css("dialog p")) == [question([session_line, date_line])]
+    tab.click("Go back")
+    expect not tab.is_visible("The settings are saved.")
+    expect set_terms(chair, hours: 20, zone: "Pacific/Guadalcanal") fails e
+      and e.code == "would_start"
+
+    expect saved_terms(chair) == ("Pacific/Honolulu", 10) and proposed_days(chair) == [2, 3]
+    expect minutes_left(chair) == 420
+    chair.send(Server.confirming.cancel(session_id))
+    expect minutes_left(chair) == 600
+  })
+}
+
+test "going ahead covers only what was listed" with scenarios, test_tabs {
+  play(() => {
+    (chair, _) = in_honolulu()
+    (co_chair, _) = invited("di", :chair)
+    tab = chair.open_tab("/settings")
+    save_on_screen(tab, "Pacific/Guadalcanal")
+    _ = offer(co_chair, 2, "14:00", "16:00")
+    tab.click("Go ahead")
+    expect saved_terms(chair) == ("Pacific/Honolulu", 10)
+    expect tab.texts(css("dialog p"))
+      == [question([session_line, date_line, "Tue, Feb 2, 2 PM – 4 PM (proposed)"])]
+
+    tab.click("Go ahead")
+    expect saved_terms(chair) == ("Pacific/Guadalcanal", 20) and proposed_days(chair) == [3]
+    expect chair.send(Server.hours.balance()).used == 180
+
+    save_on_screen(tab, "Pacific/Honolulu")
+    expect saved_terms(chair) == ("Pacific/Honolulu", 20) and tab.count(css("dialog")) == 0
+    expect chair.send(Server.sessions.list()).map(it => it.stage) == [:held]
+  })
+}
+
+test "a zone that starts nothing is saved at once" with scenarios, test_tabs {
+  play(() => {
+    (chair, _) = in_honolulu()
+    tab = chair.open_tab("/settings")
+    save_on_screen(tab, "America/Los_Angeles")
+    expect saved_terms(chair) == ("America/Los_Angeles", 20) and tab.count(css("dialog")) == 0
+    expect tab.is_visible("The settings are saved.")
   })
 }
