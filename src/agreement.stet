@@ -4,8 +4,8 @@ import tzdata
 import server/backend { Staff, Tx, User }
 import ../share/durations
 import ../share/seating { Preference }
-import ../share/spans { Minute }
-import ./state { State }
+import ../share/spans { Minute, Span }
+import ./state { Session, State }
 import ./workplace
 
 pub data Terms { allowance_hours: state.AllowanceHours, zone: Text, preference: Preference }
@@ -17,7 +17,35 @@ fn shown(saved: state.Terms) -> Terms {
 export query terms(_: User, db: State) -> Terms { shown(db.terms) }
 export query zone_names(_: Staff) -> List<Text> { tzdata.names() }
 
-export mutation update(_: Staff, edit db: State, edit tx: Tx, change: Edit<Terms>) -> Terms {
+pub type Standing = proposed | confirmed | canceled
+
+// A session or a date that a new zone would start, as the chair is shown it.
+pub data Start { id: Text, span: Span, standing: Standing }
+
+spec fn has_session(listed: [Start], id: Str, session: Session) -> Bool {
+  any start in listed {
+    start.id == id
+      and start.span == session.span
+      and (start.standing is :proposed) == (session.status is :proposed)
+      and (start.standing is :canceled) == (session.status is :canceled)
+  }
+}
+
+// `agreed` is what the chair was told that the new zone would start.
+export mutation update(
+  _: Staff,
+  edit db: State,
+  edit tx: Tx,
+  change: Edit<Terms>,
+  agreed: List<Start> = [],
+) -> Terms {
+  // Nothing starts unless the chair agreed to that one, as it now stands.
+  claim every (id, session) in db.sessions.entries() {
+    if workplace.has_started(db.terms, session.span, tx.now) {
+      workplace.has_started(old db.terms, session.span, tx.now) or has_session(agreed, id, session)
+    }
+  }
+
   Terms { allowance_hours, zone, preference } = change.over(shown(db.terms))
   if tzdata.load(zone) is none {
     fail calls.invalid("Choose a time zone from the list.", field: "zone")

@@ -101,6 +101,10 @@ fn Model.confirm(edit self, slot: Slot, seating: Seating) -> Bool {
   true
 }
 
+fn Model.started_by(self, zone: Zone) -> List<Slot> {
+  Slot.all.filter(slot => not @started.has(slot) and slot.from <= @utc_time + zone.offset)
+}
+
 // Returns whether the server should accept the step.
 fn Model.follow(edit self, step: Step) -> Bool {
   if step is :review | :review_and_confirm(_, _) { @is_review_current = true }
@@ -115,7 +119,10 @@ fn Model.follow(edit self, step: Step) -> Bool {
     }
     :add_absence(member, slot) => @absences.push((member, slot))
     :add_shift(member, slot) => @extra_shifts.push((member, slot))
-    :set_zone(zone) => @zone = zone
+    :set_zone(zone) => {
+      if not @started_by(zone).is_empty() { return false }
+      @zone = zone
+    }
     :wait_two_hours => @utc_time += 120
   }
 
