@@ -1,7 +1,6 @@
 # Notes
 
 ## Open questions
-- **What if a session only started because the zone was wrong?** We say that it stays started, since otherwise a change of zone would win back its hours. The zone can always be corrected, but no time up to the start of that session, or of a date that passed, opens again. So saving a zone further east by mistake, even for a moment, can start a session that's up to a day away, with no warning. The alternative is to refuse such a zone, or to ask first.
 - **May members choose their own names?** We say yes, and any name, even a colleague's. The time-off request and the ledger use today's names, so a member can change whom those name, and can add a line to the request. The alternative is that only the chair sets names.
 
 ## Rules that must always hold
@@ -22,9 +21,12 @@ Sessions:
 - The hours charged are the sum of the confirmed sessions' hours, and the allowance is never overdrawn.
 - A later change flags a confirmed session, and never blocks the member. The session keeps its people and its charge until the chair confirms it again or cancels it.
 - Once a session has started it can't be confirmed, changed or canceled. It stays as it was confirmed, and stays charged, even if it was flagged or falls through. It stays started if the zone is changed, or the clocks go back.
+- No change of zone starts a session or a date, unless the chair was shown that one and agreed.
 
 ## Other rules that a user would notice
 - All times are the workplace's, to the minute, in the zone that the chair sets. Changing the zone leaves them reading the same.
+- If a new zone would start any session or date, even a canceled one, nothing in the settings is saved at first. The screen lists them, earliest first, and says that this can't be undone. Going back leaves the form as it was typed. Going ahead covers only those that were listed, so the chair is asked again if another would start, or if one has since been confirmed or canceled. Any other change of zone is saved at once.
+- The zone can always be corrected, but no time up to the start of a session that has started, or of a date that has passed, opens again.
 - We follow the server's clock, even when it's set back.
 - A shift, an absence or a session that ends before it starts runs into the next day. A shift or an absence that ends when it starts lasts 24 hours.
 - Time off that begins after midnight in an overnight session is marked "the next day", on screen and in the request.

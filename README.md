@@ -28,6 +28,7 @@ These are proved of particular calls:
 - Confirming only succeeds if the revision that the chair sent is the latest, and it seats only people whom they sent. A review's revision is that of the schedules it shows. That the page sends back the revision which the chair reviewed is only tested.
 - A chair's confirmation is accepted if it keeps the rules above, the session isn't canceled, and no change of the clocks is found in it. Finding one is only tested.
 - A session that has started stays so as time passes, even when the workplace's clocks go back. That doesn't cover the server's own clock being set back.
+- Saving the settings starts no session or date unless the call lists that one, with its times and whether it's proposed, confirmed or canceled. That the page sends just the list which the chair was shown, and that any other zone is saved at once, are only tested.
 - A department gets a seat whenever its delegate or its alternate isn't away. If both can come, the delegate is suggested, unless the committee prefers fewer hours and the alternate costs less.
 - Every proposed date that hasn't started is listed, and is ranked just when it has a quorum, no clash and no change of the clocks that's found. Its cost is the minutes on shift of those who'd be suggested. The cheapest comes first, and on a tie, the earlier.
 - Each session that's listed has the people, the time off and the charge that were confirmed. That none is missing, the names that it shows, and how the page words the employer's request, are only tested.

@@ -1,7 +1,7 @@
 // The terms that the committee works under: its allowance, its clock and its rule for alternates.
 import calls { Edit }
 import tzdata
-import server/backend { Staff, Tx, User }
+import server/backend { Now, Staff, Tx, User }
 import ../share/durations
 import ../share/seating { Preference }
 import ../share/spans { Minute, Span }
@@ -31,7 +31,11 @@ spec fn has_session(listed: [Start], id: Str, session: Session) -> Bool {
   }
 }
 
-// `agreed` is what the chair was told that the new zone would start.
+export query would_start(_: Staff, db: State, now: Now, zone: Text) -> List<Start> {
+  started_by(db, in_zone(db, zone, now), now)
+}
+
+// `agreed` is the list from `would_start` that the chair went ahead with.
 export mutation update(
   _: Staff,
   edit db: State,
@@ -47,10 +51,7 @@ export mutation update(
   }
 
   Terms { allowance_hours, zone, preference } = change.over(shown(db.terms))
-  if tzdata.load(zone) is none {
-    fail calls.invalid("Choose a time zone from the list.", field: "zone")
-  }
-
+  new_terms = state.Terms { ..in_zone(db, zone, tx.now), allowance_hours, preference }
   if allowance_hours * 60 < db.charged_minutes {
     fail calls.invalid(
       "Confirmed sessions already use {durations.text(db.charged_minutes)}.",
@@ -58,15 +59,55 @@ export mutation update(
     )
   }
 
-  started_through = if zone == db.terms.zone {
-    db.terms.started_through
-  } else {
-    latest_start(db, tx.now)
+  if not started_by(db, new_terms, tx.now).all(start => agreed.has(start)) {
+    fail calls.invalid("That zone would start a session or a date, so nothing was saved.")
+      .with_code("would_start")
   }
 
-  db.terms = state.Terms { allowance_hours, zone, preference, started_through }
+  db.terms = new_terms
   db.revision += 1
   shown(db.terms)
+}
+
+// Returns the saved terms, as they'd be after a move to this zone.
+fn in_zone(db: State, zone: Str, now: Moment) -> state.Terms {
+  if tzdata.load(zone) is none {
+    fail calls.invalid("Choose a time zone from the list.", field: "zone")
+  }
+
+  if zone == db.terms.zone { return db.terms }
+  state.Terms { ..db.terms, zone, started_through: latest_start(db, now) }
+}
+
+// Returns what hasn't started, but would have under the new terms.
+fn started_by(db: State, new_terms: state.Terms, now: Moment) -> List<Start> {
+  claim every (id, session) in db.sessions.entries() {
+    if would_begin(db, new_terms, session.span, now) { has_session(result, id, session) }
+  }
+
+  // The chair isn't asked about anything else, and the earliest comes first.
+  claim every start in result {
+    db.sessions.row(start.id)?.span == start.span and would_begin(db, new_terms, start.span, now)
+  }
+
+  claim every i in 1..result.size { result[i - 1].span.from <= result[i].span.from }
+
+  (before, after) = (workplace.present(db.terms, now), workplace.present(new_terms, now))
+  db.sessions.all()
+    .to_list()
+    .filter(((_, it)) => after.has_reached(it.span.from) and not before.has_reached(it.span.from))
+    .map(((id, session)) => Start { id, span: session.span, standing: standing_of(session.status) })
+    .sorted_by(start => start.span.from)
+}
+
+spec fn would_begin(db: State, new_terms: state.Terms, span: Span, now: Moment) -> Bool {
+  workplace.has_started(new_terms, span, now) and not workplace.has_started(db.terms, span, now)
+}
+
+table standing_of(status: state.Status) -> Standing {
+  :proposed     => :proposed
+  :confirmed(_) => :confirmed
+  :canceled     => :canceled
 }
 
 // Returns the start of the last session or date to have started, if any has.

@@ -132,6 +132,53 @@ test "going ahead covers only what was listed" with scenarios, test_tabs {
   })
 }
 
+type Meanwhile = time_passes | date_is_confirmed | session_is_canceled | date_is_removed
+
+test "the chair is asked again if what would start isn't what was listed"
+    with scenarios, test_tabs {
+  set_time_limit(2m)
+  play(() => {
+    (chair, session_id) = in_honolulu()
+    _ = offer(chair, 2, "15:05", "16:00")
+    date_id = copy chair.send(Server.agreement.would_start("Pacific/Guadalcanal"))[1].id
+    tab = chair.open_tab("/settings")
+    save_on_screen(tab, "Pacific/Guadalcanal")
+    asked_again: List<Text> = match each(Meanwhile.all) {
+      :time_passes => {
+        move_clock(5m)
+        [question([session_line, date_line, "Tue, Feb 2, 3:05 PM – 4 PM (proposed)"])]
+      }
+      :date_is_confirmed => {
+        chair.send(reviewed(chair, date_id, [signed_in("ann")]))
+        [question([session_line, "Tue, Feb 2, 1 PM – 2 PM (confirmed)"])]
+      }
+      :session_is_canceled => {
+        chair.send(Server.confirming.cancel(session_id))
+        [question(["Tue, Feb 2, 9 AM – 12 PM (canceled)", date_line])]
+      }
+      :date_is_removed => {
+        chair.send(Server.dates.remove(date_id))
+        []
+      }
+    }
+
+    tab.click("Go ahead")
+    expect tab.texts(css("dialog p")) == asked_again
+    expect saved_terms(chair).1 == if asked_again.is_empty() { 20 } else { 10 }
+  })
+}
+
+test "going ahead doesn't undo a co-chair's change to the settings" with scenarios, test_tabs {
+  play(() => {
+    (chair, _) = in_honolulu()
+    tab = chair.open_tab("/settings")
+    save_on_screen(tab, "Pacific/Guadalcanal")
+    set_terms(invited("di", :chair).0, hours: 15, zone: "Pacific/Honolulu")
+    tab.click("Go ahead")
+    expect saved_terms(chair) == ("Pacific/Honolulu", 15) and tab.count(css("dialog")) == 0
+  })
+}
+
 test "a zone that starts nothing is saved at once" with scenarios, test_tabs {
   play(() => {
     (chair, _) = in_honolulu()

@@ -5,7 +5,7 @@ import ../share/schedules { shift }
 import ../share/seating { Preference }
 import ../share/spans { clock, march }
 import ./account { signed_in }
-import ./agreement { Terms }
+import ./agreement { Start, Terms }
 import ./confirming
 import ./dates { Offer }
 import ./departments
@@ -49,9 +49,11 @@ pub fn set_terms(
   hours: Int = 10,
   zone: Str = "UTC",
   preference: Preference = :delegates_first,
+  agreed: [Start] = [],
 ) {
   wanted = Terms { allowance_hours: hours, zone, preference }
-  _ = chair.send(Server.agreement.update(Edit.of(chair.send(Server.agreement.terms()), wanted)))
+  change = Edit.of(chair.send(Server.agreement.terms()), wanted)
+  _ = chair.send(Server.agreement.update(change, agreed))
 }
 
 // Adds a date in March, and returns its id.

@@ -6,6 +6,7 @@
 import server/scenarios { TestClient, kill, start, wait }
 import ../share/schedules { Details, shift }
 import ./account
+import ./agreement { Start }
 import ./confirming
 import ./dates
 import ./fixtures { Committee, committee, propose, set_terms }
@@ -54,7 +55,9 @@ type Step =
   | cancel(Slot)
   | add_absence(Member, Slot)
   | add_shift(Member, Slot)
-  | set_zone(Zone)
+  | ask_and_set_zone(Zone)
+  | set_zone_on_last_answer(Zone)
+  | ask_about_zone(Zone)
   | wait_two_hours
   | restart
 
@@ -71,6 +74,7 @@ data Model {
   charges: Map<Slot, Int> = Map(),
   canceled: List<Slot> = [],
   is_review_current: Bool = false,
+  agreed: List<(Slot, Text)> = [],
 }
 
 fn overlap(a: Slot, b: Slot) -> Bool { max(a.from, b.from) < min(a.to, b.to) }
@@ -101,15 +105,22 @@ fn Model.confirm(edit self, slot: Slot, seating: Seating) -> Bool {
   true
 }
 
-fn Model.started_by(self, zone: Zone) -> List<Slot> {
-  Slot.all.filter(slot => not @started.has(slot) and slot.from <= @utc_time + zone.offset)
+// Returns what a zone would start, and the word that the chair is shown beside each.
+fn Model.started_by(self, zone: Zone) -> List<(Slot, Text)> {
+  Slot.all
+    .filter(slot => not @started.has(slot) and slot.from <= @utc_time + zone.offset)
+    .map(slot => {
+      if @canceled.has(slot) { return (slot, "canceled") }
+      (slot, if @charges.has(slot) { "confirmed" } else { "proposed" })
+    })
 }
 
 // Returns whether the server should accept the step.
 fn Model.follow(edit self, step: Step) -> Bool {
   if step is :review | :review_and_confirm(_, _) { @is_review_current = true }
+  if step is :ask_about_zone(zone) | :ask_and_set_zone(zone) { @agreed = @started_by(zone) }
   match step {
-    :review | :restart => return true
+    :review | :ask_about_zone(_) | :restart => return true
     :review_and_confirm(slot, seating) => if not @confirm(slot, seating) { return false }
     :confirm_on_last_review(slot) => if not @confirm(slot, :alternates) { return false }
     :cancel(slot) => {
@@ -119,8 +130,8 @@ fn Model.follow(edit self, step: Step) -> Bool {
     }
     :add_absence(member, slot) => @absences.push((member, slot))
     :add_shift(member, slot) => @extra_shifts.push((member, slot))
-    :set_zone(zone) => {
-      if not @started_by(zone).is_empty() { return false }
+    :ask_and_set_zone(zone) | :set_zone_on_last_answer(zone) => {
+      if @started_by(zone).any(it => not @agreed.has(it)) { return false }
       @zone = zone
     }
     :wait_two_hours => @utc_time += 120
@@ -151,6 +162,7 @@ data Scene {
   members: List<TestClient>,
   date_ids: List<Text>,
   reviewed_revision: Int = -1,
+  agreed: List<Start> = [],
 }
 
 fn Scene.confirm(self, slot: Slot, seating: Seating) {
@@ -163,8 +175,12 @@ fn Scene.follow(edit self, step: Step) {
     @reviewed_revision = @chair.send(Server.review.of(@date_ids[0])).revision
   }
 
+  if step is :ask_about_zone(zone) | :ask_and_set_zone(zone) {
+    @agreed = @chair.send(Server.agreement.would_start(zone.title))
+  }
+
   match step {
-    :review => {}
+    :review | :ask_about_zone(_) => {}
     :review_and_confirm(slot, seating) => @confirm(slot, seating)
     :confirm_on_last_review(slot) => @confirm(slot, :alternates)
     :cancel(slot) => @chair.send(Server.confirming.cancel(@date_ids[Int(slot)]))
@@ -173,7 +189,8 @@ fn Scene.follow(edit self, step: Step) {
       if step is :add_absence(_, _) { details.kind = :absence }
       @members[Int(member)].send(Server.schedule.add(details))
     }
-    :set_zone(zone) => set_terms(@chair, hours: allowance / 60, zone: zone.title)
+    :ask_and_set_zone(zone) | :set_zone_on_last_answer(zone) =>
+      set_terms(@chair, hours: allowance / 60, zone: zone.title, agreed: @agreed)
     :wait_two_hours => wait(2h)
     :restart => {
       kill()
@@ -183,6 +200,9 @@ fn Scene.follow(edit self, step: Step) {
 }
 
 fn Scene.compare(self, model: Model) {
+  expect @agreed.map(it => (copy it.id, Text(it.standing.name)))
+    == model.agreed.map(((slot, word)) => (copy @date_ids[Int(slot)], copy word))
+
   ranked = @chair.send(Server.dates.ranking()).ranked
   expect ranked.map(it => (it.minutes, copy it.id))
     == model.ranking().map(((cost, slot)) => (some(cost), copy @date_ids[Int(slot)]))
@@ -199,15 +219,14 @@ fn Scene.compare(self, model: Model) {
     == Balance { allowance, used, booked: charged - used, left: allowance - charged }
 }
 
-test "the server agrees with a plain model, whatever the order of changes" (steps: Steps) {
-  set_time_limit(2m)
+fn compare_over(steps: [Step]) {
   play(() => {
     Committee { chair, ann, bo, cy, di } = committee()
     date_ids = Slot.all.map(slot => propose(chair, 1, slot.starts, slot.ends))
     var scene = Scene { chair, members: [ann, bo, cy, di], date_ids }, model = Model {}
 
     // Beginning with a session makes it likelier that the steps reach one that has started.
-    opening: List<Step> = [:set_zone(:utc), :review_and_confirm(:morning, :delegates)]
+    opening: List<Step> = [:ask_and_set_zone(:utc), :review_and_confirm(:morning, :delegates)]
     for step in opening + steps {
       is_accepted = {
         scene.follow(step)
@@ -221,4 +240,18 @@ test "the server agrees with a plain model, whatever the order of changes" (step
       scene.compare(model)
     }
   })
+}
+
+test "the server agrees with a plain model, whatever the order of changes" (steps: Steps) {
+  set_time_limit(2m)
+  compare_over(steps)
+}
+
+test "going back to a zone asks first, if a session has started there meanwhile" {
+  compare_over([
+    :ask_and_set_zone(:west),
+    :wait_two_hours,
+    :set_zone_on_last_answer(:utc),
+    :ask_and_set_zone(:utc),
+  ])
 }

@@ -1,11 +1,15 @@
 // The chair's form for the committee's terms.
+import calls { Edit }
 import editing { Draft }
+import form_state
 import locale
 import text_search
 import widgets/combobox
+import widgets/dialog
 import widgets/toasts
-import ../../src/agreement
+import ../../src/agreement { Start, Terms }
 import ./layout { Shell }
+import ./wording
 
 view SettingsScreen() at "/settings" in Shell {
   live terms = await Server.agreement.terms()
@@ -22,8 +26,7 @@ view SettingsScreen() at "/settings" in Shell {
     edits={edit @draft}
     key={1}
     on.submit={
-      await Server.agreement.update(form)
-      toasts.show("The settings are saved.", kind: :success)
+      await save(form)
     }
   >
     <div>
@@ -47,6 +50,40 @@ view SettingsScreen() at "/settings" in Shell {
     </fieldset>
     <footer><button class="primary">"Save"</button></footer>
   </form>
+}
+
+// The server refuses for as long as the zone would start something that the chair hasn't agreed to.
+fn save(change: Edit<Terms>) {
+  zone = form_state.typed(change).zone
+  var starts = List<Start>()
+  loop {
+    await Server.agreement.update(change, starts) catch refusal {
+      if refusal.code != "would_start" { fail refusal }
+      starts = await Server.agreement.would_start(zone)
+      if starts.is_empty() or await agrees_to(zone, starts) { continue }
+      return
+    }
+
+    toasts.show("The settings are saved.", kind: :success)
+    return
+  }
+}
+
+fn agrees_to(zone: Str, starts: [Start]) -> Bool {
+  detail = """
+    In that zone, these would start at once:
+    {starts.map(it => "{wording.day_and_times(it.span)} ({it.standing.name})").join("\n")}
+
+    This can't be undone, even by changing the zone back. A confirmed session stays charged, and a proposed date is no longer listed.
+    """
+
+  await dialog.confirm(
+    "Change the zone to {zone}?",
+    detail,
+    accept: "Go ahead",
+    decline: "Go back",
+    is_destructive: true,
+  )
 }
 
 view ZoneField(names: List<Text>, edit zone: Draft<Text>) {
