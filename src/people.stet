@@ -99,6 +99,15 @@ fn withdraw_one(chair: Staff, edit db: State, edit tx: Tx, id: Str) {
 // Otherwise a chair who is removed could come back under another address.
 fn withdraw_all_from(chair: Staff, edit db: State, edit tx: Tx, inviter_id: Str) {
   for invitee in waiting_on(db, tx.members, inviter_id) {
+    // Posts are only emptied, so nobody gains a second.
+    invariant every id: Text {
+      if db.departments.row(id) is some(department) {
+        (old db.departments).row(id) is some(earlier)
+          and (department.delegate_id is none or department.delegate_id == earlier.delegate_id)
+          and (department.alternate_id is none or department.alternate_id == earlier.alternate_id)
+      }
+    }
+
     withdraw_one(chair, edit db, edit tx, invitee.id)
   }
 }
