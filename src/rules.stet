@@ -31,6 +31,10 @@ pub State is saved_state.Stored {
     only_own_name = names.all_changes(before.names, (member_id, _, _) => member_id == tx.user_id)
     tx.guard_rule("only the chair can set someone else's name", only_own_name or is_chair)
 
+    keeps_names = names.all_old_rows(before.names, _ => false)
+    kept_names = tx.keeps_rule("only a chair changes a name", is_chair or keeps_names)
+    proved require kept_names
+
     // A chair's removal needn't touch this table, so every row is tested.
     are_backed = inviters.all().to_list().all(((invitee_id, inviter_id)) => {
       tx.members.get(invitee_id)?.invited != true or is_sitting_chair(tx.members.get(inviter_id))

@@ -16,6 +16,7 @@ fn sample_state() -> State {
   })
 
   db.departments.put("laundry", Department { name: "Laundry", delegate_id: "cy" })
+  db.names.put("cy", "Cy")
   for (id, details) in [("ann", shift(1, "10:00", "18:00", :daily)), ("bo", away(9))] {
     db.schedules.put(id, Private(id, Schedule { entries: [Entry { id: "1", details }] }))
   }
@@ -79,6 +80,17 @@ test "only the chair can set someone else's name" {
   expect broken_by(each("ann", "chair"), db => db.names.put("ann", "Ann")) is none
   expect broken_by("bo", db => db.names.put("ann", "Ann"))
     == "only the chair can set someone else's name"
+}
+
+test "only a chair changes a name" {
+  user_id = each("cy", "chair")
+  broken = if each(true, false) {
+    broken_by(user_id, db => db.names.put("cy", "Ann"))
+  } else {
+    broken_by(user_id, db => db.names.remove("cy"))
+  }
+
+  expect broken == if user_id == "chair" { none } else { some("only a chair changes a name") }
 }
 
 test "an invitation only waits while its sender is a chair" {
