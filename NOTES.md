@@ -1,7 +1,7 @@
 # Notes
 
 ## Open questions
-- **May members choose their own names?** We say yes, and any name, even a colleague's. The time-off request and the ledger use today's names, so a member can change whom those name, and can add a line to the request. The alternative is that only the chair sets names.
+None.
 
 ## Rules that must always hold
 Who may see and do what:
@@ -9,6 +9,7 @@ Who may see and do what:
 - Once someone is no longer a chair, nobody gets in by an invitation that they were the last to send, apart from the older ones in README.md's limits.
 - A member sees the committee, the dates, the sessions and the hours. Of someone else's schedule they see only when it last changed, whether it has shifts as far ahead as a date, and whether that person is away or at work during it. The chair can try any date, so could work out when you're at work or away, though never why.
 - Only you can change your shifts and absences, and only you can read your notes on them. That goes for the chair too.
+- Only a chair changes a name.
 - Only the chair changes the departments, the settings and the dates, and only the chair confirms or cancels a session.
 
 Sessions:
@@ -40,6 +41,7 @@ Sessions:
 - Canceling needs no fresh look, so a chair can cancel a session that a co-chair has just reseated.
 - A canceled session gives its hours back, and stays listed until its time is over.
 - A chair may hold a post, and there may be several chairs. Someone who is disabled, or whose invitation is withdrawn, loses their post.
+- From the list of people, a chair can rename anyone, including themselves and someone who's only invited. A member sees their own name, and is told to ask a chair. A new name shows everywhere, even on past sessions, and two people may share one.
 - When a chair is disabled or made a member, each invitation that they were the last to send, and that nobody has accepted, is withdrawn in the same step, whatever its role. The screen names those first, and one that's sent while it asks is withdrawn too. Inviting someone again beforehand keeps them. Enabling or promoting the chair again brings none back.
 - There is one allowance, which doesn't renew. It's a whole number of hours, which the chair can raise, but can't cut below what's charged.
 - A pattern that repeats every few weeks counts them from the one that has its first day, and weeks begin on Monday.

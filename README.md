@@ -16,7 +16,7 @@ NOTES.md has the rules, and the questions that the brief leaves open.
 
 ## What's proved
 `stet prove` shows that no mutation can break these. They're also checked on every change, in src/rules.stet.
-- Only a chair changes the departments, the settings, the dates or the sessions. Only you change your schedule.
+- Only a chair changes the departments, the settings, the dates, the sessions or anyone's name. Only you change your schedule.
 - When a session is confirmed, it has exactly one seat for each department, held by its delegate or its alternate.
 - Nobody is given a second post. That the store's index lists both posts of each department is only tested.
 - When a session is confirmed, nobody seated is away for any minute of it. Their time off is just the minutes of it that are in their shifts, each once, and the charge is the sum of those. That a later change flags the session is only tested.

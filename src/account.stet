@@ -12,22 +12,12 @@ pub type UserName = state.UserName
 
 pub fn name_of(db: State, user_id: Str) -> Text { db.names.get(user_id) else "" }
 
-fn own_name(db: State, user: User) -> UserName {
-  db.names.get(user.id) else panic("every account is saved with a name")
-}
-
 // `today` is the workplace's.
-pub data Me { id: Text, name: UserName, is_chair: Bool, today: time.Date }
+pub data Me { id: Text, name: Text, is_chair: Bool, today: time.Date }
 
 export query me(user: User, db: State, now: Now) -> Me {
   today = workplace.today(db.terms, now)
-  Me { id: user.id, name: own_name(db, user), is_chair: access.is_chair(user), today }
-}
-
-export mutation rename(user: User, edit db: State, name: calls.Edit<UserName>) -> UserName {
-  new_name = name.over(own_name(db, user))
-  db.names.put(user.id, new_name)
-  new_name
+  Me { id: user.id, name: name_of(db, user.id), is_chair: access.is_chair(user), today }
 }
 
 // The page calls this twice: the first call mails a code, and the second brings it. Without that, a

@@ -68,8 +68,11 @@ test "nobody joins without the code that was mailed to their address" with scena
 test "the first chair puts their own name on their account" with scenarios, test_tabs {
   play(() => {
     tab = signed_in("chair").open_tab("/account")
-    tab.type("Your name", "Dolores")
-    tab.click("Change name")
+    for target in ["list of people", "Change chair@example.com"] { tab.click(target) }
+    expect tab.texts(css("[role=menuitem]")) == ["Rename"]
+    tab.click("Rename")
+    tab.type("Name", "Dolores")
+    tab.click("Save")
     expect tab.has_text(css(".me"), "Dolores")
   })
 }

@@ -1,11 +1,10 @@
 import calls { Edit }
 import test_tabs { BrowserTab, css }
 import server/scenarios { TestClient }
-import ./account
-import ./confirming
+import ./account { signed_in }
 import ./fixtures { Committee, committee, propose, reviewed }
 import ./main { play }
-import ./people
+import ./people { id_of, invited }
 
 with scenarios
 
@@ -27,7 +26,8 @@ test "only a chair changes the names on a session and its request" with test_tab
   play(() => {
     Committee { chair, ann, cy, .. } = committee()
     chair.send(reviewed(chair, propose(chair, 9), [ann, cy]))
-    expect ann.send(Server.account.rename(Edit.of("ann", "bo"))) fails e and e.kind is :forbidden
+    renaming = Server.people.rename(id_of(chair, "ann"), Edit.of("ann", "bo"))
+    expect ann.send(renaming) fails e and e.kind is :forbidden
     anns_tab = ann.open_tab("/account")
     expect anns_tab.texts(css(".own-name p")) == ["ann", "Ask a chair to change it."]
     expect anns_tab.count(css("main input:not([type=password])")) == 0
@@ -40,5 +40,25 @@ test "only a chair changes the names on a session and its request" with test_tab
     lines = request_lines(chair)
     expect lines[2] == "- Ann Okafor, Kitchen: 9 AM – 12 PM (3 h)"
     expect lines[7..] == ["Rosa Diaz", "for the bargaining committee"]
+  })
+}
+
+test "a chair can rename someone who's only invited, even to a colleague's name" with test_tabs {
+  play(() => {
+    (chair, _) = (signed_in("chair"), invited("ann"))
+    chair.send(Server.people.invite("bo", "bo@example.com", :member))
+    rename_on_screen(chair.open_tab("/people"), "bo", "ann")
+    expect chair.send(Server.people.list()).map(it => it.name) == ["Chair", "ann", "ann"]
+  })
+}
+
+test "a renaming doesn't undo a co-chair's, or name a stranger" {
+  play(() => {
+    (chair, (di, di_id)) = (signed_in("chair"), invited("di", :chair))
+    _ = di.send(Server.people.rename(di_id, Edit.of("di", "Diane")))
+    expect chair.send(Server.people.rename(di_id, Edit.of("di", "Dee"))) fails e
+      and e.code == "changed_elsewhere"
+    expect chair.send(Server.people.rename("a-stranger", Edit.of("di", "Dee"))) fails e
+      and e.kind is :not_found
   })
 }

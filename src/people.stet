@@ -1,8 +1,9 @@
-// What the chair does to other people's accounts. Chairs can demote or disable each other. Nobody
-// can change their own account, so a chair is always left.
+// What the chair does to people's accounts. Chairs can demote or disable each other, but not
+// themselves, so a chair is always left.
 //
 // Nothing here sets a password or an address, since whoever can do that can sign in as anyone, and
 // read what's private to them. People choose their own passwords, by a link that's mailed to them.
+import calls { Edit }
 import fields
 import server/backend { After, Staff, Tx }
 import server/members { Member }
@@ -29,12 +30,12 @@ pub fn add_first_chair() {
 
 pub data Person {
   key id: Text,
-  name: Text,
+  name: UserName,
   email: Text,
   role: Role,
   is_invited: Bool,
   is_disabled: Bool,
-  may_change: Bool,
+  is_you: Bool,
 }
 
 pub Person is fields.Fields
@@ -56,7 +57,7 @@ fn shown_to(chair: Staff, member: Member) -> Person {
     role: roles.with_rank(member.role),
     is_invited: member.invited,
     is_disabled: member.disabled,
-    may_change: member.id != chair.id,
+    is_you: member.id == chair.id,
   }
 }
 
@@ -82,6 +83,14 @@ Invitation is backend.Change {
     db.names.put(member.id, @name)
     db.inviters.put(member.id, chair.id)
   }
+}
+
+// The employer's request and the ledger go by these names, so a member can't choose their own.
+export mutation rename(_: Staff, edit db: State, id: Text, change: Edit<UserName>) -> UserName {
+  saved = db.names.get(id) else fail calls.not_found()
+  name = change.over(saved)
+  db.names.put(id, name)
+  name
 }
 
 // Removes someone who hasn't accepted, which ends their link and frees their address. Their name

@@ -1,24 +1,24 @@
 // A user's own account.
-import editing { Draft }
 import ../../src/account
 import ./layout { Field, Shell }
 
 view AccountScreen() at "/account" in Shell {
   live me = await Server.account.me()
-  var name = Draft.of(@me.name)
   var is_changed = false
 
   <title>"Your account"</title>
   <h1>"Your account"</h1>
-  <form
-    class="card short-form"
-    edits={edit @name}
-    key={@me.id}
-    on.submit={await Server.account.rename(form)}
-  >
-    <Field label="Your name" value={edit @name} required autocomplete="name"/>
-    <button>"Change name"</button>
-  </form>
+  <section class="card stack short-form own-name">
+    <h2>"Your name"</h2>
+    <p>{@me.name}</p>
+    <p class="muted">
+      if @me.is_chair {
+        "You can change it in the " <a href="/people">"list of people"</a> "."
+      } else {
+        "Ask a chair to change it."
+      }
+    </p>
+  </section>
   <form
     class="card short-form"
     on.submit={

@@ -1,5 +1,6 @@
 // The chair's list of accounts. For anyone else the query is refused, and they get the error page.
 import avatar { Avatar }
+import editing { Draft }
 import icons { Icon }
 import extra/data_table { column }
 import widgets/dialog
@@ -7,7 +8,7 @@ import widgets/menus
 import widgets/toasts
 import ../../src/people { Person }
 import ../../src/roles { Role }
-import ./layout { Field, Shell }
+import ./layout { DialogButtons, Field, Shell }
 import ./wording
 
 view PeopleScreen() at "/people" in Shell {
@@ -17,6 +18,7 @@ view PeopleScreen() at "/people" in Shell {
     data_table.actions_column("Actions"),
   ]
   live table = data_table.table(@everyone, person => person.id, @columns, default_sort: "name")
+  var renamed_id: Text? = none
 
   <title>"People"</title>
   <hgroup>
@@ -37,10 +39,32 @@ view PeopleScreen() at "/people" in Shell {
           if person.is_invited { <span class="badge warning">"Invited"</span> }
           if person.is_disabled { <span class="badge">"Disabled"</span> }
         </span>
-        else => if person.may_change { <PersonMenu person={person}/> }
+        else => <PersonMenu person={person} on.rename={@renamed_id = person.id}/>
       }
     }
   </data_table.DataTable>
+  if @everyone.first_where(person => person.id == @renamed_id) is some(person) {
+    <RenameDialog person={person} on.close={@renamed_id = none}/>
+  }
+}
+
+view RenameDialog(person: Person, on.close) {
+  var draft = Draft.of(person.name)
+
+  <dialog.Dialog aria-label="Rename {person.email}" on.close={on.close()}>
+    <form
+      edits={edit @draft}
+      key={person.id}
+      on.submit={
+        await Server.people.rename(person.id, form)
+        on.close()
+      }
+    >
+      <h2>"Rename {person.email}"</h2>
+      <Field label="Name" value={edit @draft} required autofocus autocomplete="off"/>
+      <DialogButtons on.cancel={on.close()}/>
+    </form>
+  </dialog.Dialog>
 }
 
 view InvitationForm() {
@@ -81,11 +105,16 @@ fn invitations_warning(chair_id: Str) -> Text? {
     """
 }
 
-view PersonMenu(person: Person) {
+view PersonMenu(person: Person, on.rename) {
   fn demote() {
     if await invitations_warning(person.id) is some(warning) {
       title: Text = "Make {person.name} a member?"
-      if not await dialog.confirm(title, warning, accept: "Make them a member", is_destructive: true) {
+      if not await dialog.confirm(
+        title,
+        warning,
+        accept: "Make them a member",
+        is_destructive: true,
+      ) {
         return
       }
     }
@@ -108,23 +137,26 @@ view PersonMenu(person: Person) {
 
   <menus.Menu class="ghost icon" aria-label="Change {person.email}">
     view label() { <Icon name={icons.ellipsis}/> }
-    if person.role is :chair {
-      <menus.MenuItem on.click={await demote()}>"Make a member"</menus.MenuItem>
-    } else {
-      <menus.MenuItem on.click={await Server.people.set_role(person.id, :chair)}>
-        "Make a chair"
-      </menus.MenuItem>
-    }
-    if person.is_invited {
-      <menus.MenuItem on.click={await Server.people.withdraw(person.id)}>
-        "Withdraw the invitation"
-      </menus.MenuItem>
-    } else if person.is_disabled {
-      <menus.MenuItem on.click={await Server.people.set_disabled(person.id, false)}>
-        "Enable the account"
-      </menus.MenuItem>
-    } else {
-      <menus.MenuItem on.click={await disable()}>"Disable the account"</menus.MenuItem>
+    <menus.MenuItem on.click={on.rename()}>"Rename"</menus.MenuItem>
+    if not person.is_you {
+      if person.role is :chair {
+        <menus.MenuItem on.click={await demote()}>"Make a member"</menus.MenuItem>
+      } else {
+        <menus.MenuItem on.click={await Server.people.set_role(person.id, :chair)}>
+          "Make a chair"
+        </menus.MenuItem>
+      }
+      if person.is_invited {
+        <menus.MenuItem on.click={await Server.people.withdraw(person.id)}>
+          "Withdraw the invitation"
+        </menus.MenuItem>
+      } else if person.is_disabled {
+        <menus.MenuItem on.click={await Server.people.set_disabled(person.id, false)}>
+          "Enable the account"
+        </menus.MenuItem>
+      } else {
+        <menus.MenuItem on.click={await disable()}>"Disable the account"</menus.MenuItem>
+      }
     }
   </menus.Menu>
 }

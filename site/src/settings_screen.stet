@@ -21,14 +21,7 @@ view SettingsScreen() at "/settings" in Shell {
     <h1>"Settings"</h1>
     <p>"What your ground rules give the committee, and how it spends that."</p>
   </hgroup>
-  <form
-    class="card short-form"
-    edits={edit @draft}
-    key={1}
-    on.submit={
-      await save(form)
-    }
-  >
+  <form class="card short-form" edits={edit @draft} key={1} on.submit={await save(form)}>
     <div>
       <label>
         "Allowance of paid hours"
