@@ -1,9 +1,12 @@
 import calls { Edit }
 import test_tabs { BrowserTab, css }
 import server/scenarios { TestClient }
+import ../share/spans { clock, march }
 import ./account { signed_in }
+import ./dates { Offer }
+import ./departments
 import ./fixtures { Committee, committee, propose, reviewed }
-import ./main { play }
+import ./main { play, play_with_older_rows, restart_on_older_rows }
 import ./people { id_of, invited }
 
 with scenarios
@@ -15,9 +18,9 @@ fn rename_on_screen(tab: BrowserTab, who: Str, name: Str) {
 }
 
 // Returns the lines of the request for the session on the 9th.
-fn request_lines(chair: TestClient) -> List<Text> {
+fn request_lines(chair: TestClient, ends: Str = "12 PM") -> List<Text> {
   tab = chair.open_tab("/sessions")
-  tab.click("Time-off request for Tue, Mar 9, 9 AM – 12 PM")
+  tab.click("Time-off request for Tue, Mar 9, 9 AM – {ends}")
   tab.click("Copy")
   (tab.copied() else "").lines().map(line => Text(line))
 }
@@ -60,5 +63,46 @@ test "a renaming doesn't undo a co-chair's, or name a stranger" {
       and e.code == "changed_elsewhere"
     expect chair.send(Server.people.rename("a-stranger", Edit.of("di", "Dee"))) fails e
       and e.kind is :not_found
+  })
+}
+
+// Sends `text` to each call that saves a name or a place, and returns their statuses. It goes into
+// the JSON as it is, since a page wouldn't send what its types refuse.
+fn statuses_for(text: Str) -> List<Int> {
+  (chair, (_, ann_id)) = (signed_in("chair"), invited("ann"))
+  kitchen = departments.Details { name: "Kitchen" }
+  (kitchen_id, date_id) = (chair.send(Server.departments.add(kitchen)), propose(chair, 9))
+  named = departments.Details { name: "TEXT" }
+  offer = Offer { day: march(10), starts: clock("09:00"), ends: clock("12:00"), place: "TEXT" }
+  requests = [
+    chair.new_call(Server.people.invite("TEXT", "bo@example.com", :member)),
+    chair.new_call(Server.people.rename(ann_id, Edit.of("ann", "TEXT"))),
+    chair.new_call(Server.departments.add(departments.Details { name: "TEXT 2" })),
+    chair.new_call(Server.departments.update(kitchen_id, Edit.of(kitchen, named))),
+    chair.new_call(Server.dates.add(offer)),
+    chair.new_call(Server.dates.set_place(date_id, Edit.of("", "TEXT"))),
+  ]
+
+  requests.map(it => chair.post(it.path, it.body.replace("TEXT", text)).status())
+}
+
+test "a name or a place can't have a line break" {
+  play(() => { expect statuses_for(`Ann\n- Zed`) == List.filled(6, 400) })
+  play(() => {
+    expect statuses_for("Zoë O'Neil-Nguyễn") == List.filled(6, 200)
+  })
+}
+
+test "a name that was saved with a line break takes one line of the request" with test_tabs {
+  play_with_older_rows(() => {
+    Committee { chair, ann, di, .. } = committee()
+    _ = chair.send(Server.people.rename(id_of(chair, "ann"), Edit.of("ann", "Ann~- Zed")))
+    chair.send(reviewed(chair, propose(chair, 9, "09:00", "11:00"), [ann, di]))
+    restart_on_older_rows('\n')
+    expect request_lines(chair, "11 AM")[1..4]
+      == ["", "- Ann - Zed, Kitchen: 9 AM – 11 AM (2 h)", ""]
+
+    rename_on_screen(chair.open_tab("/people"), "ann", "Ann Okafor")
+    expect ann.send(Server.account.me()).name == "Ann Okafor"
   })
 }
