@@ -3,6 +3,7 @@ import calls
 import time
 import server/backend { Now, Password, Session, User }
 import ../share/joining { anyone_may_join }
+import ../share/lines { Line }
 import ./access
 import ./account_mail
 import ./state { database, State }
@@ -13,7 +14,7 @@ pub type UserName = state.UserName
 pub fn name_of(db: State, user_id: Str) -> Text { db.names.get(user_id) else "" }
 
 // `today` is the workplace's.
-pub data Me { id: Text, name: Text, is_chair: Bool, today: time.Date }
+pub data Me { id: Text, name: Line, is_chair: Bool, today: time.Date }
 
 export query me(user: User, db: State, now: Now) -> Me {
   today = workplace.today(db.terms, now)

@@ -1,10 +1,14 @@
-import calls { Edit }
+import calls { Edit, Seen }
 import test_tabs { BrowserTab, css }
-import server/scenarios { TestClient }
+import server/scenarios { Reply, TestClient }
+import ../share/schedules { away }
 import ../share/spans { clock, march }
 import ./account { signed_in }
 import ./dates { Offer }
 import ./departments
+import ./review
+import ./schedule
+import ./sessions
 import ./fixtures { Committee, committee, propose, reviewed }
 import ./main { play, play_with_older_rows, restart_on_older_rows }
 import ./people { id_of, invited }
@@ -104,5 +108,68 @@ test "a name that was saved with a line break takes one line of the request" wit
 
     rename_on_screen(chair.open_tab("/people"), "ann", "Ann Okafor")
     expect ann.send(Server.account.me()).name == "Ann Okafor"
+  })
+}
+
+// These are the ends of each range, and everything that some program takes for a line break.
+const controls: List<Char> = [
+  '\u{0}', '\t', '\n', '\u{b}', '\u{c}', '\r', '\u{1f}', '\u{7f}', '\u{85}', '\u{9f}', '\u{2028}',
+  '\u{2029}',
+]
+
+test "no call saves a control character" {
+  set_time_limit(2m)
+  escaped: Text = "\\u{Int(u32(each(controls))).hex(4)}"
+  play(() => { expect statuses_for("Ann{escaped}") == List.filled(6, 400) })
+}
+
+// JSON writes some control characters after a backslash, and others as they are.
+fn check_shows(reply: Reply, texts: [Str]) {
+  for text in texts { expect reply.contains(text) }
+  expect not reply.contains(`\`) and not controls.any(it => reply.body.trim().contains("{it}"))
+}
+
+test "every reply shows a control character that was saved earlier as a space" {
+  set_time_limit(2m)
+  character = each(controls)
+  play_with_older_rows(() => {
+    Committee { chair, ann, bo, cy, .. } = committee()
+    for who in ["chair", "ann"] {
+      saved = signed_in(who).send(Server.account.me())
+      _ = chair.send(Server.people.rename(saved.id, Edit.of(saved.name, "{who}~~name")))
+    }
+
+    kitchen = copy chair.send(Server.departments.list())[0].department
+    renamed = departments.Details { ..kitchen.details, name: "Main~kitchen" }
+    _ = chair.send(Server.departments.update(kitchen.id, Edit.of(kitchen.details, renamed)))
+    ids = [propose(chair, 9), propose(chair, 10)]
+    for id in ids {
+      _ = chair.send(Server.dates.set_place(id, Edit.of("", "Room~4")))
+    }
+
+    restart_on_older_rows(character)
+    chair.send(reviewed(chair, ids[0], [ann, cy]))
+    ann.send(Server.schedule.add(away(9)))
+
+    laundry = departments.Details { name: "Laundry", delegate_id: id_of(chair, "ann") }
+    check_shows(chair.post_call(Server.account.me()), ["chair  name"])
+    check_shows(chair.post_call(Server.people.list()), ["ann  name"])
+    check_shows(chair.post_call(Server.departments.list()), ["ann  name", "Main kitchen"])
+    check_shows(chair.post_call(Server.departments.add(laundry)), ["ann  name", "Main kitchen"])
+    check_shows(chair.post_call(reviewed(chair, ids[1], [ann, bo])), ["Main kitchen"])
+    for reply in [
+      chair.post_call(Server.dates.ranking()),
+      chair.post_call(Server.review.of(ids[1])),
+      chair.post_call(Server.sessions.list()),
+    ] {
+      check_shows(reply, ["ann  name", "Main kitchen", "Room 4"])
+    }
+
+    chair.send(
+      Server.departments.remove(Seen.of(chair.send(Server.departments.list())[0].department))
+    )
+    check_shows(chair.post_call(Server.sessions.list()), [
+      "Main kitchen is no longer a department.",
+    ])
   })
 }

@@ -1,5 +1,6 @@
 // The sessions that the chair has confirmed, and who needs time off for each.
 import server/backend { Now, User }
+import ../share/lines { Line }
 import ../share/seating { Bench, Post }
 import ../share/spans { Span }
 import ./access
@@ -10,10 +11,11 @@ import ./workplace { Present }
 
 pub type Stage = upcoming | held | canceled
 
+// The employer's request gives each of these one line.
 pub data Attendee {
   key id: Text,
-  name: Text,
-  department: Text,
+  name: Line,
+  department: Line,
   post: Post,
   time_off: List<Span>,
   lacks_shifts: Bool,  // It's still to come, and they've entered no shifts that far ahead.
