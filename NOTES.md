@@ -22,6 +22,7 @@ Sessions:
 - The hours charged are the sum of the confirmed sessions' hours, and the allowance is never overdrawn.
 - A later change flags a confirmed session, and never blocks the member. The session keeps its people and its charge until the chair confirms it again or cancels it.
 - Once a session has started it can't be confirmed, changed or canceled. It stays as it was confirmed, and stays charged, even if it was flagged or falls through. It stays started if the zone is changed, or the clocks go back.
+- The time-off request has exactly one line for each person who needs time off.
 - No change of zone starts a session or a date, unless the chair was shown that one and agreed.
 
 ## Other rules that a user would notice
@@ -42,6 +43,7 @@ Sessions:
 - A canceled session gives its hours back, and stays listed until its time is over.
 - A chair may hold a post, and there may be several chairs. Someone who is disabled, or whose invitation is withdrawn, loses their post.
 - From the list of people, a chair can rename anyone, including themselves and someone who's only invited. A member sees their own name, and is told to ask a chair. A new name shows everywhere, even on past sessions, and two people may share one.
+- A person's name, a department's name and a place are refused if they have a line break or another control character. That includes a tab and Unicode's line and paragraph separators, but not the joiners and direction marks that some scripts need. One that's already saved shows each such character as a space.
 - When a chair is disabled or made a member, each invitation that they were the last to send, and that nobody has accepted, is withdrawn in the same step, whatever its role. The screen names those first, and one that's sent while it asks is withdrawn too. Inviting someone again beforehand keeps them. Enabling or promoting the chair again brings none back.
 - There is one allowance, which doesn't renew. It's a whole number of hours, which the chair can raise, but can't cut below what's charged.
 - A pattern that repeats every few weeks counts them from the one that has its first day, and weeks begin on Monday.

@@ -43,6 +43,7 @@ The compiler checks that only two functions, in src/access.stet, can look inside
 ## What's only tested
 Everything else, by `stet test --scripts`:
 - All that the page shows, the warning that someone has entered no shifts, the map of cheaper times, and that a schedule is saved as it was typed.
+- That names and places with control characters are refused, and that older ones show spaces. Each name in the employer's request is also checked on every call to have none.
 - Who may read what. Scenes are played twice, with a different note or email address, and every reply to those who mustn't know has to be the same.
 - That a removed chair's invitations are withdrawn, over generated runs of invitations and changes of role. src/rules.stet also checks on every change that none is left waiting.
 - What takes several changes. The server is compared with a plain model over generated runs of reviews, absences, cancellations, waits, restarts and changes of zone.
@@ -50,7 +51,7 @@ Everything else, by `stet test --scripts`:
 - That the built server copes with 15 departments and 100 dates.
 
 ## Reading the code
-- share/ has the plain functions for times, schedules and seating, which both sides use.
+- share/ has the plain functions for times, schedules, seating and names, which both sides use.
 - src/ is the server. Start with state.stet, rules.stet and confirming.stet. Its .tests files play scenes through the real page.
 - A file whose name ends in _spec.stet has the terms that its module's claims are written in, and is never built.
 - site/ is the page, which starts in site/src/app.stet.

@@ -10,6 +10,16 @@ pub fn is_one_line(text: Str) -> Bool {
   true
 }
 
+// Puts a space in place of each control character, which an older name or place may have.
+pub fn flatten(text: Str) -> Line {
+  var line = ""
+  for character in text.chars {
+    line.push_char(if is_control(character) { ' ' } else { character })
+  }
+
+  line
+}
+
 // The last two are Unicode's line and paragraph separators.
 fn is_control(character: Char) -> Bool {
   character is '\u{0}'..='\u{1f}' | '\u{7f}'..='\u{9f}' | '\u{2028}' | '\u{2029}'

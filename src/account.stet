@@ -10,8 +10,9 @@ import ./state { database, State }
 import ./workplace
 
 pub type UserName = state.UserName
+  where lines.is_one_line(it), "Leave out line breaks and other control characters."
 
-pub fn name_of(db: State, user_id: Str) -> Text { db.names.get(user_id) else "" }
+pub fn name_of(db: State, user_id: Str) -> Line { lines.flatten(db.names.get(user_id) else "") }
 
 // `today` is the workplace's.
 pub data Me { id: Text, name: Line, is_chair: Bool, today: time.Date }

@@ -4,6 +4,7 @@ part confirming_spec
 import calls
 import server/backend { Staff, Tx }
 import ../share/durations
+import ../share/lines
 import ../share/schedules
 import ../share/seating { Post }
 import ../share/spans { Span }
@@ -134,7 +135,8 @@ fn seat_for(
   claim if succeeds { sole_attendee(department, attendee_ids) == result.person_id }
 
   attending = Post.all.filter(post => department.holder(post) is some(id) and attendee_ids.has(id))
-  [post] = attending else fail calls.invalid("Seat exactly one person from {department.name}.")
+  [post] = attending
+    else fail calls.invalid("Seat exactly one person from {lines.flatten(department.name)}.")
   person_id = department.holder(post) else panic("only a post that's filled can attend")
 
   availability = access.availability(db, person_id, session)

@@ -2,11 +2,15 @@
 import calls { Edit }
 import time { Date, TimeOfDay }
 import server/backend { Now, Staff, Tx, User }
+import ../share/lines
 import ../share/seating { Bench, Preference }
 import ../share/spans { Span }
 import ./planning
-import ./state { Place, Session, State }
+import ./state { Session, State }
 import ./workplace
+
+pub type Place = state.Place
+  where lines.is_one_line(it), "Leave out line breaks and other control characters."
 
 pub data Offer { day: Date, starts: TimeOfDay, ends: TimeOfDay, place: Place = "" }
 
@@ -91,7 +95,7 @@ fn proposal(db: State, id: Str, session: Session) -> Proposal {
   Proposal {
     id,
     span: session.span,
-    place: session.place,
+    place: lines.flatten(session.place),
     benches,
     minutes,
     conflict: conflict_with(db, id, session.span),
@@ -163,7 +167,7 @@ export mutation set_place(
     fail calls.invalid("That time has already passed.")
   }
 
-  place = change.over(session.place)
+  place = change.over(lines.flatten(session.place))
   db.sessions.put(id, Session { ..session, place })
   place
 }

@@ -2,15 +2,13 @@
 import calls { Edit, Seen }
 import unicode
 import server/backend { Staff, Tx, User }
+import ../share/lines { Line }
 import ../share/seating { Post }
 import ./account
 import ./state { State }
 
-pub data Details {
-  name: state.DepartmentName,
-  delegate_id: Text? = none,
-  alternate_id: Text? = none,
-}
+// `name` isn't a DepartmentName, since an older one may show as nothing but spaces.
+pub data Details { name: Line, delegate_id: Text? = none, alternate_id: Text? = none }
 
 pub data Department { key id: Text, details: Details }
 
@@ -31,7 +29,11 @@ fn holder(db: State, person_id: Str) -> Holder {
 }
 
 fn details_of(saved: state.Department) -> Details {
-  Details { name: saved.name, delegate_id: saved.delegate_id, alternate_id: saved.alternate_id }
+  Details {
+    name: lines.flatten(saved.name),
+    delegate_id: saved.delegate_id,
+    alternate_id: saved.alternate_id,
+  }
 }
 
 export mutation add(_: Staff, edit db: State, edit tx: Tx, details: Details) -> Text {
@@ -75,9 +77,12 @@ pub fn vacate(edit db: State, person_id: Str) {
 }
 
 fn checked(db: State, tx: Tx, id: Str, details: Details) -> state.Department {
-  Details { name, delegate_id, alternate_id } = details
+  Details { name: typed, delegate_id, alternate_id } = details
+  name = state.DepartmentName.of(typed)
+    else fail calls.invalid("Enter a name of up to 60 characters.", field: "name")
   for row in db.departments.all() {
-    if row.key() != id and unicode.name_key(row.value().name) == unicode.name_key(name) {
+    other_name = lines.flatten(row.value().name)
+    if row.key() != id and unicode.name_key(other_name) == unicode.name_key(name) {
       fail calls.invalid("There's already a department with that name.", field: "name")
     }
   }
@@ -99,7 +104,7 @@ fn check_may_hold(db: State, tx: Tx, id: Str, post: Post, person_id: Str) {
 
   if db.departments.find(it => it.holder, person_id) is some((other_id, other)) and other_id != id {
     fail calls.invalid(
-      "{account.name_of(db, person_id)} already speaks for {other.name}.",
+      "{account.name_of(db, person_id)} already speaks for {lines.flatten(other.name)}.",
       field: field,
     )
   }

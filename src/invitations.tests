@@ -3,7 +3,7 @@ import test_tabs { css }
 import server/scenarios { TestClient, anonymous, checkpoint, kill, start, wait }
 import ./account { mailed_code, signed_in }
 import ./departments
-import ./main { play }
+import ./main { play, play_with_older_rows, restart_on_older_rows }
 import ./people { id_of, invited }
 import ./reset
 import ./roles { Role }
@@ -93,6 +93,17 @@ test "making a chair a member withdraws what they were the last to send" with te
 
     expect not is_accepted(eds_link) and is_accepted(flos_link)
     expect signed_in("hal").send(Server.account.me()).name == "hal"
+  })
+}
+
+test "an invitation whose sender isn't known stays, unless it has been sent again" {
+  play_with_older_rows(() => {
+    (chair, (di, di_id)) = (signed_in("chair"), invited("di", :chair))
+    (eds_link, _) = (invite(di, "ed"), invite(di, "flo"))
+    restart_on_older_rows(' ')
+    flos_link = invite(di, "flo")
+    chair.send(Server.people.set_disabled(di_id, true))
+    expect is_accepted(eds_link) and not is_accepted(flos_link)
   })
 }
 

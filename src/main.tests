@@ -39,20 +39,29 @@ fn main_on_older_rows() -> u8 {
 fn age_rows(character: Str) {
   with saved_state.Store = database.open(state.store_options) {
     rank = Role.chair.rank()
-    members.add_admin_from_env_with("OLDER_EMAIL", "ADMIN_PASSWORD", database, rank, (draft, chair) => {
-      edit db = draft.state
-      db.names.insert(chair.id, "Older")
-      for (id, name) in db.names.all().to_list() { db.names.put(id, name.replace("~", character)) }
-      for id in db.departments.all().keys() {
-        _ = db.departments.update(id, it => { it.name = it.name.replace("~", character) })
-      }
+    members.add_admin_from_env_with(
+      "OLDER_EMAIL",
+      "ADMIN_PASSWORD",
+      database,
+      rank,
+      (draft, chair) => {
+        edit db = draft.state
+        db.names.insert(chair.id, "Older")
+        for (id, name) in db.names.all().to_list() {
+          db.names.put(id, name.replace("~", character))
+        }
 
-      for id in db.sessions.all().keys() {
-        _ = db.sessions.update(id, it => { it.place = it.place.replace("~", character) })
-      }
+        for id in db.departments.all().keys() {
+          _ = db.departments.update(id, it => { it.name = it.name.replace("~", character) })
+        }
 
-      for id in db.inviters.all().keys() { db.inviters.remove(id) }
-      db.revision += 1
-    })
+        for id in db.sessions.all().keys() {
+          _ = db.sessions.update(id, it => { it.place = it.place.replace("~", character) })
+        }
+
+        for id in db.inviters.all().keys() { db.inviters.remove(id) }
+        db.revision += 1
+      },
+    )
   }
 }

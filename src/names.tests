@@ -59,6 +59,20 @@ test "a chair can rename someone who's only invited, even to a colleague's name"
   })
 }
 
+test "a blank name, or one that's too long, is refused" with test_tabs {
+  play(() => {
+    chair = committee().chair
+    tab = chair.open_tab("/people")
+    rename_on_screen(tab, "ann", each(" ", "n".repeat(101)))
+    expect tab.is_visible("Enter a name of up to 100 characters.")
+    for name in [" ", "n".repeat(61)] {
+      expect chair.send(Server.departments.add(departments.Details { name })) fails e
+        and e.message == "Enter a name of up to 60 characters."
+        and e.field == "name"
+    }
+  })
+}
+
 test "a renaming doesn't undo a co-chair's, or name a stranger" {
   play(() => {
     (chair, (di, di_id)) = (signed_in("chair"), invited("di", :chair))
@@ -171,5 +185,32 @@ test "every reply shows a control character that was saved earlier as a space" {
     check_shows(chair.post_call(Server.sessions.list()), [
       "Main kitchen is no longer a department.",
     ])
+  })
+}
+
+test "older names and places can be edited, even if they show as nothing but spaces"
+    with test_tabs {
+  play_with_older_rows(() => {
+    (chair, (ann, delegate_id)) = (signed_in("chair"), invited("ann"))
+    _ = chair.send(Server.people.rename(delegate_id, Edit.of("ann", "~")))
+    _ = chair.send(Server.departments.add(departments.Details { name: "~", delegate_id }))
+    id = propose(chair, 9)
+    _ = chair.send(Server.dates.set_place(id, Edit.of("", "~")))
+    restart_on_older_rows('\u{1}')
+    expect ann.open_tab("/account").is_visible("Ask a chair to change it.")
+
+    tab = chair.open_tab("/people")
+    rename_on_screen(tab, "ann", "Ann")
+    tab.visit("/committee")
+    tab.click("Edit")
+    tab.type("Name", "Kitchen")
+    tab.click("Save")
+    expect tab.texts(css(".departments :is(h2, strong)")) == ["Kitchen", "Ann", "Vacant"]
+
+    tab.visit("/dates/{id}")
+    tab.click("Change the place")
+    tab.type("Place", "Room 4")
+    tab.click("Save")
+    expect tab.is_visible("9 AM – 12 PM · Room 4")
   })
 }

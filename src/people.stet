@@ -8,6 +8,7 @@ import fields
 import server/backend { After, Staff, Tx }
 import server/members { Member }
 import server/password_reset
+import ../share/lines { Line }
 import ./account
 import ./account { UserName }
 import ./account_mail
@@ -30,7 +31,7 @@ pub fn add_first_chair() {
 
 pub data Person {
   key id: Text,
-  name: UserName,
+  name: Line,
   email: Text,
   role: Role,
   is_invited: Bool,
@@ -85,10 +86,12 @@ Invitation is backend.Change {
   }
 }
 
-// The employer's request and the ledger go by these names, so a member can't choose their own.
-export mutation rename(_: Staff, edit db: State, id: Text, change: Edit<UserName>) -> UserName {
-  saved = db.names.get(id) else fail calls.not_found()
-  name = change.over(saved)
+// The employer's request and the ledger go by these names, so a member can't choose their own. It
+// isn't a UserName that's edited, since an older name may show as nothing but spaces.
+export mutation rename(_: Staff, edit db: State, id: Text, change: Edit<Line>) -> Line {
+  if not db.names.has(id) { fail calls.not_found() }
+  name = UserName.of(change.over(account.name_of(db, id)))
+    else fail calls.invalid("Enter a name of up to 100 characters.")
   db.names.put(id, name)
   name
 }

@@ -1,5 +1,6 @@
 // What a date would take, as things stand.
 import calls
+import ../share/lines
 import ../share/schedules
 import ../share/seating { Bench, Candidate, Post }
 import ../share/spans { Span }
@@ -25,7 +26,7 @@ pub fn benches(db: State, session: Span) -> List<Bench> {
 
   db.departments.all().to_list().map(((department_id, department)) => Bench {
     department_id,
-    department: department.name,
+    department: lines.flatten(department.name),
     delegate: candidate(db, department, :delegate, session),
     alternate: candidate(db, department, :alternate, session),
   })

@@ -1,8 +1,10 @@
 // What the chair looks at before confirming a session.
 import server/backend { Now, User }
+import ../share/lines
 import ../share/seating { Bench, Preference }
 import ../share/spans { Span }
 import ./account
+import ./dates { Place }
 import ./planning
 import ./state { State }
 
@@ -12,7 +14,7 @@ pub data Change { person_id: Text, name: Text, previous_revision: Int }
 // All that the chair decides on. It's one query, so that `revision` is true of the rest.
 pub data Review {
   span: Span,
-  place: state.Place,
+  place: Place,
   benches: List<Bench>,
   preference: Preference,
   confirmed_ids: List<Text>,  // Who attends, if it has been confirmed before.
@@ -33,7 +35,7 @@ export query of(_: User, db: State, now: Now, id: Text) -> Review {
   session = planning.find_session(db, id)
   Review {
     span: session.span,
-    place: session.place,
+    place: lines.flatten(session.place),
     benches: planning.benches(db, session.span),
     preference: db.terms.preference,
     confirmed_ids: session.seats().map(seat => copy seat.person_id),

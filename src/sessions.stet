@@ -71,7 +71,7 @@ fn booking(db: State, id: Str, session: Session, stage: Stage) -> Booking {
   attendees = session.seats().map(seat => Attendee {
     id: seat.person_id,
     name: account.name_of(db, seat.person_id),
-    department: seat.department,
+    department: lines.flatten(seat.department),
     post: seat.post,
     time_off: seat.time_off,
     lacks_shifts: stage is :upcoming
@@ -82,7 +82,7 @@ fn booking(db: State, id: Str, session: Session, stage: Stage) -> Booking {
   Booking {
     id,
     span: session.span,
-    place: session.place,
+    place: lines.flatten(session.place),
     stage,
     attendees,
     minutes: session.charge(),
@@ -109,11 +109,12 @@ fn problems_with(db: State, session: Session) -> List<Text> {
 }
 
 fn problem_with(seat: Seat, name: Str, benches: [Bench]) -> Text? {
+  department = lines.flatten(seat.department)
   bench = benches.first_where(it => it.department_id == seat.department_id)
-    else return "{seat.department} is no longer a department."
+    else return "{department} is no longer a department."
   people = bench.people()
   person = people.first_where(it => it.id == seat.person_id)
-    else return "{name} no longer speaks for {seat.department}."
+    else return "{name} no longer speaks for {department}."
   if person.availability.is_away { return "{name} is now away." }
   if person.availability.time_off != seat.time_off { return "{name}'s shifts have changed." }
   none

@@ -15,7 +15,8 @@ import ./access
 import ./roles { Role }
 import ./workplace
 
-// A form shows the message that follows each `where`.
+// A form shows the message that follows each `where`. A name or a place that an earlier release
+// saved may have control characters, so it goes through `lines.flatten` before it's shown.
 pub type UserName = Text
   where not it.is_blank() and it.char_count() <= 100, "Enter a name of up to 100 characters."
 

@@ -4,8 +4,7 @@ import time { Date, TimeOfDay }
 import widgets/dialog
 import widgets/toasts
 import ../../share/spans
-import ../../src/dates
-import ../../src/state { Place }
+import ../../src/dates { Place }
 import ./layout { DialogButtons, Field }
 import ./wording
 
