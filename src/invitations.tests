@@ -3,7 +3,8 @@ import test_tabs { css }
 import server/scenarios { TestClient, anonymous, checkpoint, kill, start, wait }
 import ./account { mailed_code, signed_in }
 import ./departments
-import ./main { play, play_with_older_rows, restart_on_older_rows }
+import ./main { play }
+import ./older_rows { play_with_older_rows, restart_on_older_rows }
 import ./people { id_of, invited }
 import ./reset
 import ./roles { Role }

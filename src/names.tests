@@ -6,12 +6,13 @@ import ../share/spans { clock, march }
 import ./account { signed_in }
 import ./dates { Offer }
 import ./departments
+import ./fixtures { Committee, committee, propose, reviewed }
+import ./main { play }
+import ./older_rows { play_with_older_rows, restart_on_older_rows }
+import ./people { id_of, invited }
 import ./review
 import ./schedule
 import ./sessions
-import ./fixtures { Committee, committee, propose, reviewed }
-import ./main { play, play_with_older_rows, restart_on_older_rows }
-import ./people { id_of, invited }
 
 with scenarios
 
