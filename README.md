@@ -48,7 +48,7 @@ Everything else, by `stet test --scripts`:
 - That a removed chair's invitations are withdrawn, over generated runs of invitations and changes of role. src/rules.stet also checks on every change that none is left waiting.
 - What takes several changes. The server is compared with a plain model over generated runs of reviews, absences, cancellations, waits, restarts and changes of zone.
 - What happens with races, lost replies and crashes. Each race is only tried in about eight orders, unless you add `--for 1m`.
-- That the built server copes with 15 departments and 100 dates.
+- That the built server copes with 15 departments and 100 dates, with removing a chair who sent 100 invitations, and with a zone that starts 100 dates.
 
 ## Reading the code
 - share/ has the plain functions for times, schedules, seating and names, which both sides use.

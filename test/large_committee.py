@@ -13,6 +13,7 @@ import urllib.request
 DEPARTMENTS = 15
 DATES = 100
 FULL_SCHEDULE = 1000
+INVITATIONS = 100
 PASSWORD = "a-password"
 LOG = pathlib.Path("server.log")
 FIRST_DAY = datetime.date.today() + datetime.timedelta(days=7)
@@ -45,13 +46,18 @@ def day(number):
     return str(FIRST_DAY + datetime.timedelta(days=number))
 
 
+def invited(chair, name, role):
+    email, person = f"{name}@example.com", Person()
+    chair.call("people/invite", name=name, email=email, role=role)
+    code = wait_for_log(f'to "{email}".*?/reset#(\\w+)"')[1]
+    person.call("reset/set_password", code=code, password=PASSWORD)
+    person.call("account/sign_in", email=email, password=PASSWORD)
+    return person
+
+
 def add_department(chair, name, shift_count):
     """Its delegate's shifts take 45 minutes of a session that starts at nine."""
-    email, delegate = f"{name}@example.com", Person()
-    chair.call("people/invite", name=name, email=email, role="member")
-    code = wait_for_log(f'to "{email}".*?/reset#(\\w+)"')[1]
-    delegate.call("reset/set_password", code=code, password=PASSWORD)
-    delegate.call("account/sign_in", email=email, password=PASSWORD)
+    delegate = invited(chair, name, "member")
     delegate_id = delegate.call("account/me")["id"]
     chair.call("departments/add", details={"name": name, "delegate_id": delegate_id})
     for number in range(shift_count):
@@ -80,6 +86,36 @@ def timed(person, export, **arguments):
     return reply
 
 
+def remove_busy_chair(chair):
+    leaver = invited(chair, "leaver", "chair")
+    leaver_id = leaver.call("account/me")["id"]
+    for number in range(INVITATIONS):
+        leaver.call("people/invite", name="Guest", email=f"{number}@example.com", role="chair")
+    assert len(timed(chair, "people/invited_by", id=leaver_id)) == INVITATIONS
+    timed(chair, "people/set_disabled", id=leaver_id, is_disabled=True)
+    assert not any(person["is_invited"] for person in chair.call("people/list"))
+
+
+def set_zone(chair, zone, agreed):
+    was = chair.call("agreement/terms")
+    timed(chair, "agreement/update", change={"was": was, "now": was | {"zone": zone}}, agreed=agreed)
+
+
+def start_dates_by_zone(chair):
+    """The two zones are 25 hours apart, so every date that's in the next day starts."""
+    set_zone(chair, "Pacific/Pago_Pago", [])
+    in_pago_pago = datetime.datetime.now(datetime.timezone(datetime.timedelta(hours=-11)))
+    for number in range(DATES):
+        starts = in_pago_pago + datetime.timedelta(minutes=60 + 10 * number)
+        ends = starts + datetime.timedelta(hours=1)
+        offer = {"day": f"{starts:%F}", "starts": f"{starts:%R}", "ends": f"{ends:%R}"}
+        chair.call("dates/add", offer=offer)
+    listed = timed(chair, "agreement/would_start", zone="Pacific/Kiritimati")
+    assert len(listed) == DATES
+    set_zone(chair, "Pacific/Kiritimati", listed)
+    assert len(chair.call("dates/ranking")["ranked"]) == DATES
+
+
 def play():
     chair = Person()
     chair.call("account/sign_in", email="chair@example.com", password=PASSWORD)
@@ -92,6 +128,8 @@ def play():
     ranked = timed(chair, "dates/ranking")["ranked"]
     assert [date["minutes"] for date in ranked] == [45 * DEPARTMENTS] * DATES
     assert len(timed(chair, "finder/search", hours=12, **{"from": day(0)})) == 14
+    remove_busy_chair(chair)
+    start_dates_by_zone(chair)
 
 
 settings = {"ADMIN_EMAIL": "chair@example.com", "ADMIN_PASSWORD": PASSWORD, "SMTP": "log"}
