@@ -76,7 +76,7 @@ test "disabling a chair withdraws the invitations that they sent" with test_tabs
 test "making a chair a member withdraws what they were the last to send" with test_tabs {
   play(() => {
     (chair, (di, _)) = (signed_in("chair"), invited("di", :chair))
-    (eds_link, _, hals_link) = (invite(di, "ed"), invite(di, "flo"), invite(di, "hal"))
+    (eds_link, flos_old_link, hals_link) = (invite(di, "ed"), invite(di, "flo"), invite(di, "hal"))
     expect is_accepted(hals_link)
     flos_link = invite(chair, "flo")
     kill()
@@ -92,7 +92,7 @@ test "making a chair a member withdraws what they were the last to send" with te
       tab.click(target)
     }
 
-    expect not is_accepted(eds_link) and is_accepted(flos_link)
+    expect not is_accepted(eds_link) and not is_accepted(flos_old_link) and is_accepted(flos_link)
     expect signed_in("hal").send(Server.account.me()).name == "hal"
   })
 }
