@@ -6,7 +6,7 @@ A date planner for a union's bargaining committee. Members enter their shifts an
 
 Open http://127.0.0.1:8081 and sign in with those, as the chair. The first screen leads you through setting the allowance, inviting people and adding departments. `stet run` prints each invitation's link in place of mailing it. It and the tests need Node 22.15 or later.
 
-NOTES.md has the rules, and the questions that the brief leaves open.
+NOTES.md has the rules.
 
 ## Limits
 - Removing a chair withdraws only the invitations that are still waiting. People who have already accepted stay, even as chairs, so check the list of people.
