@@ -7,7 +7,9 @@ None.
 Who may see and do what:
 - A visitor sees only the sign-in form. People join by the chair's invitation.
 - Once someone is no longer a chair, nobody gets in by an invitation that they were the last to send, apart from the older ones in README.md's limits.
-- A member sees the committee, the dates, the sessions and the hours. Of someone else's schedule they see only when it last changed, whether it has shifts as far ahead as a date, and whether that person is away or at work during it. The chair can try any date, so could work out when you're at work or away, though never why.
+- A member sees the committee, the dates, the sessions and the hours. Of someone else's schedule they see only when it last changed, whether it has shifts as far ahead as a date, whether that person is away or at work during it, and whether they're short of rest for it and have consented. The chair can try any date, so could work out when you're at work or away, though never why.
+- Nobody else is shown how long your day is, its times, or the length that you consented to.
+- Only you give or withdraw your consent, and only until the date starts.
 - Only you can change your shifts and absences, and only you can read your notes on them. That goes for the chair too.
 - Only a chair changes a name.
 - Only the chair changes the departments, the settings and the dates, and only the chair confirms or cancels a session.
@@ -16,13 +18,14 @@ Sessions:
 - A session is confirmed only with exactly one person from every department: its delegate or its alternate.
 - Nobody holds two posts, so nobody speaks for two departments.
 - Nobody is confirmed for a session if they're away for any part of it.
-- Only the minutes of a session that overlap someone's shifts are charged, and each of those once.
-- If anyone's availability has changed since the chair's screen was loaded, the chair must review it again before confirming.
+- Nobody is confirmed for a session short of rest, unless they themselves consented to a day at least that long.
+- Only the minutes of a session that overlap someone's shifts are charged, and each of those once. Rest is never charged.
+- If anyone's availability has changed since the chair's screen was loaded, the chair must review it again before confirming. Giving or withdrawing consent is such a change.
 - Two confirmed sessions never overlap.
 - The hours charged are the sum of the confirmed sessions' hours, and the allowance is never overdrawn.
 - A later change flags a confirmed session, and never blocks the member. The session keeps its people and its charge until the chair confirms it again or cancels it.
 - Once a session has started it can't be confirmed, changed or canceled. It stays as it was confirmed, and stays charged, even if it was flagged or falls through. It stays started if the zone is changed, or the clocks go back.
-- The time-off request has exactly one line for each person who needs time off.
+- The time-off request has exactly one line for each person who needs time off. Neither it nor the ledger says anything of rest.
 - No change of zone starts a session or a date, unless the chair was shown that one and agreed.
 
 ## Other rules that a user would notice
@@ -34,7 +37,7 @@ Sessions:
 - Time off that begins after midnight in an overnight session is marked "the next day", on screen and in the request.
 - A session can't span a change of the clocks, or have the same times as another that isn't canceled. If a new zone puts such a change in a confirmed session, it's flagged for the chair to cancel. If it puts one in a proposed date, that's listed with those that don't work.
 - A date's times can't be edited, so the chair removes it and adds another. Its place can be, until it starts.
-- Delegates come first by default, so an alternate is suggested only if the delegate is away or there is none. Each date says what alternates would save, the chair can seat one while reviewing, and a setting seats whoever costs less everywhere. Until that's on, the date marked "Fewest hours" may cost more than another would with alternates.
+- Delegates come first by default, so an alternate is suggested only if the delegate is away, or short of rest without consent, or there is none. Each date says what alternates would save, the chair can seat one while reviewing, and a setting seats whoever costs less everywhere. Until that's on, the date marked "Fewest hours" may cost more than another would with alternates.
 - Of two dates that cost the same, the earlier ranks first. One that's over the allowance is still ranked, and marked. One that has passed isn't listed.
 - Someone with no shifts entered as far ahead as a date counts as free, with a warning, which stays on a confirmed session until it starts. Any shift on or after a date means that shifts are entered that far.
 - Saving a department or the settings, or confirming or canceling any session, also makes the chair review again.
@@ -50,3 +53,17 @@ Sessions:
 - A confirmed session keeps each department's name and each person's post as they were, until it's confirmed again.
 - A schedule holds 1,000 entries, and a pattern can skip 500 days. A one-day entry can't be skipped, and an edit forgets the skipped days that are no longer in the pattern.
 - Mail is only sent for invitations and passwords. Members see confirmations and cancellations in the app.
+- The review writes out the times of each person's paid time, under their bar.
+- While a chair's name is "Chair", as the first one's is, a note beside the request says where to change it. The note isn't copied or printed.
+
+Rest and consent:
+- The chair sets a longest day, of 8 to 24 whole hours or none, and a rest, of 4 to 12. They start as none and 8, in saved data too. With none, nobody is short of rest.
+- Someone's day for a date is that date, joined to their shifts and to the confirmed sessions that seat them, in both directions, across every gap shorter than the rest. It runs from its first minute to its last. A session that's flagged or was held counts, and a canceled one doesn't. Anything beyond 48 hours is one length, "over 48 hours".
+- They're short of rest if that's longer than the longest day, unless they're on shift for the whole date.
+- Where you hold a post and are short of rest but not away, you're shown your day's length and can consent, whether or not you're seated. That's in both lists and in the review. Anywhere else, consent is refused.
+- Consent is for one date, and covers a day up to the length that you were shown, even on a screen that was out of date. It doesn't count while your day is longer, and you can consent again. Consenting to less than you already have changes nothing.
+- Consent stays until you withdraw it or the date is removed, and you can withdraw it even while it isn't needed. It doesn't alter when your schedule is said to have last changed.
+- Suggestions, the ranking, what alternates would save and the map of times pass over someone who's short of rest without consent. On the map, consent counts only for the time that is exactly its date.
+- A date that lacks only consent is listed with those that don't work, as "Needs consent". It names those who could give it, in the departments that have nobody else. The map marks such times too, and the chair can pick one to add it.
+- The review marks everyone who's short of rest, even if they're away. It marks their consent only while that covers their day.
+- A session still to come is flagged, with the name, while anyone seated is short of rest without consent. That never blocks the change that caused it, even if that's confirming another session.
