@@ -1,0 +1,48 @@
+// What a day's length means, minute by minute. The claims are written in these terms. Nothing here
+// may call the code that it judges, or one slip would change both.
+part of rest
+
+// Whether there's a full rest before the date and another after it, at most `length` apart.
+pub spec fn lasts_at_most(
+  entries: [Entry],
+  sessions: [Span],
+  date: Span,
+  gap: Int,
+  length: Int,
+) -> Bool {
+  any start: Int {
+    any end: Int {
+      start <= date.from
+        and date.to <= end
+        and end - start <= length
+        and is_at_rest(entries, sessions, start - gap, start)
+        and is_at_rest(entries, sessions, end, end + gap)
+    }
+  }
+}
+
+spec fn is_at_rest(entries: [Entry], sessions: [Span], from: Int, to: Int) -> Bool {
+  every minute in from..to { not is_busy(entries, sessions, minute) }
+}
+
+spec fn is_busy(entries: [Entry], sessions: [Span], minute: Int) -> Bool {
+  schedules.is_scheduled(entries, :shift, minute) or spans.is_in_any(sessions, minute)
+}
+
+// The search goes by spans, and not by minutes.
+spec fn is_clear(busy: [Span], from: Int, to: Int) -> Bool {
+  every span in busy { span.to <= from or to <= span.from }
+}
+
+proof fn clear_is_at_rest(entries: [Entry], sessions: [Span], busy: [Span], from: Int, to: Int) {
+  require from < to
+  require every minute in from..to {
+    spans.is_in_any(busy, minute) == is_busy(entries, sessions, minute)
+  }
+
+  claim is_clear(busy, from, to) == is_at_rest(entries, sessions, from, to)
+
+  prove every span in busy {
+    span.to <= from or to <= span.from or spans.is_in_any(busy, max(span.from, from))
+  }
+}
