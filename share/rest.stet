@@ -5,7 +5,11 @@ part rest_spec
 import ./schedules { Entry }
 import ./spans { Minute, Span }
 
+pub type LongestDayHours = Int where 8 <= it <= 24, "Enter a whole number of hours, from 8 to 24."
 pub type RestHours = Int where 4 <= it <= 12, "Enter a whole number of hours, from 4 to 12."
+
+// With no longest day, nobody is short of rest.
+pub data Limits { longest_day_hours: LongestDayHours? = none, rest_hours: RestHours = 8 }
 
 // Every day that's longer than 48 hours has this one length.
 pub const over_48_hours = 48 * 60 + 1

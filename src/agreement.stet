@@ -1,17 +1,29 @@
-// The terms that the committee works under: its allowance, its clock and its rule for alternates.
+// The terms that the committee works under: its allowance, its clock, and its rules for alternates
+// and for rest.
 import calls { Edit }
 import tzdata
 import server/backend { Now, Staff, Tx, User }
 import ../share/durations
+import ../share/rest { Limits }
 import ../share/seating { Preference }
 import ../share/spans { Minute, Span }
 import ./state { Session, State }
 import ./workplace
 
-pub data Terms { allowance_hours: state.AllowanceHours, zone: Text, preference: Preference }
+pub data Terms {
+  allowance_hours: state.AllowanceHours,
+  zone: Text,
+  preference: Preference,
+  limits: Limits = Limits {},
+}
 
 fn shown(saved: state.Terms) -> Terms {
-  Terms { allowance_hours: saved.allowance_hours, zone: saved.zone, preference: saved.preference }
+  Terms {
+    allowance_hours: saved.allowance_hours,
+    zone: saved.zone,
+    preference: saved.preference,
+    limits: saved.limits,
+  }
 }
 
 export query terms(_: User, db: State) -> Terms { shown(db.terms) }
@@ -50,8 +62,8 @@ export mutation update(
     }
   }
 
-  Terms { allowance_hours, zone, preference } = change.over(shown(db.terms))
-  new_terms = state.Terms { ..in_zone(db, zone, tx.now), allowance_hours, preference }
+  Terms { allowance_hours, zone, preference, limits } = change.over(shown(db.terms))
+  new_terms = state.Terms { ..in_zone(db, zone, tx.now), allowance_hours, preference, limits }
   if allowance_hours * 60 < db.charged_minutes {
     fail calls.invalid(
       "Confirmed sessions already use {durations.text(db.charged_minutes)}.",

@@ -34,6 +34,55 @@ test "the chair sets the terms, and today is then the workplace's" with scenario
   })
 }
 
+test "the chair sets a longest day and a rest, within their ranges" with scenarios, test_tabs {
+  play(() => {
+    chair = signed_in("chair")
+    tab = chair.open_tab("/settings")
+    expect (tab.value("Longest day, in hours"), tab.value("Rest, in hours")) == ("", "8")
+    for (longest_day, rest_hours, range) in [
+      ("7", "8", "8 to 24"),
+      ("25", "8", "8 to 24"),
+      ("14", "3", "4 to 12"),
+      ("14", "13", "4 to 12"),
+    ] {
+      save_limits(tab, longest_day, rest_hours)
+      expect tab.is_visible("Enter a whole number of hours, from {range}.")
+      expect chair.send(Server.agreement.terms()).limits == Limits {}
+    }
+
+    for (longest_day, rest_hours) in [("8", "12"), ("24", "4"), ("", "8")] {
+      save_limits(tab, longest_day, rest_hours)
+      saved = chair.send(Server.agreement.terms()).limits
+      expect saved.longest_day_hours == longest_day.to_int()
+      expect saved.rest_hours == rest_hours.to_int()
+    }
+  })
+}
+
+fn save_limits(tab: BrowserTab, longest_day: Str, rest_hours: Str) {
+  tab.type("Longest day, in hours", longest_day)
+  tab.type("Rest, in hours", rest_hours)
+  tab.click("Save")
+}
+
+test "the server refuses a longest day or a rest that's out of range" with scenarios {
+  play(() => {
+    chair = signed_in("chair")
+    was = `{"allowance_hours":0,"zone":"UTC","preference":"delegates_first"}`
+    statuses = [(7, 8), (25, 8), (14, 3), (14, 13), (14, 8)].map(((longest_day, rest_hours)) => {
+      limits: Text = """
+        "limits":\{"longest_day_hours":{longest_day},"rest_hours":{rest_hours}}
+        """
+      body: Text = """
+        \{"change":\{"was":{was},"now":{was.replace("}", ",{limits}}")}}}
+        """
+      chair.post("/_calls/agreement/update", body).status()
+    })
+
+    expect statuses == [400, 400, 400, 400, 200]
+  })
+}
+
 // It's 6 PM on February 1 in Honolulu, and 3 PM on the 2nd on Guadalcanal. A session on the 2nd is
 // confirmed, with 3 hours of time off, and its id is returned. There are two dates to come.
 fn in_honolulu() -> (TestClient, Text) {

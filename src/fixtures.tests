@@ -1,6 +1,7 @@
 // A small committee that the scenes share.
 import calls { Edit, ExportCall }
 import server/scenarios { TestClient }
+import ../share/rest { Limits }
 import ../share/schedules { shift }
 import ../share/seating { Preference }
 import ../share/spans { clock, march }
@@ -51,9 +52,15 @@ pub fn set_terms(
   preference: Preference = :delegates_first,
   agreed: [Start] = [],
 ) {
-  wanted = Terms { allowance_hours: hours, zone, preference }
-  change = Edit.of(chair.send(Server.agreement.terms()), wanted)
-  _ = chair.send(Server.agreement.update(change, agreed))
+  saved = chair.send(Server.agreement.terms())
+  wanted = Terms { ..saved, allowance_hours: hours, zone, preference }
+  _ = chair.send(Server.agreement.update(Edit.of(saved, wanted), agreed))
+}
+
+pub fn set_limits(chair: TestClient, longest_day: rest.LongestDayHours?, rest_hours: Int = 8) {
+  saved = chair.send(Server.agreement.terms())
+  limits = Limits { longest_day_hours: longest_day, rest_hours }
+  _ = chair.send(Server.agreement.update(Edit.of(saved, Terms { ..saved, limits })))
 }
 
 // Adds a date in March, and returns its id.

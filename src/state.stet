@@ -8,6 +8,7 @@ import server/members
 import server/private_rows { Private }
 import server/saved_state
 import server/store
+import ../share/rest { Limits }
 import ../share/schedules { Entry }
 import ../share/seating { Post, Preference }
 import ../share/spans { Minute, Span }
@@ -33,6 +34,7 @@ pub data Terms {
   // The start of the last session to have started before the zone was changed. That time stays
   // passed, whatever the new zone's clock shows.
   started_through: Minute? = none,
+  limits: Limits = Limits {},
 }
 
 pub data Department { name: DepartmentName, delegate_id: Text? = none, alternate_id: Text? = none }

@@ -41,6 +41,24 @@ view SettingsScreen() at "/settings" in Shell {
         "Also when that saves paid hours"
       </label>
     </fieldset>
+    <div>
+      <label>
+        "Longest day, in hours"
+        <input inputmode="numeric" placeholder="None" value={edit @draft.limits.longest_day_hours}/>
+      </label>
+      <small class="muted">
+        "From 8 to 24, or blank for none. If a session would make someone's day longer, they're only seated with their consent."
+      </small>
+    </div>
+    <div>
+      <label>
+        "Rest, in hours"
+        <input inputmode="numeric" value={edit @draft.limits.rest_hours} required/>
+      </label>
+      <small class="muted">
+        "From 4 to 12. Shifts and sessions that are closer together than this count as one day."
+      </small>
+    </div>
     <footer><button class="primary">"Save"</button></footer>
   </form>
 }
