@@ -17,13 +17,29 @@ pub const over_48_hours = 48 * 60 + 1
 // In minutes.
 pub type DayLength = Int where 1 <= it <= over_48_hours
 
-// `sessions` are the confirmed ones that seat this person.
-pub fn day_length(
-  entries: [Entry],
-  sessions: [Span],
-  date: Span,
-  rest_hours: RestHours,
-) -> DayLength {
+// All that the committee learns of someone's day.
+pub type Rest = enough | short
+
+// Returns their day's length if they're short of rest. `sessions` are the confirmed ones that seat
+// them.
+pub fn long_day(entries: [Entry], sessions: [Span], date: Span, limits: Limits) -> DayLength? {
+  claim (result is not none) == is_short(entries, sessions, date, limits)
+  claim if result is some(day) {
+    every length in 0..=48 * 60 {
+      (day <= length) == lasts_at_most(entries, sessions, date, limits.rest_hours * 60, length)
+    }
+  }
+
+  longest_day_hours = try limits.longest_day_hours
+  length = day_length(entries, sessions, date, limits.rest_hours)
+  if length <= longest_day_hours * 60 { return none }
+
+  // A date that falls within their shifts adds nothing to their day.
+  on_shift = spans.total_minutes(schedules.availability(entries, date).time_off)
+  if on_shift == date.minutes() { none } else { length }
+}
+
+fn day_length(entries: [Entry], sessions: [Span], date: Span, rest_hours: RestHours) -> DayLength {
   claim every length in 0..=48 * 60 {
     (result <= length) == lasts_at_most(entries, sessions, date, rest_hours * 60, length)
   }

@@ -51,6 +51,20 @@ test "a day can be measured at either end of the calendar" {
   expect day_length(nights, [], spans.whole_day(last), 8) == 32 * 60
 }
 
+test "someone is short of rest only if their day is longer than the longest" {
+  evenings = every_day("15:00", "23:00")
+  expect long_day(evenings, [], nine_to_five(), Limits { longest_day_hours: 14 }) is none
+  expect long_day(evenings, [], nine_to_five(), Limits { longest_day_hours: 13 }) == 14 * 60
+  expect long_day(every_day("23:00", "07:00"), [], nine_to_five(), Limits {}) is none
+}
+
+test "nobody is short of rest for a date that's all within their shifts" {
+  limits = Limits { longest_day_hours: 14 }
+  double = entered([shift(9, "01:00", "13:00"), shift(9, "13:00", "17:00")])
+  expect long_day(double, [], nine_to_five(), limits) is none
+  expect long_day(double, [], in_march(9, "09:00", "17:01"), limits) == 16 * 60 + 1
+}
+
 // ## A plain model
 
 type NearDay = Int where 6 <= it <= 12

@@ -2,6 +2,12 @@
 // may call the code that it judges, or one slip would change both.
 part of rest
 
+pub spec fn is_short(entries: [Entry], sessions: [Span], date: Span, limits: Limits) -> Bool {
+  limits.longest_day_hours is some(hours)
+    and not lasts_at_most(entries, sessions, date, limits.rest_hours * 60, hours * 60)
+    and schedules.minutes_on_shift(entries, date) != date.to - date.from
+}
+
 // Whether there's a full rest before the date and another after it, at most `length` apart.
 pub spec fn lasts_at_most(
   entries: [Entry],

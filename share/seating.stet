@@ -1,4 +1,5 @@
 // Who should speak for each department on a date. These are plain functions of who is available.
+import ./rest { Rest }
 import ./schedules { Availability }
 import ./spans
 
@@ -7,7 +8,7 @@ pub type Post = delegate | alternate
 // Who is seated when a department's delegate and its alternate can both attend.
 pub type Preference = delegates_first | fewest_hours
 
-pub data Candidate { key id: Text, name: Text, post: Post, availability: Availability }
+pub data Candidate { key id: Text, name: Text, post: Post, availability: Availability, rest: Rest }
 
 // A department's people for one date.
 pub data Bench {
@@ -25,19 +26,24 @@ pub fn Candidate.minutes(self) -> Int {
 
 pub fn Bench.people(self) -> List<Candidate> { [@delegate, @alternate].filter_map(it => copy it) }
 
+pub fn Candidate.can_be_seated(self) -> Bool { not @availability.is_away and @rest is not :short }
+
 fn can_attend(candidate: Candidate?) -> Bool {
-  candidate is some(person) and not person.availability.is_away
+  candidate is some(person) and person.can_be_seated()
 }
 
 // Returns who to seat, or none if the department can't be represented.
 pub fn Bench.choose(self, preference: Preference) -> Candidate? {
-  spec is_delegate_free = @delegate?.availability.is_away == false
-  spec is_alternate_free = @alternate?.availability.is_away == false
+  spec is_delegate_free = is_free(@delegate)
+  spec is_alternate_free = is_free(@alternate)
 
-  // A department is represented whenever it can be, by one of its own who isn't away.
+  // A department is represented whenever it can be, by one of its own who isn't away, or short of
+  // rest without consent.
   claim (result is not none) == (is_delegate_free or is_alternate_free)
   claim if result is some(seated) {
-    not seated.availability.is_away and (result == @delegate or result == @alternate)
+    not seated.availability.is_away
+      and seated.rest is not :short
+      and (result == @delegate or result == @alternate)
   }
 
   // A delegate who can attend only loses their seat to save hours, and if the committee wants that.
@@ -91,7 +97,9 @@ spec fn bench_cost(bench: Bench, preference: Preference) -> Int {
   if is_free(bench.alternate) and preference is :fewest_hours { min(first, second) } else { first }
 }
 
-spec fn is_free(candidate: Candidate?) -> Bool { candidate?.availability.is_away == false }
+spec fn is_free(candidate: Candidate?) -> Bool {
+  candidate?.availability.is_away == false and candidate?.rest != :short
+}
 
 spec fn minutes_off(candidate: Candidate?) -> Int {
   if candidate is some(person) { spans.length(person.availability.time_off) } else { 0 }

@@ -1,10 +1,11 @@
-fn working(post: Post, minutes: u8, is_away: Bool = false) -> Candidate {
+fn working(post: Post, minutes: u8, is_away: Bool = false, rest: Rest = :enough) -> Candidate {
   time_off: List<spans.Span> = if minutes == 0 { [] } else { [spans.Span { from: 0, to: minutes }] }
   Candidate {
     id: post.name,
     name: post.name,
     post,
     availability: Availability { is_away, time_off },
+    rest,
   }
 }
 
@@ -23,6 +24,19 @@ test "a cheaper alternate is only seated if the committee prefers that, and neve
   expect minutes_used([bench, bench], :fewest_hours) == 60
   expect bench_of(working(:delegate, 30), working(:alternate, 30)).choose(:fewest_hours)?.post
     == :delegate
+}
+
+test "someone who's short of rest is passed over, however little they cost" {
+  preference = each(Preference.all)
+  expect minutes_used(
+    [bench_of(working(:delegate, 0, rest: :short), working(:alternate, 90))],
+    preference,
+  ) == 90
+  expect minutes_used(
+    [bench_of(working(:delegate, 90), working(:alternate, 0, rest: :short))],
+    preference,
+  ) == 90
+  expect minutes_used([bench_of(working(:delegate, 0, rest: :short), none)], preference) is none
 }
 
 test "there's no quorum if one department has nobody, or if there are no departments" {

@@ -97,6 +97,7 @@ fn seats_for(
       result[i].department_id == departments[i].0
         and departments[i].1.holder(result[i].post) == result[i].person_id
         and state.fits_schedule(db, session, result[i])
+        and access.true_rest(db, result[i].person_id, session) is not :short
     }
   }
 
@@ -131,7 +132,8 @@ fn seat_for(
 ) -> Seat {
   claim succeeds
     == (sole_attendee(department, attendee_ids) is some(id)
-      and not schedules.is_away_during(access.saved_entries(db, id), session))
+      and not schedules.is_away_during(access.saved_entries(db, id), session)
+      and access.true_rest(db, id, session) is not :short)
   claim if succeeds { sole_attendee(department, attendee_ids) == result.person_id }
 
   attending = Post.all.filter(post => department.holder(post) is some(id) and attendee_ids.has(id))
@@ -142,6 +144,10 @@ fn seat_for(
   availability = access.availability(db, person_id, session)
   if availability.is_away {
     fail calls.invalid("{account.name_of(db, person_id)} is away then.")
+  }
+
+  if access.rest_of(db, person_id, session) is :short {
+    fail calls.invalid("{account.name_of(db, person_id)} is short of rest, and hasn't consented.")
   }
 
   Seat {

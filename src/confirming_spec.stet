@@ -25,6 +25,7 @@ spec fn makes_quorum(
     and every (_, department) in departments {
       sole_attendee(department, attendee_ids) is some(person_id)
         and not schedules.is_away_during(access.saved_entries(db, person_id), session)
+        and access.true_rest(db, person_id, session) is not :short
     }
 }
 

@@ -39,6 +39,23 @@ pub fn committee() -> Committee {
   Committee { chair, ann, bo, cy, di }
 }
 
+// It has 40 paid hours, a longest day of 14 and a rest of 8. Each member works every day:
+//
+//     Kitchen   delegate ann, 07:00 to 15:00   alternate bo, 15:00 to 23:00
+//     Stores    delegate cy,  23:00 to 07:00   alternate di, 08:00 to 16:00
+pub fn hospital(longest_day: rest.LongestDayHours? = 14) -> Committee {
+  chair = signed_in("chair")
+  set_terms(chair, hours: 40)
+  set_limits(chair, longest_day)
+  (ann, bo) = staff(chair, "Kitchen", "ann", "bo")
+  (cy, di) = staff(chair, "Stores", "cy", "di")
+  ann.send(Server.schedule.add(shift(1, "07:00", "15:00", :daily)))
+  bo.send(Server.schedule.add(shift(1, "15:00", "23:00", :daily)))
+  cy.send(Server.schedule.add(shift(1, "23:00", "07:00", :daily)))
+  di.send(Server.schedule.add(shift(1, "08:00", "16:00", :daily)))
+  Committee { chair, ann, bo, cy, di }
+}
+
 fn staff(chair: TestClient, name: Str, first: Str, second: Str) -> (TestClient, TestClient) {
   ((delegate, delegate_id), (alternate, alternate_id)) = (invited(first), invited(second))
   _ = chair.send(Server.departments.add(departments.Details { name, delegate_id, alternate_id }))
@@ -66,6 +83,14 @@ pub fn set_limits(chair: TestClient, longest_day: rest.LongestDayHours?, rest_ho
 // Adds a date in March, and returns its id.
 pub fn propose(chair: TestClient, day: Int, starts: Str = "09:00", ends: Str = "12:00") -> Text {
   chair.send(Server.dates.add(Offer { day: march(day), starts: clock(starts), ends: clock(ends) }))
+}
+
+pub fn nine_to_five(chair: TestClient, day: Int) -> Text { propose(chair, day, "09:00", "17:00") }
+
+// Leaves a day of March out of someone's daily shifts.
+pub fn skip_shift(member: TestClient, day: Int) {
+  pattern_id = copy member.send(Server.schedule.mine())[0].id
+  member.send(Server.schedule.set_skipped(pattern_id, march(day), true))
 }
 
 // Reviews a session now, and returns the call that would confirm it with these people.

@@ -18,7 +18,11 @@ import ./routes
 import ./state { database }
 
 // No other code can look inside a saved schedule.
-claim never uses private_rows.read_as except [access.own_entries, access.availability]
+claim never uses private_rows.read_as except [
+  access.own_entries,
+  access.availability,
+  access.rest_of,
+]
 
 fn main() {
   system.private_file_modes()  // so that this machine's other users can't read what it saves

@@ -41,6 +41,7 @@ fn candidate(db: State, department: Department, post: Post, session: Span) -> Ca
     name: account.name_of(db, id),
     post,
     availability: access.availability(db, id, session),
+    rest: access.rest_of(db, id, session),
   }
 }
 
@@ -67,4 +68,5 @@ spec fn describes(
     and person.post == post
     and person.availability.is_away == schedules.is_away_during(entries, session)
     and schedules.is_time_off_for(entries, session, person.availability.time_off)
+    and person.rest == access.true_rest(db, person.id, session)
 }

@@ -128,6 +128,16 @@ fn session_rules(before: State, after: State, edit tx: saved_state.Tx) {
     tx.keeps_rule("nobody seated is away, and their time off is their overlap", fits_schedules)
   proved require kept_schedules
 
+  are_rested = all_confirmed(
+    before,
+    after,
+    (_, span, made) => made.seats.all(
+      seat => access.rest_of(before, seat.person_id, span) is not :short
+    ),
+  )
+  kept_rest = tx.keeps_rule("nobody is seated short of rest without their consent", are_rested)
+  proved require kept_rest
+
   adds_up = all_confirmed(before, after, (_, _, made) => made.minutes == minutes_of(made.seats))
   kept_charge = tx.keeps_rule("a session is charged just its time off", adds_up)
   proved require kept_charge

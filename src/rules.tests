@@ -67,8 +67,8 @@ fn broken_by(
   user_id: Str,
   make_edit: fn(edit State),
   now: Moment = march(5).start_of_day(),
+  before: State = sample_state(),
 ) -> Text? {
-  before = sample_state()
   role = if user_id == "chair" { Role.chair } else { Role.member }
   var after = copy before, tx = saved_state.fake_tx(user_id, now, role.rank())
   make_edit(edit after)
@@ -196,6 +196,23 @@ test "nobody seated is away, and only their overlap is charged" {
 
   expect broken_by_confirming(Confirmation { ..sound(), minutes: 120 })
     == "a session is charged just its time off"
+}
+
+// Ann's day for a session from 09:00 to 11:00 is 9 hours.
+test "nobody is seated short of rest without their consent" {
+  var before = sample_state()
+  before.terms.limits.longest_day_hours = each(8, 9)
+  broken = broken_by("chair", db => {
+    force_confirm(edit db, "new", 9, sound())
+    db.revision += 1
+  }, before: before)
+
+  expect broken
+    == if before.terms.limits.longest_day_hours == 9 {
+      none
+    } else {
+      some("nobody is seated short of rest without their consent")
+    }
 }
 
 test "confirmed sessions never overlap" {

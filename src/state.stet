@@ -141,6 +141,28 @@ pub fn State.has_clash(self, id: Str, span: Span) -> Bool {
     )
 }
 
+// Returns the times of the confirmed sessions that seat this person.
+pub fn State.sessions_of(self, person_id: Str) -> List<Span> {
+  claim result == @times_seated(person_id)
+
+  @sessions.all()
+    .to_list()
+    .filter(
+      ((_, it)) => it.status is :confirmed(made)
+        and made.seats.any(seat => seat.person_id == person_id)
+    )
+    .map(((_, it)) => it.span)
+}
+
+pub spec fn State.times_seated(self, person_id: Str) -> [Span] {
+  @sessions.entries()
+    .filter(
+      ((_, it)) => it.status is :confirmed(made)
+        and any seat in made.seats { seat.person_id == person_id }
+    )
+    .map(((_, it)) => it.span)
+}
+
 pub fn State.save_own_schedule(edit self, tx: saved_state.Tx, take entries: List<Entry>) {
   @schedules.put(tx.user_id, Private(tx.user_id, Schedule { entries }))
   @updates.put(tx.user_id, Update { at: tx.now, previous_revision: @revision })

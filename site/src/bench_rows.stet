@@ -46,7 +46,7 @@ pub view BenchRows(
           <div class="choice">
             if is_seated {
               <span class="badge primary">"Seated"</span>
-            } else if may_pick and not person.availability.is_away {
+            } else if may_pick and person.can_be_seated() {
               <button class="small" aria-label="Seat {person.name}" on.click={on.pick(person.id)}>
                 "Seat"
               </button>
@@ -65,6 +65,7 @@ view CandidateCells(person: Candidate, session: Span, has_changed: Bool) {
     <b>{person.name}</b>
     <small class="muted">{person.post.name}</small>
     if has_changed { <span class="badge warning">"Changed"</span> }
+    if person.rest is :short { <span class="badge danger rest">"Short of rest"</span> }
     if not person.availability.has_entered_shifts {
       <small class="warning">"No shifts entered"</small>
     }

@@ -118,7 +118,7 @@ view Heading(id: Text, plan: Review, may_edit: Bool) {
 
 // The chair's pick comes first, then whoever is already confirmed, and then the usual choice.
 fn seated_from(bench: Bench, picked_ids: Map<Text, Text>, plan: Review) -> Candidate? {
-  free = bench.people().filter(person => not person.availability.is_away)
+  free = bench.people().filter(person => person.can_be_seated())
   if free.first_where(person => person.id == picked_ids.get(bench.department_id)) is some(picked) {
     return picked
   }

@@ -1,0 +1,97 @@
+// Scenes in which a date would make someone's day too long.
+import test_tabs { css }
+import server/scenarios { TestClient }
+import ./account { signed_in }
+import ./dates
+import ./departments
+import ./finder
+import ./fixtures {
+  Committee, hospital, minutes_left, nine_to_five, propose, reviewed, set_limits, set_terms,
+  skip_shift,
+}
+import ./main { play }
+import ./people { invited }
+import ./review
+
+with scenarios
+
+fn short_of_rest(chair: TestClient, id: Str) -> List<Text> {
+  people = chair.send(Server.review.of(id)).benches.flat_map(bench => bench.people())
+  people.filter(it => it.rest is :short).map(it => copy it.name)
+}
+
+test "a night worker isn't suggested for the day between two shifts, and can't be seated"
+    with test_tabs {
+  play(() => {
+    Committee { chair, ann, cy, .. } = hospital()
+    id = nine_to_five(chair, 9)
+    tab = chair.open_tab("/")
+    expect tab.texts(css(".seats span")) == ["ann", "di alt."]
+    expect tab.texts(css(".cost > *")) == ["13 h", "9 h with more alternates"]
+
+    tab.click("Review Tue, Mar 9, 9 AM – 5 PM")
+    expect tab.texts(css(".who:has(.rest) b")) == ["cy"] and tab.is_visible("Short of rest")
+    expect tab.texts(css(".seated b")) == ["ann", "di"]
+    expect tab.is_visible("Seat bo") and not tab.is_visible("Seat cy")
+    expect chair.send(reviewed(chair, id, [ann, cy])) fails e
+      and e.message == "cy is short of rest, and hasn't consented."
+
+    set_limits(chair, 13)
+    tab.visit("/")
+    expect short_of_rest(chair, id) == ["bo", "cy"] and tab.texts(css(".cost > *")) == ["13 h"]
+  })
+}
+
+test "the ranking and the map no longer favor a date that takes someone's sleep" {
+  play(() => {
+    Committee { chair, cy, .. } = hospital()
+    for day in [12, 13] { skip_shift(cy, day) }
+    (ninth, thirteenth) = (nine_to_five(chair, 9), nine_to_five(chair, 13))
+    ranked = chair.send(Server.dates.ranking()).ranked
+    expect ranked.map(it => (copy it.id, it.minutes))
+      == [(thirteenth, some(360)), (ninth, some(780))]
+    expect ranked[0].benches.filter_map(it => it.choose(:delegates_first)).map(it => copy it.name)
+      == ["ann", "cy"]
+    days = chair.send(Server.finder.search(none, 8))
+    expect [days[8].slots[2].outcome, days[12].slots[2].outcome] == [:costs(780), :costs(360)]
+
+    set_limits(chair, none)
+    expect chair.send(Server.dates.ranking()).ranked.map(it => (copy it.id, it.minutes))
+      == [(ninth, some(360)), (thirteenth, some(360))]
+  })
+}
+
+test "a gap of exactly the rest is enough" {
+  play(() => {
+    Committee { chair, cy, .. } = hospital()
+    skip_shift(cy, 10)
+    (at_three, sooner) =
+      (propose(chair, 10, "15:00", "17:00"), propose(chair, 10, "14:59", "17:00"))
+    expect short_of_rest(chair, at_three).is_empty() and short_of_rest(chair, sooner) == ["cy"]
+    set_limits(chair, 14, rest_hours: 7)
+    expect short_of_rest(chair, sooner).is_empty()
+  })
+}
+
+test "someone with no schedule is short of rest if the date alone is too long" {
+  play(() => {
+    (chair, (_, delegate_id)) = (signed_in("chair"), invited("ann"))
+    _ = chair.send(Server.departments.add(departments.Details { name: "Kitchen", delegate_id }))
+    set_limits(chair, 8)
+    expect short_of_rest(chair, nine_to_five(chair, 9)).is_empty()
+    expect short_of_rest(chair, propose(chair, 9, "09:00", "17:01")) == ["ann"]
+  })
+}
+
+test "the chair's pick gives way if that person becomes short of rest" with test_tabs {
+  play(() => {
+    chair = hospital().chair
+    tab = chair.open_tab("/dates/{nine_to_five(chair, 9)}")
+    tab.click("Seat bo")
+    set_limits(chair, 13)
+    tab.click("I've reviewed it again")
+    expect tab.texts(css(".seated b")) == ["ann", "di"]
+    tab.click("Confirm this session")
+    expect minutes_left(chair) == (40 - 13) * 60
+  })
+}
