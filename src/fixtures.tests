@@ -14,6 +14,7 @@ import ./hours
 import ./people { invited }
 import ./review
 import ./schedule
+import ./sessions
 
 pub data Committee {
   chair: TestClient,
@@ -100,3 +101,10 @@ pub fn reviewed(chair: TestClient, id: Str, attendees: [TestClient]) -> ExportCa
 }
 
 pub fn minutes_left(member: TestClient) -> Int { member.send(Server.hours.balance()).left }
+
+// Returns whose rest each session is flagged for, with the earliest session first.
+pub fn flagged_for_rest(member: TestClient) -> List<List<Text>> {
+  member.send(Server.sessions.list()).map(booking => {
+    booking.attendees.filter(person => person.lacks_rest).map(person => copy person.name)
+  })
+}

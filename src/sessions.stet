@@ -19,6 +19,7 @@ pub data Attendee {
   post: Post,
   time_off: List<Span>,
   lacks_shifts: Bool,  // It's still to come, and they've entered no shifts that far ahead.
+  lacks_rest: Bool,    // It's still to come, and they're short of rest without consent.
 }
 
 pub data Booking {
@@ -28,13 +29,19 @@ pub data Booking {
   stage: Stage,
   attendees: List<Attendee>,
   minutes: Int,
-  problems: List<Text>,  // What has changed since it was confirmed, if it's still to come.
+  // What has changed since it was confirmed, if it's still to come. A lack of rest flags it too,
+  // but isn't among these, since the request's dialog shows them.
+  problems: List<Text>,
 }
 
 // Gives the earliest first. A canceled session is listed until its time, so that nobody turns up.
 export query list(_: User, db: State, now: Now) -> List<Booking> {
   claim succeeds and every shown in result {
     db.sessions.row(shown.id) is some(session) and shows(shown, session)
+  }
+
+  claim succeeds and every shown in result {
+    marks_rest(db, shown, not workplace.has_started(db.terms, shown.span, now))
   }
 
   present = workplace.present(db.terms, now)
@@ -57,6 +64,13 @@ spec fn shows(shown: Booking, session: Session) -> Bool {
     }
 }
 
+// Whether it marks just those who are short of rest without consent, and only while it's to come.
+spec fn marks_rest(db: State, shown: Booking, is_to_come: Bool) -> Bool {
+  every person in shown.attendees {
+    person.lacks_rest == (is_to_come and access.true_rest(db, person.id, shown.span) is :short)
+  }
+}
+
 fn stage_of(session: Session, present: Present) -> Stage? {
   match session.status {
     :confirmed(_) => if present.has_reached(session.span.from) { :held } else { :upcoming }
@@ -67,6 +81,7 @@ fn stage_of(session: Session, present: Present) -> Stage? {
 
 fn booking(db: State, id: Str, session: Session, stage: Stage) -> Booking {
   claim result.id == id and shows(result, session)
+  claim result.span == session.span and marks_rest(db, result, stage is :upcoming)
 
   attendees = session.seats().map(seat => Attendee {
     id: seat.person_id,
@@ -76,6 +91,7 @@ fn booking(db: State, id: Str, session: Session, stage: Stage) -> Booking {
     time_off: seat.time_off,
     lacks_shifts: stage is :upcoming
       and not access.availability(db, seat.person_id, session.span).has_entered_shifts,
+    lacks_rest: stage is :upcoming and access.rest_of(db, seat.person_id, session.span) is :short,
   })
 
   problems: List<Text> = if stage is :upcoming { problems_with(db, session) } else { [] }

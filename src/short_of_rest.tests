@@ -1,17 +1,19 @@
 // Scenes in which a date would make someone's day too long.
 import test_tabs { css }
-import server/scenarios { TestClient }
+import server/scenarios { TestClient, kill, start, wait }
+import ../share/schedules { shift }
 import ./account { signed_in }
 import ./dates
 import ./departments
 import ./finder
 import ./fixtures {
-  Committee, hospital, minutes_left, nine_to_five, propose, reviewed, set_limits, set_terms,
-  skip_shift,
+  Committee, flagged_for_rest, hospital, minutes_left, nine_to_five, propose, reviewed, set_limits,
+  set_terms, skip_shift,
 }
 import ./main { play }
 import ./people { invited }
 import ./review
+import ./schedule
 
 with scenarios
 
@@ -93,5 +95,59 @@ test "the chair's pick gives way if that person becomes short of rest" with test
     expect tab.texts(css(".seated b")) == ["ann", "di"]
     tab.click("Confirm this session")
     expect minutes_left(chair) == (40 - 13) * 60
+  })
+}
+
+// ## Sessions that were already confirmed
+
+test "a new longest day flags a session, which keeps its charge until it's confirmed again"
+    with test_tabs {
+  play(() => {
+    Committee { chair, ann, cy, .. } = hospital(longest_day: none)
+    chair.send(reviewed(chair, nine_to_five(chair, 9), [ann, cy]))
+    kill()
+    start([])
+    tab = chair.open_tab("/sessions")
+    expect tab.count(css(".alert, .attention")) == 0
+    tab.click("Time-off request for Tue, Mar 9, 9 AM – 5 PM")
+
+    set_limits(chair, 14)
+    wait(15s)
+    expect tab.texts(css("dialog p")) == ["Review the seats before you ask for time off."]
+    tab.click("Close")
+    expect tab.texts(css(".alert"))
+      == ["cy is short of rest, and hasn't consented. The chair needs to review this session."]
+    expect tab.count(css(".attention")) == 1 and not tab.is_visible("Time-off request")
+    expect tab.texts(css(".cost strong")) == ["6 h"] and minutes_left(chair) == (40 - 6) * 60
+    expect not chair.open_tab("/hours").has_text(css("main"), "rest")
+
+    tab.click("Review Tue, Mar 9, 9 AM – 5 PM")
+    expect tab.texts(css(".seated b")) == ["ann", "di"]
+    tab.click("Confirm it again")
+    expect tab.count(css(".alert, .attention")) == 0 and minutes_left(chair) == (40 - 13) * 60
+  })
+}
+
+test "a shift outside a session flags it for rest, until it starts" {
+  play(() => {
+    Committee { chair, ann, di, .. } = hospital()
+    chair.send(reviewed(chair, propose(chair, 1, "10:00", "17:00"), [ann, di]))
+    expect flagged_for_rest(chair) == [[]]
+    for person in [ann, di] { person.send(Server.schedule.add(shift(1, "21:00", "22:01"))) }
+    expect flagged_for_rest(chair) == [["ann", "di"]]
+    wait(1h)
+    expect flagged_for_rest(chair) == [[]]
+  })
+}
+
+test "a session that was held is still part of someone's day" {
+  play(() => {
+    Committee { chair, bo, di, .. } = hospital(longest_day: none)
+    chair.send(reviewed(chair, propose(chair, 1, "09:30", "10:00"), [bo, di]))
+    wait(1h)
+    set_limits(chair, 13)
+
+    // Bo's day is from 09:30 to 23:00, and Cy's from 14:00 to 07:00.
+    expect short_of_rest(chair, propose(chair, 1, "14:00", "16:00")) == ["bo", "cy"]
   })
 }

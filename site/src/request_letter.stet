@@ -7,10 +7,11 @@ import ../../share/spans
 import ../../src/sessions { Booking }
 import ./wording
 
-// Returns why there's no request to send, if that's so.
+// Returns why there's no request to send, if that's so. This can be printed in the request's
+// place, so it says nothing of rest.
 pub fn reason_to_withhold(booking: Booking) -> Text? {
-  if not booking.problems.is_empty() {
-    return "{booking.problems.join(" ")} Review the seats before you ask for time off."
+  if not wording.flags(booking).is_empty() {
+    return (booking.problems + ["Review the seats before you ask for time off."]).join(" ")
   }
 
   if booking.minutes == 0 { return "Nobody needs time off." }

@@ -38,6 +38,7 @@ view SessionsScreen() at "/sessions" in Shell {
 
 view BookingCard(booking: Booking, me: Me) {
   live is_upcoming = booking.stage is :upcoming
+  live flags = wording.flags(booking)
 
   <li class="card stack">
     <div class="row">
@@ -50,10 +51,8 @@ view BookingCard(booking: Booking, me: Me) {
         </p>
       }
     </div>
-    if not booking.problems.is_empty() {
-      <p class="alert warning">
-        "{booking.problems.join(" ")} The chair needs to review this session."
-      </p>
+    if not @flags.is_empty() {
+      <p class="alert warning">"{@flags.join(" ")} The chair needs to review this session."</p>
     }
     if @is_upcoming and booking.attendees.first_where(person => person.id == me.id) is some(own) {
       <p class="own-part">
@@ -128,7 +127,7 @@ view ChairsButtons(booking: Booking, me: Me) {
   <div class="row buttons">
     <a
       class="button"
-      class.primary={not booking.problems.is_empty()}
+      class.primary={not wording.flags(booking).is_empty()}
       href="/dates/{booking.id}"
       aria-label="Review {@name}"
     >

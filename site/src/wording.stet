@@ -4,6 +4,7 @@ import messages { DateStyle }
 import time { Date, TimeOfDay }
 import ../../share/schedules { Details, Rotation, Weekday, Weekly }
 import ../../share/spans { Span }
+import ../../src/sessions { Booking }
 
 // As in "Tue, Mar 9".
 pub fn day(date: Date) -> Text {
@@ -35,6 +36,13 @@ pub fn all_times(session: Span, parts: [Span]) -> Text {
     if spans.day_of(part.from) != spans.day_of(session.from) { text.add(" the next day") }
     text
   }))
+}
+
+// Returns a sentence for each thing that a session is flagged for.
+pub fn flags(booking: Booking) -> List<Text> {
+  booking.problems + booking.attendees
+    .filter(person => person.lacks_rest)
+    .map(person => Text("{person.name} is short of rest, and hasn't consented."))
 }
 
 pub fn weekday(of_week: Weekday) -> Text { capitalized(of_week.name.first_bytes(3)) }
