@@ -17,8 +17,8 @@ pub const over_48_hours = 48 * 60 + 1
 // In minutes.
 pub type DayLength = Int where 1 <= it <= over_48_hours
 
-// All that the committee learns of someone's day.
-pub type Rest = enough | short
+// All that the committee learns of someone's day. `short` is without a consent that covers it.
+pub type Rest = enough | short | consented
 
 // Returns their day's length if they're short of rest. `sessions` are the confirmed ones that seat
 // them.

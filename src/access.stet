@@ -2,7 +2,7 @@
 // of who the user is goes here.
 import server/backend { User }
 import server/private_rows { Private }
-import ../share/rest { Rest }
+import ../share/rest { DayLength, Rest }
 import ../share/schedules { Availability, Entry }
 import ../share/spans { Span }
 import ./roles
@@ -29,21 +29,46 @@ pub fn availability(db: State, person_id: Str, session: Span) -> Availability {
   schedules.availability(schedule.entries, session)
 }
 
-// This never gives the day's length or its times.
-pub fn rest_of(db: State, person_id: Str, date: Span) -> Rest {
-  claim result == true_rest(db, person_id, date)
+pub fn own_consent(db: State, user: User, date_id: Str) -> DayLength? {
+  claim result == saved_consent(db, user.id, date_id)
 
-  if db.terms.limits.longest_day_hours is none { return :enough }
-  stored = db.schedules.get(person_id) else Private(person_id, Schedule { entries: [] })
-  schedule = stored.read(private_rows.read_as(person_id))
-    else panic("a schedule is saved under its owner's id")
-  day = rest.long_day(schedule.entries, db.sessions_of(person_id), date, db.terms.limits)
-  if day is none { :enough } else { :short }
+  stored = try db.consents.get((date_id, user.id))
+  consent =
+    stored.read(private_rows.read_as(user.id)) else panic("a consent is saved under its owner's id")
+  consent.length
 }
 
-pub spec fn true_rest(db: State, person_id: Str, date: Span) -> Rest {
+// This never gives the day's length or its times, or the length that was consented to.
+pub fn rest_of(db: State, person_id: Str, date_id: Str, date: Span) -> Rest {
+  claim result == true_rest(db, person_id, date_id, date)
+
+  if db.terms.limits.longest_day_hours is none { return :enough }
+  reader = private_rows.read_as(person_id)
+  stored = db.schedules.get(person_id) else Private(person_id, Schedule { entries: [] })
+  schedule = stored.read(reader) else panic("a schedule is saved under its owner's id")
+  day = rest.long_day(schedule.entries, db.sessions_of(person_id), date, db.terms.limits)
+    else return :enough
+  given = db.consents.get((date_id, person_id)) else return :short
+  consent = given.read(reader) else panic("a consent is saved under its owner's id")
+  if day <= consent.length { :consented } else { :short }
+}
+
+pub spec fn true_rest(db: State, person_id: Str, date_id: Str, date: Span) -> Rest {
   (entries, sessions) = (saved_entries(db, person_id), db.times_seated(person_id))
-  if rest.is_short(entries, sessions, date, db.terms.limits) { :short } else { :enough }
+  if not rest.is_short(entries, sessions, date, db.terms.limits) { return :enough }
+  agreed = saved_consent(db, person_id, date_id) else return :short
+  gap = db.terms.limits.rest_hours * 60
+  if agreed > 48 * 60 or rest.lasts_at_most(entries, sessions, date, gap, agreed) {
+    :consented
+  } else {
+    :short
+  }
+}
+
+pub spec fn saved_consent(db: State, person_id: Str, date_id: Str) -> Int? {
+  stored = db.consents.row((date_id, person_id)) else return none
+  consent = stored.read(private_rows.read_as(stored.owner)) else return none
+  consent.length
 }
 
 // What someone has entered. Only claims can call this.

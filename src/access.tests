@@ -3,13 +3,14 @@ import server/access_test { Customer }
 import server/scenarios { TestClient, anonymous }
 import server/two_worlds
 import ../share/schedules { Entry, away, shift }
-import ../share/spans { march }
+import ../share/spans { in_march, march }
 import ./account { joined, signed_in }
-import ./fixtures { Committee, committee, propose, reviewed }
+import ./fixtures { Committee, committee, propose, reviewed, set_limits, set_terms }
 import ./main { play }
 import ./people { invited }
 import ./schedule
 import ./agreement
+import ./consent
 import ./dates
 import ./departments
 import ./hours
@@ -20,7 +21,7 @@ import ./sessions
 // each export by itself.
 test "each route refuses those whom it isn't for" with scenarios {
   set_time_limit(5m)
-  access_test.run(play, set_up_users, [
+  access_test.run(play_with_early_date, set_up_users, [
     :shared("/_calls/reset/*"),
     :shared("/_calls/agreement/terms"),
     :shared("/_calls/dates/ranking"),
@@ -28,6 +29,9 @@ test "each route refuses those whom it isn't for" with scenarios {
     :shared("/_calls/hours/*"),
     :shared("/_calls/review/*"),
     :shared("/_calls/sessions/*"),
+    // The dates are the whole committee's, though each consent is the caller's own.
+    :shared_input("POST /_calls/consent/give", "id"),
+    :shared_input("POST /_calls/consent/withdraw", "id"),
     :untested("/_calls/account/join"),  // It refuses everyone, as account.tests shows.
   ])
 }
@@ -37,6 +41,7 @@ test "a visitor can read nothing of the committee's" with scenarios {
     (id, visitor) = (propose(signed_in("chair"), 9), anonymous())
     replies = [
       visitor.post_call(Server.agreement.terms()),
+      visitor.post_call(Server.consent.mine()),
       visitor.post_call(Server.dates.ranking()),
       visitor.post_call(Server.departments.list()),
       visitor.post_call(Server.hours.balance()),
@@ -83,7 +88,8 @@ test "nobody else can tell why someone is away" with scenarios {
   two_worlds.run(play, worlds => {
     Committee { chair, ann, bo, cy, .. } = committee()
     chair.send(reviewed(chair, propose(chair, 9), [ann, cy]))
-    _ = propose(chair, 9, "14:00", "17:00")
+    afternoon = propose(chair, 9, "14:00", "17:00")
+    set_limits(chair, 8)
     _ = worlds.secretly_either(
       owner: ann,
       outsiders: [chair, bo, anonymous()],
@@ -110,6 +116,9 @@ test "nobody else can tell why someone is away" with scenarios {
     _ = chair.send(Server.departments.update(kitchen.id, Edit.of(kitchen.details, vacated)))
     _ = chair.send(Server.departments.add(laundry))
 
+    give = Server.consent.give(afternoon, 9 * 60)
+    expect [anonymous(), bo, chair].map(it => it.post_call(give).status()) == [401, 200, 400]
+
     chair.send(Server.people.invite("Eve", "eve@example.com", :member))
     withdraw = Server.people.withdraw(invitee_id(chair))
     expect [anonymous(), bo, chair].map(it => it.post_call(withdraw).status()) == [401, 403, 200]
@@ -124,7 +133,7 @@ fn invitee_id(chair: TestClient) -> Text {
 const not_for_members = """
   /_calls/* except /_calls/account/* /_calls/reset/* /_calls/schedule/* /_calls/hours/balance
   /_calls/agreement/terms /_calls/dates/ranking /_calls/departments/list /_calls/review/of
-  /_calls/sessions/list /_calls/session /_calls/sign_out
+  /_calls/sessions/list /_calls/consent/* /_calls/session /_calls/sign_out
   """
 
 // This is called for each of two users, on one server.
@@ -134,9 +143,13 @@ fn set_up_users(name: Str) -> Customer {
   (leaver, leaver_id) = invited("left-{name}", :chair)
   use_schedule(member)
   (_, alternate_id) = invited("alternate-{name}")
-  ward = departments.Details { name: "Ward {name.size}", alternate_id }
+  delegate_id = copy member.send(Server.account.me()).id
+  ward = departments.Details { name: "Ward {name.size}", delegate_id, alternate_id }
   _ = chair.send(Server.departments.add(ward))
-  _ = propose(chair, name.size)
+  (id, span) = (propose(chair, name.size), in_march(name.size, "09:00", "12:00"))
+  agreed = agreement.Standing.all.map(standing => agreement.Start { id, span, standing })
+  set_terms(chair, preference: :fewest_hours, agreed: agreed)
+  use_consent(member)
   Customer {
     people: [copy member],
     staff: [copy chair],
@@ -159,4 +172,21 @@ fn use_schedule(member: TestClient) {
   member.send(Server.schedule.set_skipped(entries[0].id, march(2), true))
   _ = member.send(Server.schedule.update(entries[1].id, Edit.of(early, late)))
   member.send(Server.schedule.remove(Seen.of(entries[2])))
+}
+
+// Both users are asked to consent to this one date, so neither's set-up adds to the other's list.
+fn play_with_early_date(scene: fn()) {
+  play(() => {
+    chair = signed_in("chair")
+    set_limits(chair, 8)
+    _ = propose(chair, 20, "05:00", "08:00")
+    scene()
+  })
+}
+
+fn use_consent(member: TestClient) {
+  id = copy member.send(Server.consent.mine())[0].date_id
+  member.send(Server.consent.give(id, 40 * 60))
+  member.send(Server.consent.withdraw(id))
+  member.send(Server.consent.give(id, 40 * 60))
 }

@@ -49,7 +49,7 @@ export mutation confirm(
       .with_code("review_again")
   }
 
-  seats = seats_for(db, session.span, db.departments.all().to_list(), attendee_ids)
+  seats = seats_for(db, id, session.span, db.departments.all().to_list(), attendee_ids)
   minutes = state.minutes_of(seats)
   available = db.minutes_left() + session.charge()
   if minutes > available {
@@ -83,11 +83,12 @@ fn set_status(edit db: State, id: Str, saved: Session, take status: state.Status
 
 fn seats_for(
   db: State,
+  date_id: Str,
   session: Span,
   departments: [(Text, Department)],
   attendee_ids: [Text],
 ) -> List<Seat> {
-  claim succeeds == makes_quorum(db, session, departments, attendee_ids)
+  claim succeeds == makes_quorum(db, date_id, session, departments, attendee_ids)
   claim if succeeds {
     minutes_on_shift(db, session, result) == cost(db, session, departments, attendee_ids)
   }
@@ -97,7 +98,7 @@ fn seats_for(
       result[i].department_id == departments[i].0
         and departments[i].1.holder(result[i].post) == result[i].person_id
         and state.fits_schedule(db, session, result[i])
-        and access.true_rest(db, result[i].person_id, session) is not :short
+        and access.true_rest(db, result[i].person_id, date_id, session) is not :short
     }
   }
 
@@ -113,7 +114,7 @@ fn seats_for(
 
   var seats = List<Seat>()
   for (id, department) in departments {
-    seats.push(seat_for(db, session, id, department, attendee_ids))
+    seats.push(seat_for(db, date_id, session, id, department, attendee_ids))
   }
 
   if attendee_ids.size != seats.size {
@@ -125,6 +126,7 @@ fn seats_for(
 
 fn seat_for(
   db: State,
+  date_id: Str,
   session: Span,
   department_id: Str,
   department: Department,
@@ -133,7 +135,7 @@ fn seat_for(
   claim succeeds
     == (sole_attendee(department, attendee_ids) is some(id)
       and not schedules.is_away_during(access.saved_entries(db, id), session)
-      and access.true_rest(db, id, session) is not :short)
+      and access.true_rest(db, id, date_id, session) is not :short)
   claim if succeeds { sole_attendee(department, attendee_ids) == result.person_id }
 
   attending = Post.all.filter(post => department.holder(post) is some(id) and attendee_ids.has(id))
@@ -146,7 +148,7 @@ fn seat_for(
     fail calls.invalid("{account.name_of(db, person_id)} is away then.")
   }
 
-  if access.rest_of(db, person_id, session) is :short {
+  if access.rest_of(db, person_id, date_id, session) is :short {
     fail calls.invalid("{account.name_of(db, person_id)} is short of rest, and hasn't consented.")
   }
 

@@ -9,13 +9,14 @@ spec fn is_sound(db: State, now: Moment, id: Str, revision: Int, attendee_ids: [
     and not db.has_clash(id, session.span)
     and not workplace.has_started(db.terms, session.span, now)
     and workplace.runs_evenly(db.terms, session.span)
-    and makes_quorum(db, session.span, departments, attendee_ids)
+    and makes_quorum(db, id, session.span, departments, attendee_ids)
     and db.charged_minutes - session.charge() + cost(db, session.span, departments, attendee_ids)
       <= db.terms.allowance_hours * 60
 }
 
 spec fn makes_quorum(
   db: State,
+  date_id: Str,
   session: Span,
   departments: [(Text, Department)],
   attendee_ids: [Text],
@@ -25,7 +26,7 @@ spec fn makes_quorum(
     and every (_, department) in departments {
       sole_attendee(department, attendee_ids) is some(person_id)
         and not schedules.is_away_during(access.saved_entries(db, person_id), session)
-        and access.true_rest(db, person_id, session) is not :short
+        and access.true_rest(db, person_id, date_id, session) is not :short
     }
 }
 

@@ -90,7 +90,7 @@ spec fn is_listed(dates: [Proposal], id: Str, session: Session) -> Bool {
 fn proposal(db: State, id: Str, session: Session) -> Proposal {
   claim result.id == id and result.span == session.span and is_costed(db, result)
 
-  benches = planning.benches(db, session.span)
+  benches = planning.benches(db, id, session.span)
   minutes = seating.minutes_used(benches, db.terms.preference)
   Proposal {
     id,
@@ -109,7 +109,7 @@ fn conflict_with(db: State, id: Str, span: Span) -> Conflict? {
 }
 
 spec fn is_costed(db: State, date: Proposal) -> Bool {
-  planning.are_benches_for(db, date.span, date.benches)
+  planning.are_benches_for(db, date.id, date.span, date.benches)
     and seating.is_cost_of(date.benches, db.terms.preference, date.minutes)
     and (date.conflict is some(:confirmed_session)) == db.has_clash(date.id, date.span)
     and (date.conflict is none)
@@ -180,4 +180,5 @@ export mutation remove(_: Staff, edit db: State, id: Text) {
   }
 
   db.sessions.remove(id)
+  _ = db.consents.remove_range(:under(id))
 }

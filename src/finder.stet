@@ -33,7 +33,16 @@ export query search(_: Staff, db: State, now: Now, from: Date?, hours: SessionHo
 
 fn outcome_of(db: State, span: Span, now: Moment) -> Outcome {
   if db.has_clash("", span) or workplace.refusal(db.terms, span, now) is not none { return :closed }
-  minutes =
-    seating.minutes_used(planning.benches(db, span), db.terms.preference) else return :no_quorum
+  benches = planning.benches(db, date_at(db, span) else "", span)
+  minutes = seating.minutes_used(benches, db.terms.preference) else return :no_quorum
   :costs(minutes)
+}
+
+// Consent is for one date, so it only counts for the time that is exactly that date.
+fn date_at(db: State, span: Span) -> Text? {
+  for row in db.sessions.all() {
+    if row.read(it => it.span == span and it.status is :proposed) { return row.key() }
+  }
+
+  none
 }

@@ -17,9 +17,10 @@ import ./people
 import ./routes
 import ./state { database }
 
-// No other code can look inside a saved schedule.
+// No other code can look inside a saved schedule or consent.
 claim never uses private_rows.read_as except [
   access.own_entries,
+  access.own_consent,
   access.availability,
   access.rest_of,
 ]

@@ -20,20 +20,26 @@ pub fn refusal(db: State, id: Str, session: Session, now: Moment) -> Text? {
   workplace.refusal(db.terms, session.span, now)
 }
 
-// Returns a bench for each department.
-pub fn benches(db: State, session: Span) -> List<Bench> {
-  claim are_benches_for(db, session, result)
+// Returns a bench for each department. Only the consents that were given for `date_id` count.
+pub fn benches(db: State, date_id: Str, session: Span) -> List<Bench> {
+  claim are_benches_for(db, date_id, session, result)
 
   db.departments.all().to_list().map(((department_id, department)) => Bench {
     department_id,
     department: lines.flatten(department.name),
-    delegate: candidate(db, department, :delegate, session),
-    alternate: candidate(db, department, :alternate, session),
+    delegate: candidate(db, department, :delegate, date_id, session),
+    alternate: candidate(db, department, :alternate, date_id, session),
   })
 }
 
-fn candidate(db: State, department: Department, post: Post, session: Span) -> Candidate? {
-  claim describes(db, session, department.holder(post), post, result)
+fn candidate(
+  db: State,
+  department: Department,
+  post: Post,
+  date_id: Str,
+  session: Span,
+) -> Candidate? {
+  claim describes(db, date_id, session, department.holder(post), post, result)
 
   id = try department.holder(post)
   Candidate {
@@ -41,22 +47,30 @@ fn candidate(db: State, department: Department, post: Post, session: Span) -> Ca
     name: account.name_of(db, id),
     post,
     availability: access.availability(db, id, session),
-    rest: access.rest_of(db, id, session),
+    rest: access.rest_of(db, id, date_id, session),
   }
 }
 
 // Whether each department has a bench, with its own two people as their own schedules have them.
-pub spec fn are_benches_for(db: State, session: Span, found: [Bench]) -> Bool {
+pub spec fn are_benches_for(db: State, date_id: Str, session: Span, found: [Bench]) -> Bool {
   departments = db.departments.entries()
   found.size == departments.size and every i, bench in found {
     bench.department_id == departments[i].0
-      and describes(db, session, departments[i].1.delegate_id, :delegate, bench.delegate)
-      and describes(db, session, departments[i].1.alternate_id, :alternate, bench.alternate)
+      and describes(db, date_id, session, departments[i].1.delegate_id, :delegate, bench.delegate)
+      and describes(
+        db,
+        date_id,
+        session,
+        departments[i].1.alternate_id,
+        :alternate,
+        bench.alternate,
+      )
   }
 }
 
 spec fn describes(
   db: State,
+  date_id: Str,
   session: Span,
   holder_id: Text?,
   post: Post,
@@ -68,5 +82,5 @@ spec fn describes(
     and person.post == post
     and person.availability.is_away == schedules.is_away_during(entries, session)
     and schedules.is_time_off_for(entries, session, person.availability.time_off)
-    and person.rest == access.true_rest(db, person.id, session)
+    and person.rest == access.true_rest(db, person.id, date_id, session)
 }

@@ -8,7 +8,7 @@ import ./dates { Place }
 import ./planning
 import ./state { State }
 
-// Someone's last change to their schedule, which a review at `previous_revision` or earlier missed.
+// Someone's last change of availability, which a review at `previous_revision` or earlier missed.
 pub data Change { person_id: Text, name: Text, previous_revision: Int }
 
 // All that the chair decides on. It's one query, so that `revision` is true of the rest.
@@ -29,14 +29,14 @@ export query of(_: User, db: State, now: Now, id: Text) -> Review {
   claim if succeeds {
     result.revision == db.revision
       and db.sessions.row(id)?.span == result.span
-      and planning.are_benches_for(db, result.span, result.benches)
+      and planning.are_benches_for(db, id, result.span, result.benches)
   }
 
   session = planning.find_session(db, id)
   Review {
     span: session.span,
     place: lines.flatten(session.place),
-    benches: planning.benches(db, session.span),
+    benches: planning.benches(db, id, session.span),
     preference: db.terms.preference,
     confirmed_ids: session.seats().map(seat => copy seat.person_id),
     minutes_available: db.minutes_left() + session.charge(),

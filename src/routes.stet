@@ -5,6 +5,7 @@ import ./account
 import ./account_mail
 import ./agreement
 import ./confirming
+import ./consent
 import ./dates
 import ./departments
 import ./finder
@@ -28,6 +29,7 @@ pub fn add(edit router: backend.Router) {
   account.add_routes(edit router)
   agreement.add_routes(edit router)
   confirming.add_routes(edit router)
+  consent.add_routes(edit router)
   dates.add_routes(edit router)
   departments.add_routes(edit router)
   finder.add_routes(edit router)

@@ -19,6 +19,7 @@ pub State is saved_state.Stored {
       schedules,
       updates,
       sessions,
+      consents: _,
       charged_minutes: _,
       revision,
     } = after
@@ -79,6 +80,7 @@ pub State is saved_state.Stored {
     proved require kept_posts
 
     session_rules(before, after, edit tx)
+    consent_rules(before, after, edit tx)
   }
 
   fn invariants(before: State, after: State, edit checks: saved_state.Checks) {
@@ -128,13 +130,10 @@ fn session_rules(before: State, after: State, edit tx: saved_state.Tx) {
     tx.keeps_rule("nobody seated is away, and their time off is their overlap", fits_schedules)
   proved require kept_schedules
 
-  are_rested = all_confirmed(
-    before,
-    after,
-    (_, span, made) => made.seats.all(
-      seat => access.rest_of(before, seat.person_id, span) is not :short
-    ),
-  )
+  are_rested = all_confirmed(before, after, (id, span, made) => {
+    made.seats.all(seat => access.rest_of(before, seat.person_id, id, span) is not :short)
+  })
+
   kept_rest = tx.keeps_rule("nobody is seated short of rest without their consent", are_rested)
   proved require kept_rest
 
@@ -157,6 +156,37 @@ fn session_rules(before: State, after: State, edit tx: saved_state.Tx) {
   stays_started = after.terms == before.terms or keeps_starts(before, after.terms, tx.now)
   kept_started = tx.keeps_rule("a session that has started stays started", stays_started)
   proved require kept_started
+}
+
+fn consent_rules(before: State, after: State, edit tx: saved_state.Tx) {
+  only_own = all_changed_consents(before, after, (_, person_id) => person_id == tx.user_id)
+  kept_own = tx.keeps_rule("only you give or withdraw your consent", only_own)
+  proved require kept_own
+
+  is_noticed = all_changed_consents(before, after, (_, _) => after.revision > before.revision)
+  kept_noticed = tx.keeps_rule("a change of consent outdates every review", is_noticed)
+  proved require kept_noticed
+
+  is_in_time = all_changed_consents(before, after, (date_id, _) => {
+    before.sessions.get(date_id) is some(date)
+      and not workplace.has_started(before.terms, date.span, tx.now)
+  })
+
+  kept_in_time = tx.keeps_rule("consent only changes before its date starts", is_in_time)
+  proved require kept_in_time
+
+  none_left = after.sessions.all_changes(before.sessions, (id, _, changed) => {
+    changed is not none or after.consents.count_under(id) == 0
+  })
+
+  tx.guard_rule("a date's consents are removed with it", none_left)
+}
+
+// Tests the date and the person of each consent that changes, unless it's removed with its date.
+fn all_changed_consents(before: State, after: State, holds: fn(Str, Str) -> Bool) -> Bool {
+  after.consents.all_changes(before.consents, ((date_id, person_id), _, changed) => {
+    (changed is none and not after.sessions.has(date_id)) or holds(date_id, person_id)
+  })
 }
 
 fn keeps_starts(db: State, new_terms: Terms, now: Moment) -> Bool {

@@ -198,21 +198,63 @@ test "nobody seated is away, and only their overlap is charged" {
     == "a session is charged just its time off"
 }
 
+fn put_consent(edit db: State, date_id: Str, person_id: Str, length: DayLength = 9 * 60) {
+  db.consents.put((date_id, person_id), Private(person_id, Consent { length }))
+}
+
 // Ann's day for a session from 09:00 to 11:00 is 9 hours.
-test "nobody is seated short of rest without their consent" {
+fn broken_by_seating_ann(longest_day: Int, add_consent: fn(edit State)) -> Text? {
   var before = sample_state()
-  before.terms.limits.longest_day_hours = each(8, 9)
-  broken = broken_by("chair", db => {
+  before.terms.limits.longest_day_hours = longest_day
+  add_consent(edit before)
+  broken_by("chair", db => {
     force_confirm(edit db, "new", 9, sound())
+    db.revision += 1
+  }, before: before)
+}
+
+test "nobody is seated short of rest without their consent" {
+  rule = "nobody is seated short of rest without their consent"
+  expect broken_by_seating_ann(9, _ => {}) is none
+  expect broken_by_seating_ann(8, _ => {}) == rule
+  expect broken_by_seating_ann(8, db => put_consent(edit db, "new", "ann")) is none
+  expect broken_by_seating_ann(8, db => put_consent(edit db, "new", "ann", 9 * 60 - 1)) == rule
+  expect broken_by_seating_ann(8, db => put_consent(edit db, "offered", "ann")) == rule
+  expect broken_by_seating_ann(8, db => put_consent(edit db, "new", "cy")) == rule
+}
+
+test "only you give or withdraw your consent" {
+  (user_id, is_withdrawal) = (each("ann", "bo", "chair"), each(false, true))
+  var before = sample_state()
+  put_consent(edit before, "offered", "ann")
+  broken = broken_by(user_id, db => {
+    if is_withdrawal {
+      db.consents.remove(("offered", "ann"))
+    } else {
+      put_consent(edit db, "offered", "ann", 600)
+    }
+
     db.revision += 1
   }, before: before)
 
   expect broken
-    == if before.terms.limits.longest_day_hours == 9 {
-      none
-    } else {
-      some("nobody is seated short of rest without their consent")
-    }
+    == if user_id == "ann" { none } else { some("only you give or withdraw your consent") }
+}
+
+test "a change of consent outdates every review, and comes before its date starts" {
+  expect broken_by("ann", db => put_consent(edit db, "offered", "ann"))
+    == "a change of consent outdates every review"
+  expect broken_by("ann", db => {
+    put_consent(edit db, "held", "ann")
+    db.revision += 1
+  }) == "consent only changes before its date starts"
+}
+
+test "a date's consents are removed with it" {
+  var before = sample_state()
+  put_consent(edit before, "offered", "ann")
+  expect broken_by("chair", db => db.sessions.remove("offered"), before: before)
+    == "a date's consents are removed with it"
 }
 
 test "confirmed sessions never overlap" {

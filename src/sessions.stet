@@ -67,7 +67,8 @@ spec fn shows(shown: Booking, session: Session) -> Bool {
 // Whether it marks just those who are short of rest without consent, and only while it's to come.
 spec fn marks_rest(db: State, shown: Booking, is_to_come: Bool) -> Bool {
   every person in shown.attendees {
-    person.lacks_rest == (is_to_come and access.true_rest(db, person.id, shown.span) is :short)
+    person.lacks_rest
+      == (is_to_come and access.true_rest(db, person.id, shown.id, shown.span) is :short)
   }
 }
 
@@ -91,10 +92,11 @@ fn booking(db: State, id: Str, session: Session, stage: Stage) -> Booking {
     time_off: seat.time_off,
     lacks_shifts: stage is :upcoming
       and not access.availability(db, seat.person_id, session.span).has_entered_shifts,
-    lacks_rest: stage is :upcoming and access.rest_of(db, seat.person_id, session.span) is :short,
+    lacks_rest: stage is :upcoming
+      and access.rest_of(db, seat.person_id, id, session.span) is :short,
   })
 
-  problems: List<Text> = if stage is :upcoming { problems_with(db, session) } else { [] }
+  problems: List<Text> = if stage is :upcoming { problems_with(db, id, session) } else { [] }
   Booking {
     id,
     span: session.span,
@@ -106,8 +108,8 @@ fn booking(db: State, id: Str, session: Session, stage: Stage) -> Booking {
   }
 }
 
-fn problems_with(db: State, session: Session) -> List<Text> {
-  (seats, benches) = (session.seats(), planning.benches(db, session.span))
+fn problems_with(db: State, id: Str, session: Session) -> List<Text> {
+  (seats, benches) = (session.seats(), planning.benches(db, id, session.span))
   var problems =
     seats.filter_map(seat => problem_with(seat, account.name_of(db, seat.person_id), benches))
   for bench in benches {

@@ -8,7 +8,7 @@ import server/members
 import server/private_rows { Private }
 import server/saved_state
 import server/store
-import ../share/rest { Limits }
+import ../share/rest { DayLength, Limits }
 import ../share/schedules { Entry }
 import ../share/seating { Post, Preference }
 import ../share/spans { Minute, Span }
@@ -61,8 +61,12 @@ pub DepartmentIndexes is store.Indexes<Text, Department> {
 
 pub data Schedule { entries: List<Entry> }
 
-// When someone last changed their schedule, and the State's revision just before that.
-pub data Update { at: Moment, previous_revision: Int }
+// The longest day that someone has agreed to, for one date.
+pub data Consent { length: DayLength }
+
+// When someone last changed their schedule, if they have, and the State's revision just before they
+// last changed that or a consent.
+pub data Update { at: Moment?, previous_revision: Int }
 
 pub type Place = Text where it.char_count() <= 100, "Keep the place to 100 characters."
 
@@ -113,9 +117,11 @@ pub type State {
   pub schedules: store.Table<Text, Private<Schedule>> = store.Table(),  // by user id
   pub updates: store.Table<Text, Update> = store.Table(),               // by user id
   pub sessions: store.Table<Text, Session> = store.Table(),             // by id
+  // By the date's id, and then the user's.
+  pub consents: store.Table<(Text, Text), Private<Consent>> = store.Table(),
   pub charged_minutes: Int = 0,
-  // This goes up whenever a schedule, a department, the terms or a confirmation changes, and so
-  // dates a review.
+  // This goes up whenever a schedule, a consent, a department, the terms or a confirmation
+  // changes, and so dates a review.
   pub revision: Int = 0,
 }
 
@@ -165,7 +171,22 @@ pub spec fn State.times_seated(self, person_id: Str) -> [Span] {
 
 pub fn State.save_own_schedule(edit self, tx: saved_state.Tx, take entries: List<Entry>) {
   @schedules.put(tx.user_id, Private(tx.user_id, Schedule { entries }))
-  @updates.put(tx.user_id, Update { at: tx.now, previous_revision: @revision })
+  @record_update(tx.user_id, tx.now)
+}
+
+// With no length, it's withdrawn.
+pub fn State.save_own_consent(edit self, tx: saved_state.Tx, date_id: Str, length: DayLength?) {
+  match length {
+    some(agreed) =>
+      @consents.put((date_id, tx.user_id), Private(tx.user_id, Consent { length: agreed }))
+    none => @consents.remove((date_id, tx.user_id))
+  }
+
+  @record_update(tx.user_id, @updates.get(tx.user_id)?.at)
+}
+
+fn State.record_update(edit self, user_id: Str, schedule_changed_at: Moment?) {
+  @updates.put(user_id, Update { at: schedule_changed_at, previous_revision: @revision })
   @revision += 1
 }
 

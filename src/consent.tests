@@ -1,0 +1,175 @@
+import calls { Seen }
+import server/scenarios { TestClient, wait }
+import ../share/schedules { away, shift }
+import ./account { signed_in }
+import ./confirming
+import ./dates
+import ./departments
+import ./finder
+import ./fixtures {
+  Committee, flagged_for_rest, hospital, minutes_left, nine_to_five, propose, reviewed, set_limits,
+}
+import ./main { play }
+import ./people { invited }
+import ./review
+import ./schedule
+
+with scenarios
+
+fn agree(member: TestClient, id: Str, hours: Int) {
+  member.send(Server.consent.give(id, hours * 60))
+}
+
+// Returns the length of each day that they're shown, in minutes.
+fn days_of(member: TestClient) -> List<Int> {
+  member.send(Server.consent.mine()).filter_map(it => it.day.map(day => Int(day)))
+}
+
+// Returns what each date would cost, and who would be seated.
+fn suggestions(member: TestClient) -> List<Text> {
+  member.send(Server.dates.ranking()).ranked.map(date => {
+    names = date.benches.filter_map(it => it.choose(:delegates_first)).map(it => copy it.name)
+    "{names.join(" and ")} for {(date.minutes else panic("it's ranked")) / 60}"
+  })
+}
+
+test "each member is told their own day, if it's too long" {
+  play(() => {
+    Committee { chair, ann, bo, cy, di } = hospital()
+    _ = nine_to_five(chair, 9)
+    expect [chair, ann, bo, cy, di].map(days_of) == [[], [], [], [32 * 60], []]
+    set_limits(chair, 8)
+    expect [chair, ann, bo, cy, di].map(days_of) == [[], [10 * 60], [14 * 60], [32 * 60], [9 * 60]]
+  })
+}
+
+test "consent is for one person and one date, on the map too" {
+  play(() => {
+    Committee { chair, ann, cy, di, .. } = hospital()
+    (ninth, tenth) = (nine_to_five(chair, 9), nine_to_five(chair, 10))
+    for other in [chair, di] {
+      expect agree(other, ninth, 32) fails e
+        and e.message == "Your consent isn't needed for that date."
+    }
+
+    agree(cy, ninth, 32)
+    for other in [chair, di] { other.send(Server.consent.withdraw(ninth)) }
+    expect suggestions(chair) == ["ann and cy for 6", "ann and di for 13"]
+    expect chair.send(reviewed(chair, tenth, [ann, cy])) fails e
+      and e.message.contains("short of rest")
+    expect chair.send(Server.finder.search(none, 8))[8].slots[1..4].map(it => it.outcome)
+      == [:costs(900), :costs(360), :costs(660)]
+
+    // The same times are another date once they've been removed.
+    chair.send(Server.dates.remove(ninth))
+    _ = nine_to_five(chair, 9)
+    expect suggestions(chair) == ["ann and di for 13", "ann and di for 13"]
+  })
+}
+
+test "giving or withdrawing consent outdates a review, unless it changes nothing" {
+  play(() => {
+    Committee { chair, ann, cy, di, .. } = hospital()
+    id = nine_to_five(chair, 9)
+    for change in [Server.consent.give(id, 32 * 60), Server.consent.withdraw(id)] {
+      outdated = reviewed(chair, id, [ann, di])
+      cy.send(change)
+      expect chair.send(outdated) fails e and e.code == "review_again"
+      current = reviewed(chair, id, [ann, di])
+      cy.send(change)
+      chair.send(current)
+    }
+  })
+}
+
+test "consent covers a day up to the length that was shown, and no longer" {
+  play(() => {
+    Committee { chair, cy, .. } = hospital()
+    id = nine_to_five(chair, 9)
+    cy.send(Server.schedule.add(shift(10, "07:00", "07:01")))
+    agree(cy, id, 32)
+    expect suggestions(chair) == ["ann and di for 13"]
+    cy.send(Server.schedule.remove(Seen.of(cy.send(Server.schedule.mine())[1])))
+    expect suggestions(chair) == ["ann and cy for 6"]
+
+    cy.send(Server.schedule.add(shift(10, "07:00", "09:00")))
+    for hours in [34, 32] { agree(cy, id, hours) }
+    expect suggestions(chair) == ["ann and cy for 6"]
+    expect cy.send(Server.consent.mine())
+      == [OwnDay { date_id: id, day: 34 * 60, consented: 34 * 60 }]
+  })
+}
+
+test "consent isn't asked of someone who's away or has no post, but can still be withdrawn" {
+  play(() => {
+    Committee { chair, cy, .. } = hospital()
+    id = nine_to_five(chair, 9)
+    agree(cy, id, 32)
+    if each(true, false) {
+      cy.send(Server.schedule.add(away(9)))
+    } else {
+      chair.send(
+        Server.departments.remove(Seen.of(chair.send(Server.departments.list())[1].department))
+      )
+    }
+
+    expect cy.send(Server.consent.mine()) == [OwnDay { date_id: id, day: none, consented: 32 * 60 }]
+    expect agree(cy, id, 33) fails e and e.message == "Your consent isn't needed for that date."
+    cy.send(Server.consent.withdraw(id))
+    expect cy.send(Server.consent.mine()).is_empty()
+  })
+}
+
+test "consent is neither given nor withdrawn once the date has started" {
+  play(() => {
+    Committee { chair, ann, cy, .. } = hospital(longest_day: 8)
+    (held, missed) = (propose(chair, 1, "10:00", "16:00"), propose(chair, 1, "10:00", "17:00"))
+    agree(ann, held, 9)
+    agree(cy, held, 21)
+    chair.send(reviewed(chair, held, [ann, cy]))
+    wait(1h)
+    for id in [held, missed] {
+      for change in [Server.consent.give(id, 40 * 60), Server.consent.withdraw(id)] {
+        expect cy.send(change) fails e and e.message == "That time has already passed."
+      }
+    }
+
+    expect cy.send(Server.consent.mine()).is_empty()
+  })
+}
+
+test "confirming one session can flag another, until there's consent to both or one is canceled" {
+  play(() => {
+    Committee { chair, ann, cy, di, .. } = hospital()
+    fixtures.skip_shift(ann, 11)
+    (morning, evening) =
+      (propose(chair, 11, "07:00", "10:00"), propose(chair, 11, "17:00", "22:00"))
+    expect suggestions(chair) == ["ann and cy for 0", "ann and cy for 0"]
+    chair.send(reviewed(chair, morning, [ann, cy]))
+    expect days_of(ann) == [15 * 60] and days_of(cy) == [32 * 60]
+    expect suggestions(chair) == ["bo and di for 5"]
+
+    agree(ann, evening, 15)
+    chair.send(reviewed(chair, evening, [ann, di]))
+    expect flagged_for_rest(chair) == [["ann"], []] and minutes_left(chair) == 40 * 60
+    if each(true, false) {
+      agree(ann, morning, 15)
+    } else {
+      chair.send(Server.confirming.cancel(evening))
+    }
+
+    expect flagged_for_rest(chair) == [[], []]
+  })
+}
+
+test "consent doesn't pass for having entered a schedule" {
+  play(() => {
+    (chair, (ann, delegate_id)) = (signed_in("chair"), invited("ann"))
+    _ = chair.send(Server.departments.add(departments.Details { name: "Kitchen", delegate_id }))
+    set_limits(chair, 8)
+    id = propose(chair, 9, "09:00", "18:00")
+    agree(ann, id, 9)
+    expect chair.send(Server.departments.list())[0].delegate?.updated_at is none
+    expect chair.send(Server.review.of(id)).changes.map(it => it.name) == ["ann"]
+  })
+}
