@@ -1,5 +1,6 @@
-import calls { Seen }
-import server/scenarios { TestClient, wait }
+import calls { Edit, Seen }
+import test_tabs { css }
+import server/scenarios { TestClient, becomes_true, kill, start, wait }
 import ../share/schedules { away, shift }
 import ./account { signed_in }
 import ./confirming
@@ -171,5 +172,127 @@ test "consent doesn't pass for having entered a schedule" {
     agree(ann, id, 9)
     expect chair.send(Server.departments.list())[0].delegate?.updated_at is none
     expect chair.send(Server.review.of(id)).changes.map(it => it.name) == ["ann"]
+  })
+}
+
+// ## Through the page
+
+fn notice(length: Str, ending: Str = "Your consent is needed to seat you.") -> Text {
+  "Attending makes your day {length}, which leaves you short of rest. {ending}"
+}
+
+const consent_to_32 = "Consent to a day of 32 h for Tue, Mar 9, 9 AM – 5 PM"
+const withdrawal = "Withdraw consent for Tue, Mar 9, 9 AM – 5 PM"
+
+test "Cy consents, the chair reviews again, and only the overlap is charged" with test_tabs {
+  play(() => {
+    Committee { chair, cy, di, .. } = hospital()
+    di.send(Server.schedule.add(away(9)))
+    id = nine_to_five(chair, 9)
+    (review, own) = (chair.open_tab("/dates/{id}"), cy.open_tab(each("/", "/dates/{id}")))
+    expect review.count(css(".consent")) == 0 and di.open_tab("/").count(css(".consent")) == 0
+    expect own.texts(css(".consent.warning p")) == [notice("32 h")]
+    own.click(consent_to_32)
+    expect own.texts(css(".consent:not(.warning) p"))
+      == [notice("32 h", "You've consented to a day of 32 h.")]
+
+    expect becomes_true(15s, () => review.is_disabled("Confirm this session"))
+    expect review.is_visible(
+      "cy changed their availability since you opened this. Check the seats again."
+    )
+    expect review.texts(css(".who .badge")) == ["Changed", "Short of rest", "Consented"]
+    expect suggestions(chair) == ["ann and cy for 6"]
+    review.click("I've reviewed it again")
+    review.click("Confirm this session")
+    expect minutes_left(chair) == (40 - 6) * 60
+
+    review.click("Time-off request for Tue, Mar 9, 9 AM – 5 PM")
+    review.click("Copy")
+    expect review.copied() == """
+      Please release these members from work for the bargaining session on Tuesday, March 9, 2027:
+
+      - ann, Kitchen: 9 AM – 3 PM (6 h)
+
+      That uses 6 h of the committee's paid allowance.
+
+      Chair
+      for the bargaining committee
+      """
+  })
+}
+
+test "a session is flagged just while Cy's consent doesn't cover the day" with test_tabs {
+  set_time_limit(2m)
+  play(() => {
+    Committee { chair, ann, cy, di, .. } = hospital()
+    di.send(Server.schedule.add(away(9)))
+    id = nine_to_five(chair, 9)
+    agree(cy, id, 32)
+    chair.send(reviewed(chair, id, [ann, cy]))
+    kill()
+    start([])
+    expect flagged_for_rest(chair) == [[]]
+
+    cy.send(Server.schedule.add(shift(10, "07:00", "09:00")))
+    agree(cy, id, 32)
+    (own, chairs) = (cy.open_tab("/sessions"), chair.open_tab("/sessions"))
+    expect own.texts(css(".consent.warning p"))
+      == [notice("34 h", "Your consent to 32 h doesn't cover that.")]
+    expect own.texts(css(".consent button")) == ["Consent to a day of 34 h", "Withdraw consent"]
+    expect chairs.texts(css(".alert"))
+      == ["cy is short of rest, and hasn't consented. The chair needs to review this session."]
+    expect not chairs.is_visible("Time-off request") and minutes_left(chair) == (40 - 6) * 60
+
+    cy.send(Server.schedule.remove(Seen.of(cy.send(Server.schedule.mine())[1])))
+    expect flagged_for_rest(chair) == [[]]
+    own.click(withdrawal)
+    expect flagged_for_rest(chair) == [["cy"]]
+
+    own.close()
+    chairs.close()
+    wait(8 * 24h)
+    later = signed_in("cy")
+    expect later.open_tab("/sessions").count(css(".alert")) == 0
+    for change in [Server.consent.give(id, 32 * 60), Server.consent.withdraw(id)] {
+      expect later.send(change) fails e and e.message == "That time has already passed."
+    }
+  })
+}
+
+test "a press that's overtaken by a longer day only consents to what it showed" with test_tabs {
+  play(() => {
+    Committee { chair, cy, .. } = hospital()
+    _ = nine_to_five(chair, 9)
+    tab = cy.open_tab("/")
+    tab.set_network(:late_request(2s))
+    tab.click(consent_to_32)
+    cy.send(Server.schedule.add(shift(10, "07:00", "09:00")))
+    expect becomes_true(
+      15s,
+      () => tab.is_visible(notice("34 h", "Your consent to 32 h doesn't cover that.")),
+    )
+    expect suggestions(chair) == ["ann and di for 13"]
+  })
+}
+
+test "any day over 48 hours reads the same, and one consent covers them all" with test_tabs {
+  play(() => {
+    Committee { chair, di, .. } = hospital()
+    saved = copy di.send(Server.schedule.mine())[0]
+    _ = di.send(
+      Server.schedule.update(saved.id, Edit.of(saved.details, shift(1, "08:00", "06:00", :daily)))
+    )
+    (_, early) = (nine_to_five(chair, 9), propose(chair, 9, "07:00", "09:00"))
+    tab = di.open_tab("/")
+    expect tab.texts(css(".consent p")) == [notice("over 48 hours")]
+    tab.click("Consent to a day of over 48 hours for Tue, Mar 9, 7 AM – 9 AM")
+    set_limits(chair, 8, rest_hours: 12)
+    expect chair.send(Server.review.of(early)).benches[1].alternate?.rest == :consented
+
+    set_limits(chair, none)
+    tab.reload()
+    expect tab.texts(css(".consent p")) == ["You've consented to a day of over 48 hours."]
+    tab.click("Withdraw consent for Tue, Mar 9, 7 AM – 9 AM")
+    expect tab.count(css(".consent")) == 0
   })
 }

@@ -65,7 +65,10 @@ view CandidateCells(person: Candidate, session: Span, has_changed: Bool) {
     <b>{person.name}</b>
     <small class="muted">{person.post.name}</small>
     if has_changed { <span class="badge warning">"Changed"</span> }
-    if person.rest is :short { <span class="badge danger rest">"Short of rest"</span> }
+    if person.rest is not :enough {
+      <span class="badge rest" class.danger={person.rest is :short}>"Short of rest"</span>
+    }
+    if person.rest is :consented { <span class="badge success">"Consented"</span> }
     if not person.availability.has_entered_shifts {
       <small class="warning">"No shifts entered"</small>
     }

@@ -2,6 +2,7 @@
 import icons { Icon }
 import ../../share/spans
 import ../../src/account
+import ../../src/consent
 import ../../src/dates
 import ../../src/departments
 import ../../src/hours
@@ -18,6 +19,7 @@ view DatesScreen() at "/" in Shell {
   live balance = await Server.hours.balance()
   live committee = await Server.departments.list()
   live entries = await Server.schedule.mine()
+  live own_days = await Server.consent.mine()
   live has_post = @committee.any(
     it => it.department.details.delegate_id == @me.id
       or it.department.details.alternate_id == @me.id
@@ -72,6 +74,7 @@ view DatesScreen() at "/" in Shell {
         minutes_left={@balance.left}
         is_cheapest={proposal.minutes == @ranking.ranked.first()?.minutes}
         is_chair={@me.is_chair}
+        own_days={@own_days}
       />
     }
   </ol>
@@ -85,6 +88,7 @@ view DatesScreen() at "/" in Shell {
           minutes_left={@balance.left}
           is_cheapest={false}
           is_chair={@me.is_chair}
+          own_days={@own_days}
         />
       }
     </ul>

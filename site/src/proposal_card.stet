@@ -3,7 +3,9 @@ import icons { Icon }
 import widgets/dialog
 import ../../share/durations
 import ../../share/seating { Bench, Preference }
+import ../../src/consent { OwnDay }
 import ../../src/dates { Conflict, Proposal }
+import ./consent_notice { ConsentNotice }
 import ./parts { SessionHeading }
 import ./wording
 
@@ -13,6 +15,7 @@ pub view ProposalCard(
   minutes_left: Int,
   is_cheapest: Bool,
   is_chair: Bool,
+  own_days: [OwnDay],
 ) {
   live name = wording.day_and_times(proposal.span)
   live cost = if proposal.conflict is none { proposal.minutes } else { none }
@@ -54,6 +57,7 @@ pub view ProposalCard(
     <ul class="seats">
       for bench in proposal.benches { <SeatChip bench={bench} preference={preference}/> }
     </ul>
+    <ConsentNotice own_days={own_days} id={proposal.id} span={proposal.span}/>
     if is_chair {
       <div class="row actions">
         <a class="button" href="/dates/{proposal.id}" aria-label="Review {@name}">"Review"</a>

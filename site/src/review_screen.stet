@@ -8,8 +8,10 @@ import ../../share/seating { Bench, Candidate }
 import ../../share/spans
 import ../../src/account
 import ../../src/confirming
+import ../../src/consent
 import ../../src/review { Change, Review }
 import ./bench_rows { BenchRows, TimeAxis }
+import ./consent_notice { ConsentNotice }
 import ./date_form { PlaceDialog }
 import ./layout { Shell }
 import ./wording
@@ -17,6 +19,7 @@ import ./wording
 view ReviewScreen(id: Text) at "/dates/{id}" in Shell {
   live me = await Server.account.me()
   live plan = await Server.review.of(id)
+  live own_days = await Server.consent.mine()
   live may_change = @me.is_chair and @plan.refusal is none
 
   // The screen follows other people's changes, but this only moves when the chair says that they've
@@ -45,6 +48,7 @@ view ReviewScreen(id: Text) at "/dates/{id}" in Shell {
   }
 
   <Heading id={id} plan={@plan} may_edit={@may_change}/>
+  <ConsentNotice own_days={@own_days} id={id} span={@plan.span}/>
   <div class="card benches">
     <TimeAxis session={@plan.span}/>
     for bench in @plan.benches {

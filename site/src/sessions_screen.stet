@@ -7,7 +7,9 @@ import ../../share/durations
 import ../../share/spans
 import ../../src/account { Me }
 import ../../src/confirming
+import ../../src/consent { OwnDay }
 import ../../src/sessions { Attendee, Booking }
+import ./consent_notice { ConsentNotice }
 import ./layout { Shell }
 import ./parts { SessionHeading }
 import ./request_letter { RequestDialog }
@@ -16,6 +18,7 @@ import ./wording
 view SessionsScreen() at "/sessions" in Shell {
   live me = await Server.account.me()
   live bookings = await Server.sessions.list()
+  live own_days = await Server.consent.mine()
   live coming = @bookings.filter(booking => booking.stage is not :held)
   live held = @bookings.filter(booking => booking.stage is :held).reversed()
 
@@ -26,17 +29,21 @@ view SessionsScreen() at "/sessions" in Shell {
   </hgroup>
   if @coming.is_empty() { <p class="empty">"No session is coming up."</p> }
   <ul class="cards">
-    for booking in @coming { <BookingCard booking={booking} me={@me}/> }
+    for booking in @coming {
+      <BookingCard booking={booking} me={@me} own_days={@own_days}/>
+    }
   </ul>
   if not @held.is_empty() {
     <h2>"Under way or held"</h2>
     <ul class="cards held">
-      for booking in @held { <BookingCard booking={booking} me={@me}/> }
+      for booking in @held {
+        <BookingCard booking={booking} me={@me} own_days={[]}/>
+      }
     </ul>
   }
 }
 
-view BookingCard(booking: Booking, me: Me) {
+view BookingCard(booking: Booking, me: Me, own_days: [OwnDay]) {
   live is_upcoming = booking.stage is :upcoming
   live flags = wording.flags(booking)
 
@@ -66,6 +73,7 @@ view BookingCard(booking: Booking, me: Me) {
         }
       </p>
     }
+    <ConsentNotice own_days={own_days} id={booking.id} span={booking.span}/>
     if booking.stage is not :canceled {
       <Attendees session={booking.span} everyone={booking.attendees}/>
     }

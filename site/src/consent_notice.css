@@ -1,0 +1,3 @@
+.consent { grid-column: 1 / -1 }
+p { display: flex; flex: 1 1 18rem; gap: .5rem; align-items: center }
+p :global(svg) { flex: none }
