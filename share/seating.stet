@@ -81,6 +81,24 @@ pub fn minutes_used(benches: [Bench], preference: Preference) -> Int? {
   benches.sum(bench => cost(bench.choose(preference)))
 }
 
+// Returns those whose consent would seat a department that has nobody else.
+pub fn Bench.could_consent(self) -> List<Candidate> {
+  if can_attend(@delegate) or can_attend(@alternate) { return [] }
+  @people().filter(person => not person.availability.is_away)
+}
+
+pub fn lacks_only_consent(benches: [Bench]) -> Bool {
+  claim result
+    == (any bench in benches { not is_free(bench.delegate) and not is_free(bench.alternate) }
+      and every bench in benches {
+        bench.delegate?.availability.is_away == false
+          or bench.alternate?.availability.is_away == false
+      })
+
+  benches.any(bench => not bench.could_consent().is_empty())
+    and benches.all(bench => bench.people().any(person => not person.availability.is_away))
+}
+
 // The claims say what a date costs in these terms, which use none of the code above.
 pub spec fn is_cost_of(benches: [Bench], preference: Preference, minutes: Int?) -> Bool {
   has_quorum = benches.size > 0

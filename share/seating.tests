@@ -47,3 +47,12 @@ test "there's no quorum if one department has nobody, or if there are no departm
   expect minutes_used(benches, :fewest_hours) is none
   expect minutes_used([], :fewest_hours) is none
 }
+
+test "a date lacks only consent if that would seat every department" {
+  (tired, absent) = (working(:delegate, 0, rest: :short), working(:alternate, 0, is_away: true))
+  (waiting, covered) = (bench_of(tired, absent), bench_of(tired, working(:alternate, 90)))
+  expect waiting.could_consent() == [tired] and covered.could_consent().is_empty()
+  expect lacks_only_consent([covered, waiting])
+  expect not lacks_only_consent([waiting, bench_of(none, absent)])
+  expect not lacks_only_consent([covered]) and not lacks_only_consent([])
+}

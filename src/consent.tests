@@ -296,3 +296,57 @@ test "any day over 48 hours reads the same, and one consent covers them all" wit
     expect tab.count(css(".consent")) == 0
   })
 }
+
+// Returns each date's badge, and then what it shows for each department.
+fn verdicts(member: TestClient) -> List<Text> {
+  member.open_tab("/").texts(css(".blocked .verdict .badge, .blocked .seats span"))
+}
+
+fn on_map(chair: TestClient) -> finder.Outcome {
+  chair.send(Server.finder.search(none, 8))[8].slots[2].outcome
+}
+
+test "a date that lacks only consent names who could give it, and the map marks it" with test_tabs {
+  play(() => {
+    Committee { chair, cy, di, .. } = hospital()
+    di.send(Server.schedule.add(away(9)))
+    tab = chair.open_tab("/find?hours=8")
+    expect tab.is_visible("Needs consent") and on_map(chair) == :needs_consent
+    tab.click("Tue, Mar 9, 9 AM – 5 PM, needs consent")
+    tab.click("Add this date")
+    expect verdicts(chair) == ["Needs consent", "ann", "cy could consent"]
+
+    id = copy cy.send(Server.consent.mine())[0].date_id
+    review = chair.open_tab("/dates/{id}")
+    expect review.is_visible("It needs consent from someone who's short of rest.")
+    expect review.is_visible("cy could consent") and not review.is_visible("Confirm this session")
+    agree(cy, id, 32)
+    expect verdicts(chair).is_empty() and on_map(chair) == :costs(360)
+  })
+}
+
+test "a date has no quorum if both are away, with or without consent" with test_tabs {
+  play(() => {
+    Committee { chair, cy, di, .. } = hospital()
+    id = nine_to_five(chair, 9)
+    if each(true, false) { agree(cy, id, 32) }
+    for person in [cy, di] { person.send(Server.schedule.add(away(9))) }
+    expect verdicts(chair) == ["No quorum", "ann", "Nobody available"]
+      and on_map(chair) == :no_quorum
+  })
+}
+
+test "a date doesn't say that it needs consent if that wouldn't be enough" with test_tabs {
+  play(() => {
+    Committee { chair, ann, bo, di, .. } = hospital()
+    chair.send(reviewed(chair, propose(chair, 10), [ann, di]))
+    _ = [9, 10, 11].map(day => nine_to_five(chair, day))
+    for person in [ann, bo] { person.send(Server.schedule.add(away(9))) }
+    set_limits(chair, 8)
+    tab = chair.open_tab("/")
+    expect tab.texts(css(".verdict .badge"))
+      == ["No quorum", "Overlaps a confirmed session", "Needs consent"]
+    expect tab.texts(css(".seats span"))[4..]
+      == ["ann or bo could consent", "cy or di could consent"]
+  })
+}

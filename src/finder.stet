@@ -10,7 +10,7 @@ import ./workplace
 pub type SessionHours = Int where 1 <= it <= 12, "Choose from 1 to 12 hours."
 
 // A time is closed if it has passed, or overlaps a confirmed session.
-pub type Outcome = costs(Int) | no_quorum | closed
+pub type Outcome = costs(Int) | needs_consent | no_quorum | closed
 
 pub data Slot { span: Span, outcome: Outcome }
 pub data Day { date: Date, slots: List<Slot> }
@@ -34,6 +34,7 @@ export query search(_: Staff, db: State, now: Now, from: Date?, hours: SessionHo
 fn outcome_of(db: State, span: Span, now: Moment) -> Outcome {
   if db.has_clash("", span) or workplace.refusal(db.terms, span, now) is not none { return :closed }
   benches = planning.benches(db, date_at(db, span) else "", span)
+  if seating.lacks_only_consent(benches) { return :needs_consent }
   minutes = seating.minutes_used(benches, db.terms.preference) else return :no_quorum
   :costs(minutes)
 }

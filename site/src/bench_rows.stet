@@ -31,7 +31,7 @@ pub view BenchRows(
     <h2>
       {bench.department}
       if not bench.people().any(person => seated_ids.has(person.id)) {
-        <small class="danger">"Nobody available"</small>
+        <small class="danger">{wording.vacancy(bench)}</small>
       }
     </h2>
     <div>

@@ -6,3 +6,5 @@ button.slot { background: color-mix(in srgb, light-dark(var(--gold), #8a6110) va
 button.slot:hover { outline: 2px solid var(--primary) }
 .best, button.best { background: #17703f; color: #fff; font-weight: 600 }
 .no-quorum { background: var(--away-stripes) }
+button.needs-consent { border: 1px dashed var(--primary-text); background: none; color: var(--primary-text) }
+.legend :global(.key) { margin-inline-end: .35rem; color: var(--primary-text) }

@@ -1,4 +1,5 @@
 // A map of two weeks, which shows the chair what a session would cost at each hour.
+import icons { Icon }
 import time { Date }
 import ../../share/durations
 import ../../share/spans { Span }
@@ -56,6 +57,9 @@ view HeatMap(days: List<Day>, on.pick: Span) {
   <p class="legend">
     <span><i class="swatch best"></i>"Fewest hours"</span>
     <span><i class="swatch paid"></i>"Most hours"</span>
+    if days.any(day => day.slots.any(slot => slot.outcome is :needs_consent)) {
+      <span><Icon name={icons.bed} class="key"/>"Needs consent"</span>
+    }
     <span><i class="swatch no-quorum"></i>"No quorum"</span>
     <span>"– Past, or already taken"</span>
   </p>
@@ -81,6 +85,13 @@ view HeatMap(days: List<Day>, on.pick: Span) {
               on.click={on.pick(slot.span)}
             >
               {durations.short_text(minutes)}
+            </button>
+            :needs_consent => <button
+              class="plain slot needs-consent"
+              aria-label="{wording.day_and_times(slot.span)}, needs consent"
+              on.click={on.pick(slot.span)}
+            >
+              <Icon name={icons.bed}/>
             </button>
             :no_quorum => <span class="slot no-quorum">
               <span class="sr-only">"No quorum"</span>

@@ -36,6 +36,9 @@ pub view ProposalCard(
     <div class="verdict">
       match @cost {
         none if proposal.conflict is some(conflict) => <span class="badge">{label(conflict)}</span>
+        none if seating.lacks_only_consent(proposal.benches) => <span class="badge warning">
+          "Needs consent"
+        </span>
         none => <span class="badge danger">"No quorum"</span>
         some(minutes) if minutes > minutes_left => <span class="badge danger">
           "Over the allowance"
@@ -88,7 +91,7 @@ view SeatChip(bench: Bench, preference: Preference) {
         <small class="warning">"No shifts entered"</small>
       }
     } else {
-      <span>"Nobody available"</span>
+      <span>{wording.vacancy(bench)}</span>
     }
   </li>
 }

@@ -134,6 +134,10 @@ fn seated_from(bench: Bench, picked_ids: Map<Text, Text>, plan: Review) -> Candi
 fn obstacle_to(plan: Review, seat_count: Int, minutes: Int) -> Text? {
   if plan.refusal is some(reason) { return reason }
   if plan.benches.is_empty() { return "The committee has no departments yet." }
+  if seating.lacks_only_consent(plan.benches) {
+    return "It needs consent from someone who's short of rest."
+  }
+
   if seat_count < plan.benches.size { return "Every department has to be represented." }
   if minutes > plan.minutes_available { return "The allowance doesn't cover this." }
   none

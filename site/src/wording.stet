@@ -3,6 +3,7 @@ import locale
 import messages { DateStyle }
 import time { Date, TimeOfDay }
 import ../../share/schedules { Details, Rotation, Weekday, Weekly }
+import ../../share/seating { Bench }
 import ../../share/spans { Span }
 import ../../src/sessions { Booking }
 
@@ -43,6 +44,16 @@ pub fn flags(booking: Booking) -> List<Text> {
   booking.problems + booking.attendees
     .filter(person => person.lacks_rest)
     .map(person => Text("{person.name} is short of rest, and hasn't consented."))
+}
+
+// Says why a department has no seat.
+pub fn vacancy(bench: Bench) -> Text {
+  names = bench.could_consent().map(person => copy person.name)
+  if names.is_empty() {
+    "Nobody available"
+  } else {
+    "{locale.list(names, :disjunction)} could consent"
+  }
 }
 
 pub fn weekday(of_week: Weekday) -> Text { capitalized(of_week.name.first_bytes(3)) }
