@@ -1,6 +1,6 @@
 import test_tabs { css, role }
 import server/scenarios { becomes_true }
-import ../share/schedules { away }
+import ../share/schedules { away, shift }
 import ./fixtures { Committee, committee, minutes_left, propose, reviewed, set_terms }
 import ./main { play }
 import ./schedule
@@ -12,9 +12,11 @@ test "the chair compares the seats, swaps in an alternate and confirms" {
     chair = committee().chair
     tab = chair.open_tab("/dates/{propose(chair, 9, "09:00", "14:00")}")
     expect tab.texts(css(".minutes")) == ["5 h", "0 h", "45 min", "2 h 30 min"]
-    expect tab.texts(css(".bar .paid")) == ["9 AM – 2 PM", "9 AM – 9:45 AM", "11:30 AM – 2 PM"]
-    expect tab.attribute(css(".paid", text: "11:30 AM – 2 PM"), "style") == "left: 50%; width: 50%;"
-    expect tab.attribute(css(".paid", text: "9 AM – 9:45 AM"), "style") == "left: 0%; width: 15%;"
+    expect tab.texts(css(".times")) == ["9 AM – 2 PM", "9 AM – 9:45 AM", "11:30 AM – 2 PM"]
+    expect tab.attribute(css(`.paid[data-tip="11:30 AM – 2 PM"]`), "style")
+      == "left: 50%; width: 50%;"
+    expect tab.attribute(css(`.paid[data-tip="9 AM – 9:45 AM"]`), "style")
+      == "left: 0%; width: 15%;"
     expect tab.texts(css(".decision dd")) == ["2 of 2", "5 h 45 min", "4 h 15 min"]
 
     tab.click("Seat bo")
@@ -27,13 +29,24 @@ test "the chair compares the seats, swaps in an alternate and confirms" {
   })
 }
 
+test "paid times are always written out, however short, unless that person is away" {
+  play(() => {
+    Committee { chair, bo, di, .. } = committee()
+    bo.send(Server.schedule.add(shift(10, "00:30", "00:31")))
+    di.send(Server.schedule.add(away(9)))
+    tab = chair.open_tab("/dates/{propose(chair, 9, "14:59", "01:00")}")
+    expect tab.texts(css(".times"))
+      == ["2:59 PM – 3 PM", "3 PM – 11 PM and 12:30 AM – 12:31 AM the next day", "10 PM – 1 AM"]
+  })
+}
+
 test "the keyboard can show the times of a stretch that's too short to hold them" {
   play(() => {
     chair = committee().chair
     tab = chair.open_tab("/dates/{propose(chair, 9, "09:00", "14:00")}")
     tab.focus("Seat bo")
     tab.press("tab")
-    expect tab.is_focused(css(".paid", text: "9 AM – 9:45 AM"))
+    expect tab.is_focused(css(`.paid[data-tip="9 AM – 9:45 AM"]`))
     expect becomes_true(2s, () => tab.texts(role(:tooltip)) == ["9 AM – 9:45 AM"])
   })
 }

@@ -9,17 +9,16 @@ h2 small { font: 400 .8rem var(--font-sans) }
 .who b { font-weight: 400 }
 .seated b, .seated .minutes { font-weight: 650 }
 .minutes, .choice { text-align: end; white-space: nowrap }
-.bar { height: 1.3rem }
-.bar .paid { position: absolute; inset-block: 0; container-type: inline-size; color: #3d2800; font-size: .72rem; line-height: 1.3rem; text-align: center; white-space: nowrap }
+.stretches { display: grid; gap: .1rem; padding-block: .2rem }
+.times { color: var(--paid-text); font-size: .78rem }
+.bar { height: 1rem }
+.bar .paid { position: absolute; inset-block: 0 }
 .bar .paid:focus-visible { outline: 2px solid #3d2800; outline-offset: -2px }
 .free { background: light-dark(#dcebe0, #24402f) }
 .away { background: var(--away-stripes) }
 
-/* A short stretch has no room for its times, which are still in its tooltip. */
-@container (width < 7rem) { .paid span { opacity: 0 } }
-
 @media (width < 72rem) {
   .axis, .bench { grid-template-columns: 1fr }
   .candidate { grid-template-columns: 1fr auto 4.25rem; padding-block: .5rem }
-  .bar { grid-area: 2 / 1 / auto / -1 }
+  .stretches { grid-area: 2 / 1 / auto / -1 }
 }

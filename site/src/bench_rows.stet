@@ -60,6 +60,7 @@ pub view BenchRows(
 
 view CandidateCells(person: Candidate, session: Span, has_changed: Bool) {
   live is_away = person.availability.is_away
+  live paid = person.availability.time_off.filter(_ => not @is_away)
 
   <p class="who">
     <b>{person.name}</b>
@@ -73,18 +74,21 @@ view CandidateCells(person: Candidate, session: Span, has_changed: Bool) {
       <small class="warning">"No shifts entered"</small>
     }
   </p>
-  <div class="bar" class.away={@is_away} class.free={not @is_away}>
-    for part in person.availability.time_off if not @is_away key part.from {
-      <span
-        class="paid"
-        tabindex="0"
-        data-tip={wording.times(part)}
-        style.left="{percent(part.from - session.from, session.minutes())}%"
-        style.width="{percent(part.minutes(), session.minutes())}%"
-      >
-        <span>{wording.times(part)}</span>
-      </span>
-    }
+  <div class="stretches">
+    <div class="bar" class.away={@is_away} class.free={not @is_away}>
+      for part in @paid key part.from {
+        <span
+          class="paid"
+          tabindex="0"
+          role="img"
+          aria-label={wording.times(part)}
+          data-tip={wording.times(part)}
+          style.left="{percent(part.from - session.from, session.minutes())}%"
+          style.width="{percent(part.minutes(), session.minutes())}%"
+        ></span>
+      }
+    </div>
+    if not @paid.is_empty() { <small class="times">{wording.all_times(session, @paid)}</small> }
   </div>
   <p class="minutes">
     if @is_away { "Away" } else { {durations.text(person.minutes())} }
