@@ -8,6 +8,7 @@ import fields
 import server/backend { After, Staff, Tx }
 import server/members { Member }
 import server/password_reset
+import ../share/joining
 import ../share/lines { Line }
 import ./account
 import ./account { UserName }
@@ -25,7 +26,7 @@ pub fn add_first_chair() {
     "ADMIN_PASSWORD",
     database,
     Role.chair.rank(),
-    (draft, chair) => { draft.state.names.insert(chair.id, "Chair") },
+    (draft, chair) => { draft.state.names.insert(chair.id, joining.first_chairs_name) },
   )
 }
 

@@ -1,4 +1,4 @@
-import calls { Seen }
+import calls { Edit, Seen }
 import test_tabs { css }
 import server/scenarios { wait }
 import ../share/schedules { away, shift }
@@ -133,6 +133,26 @@ test "the request to the employer names just those who need time off" with test_
       Chair
       for the bargaining committee
       """
+  })
+}
+
+test "a request that's signed Chair says where to change that, until it's changed" with test_tabs {
+  play(() => {
+    Committee { chair, bo, cy, .. } = committee()
+    chair.send(reviewed(chair, propose(chair, 9), [bo, cy]))
+    tab = chair.open_tab("/sessions")
+    tab.click("Time-off request for Tue, Mar 9, 9 AM – 12 PM")
+    expect tab.texts(css(".signature-note"))
+      == ["It's signed “Chair”. To use your own name, rename yourself in the list of people."]
+    tab.click("list of people")
+    expect tab.address() == "/people"
+
+    _ = chair.send(
+      Server.people.rename(chair.send(Server.account.me()).id, Edit.of("Chair", "Pat"))
+    )
+    tab.visit("/sessions")
+    tab.click("Time-off request for Tue, Mar 9, 9 AM – 12 PM")
+    expect tab.has_text(css(".letter"), "Pat") and tab.count(css(".signature-note")) == 0
   })
 }
 

@@ -3,5 +3,5 @@
 
 @media print {
   .letter { padding: 0; background: none }
-  .buttons { display: none }
+  .buttons, .signature-note { display: none }
 }

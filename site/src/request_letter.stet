@@ -3,6 +3,7 @@ import locale
 import widgets/dialog
 import widgets/toasts
 import ../../share/durations
+import ../../share/joining
 import ../../share/spans
 import ../../src/sessions { Booking }
 import ./wording
@@ -38,6 +39,12 @@ pub view RequestDialog(booking: Booking, signed_by: Str, on.close) {
         <p class="alert warning" role="alert">{reason}</p>
       } else {
         <p class="letter">{@text}</p>
+        if signed_by == joining.first_chairs_name {
+          <p class="muted signature-note">
+            "It's signed “{signed_by}”. To use your own name, rename yourself in the "
+            <a href="/people">"list of people"</a> "."
+          </p>
+        }
       }
       <div class="row buttons">
         <button class="ghost" on.click={on.close()}>"Close"</button>
