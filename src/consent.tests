@@ -1,4 +1,5 @@
 import calls { Edit, Seen }
+import tasks
 import test_tabs { css }
 import server/scenarios { TestClient, becomes_true, kill, start, wait }
 import ../share/schedules { away, shift }
@@ -172,6 +173,39 @@ test "consent doesn't pass for having entered a schedule" {
     agree(ann, id, 9)
     expect chair.send(Server.departments.list())[0].delegate?.updated_at is none
     expect chair.send(Server.review.of(id)).changes.map(it => it.name) == ["ann"]
+  })
+}
+
+test "a withdrawal that races a confirmation either stops it or flags it" {
+  play(() => {
+    Committee { chair, ann, cy, .. } = hospital()
+    id = nine_to_five(chair, 9)
+    agree(cy, id, 32)
+    (senders, racing) = ([chair, cy], [reviewed(chair, id, [ann, cy]), Server.consent.withdraw(id)])
+    replies = simulate(only: [], () => tasks.map_index(2, i => senders[i].post_call(racing[i])))
+    expect replies[1].status() == 200
+    if replies[0].status() == 200 {
+      expect flagged_for_rest(chair) == [["cy"]]
+    } else {
+      expect replies[0].text_at("code") == "review_again" and flagged_for_rest(chair).is_empty()
+    }
+  })
+}
+
+test "two consents that race a longer shift each cover just what was shown" {
+  play(() => {
+    Committee { chair, bo, cy, .. } = hospital(longest_day: 13)
+    id = nine_to_five(chair, 9)
+    senders = [bo, cy, cy]
+    racing = [
+      Server.consent.give(id, 14 * 60),
+      Server.consent.give(id, 32 * 60),
+      Server.schedule.add(shift(10, "07:00", "09:00")),
+    ]
+    replies = simulate(only: [], () => tasks.map_index(3, i => senders[i].post_call(racing[i])))
+    expect replies.all(reply => reply.status() == 200)
+    expect chair.send(Server.review.of(id)).benches.flat_map(it => it.people()).map(it => it.rest)
+      == [:enough, :consented, :short, :enough]
   })
 }
 

@@ -8,8 +8,9 @@ import ../share/schedules { Details, shift }
 import ./account
 import ./agreement { Start }
 import ./confirming
+import ./consent
 import ./dates
-import ./fixtures { Committee, committee, propose, set_terms }
+import ./fixtures { Committee, committee, propose, set_limits, set_terms }
 import ./hours { Balance }
 import ./main { play }
 import ./review
@@ -60,8 +61,23 @@ type Step =
   | ask_about_zone(Zone)
   | wait_two_hours
   | restart
+  | about_rest(RestStep)
+
+// A consent can be to less than the day, as from a screen that's out of date.
+type RestStep =
+  | set_limits(Limits)
+  | consent(Member, Slot, is_outdated: Bool)
+  | withdraw(Member, Slot)
+
+table Limits | longest_day: Int? | rest_hours: Int {
+  off        | none              | 8
+  lenient    | 14                | 4
+  usual      | 12                | 8
+  strict     | 8                 | 12
+}
 
 type Steps = List<Step> where 8 <= it.size <= 20
+type StepsWithRest = List<(RestStep, Step)> where 5 <= it.size <= 12
 
 const allowance = 360
 
@@ -75,6 +91,9 @@ data Model {
   canceled: List<Slot> = [],
   is_review_current: Bool = false,
   agreed: List<(Slot, Text)> = [],
+  limits: Limits = :off,
+  seatings: Map<Slot, Seating> = Map(),
+  consents: Map<(Member, Slot), Int> = Map(),
 }
 
 fn overlap(a: Slot, b: Slot) -> Bool { max(a.from, b.from) < min(a.to, b.to) }
@@ -83,11 +102,69 @@ fn Model.is_away(self, member: Member, slot: Slot) -> Bool {
   @absences.any(((who, when)) => who == member and overlap(when, slot))
 }
 
+fn Model.is_at_work(self, member: Member, minute: Int) -> Bool {
+  (minute >= member.starts and (minute - member.starts) % 1440 < member.length)
+    or @extra_shifts.any(((who, when)) => who == member and when.from <= minute < when.to)
+}
+
 fn Model.minutes_at_work(self, member: Member, slot: Slot) -> Int {
-  List.filled_by(slot.to - slot.from, i => slot.from + i).count(minute => {
-    (minute >= member.starts and (minute - member.starts) % 1440 < member.length)
-      or @extra_shifts.any(((who, when)) => who == member and when.from <= minute < when.to)
-  })
+  List
+    .filled_by(slot.to - slot.from, i => slot.from + i)
+    .count(minute => @is_at_work(member, minute))
+}
+
+// Every time here is on a quarter of an hour, so this walks from `edge` by those, and returns the
+// furthest that's in the member's day.
+fn Model.furthest(self, member: Member, edge: Int, step: Int) -> Int {
+  var found = edge, minute = edge
+  while (minute - found).abs() < @limits.rest_hours * 60 and (found - edge).abs() < 3 * 1440 {
+    minute += step
+    is_seated = @seatings.any(
+      (slot, seating) => people_in(seating).has(member) and slot.from <= minute < slot.to
+    )
+    if is_seated or @is_at_work(member, minute) { found = minute }
+  }
+
+  found
+}
+
+// Returns their day's length if they're short of rest.
+fn Model.long_day(self, member: Member, slot: Slot) -> Int? {
+  longest = try @limits.longest_day
+  length = @furthest(member, slot.to - 15, 15) + 15 - @furthest(member, slot.from, -15)
+  if length <= longest * 60 or @minutes_at_work(member, slot) == slot.to - slot.from { return none }
+  min(length, 48 * 60 + 1)
+}
+
+fn Model.lacks_rest(self, member: Member, slot: Slot) -> Bool {
+  @long_day(member, slot) is some(length) and length > (@consents.get((member, slot)) else 0)
+}
+
+fn Model.can_sit(self, member: Member, slot: Slot) -> Bool {
+  not @is_away(member, slot) and not @lacks_rest(member, slot)
+}
+
+fn Model.day_shown(self, member: Member, slot: Slot) -> Int? {
+  if @started.has(slot) or @canceled.has(slot) or @is_away(member, slot) { return none }
+  @long_day(member, slot)
+}
+
+fn Model.follow_rest(edit self, step: RestStep) -> Bool {
+  match step {
+    :set_limits(limits) => @limits = limits
+    :consent(member, slot, is_outdated) => {
+      shown = (@day_shown(member, slot) else return false) - if is_outdated { 1 } else { 0 }
+      if shown <= (@consents.get((member, slot)) else 0) { return true }
+      @consents[(member, slot)] = shown
+    }
+    :withdraw(member, slot) => {
+      if @started.has(slot) { return false }
+      if @consents.swap_remove((member, slot)) is none { return true }
+    }
+  }
+
+  @is_review_current = false
+  true
 }
 
 fn Model.is_open(self, slot: Slot) -> Bool {
@@ -98,10 +175,11 @@ fn Model.is_open(self, slot: Slot) -> Bool {
 
 fn Model.confirm(edit self, slot: Slot, seating: Seating) -> Bool {
   if not @is_review_current or not @is_open(slot) or seating is :one_department { return false }
-  if people_in(seating).any(member => @is_away(member, slot)) { return false }
+  if people_in(seating).any(member => not @can_sit(member, slot)) { return false }
   charge = people_in(seating).sum(member => @minutes_at_work(member, slot))
   if @charges.values().sum() - (@charges.get(slot) else 0) + charge > allowance { return false }
   @charges[slot] = charge
+  @seatings[slot] = seating
   true
 }
 
@@ -121,12 +199,14 @@ fn Model.follow(edit self, step: Step) -> Bool {
   if step is :ask_about_zone(zone) | :ask_and_set_zone(zone) { @agreed = @started_by(zone) }
   match step {
     :review | :ask_about_zone(_) | :restart => return true
+    :about_rest(change) => return @follow_rest(change)
     :review_and_confirm(slot, seating) => if not @confirm(slot, seating) { return false }
     :confirm_on_last_review(slot) => if not @confirm(slot, :alternates) { return false }
     :cancel(slot) => {
       if @canceled.has(slot) { return true }
       if @started.has(slot) or @charges.swap_remove(slot) is none { return false }
       @canceled.push(slot)
+      _ = @seatings.swap_remove(slot)
     }
     :add_absence(member, slot) => @absences.push((member, slot))
     :add_shift(member, slot) => @extra_shifts.push((member, slot))
@@ -147,7 +227,7 @@ fn Model.ranking(self) -> List<(Int, Slot)> {
   posts: List<List<Member>> = [[:ann, :bo], [:cy, :di]]
   var costs = List<(Int, Slot)>()
   for slot in Slot.all {
-    seated = posts.filter_map(pair => copy pair.first_where(member => not @is_away(member, slot)))
+    seated = posts.filter_map(pair => copy pair.first_where(member => @can_sit(member, slot)))
     if @is_open(slot) and not @charges.has(slot) and seated.size == 2 {
       costs.push((seated.sum(member => @minutes_at_work(member, slot)), slot))
     }
@@ -168,6 +248,24 @@ data Scene {
 fn Scene.confirm(self, slot: Slot, seating: Seating) {
   ids = people_in(seating).map(member => copy @members[Int(member)].send(Server.account.me()).id)
   @chair.send(Server.confirming.confirm(@date_ids[Int(slot)], @reviewed_revision, ids))
+}
+
+fn Scene.day_shown(self, member: Member, slot: Slot) -> Int? {
+  own_days = @members[Int(member)].send(Server.consent.mine())
+  Int(try own_days.first_where(it => it.date_id == @date_ids[Int(slot)])?.day)
+}
+
+fn Scene.follow_rest(self, step: RestStep) {
+  match step {
+    :set_limits(limits) => set_limits(@chair, limits.longest_day, limits.rest_hours)
+    :consent(member, slot, is_outdated) => {
+      // Someone who's shown no day can still send the call.
+      shown = (@day_shown(member, slot) else 1440) - if is_outdated { 1 } else { 0 }
+      @members[Int(member)].send(Server.consent.give(@date_ids[Int(slot)], shown))
+    }
+    :withdraw(member, slot) =>
+      @members[Int(member)].send(Server.consent.withdraw(@date_ids[Int(slot)]))
+  }
 }
 
 fn Scene.follow(edit self, step: Step) {
@@ -191,6 +289,7 @@ fn Scene.follow(edit self, step: Step) {
     }
     :ask_and_set_zone(zone) | :set_zone_on_last_answer(zone) =>
       set_terms(@chair, hours: allowance / 60, zone: zone.title, agreed: @agreed)
+    :about_rest(change) => @follow_rest(change)
     :wait_two_hours => wait(2h)
     :restart => {
       kill()
@@ -212,6 +311,20 @@ fn Scene.compare(self, model: Model) {
     == Slot.all.filter_map(slot => {
       some((copy @date_ids[Int(slot)], try model.charges.get(slot), model.started.has(slot)))
     })
+
+  expect booked.map(it => it.attendees.map(person => person.lacks_rest))
+    == Slot.all.filter_map(slot => {
+      seated = people_in(try model.seatings.get(slot))
+      some(seated.map(member => not model.started.has(slot) and model.lacks_rest(member, slot)))
+    })
+
+  for member in Member.all {
+    own_days = @members[Int(member)].send(Server.consent.mine())
+    expect own_days.filter_map(it => some((copy it.date_id, Int(try it.day))))
+      == Slot.all.filter_map(
+        slot => some((copy @date_ids[Int(slot)], try model.day_shown(member, slot)))
+      )
+  }
 
   (charged, used) =
     (model.charges.values().sum(), model.started.sum(slot => model.charges.get(slot) else 0))
@@ -245,6 +358,29 @@ fn compare_over(steps: [Step]) {
 test "the server agrees with a plain model, whatever the order of changes" (steps: Steps) {
   set_time_limit(2m)
   compare_over(steps)
+}
+
+test "it agrees about rest and consent too" (limits: Limits, pairs: StepsWithRest) {
+  set_time_limit(2m)
+  var steps: List<Step> = [:about_rest(:set_limits(limits))]
+  for (first, second) in pairs { steps.extend([Step.about_rest(first), second]) }
+  compare_over(steps)
+}
+
+test "a second session outgrows a consent, until it's canceled" {
+  compare_over([
+    :about_rest(:set_limits(:usual)),
+    :about_rest(:consent(:bo, :night, false)),
+    :about_rest(:consent(:di, :night, false)),
+    :review_and_confirm(:night, :alternates),
+    :about_rest(:consent(:bo, :morning, false)),
+    :about_rest(:consent(:di, :morning, true)),
+    :review_and_confirm(:morning, :alternates),
+    :about_rest(:consent(:di, :morning, false)),
+    :confirm_on_last_review(:morning),
+    :review_and_confirm(:morning, :alternates),
+    :cancel(:morning),
+  ])
 }
 
 test "going back to a zone asks first, if a session has started there meanwhile" {
