@@ -1,11 +1,14 @@
 import calls { Edit, Seen }
+import test_tabs
 import server/access_test { Customer }
-import server/scenarios { TestClient, anonymous }
+import server/scenarios { Reply, TestClient, anonymous }
 import server/two_worlds
 import ../share/schedules { Entry, away, shift }
 import ../share/spans { in_march, march }
 import ./account { joined, signed_in }
-import ./fixtures { Committee, committee, propose, reviewed, set_limits, set_terms }
+import ./fixtures {
+  Committee, committee, hospital, nine_to_five, propose, reviewed, set_limits, set_terms,
+}
 import ./main { play }
 import ./people { invited }
 import ./schedule
@@ -122,6 +125,63 @@ test "nobody else can tell why someone is away" with scenarios {
     chair.send(Server.people.invite("Eve", "eve@example.com", :member))
     withdraw = Server.people.withdraw(invitee_id(chair))
     expect [anonymous(), bo, chair].map(it => it.post_call(withdraw).status()) == [401, 403, 200]
+  })
+}
+
+// Cy's nights begin at `starts`, and Cy consents to the day that this makes.
+fn work_and_consent(cy: TestClient, date_id: Str, starts: Str, hours: Int) -> Reply {
+  nights = copy cy.send(Server.schedule.mine())[0]
+  _ = cy.send(
+    Server.schedule.update(nights.id, Edit.of(nights.details, shift(2, starts, "07:00", :daily)))
+  )
+  expect cy.send(Server.consent.mine())[0].day == hours * 60
+  cy.post_call(Server.consent.give(date_id, hours * 60))
+}
+
+// The chair isn't among the outsiders, since the map of other times shows when Cy's shifts begin.
+// The next test covers what the chair is told of this date.
+test "nobody else can tell how long someone's day is" with scenarios {
+  set_time_limit(5m)
+  two_worlds.run(play, worlds => {
+    Committee { chair, ann, cy, di, .. } = hospital()
+    id = nine_to_five(chair, 9)
+    _ = worlds.secretly_either(
+      owner: cy,
+      outsiders: [ann, di, anonymous()],
+      () => work_and_consent(cy, id, "23:00", 32),
+      () => work_and_consent(cy, id, "22:00", 33),
+    )
+
+    chair.send(reviewed(chair, id, [ann, cy]))
+    give = Server.consent.give(id, 32 * 60)
+    expect [anonymous(), ann, di].map(it => it.post_call(give).status()) == [401, 400, 400]
+  })
+}
+
+test "of that date, the chair is told the same whether Cy's day is 32 hours or 33"
+    with scenarios, test_tabs {
+  set_time_limit(2m)
+  play(() => {
+    Committee { chair, ann, cy, .. } = hospital()
+    id = nine_to_five(chair, 9)
+    is_confirmed = each(false, true)
+    told = [("23:00", 32), ("22:00", 33)].map(((starts, hours)) => {
+      expect work_and_consent(cy, id, starts, hours).status() == 200
+      if is_confirmed { chair.send(reviewed(chair, id, [ann, cy])) }
+
+      // The second time has later revisions, since it's on the same server.
+      plan = review.Review { ..chair.send(Server.review.of(id)), revision: 0, changes: [] }
+      screens = ["/", "/dates/{id}", "/sessions", "/hours"].map(it => chair.open_tab(it).screen())
+      (
+        plan,
+        chair.send(Server.dates.ranking()),
+        chair.send(Server.sessions.list()),
+        chair.send(Server.consent.mine()),
+        screens,
+      )
+    })
+
+    expect told[0] == told[1]
   })
 }
 
