@@ -35,6 +35,32 @@ spec fn is_busy(entries: [Entry], sessions: [Span], minute: Int) -> Bool {
   schedules.is_scheduled(entries, :shift, minute) or spans.is_in_any(sessions, minute)
 }
 
+pub proof fn order_is_ignored(
+  entries: [Entry],
+  sessions: [Span],
+  others: [Span],
+  date: Span,
+  gap: Int,
+) {
+  require every span in sessions { others.has(span) }
+  require every span in others { sessions.has(span) }
+
+  claim every length: Int {
+    lasts_at_most(entries, sessions, date, gap, length)
+      == lasts_at_most(entries, others, date, gap, length)
+  }
+
+  prove every minute: Int {
+    spans.is_in_any(sessions, minute) == spans.is_in_any(others, minute)
+  }
+
+  prove every from: Int {
+    every to: Int {
+      is_at_rest(entries, sessions, from, to) == is_at_rest(entries, others, from, to)
+    }
+  }
+}
+
 // The search goes by spans, and not by minutes.
 spec fn is_clear(busy: [Span], from: Int, to: Int) -> Bool {
   every span in busy { span.to <= from or to <= span.from }

@@ -46,8 +46,16 @@ pub fn rest_of(db: State, person_id: Str, date_id: Str, date: Span) -> Rest {
   reader = private_rows.read_as(person_id)
   stored = db.schedules.get(person_id) else Private(person_id, Schedule { entries: [] })
   schedule = stored.read(reader) else panic("a schedule is saved under its owner's id")
-  day = rest.long_day(schedule.entries, db.sessions_of(person_id), date, db.terms.limits)
-    else return :enough
+  (sessions, limits) = (db.sessions_of(person_id), db.terms.limits)
+  proof rest.order_is_ignored(
+    schedule.entries,
+    sessions,
+    db.times_seated(person_id),
+    date,
+    limits.rest_hours * 60,
+  )
+
+  day = rest.long_day(schedule.entries, sessions, date, limits) else return :enough
   given = db.consents.get((date_id, person_id)) else return :short
   consent = given.read(reader) else panic("a consent is saved under its owner's id")
   if day <= consent.length { :consented } else { :short }

@@ -5,6 +5,7 @@ import calls
 import server/backend { Staff, Tx }
 import ../share/durations
 import ../share/lines
+import ../share/rest
 import ../share/schedules
 import ../share/seating { Post }
 import ../share/spans { Span }
@@ -37,6 +38,12 @@ export mutation confirm(
   claim if succeeds {
     db.sessions.row(id) is some(Session { span, status: :confirmed(made), .. })
       and made.minutes == minutes_on_shift(old db, span, made.seats)
+  }
+
+  // Whoever is seated gets their sleep, unless they'd be at work anyway or chose otherwise.
+  claim if succeeds {
+    db.sessions.row(id) is some(Session { span, status: :confirmed(made), .. })
+      and every seat in made.seats { keeps_their_sleep(old db, id, span, seat.person_id) }
   }
 
   // A server that refused everything would keep every rule, but not this.

@@ -28,7 +28,8 @@ export query mine(user: User, db: State, now: Now) -> List<OwnDay> {
 
 // `shown` is the length that was on their screen, and their day may have changed since.
 export mutation give(user: User, edit db: State, edit tx: Tx, id: Text, shown: DayLength) {
-  claim if succeeds {
+  // The server always gives a call's user and its change the same id, which a proof can't know.
+  claim if succeeds and user.id == (old tx).user_id {
     access.saved_consent(db, user.id, id)
       == max(shown, access.saved_consent(old db, user.id, id) else 0)
   }
@@ -43,7 +44,9 @@ export mutation give(user: User, edit db: State, edit tx: Tx, id: Text, shown: D
 }
 
 export mutation withdraw(user: User, edit db: State, edit tx: Tx, id: Text) {
-  claim if succeeds { access.saved_consent(db, user.id, id) is none }
+  claim if succeeds and user.id == (old tx).user_id {
+    access.saved_consent(db, user.id, id) is none
+  }
 
   _ = open_session(db, id, tx.now)
   if access.own_consent(db, user, id) is none { return }

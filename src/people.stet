@@ -26,7 +26,9 @@ pub fn add_first_chair() {
     "ADMIN_PASSWORD",
     database,
     Role.chair.rank(),
-    (draft, chair) => { draft.state.names.insert(chair.id, joining.first_chairs_name) },
+    (draft, chair) => {
+      draft.state.names.insert(chair.id, joining.first_chairs_name)
+    },
   )
 }
 

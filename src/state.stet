@@ -149,15 +149,30 @@ pub fn State.has_clash(self, id: Str, span: Span) -> Bool {
 
 // Returns the times of the confirmed sessions that seat this person.
 pub fn State.sessions_of(self, person_id: Str) -> List<Span> {
-  claim result == @times_seated(person_id)
+  claim every span in result { @times_seated(person_id).has(span) }
+  claim every span in @times_seated(person_id) { result.has(span) }
 
-  @sessions.all()
-    .to_list()
-    .filter(
-      ((_, it)) => it.status is :confirmed(made)
-        and made.seats.any(seat => seat.person_id == person_id)
-    )
-    .map(((_, it)) => it.span)
+  // This runs for each person on each date, so it reads the rows without copying them.
+  var found = List<Span>()
+  for row in @sessions.all() {
+    invariant every span in found {
+      any (_, session) in @sessions.entries() { session.span_if_seating(person_id) == span }
+    }
+
+    invariant every (id, session) in @sessions.entries() {
+      _rest.rows_left().has(id)
+        or if session.span_if_seating(person_id) is some(span) { found.has(span) }
+    }
+
+    if row.read(it => it.span_if_seating(person_id)) is some(span) { found.push(span) }
+  }
+
+  found
+}
+
+fn Session.span_if_seating(self, person_id: Str) -> Span? {
+  :confirmed(made) = @status else return none
+  if made.seats.any(seat => seat.person_id == person_id) { @span } else { none }
 }
 
 pub spec fn State.times_seated(self, person_id: Str) -> [Span] {

@@ -14,6 +14,7 @@ DEPARTMENTS = 15
 DATES = 100
 FULL_SCHEDULE = 1000
 INVITATIONS = 100
+OVER_48_HOURS = 48 * 60 + 1
 PASSWORD = "a-password"
 LOG = pathlib.Path("server.log")
 FIRST_DAY = datetime.date.today() + datetime.timedelta(days=7)
@@ -116,12 +117,37 @@ def start_dates_by_zone(chair):
     assert len(chair.call("dates/ranking")["ranked"]) == DATES
 
 
+def plan_with_rest(chair, delegates):
+    """Each date makes a day of over 14 hours, and once some are confirmed, of over 48."""
+    was = chair.call("agreement/terms")
+    wanted = {"allowance_hours": 10_000, "limits": {"longest_day_hours": 14, "rest_hours": 12}}
+    chair.call("agreement/update", change={"was": was, "now": was | wanted})
+    assert len(timed(chair, "dates/ranking")["blocked"]) == DATES
+    asked = timed(delegates[0], "consent/mine")
+    assert len(asked) == DATES
+
+    attendee_ids = [delegate.call("account/me")["id"] for delegate in delegates]
+    for own in asked:
+        for delegate in delegates:
+            delegate.call("consent/give", id=own["date_id"], shown=OVER_48_HOURS)
+    assert len(timed(chair, "dates/ranking")["ranked"]) == DATES
+    for own in asked[: DATES // 2]:
+        revision = chair.call("review/of", id=own["date_id"])["revision"]
+        chair.call("confirming/confirm", id=own["date_id"], revision=revision, attendee_ids=attendee_ids)
+
+    timed(delegates[0], "consent/withdraw", id=asked[0]["date_id"])
+    bookings = timed(chair, "sessions/list")
+    assert sum(person["lacks_rest"] for it in bookings for person in it["attendees"]) == 1
+    assert len(timed(chair, "dates/ranking")["ranked"]) == DATES // 2
+    assert len(timed(chair, "finder/search", hours=12, **{"from": day(DATES // 2)})) == 14
+
+
 def play():
     chair = Person()
     chair.call("account/sign_in", email="chair@example.com", password=PASSWORD)
-    check_is_full(add_department(chair, "ward0", FULL_SCHEDULE))
-    for number in range(1, DEPARTMENTS):
-        add_department(chair, f"ward{number}", DATES)
+    delegates = [add_department(chair, "ward0", FULL_SCHEDULE)]
+    check_is_full(delegates[0])
+    delegates += [add_department(chair, f"ward{number}", DATES) for number in range(1, DEPARTMENTS)]
     for number in range(DATES):
         chair.call("dates/add", offer={"day": day(number), "starts": "09:00", "ends": "21:00"})
 
@@ -130,6 +156,7 @@ def play():
     assert len(timed(chair, "finder/search", hours=12, **{"from": day(0)})) == 14
     remove_busy_chair(chair)
     start_dates_by_zone(chair)
+    plan_with_rest(chair, delegates)
 
 
 settings = {"ADMIN_EMAIL": "chair@example.com", "ADMIN_PASSWORD": PASSWORD, "SMTP": "log"}

@@ -88,7 +88,9 @@ view CandidateCells(person: Candidate, session: Span, has_changed: Bool) {
         ></span>
       }
     </div>
-    if not @paid.is_empty() { <small class="times">{wording.all_times(session, @paid)}</small> }
+    if not @paid.is_empty() {
+      <small class="times">{wording.all_times(session, @paid)}</small>
+    }
   </div>
   <p class="minutes">
     if @is_away { "Away" } else { {durations.text(person.minutes())} }
