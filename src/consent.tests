@@ -45,6 +45,15 @@ test "each member is told their own day, if it's too long" {
   })
 }
 
+test "a day's hours are those that the clock reads, even on the night when it changes" {
+  play(() => {
+    Committee { chair, cy, .. } = hospital()
+    fixtures.set_terms(chair, hours: 40, zone: "America/New_York")
+    _ = nine_to_five(chair, 14)
+    expect days_of(cy) == [32 * 60]
+  })
+}
+
 test "consent is for one person and one date, on the map too" {
   play(() => {
     Committee { chair, ann, cy, di, .. } = hospital()
