@@ -217,7 +217,7 @@ fn set_up_users(name: Str) -> Customer {
       "/_calls/people/*", "/_calls/agreement/update", "/_calls/confirming/*", "/_calls/finder/*",
       "/_calls/dates/add", "/_calls/dates/remove", "/_calls/dates/set_place",
       "/_calls/agreement/zone_names", "/_calls/departments/add", "/_calls/departments/update",
-      "/_calls/departments/remove", "/_calls/agreement/would_start",
+      "/_calls/departments/remove", "/_calls/agreement/would_start", "/_calls/retiming/*",
     ],
     refused: [(signed_out, "/_calls/account/me"), (copy member, not_for_members)],
     leavers: [(leaver, chair.new_call(Server.people.set_disabled(leaver_id, true)))],

@@ -66,7 +66,7 @@ export mutation confirm(
   }
 
   confirmation = Confirmation { seats, minutes, reviewed_revision: revision }
-  set_status(edit db, id, session, :confirmed(confirmation))
+  db.replace_session(id, session, Session { ..session, status: :confirmed(confirmation) })
 }
 
 export mutation cancel(_: Staff, edit db: State, edit tx: Tx, id: Text) {
@@ -77,15 +77,7 @@ export mutation cancel(_: Staff, edit db: State, edit tx: Tx, id: Text) {
     fail calls.invalid("That session has started, so it can't be canceled.")
   }
 
-  set_status(edit db, id, session, :canceled)
-}
-
-// The new revision keeps a co-chair from undoing this from a screen that doesn't show it.
-fn set_status(edit db: State, id: Str, saved: Session, take status: state.Status) {
-  changed = Session { ..saved, status }
-  db.charged_minutes += changed.charge() - saved.charge()
-  db.sessions.put(id, changed)
-  db.revision += 1
+  db.replace_session(id, session, Session { ..session, status: :canceled })
 }
 
 fn seats_for(

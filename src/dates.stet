@@ -137,17 +137,7 @@ fn rank(proposals: [Proposal]) -> List<Proposal> {
 
 export mutation add(_: Staff, edit db: State, edit tx: Tx, offer: Offer) -> Text {
   span = spans.on_day(offer.day, offer.starts, offer.ends)
-  if span.minutes() == spans.minutes_a_day {
-    fail calls.invalid("A session can't end at the time that it starts.", field: "ends")
-  }
-
-  if workplace.refusal(db.terms, span, tx.now) is some(reason) {
-    fail calls.invalid(reason, field: "day")
-  }
-
-  if db.sessions.all().values().any(other => other.span == span and other.status is not :canceled) {
-    fail calls.invalid("That date has already been entered.", field: "day")
-  }
+  planning.check_new_times(db, span, tx.now, field: "day")
 
   id = tx.new_id()
   db.sessions.insert(id, Session { span, place: offer.place, status: :proposed })

@@ -12,6 +12,7 @@ import ./dates { Offer }
 import ./departments
 import ./hours
 import ./people { invited }
+import ./retiming { Times }
 import ./review
 import ./schedule
 import ./sessions
@@ -98,6 +99,13 @@ pub fn skip_shift(member: TestClient, day: Int) {
 pub fn reviewed(chair: TestClient, id: Str, attendees: [TestClient]) -> ExportCall<()> {
   attendee_ids = attendees.map(person => copy person.send(Server.account.me()).id)
   Server.confirming.confirm(id, chair.send(Server.review.of(id)).revision, attendee_ids)
+}
+
+// Reviews a date or a session now, and returns the call that would give it these times.
+pub fn change_of_times(chair: TestClient, id: Str, starts: Str, ends: Str) -> ExportCall<Times> {
+  plan = chair.send(Server.review.of(id))
+  wanted = Times { starts: clock(starts), ends: clock(ends) }
+  Server.retiming.save(id, Edit.of(retiming.times_of(plan.span), wanted))
 }
 
 pub fn minutes_left(member: TestClient) -> Int { member.send(Server.hours.balance()).left }

@@ -20,6 +20,22 @@ pub fn refusal(db: State, id: Str, session: Session, now: Moment) -> Text? {
   workplace.refusal(db.terms, session.span, now)
 }
 
+// Refuses times that no date may be given. `field` is where the form shows a reason that's about
+// more than the end.
+pub fn check_new_times(db: State, span: Span, now: Moment, field: Str) {
+  if span.minutes() == spans.minutes_a_day {
+    fail calls.invalid("A session can't end at the time that it starts.", field: "ends")
+  }
+
+  if workplace.refusal(db.terms, span, now) is some(reason) {
+    fail calls.invalid(reason, field: field)
+  }
+
+  if db.sessions.all().values().any(other => other.span == span and other.status is not :canceled) {
+    fail calls.invalid("That date has already been entered.", field: field)
+  }
+}
+
 // Returns a bench for each department. Only the consents that were given for `date_id` count.
 pub fn benches(db: State, date_id: Str, session: Span) -> List<Bench> {
   claim are_benches_for(db, date_id, session, result)

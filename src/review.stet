@@ -6,6 +6,7 @@ import ../share/spans { Span }
 import ./account
 import ./dates { Place }
 import ./planning
+import ./retiming
 import ./state { State }
 
 // Someone's last change of availability, which a review at `previous_revision` or earlier missed.
@@ -20,6 +21,7 @@ pub data Review {
   confirmed_ids: List<Text>,  // Who attends, if it has been confirmed before.
   minutes_available: Int,     // This includes what the session is already charged.
   refusal: Text?,             // Why it can't be confirmed, whoever is seated.
+  can_change_times: Bool,
   revision: Int,
   changes: List<Change>,
 }
@@ -41,6 +43,7 @@ export query of(_: User, db: State, now: Now, id: Text) -> Review {
     confirmed_ids: session.seats().map(seat => copy seat.person_id),
     minutes_available: db.minutes_left() + session.charge(),
     refusal: planning.refusal(db, id, session, now),
+    can_change_times: retiming.refusal(db, session, now) is none,
     revision: db.revision,
     changes: db.updates.all().map(row => Change {
       person_id: row.key(),

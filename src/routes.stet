@@ -12,6 +12,7 @@ import ./finder
 import ./hours
 import ./people
 import ./reset
+import ./retiming
 import ./review
 import ./schedule
 import ./sessions
@@ -36,6 +37,7 @@ pub fn add(edit router: backend.Router) {
   hours.add_routes(edit router)
   people.add_routes(edit router)
   reset.add_routes(edit router)
+  retiming.add_routes(edit router)
   review.add_routes(edit router)
   schedule.add_routes(edit router)
   sessions.add_routes(edit router)

@@ -80,6 +80,7 @@ pub State is saved_state.Stored {
     proved require kept_posts
 
     session_rules(before, after, edit tx)
+    times_rules(before, after, edit tx)
     consent_rules(before, after, edit tx)
   }
 
@@ -104,14 +105,6 @@ fn session_rules(before: State, after: State, edit tx: saved_state.Tx) {
     all_confirmed(before, after, (_, _, made) => made.reviewed_revision == before.revision)
   kept_reviewed = tx.keeps_rule("an outdated review confirms nothing", is_reviewed)
   proved require kept_reviewed
-
-  // A confirmation names its date by id, which is only safe if that always means the same times.
-  same_times = after.sessions.all_changes(before.sessions, (_, previous, changed) => {
-    previous is none or changed is none or previous?.span == changed?.span
-  })
-
-  kept_times = tx.keeps_rule("a date's times are never edited", same_times)
-  proved require kept_times
 
   has_quorum = all_confirmed(
     before,
@@ -156,6 +149,31 @@ fn session_rules(before: State, after: State, edit tx: saved_state.Tx) {
   stays_started = after.terms == before.terms or keeps_starts(before, after.terms, tx.now)
   kept_started = tx.keeps_rule("a session that has started stays started", stays_started)
   proved require kept_started
+}
+
+fn times_rules(before: State, after: State, edit tx: saved_state.Tx) {
+  // A confirmation names its date by id, so its revision has to say which times the chair saw.
+  is_noticed = all_retimed(before, after, (_, _) => after.revision > before.revision)
+  kept_noticed = tx.keeps_rule("a change of times outdates every review", is_noticed)
+  proved require kept_noticed
+
+  is_in_time = all_retimed(before, after, (previous, changed) => {
+    previous.status is not :canceled
+      and not workplace.has_started(before.terms, previous.span, tx.now)
+      and not workplace.has_started(before.terms, changed.span, tx.now)
+  })
+
+  kept_in_time = tx.keeps_rule("only times that are still to come are changed", is_in_time)
+  proved require kept_in_time
+}
+
+// Tests each date or session whose times change, as it was and as it is.
+fn all_retimed(before: State, after: State, holds: fn(Session, Session) -> Bool) -> Bool {
+  after.sessions.all_changes(before.sessions, (_, old_session, new_session) => {
+    previous = old_session else return true
+    changed = new_session else return true
+    previous.span == changed.span or holds(previous, changed)
+  })
 }
 
 fn consent_rules(before: State, after: State, edit tx: saved_state.Tx) {

@@ -164,9 +164,31 @@ test "a chair's decision outdates every review" {
   expect broken_by("chair", db => db.sessions.put("another", proposed_on(11))) is none
 }
 
-test "a date's times are never edited" {
-  expect broken_by_deciding(db => db.sessions.put("offered", proposed_on(11)))
-    == "a date's times are never edited"
+fn set_times(edit db: State, id: Str, span: Span) {
+  _ = db.sessions.update(id, it => { it.span = span })
+}
+
+test "only a chair changes a date's times, which outdates every review" {
+  later = in_march(10, "10:00", "11:00")
+  expect broken_by_deciding(db => set_times(edit db, "offered", later)) is none
+  expect broken_by("ann", db => set_times(edit db, "offered", later))
+    == "only the chair changes the committee's plans"
+  expect broken_by("chair", db => set_times(edit db, "offered", later))
+    == "a change of times outdates every review"
+}
+
+test "only times that are still to come are changed" {
+  (status, starts, now) = each(
+    (Status.proposed, "10:00", march(10).start_of_day() + 9h),
+    (Status.proposed, "08:00", march(10).start_of_day() + 8h),
+    (Status.canceled, "10:00", march(5).start_of_day()),
+  )
+  var before = sample_state()
+  before.sessions.put("offered", Session { ..proposed_on(10), status })
+  expect broken_by("chair", db => {
+    set_times(edit db, "offered", in_march(10, starts, "11:00"))
+    db.revision += 1
+  }, now: now, before: before) == "only times that are still to come are changed"
 }
 
 test "only the chair confirms, and only on a current review" {

@@ -120,8 +120,8 @@ pub type State {
   // By the date's id, and then the user's.
   pub consents: store.Table<(Text, Text), Private<Consent>> = store.Table(),
   pub charged_minutes: Int = 0,
-  // This goes up whenever a schedule, a consent, a department, the terms or a confirmation
-  // changes, and so dates a review.
+  // This goes up whenever a schedule, a consent, a department, the terms, a confirmation or a
+  // date's times change, and so dates a review.
   pub revision: Int = 0,
 }
 
@@ -182,6 +182,13 @@ pub spec fn State.times_seated(self, person_id: Str) -> [Span] {
         and any seat in made.seats { seat.person_id == person_id }
     )
     .map(((_, it)) => it.span)
+}
+
+// The new revision keeps a co-chair from undoing this from a screen that doesn't show it.
+pub fn State.replace_session(edit self, id: Str, saved: Session, take changed: Session) {
+  @charged_minutes += changed.charge() - saved.charge()
+  @sessions.put(id, changed)
+  @revision += 1
 }
 
 pub fn State.save_own_schedule(edit self, tx: saved_state.Tx, take entries: List<Entry>) {

@@ -14,6 +14,7 @@ import ./bench_rows { BenchRows, TimeAxis }
 import ./consent_notice { ConsentNotice }
 import ./date_form { PlaceDialog }
 import ./layout { Shell }
+import ./times_form { TimesDialog }
 import ./wording
 
 view ReviewScreen(id: Text) at "/dates/{id}" in Shell {
@@ -35,6 +36,8 @@ view ReviewScreen(id: Text) at "/dates/{id}" in Shell {
   live minutes = @seated.sum(person => person.minutes())
   live obstacle = obstacle_to(@plan, @seated.size, @minutes)
 
+  var is_changing_times = false
+
   // Confirming makes a revision too, which isn't news to the chair.
   var is_confirmed = false
 
@@ -47,7 +50,21 @@ view ReviewScreen(id: Text) at "/dates/{id}" in Shell {
     router.push("/sessions")
   }
 
-  <Heading id={id} plan={@plan} may_edit={@may_change}/>
+  // Nor is their own change of times, so long as nothing else has changed.
+  fn note_own_change() {
+    if @plan.revision == @reviewed_revision + 1 { @reviewed_revision = @plan.revision }
+  }
+
+  <Heading
+    id={id}
+    plan={@plan}
+    may_edit={@may_change}
+    may_change_times={@me.is_chair and @plan.can_change_times}
+    on.change_times={@is_changing_times = true}
+  />
+  if @is_changing_times {
+    <TimesDialog id={id} plan={@plan} on.change={note_own_change()} on.close={@is_changing_times = false}/>
+  }
   <ConsentNotice own_days={@own_days} id={id} span={@plan.span}/>
   <div class="card benches">
     <TimeAxis session={@plan.span}/>
@@ -92,7 +109,7 @@ view ReviewScreen(id: Text) at "/dates/{id}" in Shell {
   </div>
 }
 
-view Heading(id: Text, plan: Review, may_edit: Bool) {
+view Heading(id: Text, plan: Review, may_edit: Bool, may_change_times: Bool, on.change_times) {
   var is_editing = false
 
   <title>{wording.day_and_times(plan.span)}</title>
@@ -101,6 +118,11 @@ view Heading(id: Text, plan: Review, may_edit: Bool) {
       <h1>{locale.date(spans.day_of(plan.span.from), :full)}</h1>
       <p>{wording.times_and_place(plan.span, plan.place)}</p>
     </hgroup>
+    if may_change_times {
+      <button class="ghost" on.click={on.change_times()}>
+        <Icon name={icons.clock}/>"Change the times"
+      </button>
+    }
     if may_edit {
       <button class="ghost" on.click={@is_editing = true}>
         <Icon name={icons.map_pin}/>"Change the place"
