@@ -7,7 +7,7 @@ import ./account { signed_in }
 import ./confirming
 import ./dates { Offer }
 import ./departments
-import ./fixtures { minutes_left, reviewed, set_terms }
+import ./fixtures { minutes_left, removal, reviewed, set_terms }
 import ./hours
 import ./main { play }
 import ./people { invited }
@@ -206,7 +206,7 @@ test "the chair is asked again if what would start isn't what was listed"
         [question(["Tue, Feb 2, 9 AM – 12 PM (canceled)", date_line])]
       }
       :date_is_removed => {
-        chair.send(Server.dates.remove(date_id))
+        chair.send(removal(chair, date_id))
         []
       }
     }

@@ -4,7 +4,7 @@ import server/scenarios { anonymous, kill, start, wait }
 import ../share/schedules { away }
 import ./account { signed_in }
 import ./dates
-import ./fixtures { Committee, committee, minutes_left, propose, reviewed, set_terms }
+import ./fixtures { Committee, committee, minutes_left, propose, removal, reviewed, set_terms }
 import ./hours { Balance }
 import ./main { play }
 import ./people { invited }
@@ -118,8 +118,7 @@ test "a session that has started can't be confirmed, reseated, canceled or remov
     }
 
     expect chair.send(Server.confirming.cancel(held)) fails e and e.message.contains("has started")
-    expect chair.send(Server.dates.remove(held)) fails e
-      and e.message.contains("has been confirmed")
+    expect chair.send(removal(chair, held)) fails e and e.message.contains("has been confirmed")
   })
 }
 

@@ -9,7 +9,8 @@ import ./dates
 import ./departments
 import ./finder
 import ./fixtures {
-  Committee, flagged_for_rest, hospital, minutes_left, nine_to_five, propose, reviewed, set_limits,
+  Committee, flagged_for_rest, hospital, minutes_left, nine_to_five, propose, removal, reviewed,
+  set_limits,
 }
 import ./main { play }
 import ./people { invited }
@@ -72,7 +73,7 @@ test "consent is for one person and one date, on the map too" {
       == [:costs(900), :costs(360), :costs(660)]
 
     // The same times are another date once they've been removed.
-    chair.send(Server.dates.remove(ninth))
+    chair.send(removal(chair, ninth))
     _ = nine_to_five(chair, 9)
     expect suggestions(chair) == ["ann and di for 13", "ann and di for 13"]
   })

@@ -1,5 +1,5 @@
 // The dates that the employer has proposed, ranked by the paid hours that each would use.
-import calls { Edit }
+import calls { Edit, Seen }
 import time { Date, TimeOfDay }
 import server/backend { Now, Staff, Tx, User }
 import ../share/lines
@@ -162,13 +162,13 @@ export mutation set_place(
   place
 }
 
-// A date's times are never edited, so its id is enough to say what the chair saw.
-export mutation remove(_: Staff, edit db: State, id: Text) {
+export mutation remove(_: Staff, edit db: State, id: Text, shown: Seen<Span>) {
   session = db.sessions.get(id) else return
   if session.status is not :proposed {
     fail calls.invalid("That date has been confirmed since you saw it, so it can't be removed.")
   }
 
+  shown.check_unchanged(session.span)
   db.sessions.remove(id)
   _ = db.consents.remove_range(:under(id))
 }

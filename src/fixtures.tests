@@ -1,5 +1,5 @@
 // A small committee that the scenes share.
-import calls { Edit, ExportCall }
+import calls { Edit, ExportCall, Seen }
 import server/scenarios { TestClient }
 import ../share/rest { Limits }
 import ../share/schedules { shift }
@@ -106,6 +106,11 @@ pub fn change_of_times(chair: TestClient, id: Str, starts: Str, ends: Str) -> Ex
   plan = chair.send(Server.review.of(id))
   wanted = Times { starts: clock(starts), ends: clock(ends) }
   Server.retiming.save(id, Edit.of(retiming.times_of(plan.span), wanted))
+}
+
+// Looks at a date now, and returns the call that would remove it.
+pub fn removal(chair: TestClient, id: Str) -> ExportCall<()> {
+  Server.dates.remove(id, Seen.of(chair.send(Server.review.of(id)).span))
 }
 
 pub fn minutes_left(member: TestClient) -> Int { member.send(Server.hours.balance()).left }

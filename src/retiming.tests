@@ -4,7 +4,8 @@ import ../share/schedules { away }
 import ../share/spans { clock, in_march, march }
 import ./dates { Offer }
 import ./fixtures {
-  Committee, change_of_times, hospital, minutes_left, nine_to_five, propose, reviewed, set_terms,
+  Committee, change_of_times, hospital, minutes_left, nine_to_five, propose, removal, reviewed,
+  set_terms,
 }
 import ./main { play }
 import ./review
@@ -145,6 +146,24 @@ test "a late change doesn't undo a co-chair's" {
     _ = chair.send(change_of_times(chair, id, "11:00", "17:00"))
     expect chair.send(late) fails e and e.code == "changed_elsewhere"
     expect span_of(chair, id) == in_march(9, "11:00", "17:00")
+  })
+}
+
+test "a date isn't removed on the strength of times that it no longer has" with test_tabs {
+  play(() => {
+    chair = hospital(longest_day: none).chair
+    id = nine_to_five(chair, 9)
+    (tab, late) = (chair.open_tab("/"), removal(chair, id))
+    tab.click("Remove Tue, Mar 9, 9 AM – 5 PM")
+    _ = chair.send(change_of_times(chair, id, "13:00", "17:00"))
+    expect chair.send(late) fails e and e.code == "changed_elsewhere"
+    wait(15s)
+    tab.click("Remove")
+    expect tab.texts(css(".session-heading p")) == ["1 PM – 5 PM"]
+
+    tab.click("Remove Tue, Mar 9, 1 PM – 5 PM")
+    tab.click("Remove")
+    expect tab.is_visible("No dates are waiting for a decision.")
   })
 }
 

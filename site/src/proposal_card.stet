@@ -1,4 +1,5 @@
 // One proposed date, with who would be seated and what that would cost.
+import calls
 import icons { Icon }
 import widgets/dialog
 import ../../share/durations
@@ -18,6 +19,7 @@ pub view ProposalCard(
   own_days: [OwnDay],
 ) {
   live name = wording.day_and_times(proposal.span)
+  live decision = calls.deciding_on(proposal.span)
   live cost = if proposal.conflict is none { proposal.minutes } else { none }
   live least = seating.minutes_used(proposal.benches, :fewest_hours)
   live is_least_unsure = proposal.benches.any(bench => {
@@ -27,7 +29,7 @@ pub view ProposalCard(
 
   fn remove() {
     if await dialog.confirm("Remove this date?", @name, accept: "Remove", is_destructive: true) {
-      await Server.dates.remove(proposal.id)
+      await Server.dates.remove(proposal.id, @decision.seen)
     }
   }
 

@@ -63,7 +63,12 @@ view ReviewScreen(id: Text) at "/dates/{id}" in Shell {
     on.change_times={@is_changing_times = true}
   />
   if @is_changing_times {
-    <TimesDialog id={id} plan={@plan} on.change={note_own_change()} on.close={@is_changing_times = false}/>
+    <TimesDialog
+      id={id}
+      plan={@plan}
+      on.change={note_own_change()}
+      on.close={@is_changing_times = false}
+    />
   }
   <ConsentNotice own_days={@own_days} id={id} span={@plan.span}/>
   <div class="card benches">
