@@ -46,11 +46,11 @@ pub fn rest_of(db: State, person_id: Str, date_id: Str, date: Span) -> Rest {
   reader = private_rows.read_as(person_id)
   stored = db.schedules.get(person_id) else Private(person_id, Schedule { entries: [] })
   schedule = stored.read(reader) else panic("a schedule is saved under its owner's id")
-  (sessions, limits) = (db.sessions_of(person_id), db.terms.limits)
+  (sessions, limits) = (db.sessions_of(person_id, date_id), db.terms.limits)
   proof rest.order_is_ignored(
     schedule.entries,
     sessions,
-    db.times_seated(person_id),
+    db.times_seated(person_id, date_id),
     date,
     limits.rest_hours * 60,
   )
@@ -62,7 +62,7 @@ pub fn rest_of(db: State, person_id: Str, date_id: Str, date: Span) -> Rest {
 }
 
 pub spec fn true_rest(db: State, person_id: Str, date_id: Str, date: Span) -> Rest {
-  (entries, sessions) = (saved_entries(db, person_id), db.times_seated(person_id))
+  (entries, sessions) = (saved_entries(db, person_id), db.times_seated(person_id, date_id))
   if not rest.is_short(entries, sessions, date, db.terms.limits) { return :enough }
   agreed = saved_consent(db, person_id, date_id) else return :short
   gap = db.terms.limits.rest_hours * 60

@@ -7,7 +7,8 @@ import ../share/schedules { Entry, away, shift }
 import ../share/spans { in_march, march }
 import ./account { joined, signed_in }
 import ./fixtures {
-  Committee, committee, hospital, nine_to_five, propose, reviewed, set_limits, set_terms,
+  Committee, change_of_times, committee, hospital, nine_to_five, propose, reviewed, set_limits,
+  set_terms,
 }
 import ./main { play }
 import ./people { invited }
@@ -121,6 +122,9 @@ test "nobody else can tell why someone is away" with scenarios {
 
     give = Server.consent.give(afternoon, 9 * 60)
     expect [anonymous(), bo, chair].map(it => it.post_call(give).status()) == [401, 200, 400]
+
+    move = change_of_times(chair, afternoon, "13:00", "17:00")
+    expect [anonymous(), bo, chair].map(it => it.post_call(move).status()) == [401, 403, 200]
 
     chair.send(Server.people.invite("Eve", "eve@example.com", :member))
     withdraw = Server.people.withdraw(invitee_id(chair))

@@ -51,12 +51,22 @@ export mutation confirm(
 
   session = planning.find_session(db, id)
   if planning.refusal(db, id, session, tx.now) is some(reason) { fail calls.invalid(reason) }
+  check_reviewed(db, revision)
+
+  seats = seats_for(db, id, session.span, db.departments.all().to_list(), attendee_ids)
+  confirmation = within_allowance(db, session, seats)
+  db.replace_session(id, session, Session { ..session, status: :confirmed(confirmation) })
+}
+
+pub fn check_reviewed(db: State, revision: Int) {
   if revision != db.revision {
     fail calls.invalid("Availability or plans have changed since you opened this. Review it again.")
       .with_code("review_again")
   }
+}
 
-  seats = seats_for(db, id, session.span, db.departments.all().to_list(), attendee_ids)
+// The seats' charge takes the place of the one that `session` has.
+pub fn within_allowance(db: State, session: Session, take seats: List<Seat>) -> Confirmation {
   minutes = state.minutes_of(seats)
   available = db.minutes_left() + session.charge()
   if minutes > available {
@@ -65,8 +75,7 @@ export mutation confirm(
     )
   }
 
-  confirmation = Confirmation { seats, minutes, reviewed_revision: revision }
-  db.replace_session(id, session, Session { ..session, status: :confirmed(confirmation) })
+  Confirmation { seats, minutes, reviewed_revision: db.revision }
 }
 
 export mutation cancel(_: Staff, edit db: State, edit tx: Tx, id: Text) {
@@ -141,7 +150,12 @@ fn seat_for(
   [post] = attending
     else fail calls.invalid("Seat exactly one person from {lines.flatten(department.name)}.")
   person_id = department.holder(post) else panic("only a post that's filled can attend")
+  time_off = time_off_to_attend(db, date_id, session, person_id)
+  Seat { department_id, department: department.name, person_id, post, time_off }
+}
 
+// Refuses someone who can't be seated at these times.
+pub fn time_off_to_attend(db: State, date_id: Str, session: Span, person_id: Str) -> List<Span> {
   availability = access.availability(db, person_id, session)
   if availability.is_away {
     fail calls.invalid("{account.name_of(db, person_id)} is away then.")
@@ -151,11 +165,5 @@ fn seat_for(
     fail calls.invalid("{account.name_of(db, person_id)} is short of rest, and hasn't consented.")
   }
 
-  Seat {
-    department_id,
-    department: department.name,
-    person_id,
-    post,
-    time_off: availability.time_off,
-  }
+  availability.time_off
 }

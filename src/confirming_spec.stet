@@ -57,7 +57,7 @@ spec fn minutes_on_shift(db: State, session: Span, seats: [Seat]) -> Int {
 
 spec fn keeps_their_sleep(db: State, date_id: Str, session: Span, person_id: Str) -> Bool {
   longest_day_hours = db.terms.limits.longest_day_hours else return true
-  (entries, others) = (access.saved_entries(db, person_id), db.times_seated(person_id))
+  (entries, others) = (access.saved_entries(db, person_id), db.times_seated(person_id, date_id))
   allowed = max(longest_day_hours * 60, access.saved_consent(db, person_id, date_id) else 0)
   allowed > 48 * 60
     or schedules.minutes_on_shift(entries, session) == session.to - session.from

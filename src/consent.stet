@@ -20,7 +20,7 @@ export query mine(user: User, db: State, now: Now) -> List<OwnDay> {
     .filter(((_, it)) => it.status is not :canceled and not present.has_reached(it.span.from))
     .map(((date_id, session)) => OwnDay {
       date_id,
-      day: day_to_ask_about(db, user, session),
+      day: day_to_ask_about(db, user, date_id, session),
       consented: access.own_consent(db, user, date_id),
     })
     .filter(it => it.day is not none or it.consented is not none)
@@ -35,7 +35,7 @@ export mutation give(user: User, edit db: State, edit tx: Tx, id: Text, shown: D
   }
 
   session = open_session(db, id, tx.now)
-  if day_to_ask_about(db, user, session) is none {
+  if day_to_ask_about(db, user, id, session) is none {
     fail calls.invalid("Your consent isn't needed for that date.")
   }
 
@@ -62,13 +62,13 @@ fn open_session(db: State, id: Str, now: Moment) -> Session {
   session
 }
 
-fn day_to_ask_about(db: State, user: User, session: Session) -> DayLength? {
+fn day_to_ask_about(db: State, user: User, date_id: Str, session: Session) -> DayLength? {
   if db.terms.limits.longest_day_hours is none or session.status is :canceled { return none }
   if db.departments.count_by(it => it.holder, user.id) == 0 { return none }
   if access.availability(db, user.id, session.span).is_away { return none }
   rest.long_day(
     access.own_entries(db, user),
-    db.sessions_of(user.id),
+    db.sessions_of(user.id, date_id),
     session.span,
     db.terms.limits,
   )

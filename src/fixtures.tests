@@ -105,7 +105,7 @@ pub fn reviewed(chair: TestClient, id: Str, attendees: [TestClient]) -> ExportCa
 pub fn change_of_times(chair: TestClient, id: Str, starts: Str, ends: Str) -> ExportCall<Times> {
   plan = chair.send(Server.review.of(id))
   wanted = Times { starts: clock(starts), ends: clock(ends) }
-  Server.retiming.save(id, Edit.of(retiming.times_of(plan.span), wanted))
+  Server.retiming.save(id, plan.revision, Edit.of(retiming.times_of(plan.span), wanted))
 }
 
 // Looks at a date now, and returns the call that would remove it.

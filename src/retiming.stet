@@ -1,10 +1,11 @@
-// Changing the times of a date, which stays the same date.
+// Changing the times of a date or a session, which stays the same one.
 import calls { Edit }
 import time { TimeOfDay }
 import server/backend { Staff, Tx }
 import ../share/spans { Span }
+import ./confirming
 import ./planning
-import ./state { Session, State }
+import ./state { Confirmation, Seat, Session, State }
 import ./workplace
 
 pub data Times { starts: TimeOfDay, ends: TimeOfDay }
@@ -16,7 +17,6 @@ pub fn times_of(span: Span) -> Times {
 // Returns why its times can no longer be changed, if that's so.
 pub fn refusal(db: State, session: Session, now: Moment) -> Text? {
   if session.status is :canceled { return "That session has been canceled." }
-  if session.status is :confirmed(_) { return "That date has been confirmed." }
   if workplace.has_started(db.terms, session.span, now) {
     return "It has started, so its times can't be changed."
   }
@@ -24,11 +24,14 @@ pub fn refusal(db: State, session: Session, now: Moment) -> Text? {
   none
 }
 
+// `revision` is the one that the chair reviewed. Only a session needs it to be the latest, since
+// nobody is seated for a proposed date.
 export mutation save(
   _: Staff,
   edit db: State,
   edit tx: Tx,
   id: Text,
+  revision: Int,
   change: Edit<Times>,
 ) -> Times {
   session = planning.find_session(db, id)
@@ -39,8 +42,32 @@ export mutation save(
   if span == session.span { return times_of(span) }
   planning.check_new_times(db, span, tx.now, field: "starts")
 
-  db.replace_session(id, session, Session { ..session, span })
+  var changed = Session { ..session, span }
+  if session.status is :confirmed(_) {
+    confirming.check_reviewed(db, revision)
+    changed.status = :confirmed(confirmation_for(db, id, session, span))
+  }
+
+  db.replace_session(id, session, changed)
   times_of(span)
+}
+
+// The same people are confirmed for the new times, so whatever would stop that stops this.
+fn confirmation_for(db: State, id: Str, session: Session, span: Span) -> Confirmation {
+  if db.has_clash(id, span) { fail calls.invalid("It overlaps a confirmed session.") }
+  if not state.is_quorum(db.departments.all().to_list(), session.seats()) {
+    fail calls.invalid(
+      "The committee has changed since this was confirmed. Review the seats, and confirm it again first."
+    )
+  }
+
+  var seats = List<Seat>()
+  for seat in session.seats() {
+    time_off = confirming.time_off_to_attend(db, id, span, seat.person_id)
+    seats.push(Seat { ..seat, time_off })
+  }
+
+  confirming.within_allowance(db, session, seats)
 }
 
 fn on_same_day(saved: Span, times: Times) -> Span {

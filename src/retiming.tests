@@ -1,15 +1,20 @@
+import calls { Seen }
 import test_tabs { BrowserTab, css }
 import server/scenarios { TestClient, becomes_true, wait }
-import ../share/schedules { away }
+import ../share/schedules { away, shift }
 import ../share/spans { clock, in_march, march }
+import ./confirming
+import ./consent
 import ./dates { Offer }
+import ./departments
 import ./fixtures {
-  Committee, change_of_times, hospital, minutes_left, nine_to_five, propose, removal, reviewed,
-  set_terms,
+  Committee, change_of_times, flagged_for_rest, set_limits, hospital, minutes_left, nine_to_five,
+  propose, removal, reviewed, set_terms,
 }
 import ./main { play }
 import ./review
 import ./schedule
+import ./sessions { Booking }
 
 with scenarios
 
@@ -130,7 +135,7 @@ test "saving a date's times doesn't count as reviewing someone else's change" wi
     Committee { chair, ann, .. } = hospital(longest_day: none)
     tab = open_form(chair, nine_to_five(chair, 9))
     ann.send(Server.schedule.add(away(9)))
-    expect becomes_true(15s, () => tab.count(css(".alert")) == 1)
+    expect becomes_true(15s, () => tab.count(css(".who .badge")) == 1)
     tab.type("Starts", each("09:00", "11:00"))
     tab.click("Save")
     expect tab.count(css("dialog")) == 0 and tab.is_disabled("Confirm this session")
@@ -176,5 +181,184 @@ test "only a chair changes the times" with test_tabs {
     expect not ann.open_tab("/dates/{id}").is_visible("Change the times")
     expect ann.send(change_of_times(ann, id, "11:00", "17:00")) fails e and e.kind is :forbidden
     expect chair.send(Server.review.of(id)) == before
+  })
+}
+
+// ## Confirmed sessions
+
+fn confirmed(
+  chair: TestClient,
+  attendees: [TestClient],
+  starts: Str = "09:00",
+  ends: Str = "17:00",
+) -> Text {
+  id = propose(chair, 9, starts, ends)
+  chair.send(reviewed(chair, id, attendees))
+  id
+}
+
+fn bookings(member: TestClient) -> List<Booking> { member.send(Server.sessions.list()) }
+
+// Returns why the change is refused, having checked that it left everything as it was.
+fn reason_against(chair: TestClient, id: Str, starts: Str, ends: Str) -> Text? {
+  before = (bookings(chair), minutes_left(chair), chair.send(Server.review.of(id)))
+  _ = chair.send(change_of_times(chair, id, starts, ends)) catch refusal {
+    expect (bookings(chair), minutes_left(chair), chair.send(Server.review.of(id))) == before
+    return refusal.message
+  }
+
+  none
+}
+
+test "a session can't be moved onto another, or to the times of a proposed date" {
+  play(() => {
+    Committee { chair, ann, cy, .. } = hospital(longest_day: none)
+    (id, _) = (confirmed(chair, [ann, cy]), confirmed(chair, [ann, cy], "18:00", "20:00"))
+    _ = propose(chair, 9, "10:00", "17:00")
+    others = (copy bookings(chair)[1], chair.send(Server.dates.ranking()))
+    expect reason_against(chair, id, "09:00", "18:01") == "It overlaps a confirmed session."
+    expect reason_against(chair, id, "10:00", "17:00") == "That date has already been entered."
+    expect reason_against(chair, id, "09:00", "18:00") is none
+    expect (copy bookings(chair)[1], chair.send(Server.dates.ranking())) == others
+  })
+}
+
+test "a session's new times can use what's left and what it was charged, and no more" {
+  play(() => {
+    Committee { chair, ann, di, .. } = hospital(longest_day: none)
+    id = confirmed(chair, [ann, di])
+    set_terms(chair, hours: 15)
+    expect reason_against(chair, id, "07:59", "17:00")
+      == "That needs 15 h 1 min, and the allowance has only 15 h left."
+    expect reason_against(chair, id, "08:00", "17:00") is none and minutes_left(chair) == 0
+  })
+}
+
+test "a session can be moved out of someone's absence, and not into it" {
+  play(() => {
+    Committee { chair, ann, di, .. } = hospital(longest_day: none)
+    id = confirmed(chair, [ann, di])
+    ann.send(Server.schedule.add(schedules.Details {
+      ..shift(9, "08:00", "11:00"),
+      kind: :absence,
+    }))
+
+    flagged = bookings(chair)
+    expect flagged[0].problems == ["ann is now away."]
+    expect reason_against(chair, id, "09:00", "17:00") is none and bookings(chair) == flagged
+    expect reason_against(chair, id, "10:59", "17:00") == "ann is away then."
+    expect reason_against(chair, id, "11:00", "17:00") is none
+    expect bookings(chair)[0].problems.is_empty()
+  })
+}
+
+test "a session's new times leave nobody short of rest, and its old ones don't count" {
+  play(() => {
+    Committee { chair, ann, di, .. } = hospital()
+    id = confirmed(chair, [ann, di], "17:00", "21:00")
+    expect reason_against(chair, id, "17:00", "21:01")
+      == "ann is short of rest, and hasn't consented."
+
+    // Ann's day is then from 03:00 to 15:00. With the old times it would last until 21:00.
+    expect reason_against(chair, id, "03:00", "06:00") is none and flagged_for_rest(chair) == [[]]
+  })
+}
+
+test "consent stays through a change of times, and covers only as long a day" {
+  play(() => {
+    Committee { chair, ann, di, .. } = hospital()
+    id = propose(chair, 9, "17:00", "22:00")
+    ann.send(Server.consent.give(id, 15 * 60))
+    _ = chair.send(change_of_times(chair, id, "17:00", "23:00"))
+    expect ann.send(Server.consent.mine()).map(it => (it.day, it.consented)) == [(16 * 60, 15 * 60)]
+
+    _ = chair.send(change_of_times(chair, id, "17:00", "21:30"))
+    chair.send(reviewed(chair, id, [ann, di]))
+    expect reason_against(chair, id, "18:00", "22:00") is none
+    expect reason_against(chair, id, "18:00", "22:01")
+      == "ann is short of rest, and hasn't consented."
+  })
+}
+
+type Reshuffle = new_department | department_removed | post_lost
+
+test "a session that has lost its quorum has to be seated again first" {
+  play(() => {
+    Committee { chair, ann, di, .. } = hospital(longest_day: none)
+    id = confirmed(chair, [ann, di])
+    stores = copy chair.send(Server.departments.list())[1].department
+    match each(Reshuffle.all) {
+      :new_department =>
+        _ = chair.send(Server.departments.add(departments.Details { name: "Laundry" }))
+      :department_removed => chair.send(Server.departments.remove(Seen.of(stores)))
+      :post_lost => {
+        vacated = departments.Details { ..stores.details, alternate_id: none }
+        _ = chair.send(Server.departments.update(stores.id, Edit.of(stores.details, vacated)))
+      }
+    }
+
+    expect reason_against(chair, id, "11:00", "17:00") is some(reason)
+      and reason.starts_with("The committee has changed")
+  })
+}
+
+test "a session keeps each department's name and each post through a change of times" {
+  play(() => {
+    Committee { chair, ann, di, .. } = hospital(longest_day: none)
+    id = confirmed(chair, [ann, di])
+    kitchen = copy chair.send(Server.departments.list())[0].department
+    (delegate_id, alternate_id) = (kitchen.details.alternate_id, kitchen.details.delegate_id)
+    swapped = departments.Details { name: "Canteen", delegate_id, alternate_id }
+    _ = chair.send(Server.departments.update(kitchen.id, Edit.of(kitchen.details, swapped)))
+    expect reason_against(chair, id, "11:00", "17:00") is none
+    expect bookings(chair)[0].attendees.map(it => "{it.name}, {it.department} {it.post.name}")
+      == ["ann, Kitchen delegate", "di, Stores alternate"]
+  })
+}
+
+test "a session that has started or been canceled keeps its times" with test_tabs {
+  play(() => {
+    Committee { chair, ann, cy, .. } = hospital(longest_day: none)
+    (id, is_canceled) = (propose(chair, 1, "09:30", "17:00"), each(false, true))
+    chair.send(reviewed(chair, id, [ann, cy]))
+    expect reason_against(chair, id, "08:30", "17:00") == "That time has already passed."
+    if is_canceled { chair.send(Server.confirming.cancel(id)) } else { wait(30m) }
+    expect reason_against(chair, id, "11:00", "17:00")
+      == if is_canceled {
+        "That session has been canceled."
+      } else {
+        "It has started, so its times can't be changed."
+      }
+
+    expect not chair.open_tab("/dates/{id}").is_visible("Change the times")
+  })
+}
+
+test "a session's times wait for the chair to review a change, and stay as typed" with test_tabs {
+  play(() => {
+    Committee { chair, ann, di, .. } = hospital(longest_day: none)
+    tab = open_form(chair, confirmed(chair, [ann, di]))
+    tab.type("Starts", "11:00")
+    ann.send(Server.schedule.add(shift(9, "15:00", "16:00")))
+    expect becomes_true(15s, () => tab.has_text(css("dialog"), "ann changed their availability"))
+    wait(1s)
+    tab.click("Save")
+    expect errors(tab)
+      == ["Availability or plans have changed since you opened this. Review it again."]
+    expect typed(tab) == ["11:00", "17:00"] and minutes_left(chair) == (40 - 13) * 60
+
+    tab.click("I've reviewed it again")
+    tab.click("Save")
+    expect tab.count(css("dialog, [role=alert]")) == 0 and minutes_left(chair) == (40 - 10) * 60
+  })
+}
+
+test "a date that a co-chair has just confirmed isn't moved as if it were only proposed" {
+  play(() => {
+    Committee { chair, ann, di, .. } = hospital(longest_day: none)
+    id = nine_to_five(chair, 9)
+    late = change_of_times(chair, id, "11:00", "17:00")
+    chair.send(reviewed(chair, id, [ann, di]))
+    expect chair.send(late) fails e and e.code == "review_again"
   })
 }

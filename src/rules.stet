@@ -114,6 +114,17 @@ fn session_rules(before: State, after: State, edit tx: saved_state.Tx) {
   kept_quorum = tx.keeps_rule("each department has exactly one seat", has_quorum)
   proved require kept_quorum
 
+  // A change of times leaves each post as it was confirmed, even if two people have since swapped.
+  has_posts = all_confirmed(before, after, (id, span, made) => {
+    (before.sessions.get(id) is some(previous) and previous.span != span)
+      or made.seats.all(
+        seat => before.departments.get(seat.department_id)?.holder(seat.post) == seat.person_id
+      )
+  })
+
+  kept_posts = tx.keeps_rule("each person is seated in their own post", has_posts)
+  proved require kept_posts
+
   fits_schedules = all_confirmed(
     before,
     after,
@@ -165,6 +176,20 @@ fn times_rules(before: State, after: State, edit tx: saved_state.Tx) {
 
   kept_in_time = tx.keeps_rule("only times that are still to come are changed", is_in_time)
   proved require kept_in_time
+
+  is_same = all_retimed(before, after, (previous, changed) => {
+    changed.place == previous.place and has_same_people(previous.status, changed.status)
+  })
+
+  kept_same = tx.keeps_rule("a change of times keeps the place and the people", is_same)
+  proved require kept_same
+}
+
+fn has_same_people(previous: Status, changed: Status) -> Bool {
+  :confirmed(earlier) = previous else return changed == previous
+  :confirmed(later) = changed else return false
+  later.seats.map(seat => Seat { ..seat, time_off: [] })
+    == earlier.seats.map(seat => Seat { ..seat, time_off: [] })
 }
 
 // Tests each date or session whose times change, as it was and as it is.
@@ -227,7 +252,8 @@ fn State.holds_one_post(self, person_id: Text?) -> Bool {
 
 fn State.is_within_allowance(self) -> Bool { @charged_minutes <= @terms.allowance_hours * 60 }
 
-// Tests the id, the time and the confirmation of each session that a change confirms or reseats.
+// Tests the id, the time and the confirmation of each session that a change confirms, reseats
+// or gives other times.
 fn all_confirmed(before: State, after: State, holds: fn(Str, Span, Confirmation) -> Bool) -> Bool {
   after.sessions.all_changes(before.sessions, (id, previous, changed) => {
     session = changed else return true
@@ -238,18 +264,19 @@ fn all_confirmed(before: State, after: State, holds: fn(Str, Span, Confirmation)
 }
 
 // Seats are in the order of their departments.
-fn is_quorum(departments: [(Text, Department)], seats: [Seat]) -> Bool {
+pub fn is_quorum(departments: [(Text, Department)], seats: [Seat]) -> Bool {
   claim result
     == (seats.size == departments.size and seats.size > 0 and every i in 0..seats.size {
       seats[i].department_id == departments[i].0
-        and departments[i].1.holder(seats[i].post) == seats[i].person_id
+        and (departments[i].1.delegate_id == seats[i].person_id
+          or departments[i].1.alternate_id == seats[i].person_id)
     })
 
   if departments.is_empty() or seats.size != departments.size { return false }
   for i, (id, department) in departments {
-    if seats[i].department_id != id or department.holder(seats[i].post) != seats[i].person_id {
-      return false
-    }
+    person_id = seats[i].person_id
+    if seats[i].department_id != id { return false }
+    if department.delegate_id != person_id and department.alternate_id != person_id { return false }
   }
 
   true

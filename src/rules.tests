@@ -208,6 +208,44 @@ test "each department has exactly one seat" {
   }
 }
 
+test "each person is seated in their own post" {
+  seats: List<Seat> = [sound().seats[0], seat("laundry", "cy", :alternate)]
+  expect broken_by_confirming(Confirmation { ..sound(), seats })
+    == "each person is seated in their own post"
+}
+
+// A session on the 9th, from 09:00 to 11:00, is to end an hour later. `spoil` then edits it.
+fn broken_by_running_longer(spoil: fn(edit Session)) -> Text? {
+  var before = sample_state()
+  force_confirm(edit before, "new", 9, sound())
+  ann = Seat { ..seat("kitchen", "ann"), time_off: [in_march(9, "10:00", "12:00")] }
+  made = Confirmation { ..sound(), seats: [ann, seat("laundry", "cy")], minutes: 120 }
+  var longer = Session { span: in_march(9, "09:00", "12:00"), place: "", status: :confirmed(made) }
+  spoil(edit longer)
+  broken_by(
+    "chair",
+    db => db.replace_session(
+      "new",
+      before.sessions.get("new") else panic("it was just added"),
+      longer,
+    ),
+    before: before,
+  )
+}
+
+test "a session's new times keep its place and its people, and are charged afresh" {
+  rule = "a change of times keeps the place and the people"
+  expect broken_by_running_longer(_ => {}) is none
+  expect broken_by_running_longer(it => { it.place = "Room 4" }) == rule
+  expect broken_by_running_longer(it => { it.status = :proposed }) == rule
+  expect broken_by_running_longer(it => {
+    if edit it.status is :confirmed(made) { made.seats[1].post = :alternate }
+  }) == rule
+
+  expect broken_by_running_longer(it => { it.status = :confirmed(sound()) })
+    == "nobody seated is away, and their time off is their overlap"
+}
+
 test "nobody seated is away, and only their overlap is charged" {
   kitchen = each(seat("kitchen", "bo", :alternate), seat("kitchen", "ann"))
   expect broken_by_confirming(Confirmation {

@@ -147,24 +147,31 @@ pub fn State.has_clash(self, id: Str, span: Span) -> Bool {
     )
 }
 
-// Returns the times of the confirmed sessions that seat this person.
-pub fn State.sessions_of(self, person_id: Str) -> List<Span> {
-  claim every span in result { @times_seated(person_id).has(span) }
-  claim every span in @times_seated(person_id) { result.has(span) }
+// Returns the times of the confirmed sessions that seat this person, apart from the one with
+// `date_id`. A day is worked out for the times that a date would have, and not those that it
+// leaves.
+pub fn State.sessions_of(self, person_id: Str, date_id: Str) -> List<Span> {
+  claim every span in result { @times_seated(person_id, date_id).has(span) }
+  claim every span in @times_seated(person_id, date_id) { result.has(span) }
 
   // This runs for each person on each date, so it reads the rows without copying them.
   var found = List<Span>()
   for row in @sessions.all() {
     invariant every span in found {
-      any (_, session) in @sessions.entries() { session.span_if_seating(person_id) == span }
+      any (id, session) in @sessions.entries() {
+        id != date_id and session.span_if_seating(person_id) == span
+      }
     }
 
     invariant every (id, session) in @sessions.entries() {
       _rest.rows_left().has(id)
+        or id == date_id
         or if session.span_if_seating(person_id) is some(span) { found.has(span) }
     }
 
-    if row.read(it => it.span_if_seating(person_id)) is some(span) { found.push(span) }
+    if row.read(it => it.span_if_seating(person_id)) is some(span) and row.key() != date_id {
+      found.push(span)
+    }
   }
 
   found
@@ -175,10 +182,11 @@ fn Session.span_if_seating(self, person_id: Str) -> Span? {
   if made.seats.any(seat => seat.person_id == person_id) { @span } else { none }
 }
 
-pub spec fn State.times_seated(self, person_id: Str) -> [Span] {
+pub spec fn State.times_seated(self, person_id: Str, date_id: Str) -> [Span] {
   @sessions.entries()
     .filter(
-      ((_, it)) => it.status is :confirmed(made)
+      ((id, it)) => id != date_id
+        and it.status is :confirmed(made)
         and any seat in made.seats { seat.person_id == person_id }
     )
     .map(((_, it)) => it.span)

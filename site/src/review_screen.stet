@@ -66,9 +66,14 @@ view ReviewScreen(id: Text) at "/dates/{id}" in Shell {
     <TimesDialog
       id={id}
       plan={@plan}
+      reviewed_revision={@reviewed_revision}
       on.change={note_own_change()}
       on.close={@is_changing_times = false}
-    />
+    >
+      if @is_outdated {
+        <OutdatedNotice missed={@missed} on.review={@reviewed_revision = @plan.revision}/>
+      }
+    </TimesDialog>
   }
   <ConsentNotice own_days={@own_days} id={id} span={@plan.span}/>
   <div class="card benches">
@@ -86,11 +91,8 @@ view ReviewScreen(id: Text) at "/dates/{id}" in Shell {
   </div>
 
   <div class="card decision">
-    if @is_outdated and not confirm.running and not @is_confirmed {
-      <div class="alert warning notice" role="alert">
-        <p>{what_changed(@missed)}</p>
-        <button on.click={@reviewed_revision = @plan.revision}>"I've reviewed it again"</button>
-      </div>
+    if @is_outdated and not confirm.running and not @is_confirmed and not @is_changing_times {
+      <OutdatedNotice missed={@missed} on.review={@reviewed_revision = @plan.revision}/>
     }
     <dl>
       <div><dt>"Departments"</dt><dd>"{@seated.size} of {@plan.benches.size}"</dd></div>
@@ -145,6 +147,13 @@ view Heading(id: Text, plan: Review, may_edit: Bool, may_change_times: Bool, on.
   if @is_editing {
     <PlaceDialog id={id} saved={plan.place} on.close={@is_editing = false}/>
   }
+}
+
+view OutdatedNotice(missed: List<Change>, on.review) {
+  <div class="alert warning notice" role="alert">
+    <p>{what_changed(missed)}</p>
+    <button type="button" on.click={on.review()}>"I've reviewed it again"</button>
+  </div>
 }
 
 // The chair's pick comes first, then whoever is already confirmed, and then the usual choice.

@@ -1,4 +1,4 @@
-// The form with which the chair changes a date's times.
+// The form with which the chair changes the times of a date or a session.
 import calls { Edit }
 import editing { Draft }
 import form_state
@@ -9,14 +9,16 @@ import ../../src/review { Review }
 import ./layout { DialogButtons, Field }
 import ./wording
 
+// `children` is the screen's notice that its review is out of date, which this dialog would cover.
 // `on.change` is called after a save that made a difference.
-pub view TimesDialog(id: Text, plan: Review, on.change, on.close) {
+pub view TimesDialog(id: Text, plan: Review, reviewed_revision: Int, children: view(), on.change, on.close) {
   live saved = Times { starts: spans.time_of(plan.span.from), ends: spans.time_of(plan.span.to) }
+  live is_session = not plan.confirmed_ids.is_empty()
   var draft = Draft.of(@saved)
 
   fn save(change: Edit<Times>) {
     is_different = form_state.typed(change) != @saved
-    await Server.retiming.save(id, change)
+    await Server.retiming.save(id, reviewed_revision, change)
     if is_different { await on.change() }
     await on.close()
   }
@@ -31,6 +33,7 @@ pub view TimesDialog(id: Text, plan: Review, on.change, on.close) {
         <Field label="Starts" type="time" value={edit @draft.starts} required autofocus/>
         <Field label="Ends" type="time" value={edit @draft.ends} required/>
       </div>
+      if @is_session { children() }
       <DialogButtons on.cancel={on.close()}/>
     </form>
   </dialog.Dialog>
