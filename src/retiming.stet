@@ -3,6 +3,7 @@ import calls { Edit }
 import time { TimeOfDay }
 import server/backend { Staff, Tx }
 import ../share/spans { Span }
+import ./access
 import ./confirming
 import ./planning
 import ./state { Confirmation, Seat, Session, State }
@@ -22,6 +23,24 @@ pub fn refusal(db: State, session: Session, now: Moment) -> Text? {
   }
 
   none
+}
+
+// What a session would be charged, as things stand at `revision`.
+pub data Quote { minutes: Int, revision: Int }
+
+// It doesn't say whether the times would be accepted, which saving them does.
+export query quote(_: Staff, db: State, id: Text, times: Times) -> Quote {
+  session = planning.find_session(db, id)
+  span = on_same_day(session.span, times)
+
+  // Saving the times that it has changes nothing, even if someone's shifts have changed.
+  if span == session.span {
+    return Quote { minutes: session.charge(), revision: db.revision }
+  }
+
+  minutes = session.seats()
+    .sum(seat => spans.total_minutes(access.availability(db, seat.person_id, span).time_off))
+  Quote { minutes, revision: db.revision }
 }
 
 // `revision` is the one that the chair reviewed. Only a session needs it to be the latest, since

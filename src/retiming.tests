@@ -1,6 +1,6 @@
 import calls { Seen }
 import test_tabs { BrowserTab, css }
-import server/scenarios { TestClient, becomes_true, wait }
+import server/scenarios { TestClient, becomes_true, kill, start, wait }
 import ../share/schedules { away, shift }
 import ../share/spans { clock, in_march, march }
 import ./confirming
@@ -28,6 +28,8 @@ fn open_form(chair: TestClient, id: Str) -> BrowserTab {
 
 fn typed(tab: BrowserTab) -> List<Text> { [tab.value("Starts"), tab.value("Ends")] }
 
+fn charges(tab: BrowserTab) -> List<Text> { tab.texts(css("dialog dd")) }
+
 fn errors(tab: BrowserTab) -> List<Text> {
   tab.texts(css("dialog .field-error, dialog .form-error"))
 }
@@ -44,7 +46,7 @@ test "a date that starts later keeps its place and its link, and is ranked again
       == [(ninth, some(360)), (tenth, some(360))]
 
     tab = open_form(chair, tenth)
-    expect typed(tab) == ["09:00", "17:00"]
+    expect typed(tab) == ["09:00", "17:00"] and charges(tab).is_empty()
     tab.type("Starts", "13:00")
     tab.click("Save")
     expect tab.count(css("dialog, .alert")) == 0
@@ -210,6 +212,80 @@ fn reason_against(chair: TestClient, id: Str, starts: Str, ends: Str) -> Text? {
   none
 }
 
+fn letter(chair: TestClient, times: Str) -> List<Text> {
+  tab = chair.open_tab("/sessions")
+  tab.click("Time-off request for Tue, Mar 9, {times}")
+  tab.texts(css(".letter"))
+}
+
+test "a session starts later with the same people, and the request and the ledger follow"
+    with test_tabs {
+  set_time_limit(2m)
+  play(() => {
+    Committee { chair, ann, bo, di, .. } = hospital(longest_day: none)
+    tab = open_form(chair, confirmed(chair, [ann, di]))
+    expect charges(tab) == ["13 h", "13 h"]
+    tab.type("Starts", "11:00")
+    expect charges(tab) == ["13 h", "9 h"] and minutes_left(chair) == 27 * 60
+    tab.set_network(each(:ok, :lost_reply(1)))
+    tab.click("Save")
+    expect becomes_true(45s, () => tab.count(css("dialog")) == 0)
+    tab.close()
+
+    for is_restarted in [false, true] {
+      if is_restarted {
+        kill()
+        start([])
+      }
+
+      list = bo.open_tab("/sessions")
+      expect list.texts(css(".session-heading p")) == ["11 AM – 5 PM"]
+      expect list.texts(css(".released strong")) == ["ann", "di"]
+      expect list.count(css(".alert, .attention")) == 0
+
+      list.visit("/hours")
+      expect list.is_visible("31 h left of 40 h")
+      expect list.texts(css("tbody td")) == [
+        "Mar 9, 2027", "ann", "Kitchen", "11 AM – 3 PM", "Booked", "4 h",
+        "Mar 9, 2027", "di", "Stores", "11 AM – 4 PM", "Booked", "5 h",
+      ]
+
+      expect letter(chair, "11 AM – 5 PM") == [
+        "Please release these members from work for the bargaining session on Tuesday, March 9, 2027: - ann, Kitchen: 11 AM – 3 PM (4 h) - di, Stores: 11 AM – 4 PM (5 h) That uses 9 h of the committee's paid allowance. Chair for the bargaining committee",
+      ]
+    }
+  })
+}
+
+test "a session's times can't be saved until their charge is shown" with test_tabs {
+  play(() => {
+    Committee { chair, ann, di, .. } = hospital(longest_day: none)
+    tab = open_form(chair, confirmed(chair, [ann, di]))
+    tab.set_network(:offline)
+    tab.type("Starts", "11:00")
+    expect charges(tab) == ["13 h", "…"] and tab.is_disabled("Save")
+    expect becomes_true(45s, () => tab.count(css("dialog [role=alert]")) == 1)
+    tab.set_network(:ok)
+    expect becomes_true(45s, () => charges(tab) == ["13 h", "9 h"])
+
+    tab.type("Ends", "11:00")
+    expect charges(tab) == ["13 h", "…"]
+    tab.click("Save")
+    expect errors(tab) == ["A session can't end at the time that it starts."]
+  })
+}
+
+test "the times that a session has are quoted at its charge, even if shifts have changed" {
+  play(() => {
+    Committee { chair, ann, di, .. } = hospital(longest_day: none)
+    id = confirmed(chair, [ann, di])
+    ann.send(Server.schedule.add(shift(9, "15:00", "16:00")))
+    same = Times { starts: clock("09:00"), ends: clock("17:00") }
+    expect chair.send(Server.retiming.quote(id, same)).minutes == 13 * 60
+    expect reason_against(chair, id, "09:00", "17:00") is none and minutes_left(chair) == 27 * 60
+  })
+}
+
 test "a session can't be moved onto another, or to the times of a proposed date" {
   play(() => {
     Committee { chair, ann, cy, .. } = hospital(longest_day: none)
@@ -339,8 +415,10 @@ test "a session's times wait for the chair to review a change, and stay as typed
     Committee { chair, ann, di, .. } = hospital(longest_day: none)
     tab = open_form(chair, confirmed(chair, [ann, di]))
     tab.type("Starts", "11:00")
+    expect charges(tab) == ["13 h", "9 h"]
     ann.send(Server.schedule.add(shift(9, "15:00", "16:00")))
     expect becomes_true(15s, () => tab.has_text(css("dialog"), "ann changed their availability"))
+    expect becomes_true(15s, () => charges(tab) == ["13 h", "10 h"])
     wait(1s)
     tab.click("Save")
     expect errors(tab)

@@ -19,6 +19,7 @@ pub data Review {
   benches: List<Bench>,
   preference: Preference,
   confirmed_ids: List<Text>,  // Who attends, if it has been confirmed before.
+  charge: Int?,  // What it's charged, if it has been confirmed.
   minutes_available: Int,     // This includes what the session is already charged.
   refusal: Text?,             // Why it can't be confirmed, whoever is seated.
   can_change_times: Bool,
@@ -41,6 +42,7 @@ export query of(_: User, db: State, now: Now, id: Text) -> Review {
     benches: planning.benches(db, id, session.span),
     preference: db.terms.preference,
     confirmed_ids: session.seats().map(seat => copy seat.person_id),
+    charge: if session.status is :confirmed(made) { made.minutes } else { none },
     minutes_available: db.minutes_left() + session.charge(),
     refusal: planning.refusal(db, id, session, now),
     can_change_times: retiming.refusal(db, session, now) is none,

@@ -78,9 +78,9 @@ view NavLink(href: Href, sections: List<Text>, children: view()) {
 // the div.
 pub view Field(label: Str, ...input) {<div><label>{label} <input .../></label></div>}
 
-pub view DialogButtons(on.cancel) {
+pub view DialogButtons(can_save: Bool = true, on.cancel) {
   <footer>
     <button type="button" on.click={on.cancel()}>"Cancel"</button>
-    <button class="primary">"Save"</button>
+    <button class="primary" disabled={not can_save}>"Save"</button>
   </footer>
 }

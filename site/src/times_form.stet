@@ -3,6 +3,7 @@ import calls { Edit }
 import editing { Draft }
 import form_state
 import widgets/dialog
+import ../../share/durations
 import ../../share/spans
 import ../../src/retiming { Times }
 import ../../src/review { Review }
@@ -13,8 +14,13 @@ import ./wording
 // `on.change` is called after a save that made a difference.
 pub view TimesDialog(id: Text, plan: Review, reviewed_revision: Int, children: view(), on.change, on.close) {
   live saved = Times { starts: spans.time_of(plan.span.from), ends: spans.time_of(plan.span.to) }
-  live is_session = not plan.confirmed_ids.is_empty()
   var draft = Draft.of(@saved)
+  live quote = Server.retiming.quote(id, @draft.value() else @saved)
+
+  // Other times have no charge to wait for, and pressing Save says what's wrong with them.
+  live has_length = @draft.value() is some(typed) and typed.starts != typed.ends
+  live new_charge = if @has_length and @quote is some(it) and it.revision >= plan.revision { some(it.minutes) } else { none }
+  live is_waiting = plan.charge is not none and @has_length and @new_charge is none
 
   fn save(change: Edit<Times>) {
     is_different = form_state.typed(change) != @saved
@@ -33,8 +39,16 @@ pub view TimesDialog(id: Text, plan: Review, reviewed_revision: Int, children: v
         <Field label="Starts" type="time" value={edit @draft.starts} required autofocus/>
         <Field label="Ends" type="time" value={edit @draft.ends} required/>
       </div>
-      if @is_session { children() }
-      <DialogButtons on.cancel={on.close()}/>
+      if plan.charge is some(charge) {
+        <dl aria-live="polite">
+          <div><dt>"Present charge"</dt><dd>{durations.text(charge)}</dd></div>
+          <div><dt>"New charge"</dt><dd>{@new_charge.map(durations.text) else "…"}</dd></div>
+        </dl>
+        if @quote.failure is some(error) { <p class="danger" role="alert">{error.message}</p> }
+        <p class="muted">"It stays confirmed, with the same people."</p>
+        children()
+      }
+      <DialogButtons can_save={not @is_waiting} on.cancel={on.close()}/>
     </form>
   </dialog.Dialog>
 }
