@@ -65,6 +65,7 @@ export mutation save(
   if session.status is :confirmed(_) {
     confirming.check_reviewed(db, revision)
     changed.status = :confirmed(confirmation_for(db, id, session, span))
+    changed.was = session.span
   }
 
   db.replace_session(id, session, changed)

@@ -3,6 +3,7 @@ import test_tabs { BrowserTab, css }
 import server/scenarios { TestClient, becomes_true, kill, start, wait }
 import ../share/schedules { away, shift }
 import ../share/spans { clock, in_march, march }
+import ./account { signed_in }
 import ./confirming
 import ./consent
 import ./dates { Offer }
@@ -241,10 +242,10 @@ test "a session starts later with the same people, and the request and the ledge
       list = bo.open_tab("/sessions")
       expect list.texts(css(".session-heading p")) == ["11 AM – 5 PM"]
       expect list.texts(css(".released strong")) == ["ann", "di"]
-      expect list.count(css(".alert, .attention")) == 0
+      expect list.count(css(".alert, .attention")) == 0 and list.is_visible("Was 9 AM – 5 PM")
 
       list.visit("/hours")
-      expect list.is_visible("31 h left of 40 h")
+      expect list.is_visible("31 h left of 40 h") and not list.has_text(css("main"), "Was")
       expect list.texts(css("tbody td")) == [
         "Mar 9, 2027", "ann", "Kitchen", "11 AM – 3 PM", "Booked", "4 h",
         "Mar 9, 2027", "di", "Stores", "11 AM – 4 PM", "Booked", "5 h",
@@ -254,6 +255,63 @@ test "a session starts later with the same people, and the request and the ledge
         "Please release these members from work for the bargaining session on Tuesday, March 9, 2027: - ann, Kitchen: 11 AM – 3 PM (4 h) - di, Stores: 11 AM – 4 PM (5 h) That uses 9 h of the committee's paid allowance. Chair for the bargaining committee",
       ]
     }
+  })
+}
+
+fn save_times(tab: BrowserTab, id: Str, starts: Str, ends: Str) {
+  tab.visit("/dates/{id}")
+  tab.click("Change the times")
+  tab.type("Starts", starts)
+  tab.type("Ends", ends)
+  tab.click("Save")
+  expect tab.count(css("dialog")) == 0
+  tab.visit("/sessions")
+}
+
+test "a session is marked with its times before the latest change" with test_tabs {
+  play(() => {
+    Committee { chair, ann, di, .. } = hospital(longest_day: none)
+    (id, tab) = (confirmed(chair, [ann, di]), chair.open_tab("/sessions"))
+    expect tab.count(css(".was")) == 0
+    for _ in 0..2 {
+      save_times(tab, id, "11:00", "17:00")
+      expect tab.texts(css(".was, .cost strong")) == ["Was 9 AM – 5 PM", "9 h"]
+    }
+
+    save_times(tab, id, "16:00", "20:00")
+    expect tab.texts(css(".was, .cost strong, h4"))
+      == ["Was 11 AM – 5 PM", "0 h", "Nobody needs time off"]
+    save_times(tab, id, "08:00", "17:00")
+    expect tab.texts(css(".was, .cost strong")) == ["Was 4 PM – 8 PM", "15 h"]
+    expect minutes_left(chair) == 25 * 60
+
+    chair.send(reviewed(chair, id, [ann, di]))
+    tab.click("Cancel Tue, Mar 9, 8 AM – 5 PM")
+    tab.click("Cancel it")
+    expect tab.texts(css(".badge")) == ["Was 4 PM – 8 PM", "Canceled"]
+    expect minutes_left(chair) == 40 * 60
+    expect reason_against(chair, id, "09:00", "17:00") == "That session has been canceled."
+  })
+}
+
+test "a session runs on past midnight, and is marked until it starts" with test_tabs {
+  set_time_limit(2m)
+  play(() => {
+    Committee { chair, ann, cy, .. } = hospital(longest_day: none)
+    (id, tab) = (confirmed(chair, [ann, cy], "18:00", "22:00"), chair.open_tab("/sessions"))
+    expect tab.texts(css(".cost strong")) == ["0 h"]
+    save_times(tab, id, "18:00", "01:00")
+    expect tab.texts(css(".session-heading h3, .session-heading p, .was"))
+      == ["Tuesday, March 9, 2027", "6 PM – 1 AM the next day", "Was 6 PM – 10 PM"]
+    expect tab.texts(css(".cost strong, .released strong, .time-off"))
+      == ["2 h", "cy", "11 PM – 1 AM · 2 h"]
+
+    tab.close()
+    wait(24h * 8 + 8h + 59m)
+    expect bookings(signed_in("chair"))[0].was == in_march(9, "18:00", "22:00")
+    wait(1m)
+    started = signed_in("chair").open_tab("/sessions")
+    expect started.count(css(".held .card")) == 1 and started.count(css(".was")) == 0
   })
 }
 

@@ -25,6 +25,7 @@ pub data Attendee {
 pub data Booking {
   key id: Text,
   span: Span,
+  was: Span?,  // Its earlier times, if they were changed after it was confirmed, until it starts.
   place: Text,
   stage: Stage,
   attendees: List<Attendee>,
@@ -48,7 +49,8 @@ export query list(_: User, db: State, now: Now) -> List<Booking> {
   db.sessions.all()
     .to_list()
     .filter_map(
-      ((id, session)) => stage_of(session, present).map(stage => booking(db, id, session, stage))
+      ((id, session)) => stage_of(session, present)
+        .map(stage => booking(db, id, session, stage, present))
     )
     .sorted_by(it => it.span.from)
 }
@@ -80,7 +82,7 @@ fn stage_of(session: Session, present: Present) -> Stage? {
   }
 }
 
-fn booking(db: State, id: Str, session: Session, stage: Stage) -> Booking {
+fn booking(db: State, id: Str, session: Session, stage: Stage, present: Present) -> Booking {
   claim result.id == id and shows(result, session)
   claim result.span == session.span and marks_rest(db, result, stage is :upcoming)
 
@@ -100,6 +102,7 @@ fn booking(db: State, id: Str, session: Session, stage: Stage) -> Booking {
   Booking {
     id,
     span: session.span,
+    was: if present.has_reached(session.span.from) { none } else { session.was },
     place: lines.flatten(session.place),
     stage,
     attendees,

@@ -90,7 +90,12 @@ pub data Confirmation { seats: List<Seat>, minutes: Size, reviewed_revision: Int
 
 pub type Status = proposed | confirmed(Confirmation) | canceled
 
-pub data Session { span: Span, place: Place, status: Status }
+pub data Session {
+  span: Span,
+  place: Place,
+  status: Status,
+  was: Span? = none,  // Its times before the latest change, if that came after it was confirmed.
+}
 
 pub fn Session.charge(self) -> Size {
   claim match @status {

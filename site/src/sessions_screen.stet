@@ -50,6 +50,9 @@ view BookingCard(booking: Booking, me: Me, own_days: [OwnDay]) {
   <li class="card stack">
     <div class="row">
       <SessionHeading span={booking.span} place={booking.place}/>
+      if booking.was is some(earlier) {
+        <span class="badge warning was">"Was {wording.times_and_place(earlier, "")}"</span>
+      }
       if booking.stage is :canceled {
         <span class="badge danger end">"Canceled"</span>
       } else {
