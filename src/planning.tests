@@ -3,8 +3,10 @@
 //
 // The model is written from NOTES.md, and has to use none of the server's code. Its times are
 // minutes since March 1 began.
+import calls { Edit }
 import server/scenarios { TestClient, kill, start, wait }
 import ../share/schedules { Details, shift }
+import ../share/spans { Span, march }
 import ./account
 import ./agreement { Start }
 import ./confirming
@@ -13,6 +15,7 @@ import ./dates
 import ./fixtures { Committee, committee, propose, set_limits, set_terms }
 import ./hours { Balance }
 import ./main { play }
+import ./retiming { Times }
 import ./review
 import ./schedule
 import ./sessions
@@ -27,12 +30,27 @@ table Member | starts: Int | length: Int {
   di         | 690         | 450
 }
 
-// The first two overlap, and the last runs past midnight.
+// The dates, with the times that they begin with. The first two overlap, and the last runs past
+// midnight.
 table Slot  | starts: Str | ends: Str | from: Int | to: Int {
   morning   | "09:30"     | "12:00"   | 570       | 720
   midday    | "11:00"     | "13:00"   | 660       | 780
   afternoon | "13:00"     | "16:00"   | 780       | 960
   night     | "21:00"     | "01:00"   | 1260      | 1500
+}
+
+data Period { from: Int, to: Int }
+
+fn Slot.period(self) -> Period { Period { from: @from, to: @to } }
+
+// How far a change of times moves each end. The last gives the morning the times of midday.
+table Move | start_by: Int | end_by: Int {
+  same     | 0             | 0
+  later    | 120           | 0
+  earlier  | -90           | 0
+  longer   | 0             | 180
+  shorter  | 0             | -60
+  both     | 90            | 60
 }
 
 table Zone | title: Str         | offset: Int {
@@ -62,6 +80,8 @@ type Step =
   | wait_two_hours
   | restart
   | about_rest(RestStep)
+  | review_and_move(Slot, Move)
+  | move_on_last_review(Slot, Move)
 
 // A consent can be to less than the day, as from a screen that's out of date.
 type RestStep =
@@ -78,6 +98,7 @@ table Limits | longest_day: Int? | rest_hours: Int {
 
 type Steps = List<Step> where 8 <= it.size <= 20
 type StepsWithRest = List<(RestStep, Step)> where 5 <= it.size <= 12
+type StepsWithMoves = List<(Slot, Move, Step)> where 5 <= it.size <= 12
 
 const allowance = 360
 
@@ -90,16 +111,21 @@ data Model {
   charges: Map<Slot, Int> = Map(),
   canceled: List<Slot> = [],
   is_review_current: Bool = false,
-  agreed: List<(Slot, Text)> = [],
+  agreed: List<(Slot, Period, Text)> = [],
   limits: Limits = :off,
   seatings: Map<Slot, Seating> = Map(),
   consents: Map<(Member, Slot), Int> = Map(),
+  moved: Map<Slot, Period> = Map(),
+  was: Map<Slot, Period> = Map(),
 }
 
-fn overlap(a: Slot, b: Slot) -> Bool { max(a.from, b.from) < min(a.to, b.to) }
+fn Model.times(self, slot: Slot) -> Period { @moved.get(slot) else slot.period() }
+fn Model.in_order(self) -> List<Slot> { Slot.all.sorted_by(slot => @times(slot).from) }
+
+fn overlap(a: Period, b: Period) -> Bool { max(a.from, b.from) < min(a.to, b.to) }
 
 fn Model.is_away(self, member: Member, slot: Slot) -> Bool {
-  @absences.any(((who, when)) => who == member and overlap(when, slot))
+  @absences.any(((who, when)) => who == member and overlap(when.period(), @times(slot)))
 }
 
 fn Model.is_at_work(self, member: Member, minute: Int) -> Bool {
@@ -108,9 +134,8 @@ fn Model.is_at_work(self, member: Member, minute: Int) -> Bool {
 }
 
 fn Model.minutes_at_work(self, member: Member, slot: Slot) -> Int {
-  List
-    .filled_by(slot.to - slot.from, i => slot.from + i)
-    .count(minute => @is_at_work(member, minute))
+  Period { from, to } = @times(slot)
+  List.filled_by(to - from, i => from + i).count(minute => @is_at_work(member, minute))
 }
 
 // Every time here is on a quarter of an hour, so this walks from `edge` by those, and returns the
@@ -120,7 +145,8 @@ fn Model.furthest(self, member: Member, edge: Int, step: Int) -> Int {
   while (minute - found).abs() < @limits.rest_hours * 60 and (found - edge).abs() < 3 * 1440 {
     minute += step
     is_seated = @seatings.any(
-      (slot, seating) => people_in(seating).has(member) and slot.from <= minute < slot.to
+      (slot, seating) => people_in(seating).has(member)
+        and @times(slot).from <= minute < @times(slot).to
     )
     if is_seated or @is_at_work(member, minute) { found = minute }
   }
@@ -131,8 +157,9 @@ fn Model.furthest(self, member: Member, edge: Int, step: Int) -> Int {
 // Returns their day's length if they're short of rest.
 fn Model.long_day(self, member: Member, slot: Slot) -> Int? {
   longest = try @limits.longest_day
-  length = @furthest(member, slot.to - 15, 15) + 15 - @furthest(member, slot.from, -15)
-  if length <= longest * 60 or @minutes_at_work(member, slot) == slot.to - slot.from { return none }
+  Period { from, to } = @times(slot)
+  length = @furthest(member, to - 15, 15) + 15 - @furthest(member, from, -15)
+  if length <= longest * 60 or @minutes_at_work(member, slot) == to - from { return none }
   min(length, 48 * 60 + 1)
 }
 
@@ -170,7 +197,7 @@ fn Model.follow_rest(edit self, step: RestStep) -> Bool {
 fn Model.is_open(self, slot: Slot) -> Bool {
   not @started.has(slot)
     and not @canceled.has(slot)
-    and not @charges.any((other, _) => other != slot and overlap(other, slot))
+    and not @charges.any((other, _) => other != slot and overlap(@times(other), @times(slot)))
 }
 
 fn Model.confirm(edit self, slot: Slot, seating: Seating) -> Bool {
@@ -183,23 +210,51 @@ fn Model.confirm(edit self, slot: Slot, seating: Seating) -> Bool {
   true
 }
 
+// A session is put at its new times, and then confirmed again with the same people.
+fn Model.move(edit self, slot: Slot, move: Move) -> Bool {
+  if @started.has(slot) or @canceled.has(slot) { return false }
+  if move is :same { return true }
+
+  previous = @times(slot)
+  (from, end) =
+    ((previous.from + move.start_by).floor_mod(1440), (previous.to + move.end_by).floor_mod(1440))
+  wanted = Period { from, to: if end < from { end + 1440 } else { end } }
+  if end == from or from <= @utc_time + @zone.offset { return false }
+  if @started.any(other => from <= @times(other).from) { return false }
+  if Slot.all.any(other => @times(other) == wanted and not @canceled.has(other)) { return false }
+
+  var next = copy self
+  next.moved[slot] = wanted
+  if @seatings.get(slot) is some(seating) {
+    if not next.confirm(slot, seating) { return false }
+    next.was[slot] = previous
+  }
+
+  self = Model { ..next, is_review_current: false }
+  true
+}
+
 // Returns what a zone would start, and the word that the chair is shown beside each.
-fn Model.started_by(self, zone: Zone) -> List<(Slot, Text)> {
-  Slot.all
-    .filter(slot => not @started.has(slot) and slot.from <= @utc_time + zone.offset)
+fn Model.started_by(self, zone: Zone) -> List<(Slot, Period, Text)> {
+  @in_order()
+    .filter(slot => not @started.has(slot) and @times(slot).from <= @utc_time + zone.offset)
     .map(slot => {
-      if @canceled.has(slot) { return (slot, "canceled") }
-      (slot, if @charges.has(slot) { "confirmed" } else { "proposed" })
+      if @canceled.has(slot) { return (slot, @times(slot), "canceled") }
+      (slot, @times(slot), if @charges.has(slot) { "confirmed" } else { "proposed" })
     })
 }
 
 // Returns whether the server should accept the step.
 fn Model.follow(edit self, step: Step) -> Bool {
-  if step is :review | :review_and_confirm(_, _) { @is_review_current = true }
+  if step is :review | :review_and_confirm(_, _) | :review_and_move(_, _) {
+    @is_review_current = true
+  }
+
   if step is :ask_about_zone(zone) | :ask_and_set_zone(zone) { @agreed = @started_by(zone) }
   match step {
     :review | :ask_about_zone(_) | :restart => return true
     :about_rest(change) => return @follow_rest(change)
+    :review_and_move(slot, move) | :move_on_last_review(slot, move) => return @move(slot, move)
     :review_and_confirm(slot, seating) => if not @confirm(slot, seating) { return false }
     :confirm_on_last_review(slot) => if not @confirm(slot, :alternates) { return false }
     :cancel(slot) => {
@@ -218,7 +273,8 @@ fn Model.follow(edit self, step: Step) -> Bool {
   }
 
   if step is not :wait_two_hours { @is_review_current = false }
-  @started = Slot.all.filter(slot => @started.has(slot) or slot.from <= @utc_time + @zone.offset)
+  @started =
+    Slot.all.filter(slot => @started.has(slot) or @times(slot).from <= @utc_time + @zone.offset)
   true
 }
 
@@ -233,7 +289,7 @@ fn Model.ranking(self) -> List<(Int, Slot)> {
     }
   }
 
-  costs.sorted_by(((cost, slot)) => (cost, slot.from))
+  costs.sorted_by(((cost, slot)) => (cost, @times(slot).from))
 }
 
 // The real server's side. Its lists are in the order of Member and of Slot.
@@ -248,6 +304,23 @@ data Scene {
 fn Scene.confirm(self, slot: Slot, seating: Seating) {
   ids = people_in(seating).map(member => copy @members[Int(member)].send(Server.account.me()).id)
   @chair.send(Server.confirming.confirm(@date_ids[Int(slot)], @reviewed_revision, ids))
+}
+
+fn period_of(span: Span) -> Period {
+  midnight = spans.whole_day(march(1)).from
+  Period { from: span.from - midnight, to: span.to - midnight }
+}
+
+fn Scene.move(self, slot: Slot, move: Move) {
+  id = @date_ids[Int(slot)]
+  span = @chair.send(Server.review.of(id)).span
+  (starts, ends) = (spans.time_of(span.from + move.start_by), spans.time_of(span.to + move.end_by))
+  wanted = Times { starts, ends }
+  quoted = @chair.send(Server.retiming.quote(id, wanted)).minutes
+  _ = @chair.send(
+    Server.retiming.save(id, @reviewed_revision, Edit.of(retiming.times_of(span), wanted))
+  )
+  expect quoted == (@chair.send(Server.review.of(id)).charge else 0)
 }
 
 fn Scene.day_shown(self, member: Member, slot: Slot) -> Int? {
@@ -269,7 +342,7 @@ fn Scene.follow_rest(self, step: RestStep) {
 }
 
 fn Scene.follow(edit self, step: Step) {
-  if step is :review | :review_and_confirm(_, _) {
+  if step is :review | :review_and_confirm(_, _) | :review_and_move(_, _) {
     @reviewed_revision = @chair.send(Server.review.of(@date_ids[0])).revision
   }
 
@@ -290,6 +363,7 @@ fn Scene.follow(edit self, step: Step) {
     :ask_and_set_zone(zone) | :set_zone_on_last_answer(zone) =>
       set_terms(@chair, hours: allowance / 60, zone: zone.title, agreed: @agreed)
     :about_rest(change) => @follow_rest(change)
+    :review_and_move(slot, move) | :move_on_last_review(slot, move) => @move(slot, move)
     :wait_two_hours => wait(2h)
     :restart => {
       kill()
@@ -299,8 +373,8 @@ fn Scene.follow(edit self, step: Step) {
 }
 
 fn Scene.compare(self, model: Model) {
-  expect @agreed.map(it => (copy it.id, Text(it.standing.name)))
-    == model.agreed.map(((slot, word)) => (copy @date_ids[Int(slot)], copy word))
+  expect @agreed.map(it => (copy it.id, period_of(it.span), Text(it.standing.name)))
+    == model.agreed.map(((slot, times, word)) => (copy @date_ids[Int(slot)], times, copy word))
 
   ranked = @chair.send(Server.dates.ranking()).ranked
   expect ranked.map(it => (it.minutes, copy it.id))
@@ -308,15 +382,30 @@ fn Scene.compare(self, model: Model) {
 
   booked = @chair.send(Server.sessions.list()).filter(it => it.stage is not :canceled)
   expect booked.map(it => (copy it.id, it.minutes, it.stage is :held))
-    == Slot.all.filter_map(slot => {
+    == model.in_order().filter_map(slot => {
       some((copy @date_ids[Int(slot)], try model.charges.get(slot), model.started.has(slot)))
     })
 
-  expect booked.map(it => it.attendees.map(person => person.lacks_rest))
-    == Slot.all.filter_map(slot => {
+  expect booked.map(it => it.attendees.map(person => (Text(person.name), person.lacks_rest)))
+    == model.in_order().filter_map(slot => {
       seated = people_in(try model.seatings.get(slot))
-      some(seated.map(member => not model.started.has(slot) and model.lacks_rest(member, slot)))
+      some(
+        seated.map(
+          member => (
+            Text(member.name),
+            not model.started.has(slot) and model.lacks_rest(member, slot),
+          )
+        )
+      )
     })
+
+  expect booked.map(it => it.was.map(period_of))
+    == model.in_order()
+      .filter(slot => model.charges.has(slot))
+      .map(slot => if model.started.has(slot) { none } else { copy model.was.get(slot) })
+
+  expect @date_ids.map(id => period_of(@chair.send(Server.review.of(id)).span))
+    == Slot.all.map(slot => model.times(slot))
 
   for member in Member.all {
     own_days = @members[Int(member)].send(Server.consent.mine())
@@ -365,6 +454,29 @@ test "it agrees about rest and consent too" (limits: Limits, pairs: StepsWithRes
   var steps: List<Step> = [:about_rest(:set_limits(limits))]
   for (first, second) in pairs { steps.extend([Step.about_rest(first), second]) }
   compare_over(steps)
+}
+
+test "it agrees about changes of times too" (limits: Limits, triples: StepsWithMoves) {
+  set_time_limit(2m)
+  var steps: List<Step> = [
+    :review_and_confirm(:afternoon, :delegates),
+    :about_rest(:set_limits(limits)),
+  ]
+  for (slot, move, other) in triples { steps.extend([Step.review_and_move(slot, move), other]) }
+  compare_over(steps)
+}
+
+test "a zone isn't changed on an answer that gave a date's earlier times" {
+  compare_over([
+    :ask_about_zone(:east),
+    :review_and_move(:morning, :shorter),
+    :set_zone_on_last_answer(:east),
+    :ask_and_set_zone(:east),
+    :ask_and_set_zone(:west),
+    :review_and_move(:midday, :later),
+    :review_and_move(:afternoon, :earlier),
+    :review_and_move(:afternoon, :earlier),
+  ])
 }
 
 test "a second session outgrows a consent, until it's canceled" {

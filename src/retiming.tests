@@ -1,4 +1,5 @@
 import calls { Seen }
+import tasks
 import test_tabs { BrowserTab, css }
 import server/scenarios { TestClient, becomes_true, kill, start, wait }
 import ../share/schedules { away, shift }
@@ -496,5 +497,84 @@ test "a date that a co-chair has just confirmed isn't moved as if it were only p
     late = change_of_times(chair, id, "11:00", "17:00")
     chair.send(reviewed(chair, id, [ann, di]))
     expect chair.send(late) fails e and e.code == "review_again"
+  })
+}
+
+test "a change of times can flag another session, which keeps its people and its charge" {
+  play(() => {
+    Committee { chair, ann, di, .. } = hospital()
+    (_, evening) =
+      (confirmed(chair, [ann, di], "05:00", "08:00"), confirmed(chair, [ann, di], "17:00", "19:00"))
+    expect reason_against(chair, evening, "17:00", "20:00")
+      == "ann is short of rest, and hasn't consented."
+
+    // Both consent while the longest day is shorter, and only for the evening.
+    set_limits(chair, 13)
+    for person in [ann, di] { person.send(Server.consent.give(evening, 15 * 60)) }
+    set_limits(chair, 14)
+    expect flagged_for_rest(chair) == [[], []]
+    expect reason_against(chair, evening, "17:00", "20:00") is none
+    expect flagged_for_rest(chair) == [["ann", "di"], []]
+    expect bookings(chair).map(it => (it.span, it.minutes, it.attendees.size))
+      == [(in_march(9, "05:00", "08:00"), 60, 2), (in_march(9, "17:00", "20:00"), 0, 2)]
+  })
+}
+
+// ## Races and crashes
+
+test "of two sessions that race for the same hour, only one gets it" {
+  play(() => {
+    Committee { chair, ann, cy, .. } = hospital(longest_day: none)
+    (early, late) =
+      (confirmed(chair, [ann, cy], "09:00", "11:00"), confirmed(chair, [ann, cy], "12:00", "14:00"))
+    racing = [
+      change_of_times(chair, early, "09:00", "12:00"),
+      change_of_times(chair, late, "11:00", "14:00"),
+    ]
+    replies = simulate(only: [], () => tasks.map_index(2, i => chair.post_call(racing[i])))
+    expect replies.map(it => it.status()).sorted() == [200, 400]
+    expect bookings(chair).map(it => it.minutes)
+      == replies.map(it => if it.status() == 200 { 180 } else { 120 })
+    expect minutes_left(chair) == 35 * 60
+  })
+}
+
+test "an absence that races a change of times either stops it or flags it" {
+  play(() => {
+    Committee { chair, ann, di, .. } = hospital(longest_day: none)
+    change = change_of_times(chair, confirmed(chair, [ann, di]), "09:00", "20:00")
+    absence =
+      Server.schedule.add(schedules.Details { ..shift(9, "18:00", "20:00"), kind: :absence })
+    replies = simulate(only: [], () => tasks.map_index(2, i => if i == 0 {
+      chair.post_call(change)
+    } else {
+      ann.post_call(absence)
+    }))
+
+    expect replies[1].status() == 200
+    booking = copy bookings(chair)[0]
+    if replies[0].status() == 200 {
+      expect booking.problems == ["ann is now away."]
+    } else {
+      expect replies[0].text_at("code") == "review_again"
+      expect booking.problems.is_empty() and booking.span == in_march(9, "09:00", "17:00")
+    }
+  })
+}
+
+test "a change of times is saved whole or not at all, whatever goes wrong" {
+  set_time_limit(2m)
+  play(() => {
+    Committee { chair, ann, di, .. } = hospital(longest_day: none)
+    call = change_of_times(chair, confirmed(chair, [ann, di]), "11:00", "17:00")
+    before = (bookings(chair), minutes_left(chair))
+    same_call = chair.with_header("idempotency-key", "k1")
+    _ = simulate(() => same_call.post_call(call))
+    found = (bookings(chair), minutes_left(chair))
+
+    _ = same_call.send(call)
+    after = (bookings(chair), minutes_left(chair))
+    expect found == before or found == after
+    expect after.0[0].was == in_march(9, "09:00", "17:00") and after.1 == 31 * 60
   })
 }
