@@ -142,6 +142,23 @@ def plan_with_rest(chair, delegates):
     assert len(timed(chair, "finder/search", hours=12, **{"from": day(DATES // 2)})) == 14
 
 
+def change_times(chair):
+    """A session and a proposed date each start half an hour later."""
+    times = {"starts": "09:00", "ends": "21:00"}
+    change = {"was": times, "now": times | {"starts": "09:30"}}
+    before = chair.call("sessions/list")
+    session_id, date_id = before[1]["id"], chair.call("dates/ranking")["ranked"][-1]["id"]
+    quote = timed(chair, "retiming/quote", id=session_id, times=change["now"])
+    assert quote["minutes"] == 15 * DEPARTMENTS
+    for moved_id in (session_id, date_id):
+        timed(chair, "retiming/save", id=moved_id, revision=quote["revision"], change=change)
+
+    after = timed(chair, "sessions/list")
+    assert (after[1]["minutes"], after[1]["was"]) == (quote["minutes"], before[1]["span"])
+    assert after[:1] + after[2:] == before[:1] + before[2:]
+    assert timed(chair, "dates/ranking")["ranked"][0]["id"] == date_id
+
+
 def play():
     chair = Person()
     chair.call("account/sign_in", email="chair@example.com", password=PASSWORD)
@@ -157,6 +174,7 @@ def play():
     remove_busy_chair(chair)
     start_dates_by_zone(chair)
     plan_with_rest(chair, delegates)
+    change_times(chair)
 
 
 settings = {"ADMIN_EMAIL": "chair@example.com", "ADMIN_PASSWORD": PASSWORD, "SMTP": "log"}
