@@ -19,7 +19,7 @@ pub data Review {
   benches: List<Bench>,
   preference: Preference,
   confirmed_ids: List<Text>,  // Who attends, if it has been confirmed before.
-  charge: Int?,  // What it's charged, if it has been confirmed.
+  charge: Int?,               // What it's charged, if it has been confirmed.
   minutes_available: Int,     // This includes what the session is already charged.
   refusal: Text?,             // Why it can't be confirmed, whoever is seated.
   can_change_times: Bool,

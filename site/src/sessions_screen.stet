@@ -51,7 +51,7 @@ view BookingCard(booking: Booking, me: Me, own_days: [OwnDay]) {
     <div class="row">
       <SessionHeading span={booking.span} place={booking.place}/>
       if booking.was is some(earlier) {
-        <span class="badge warning was">"Was {wording.times_and_place(earlier, "")}"</span>
+        <span class="badge was">"Was {wording.times_and_place(earlier, "")}"</span>
       }
       if booking.stage is :canceled {
         <span class="badge danger end">"Canceled"</span>

@@ -12,14 +12,26 @@ import ./wording
 
 // `children` is the screen's notice that its review is out of date, which this dialog would cover.
 // `on.change` is called after a save that made a difference.
-pub view TimesDialog(id: Text, plan: Review, reviewed_revision: Int, children: view(), on.change, on.close) {
+pub view TimesDialog(
+  id: Text,
+  plan: Review,
+  reviewed_revision: Int,
+  children: view(),
+  on.change,
+  on.close,
+) {
   live saved = Times { starts: spans.time_of(plan.span.from), ends: spans.time_of(plan.span.to) }
   var draft = Draft.of(@saved)
   live quote = Server.retiming.quote(id, @draft.value() else @saved)
 
   // Other times have no charge to wait for, and pressing Save says what's wrong with them.
   live has_length = @draft.value() is some(typed) and typed.starts != typed.ends
-  live new_charge = if @has_length and @quote is some(it) and it.revision >= plan.revision { some(it.minutes) } else { none }
+  live new_charge = if @has_length and @quote is some(it) and it.revision >= plan.revision {
+    some(it.minutes)
+  } else {
+    none
+  }
+
   live is_waiting = plan.charge is not none and @has_length and @new_charge is none
 
   fn save(change: Edit<Times>) {
