@@ -51,11 +51,11 @@ spec fn sole_attendee(department: Department, attendee_ids: [Text]) -> Text? {
   if has_delegate { department.delegate_id } else { department.alternate_id }
 }
 
-spec fn minutes_on_shift(db: State, session: Span, seats: [Seat]) -> Int {
+pub spec fn minutes_on_shift(db: State, session: Span, seats: [Seat]) -> Int {
   seats.sum(seat => schedules.minutes_on_shift(access.saved_entries(db, seat.person_id), session))
 }
 
-spec fn keeps_their_sleep(db: State, date_id: Str, session: Span, person_id: Str) -> Bool {
+pub spec fn keeps_their_sleep(db: State, date_id: Str, session: Span, person_id: Str) -> Bool {
   longest_day_hours = db.terms.limits.longest_day_hours else return true
   (entries, others) = (access.saved_entries(db, person_id), db.times_seated(person_id, date_id))
   allowed = max(longest_day_hours * 60, access.saved_consent(db, person_id, date_id) else 0)

@@ -1,7 +1,8 @@
 // Changing the times of a date or a session, which stays the same one.
 import calls { Edit }
-import time { TimeOfDay }
+import time { Date, TimeOfDay }
 import server/backend { Staff, Tx }
+import ../share/schedules
 import ../share/spans { Span }
 import ./access
 import ./confirming
@@ -25,11 +26,26 @@ pub fn refusal(db: State, session: Session, now: Moment) -> Text? {
   none
 }
 
+spec fn charge_at(db: State, session: Session, span: Span) -> Int {
+  :confirmed(made) = session.status else return 0
+  if span == session.span {
+    made.minutes
+  } else {
+    confirming.minutes_on_shift(db, span, made.seats)
+  }
+}
+
 // What a session would be charged, as things stand at `revision`.
 pub data Quote { minutes: Int, revision: Int }
 
 // It doesn't say whether the times would be accepted, which saving them does.
 export query quote(_: Staff, db: State, id: Text, times: Times) -> Quote {
+  claim if succeeds {
+    result.revision == db.revision
+      and db.sessions.row(id) is some(session)
+      and result.minutes == charge_at(db, session, on_same_day(session.span, times))
+  }
+
   session = planning.find_session(db, id)
   span = on_same_day(session.span, times)
 
@@ -53,6 +69,44 @@ export mutation save(
   revision: Int,
   change: Edit<Times>,
 ) -> Times {
+  // No other date or session is touched, and nor is anyone's consent.
+  claim every other_id: Text {
+    other_id == id or db.sessions.row(other_id) == (old db).sessions.row(other_id)
+  }
+
+  claim identical(db.consents, old db.consents)
+
+  // It starts on the same day of the calendar.
+  claim every day: Date {
+    if (old db).sessions.row(id) is some(previous) and starts_on(previous.span, day) {
+      db.sessions.row(id) is some(changed) and starts_on(changed.span, day)
+    }
+  }
+
+  // A session is charged just what `quote` gives for these times, at the revision that was sent.
+  claim if succeeds {
+    (old db).sessions.row(id) is some(previous)
+      and db.sessions.row(id) is some(changed)
+      and changed.charge() == charge_at(old db, previous, changed.span)
+      and if changed.span == previous.span {
+        identical(db, old db)
+      } else if previous.status is :confirmed(_) {
+        revision == old db.revision and changed.was == previous.span
+      } else {
+        changed.was == previous.was
+      }
+  }
+
+  // Nobody is moved into an absence, or loses their sleep without having chosen to.
+  claim if succeeds
+      and db.sessions.row(id) is some(Session { span, status: :confirmed(made), .. })
+      and (old db).sessions.row(id)?.span != span {
+    every seat in made.seats {
+      not schedules.is_away_during(access.saved_entries(old db, seat.person_id), span)
+        and confirming.keeps_their_sleep(old db, id, span, seat.person_id)
+    }
+  }
+
   session = planning.find_session(db, id)
   if refusal(db, session, tx.now) is some(reason) { fail calls.invalid(reason) }
 
@@ -81,15 +135,36 @@ fn confirmation_for(db: State, id: Str, session: Session, span: Span) -> Confirm
     )
   }
 
-  var seats = List<Seat>()
-  for seat in session.seats() {
-    time_off = confirming.time_off_to_attend(db, id, span, seat.person_id)
-    seats.push(Seat { ..seat, time_off })
+  confirming.within_allowance(db, session, seats_at(db, id, span, session.seats()))
+}
+
+fn seats_at(db: State, id: Str, span: Span, seats: [Seat]) -> List<Seat> {
+  claim if succeeds {
+    result.size == seats.size and every i, seat in result {
+      seat == Seat { ..seats[i], time_off: seat.time_off }
+        and state.fits_schedule(db, span, seat)
+        and not schedules.is_away_during(access.saved_entries(db, seat.person_id), span)
+        and access.true_rest(db, seat.person_id, id, span) is not :short
+    }
   }
 
-  confirming.within_allowance(db, session, seats)
+  claim if succeeds {
+    result.sum(seat => spans.length(seat.time_off)) == confirming.minutes_on_shift(db, span, seats)
+  }
+
+  var moved = List<Seat>()
+  for seat in seats {
+    time_off = confirming.time_off_to_attend(db, id, span, seat.person_id)
+    moved.push(Seat { ..seat, time_off })
+  }
+
+  moved
 }
 
 fn on_same_day(saved: Span, times: Times) -> Span {
   spans.on_day(spans.day_of(saved.from), times.starts, times.ends)
+}
+
+spec fn starts_on(span: Span, day: Date) -> Bool {
+  span.from.floor_div(1440) == time.epoch_day(day)
 }

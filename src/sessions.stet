@@ -45,6 +45,12 @@ export query list(_: User, db: State, now: Now) -> List<Booking> {
     marks_rest(db, shown, not workplace.has_started(db.terms, shown.span, now))
   }
 
+  claim succeeds and every shown in result {
+    db.sessions.row(shown.id) is some(session)
+      and shown.was
+        == if workplace.has_started(db.terms, session.span, now) { none } else { session.was }
+  }
+
   present = workplace.present(db.terms, now)
   db.sessions.all()
     .to_list()
@@ -85,6 +91,7 @@ fn stage_of(session: Session, present: Present) -> Stage? {
 fn booking(db: State, id: Str, session: Session, stage: Stage, present: Present) -> Booking {
   claim result.id == id and shows(result, session)
   claim result.span == session.span and marks_rest(db, result, stage is :upcoming)
+  claim result.was == if present.has_reached(session.span.from) { none } else { session.was }
 
   attendees = session.seats().map(seat => Attendee {
     id: seat.person_id,
