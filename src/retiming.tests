@@ -520,6 +520,43 @@ test "a change of times can flag another session, which keeps its people and its
   })
 }
 
+test "a session in which a new zone's clocks change can be moved clear of that" with test_tabs {
+  play(() => {
+    Committee { chair, ann, di, .. } = hospital(longest_day: none)
+    id = propose(chair, 13, "20:00", "04:00")
+    chair.send(reviewed(chair, id, [ann, di]))
+    set_terms(chair, hours: 40, zone: "America/New_York")
+    tab = chair.open_tab("/sessions")
+    expect tab.count(css(".alert")) == 1
+    save_times(tab, id, "20:00", "01:00")
+    expect tab.texts(css(".alert, .was")) == ["Was 8 PM – 4 AM the next day"]
+  })
+}
+
+test "a co-chair's change comes into an open form, and has to be reviewed" with test_tabs {
+  play(() => {
+    Committee { chair, ann, di, .. } = hospital(longest_day: none)
+    id = confirmed(chair, [ann, di])
+    tab = open_form(chair, id)
+    tab.type("Starts", "11:00")
+    _ = chair.send(change_of_times(chair, id, "09:00", "14:00"))
+    expect becomes_true(15s, () => charges(tab) == ["10 h", "6 h"])
+    expect typed(tab) == ["11:00", "14:00"]
+    wait(1s)
+    tab.click("I've reviewed it again")
+    tab.click("Save")
+    expect errors(tab) == [
+      "This changed while you were editing.",
+      "That wasn't saved, because this has changed since you opened it. Please check it and try again.",
+    ]
+
+    expect minutes_left(chair) == 30 * 60
+    tab.click("Save")
+    expect minutes_left(chair) == 34 * 60
+      and bookings(chair)[0].was == in_march(9, "09:00", "14:00")
+  })
+}
+
 // ## Races and crashes
 
 test "of two sessions that race for the same hour, only one gets it" {
