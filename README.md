@@ -2,6 +2,8 @@
 
 A date planner for a union's bargaining committee. Members enter their shifts and absences, and the chair enters the dates that the employer proposes. Quorum seats one person from each department, ranks the dates by the paid hours that they'd use, and shows who needs time off for each session that the chair confirms. It also maps out cheaper times to propose, writes the time-off request, and keeps a ledger of the allowance.
 
+If the employer asks to start later or run longer, the chair opens the review of that date or session and presses "Change the times". A session stays confirmed with the same people, and is charged for its new times.
+
 In the settings, the chair can set a longest day, of 8 to 24 hours, and a rest, of 4 to 12. Anyone whom a date would leave short of rest is then only seated with their own consent. There's no longest day until the chair sets one.
 
     ADMIN_EMAIL=you@example.com ADMIN_PASSWORD=… stet run --watch
@@ -17,23 +19,28 @@ NOTES.md has the rules.
 - Any shift on or after a date means that someone's shifts are entered that far. So one shift next month silences the "No shifts entered" warning for the weeks before it.
 - Absences don't alter someone's day. A shift counts toward it even if they're away for that shift, so they should skip one that they won't work. Time spent away counts as rest.
 - A day's hours count as the clock reads, even when the clocks change. On those nights, a day or a rest can really be an hour longer or shorter.
+- Members are only asked to consent to the times that are saved. So a session can't be given times that need a new consent, until someone else is seated.
 - Nobody else is shown your day's length, but a chair could work it out by trying other dates and settings.
 
 ## What's proved
-`stet prove` shows that no mutation can break these. They're also checked on every change, in src/rules.stet.
+`stet prove` shows that no mutation can break these. They're also checked on every change, in src/rules.stet. Here, changing a session's times counts as confirming it.
 - Only a chair changes the departments, the settings, the dates, the sessions or anyone's name. Only you change your schedule.
 - When a session is confirmed, it has exactly one seat for each department, held by its delegate or its alternate.
 - Nobody is given a second post. That the store's index lists both posts of each department is only tested.
 - When a session is confirmed, nobody seated is away for any minute of it. Their time off is just the minutes of it that are in their shifts, each once, and the charge is the sum of those. That a later change flags the session is only tested.
 - When a session is confirmed, nobody seated is short of rest, unless their saved consent for that date covers a day at least that long. Rest adds nothing to the charge.
 - Only you give or withdraw your consent, and only before the date is found to have started. It also goes if the date is removed.
-- Every change to a schedule, a consent, a department, the settings or a confirmation makes a new revision, and a confirmation has to carry the latest. A date's times are never edited.
+- Every change to a schedule, a consent, a department, the settings, a confirmation or a date's times makes a new revision, and a confirmation has to carry the latest.
+- A change of times keeps the place, the people, and whether it's proposed or confirmed. It isn't made once the date is canceled, or once its old or its new start is found to have passed.
 - Confirmed sessions don't overlap. The hours charged are their sum, and never exceed the allowance.
 - A session isn't confirmed once it's found to have started, and a confirmed one isn't changed then. No change makes it unstarted again, even a change of zone. Finding the instant at which it starts is only tested.
 
 These are proved of particular calls:
 - Confirming only succeeds if the revision that the chair sent is the latest, and it seats only people whom they sent. A review's revision is that of the schedules it shows. That the page sends back the revision which the chair reviewed is only tested.
 - A chair's confirmation is accepted if it keeps the rules above, the session isn't canceled, and no change of the clocks is found in it. Finding one is only tested.
+- Changing the times alters no other date or session, and no consent. It keeps the day on which it starts, and the times that it already has change nothing. That the times are saved as they were typed, that they're checked as when a date is added, and that good ones are accepted, are only tested.
+- A session's new times are only saved if the revision that the chair sent is the latest. Both their quoted charge and their saved one are the minutes that those seated would be on shift. That the form shows that quote is only tested.
+- Changing a session's times records the ones that it had, and the list gives those just until it's found to have started. That confirming it again or canceling it keeps them, and how the page words them, are only tested.
 - A session that has started stays so as time passes, even when the workplace's clocks go back. That doesn't cover the server's own clock being set back.
 - Saving the settings starts no session or date unless the call lists that one, with its times and whether it's proposed, confirmed or canceled. That the page sends just the list which the chair was shown, and that any other zone is saved at once, are only tested.
 - Whether someone is short of rest, and whether their consent covers their day, is found correctly for the ranking and the review. Each session that's listed and still to come marks just those seated who are short of rest without consent. That the page then flags it is only tested.
@@ -53,16 +60,17 @@ The compiler checks that only four functions, in src/access.stet, can look insid
 ## What's only tested
 Everything else, by `stet test --scripts`:
 - All that the page shows, the warning that someone has entered no shifts, the map of cheaper times, and that a schedule is saved as it was typed.
+- That a date isn't removed from a screen that shows other times.
 - That names and places with control characters are refused, and that older ones show spaces. Each name in the employer's request is also checked on every call to have none.
 - Who may read what. Scenes are played twice, with a different note, email address or length of day, and every reply to those who mustn't know has to be the same. For a day's length, the chair's are only compared for that date.
 - That a removed chair's invitations are withdrawn, over generated runs of invitations and changes of role. src/rules.stet also checks on every change that none is left waiting.
-- What takes several changes. The server is compared with a plain model over generated runs of reviews, absences, consents, cancellations, waits, restarts and changes of zone or of the longest day.
-- What happens with races, lost replies and crashes. Each race is only tried in about eight orders, unless you add `--for 1m`.
-- That the built server copes with 15 departments and 100 dates, with everyone consenting to all of those and 50 confirmed, with removing a chair who sent 100 invitations, and with a zone that starts 100 dates.
+- What takes several changes. The server is compared with a plain model over generated runs of reviews, absences, consents, cancellations, waits, restarts and changes of times, of zone or of the longest day.
+- What happens with races, lost replies and crashes, including that a change of times is saved whole or not at all. Each race is only tried in about eight orders, unless you add `--for 1m`.
+- That the built server copes with 15 departments and 100 dates, with everyone consenting to all of those and 50 confirmed, with changing their times, with removing a chair who sent 100 invitations, and with a zone that starts 100 dates.
 
 ## Reading the code
 - share/ has the plain functions for times, schedules, rest, seating and names, which both sides use.
-- src/ is the server. Start with state.stet, rules.stet and confirming.stet. Its .tests files play scenes through the real page.
+- src/ is the server. Start with state.stet, rules.stet, confirming.stet and retiming.stet. Its .tests files play scenes through the real page.
 - A file whose name ends in _spec.stet has the terms that its module's claims are written in, and is never built.
 - site/ is the page, which starts in site/src/app.stet.
 
