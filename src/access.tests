@@ -18,6 +18,7 @@ import ./consent
 import ./dates
 import ./departments
 import ./hours
+import ./retiming
 import ./review
 import ./sessions
 
@@ -83,7 +84,8 @@ test "only the chair can tell what a member's email address is" with scenarios {
       expect propose(outsider, 9) fails e and e.kind is :forbidden | :signed_out
     }
 
-    _ = (chair.send(add_kitchen), propose(chair, 9))
+    _ = chair.send(add_kitchen)
+    expect quote_statuses([anonymous(), bo], propose(chair, 9)) == [401, 403]
   })
 }
 
@@ -91,7 +93,8 @@ test "nobody else can tell why someone is away" with scenarios {
   set_time_limit(5m)
   two_worlds.run(play, worlds => {
     Committee { chair, ann, bo, cy, .. } = committee()
-    chair.send(reviewed(chair, propose(chair, 9), [ann, cy]))
+    morning = propose(chair, 9)
+    chair.send(reviewed(chair, morning, [ann, cy]))
     afternoon = propose(chair, 9, "14:00", "17:00")
     set_limits(chair, 8)
     _ = worlds.secretly_either(
@@ -123,6 +126,7 @@ test "nobody else can tell why someone is away" with scenarios {
     give = Server.consent.give(afternoon, 9 * 60)
     expect [anonymous(), bo, chair].map(it => it.post_call(give).status()) == [401, 200, 400]
 
+    expect quote_statuses([anonymous(), bo, chair], morning) == [401, 403, 200]
     move = change_of_times(chair, afternoon, "13:00", "17:00")
     expect [anonymous(), bo, chair].map(it => it.post_call(move).status()) == [401, 403, 200]
 
@@ -157,6 +161,7 @@ test "nobody else can tell how long someone's day is" with scenarios {
     )
 
     chair.send(reviewed(chair, id, [ann, cy]))
+    expect quote_statuses([anonymous(), ann, di], id) == [401, 403, 403]
     give = Server.consent.give(id, 32 * 60)
     expect [anonymous(), ann, di].map(it => it.post_call(give).status()) == [401, 400, 400]
   })
@@ -187,6 +192,12 @@ test "of that date, the chair is told the same whether Cy's day is 32 hours or 3
 
     expect told[0] == told[1]
   })
+}
+
+// Each of them asks what a session would be charged if it ran late into the evening.
+fn quote_statuses(askers: [TestClient], id: Str) -> List<Int> {
+  call = Server.retiming.quote(id, retiming.times_of(in_march(9, "09:00", "23:00")))
+  askers.map(it => Int(it.post_call(call).status()))
 }
 
 fn invitee_id(chair: TestClient) -> Text {
