@@ -23,44 +23,63 @@ NOTES.md has the rules.
 - Nobody else is shown your day's length, but a chair could work it out by trying other dates and settings.
 
 ## What's proved
-`stet prove` shows that no mutation can break these. They're also checked on every change, in src/rules.stet. Here, changing a session's times counts as confirming it.
-- Only a chair changes the departments, the settings, the dates, the sessions or anyone's name. Only you change your schedule.
-- When a session is confirmed, it has exactly one seat for each department, held by its delegate or its alternate.
-- Nobody is given a second post. That the store's index lists both posts of each department is only tested.
-- When a session is confirmed, nobody seated is away for any minute of it. Their time off is just the minutes of it that are in their shifts, each once, and the charge is the sum of those. That a later change flags the session is only tested.
-- When a session is confirmed, nobody seated is short of rest, unless their saved consent for that date covers a day at least that long. Rest adds nothing to the charge.
-- Only you give or withdraw your consent, and only before the date is found to have started. It also goes if the date is removed.
-- Every change to a schedule, a consent, a department, the settings, a confirmation or a date's times makes a new revision, and a confirmation has to carry the latest.
-- A change of times keeps the place, the people, and whether it's proposed or confirmed. It isn't made once the date is canceled, or once its old or its new start is found to have passed.
-- Confirmed sessions don't overlap. The hours charged are their sum, and never exceed the allowance.
-- A session isn't confirmed once it's found to have started, and a confirmed one isn't changed then. No change makes it unstarted again, even a change of zone. Finding the instant at which it starts is only tested.
+`stet prove` shows that the server keeps these rules. All of them have the same gaps:
+- **The page is only tested.** That includes what it shows, and that it sends back just what someone was shown or typed.
+- **Time zones are only tested.** That includes finding the instant at which a session starts, and refusing one in which the clocks change. The proofs count minutes as the workplace's clock reads.
+- They trust Stet's store and its sign-in, and say nothing of a call that panics, which saves nothing.
+- Apart from the total charged and the allowance, they cover changes, and not what an earlier release saved.
 
-These are proved of particular calls:
-- Confirming only succeeds if the revision that the chair sent is the latest, and it seats only people whom they sent. A review's revision is that of the schedules it shows. That the page sends back the revision which the chair reviewed is only tested.
-- A chair's confirmation is accepted if it keeps the rules above, the session isn't canceled, and no change of the clocks is found in it. Finding one is only tested.
-- Changing the times alters no other date or session, and no consent. It keeps the day on which it starts, and the times that it already has change nothing. That the times are saved as they were typed, that they're checked as when a date is added, and that good ones are accepted, are only tested.
-- A session's new times are only saved if the revision that the chair sent is the latest. Both their quoted charge and their saved one are the minutes that those seated would be on shift. That the form shows that quote is only tested.
-- Changing a session's times records the ones that it had, and the list gives those just until it's found to have started. That confirming it again or canceling it keeps them, and how the page words them, are only tested.
-- A session that has started stays so as time passes, even when the workplace's clocks go back. That doesn't cover the server's own clock being set back.
-- Saving the settings starts no session or date unless the call lists that one, with its times and whether it's proposed, confirmed or canceled. That the page sends just the list which the chair was shown, and that any other zone is saved at once, are only tested.
-- Whether someone is short of rest, and whether their consent covers their day, is found correctly for the ranking and the review. Each session that's listed and still to come marks just those seated who are short of rest without consent. That the page then flags it is only tested.
-- Consenting saves the length that was sent, unless a longer one is already saved, and withdrawing leaves none. That you're shown your true day, and that the page sends the length which it showed, are only tested.
-- A department gets a seat whenever its delegate or its alternate can come, which means that they aren't away, or short of rest without consent. If both can come, the delegate is suggested, unless the committee prefers fewer hours and the alternate costs less.
-- Every proposed date that hasn't started is listed, and is ranked just when it has a quorum, no clash and no change of the clocks that's found. Its cost is the minutes on shift of those who'd be suggested. The cheapest comes first, and on a tie, the earlier.
-- A date is found to lack only consent just when some department has no seat, and each has someone who isn't away. Whom it names is only tested.
-- Each session that's listed has the people, the time off and the charge that were confirmed. That none is missing, the names that it shows, and how the page words the employer's request, are only tested.
-- Someone's notes make no difference to whether they're found to be away, at work or without shifts.
+Who may change what:
+- Only a chair changes the departments, the settings, the dates, the sessions or anyone's name.
+- Only you change your schedule.
+- Only you give or withdraw your consent, and only before the date starts. The exception is that a consent may go when its date is removed.
+- Nobody is given a second post. Looking up the posts that they already hold is only tested.
 
-What "away" and "in a shift" mean for each kind of pattern is defined, minute by minute, in share/schedules_spec.stet, and a day's length in share/rest_spec.stet. They share no code with the searches that they judge.
+Confirming a session, or changing its times:
+- It has exactly one person from each department, who is its delegate or its alternate.
+- Nobody seated is away for any minute of it.
+- Nobody seated is short of rest, unless their consent for that date covers a day at least that long.
+- Each person's time off is just the minutes of it that are in their shifts, each once. The charge is the sum of those, so rest adds nothing.
+- It's refused if a schedule, a consent, a department, the settings, a confirmation or any date's times have changed since the chair's review was worked out.
+- Confirming seats only the people whom the chair chose.
+- A chair's confirmation is accepted if it keeps the rules here, unless the session is canceled or the clocks change in it.
 
-The proofs say nothing of a call that panics, which saves nothing. They take the word of Stet's store and its sign-in. Apart from the total and the allowance, the rules are about changes, and not about rows that an earlier release saved.
+Changing the times of a date or a session:
+- It keeps its day, its place, its people, and whether it's proposed or confirmed. No other date or session changes, and nor does any consent.
+- Its times can't change once it's canceled, or if its old or its new start has passed.
+- If its times end up as they were, nothing changes at all.
+- The charge that's quoted for a session's new times follows the same rule as the one that's saved.
+- A session records the times that it had, and is listed with those until it starts. That they stay if it's confirmed again or canceled is only tested.
+- Three things are only tested: that the times quoted and saved are those that were typed, that they're checked as when a date is added, and that good ones are accepted.
 
-The compiler checks that only four functions, in src/access.stet, can look inside a saved schedule or consent.
+Sessions and the allowance:
+- Confirmed sessions don't overlap.
+- The hours charged are the sum of theirs, and never exceed the allowance. The hours that are shown as used, booked and left are only tested.
+- Each session that's listed has the people, the time off and the charge that were confirmed. That none is missing, the names in it, and whether it's listed as to come, held or canceled, are only tested.
+- Each one that's still to come marks just those seated who are short of rest without consent. Flagging it for any other change, such as a new absence, is only tested.
+- Once a session has started it can't be confirmed, and a confirmed one can't be changed or canceled.
+- It stays started, even if the zone is changed or the workplace's clocks go back. That doesn't cover the server's own clock being set back.
+- Saving the settings starts no session or date, unless the chair agreed to that one as it now stands. That a zone which starts nothing is saved at once is only tested.
+
+Ranking the dates:
+- Every proposed date that hasn't started is listed. It's ranked just when every department has someone who can come, it overlaps no session, and the clocks don't change in it.
+- Someone can come unless they're away, or short of rest without consent. Both are found correctly, for the ranking and the review.
+- If a delegate and their alternate can both come, the delegate is suggested, unless the committee prefers fewer hours and the alternate costs less.
+- A date costs the minutes on shift of those who'd be suggested. The cheapest comes first, and on a tie, the earlier.
+- A date lacks only consent just when some department has nobody who can come, and every department has someone who isn't away. Whom it names is only tested.
+
+Your own consent and notes:
+- Consenting saves the length that you agreed to, unless a longer one is already saved. Withdrawing leaves none. That you're shown your true day is only tested.
+- Your notes make no difference to whether you're found to be away, at work or without shifts.
+
+What "away" and "in a shift" mean for each kind of pattern is defined, minute by minute, in share/schedules_spec.stet, and "short of rest" in share/rest_spec.stet. They share no code with the searches that they judge. The rules in src/rules.stet are also checked on every change.
+
+The compiler checks that only four functions, in src/access.stet, can look inside a saved schedule or consent. That they give nothing away is only tested.
 
 ## What's only tested
 Everything else, by `stet test --scripts`:
 - All that the page shows, the warning that someone has entered no shifts, the map of cheaper times, and that a schedule is saved as it was typed.
-- That a date isn't removed from a screen that shows other times.
+- That a date isn't removed from a screen that shows other times. That its consents go with it is also checked on every change.
 - That names and places with control characters are refused, and that older ones show spaces. Each name in the employer's request is also checked on every call to have none.
 - Who may read what. Scenes are played twice, with a different note, email address or length of day, and every reply to those who mustn't know has to be the same. For a day's length, the chair's are only compared for that date.
 - That a removed chair's invitations are withdrawn, over generated runs of invitations and changes of role. src/rules.stet also checks on every change that none is left waiting.
