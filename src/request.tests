@@ -1,0 +1,65 @@
+// What the employer gets.
+import test_tabs { BrowserTab, css }
+import server/scenarios
+import ../share/schedules { away }
+import ./consent
+import ./fixtures { Committee, hospital, nine_to_five, reviewed }
+import ./main { play }
+import ./people { id_of }
+import ./schedule
+
+with scenarios, test_tabs
+
+const request_button = "Time-off request for Tue, Mar 9, 9 AM – 5 PM"
+
+// Returns all the text that would go to the printer, even if something covers it.
+fn printed(tab: BrowserTab) -> List<Text> {
+  tab.set_printing(true)
+  texts = tab.texts(css("body"))
+  tab.set_printing(false)
+  texts
+}
+
+// Ann and Cy are seated on the 9th and the 11th, and the second is flagged for both of them.
+fn committee_with_plans() -> Committee {
+  everyone = hospital()
+  Committee { chair, ann, cy, .. } = everyone
+  ids = [nine_to_five(chair, 9), nine_to_five(chair, 11)]
+  for id in ids {
+    cy.send(Server.consent.give(id, 32 * 60))
+    chair.send(reviewed(chair, id, [ann, cy]))
+  }
+
+  cy.send(Server.consent.withdraw(ids[1]))
+  ann.send(Server.schedule.add(away(11)))
+  everyone
+}
+
+fn request_for_ann(signed_by: Str) -> Text {
+  "Time-off request Please release these members from work for the bargaining session on Tuesday, March 9, 2027: - ann, Kitchen: 9 AM – 3 PM (6 h) That uses 6 h of the committee's paid allowance. {signed_by} for the bargaining committee"
+}
+
+test "a printed request has nothing of the screen behind it" {
+  set_time_limit(2m)
+  play(() => {
+    tab = committee_with_plans().chair.open_tab("/sessions")
+    tab.click(request_button)
+    expect printed(tab) == [request_for_ann("Chair")]
+  })
+}
+
+test "a seated chair's request leaves out their day, which the screen prints once it's closed" {
+  set_time_limit(2m)
+  play(() => {
+    Committee { chair, cy, .. } = committee_with_plans()
+    chair.send(Server.people.set_role(id_of(chair, "cy"), :chair))
+    tab = cy.open_tab("/sessions")
+    before = (tab.title(), tab.screen(), printed(tab))
+    expect before.2[0].contains("You've consented to a day of 32 h.")
+
+    tab.click(request_button)
+    expect printed(tab) == [request_for_ann("cy")]
+    tab.click("Close")
+    expect (tab.title(), tab.screen(), printed(tab)) == before
+  })
+}
