@@ -2,58 +2,22 @@
 """Runs the built server with a large committee, in which one member's schedule is full."""
 import datetime
 import json
-import os
-import pathlib
-import re
-import subprocess
 import time
 import urllib.error
-import urllib.request
+
+import built_server
+from built_server import invited
 
 DEPARTMENTS = 15
 DATES = 100
 FULL_SCHEDULE = 1000
 INVITATIONS = 100
 OVER_48_HOURS = 48 * 60 + 1
-PASSWORD = "a-password"
-LOG = pathlib.Path("server.log")
 FIRST_DAY = datetime.date.today() + datetime.timedelta(days=7)
-
-
-class Person:
-    def __init__(self):
-        self.browser = urllib.request.build_opener(
-            urllib.request.ProxyHandler({}), urllib.request.HTTPCookieProcessor()
-        )
-
-    def call(self, export, **arguments):
-        request = urllib.request.Request(
-            f"{os.environ['URL']}/_calls/{export}",
-            json.dumps(arguments).encode(),
-            {"content-type": "application/json"},
-        )
-        return json.load(self.browser.open(request, timeout=60))
-
-
-def wait_for_log(pattern):
-    for _ in range(3000):
-        if found := re.search(pattern, LOG.read_text(), re.DOTALL):
-            return found
-        time.sleep(0.01)
-    raise TimeoutError(f"the server never logged {pattern}")
 
 
 def day(number):
     return str(FIRST_DAY + datetime.timedelta(days=number))
-
-
-def invited(chair, name, role):
-    email, person = f"{name}@example.com", Person()
-    chair.call("people/invite", name=name, email=email, role=role)
-    code = wait_for_log(f'to "{email}".*?/reset#(\\w+)"')[1]
-    person.call("reset/set_password", code=code, password=PASSWORD)
-    person.call("account/sign_in", email=email, password=PASSWORD)
-    return person
 
 
 def add_department(chair, name, shift_count):
@@ -159,9 +123,7 @@ def change_times(chair):
     assert timed(chair, "dates/ranking")["ranked"][0]["id"] == date_id
 
 
-def play():
-    chair = Person()
-    chair.call("account/sign_in", email="chair@example.com", password=PASSWORD)
+def play(chair):
     delegates = [add_department(chair, "ward0", FULL_SCHEDULE)]
     check_is_full(delegates[0])
     delegates += [add_department(chair, f"ward{number}", DATES) for number in range(1, DEPARTMENTS)]
@@ -177,13 +139,5 @@ def play():
     change_times(chair)
 
 
-settings = {"ADMIN_EMAIL": "chair@example.com", "ADMIN_PASSWORD": PASSWORD, "SMTP": "log"}
-server = subprocess.Popen(
-    os.environ["PROGRAM"], env=os.environ | settings, stdout=LOG.open("w"), stderr=subprocess.STDOUT
-)
-try:
-    wait_for_log(r"ready \d+")
-    play()
-finally:
-    server.terminate()
-    server.wait()
+with built_server.running() as first_chair:
+    play(first_chair)
