@@ -1,5 +1,6 @@
 """Starts the built server for a script, and calls it as its people would."""
 import contextlib
+import http.cookiejar
 import json
 import os
 import pathlib
@@ -14,8 +15,9 @@ LOG = pathlib.Path("server.log")
 
 class Person:
     def __init__(self):
+        self.cookies = http.cookiejar.CookieJar()
         self.browser = urllib.request.build_opener(
-            urllib.request.ProxyHandler({}), urllib.request.HTTPCookieProcessor()
+            urllib.request.ProxyHandler({}), urllib.request.HTTPCookieProcessor(self.cookies)
         )
 
     def call(self, export, **arguments):

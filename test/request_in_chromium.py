@@ -1,0 +1,92 @@
+#!/usr/bin/env python3
+"""Checks what the employer gets, in real PDFs of the request."""
+import datetime
+import itertools
+import unicodedata
+
+import built_server
+import chromium
+
+DEPARTMENTS = 8
+SESSIONS = 6
+FIRST_DAY = datetime.date.today() + datetime.timedelta(days=7)
+REQUEST_BUTTON = '[aria-label^="Time-off request for"]'
+
+# These are in inches. The letter runs over several sheets of the last two.
+PAPERS = [(8.5, 11), (8.27, 11.69), (11, 8.5), (4, 4), (8.5, 2.5)]
+
+
+def seat_committee(chair):
+    """The chair is seated too, and works nights, so attends in their own time with consent."""
+    was = chair.call("agreement/terms")
+    wanted = {"allowance_hours": 1000, "limits": {"longest_day_hours": 14, "rest_hours": 8}}
+    chair.call("agreement/update", change={"was": was, "now": was | wanted})
+    members = [built_server.invited(chair, f"member{number}", "member") for number in range(DEPARTMENTS)]
+    attendee_ids = []
+    for number, person in enumerate(members + [chair]):
+        attendee_ids.append(person.call("account/me")["id"])
+        chair.call("departments/add", details={"name": f"Ward {number}", "delegate_id": attendee_ids[-1]})
+        hours = {"starts": "23:00", "ends": "07:00"} if person is chair else {"starts": "07:00", "ends": "15:00"}
+        shift = {"kind": "shift", "repeat": "daily", "first_day": str(datetime.date.today()), "hours": hours}
+        person.call("schedule/add", details=shift)
+
+    for number in range(SESSIONS):
+        day = FIRST_DAY + datetime.timedelta(days=3 * number)
+        date_id = chair.call("dates/add", offer={"day": str(day), "starts": "09:00", "ends": "17:00"})
+        chair.call("consent/give", id=date_id, shown=32 * 60)
+        revision = chair.call("review/of", id=date_id)["revision"]
+        chair.call("confirming/confirm", id=date_id, revision=revision, attendee_ids=attendee_ids)
+    return members
+
+
+def open_request(tab, chair):
+    tab.visit(chair, "/sessions")
+    tab.click(REQUEST_BUTTON, until=".letter")
+
+
+def copied(tab):
+    tab.click("dialog button.primary", until=".toast")
+    return tab.pasted()
+
+
+def squeezed(text):
+    """A PDF has no line breaks, and may have a ligature for two letters."""
+    return "".join(unicodedata.normalize("NFKC", text).split())
+
+
+def check_prints_only(tab, text):
+    """A browser's own Print adds a header and a footer, unless the page prevents it."""
+    for (width, height), has_extras in itertools.product(PAPERS, (False, True)):
+        pdf = tab.pdf(
+            paperWidth=width, paperHeight=height, displayHeaderFooter=has_extras, printBackground=has_extras
+        )
+        case = (width, height, has_extras, pdf.pages)
+        assert squeezed("".join(pdf.pages)) == squeezed(text), case
+        assert all(page.strip() for page in pdf.pages), case
+        assert (len(pdf.pages) == 1) == (height > 8), case
+        assert (pdf.title, pdf.links) == ("Time-off request", []), (pdf.title, pdf.links)
+
+
+def check_printing(tab, chair):
+    tab.visit(chair, "/sessions")
+    tab.wait_for(REQUEST_BUTTON)
+    screen = tab.pdf(displayHeaderFooter=False)
+    assert len(screen.pages) > 1 and "consented" in screen.pages[0], screen.pages
+
+    for size in [(390, 700), (1280, 800)]:
+        tab.resize(*size)
+        open_request(tab, chair)
+        request = "Time-off request" + copied(tab)
+        check_prints_only(tab, request)
+        tab.edit("selectAll", "copy")
+        assert squeezed(tab.pasted()) == squeezed(request), tab.pasted()
+
+    tab.click("dialog button.ghost", until="body:not(:has(dialog[open], .toast))")
+    again = tab.pdf(displayHeaderFooter=False)
+    assert (again.title, again.pages) == (screen.title, screen.pages)
+
+
+program = chromium.find_or_skip()
+with built_server.running() as first_chair, chromium.open_tab(program) as browser_tab:
+    seat_committee(first_chair)
+    check_printing(browser_tab, first_chair)
