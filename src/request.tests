@@ -1,12 +1,14 @@
-// What the employer gets.
+// What the employer gets. test/request_in_chromium.py checks real PDFs.
 import test_tabs { BrowserTab, css }
-import server/scenarios
-import ../share/schedules { away }
+import server/scenarios { wait }
+import ../share/schedules { away, shift }
 import ./consent
+import ./departments
 import ./fixtures { Committee, hospital, nine_to_five, reviewed }
 import ./main { play }
-import ./people { id_of }
+import ./people { id_of, invited }
 import ./schedule
+import ./sessions
 
 with scenarios, test_tabs
 
@@ -61,5 +63,66 @@ test "a seated chair's request leaves out their day, which the screen prints onc
     expect printed(tab) == [request_for_ann("cy")]
     tab.click("Close")
     expect (tab.title(), tab.screen(), printed(tab)) == before
+  })
+}
+
+type Event = copying | outage | absence | extra_shift | withdrawal | new_department
+
+test "whatever happens while a request is open, only the request is printed" {
+  set_time_limit(3m)
+  play(() => {
+    Committee { chair, ann, cy, .. } = committee_with_plans()
+    tab = chair.open_tab("/sessions")
+    tab.click(request_button)
+    event = each(Event.all)
+    match event {
+      :copying => tab.click("Copy")
+      :outage => tab.set_network(:offline)
+      :absence => ann.send(Server.schedule.add(away(9)))
+      :extra_shift => cy.send(Server.schedule.add(shift(9, "10:00", "11:00")))
+      :withdrawal => cy.send(Server.consent.withdraw(cy.send(Server.sessions.list())[0].id))
+      :new_department =>
+        _ = chair.send(Server.departments.add(departments.Details { name: "Yard" }))
+    }
+
+    if event is not :copying { wait(45s) }
+    expect tab.title() == "Time-off request"
+    expect printed(tab)
+      == if event is :copying | :outage {
+        [request_for_ann("Chair")]
+      } else {
+        ["Time-off request Review the seats before you ask for time off."]
+      }
+  })
+}
+
+test "a chair who is signed out with a request open prints only the sign-in form" {
+  set_time_limit(2m)
+  play(() => {
+    chair = committee_with_plans().chair
+    (co_chair, co_chair_id) = invited("eve", :chair)
+    tab = co_chair.open_tab("/sessions")
+    tab.click(request_button)
+    chair.send(Server.people.set_disabled(co_chair_id, true))
+    wait(45s)
+    tab.set_printing(true)
+    expect tab.is_visible("Your session has ended.")
+    expect tab.texts(css("body")) == tab.texts(css(".sign-in-again"))
+  })
+}
+
+test "any other dialog is printed without the screen behind it" {
+  set_time_limit(3m)
+  (address, button) = each(
+    ("/", "Add dates"),
+    ("/schedule", "Add an absence"),
+    ("/sessions", "Cancel Tue, Mar 9, 9 AM – 5 PM"),
+  )
+
+  play(() => {
+    tab = committee_with_plans().chair.open_tab(address)
+    tab.click(button)
+    tab.set_printing(true)
+    expect tab.texts(css("body")) == tab.texts(css("dialog"))
   })
 }
