@@ -41,6 +41,18 @@ nav a { position: relative }
 .sign-in-again::backdrop { background: var(--background) }
 fieldset[name=code] { display: contents }
 
+/* Printing a dialog. The look only covers the screen behind it, whose text a PDF would keep. */
+@media print {
+  body:has(:modal) :not(:modal, :modal *, :has(:modal)), .signed-out { display: none !important }
+  body :has(:modal):not(.signed-out) { display: contents !important }
+  /* Toasts and notices move into the open dialog. */
+  .request > :not(.stack) { display: none !important }
+}
+
+/* A browser leaves out its header and its footer where the page has its own. */
+:root:has(.request) { page: request }
+@page request { @top-center { content: "" } @bottom-center { content: "" } }
+
 /* What several screens share */
 .card p, .notice p, .session-heading h3 { max-width: none; margin-block: 0 }
 .card-title { --gap: .25rem; flex-wrap: nowrap }

@@ -9,12 +9,9 @@ import ../../src/sessions { Booking }
 import ./wording
 
 // Returns why there's no request to send, if that's so. This can be printed in the request's
-// place, so it says nothing of rest.
+// place, so it says nothing about anyone.
 pub fn reason_to_withhold(booking: Booking) -> Text? {
-  if not wording.flags(booking).is_empty() {
-    return (booking.problems + ["Review the seats before you ask for time off."]).join(" ")
-  }
-
+  if not wording.flags(booking).is_empty() { return "Review the seats before you ask for time off." }
   if booking.minutes == 0 { return "Nobody needs time off." }
   none
 }
@@ -32,11 +29,16 @@ pub view RequestDialog(booking: Booking, signed_by: Str, on.close) {
     }
   }
 
+  // A PDF is named after the page.
+  <title>"Time-off request"</title>
   <dialog.Dialog aria-label="Time-off request" class="request" on.close={on.close()}>
     <div class="stack">
       <h2>"Time-off request"</h2>
       if @withheld is some(reason) {
-        <p class="alert warning" role="alert">{reason}</p>
+        <p class="alert warning" role="alert">
+          for i, problem in booking.problems key i { <span class="problem">"{problem} "</span> }
+          {reason}
+        </p>
       } else {
         <p class="letter">{@text}</p>
         if signed_by == joining.first_chairs_name {
