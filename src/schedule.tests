@@ -1,9 +1,10 @@
 import tasks
-import test_tabs { css }
+import test_tabs { BrowserTab, css }
 import server/scenarios { kill, start, wait }
 import ../share/schedules { Repeat, Rotation, Weekly, away, shift }
 import ../share/spans { march }
 import ./account { joined, signed_in }
+import ./fixtures { Committee, hospital, nine_to_five, propose, reviewed }
 import ./main { play }
 
 with scenarios
@@ -211,5 +212,53 @@ test "a skip that arrives after its pattern has become one day is refused" with 
     wait(15s)
     expect tab.texts(css(".event")) == ["Away All day"]
     expect tab.has_text(css("body"), "That entry is for one day, so remove it instead.")
+  })
+}
+
+// ## What an entry's times mean
+
+const next_day = "It ends on the next day."
+const each_day = "These times apply on each day."
+
+const unbroken =
+  "For one unbroken absence, enter the whole days as one absence, and each part day as another."
+
+fn hints(tab: BrowserTab) -> List<Text> { tab.texts(css("dialog p.muted")) }
+
+test "an absence from Friday at 3 PM to Monday at 9 AM is four nights, and the form says so"
+    with test_tabs {
+  play(() => {
+    Committee { chair, ann, cy, .. } = hospital(longest_day: none)
+    tab = cy.open_tab("/schedule")
+    tab.click("Add an absence")
+    tab.type("When", "daily")
+    tab.type("First day", "2027-03-19")
+    tab.type("Last day, if any", "2027-03-22")
+    tab.click("Only part of the day")
+    tab.type("Starts", "15:00")
+    tab.type("Ends", "09:00")
+    expect hints(tab) == [next_day, each_day, unbroken]
+    tab.click("Save")
+    tab.click("Edit Every day, Mar 19 to Mar 22")
+    expect hints(tab) == [next_day, each_day, unbroken]
+
+    chair.send(reviewed(chair, propose(chair, 20, "10:00", "14:00"), [ann, cy]))
+  })
+}
+
+test "three absences make one unbroken weekend" {
+  play(() => {
+    Committee { chair, ann, cy, .. } = hospital(longest_day: none)
+    for part in [
+      Details { ..shift(19, "15:00", "00:00"), kind: :absence },
+      Details { ..away(20), repeat: :daily, last_day: march(21) },
+      Details { ..shift(22, "00:00", "09:00"), kind: :absence },
+    ] {
+      cy.send(Server.schedule.add(part))
+    }
+
+    expect chair.send(reviewed(chair, propose(chair, 20, "10:00", "14:00"), [ann, cy])) fails e
+      and e.message == "cy is away then."
+    chair.send(reviewed(chair, nine_to_five(chair, 22), [ann, cy]))
   })
 }
