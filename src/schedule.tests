@@ -262,3 +262,31 @@ test "three absences make one unbroken weekend" {
     chair.send(reviewed(chair, nine_to_five(chair, 22), [ann, cy]))
   })
 }
+
+test "every form says just what its times mean, whether its entry is new or edited" with test_tabs {
+  set_time_limit(2m)
+  (kind, has_times) = each(("a shift", true), ("an absence", true), ("an absence", false))
+  when = each("once", "daily", "weekly", "rotation")
+  expected: List<Text> = match (kind, has_times, when) {
+    (_, false, _) | (_, _, "once") => []
+    ("an absence", _, "daily") => [each_day, unbroken]
+    else => [each_day]
+  }
+
+  play(() => {
+    tab = joined("ann").open_tab("/schedule")
+    tab.click("Add {kind}")
+    tab.type("When", when)
+    if when == "weekly" { tab.click(css("dialog input[value=monday]")) }
+    if has_times {
+      if kind == "an absence" { tab.click("Only part of the day") }
+      tab.type("Starts", "09:00")
+      tab.type("Ends", "15:00")
+    }
+
+    expect hints(tab) == expected
+    tab.click("Save")
+    tab.click(css(`.entries [aria-label^="Edit"]`))
+    expect hints(tab) == expected
+  })
+}
