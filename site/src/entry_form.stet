@@ -51,12 +51,13 @@ pub view EditEntryDialog(id: Text, saved: Details, on.close) {
 const office_hours = Hours { starts: spans.time_of(9 * 60), ends: spans.time_of(17 * 60) }
 
 view EntryFields(kind: Kind, edit details: Draft<Details>) {
+  is_once = @details.repeat.text() == "once"
+
   <RepeatFields
     repeat={edit @details.repeat}
     on.change={if @details.repeat.text() == "once" { @details.last_day.set(none) }}
   />
   <div class="pair">
-    is_once = @details.repeat.text() == "once"
     <Field
       label={if is_once { "Day" } else { "First day" }}
       type="date"
@@ -78,6 +79,12 @@ view EntryFields(kind: Kind, edit details: Draft<Details>) {
     if (@details.hours.starts.value(), @details.hours.ends.value()) is (some(starts), some(ends))
         and ends <= starts {
       <p class="muted">"It ends on the next day."</p>
+    }
+    if not is_once { <p class="muted">"These times apply on each day."</p> }
+    if kind is :absence and @details.repeat.text() == "daily" {
+      <p class="muted">
+        "For one unbroken absence, enter the whole days as one absence, and each part day as another."
+      </p>
     }
   }
   <Field label="Note, which only you see" value={edit @details.note} data-never-store=""/>
