@@ -70,12 +70,12 @@ class Tab:
         return reply["result"].get("value")
 
     def wait_for(self, selector):
-        """The server draws a screen first, and its buttons are disabled until the script has come."""
+        """The server draws a screen first, and marks the buttons that don't work until the script has come."""
         for _ in range(600):
-            if self.run(f"document.querySelector({json.dumps(selector)})?.matches(':not(:disabled)')"):
+            if self.run(f"document.querySelector({json.dumps(selector)})?.matches(':not([data-stet-presses])')"):
                 return
             time.sleep(0.1)
-        raise TimeoutError(f"the page never showed {selector}")
+        raise TimeoutError(f"the page never showed {selector}: {self.run('document.body.innerText')}")
 
     def click(self, selector, until):
         self.wait_for(selector)
