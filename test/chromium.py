@@ -102,6 +102,28 @@ class Tab:
             "Emulation.setDeviceMetricsOverride", width=width, height=height, deviceScaleFactor=1, mobile=False
         )
 
+    def left_edges(self, element):
+        """Gives each character of an element's text, and where it's drawn, if it takes any room."""
+        return self.run("""{
+            const node = %s.firstChild, range = new Range()
+            let at = 0
+            Array.from(node.data, character => {
+                range.setStart(node, at)
+                range.setEnd(node, at += character.length)
+                return [character, [...range.getClientRects()].find(box => box.width > 0)?.left]
+            })
+        }""" % element)
+
+    def left_edges_in_box(self, text, direction):
+        self.run(f"""
+            box = document.body.appendChild(document.createElement('pre'))
+            box.textContent = {json.dumps(text)}
+            box.dir = '{direction}'
+        """)
+        edges = self.left_edges("box")
+        self.run("box.remove()")
+        return edges
+
     def pdf(self, **options):
         return Pdf(base64.b64decode(self.send("Page.printToPDF", **options)["data"]))
 

@@ -1,5 +1,5 @@
 #!/usr/bin/env python3
-"""Checks what the employer gets, in real PDFs of the request."""
+"""Checks what the employer gets, in real PDFs of the request, and the order that its lines are drawn in."""
 import datetime
 import itertools
 import unicodedata
@@ -14,6 +14,8 @@ REQUEST_BUTTON = '[aria-label^="Time-off request for"]'
 
 # These are in inches. The letter runs over several sheets of the last two.
 PAPERS = [(8.5, 11), (8.27, 11.69), (11, 8.5), (4, 4), (8.5, 2.5)]
+
+DIRECTION_MARKS = "\u061c\u200e\u200f\u202a\u202b\u202c\u202d\u202e\u2066\u2067\u2068\u2069"
 
 
 def seat_committee(chair):
@@ -36,7 +38,6 @@ def seat_committee(chair):
         chair.call("consent/give", id=date_id, shown=32 * 60)
         revision = chair.call("review/of", id=date_id)["revision"]
         chair.call("confirming/confirm", id=date_id, revision=revision, attendee_ids=attendee_ids)
-    return members
 
 
 def open_request(tab, chair):
@@ -86,7 +87,52 @@ def check_printing(tab, chair):
     assert (again.title, again.pages) == (screen.title, screen.pages)
 
 
+def rename(chair, names):
+    """Each of `names` is a person's and their department's. The chair's are the last."""
+    booking = chair.call("sessions/list")[0]
+    for listed, person, (name, department) in zip(chair.call("departments/list"), booking["attendees"], names):
+        chair.call("people/rename", id=person["id"], change={"was": person["name"], "now": name})
+        was = listed["department"]["details"]
+        change = {"was": was, "now": was | {"name": department}}
+        chair.call("departments/update", id=listed["department"]["id"], change=change)
+
+    revision = chair.call("review/of", id=booking["id"])["revision"]
+    attendee_ids = [person["id"] for person in booking["attendees"]]
+    chair.call("confirming/confirm", id=booking["id"], revision=revision, attendee_ids=attendee_ids)
+
+
+def lines_as_drawn(edges):
+    """Gives what each line shows from left to right, leaving out its spaces."""
+    lines = [[]]
+    for character, left in edges:
+        if character == "\n":
+            lines.append([])
+        elif left is not None and character not in " " + DIRECTION_MARKS:
+            lines[-1].append((left, character))
+    return ["".join(character for _, character in sorted(line)) for line in lines]
+
+
+def check_names(tab, chair, names):
+    """Each name has to look as it does by itself, with the rest of its line in order around it."""
+    def alone(text):
+        return lines_as_drawn(tab.left_edges_in_box(text, "auto"))[0]
+
+    rename(chair, names)
+    open_request(tab, chair)
+    shown = {"copied": tab.left_edges_in_box(copied(tab), "ltr")}
+    for media in ("print", "screen"):
+        tab.send("Emulation.setEmulatedMedia", media=media)
+        shown[media] = tab.left_edges("document.querySelector('.letter')")
+
+    for where, edges in shown.items():
+        lines = lines_as_drawn(edges)
+        for line, (name, department) in zip(lines[2:], names[:DEPARTMENTS]):
+            assert line == f"-{alone(name)},{alone(department)}:9AM–3PM(6h)", ascii((where, name, department, line))
+        assert lines[-1] == "forthebargainingcommittee", (where, lines[-1])
+
+
 program = chromium.find_or_skip()
 with built_server.running() as first_chair, chromium.open_tab(program) as browser_tab:
     seat_committee(first_chair)
     check_printing(browser_tab, first_chair)
+    check_names(browser_tab, first_chair, [("ليلى حسن", "3 West"), ("דוד כהן", "מחסן"), ("Ann\u202e", "4 West")])
