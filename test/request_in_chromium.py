@@ -2,6 +2,7 @@
 """Checks what the employer gets, in real PDFs of the request, and the order that its lines are drawn in."""
 import datetime
 import itertools
+import random
 import unicodedata
 
 import built_server
@@ -16,6 +17,24 @@ REQUEST_BUTTON = '[aria-label^="Time-off request for"]'
 PAPERS = [(8.5, 11), (8.27, 11.69), (11, 8.5), (4, 4), (8.5, 2.5)]
 
 DIRECTION_MARKS = "\u061c\u200e\u200f\u202a\u202b\u202c\u202d\u202e\u2066\u2067\u2068\u2069"
+
+# Each kind of character that Unicode orders differently, to draw names from.
+LETTERS = ["Ann", "é", "דוד", "حسن", "\u07ca", "\ufb21", "\U0001e900"]
+DIGITS = ["3", "٣", "۳"]
+PUNCTUATION = list(" (),:-%؟")
+ROUNDS = 20
+
+HARDEST_NAMES = [
+    ("Ann\u2069\u202e", "Ends an isolate"),
+    ("\u2067\u2067דוד", "1 left open"),
+    ("\u202b" * 70 + "\u2067" * 20 + "Ann", "2 nested too deep"),
+    ("Ann\u200f", "3 after a mark"),
+    ("Ann ٣", "٤ West"),
+    ("٣ (٣", ") West"),
+    ("דוד (", "מחסן)"),
+    ("Ann", "West\u202e"),
+    ("Chair\u202e", "Signs it"),
+]
 
 
 def seat_committee(chair):
@@ -101,6 +120,20 @@ def rename(chair, names):
     chair.call("confirming/confirm", id=booking["id"], revision=revision, attendee_ids=attendee_ids)
 
 
+def drawn_names(round_number):
+    """A sign of its own, which has no direction, keeps each department's name unlike the others."""
+    draw = random.Random(round_number)
+
+    def text(sign):
+        kinds = draw.choices([LETTERS, DIGITS, PUNCTUATION, DIRECTION_MARKS], k=draw.randint(1, 5))
+        parts = [draw.choice(kind) for kind in kinds]
+        parts.insert(draw.randint(0, len(parts)), sign)
+        return "".join(parts)
+
+    first_sign = 0x2500 + round_number % 2 * (DEPARTMENTS + 1)
+    return [(text("*"), text(chr(first_sign + number))) for number in range(DEPARTMENTS + 1)]
+
+
 def lines_as_drawn(edges):
     """Gives what each line shows from left to right, leaving out its spaces."""
     lines = [[]]
@@ -136,3 +169,6 @@ with built_server.running() as first_chair, chromium.open_tab(program) as browse
     seat_committee(first_chair)
     check_printing(browser_tab, first_chair)
     check_names(browser_tab, first_chair, [("ليلى حسن", "3 West"), ("דוד כהן", "מחסן"), ("Ann\u202e", "4 West")])
+    check_names(browser_tab, first_chair, HARDEST_NAMES)
+    for number in range(ROUNDS):
+        check_names(browser_tab, first_chair, drawn_names(number))
