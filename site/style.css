@@ -43,7 +43,7 @@ fieldset[name=code] { display: contents }
 
 /* Printing a dialog. The look only covers the screen behind it, whose text a PDF would keep. */
 @media print {
-  body:has(:modal) :not(:modal, :modal *, :has(:modal)), .signed-out { display: none !important }
+  :has(:modal) > :not(:modal, :has(:modal)), .signed-out { display: none !important }
   body :has(:modal):not(.signed-out) { display: contents !important }
   /* Toasts and notices move into the open dialog. */
   .request > :not(.stack) { display: none !important }
