@@ -1,10 +1,11 @@
 // What the employer gets. test/request_in_chromium.py checks real PDFs.
+import calls { Edit }
 import test_tabs { BrowserTab, css }
 import server/scenarios { wait }
 import ../share/schedules { away, shift }
 import ./consent
 import ./departments
-import ./fixtures { Committee, hospital, nine_to_five, reviewed }
+import ./fixtures { Committee, hospital, nine_to_five, propose, reviewed }
 import ./main { play }
 import ./people { id_of, invited }
 import ./schedule
@@ -124,5 +125,34 @@ test "any other dialog is printed without the screen behind it" {
     tab.click(button)
     tab.set_printing(true)
     expect tab.texts(css("body")) == tab.texts(css("dialog"))
+  })
+}
+
+test "names in Arabic and Hebrew are isolated in the request, and beside a department" {
+  play(() => {
+    Committee { chair, ann, cy, di, .. } = hospital(longest_day: none)
+    for (who, name) in [("ann", "ليلى حسن"), ("di", "דוד כהן")] {
+      _ = chair.send(Server.people.rename(id_of(chair, who), Edit.of(who, name)))
+    }
+
+    for i, name in ["3 West", "מחסן"] {
+      saved = copy chair.send(Server.departments.list())[i].department
+      renamed = departments.Details { ..saved.details, name }
+      _ = chair.send(Server.departments.update(saved.id, Edit.of(saved.details, renamed)))
+    }
+
+    chair.send(reviewed(chair, nine_to_five(chair, 9), [ann, di]))
+    chair.send(reviewed(chair, propose(chair, 10, "16:00", "17:00"), [ann, cy]))
+    tab = chair.open_tab("/sessions")
+    expect tab.is_visible(
+      "In their own time: \u{2068}ليلى حسن\u{2069} (3 West delegate) and cy (\u{2068}מחסן\u{2069} delegate)"
+    )
+
+    tab.click(request_button)
+    tab.click("Copy")
+    expect (tab.copied() else "").lines()[2..4] == [
+      "- \u{2068}ليلى حسن\u{2069}, 3 West: 9 AM – 3 PM (6 h)",
+      "- \u{2068}דוד כהן\u{2069}, \u{2068}מחסן\u{2069}: 9 AM – 4 PM (7 h)",
+    ]
   })
 }

@@ -6,6 +6,7 @@ import extra/data_table { column }
 import widgets/dialog
 import widgets/menus
 import widgets/toasts
+import ../../share/directions
 import ../../src/people { Person }
 import ../../src/roles { Role }
 import ./layout { DialogButtons, Field, Shell }
@@ -99,7 +100,7 @@ fn invitations_warning(chair_id: Str) -> Text? {
   if invitees.is_empty() { return none }
   """
     These invitations that they sent will be withdrawn:
-    {invitees.map(it => "{it.name} ({it.email})").join("\n")}
+    {invitees.map(it => "{directions.isolate(it.name)} ({it.email})").join("\n")}
 
     To keep an invitation, invite that person again first.
     """

@@ -2,6 +2,7 @@
 import locale
 import widgets/dialog
 import widgets/toasts
+import ../../share/directions
 import ../../share/durations
 import ../../share/joining
 import ../../share/spans
@@ -64,7 +65,8 @@ fn letter(booking: Booking, signed_by: Str) -> Text {
   day = locale.date(spans.day_of(booking.span.from), :full)
   lines = booking.attendees.filter(person => not person.time_off.is_empty()).map(person => {
     length = durations.text(spans.total_minutes(person.time_off))
-    "- {person.name}, {person.department}: {wording.all_times(booking.span, person.time_off)} ({length})"
+    who = directions.pair(person.name, person.department)
+    "- {who}: {wording.all_times(booking.span, person.time_off)} ({length})"
   })
 
   """
@@ -74,7 +76,7 @@ fn letter(booking: Booking, signed_by: Str) -> Text {
 
     That uses {durations.text(booking.minutes)} of the committee's paid allowance.
 
-    {signed_by}
+    {directions.isolate(signed_by)}
     for the bargaining committee
     """
 }

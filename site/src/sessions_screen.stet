@@ -3,6 +3,7 @@ import avatar { Avatar }
 import icons { Icon }
 import locale
 import widgets/dialog
+import ../../share/directions
 import ../../share/durations
 import ../../share/spans
 import ../../src/account { Me }
@@ -116,7 +117,9 @@ view Attendees(session: spans.Span, everyone: List<Attendee>) {
   }
 }
 
-fn introduced(person: Attendee) -> Text { "{person.name} ({person.department} {person.post.name})" }
+fn introduced(person: Attendee) -> Text {
+  "{directions.isolate(person.name)} ({directions.isolate(person.department)} {person.post.name})"
+}
 
 view ChairsButtons(booking: Booking, me: Me) {
   var is_writing = false
