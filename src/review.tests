@@ -1,9 +1,16 @@
-import test_tabs { css, role }
+import test_tabs { BrowserTab, css, role }
+import time { Date }
 import server/scenarios { becomes_true }
 import ../share/schedules { away, shift }
-import ./fixtures { Committee, committee, minutes_left, propose, reviewed, set_terms }
+import ../share/spans { clock, march }
+import ./dates { Offer }
+import ./fixtures {
+  Committee, committee, hospital, minutes_left, nine_to_five, propose, reviewed, set_terms,
+}
 import ./main { play }
 import ./schedule
+import ./sessions
+import ./confirming
 
 with scenarios, test_tabs
 
@@ -142,6 +149,47 @@ test "the chair gives a confirmed session its place" {
     tab.type("Place", "Union hall")
     tab.click("Save")
     expect ann.open_tab("/sessions").is_visible("9 AM – 12 PM · Union hall")
+  })
+}
+
+fn change_place(tab: BrowserTab, place: Str) {
+  tab.click("Change the place")
+  tab.type("Place", place)
+  tab.click("Save")
+}
+
+test "the place of a date that overlaps a session can be changed, by a chair" {
+  play(() => {
+    Committee { chair, ann, di, .. } = hospital(longest_day: none)
+    chair.send(reviewed(chair, nine_to_five(chair, 9), [ann, di]))
+    offer = Offer { day: march(9), starts: clock("12:00"), ends: clock("13:00"), place: "Rom 5" }
+    id = chair.send(Server.dates.add(offer))
+    tab = chair.open_tab("/dates/{id}")
+    change_place(tab, "Room 5")
+    expect tab.texts(css(".obstacle")) == ["It overlaps a confirmed session."]
+    expect not tab.is_visible("Confirm this session") and not tab.is_visible("Seat bo")
+
+    anns = ann.open_tab("/dates/{id}")
+    expect anns.is_visible("12 PM – 1 PM · Room 5") and not anns.is_visible("Change the place")
+  })
+}
+
+test "the place of a session in which the clocks change can be changed, until it's canceled" {
+  play(() => {
+    Committee { chair, ann, di, .. } = hospital(longest_day: none)
+    day = Date { year: 2027, month: 11, day: 6 }
+    id = chair.send(Server.dates.add(Offer { day, starts: clock("20:00"), ends: clock("04:00") }))
+    chair.send(reviewed(chair, id, [ann, di]))
+    set_terms(chair, hours: 40, zone: "America/New_York")
+    flagged = copy chair.send(Server.sessions.list())[0]
+    expect flagged.problems == ["In this time zone, the clocks change during it."]
+
+    tab = chair.open_tab("/dates/{id}")
+    change_place(tab, "Room 5")
+    expect chair.send(Server.sessions.list()) == [sessions.Booking { ..flagged, place: "Room 5" }]
+
+    chair.send(Server.confirming.cancel(id))
+    expect becomes_true(15s, () => not tab.is_visible("Change the place"))
   })
 }
 
