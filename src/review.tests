@@ -1,6 +1,6 @@
 import test_tabs { BrowserTab, css, role }
 import time { Date }
-import server/scenarios { becomes_true }
+import server/scenarios { TestClient, becomes_true, wait }
 import ../share/schedules { away, shift }
 import ../share/spans { clock, march }
 import ./dates { Offer }
@@ -10,6 +10,7 @@ import ./fixtures {
 import ./main { play }
 import ./schedule
 import ./sessions
+import ./account { signed_in }
 import ./confirming
 
 with scenarios, test_tabs
@@ -191,6 +192,46 @@ test "the place of a session in which the clocks change can be changed, until it
     chair.send(Server.confirming.cancel(id))
     expect becomes_true(15s, () => not tab.is_visible("Change the place"))
   })
+}
+
+type Standing = proposed | confirmed | canceled
+type Hindrance = nothing | overlap | clock_change | no_quorum | no_hours
+
+test "whatever keeps it from being confirmed, a chair can change a date until it starts" {
+  set_time_limit(3m)
+  (standing, hindrance) = (each(Standing.all), each(Hindrance.all))
+  if standing is :confirmed and hindrance is :overlap { return }  // Sessions never overlap.
+  play(() => {
+    Committee { chair, ann, bo, di, .. } = hospital(longest_day: none)
+    id = propose(chair, 13, "20:00", "04:00")
+    if standing is not :proposed { chair.send(reviewed(chair, id, [ann, di])) }
+    if standing is :canceled { chair.send(Server.confirming.cancel(id)) }
+    match hindrance {
+      :nothing => {}
+      :overlap => chair.send(reviewed(chair, propose(chair, 13, "21:00", "22:00"), [ann, di]))
+      :clock_change => set_terms(chair, zone: "America/New_York")
+      :no_quorum => for person in [ann, bo] { person.send(Server.schedule.add(away(13))) }
+      :no_hours => set_terms(chair, hours: 0)
+    }
+
+    offered: List<Text> = if standing is :canceled {
+      []
+    } else {
+      ["Change the times", "Change the place"]
+    }
+
+    expect changes_offered(chair, id) == offered and changes_offered(ann, id).is_empty()
+    wait(24h * 13)
+    expect changes_offered(signed_in("chair"), id).is_empty()
+  })
+}
+
+fn changes_offered(person: TestClient, id: Str) -> List<Text> {
+  tab = person.open_tab("/dates/{id}")
+  expect tab.texts(css("h1")) == ["Saturday, March 13, 2027"]
+  buttons = tab.texts(css("main header button"))
+  tab.close()
+  buttons
 }
 
 test "a date that takes exactly what's left can be confirmed" {
