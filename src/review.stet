@@ -22,7 +22,7 @@ pub data Review {
   charge: Int?,               // What it's charged, if it has been confirmed.
   minutes_available: Int,     // This includes what the session is already charged.
   refusal: Text?,             // Why it can't be confirmed, whoever is seated.
-  can_change_times: Bool,
+  can_be_edited: Bool,        // Whether a chair can still change its times and its place.
   revision: Int,
   changes: List<Change>,
 }
@@ -45,7 +45,7 @@ export query of(_: User, db: State, now: Now, id: Text) -> Review {
     charge: if session.status is :confirmed(made) { made.minutes } else { none },
     minutes_available: db.minutes_left() + session.charge(),
     refusal: planning.refusal(db, id, session, now),
-    can_change_times: retiming.refusal(db, session, now) is none,
+    can_be_edited: retiming.refusal(db, session, now) is none,
     revision: db.revision,
     changes: db.updates.all().map(row => Change {
       person_id: row.key(),

@@ -21,7 +21,7 @@ view ReviewScreen(id: Text) at "/dates/{id}" in Shell {
   live me = await Server.account.me()
   live plan = await Server.review.of(id)
   live own_days = await Server.consent.mine()
-  live may_change = @me.is_chair and @plan.refusal is none
+  live may_pick = @me.is_chair and @plan.refusal is none
 
   // The screen follows other people's changes, but this only moves when the chair says that they've
   // looked again. The server refuses to confirm on any revision but its latest.
@@ -58,8 +58,7 @@ view ReviewScreen(id: Text) at "/dates/{id}" in Shell {
   <Heading
     id={id}
     plan={@plan}
-    may_edit={@may_change}
-    may_change_times={@me.is_chair and @plan.can_change_times}
+    may_edit={@me.is_chair and @plan.can_be_edited}
     on.change_times={@is_changing_times = true}
   />
   if @is_changing_times {
@@ -84,7 +83,7 @@ view ReviewScreen(id: Text) at "/dates/{id}" in Shell {
         session={@plan.span}
         seated_ids={@seated_ids}
         changed_ids={@missed.map(change => copy change.person_id)}
-        may_pick={@may_change}
+        may_pick={@may_pick}
         on.pick={@picked_ids[bench.department_id] = value}
       />
     }
@@ -116,7 +115,7 @@ view ReviewScreen(id: Text) at "/dates/{id}" in Shell {
   </div>
 }
 
-view Heading(id: Text, plan: Review, may_edit: Bool, may_change_times: Bool, on.change_times) {
+view Heading(id: Text, plan: Review, may_edit: Bool, on.change_times) {
   var is_editing = false
 
   <title>{wording.day_and_times(plan.span)}</title>
@@ -125,12 +124,10 @@ view Heading(id: Text, plan: Review, may_edit: Bool, may_change_times: Bool, on.
       <h1>{locale.date(spans.day_of(plan.span.from), :full)}</h1>
       <p>{wording.times_and_place(plan.span, plan.place)}</p>
     </hgroup>
-    if may_change_times {
+    if may_edit {
       <button class="ghost" on.click={on.change_times()}>
         <Icon name={icons.clock}/>"Change the times"
       </button>
-    }
-    if may_edit {
       <button class="ghost" on.click={@is_editing = true}>
         <Icon name={icons.map_pin}/>"Change the place"
       </button>
