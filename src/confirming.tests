@@ -89,7 +89,7 @@ test "the allowance can be used to the minute, but not overdrawn or cut below wh
     id = propose(chair, 9, "10:00", "13:00")
     for _ in 0..2 { chair.send(reviewed(chair, id, [ann, cy])) }
     expect chair.send(reviewed(chair, propose(chair, 10, "09:44"), [bo, cy])) fails e
-      and e.message == "That needs 1 min, and the allowance has only 0 h left."
+      and e.message == "The allowance is short by 1 min."
     expect set_terms(chair, hours: 2) fails e and e.message == "Confirmed sessions already use 3 h."
   })
 }

@@ -363,9 +363,23 @@ test "a session's new times can use what's left and what it was charged, and no 
     Committee { chair, ann, di, .. } = hospital(longest_day: none)
     id = confirmed(chair, [ann, di])
     set_terms(chair, hours: 15)
-    expect reason_against(chair, id, "07:59", "17:00")
-      == "That needs 15 h 1 min, and the allowance has only 15 h left."
+    expect reason_against(chair, id, "07:59", "17:00") == "The allowance is short by 1 min."
     expect reason_against(chair, id, "08:00", "17:00") is none and minutes_left(chair) == 0
+  })
+}
+
+test "a refusal by the allowance gives the shortfall" {
+  play(() => {
+    Committee { chair, ann, cy, di, .. } = hospital(longest_day: none)
+    id = confirmed(chair, [ann, di], "08:00", "17:00")
+    set_terms(chair, hours: 15)
+    expect reason_against(chair, id, "07:59", "17:00") == "The allowance is short by 1 min."
+    expect reason_against(chair, id, "09:00", "17:00") is none and minutes_left(chair) == 2 * 60
+
+    before = bookings(chair)
+    expect chair.send(reviewed(chair, nine_to_five(chair, 10), [ann, cy])) fails e
+      and e.message == "The allowance is short by 4 h."
+    expect bookings(chair) == before and minutes_left(chair) == 2 * 60
   })
 }
 
