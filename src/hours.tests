@@ -1,7 +1,8 @@
 import test_tabs { css }
-import server/scenarios { wait }
+import server/scenarios { TestClient, wait }
+import ../share/durations
 import ./confirming
-import ./fixtures { Committee, committee, propose, reviewed }
+import ./fixtures { Committee, change_of_times, committee, hospital, propose, reviewed, set_terms }
 import ./main { play }
 
 test "the ledger lists each charge, adds up those shown, and leaves out what's canceled"
@@ -30,4 +31,53 @@ test "the ledger lists each charge, adds up those shown, and leaves out what's c
     expect tab.downloads()[0].text().lines()[1..]
       == ["2027-03-09,cy,Stores,9 AM – 9:45 AM,Booked,45"]
   })
+}
+
+type Spending = confirming | reseating | changing_times
+type EndMinute = Int where 10 * 60 < it <= 17 * 60
+type FewHours = Int where 4 <= it <= 12
+
+test "a refusal gives just what the Hours screen would be overdrawn by" (
+  spending: Spending,
+  end: EndMinute,
+  hours: FewHours,
+) with scenarios {
+  set_time_limit(2m)
+  play(() => {
+    Committee { chair, ann, bo, cy, di } = hospital(longest_day: none)
+    chair.send(reviewed(chair, propose(chair, 8, "12:45", "15:00"), [ann, cy]))
+    ends: Text = "{(end / 60).zero_pad(2)}:{(end % 60).zero_pad(2)}"
+    id = propose(chair, 9, "09:00", if spending is :changing_times { "09:30" } else { ends[..] })
+    if spending is :reseating { chair.send(reviewed(chair, id, [bo, di])) }
+    if spending is :changing_times { chair.send(reviewed(chair, id, [ann, di])) }
+    allowance = max(hours, chair.send(Server.hours.balance()).booked.ceil_div(60))
+    set_terms(chair, hours: allowance)
+    refusal = try_spending(chair, spending, id, ends, [ann, di])
+
+    set_terms(chair, hours: 40)
+    expect try_spending(chair, spending, id, ends, [ann, di]) is none
+    overdrawn = chair.send(Server.hours.balance()).booked - allowance * 60
+    if overdrawn > 0 {
+      expect refusal == "The allowance is short by {durations.text(overdrawn)}."
+    } else {
+      expect refusal is none
+    }
+  })
+}
+
+// Returns why it's refused, if it is.
+fn try_spending(
+  chair: TestClient,
+  spending: Spending,
+  id: Str,
+  ends: Str,
+  attendees: [TestClient],
+) -> Text? {
+  reply = if spending is :changing_times {
+    chair.post_call(change_of_times(chair, id, "09:00", ends))
+  } else {
+    chair.post_call(reviewed(chair, id, attendees))
+  }
+
+  if reply.status() == 200 { none } else { reply.text_at("message") }
 }
