@@ -68,11 +68,9 @@ pub fn check_reviewed(db: State, revision: Int) {
 // The seats' charge takes the place of the one that `session` has.
 pub fn within_allowance(db: State, session: Session, take seats: List<Seat>) -> Confirmation {
   minutes = state.minutes_of(seats)
-  available = db.minutes_left() + session.charge()
-  if minutes > available {
-    fail calls.invalid(
-      "That needs {durations.text(minutes)}, and the allowance has only {durations.text(available)} left."
-    )
+  shortfall = minutes - (db.minutes_left() + session.charge())
+  if shortfall > 0 {
+    fail calls.invalid("The allowance is short by {durations.text(shortfall)}.")
   }
 
   Confirmation { seats, minutes, reviewed_revision: db.revision }
