@@ -1,7 +1,7 @@
 # Notes
 
 ## Open questions
-- Should a member be able to consent to a session's new times beforehand? Today a change of times is refused if it would leave someone seated short of rest without consent, and they're only asked about the times that are saved. So the chair has to seat someone else first, or propose the new times as another date.
+None.
 
 ## Rules that must always hold
 Who may see and do what:
@@ -27,6 +27,8 @@ Sessions, where changing a session's times has to pass every rule for confirming
 - A change of times is saved whole or not at all, and leaves every other date's and session's times, people and charge as they were.
 - Once a session has started it can't be confirmed, changed or canceled. It stays as it was confirmed, and stays charged, even if it was flagged or falls through. It stays started if the zone is changed, or the clocks go back.
 - The time-off request has exactly one line for each person who needs time off. Neither it nor the ledger says anything of rest.
+- What the employer gets, printed, saved or copied, holds only the request. While that's open, nothing of the screen behind it is printed, seen or unseen, and no page is blank. That goes for the browser's own Print too.
+- No name changes how the rest of its line of the request reads. From left to right, each line has the name, the department and the times, each in one piece, on screen, in print and when it's copied.
 - No change of zone starts a session or a date, unless the chair was shown that one and agreed.
 
 ## Other rules that a user would notice
@@ -35,27 +37,30 @@ Sessions, where changing a session's times has to pass every rule for confirming
 - The zone can always be corrected, but no time up to the start of a session that has started, or of a date that has passed, opens again.
 - We follow the server's clock, even when it's set back.
 - A shift, an absence or a session that ends before it starts runs into the next day. A shift or an absence that ends when it starts lasts 24 hours.
+- The form for a repeating shift or absence with times says that they apply on each day. For an absence on several days in a row, it also says how to enter an unbroken one.
 - Time off that begins after midnight in an overnight session is marked "the next day", on screen and in the request.
 - A session can't span a change of the clocks, or have the same times as another that isn't canceled. If a new zone puts such a change in a confirmed session, it's flagged for the chair to cancel or give other times. If it puts one in a proposed date, that's listed with those that don't work.
-- A date's place can be changed until it starts.
+- A chair is offered "Change the place" on every date and session that hasn't started and isn't canceled, even one that can't be confirmed.
 - Delegates come first by default, so an alternate is suggested only if the delegate is away, or short of rest without consent, or there is none. Each date says what alternates would save, the chair can seat one while reviewing, and a setting seats whoever costs less everywhere. Until that's on, the date marked "Fewest hours" may cost more than another would with alternates.
 - Of two dates that cost the same, the earlier ranks first. One that's over the allowance is still ranked, and marked. One that has passed isn't listed.
 - Someone with no shifts entered as far ahead as a date counts as free, with a warning, which stays on a confirmed session until it starts. Any shift on or after a date means that shifts are entered that far.
 - Saving a department or the settings, confirming or canceling any session, or changing any date's times, also makes the chair review again.
-- There's no time-off request for a session while it's flagged, even if the request was already open.
+- There's no time-off request for a session while it's flagged, even if the request was already open. An open one then prints only that the seats need reviewing, and not why.
 - Canceling needs no fresh look, so a chair can cancel a session that a co-chair has just reseated or given other times.
 - A canceled session gives its hours back, and stays listed until its time is over.
 - A chair may hold a post, and there may be several chairs. Someone who is disabled, or whose invitation is withdrawn, loses their post.
 - From the list of people, a chair can rename anyone, including themselves and someone who's only invited. A member sees their own name, and is told to ask a chair. A new name shows everywhere, even on past sessions, and two people may share one.
 - A person's name, a department's name and a place are refused if they have a line break or another control character. That includes a tab and Unicode's line and paragraph separators, but not the joiners and direction marks that some scripts need. One that's already saved shows each such character as a space.
 - When a chair is disabled or made a member, each invitation that they were the last to send, and that nobody has accepted, is withdrawn in the same step, whatever its role. The screen names those first, and one that's sent while it asks is withdrawn too. Inviting someone again beforehand keeps them. Enabling or promoting the chair again brings none back.
-- There is one allowance, which doesn't renew. It's a whole number of hours, which the chair can raise, but can't cut below what's charged.
+- There is one allowance, which doesn't renew. It's a whole number of hours, which the chair can raise, but can't cut below what's charged. When it refuses a confirmation or a change of times, it gives the shortfall, as in "The allowance is short by 1 min."
 - A pattern that repeats every few weeks counts them from the one that has its first day, and weeks begin on Monday.
 - A confirmed session keeps each department's name and each person's post as they were, until it's confirmed again, even if its times are changed.
 - A schedule holds 1,000 entries, and a pattern can skip 500 days. A one-day entry can't be skipped, and an edit forgets the skipped days that are no longer in the pattern.
 - Mail is only sent for invitations and passwords. Members see confirmations and cancellations in the app.
 - The review writes out the times of each person's paid time, under their bar.
 - While a chair's name is "Chair", as the first one's is, a note beside the request says where to change it. The note isn't copied or printed.
+- In the request, a name or a department that has right-to-left letters or direction marks is put between invisible marks, which are copied with it. So is a name that has Arabic digits, if its department begins with neither a letter nor a plain digit, since the two could change places. Any other request has no marks added.
+- Any open dialog is printed without the screen behind it. While a request is open, the page's title is "Time-off request", and so is its PDF's.
 
 Changing the times:
 - Until a date or a session starts, and unless it's canceled, a chair can change its start and its end from its review. That includes one that overlaps a confirmed session, or in which the clocks change. It keeps its day, its place and its link, and the new times are checked as when a date is added.

@@ -8,19 +8,27 @@ In the settings, the chair can set a longest day, of 8 to 24 hours, and a rest, 
 
     ADMIN_EMAIL=you@example.com ADMIN_PASSWORD=… stet run --watch
 
-Open http://127.0.0.1:8081 and sign in with those, as the chair. The first screen leads you through setting the allowance, inviting people and adding departments. `stet run` prints each invitation's link in place of mailing it. It and the tests need Node 22.15 or later.
+Open http://127.0.0.1:8081 and sign in with those, as the chair. The first screen leads you through setting the allowance, inviting people and adding departments. `stet run` prints each invitation's link in place of mailing it. It and the tests need Node 22.15 or later, and the tests also use Chromium and Python.
 
 NOTES.md has the rules.
 
 ## Limits
 - Removing a chair withdraws only the invitations that are still waiting. People who have already accepted stay, even as chairs, so check the list of people.
 - An invitation that was saved before Quorum recorded senders stays too, whoever sent it. Withdraw it by hand, or send it again so that it has a sender.
+- An invitation that bounced or expired still shows as "Invited", so send it again.
+- People who share a name look alike when posts are given, so rename one.
 - Quorum follows the server's clock. If that's set back, a session that was held can be canceled again until the clock catches up.
 - Any shift on or after a date means that someone's shifts are entered that far. So one shift next month silences the "No shifts entered" warning for the weeks before it.
+- "No shifts entered" looks only at the day on which a date starts.
+- A repeating entry's times apply on each day, so an absence from Friday to Monday, 3 PM to 9 AM, is four nights. For one unbroken absence, enter the whole days as one absence, and each part day as another.
+- A pattern that falls on no day is saved.
 - Absences don't alter someone's day. A shift counts toward it even if they're away for that shift, so they should skip one that they won't work. Time spent away counts as rest.
 - A day's hours count as the clock reads, even when the clocks change. On those nights, a day or a rest can really be an hour longer or shorter.
 - Members are only asked to consent to the times that are saved. So a session can't be given times that need a new consent, until someone else is seated.
+- Consent follows a session to any new times, while it covers the day's length.
+- A change of times keeps the day, so moving a start from 11 PM to 1 AM makes it earlier.
 - Nobody else is shown your day's length, but a chair could work it out by trying other dates and settings.
+- Printing is only tested in Chromium. Another browser may add its own header and footer to a request, with the date and the page's address, so turn those off when you print.
 
 ## What's proved
 `stet prove` shows that the server keeps these rules. All of them have the same gaps:
@@ -79,6 +87,8 @@ The compiler checks that only four functions, in src/access.stet, can look insid
 ## What's only tested
 Everything else, by `stet test --scripts`:
 - All that the page shows, the warning that someone has entered no shifts, the map of cheaper times, and that a schedule is saved as it was typed.
+- That the employer gets only the request, in real PDFs on several sizes of paper, and when it's copied. That no name reorders its line, by where Chromium draws each character of generated names.
+- The shortfall that a refusal gives, which is compared with what the hours would be overdrawn by.
 - That a date isn't removed from a screen that shows other times. That its consents go with it is also checked on every change.
 - That names and places with control characters are refused, and that older ones show spaces. Each name in the employer's request is also checked on every call to have none.
 - Who may read what. Scenes are played twice, with a different note, email address or length of day, and every reply to those who mustn't know has to be the same. For a day's length, the chair's are only compared for that date.

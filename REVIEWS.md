@@ -1,4 +1,5 @@
 # Reviews
+The bugs below have been fixed, and the owner has settled the questions. README.md lists the limits that stay.
 
 ## 2027-01-08, after "Change the times" (96763ca)
 There's one small bug. Nothing was found that loses data, charges wrongly, or lets someone see or change what isn't theirs.
