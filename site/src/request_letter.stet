@@ -12,7 +12,10 @@ import ./wording
 // Returns why there's no request to send, if that's so. This can be printed in the request's
 // place, so it says nothing about anyone.
 pub fn reason_to_withhold(booking: Booking) -> Text? {
-  if not wording.flags(booking).is_empty() { return "Review the seats before you ask for time off." }
+  if not wording.flags(booking).is_empty() {
+    return "Review the seats before you ask for time off."
+  }
+
   if booking.minutes == 0 { return "Nobody needs time off." }
   none
 }
