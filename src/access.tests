@@ -7,8 +7,8 @@ import ../share/schedules { Entry, away, shift }
 import ../share/spans { in_march, march }
 import ./account { joined, signed_in }
 import ./fixtures {
-  Committee, change_of_times, committee, hospital, nine_to_five, propose, reviewed, set_limits,
-  set_terms,
+  Committee, change_of_times, committee_on_8_hour_shifts, committee_on_uneven_shifts, nine_to_five,
+  propose, reviewed, set_limits, set_terms,
 }
 import ./main { play }
 import ./people { invited }
@@ -92,7 +92,7 @@ test "only the chair can tell what a member's email address is" with scenarios {
 test "nobody else can tell why someone is away" with scenarios {
   set_time_limit(5m)
   two_worlds.run(play, worlds => {
-    Committee { chair, ann, bo, cy, .. } = committee()
+    Committee { chair, ann, bo, cy, .. } = committee_on_uneven_shifts()
     morning = propose(chair, 9)
     chair.send(reviewed(chair, morning, [ann, cy]))
     afternoon = propose(chair, 9, "14:00", "17:00")
@@ -151,7 +151,7 @@ fn work_and_consent(cy: TestClient, date_id: Str, starts: Str, hours: Int) -> Re
 test "nobody else can tell how long someone's day is" with scenarios {
   set_time_limit(5m)
   two_worlds.run(play, worlds => {
-    Committee { chair, ann, cy, di, .. } = hospital()
+    Committee { chair, ann, cy, di, .. } = committee_on_8_hour_shifts(longest_day: 14)
     id = nine_to_five(chair, 9)
     _ = worlds.secretly_either(
       owner: cy,
@@ -171,7 +171,7 @@ test "of that date, the chair is told the same whether Cy's day is 32 hours or 3
     with scenarios, test_tabs {
   set_time_limit(2m)
   play(() => {
-    Committee { chair, ann, cy, .. } = hospital()
+    Committee { chair, ann, cy, .. } = committee_on_8_hour_shifts(longest_day: 14)
     id = nine_to_five(chair, 9)
     is_confirmed = each(false, true)
     told = [("23:00", 32), ("22:00", 33)].map(((starts, hours)) => {
@@ -223,7 +223,7 @@ fn set_up_users(name: Str) -> Customer {
   _ = chair.send(Server.departments.add(ward))
   (id, span) = (propose(chair, name.size), in_march(name.size, "09:00", "12:00"))
   agreed = agreement.Standing.all.map(standing => agreement.Start { id, span, standing })
-  set_terms(chair, preference: :fewest_hours, agreed: agreed)
+  set_terms(chair, hours: 10, preference: :fewest_hours, agreed: agreed)
   use_consent(member)
   Customer {
     people: [copy member],

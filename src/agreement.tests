@@ -222,7 +222,7 @@ test "going ahead doesn't undo a co-chair's change to the settings" with scenari
     (chair, _) = in_honolulu()
     tab = chair.open_tab("/settings")
     save_on_screen(tab, "Pacific/Guadalcanal")
-    set_terms(invited("di", :chair).0, hours: 15, zone: "Pacific/Honolulu")
+    set_terms(invited("di", :chair).0, hours: 15)
     tab.click("Go ahead")
     expect saved_terms(chair) == ("Pacific/Honolulu", 15) and tab.count(css("dialog")) == 0
   })

@@ -4,7 +4,9 @@ import server/scenarios { anonymous, kill, start, wait }
 import ../share/schedules { away }
 import ./account { signed_in }
 import ./dates
-import ./fixtures { Committee, committee, minutes_left, propose, removal, reviewed, set_terms }
+import ./fixtures {
+  Committee, committee_on_uneven_shifts, minutes_left, propose, removal, reviewed, set_terms,
+}
 import ./hours { Balance }
 import ./main { play }
 import ./people { invited }
@@ -15,7 +17,7 @@ with scenarios
 
 test "confirming charges the overlap, reseating replaces the charge, and canceling returns it" {
   play(() => {
-    Committee { chair, ann, bo, cy, di } = committee()
+    Committee { chair, ann, bo, cy, di } = committee_on_uneven_shifts()
     id = propose(chair, 9)
     chair.send(reviewed(chair, id, [ann, cy]))
     expect minutes_left(chair) == 600 - 180 - 45
@@ -30,7 +32,7 @@ test "confirming charges the overlap, reseating replaces the charge, and canceli
 
 test "only the chair confirms or cancels" {
   play(() => {
-    Committee { chair, ann, cy, .. } = committee()
+    Committee { chair, ann, cy, .. } = committee_on_uneven_shifts()
     id = propose(chair, 9)
     call = reviewed(chair, id, [ann, cy])
     expect ann.send(call) fails e and e.kind is :forbidden
@@ -47,7 +49,7 @@ test "it takes exactly one person from each department, who isn't away" {
     expect chair.send(reviewed(chair, id, [])) fails e
       and e.message == "Add the committee's departments first."
 
-    Committee { ann, bo, cy, di, .. } = committee()
+    Committee { ann, bo, cy, di, .. } = committee_on_uneven_shifts()
     di.send(Server.schedule.add(away(9)))
     expect chair.send(reviewed(chair, id, [ann])) fails e
       and e.message == "Seat exactly one person from Stores."
@@ -61,7 +63,7 @@ test "it takes exactly one person from each department, who isn't away" {
 
 test "anyone's change outdates a review, even one to another day by someone who isn't seated" {
   play(() => {
-    Committee { chair, ann, bo, cy, .. } = committee()
+    Committee { chair, ann, bo, cy, .. } = committee_on_uneven_shifts()
     id = propose(chair, 9)
     outdated = reviewed(chair, id, [ann, cy])
     bo.send(Server.schedule.add(away(30)))
@@ -74,7 +76,7 @@ test "anyone's change outdates a review, even one to another day by someone who 
 
 test "a co-chair can't replace a confirmation that they haven't seen" {
   play(() => {
-    Committee { chair, ann, bo, cy, di } = committee()
+    Committee { chair, ann, bo, cy, di } = committee_on_uneven_shifts()
     (id, (co_chair, _)) = (propose(chair, 9), invited("eve", :chair))
     late = reviewed(co_chair, id, [bo, di])
     chair.send(reviewed(chair, id, [ann, cy]))
@@ -84,7 +86,7 @@ test "a co-chair can't replace a confirmation that they haven't seen" {
 
 test "the allowance can be used to the minute, but not overdrawn or cut below what's charged" {
   play(() => {
-    Committee { chair, ann, bo, cy, .. } = committee()
+    Committee { chair, ann, bo, cy, .. } = committee_on_uneven_shifts()
     set_terms(chair, hours: 3)
     id = propose(chair, 9, "10:00", "13:00")
     for _ in 0..2 { chair.send(reviewed(chair, id, [ann, cy])) }
@@ -96,7 +98,7 @@ test "the allowance can be used to the minute, but not overdrawn or cut below wh
 
 test "confirmed sessions can meet, but not overlap" {
   play(() => {
-    Committee { chair, bo, cy, .. } = committee()
+    Committee { chair, bo, cy, .. } = committee_on_uneven_shifts()
     (first, clashing) = (propose(chair, 9), propose(chair, 9, "11:59", "14:00"))
     chair.send(reviewed(chair, first, [bo, cy]))
     expect chair.send(Server.dates.ranking()).blocked.map(it => it.id) == [clashing]
@@ -108,7 +110,7 @@ test "confirmed sessions can meet, but not overlap" {
 
 test "a session that has started can't be confirmed, reseated, canceled or removed" {
   play(() => {
-    Committee { chair, ann, bo, cy, .. } = committee()
+    Committee { chair, ann, bo, cy, .. } = committee_on_uneven_shifts()
     (held, missed) = (propose(chair, 1, "09:30", "09:40"), propose(chair, 1, "09:45"))
     chair.send(reviewed(chair, held, [ann, cy]))
     wait(1h)
@@ -124,7 +126,7 @@ test "a session that has started can't be confirmed, reseated, canceled or remov
 
 test "a change of zone doesn't bring back a session that has started, or a date that has passed" {
   play(() => {
-    Committee { chair, ann, bo, cy, .. } = committee()
+    Committee { chair, ann, bo, cy, .. } = committee_on_uneven_shifts()
     (held, missed) = (propose(chair, 1, "10:00", "11:00"), propose(chair, 1, "11:00"))
     coming = propose(chair, 1, "11:01")
     chair.send(reviewed(chair, held, [ann, cy]))
@@ -156,7 +158,7 @@ test "a change of zone doesn't bring back a session that has started, or a date 
 
 test "of three confirmations at once for the last hours, just one is saved" {
   play(() => {
-    Committee { chair, ann, cy, .. } = committee()
+    Committee { chair, ann, cy, .. } = committee_on_uneven_shifts()
     set_terms(chair, hours: 4)
     racing = [9, 10, 11].map(day => reviewed(chair, propose(chair, day), [ann, cy]))
     replies = simulate(only: [], () => tasks.map_index(3, i => chair.post_call(racing[i])))
@@ -167,7 +169,7 @@ test "of three confirmations at once for the last hours, just one is saved" {
 
 test "an absence that races a confirmation either stops it or flags it" {
   play(() => {
-    Committee { chair, ann, cy, .. } = committee()
+    Committee { chair, ann, cy, .. } = committee_on_uneven_shifts()
     senders = [chair, ann]
     racing = [reviewed(chair, propose(chair, 9), [ann, cy]), Server.schedule.add(away(9))]
     replies = simulate(only: [], () => tasks.map_index(2, i => senders[i].post_call(racing[i])))
@@ -185,7 +187,7 @@ test "an absence that races a confirmation either stops it or flags it" {
 test "a session is charged once, even if the server crashes or its disk fails" {
   set_time_limit(5m)
   play(() => {
-    Committee { chair, ann, cy, .. } = committee()
+    Committee { chair, ann, cy, .. } = committee_on_uneven_shifts()
     call = reviewed(chair, propose(chair, 9), [ann, cy])
     same_call = chair.with_header("idempotency-key", "k1")
     _ = simulate(() => same_call.post_call(call))

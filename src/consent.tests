@@ -9,8 +9,8 @@ import ./dates
 import ./departments
 import ./finder
 import ./fixtures {
-  Committee, flagged_for_rest, hospital, minutes_left, nine_to_five, propose, removal, reviewed,
-  set_limits,
+  Committee, committee_on_8_hour_shifts, flagged_for_rest, minutes_left, nine_to_five, propose,
+  removal, reviewed, set_limits, set_terms, skip_shift,
 }
 import ./main { play }
 import ./people { invited }
@@ -38,7 +38,7 @@ fn suggestions(member: TestClient) -> List<Text> {
 
 test "each member is told their own day, if it's too long" {
   play(() => {
-    Committee { chair, ann, bo, cy, di } = hospital()
+    Committee { chair, ann, bo, cy, di } = committee_on_8_hour_shifts(longest_day: 14)
     _ = nine_to_five(chair, 9)
     expect [chair, ann, bo, cy, di].map(days_of) == [[], [], [], [32 * 60], []]
     set_limits(chair, 8)
@@ -48,8 +48,8 @@ test "each member is told their own day, if it's too long" {
 
 test "a day's hours are those that the clock reads, even on the night when it changes" {
   play(() => {
-    Committee { chair, cy, .. } = hospital()
-    fixtures.set_terms(chair, hours: 40, zone: "America/New_York")
+    Committee { chair, cy, .. } = committee_on_8_hour_shifts(longest_day: 14)
+    set_terms(chair, zone: "America/New_York")
     _ = nine_to_five(chair, 14)
     expect days_of(cy) == [32 * 60]
   })
@@ -57,7 +57,7 @@ test "a day's hours are those that the clock reads, even on the night when it ch
 
 test "consent is for one person and one date, on the map too" {
   play(() => {
-    Committee { chair, ann, cy, di, .. } = hospital()
+    Committee { chair, ann, cy, di, .. } = committee_on_8_hour_shifts(longest_day: 14)
     (ninth, tenth) = (nine_to_five(chair, 9), nine_to_five(chair, 10))
     for other in [chair, di] {
       expect agree(other, ninth, 32) fails e
@@ -81,7 +81,7 @@ test "consent is for one person and one date, on the map too" {
 
 test "giving or withdrawing consent outdates a review, unless it changes nothing" {
   play(() => {
-    Committee { chair, ann, cy, di, .. } = hospital()
+    Committee { chair, ann, cy, di, .. } = committee_on_8_hour_shifts(longest_day: 14)
     id = nine_to_five(chair, 9)
     for change in [Server.consent.give(id, 32 * 60), Server.consent.withdraw(id)] {
       outdated = reviewed(chair, id, [ann, di])
@@ -96,7 +96,7 @@ test "giving or withdrawing consent outdates a review, unless it changes nothing
 
 test "consent covers a day up to the length that was shown, and no longer" {
   play(() => {
-    Committee { chair, cy, .. } = hospital()
+    Committee { chair, cy, .. } = committee_on_8_hour_shifts(longest_day: 14)
     id = nine_to_five(chair, 9)
     cy.send(Server.schedule.add(shift(10, "07:00", "07:01")))
     agree(cy, id, 32)
@@ -114,7 +114,7 @@ test "consent covers a day up to the length that was shown, and no longer" {
 
 test "consent isn't asked of someone who's away or has no post, but can still be withdrawn" {
   play(() => {
-    Committee { chair, cy, .. } = hospital()
+    Committee { chair, cy, .. } = committee_on_8_hour_shifts(longest_day: 14)
     id = nine_to_five(chair, 9)
     agree(cy, id, 32)
     if each(true, false) {
@@ -134,7 +134,7 @@ test "consent isn't asked of someone who's away or has no post, but can still be
 
 test "consent is neither given nor withdrawn once the date has started" {
   play(() => {
-    Committee { chair, ann, cy, .. } = hospital(longest_day: 8)
+    Committee { chair, ann, cy, .. } = committee_on_8_hour_shifts(longest_day: 8)
     (held, missed) = (propose(chair, 1, "10:00", "16:00"), propose(chair, 1, "10:00", "17:00"))
     agree(ann, held, 9)
     agree(cy, held, 21)
@@ -152,8 +152,8 @@ test "consent is neither given nor withdrawn once the date has started" {
 
 test "confirming one session can flag another, until there's consent to both or one is canceled" {
   play(() => {
-    Committee { chair, ann, cy, di, .. } = hospital()
-    fixtures.skip_shift(ann, 11)
+    Committee { chair, ann, cy, di, .. } = committee_on_8_hour_shifts(longest_day: 14)
+    skip_shift(ann, 11)
     (morning, evening) =
       (propose(chair, 11, "07:00", "10:00"), propose(chair, 11, "17:00", "22:00"))
     expect suggestions(chair) == ["ann and cy for 0", "ann and cy for 0"]
@@ -188,7 +188,7 @@ test "consent doesn't pass for having entered a schedule" {
 
 test "a withdrawal that races a confirmation either stops it or flags it" {
   play(() => {
-    Committee { chair, ann, cy, .. } = hospital()
+    Committee { chair, ann, cy, .. } = committee_on_8_hour_shifts(longest_day: 14)
     id = nine_to_five(chair, 9)
     agree(cy, id, 32)
     (senders, racing) = ([chair, cy], [reviewed(chair, id, [ann, cy]), Server.consent.withdraw(id)])
@@ -204,7 +204,7 @@ test "a withdrawal that races a confirmation either stops it or flags it" {
 
 test "two consents that race a longer shift each cover just what was shown" {
   play(() => {
-    Committee { chair, bo, cy, .. } = hospital(longest_day: 13)
+    Committee { chair, bo, cy, .. } = committee_on_8_hour_shifts(longest_day: 13)
     id = nine_to_five(chair, 9)
     senders = [bo, cy, cy]
     racing = [
@@ -230,7 +230,7 @@ const withdrawal = "Withdraw consent for Tue, Mar 9, 9 AM – 5 PM"
 
 test "Cy consents, the chair reviews again, and only the overlap is charged" with test_tabs {
   play(() => {
-    Committee { chair, cy, di, .. } = hospital()
+    Committee { chair, cy, di, .. } = committee_on_8_hour_shifts(longest_day: 14)
     di.send(Server.schedule.add(away(9)))
     id = nine_to_five(chair, 9)
     (review, own) = (chair.open_tab("/dates/{id}"), cy.open_tab(each("/", "/dates/{id}")))
@@ -268,7 +268,7 @@ test "Cy consents, the chair reviews again, and only the overlap is charged" wit
 test "a session is flagged just while Cy's consent doesn't cover the day" with test_tabs {
   set_time_limit(2m)
   play(() => {
-    Committee { chair, ann, cy, di, .. } = hospital()
+    Committee { chair, ann, cy, di, .. } = committee_on_8_hour_shifts(longest_day: 14)
     di.send(Server.schedule.add(away(9)))
     id = nine_to_five(chair, 9)
     agree(cy, id, 32)
@@ -305,7 +305,7 @@ test "a session is flagged just while Cy's consent doesn't cover the day" with t
 
 test "a press that's overtaken by a longer day only consents to what it showed" with test_tabs {
   play(() => {
-    Committee { chair, cy, .. } = hospital()
+    Committee { chair, cy, .. } = committee_on_8_hour_shifts(longest_day: 14)
     _ = nine_to_five(chair, 9)
     tab = cy.open_tab("/")
     tab.set_network(:late_request(2s))
@@ -321,7 +321,7 @@ test "a press that's overtaken by a longer day only consents to what it showed" 
 
 test "any day over 48 hours reads the same, and one consent covers them all" with test_tabs {
   play(() => {
-    Committee { chair, di, .. } = hospital()
+    Committee { chair, di, .. } = committee_on_8_hour_shifts(longest_day: 14)
     saved = copy di.send(Server.schedule.mine())[0]
     _ = di.send(
       Server.schedule.update(saved.id, Edit.of(saved.details, shift(1, "08:00", "06:00", :daily)))
@@ -352,7 +352,7 @@ fn on_map(chair: TestClient) -> finder.Outcome {
 
 test "a date that lacks only consent names who could give it, and the map marks it" with test_tabs {
   play(() => {
-    Committee { chair, cy, di, .. } = hospital()
+    Committee { chair, cy, di, .. } = committee_on_8_hour_shifts(longest_day: 14)
     di.send(Server.schedule.add(away(9)))
     tab = chair.open_tab("/find?hours=8")
     expect tab.is_visible("Needs consent") and on_map(chair) == :needs_consent
@@ -371,7 +371,7 @@ test "a date that lacks only consent names who could give it, and the map marks 
 
 test "a date has no quorum if both are away, with or without consent" with test_tabs {
   play(() => {
-    Committee { chair, cy, di, .. } = hospital()
+    Committee { chair, cy, di, .. } = committee_on_8_hour_shifts(longest_day: 14)
     id = nine_to_five(chair, 9)
     if each(true, false) { agree(cy, id, 32) }
     for person in [cy, di] { person.send(Server.schedule.add(away(9))) }
@@ -382,7 +382,7 @@ test "a date has no quorum if both are away, with or without consent" with test_
 
 test "a date doesn't say that it needs consent if that wouldn't be enough" with test_tabs {
   play(() => {
-    Committee { chair, ann, bo, di, .. } = hospital()
+    Committee { chair, ann, bo, di, .. } = committee_on_8_hour_shifts(longest_day: 14)
     chair.send(reviewed(chair, propose(chair, 10), [ann, di]))
     _ = [9, 10, 11].map(day => nine_to_five(chair, day))
     for person in [ann, bo] { person.send(Server.schedule.add(away(9))) }

@@ -3,7 +3,7 @@ import server/scenarios { TestClient, wait }
 import ../share/schedules { Details, away, shift }
 import ../share/spans { march }
 import ./account { signed_in }
-import ./fixtures { Committee, committee, propose, reviewed, set_terms }
+import ./fixtures { Committee, committee_on_uneven_shifts, propose, reviewed, set_terms }
 import ./departments
 import ./main { play }
 import ./people { invited }
@@ -13,7 +13,7 @@ with scenarios
 
 test "dates are ranked by paid minutes, with the earlier first on a tie" {
   play(() => {
-    Committee { chair, ann, bo, .. } = committee()
+    Committee { chair, ann, bo, .. } = committee_on_uneven_shifts()
     (later, afternoon) = (propose(chair, 12), propose(chair, 8, "14:00", "17:00"))
     (earlier, covered, blocked) = (propose(chair, 9), propose(chair, 10), propose(chair, 11))
     for day in [10, 11] { ann.send(Server.schedule.add(away(day))) }
@@ -55,7 +55,7 @@ test "a date is refused if it's a repeat, has no length, or spans a change of th
 
 test "each date shows its cost, its seats and what stands in its way" with test_tabs {
   play(() => {
-    Committee { chair, ann, bo, cy, .. } = committee()
+    Committee { chair, ann, bo, cy, .. } = committee_on_uneven_shifts()
     set_terms(chair, hours: 4)
     chair.send(reviewed(chair, propose(chair, 8), [bo, cy]))
     _ = (propose(chair, 8, "10:00"), propose(chair, 9), propose(chair, 10), propose(chair, 11))
@@ -77,7 +77,7 @@ test "each date shows its cost, its seats and what stands in its way" with test_
 
 test "a date isn't ranked while a new zone's clocks change during it" with test_tabs {
   play(() => {
-    chair = committee().chair
+    chair = committee_on_uneven_shifts().chair
     _ = (propose(chair, 14, "01:30", "03:30"), propose(chair, 9))
     set_terms(chair, zone: "America/New_York")
     tab = chair.open_tab("/")
@@ -146,7 +146,7 @@ test "wherever someone is counted as free, it says if their shifts stop short" w
     // Bo is first an alternate who would save hours, then suggested, and then confirmed.
     id = propose(chair, 9)
     expect warns(chair, "/") == needs_warning and warns(chair, "/dates/{id}") == needs_warning
-    set_terms(chair, preference: :fewest_hours)
+    set_terms(chair, hours: 10, preference: :fewest_hours)
     expect warns(chair, "/") == needs_warning
     chair.send(reviewed(chair, id, [bo]))
     expect warns(chair, "/sessions") == needs_warning

@@ -3,14 +3,14 @@ import server/scenarios
 import ../share/schedules { away }
 import ../share/spans { in_march }
 import ./dates
-import ./fixtures { Committee, committee, propose, reviewed }
+import ./fixtures { Committee, committee_on_uneven_shifts, propose, reviewed }
 import ./main { play }
 import ./schedule
 
 test "the chair sees what each hour would cost, and adds one to the dates"
     with scenarios, test_tabs {
   play(() => {
-    Committee { chair, ann, bo, cy, .. } = committee()
+    Committee { chair, ann, bo, cy, .. } = committee_on_uneven_shifts()
     for person in [ann, bo] { person.send(Server.schedule.add(away(3))) }
     chair.send(reviewed(chair, propose(chair, 2, "19:00", "21:00"), [ann, cy]))
     expect ann.send(Server.finder.search(none, 3)) fails e and e.kind is :forbidden

@@ -1,7 +1,7 @@
-// A small committee that the scenes share.
+// The committees that the scenes share, and the steps that many of them take.
 import calls { Edit, ExportCall, Seen }
 import server/scenarios { TestClient }
-import ../share/rest { Limits }
+import ../share/rest { Limits, LongestDayHours }
 import ../share/schedules { shift }
 import ../share/seating { Preference }
 import ../share/spans { clock, march }
@@ -25,36 +25,33 @@ pub data Committee {
   di: TestClient,
 }
 
-// It has 10 paid hours, and each of its members works every day:
-//
-//     Kitchen   delegate ann, 07:00 to 15:00   alternate bo, 15:00 to 23:00
-//     Stores    delegate cy,  22:00 to 09:45   alternate di, 11:30 to 19:00
-pub fn committee() -> Committee {
-  chair = signed_in("chair")
-  set_terms(chair, hours: 10)
-  (ann, bo) = staff(chair, "Kitchen", "ann", "bo")
-  (cy, di) = staff(chair, "Stores", "cy", "di")
-  ann.send(Server.schedule.add(shift(1, "07:00", "15:00", :daily)))
-  bo.send(Server.schedule.add(shift(1, "15:00", "23:00", :daily)))
-  cy.send(Server.schedule.add(shift(1, "22:00", "09:45", :daily)))
-  di.send(Server.schedule.add(shift(1, "11:30", "19:00", :daily)))
-  Committee { chair, ann, bo, cy, di }
+// Its allowance is 40 hours. Cy works from 23:00 to 07:00, and Di from 08:00 to 16:00.
+pub fn committee_on_8_hour_shifts(longest_day: LongestDayHours? = none) -> Committee {
+  everyone =
+    two_departments(hours: 40, cys_shift: ("23:00", "07:00"), dis_shift: ("08:00", "16:00"))
+  set_limits(everyone.chair, longest_day)
+  everyone
 }
 
-// It has 40 paid hours, a longest day of 14 and a rest of 8. Each member works every day:
+// Its allowance is only 10 hours. Cy works from 22:00 to 09:45, and Di from 11:30 to 19:00, so each
+// person costs something different for a morning.
+pub fn committee_on_uneven_shifts() -> Committee {
+  two_departments(hours: 10, cys_shift: ("22:00", "09:45"), dis_shift: ("11:30", "19:00"))
+}
+
+// Each member works every day:
 //
 //     Kitchen   delegate ann, 07:00 to 15:00   alternate bo, 15:00 to 23:00
-//     Stores    delegate cy,  23:00 to 07:00   alternate di, 08:00 to 16:00
-pub fn hospital(longest_day: rest.LongestDayHours? = 14) -> Committee {
+//     Stores    delegate cy                    alternate di
+fn two_departments(hours: Int, cys_shift: (Str, Str), dis_shift: (Str, Str)) -> Committee {
   chair = signed_in("chair")
-  set_terms(chair, hours: 40)
-  set_limits(chair, longest_day)
+  set_terms(chair, hours: hours)
   (ann, bo) = staff(chair, "Kitchen", "ann", "bo")
   (cy, di) = staff(chair, "Stores", "cy", "di")
   ann.send(Server.schedule.add(shift(1, "07:00", "15:00", :daily)))
   bo.send(Server.schedule.add(shift(1, "15:00", "23:00", :daily)))
-  cy.send(Server.schedule.add(shift(1, "23:00", "07:00", :daily)))
-  di.send(Server.schedule.add(shift(1, "08:00", "16:00", :daily)))
+  cy.send(Server.schedule.add(shift(1, cys_shift.0, cys_shift.1, :daily)))
+  di.send(Server.schedule.add(shift(1, dis_shift.0, dis_shift.1, :daily)))
   Committee { chair, ann, bo, cy, di }
 }
 
@@ -64,19 +61,26 @@ fn staff(chair: TestClient, name: Str, first: Str, second: Str) -> (TestClient, 
   (delegate, alternate)
 }
 
+// Whatever isn't given stays as it is.
 pub fn set_terms(
   chair: TestClient,
-  hours: Int = 10,
-  zone: Str = "UTC",
-  preference: Preference = :delegates_first,
+  hours: Int? = none,
+  zone: Text? = none,
+  preference: Preference? = none,
   agreed: [Start] = [],
 ) {
   saved = chair.send(Server.agreement.terms())
-  wanted = Terms { ..saved, allowance_hours: hours, zone, preference }
+  wanted = Terms {
+    ..saved,
+    allowance_hours: hours else saved.allowance_hours,
+    zone: zone else saved.zone,
+    preference: preference else saved.preference,
+  }
+
   _ = chair.send(Server.agreement.update(Edit.of(saved, wanted), agreed))
 }
 
-pub fn set_limits(chair: TestClient, longest_day: rest.LongestDayHours?, rest_hours: Int = 8) {
+pub fn set_limits(chair: TestClient, longest_day: LongestDayHours?, rest_hours: Int = 8) {
   saved = chair.send(Server.agreement.terms())
   limits = Limits { longest_day_hours: longest_day, rest_hours }
   _ = chair.send(Server.agreement.update(Edit.of(saved, Terms { ..saved, limits })))

@@ -2,13 +2,16 @@ import test_tabs { css }
 import server/scenarios { TestClient, wait }
 import ../share/durations
 import ./confirming
-import ./fixtures { Committee, change_of_times, committee, hospital, propose, reviewed, set_terms }
+import ./fixtures {
+  Committee, change_of_times, committee_on_8_hour_shifts, committee_on_uneven_shifts, propose,
+  reviewed, set_terms,
+}
 import ./main { play }
 
 test "the ledger lists each charge, adds up those shown, and leaves out what's canceled"
     with scenarios, test_tabs {
   play(() => {
-    Committee { chair, ann, cy, .. } = committee()
+    Committee { chair, ann, cy, .. } = committee_on_uneven_shifts()
     expect ann.open_tab("/hours").is_visible("Nothing has been charged yet.")
     ids = [propose(chair, 1, "09:30", "10:30"), propose(chair, 9), propose(chair, 10)]
     for id in ids { chair.send(reviewed(chair, id, [ann, cy])) }
@@ -44,7 +47,7 @@ test "a refusal gives just what the Hours screen would be overdrawn by" (
 ) with scenarios {
   set_time_limit(2m)
   play(() => {
-    Committee { chair, ann, bo, cy, di } = hospital(longest_day: none)
+    Committee { chair, ann, bo, cy, di } = committee_on_8_hour_shifts()
     chair.send(reviewed(chair, propose(chair, 8, "12:45", "15:00"), [ann, cy]))
     ends: Text = "{(end / 60).zero_pad(2)}:{(end % 60).zero_pad(2)}"
     id = propose(chair, 9, "09:00", if spending is :changing_times { "09:30" } else { ends[..] })

@@ -6,7 +6,7 @@ import ../share/spans { clock, march }
 import ./account { signed_in }
 import ./dates { Offer }
 import ./departments
-import ./fixtures { Committee, committee, propose, reviewed }
+import ./fixtures { Committee, committee_on_uneven_shifts, propose, reviewed }
 import ./main { play }
 import ./older_rows { play_with_older_rows, restart_on_older_rows }
 import ./people { id_of, invited }
@@ -32,7 +32,7 @@ fn request_lines(chair: TestClient, ends: Str = "12 PM") -> List<Text> {
 
 test "only a chair changes the names on a session and its request" with test_tabs {
   play(() => {
-    Committee { chair, ann, cy, .. } = committee()
+    Committee { chair, ann, cy, .. } = committee_on_uneven_shifts()
     chair.send(reviewed(chair, propose(chair, 9), [ann, cy]))
     renaming = Server.people.rename(id_of(chair, "ann"), Edit.of("ann", "bo"))
     expect ann.send(renaming) fails e and e.kind is :forbidden
@@ -62,7 +62,7 @@ test "a chair can rename someone who's only invited, even to a colleague's name"
 
 test "a blank name, or one that's too long, is refused" with test_tabs {
   play(() => {
-    chair = committee().chair
+    chair = committee_on_uneven_shifts().chair
     tab = chair.open_tab("/people")
     rename_on_screen(tab, "ann", each(" ", "n".repeat(101)))
     expect tab.is_visible("Enter a name of up to 100 characters.")
@@ -114,7 +114,7 @@ test "a name or a place can't have a line break" {
 
 test "a name that was saved with a line break takes one line of the request" with test_tabs {
   play_with_older_rows(() => {
-    Committee { chair, ann, di, .. } = committee()
+    Committee { chair, ann, di, .. } = committee_on_uneven_shifts()
     _ = chair.send(Server.people.rename(id_of(chair, "ann"), Edit.of("ann", "Ann~- Zed")))
     chair.send(reviewed(chair, propose(chair, 9, "09:00", "11:00"), [ann, di]))
     restart_on_older_rows('\n')
@@ -148,7 +148,7 @@ test "every reply shows a control character that was saved earlier as a space" {
   set_time_limit(2m)
   character = each(controls)
   play_with_older_rows(() => {
-    Committee { chair, ann, bo, cy, .. } = committee()
+    Committee { chair, ann, bo, cy, .. } = committee_on_uneven_shifts()
     for who in ["chair", "ann"] {
       saved = signed_in(who).send(Server.account.me())
       _ = chair.send(Server.people.rename(saved.id, Edit.of(saved.name, "{who}~~name")))

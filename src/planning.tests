@@ -12,7 +12,7 @@ import ./agreement { Start }
 import ./confirming
 import ./consent
 import ./dates
-import ./fixtures { Committee, committee, propose, set_limits, set_terms }
+import ./fixtures { Committee, committee_on_uneven_shifts, propose, set_limits, set_terms }
 import ./hours { Balance }
 import ./main { play }
 import ./retiming { Times }
@@ -423,7 +423,7 @@ fn Scene.compare(self, model: Model) {
 
 fn compare_over(steps: [Step]) {
   play(() => {
-    Committee { chair, ann, bo, cy, di } = committee()
+    Committee { chair, ann, bo, cy, di } = committee_on_uneven_shifts()
     date_ids = Slot.all.map(slot => propose(chair, 1, slot.starts, slot.ends))
     var scene = Scene { chair, members: [ann, bo, cy, di], date_ids }, model = Model {}
 

@@ -5,7 +5,7 @@ import server/scenarios { wait }
 import ../share/schedules { away, shift }
 import ./consent
 import ./departments
-import ./fixtures { Committee, hospital, nine_to_five, propose, reviewed }
+import ./fixtures { Committee, committee_on_8_hour_shifts, nine_to_five, propose, reviewed }
 import ./main { play }
 import ./people { id_of, invited }
 import ./schedule
@@ -25,7 +25,7 @@ fn printed(tab: BrowserTab) -> List<Text> {
 
 // Ann and Cy are seated on the 9th and the 11th, and the second is flagged for both of them.
 fn committee_with_plans() -> Committee {
-  everyone = hospital()
+  everyone = committee_on_8_hour_shifts(longest_day: 14)
   Committee { chair, ann, cy, .. } = everyone
   ids = [nine_to_five(chair, 9), nine_to_five(chair, 11)]
   for id in ids {
@@ -130,7 +130,7 @@ test "any other dialog is printed without the screen behind it" {
 
 test "names in Arabic and Hebrew are isolated in the request, and beside a department" {
   play(() => {
-    Committee { chair, ann, cy, di, .. } = hospital(longest_day: none)
+    Committee { chair, ann, cy, di, .. } = committee_on_8_hour_shifts()
     for (who, name) in [("ann", "ليلى حسن"), ("di", "דוד כהן")] {
       _ = chair.send(Server.people.rename(id_of(chair, who), Edit.of(who, name)))
     }

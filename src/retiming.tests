@@ -10,8 +10,8 @@ import ./consent
 import ./dates { Offer }
 import ./departments
 import ./fixtures {
-  Committee, change_of_times, flagged_for_rest, set_limits, hospital, minutes_left, nine_to_five,
-  propose, removal, reviewed, set_terms,
+  Committee, change_of_times, committee_on_8_hour_shifts, flagged_for_rest, minutes_left,
+  nine_to_five, propose, removal, reviewed, set_limits, set_terms,
 }
 import ./main { play }
 import ./review
@@ -40,7 +40,7 @@ fn errors(tab: BrowserTab) -> List<Text> {
 
 test "a date that starts later keeps its place and its link, and is ranked again" with test_tabs {
   play(() => {
-    chair = hospital(longest_day: none).chair
+    chair = committee_on_8_hour_shifts().chair
     ninth = nine_to_five(chair, 9)
     offer = Offer { day: march(10), starts: clock("09:00"), ends: clock("17:00"), place: "Room 4" }
     tenth = chair.send(Server.dates.add(offer))
@@ -68,7 +68,7 @@ test "a date that starts later keeps its place and its link, and is ranked again
 
 test "times that are refused stay in the form, with the reason" with test_tabs {
   play(() => {
-    chair = hospital(longest_day: none).chair
+    chair = committee_on_8_hour_shifts().chair
     (first, second) = (nine_to_five(chair, 9), propose(chair, 9, "13:00", "17:00"))
     tab = open_form(chair, first)
     tab.type("Starts", "13:00")
@@ -92,8 +92,8 @@ test "times that are refused stay in the form, with the reason" with test_tabs {
 
 test "new times have to be ahead and free of a change of the clocks, and keep their day" {
   play(() => {
-    chair = hospital(longest_day: none).chair
-    set_terms(chair, hours: 40, zone: "America/New_York")
+    chair = committee_on_8_hour_shifts().chair
+    set_terms(chair, zone: "America/New_York")
     (today, night) = (nine_to_five(chair, 1), propose(chair, 13, "20:00", "01:00"))
     expect chair.send(change_of_times(chair, today, "04:00", "17:00")) fails e
       and e.message == "That time has already passed."
@@ -110,7 +110,7 @@ test "new times have to be ahead and free of a change of the clocks, and keep th
 
 test "a date that overlaps a session can be moved clear of it" with test_tabs {
   play(() => {
-    Committee { chair, ann, cy, .. } = hospital(longest_day: none)
+    Committee { chair, ann, cy, .. } = committee_on_8_hour_shifts()
     chair.send(reviewed(chair, propose(chair, 9), [ann, cy]))
     tab = open_form(chair, nine_to_five(chair, 9))
     tab.type("Starts", "12:00")
@@ -122,7 +122,7 @@ test "a date that overlaps a session can be moved clear of it" with test_tabs {
 
 test "a change of times outdates a review, unless it changes nothing" {
   play(() => {
-    Committee { chair, ann, cy, .. } = hospital(longest_day: none)
+    Committee { chair, ann, cy, .. } = committee_on_8_hour_shifts()
     id = nine_to_five(chair, 9)
     outdated = reviewed(chair, id, [ann, cy])
     _ = chair.send(change_of_times(chair, id, "08:00", "17:00"))
@@ -136,7 +136,7 @@ test "a change of times outdates a review, unless it changes nothing" {
 
 test "saving a date's times doesn't count as reviewing someone else's change" with test_tabs {
   play(() => {
-    Committee { chair, ann, .. } = hospital(longest_day: none)
+    Committee { chair, ann, .. } = committee_on_8_hour_shifts()
     tab = open_form(chair, nine_to_five(chair, 9))
     ann.send(Server.schedule.add(away(9)))
     expect becomes_true(15s, () => tab.count(css(".who .badge")) == 1)
@@ -149,7 +149,7 @@ test "saving a date's times doesn't count as reviewing someone else's change" wi
 
 test "a late change doesn't undo a co-chair's" {
   play(() => {
-    chair = hospital(longest_day: none).chair
+    chair = committee_on_8_hour_shifts().chair
     id = nine_to_five(chair, 9)
     late = change_of_times(chair, id, "09:00", "18:00")
     _ = chair.send(change_of_times(chair, id, "11:00", "17:00"))
@@ -160,7 +160,7 @@ test "a late change doesn't undo a co-chair's" {
 
 test "a date isn't removed on the strength of times that it no longer has" with test_tabs {
   play(() => {
-    chair = hospital(longest_day: none).chair
+    chair = committee_on_8_hour_shifts().chair
     id = nine_to_five(chair, 9)
     (tab, late) = (chair.open_tab("/"), removal(chair, id))
     tab.click("Remove Tue, Mar 9, 9 AM – 5 PM")
@@ -178,7 +178,7 @@ test "a date isn't removed on the strength of times that it no longer has" with 
 
 test "only a chair changes the times" with test_tabs {
   play(() => {
-    Committee { chair, ann, cy, .. } = hospital(longest_day: none)
+    Committee { chair, ann, cy, .. } = committee_on_8_hour_shifts()
     id = nine_to_five(chair, 9)
     if each(false, true) { chair.send(reviewed(chair, id, [ann, cy])) }
     before = chair.send(Server.review.of(id))
@@ -224,7 +224,7 @@ test "a session starts later with the same people, and the request and the ledge
     with test_tabs {
   set_time_limit(2m)
   play(() => {
-    Committee { chair, ann, bo, di, .. } = hospital(longest_day: none)
+    Committee { chair, ann, bo, di, .. } = committee_on_8_hour_shifts()
     tab = open_form(chair, confirmed(chair, [ann, di]))
     expect charges(tab) == ["13 h", "13 h"]
     tab.type("Starts", "11:00")
@@ -271,7 +271,7 @@ fn save_times(tab: BrowserTab, id: Str, starts: Str, ends: Str) {
 
 test "a session is marked with its times before the latest change" with test_tabs {
   play(() => {
-    Committee { chair, ann, di, .. } = hospital(longest_day: none)
+    Committee { chair, ann, di, .. } = committee_on_8_hour_shifts()
     (id, tab) = (confirmed(chair, [ann, di]), chair.open_tab("/sessions"))
     expect tab.count(css(".was")) == 0
     for _ in 0..2 {
@@ -298,7 +298,7 @@ test "a session is marked with its times before the latest change" with test_tab
 test "a session runs on past midnight, and is marked until it starts" with test_tabs {
   set_time_limit(2m)
   play(() => {
-    Committee { chair, ann, cy, .. } = hospital(longest_day: none)
+    Committee { chair, ann, cy, .. } = committee_on_8_hour_shifts()
     (id, tab) = (confirmed(chair, [ann, cy], "18:00", "22:00"), chair.open_tab("/sessions"))
     expect tab.texts(css(".cost strong")) == ["0 h"]
     save_times(tab, id, "18:00", "01:00")
@@ -318,7 +318,7 @@ test "a session runs on past midnight, and is marked until it starts" with test_
 
 test "a session's times can't be saved until their charge is shown" with test_tabs {
   play(() => {
-    Committee { chair, ann, di, .. } = hospital(longest_day: none)
+    Committee { chair, ann, di, .. } = committee_on_8_hour_shifts()
     tab = open_form(chair, confirmed(chair, [ann, di]))
     tab.set_network(:offline)
     tab.type("Starts", "11:00")
@@ -336,7 +336,7 @@ test "a session's times can't be saved until their charge is shown" with test_ta
 
 test "the times that a session has are quoted at its charge, even if shifts have changed" {
   play(() => {
-    Committee { chair, ann, di, .. } = hospital(longest_day: none)
+    Committee { chair, ann, di, .. } = committee_on_8_hour_shifts()
     id = confirmed(chair, [ann, di])
     ann.send(Server.schedule.add(shift(9, "15:00", "16:00")))
     same = Times { starts: clock("09:00"), ends: clock("17:00") }
@@ -347,7 +347,7 @@ test "the times that a session has are quoted at its charge, even if shifts have
 
 test "a session can't be moved onto another, or to the times of a proposed date" {
   play(() => {
-    Committee { chair, ann, cy, .. } = hospital(longest_day: none)
+    Committee { chair, ann, cy, .. } = committee_on_8_hour_shifts()
     (id, _) = (confirmed(chair, [ann, cy]), confirmed(chair, [ann, cy], "18:00", "20:00"))
     _ = propose(chair, 9, "10:00", "17:00")
     others = (copy bookings(chair)[1], chair.send(Server.dates.ranking()))
@@ -360,7 +360,7 @@ test "a session can't be moved onto another, or to the times of a proposed date"
 
 test "a session's new times can use what's left and what it was charged, and no more" {
   play(() => {
-    Committee { chair, ann, di, .. } = hospital(longest_day: none)
+    Committee { chair, ann, di, .. } = committee_on_8_hour_shifts()
     id = confirmed(chair, [ann, di])
     set_terms(chair, hours: 15)
     expect reason_against(chair, id, "07:59", "17:00") == "The allowance is short by 1 min."
@@ -370,7 +370,7 @@ test "a session's new times can use what's left and what it was charged, and no 
 
 test "a refusal by the allowance gives the shortfall" {
   play(() => {
-    Committee { chair, ann, cy, di, .. } = hospital(longest_day: none)
+    Committee { chair, ann, cy, di, .. } = committee_on_8_hour_shifts()
     id = confirmed(chair, [ann, di], "08:00", "17:00")
     set_terms(chair, hours: 15)
     expect reason_against(chair, id, "07:59", "17:00") == "The allowance is short by 1 min."
@@ -385,7 +385,7 @@ test "a refusal by the allowance gives the shortfall" {
 
 test "a session can be moved out of someone's absence, and not into it" {
   play(() => {
-    Committee { chair, ann, di, .. } = hospital(longest_day: none)
+    Committee { chair, ann, di, .. } = committee_on_8_hour_shifts()
     id = confirmed(chair, [ann, di])
     ann.send(Server.schedule.add(schedules.Details {
       ..shift(9, "08:00", "11:00"),
@@ -403,7 +403,7 @@ test "a session can be moved out of someone's absence, and not into it" {
 
 test "a session's new times leave nobody short of rest, and its old ones don't count" {
   play(() => {
-    Committee { chair, ann, di, .. } = hospital()
+    Committee { chair, ann, di, .. } = committee_on_8_hour_shifts(longest_day: 14)
     id = confirmed(chair, [ann, di], "17:00", "21:00")
     expect reason_against(chair, id, "17:00", "21:01")
       == "ann is short of rest, and hasn't consented."
@@ -415,7 +415,7 @@ test "a session's new times leave nobody short of rest, and its old ones don't c
 
 test "consent stays through a change of times, and covers only as long a day" {
   play(() => {
-    Committee { chair, ann, di, .. } = hospital()
+    Committee { chair, ann, di, .. } = committee_on_8_hour_shifts(longest_day: 14)
     id = propose(chair, 9, "17:00", "22:00")
     ann.send(Server.consent.give(id, 15 * 60))
     _ = chair.send(change_of_times(chair, id, "17:00", "23:00"))
@@ -433,7 +433,7 @@ type Reshuffle = new_department | department_removed | post_lost
 
 test "a session that has lost its quorum has to be seated again first" {
   play(() => {
-    Committee { chair, ann, di, .. } = hospital(longest_day: none)
+    Committee { chair, ann, di, .. } = committee_on_8_hour_shifts()
     id = confirmed(chair, [ann, di])
     stores = copy chair.send(Server.departments.list())[1].department
     match each(Reshuffle.all) {
@@ -453,7 +453,7 @@ test "a session that has lost its quorum has to be seated again first" {
 
 test "a session keeps each department's name and each post through a change of times" {
   play(() => {
-    Committee { chair, ann, di, .. } = hospital(longest_day: none)
+    Committee { chair, ann, di, .. } = committee_on_8_hour_shifts()
     id = confirmed(chair, [ann, di])
     kitchen = copy chair.send(Server.departments.list())[0].department
     (delegate_id, alternate_id) = (kitchen.details.alternate_id, kitchen.details.delegate_id)
@@ -467,7 +467,7 @@ test "a session keeps each department's name and each post through a change of t
 
 test "a session that has started or been canceled keeps its times" with test_tabs {
   play(() => {
-    Committee { chair, ann, cy, .. } = hospital(longest_day: none)
+    Committee { chair, ann, cy, .. } = committee_on_8_hour_shifts()
     (id, is_canceled) = (propose(chair, 1, "09:30", "17:00"), each(false, true))
     chair.send(reviewed(chair, id, [ann, cy]))
     expect reason_against(chair, id, "08:30", "17:00") == "That time has already passed."
@@ -485,7 +485,7 @@ test "a session that has started or been canceled keeps its times" with test_tab
 
 test "a session's times wait for the chair to review a change, and stay as typed" with test_tabs {
   play(() => {
-    Committee { chair, ann, di, .. } = hospital(longest_day: none)
+    Committee { chair, ann, di, .. } = committee_on_8_hour_shifts()
     tab = open_form(chair, confirmed(chair, [ann, di]))
     tab.type("Starts", "11:00")
     expect charges(tab) == ["13 h", "9 h"]
@@ -506,7 +506,7 @@ test "a session's times wait for the chair to review a change, and stay as typed
 
 test "a date that a co-chair has just confirmed isn't moved as if it were only proposed" {
   play(() => {
-    Committee { chair, ann, di, .. } = hospital(longest_day: none)
+    Committee { chair, ann, di, .. } = committee_on_8_hour_shifts()
     id = nine_to_five(chair, 9)
     late = change_of_times(chair, id, "11:00", "17:00")
     chair.send(reviewed(chair, id, [ann, di]))
@@ -516,7 +516,7 @@ test "a date that a co-chair has just confirmed isn't moved as if it were only p
 
 test "a change of times can flag another session, which keeps its people and its charge" {
   play(() => {
-    Committee { chair, ann, di, .. } = hospital()
+    Committee { chair, ann, di, .. } = committee_on_8_hour_shifts(longest_day: 14)
     (_, evening) =
       (confirmed(chair, [ann, di], "05:00", "08:00"), confirmed(chair, [ann, di], "17:00", "19:00"))
     expect reason_against(chair, evening, "17:00", "20:00")
@@ -536,10 +536,10 @@ test "a change of times can flag another session, which keeps its people and its
 
 test "a session in which a new zone's clocks change can be moved clear of that" with test_tabs {
   play(() => {
-    Committee { chair, ann, di, .. } = hospital(longest_day: none)
+    Committee { chair, ann, di, .. } = committee_on_8_hour_shifts()
     id = propose(chair, 13, "20:00", "04:00")
     chair.send(reviewed(chair, id, [ann, di]))
-    set_terms(chair, hours: 40, zone: "America/New_York")
+    set_terms(chair, zone: "America/New_York")
     tab = chair.open_tab("/sessions")
     expect tab.count(css(".alert")) == 1
     save_times(tab, id, "20:00", "01:00")
@@ -549,7 +549,7 @@ test "a session in which a new zone's clocks change can be moved clear of that" 
 
 test "a co-chair's change comes into an open form, and has to be reviewed" with test_tabs {
   play(() => {
-    Committee { chair, ann, di, .. } = hospital(longest_day: none)
+    Committee { chair, ann, di, .. } = committee_on_8_hour_shifts()
     id = confirmed(chair, [ann, di])
     tab = open_form(chair, id)
     tab.type("Starts", "11:00")
@@ -575,7 +575,7 @@ test "a co-chair's change comes into an open form, and has to be reviewed" with 
 
 test "of two sessions that race for the same hour, only one gets it" {
   play(() => {
-    Committee { chair, ann, cy, .. } = hospital(longest_day: none)
+    Committee { chair, ann, cy, .. } = committee_on_8_hour_shifts()
     (early, late) =
       (confirmed(chair, [ann, cy], "09:00", "11:00"), confirmed(chair, [ann, cy], "12:00", "14:00"))
     racing = [
@@ -592,7 +592,7 @@ test "of two sessions that race for the same hour, only one gets it" {
 
 test "an absence that races a change of times either stops it or flags it" {
   play(() => {
-    Committee { chair, ann, di, .. } = hospital(longest_day: none)
+    Committee { chair, ann, di, .. } = committee_on_8_hour_shifts()
     change = change_of_times(chair, confirmed(chair, [ann, di]), "09:00", "20:00")
     absence =
       Server.schedule.add(schedules.Details { ..shift(9, "18:00", "20:00"), kind: :absence })
@@ -616,7 +616,7 @@ test "an absence that races a change of times either stops it or flags it" {
 test "a change of times is saved whole or not at all, whatever goes wrong" {
   set_time_limit(2m)
   play(() => {
-    Committee { chair, ann, di, .. } = hospital(longest_day: none)
+    Committee { chair, ann, di, .. } = committee_on_8_hour_shifts()
     call = change_of_times(chair, confirmed(chair, [ann, di]), "11:00", "17:00")
     before = (bookings(chair), minutes_left(chair))
     same_call = chair.with_header("idempotency-key", "k1")

@@ -5,7 +5,8 @@ import ../share/schedules { away, shift }
 import ../share/spans { clock, march }
 import ./dates { Offer }
 import ./fixtures {
-  Committee, committee, hospital, minutes_left, nine_to_five, propose, reviewed, set_terms,
+  Committee, committee_on_8_hour_shifts, committee_on_uneven_shifts, minutes_left, nine_to_five,
+  propose, reviewed, set_terms,
 }
 import ./main { play }
 import ./schedule
@@ -17,7 +18,7 @@ with scenarios, test_tabs
 
 test "the chair compares the seats, swaps in an alternate and confirms" {
   play(() => {
-    chair = committee().chair
+    chair = committee_on_uneven_shifts().chair
     tab = chair.open_tab("/dates/{propose(chair, 9, "09:00", "14:00")}")
     expect tab.texts(css(".minutes")) == ["5 h", "0 h", "45 min", "2 h 30 min"]
     expect tab.texts(css(".times")) == ["9 AM – 2 PM", "9 AM – 9:45 AM", "11:30 AM – 2 PM"]
@@ -39,7 +40,7 @@ test "the chair compares the seats, swaps in an alternate and confirms" {
 
 test "paid times are always written out, however short, unless that person is away" {
   play(() => {
-    Committee { chair, bo, di, .. } = committee()
+    Committee { chair, bo, di, .. } = committee_on_uneven_shifts()
     bo.send(Server.schedule.add(shift(10, "00:30", "00:31")))
     di.send(Server.schedule.add(away(9)))
     tab = chair.open_tab("/dates/{propose(chair, 9, "14:59", "01:00")}")
@@ -50,7 +51,7 @@ test "paid times are always written out, however short, unless that person is aw
 
 test "the keyboard can show the times of a stretch that's too short to hold them" {
   play(() => {
-    chair = committee().chair
+    chair = committee_on_uneven_shifts().chair
     tab = chair.open_tab("/dates/{propose(chair, 9, "09:00", "14:00")}")
     tab.focus("Seat bo")
     tab.press("tab")
@@ -62,7 +63,7 @@ test "the keyboard can show the times of a stretch that's too short to hold them
 test "on every screen, whatever has a tip for the mouse has one for the keyboard" {
   set_time_limit(2m)
   play(() => {
-    Committee { chair, ann, cy, .. } = committee()
+    Committee { chair, ann, cy, .. } = committee_on_uneven_shifts()
     chair.send(reviewed(chair, propose(chair, 8), [ann, cy]))
     review: Text = "/dates/{propose(chair, 9)}"
     tab = chair.open_tab("/")
@@ -87,7 +88,7 @@ test "on every screen, whatever has a tip for the mouse has one for the keyboard
 
 test "a change that arrives while the screen is open has to be reviewed" {
   play(() => {
-    Committee { chair, ann, .. } = committee()
+    Committee { chair, ann, .. } = committee_on_uneven_shifts()
     tab = chair.open_tab("/dates/{propose(chair, 9)}")
     ann.send(Server.schedule.add(away(9)))
     expect becomes_true(15s, () => tab.is_disabled("Confirm this session"))
@@ -104,7 +105,7 @@ test "a change that arrives while the screen is open has to be reviewed" {
 
 test "a change that overtakes the chair's click stops the confirmation" {
   play(() => {
-    Committee { chair, di, .. } = committee()
+    Committee { chair, di, .. } = committee_on_uneven_shifts()
     tab = chair.open_tab("/dates/{propose(chair, 9)}")
     tab.set_network(:late_request(2s))
     tab.click("Confirm this session")
@@ -117,7 +118,7 @@ test "a change that overtakes the chair's click stops the confirmation" {
 
 test "the screen says why a date can't be confirmed" {
   play(() => {
-    Committee { chair, ann, bo, .. } = committee()
+    Committee { chair, ann, bo, .. } = committee_on_uneven_shifts()
     set_terms(chair, hours: 3)
     for person in [ann, bo] { person.send(Server.schedule.add(away(10))) }
     tab = chair.open_tab("/dates/{propose(chair, 9)}")
@@ -132,7 +133,7 @@ test "the screen says why a date can't be confirmed" {
 
 test "a member sees the seats, but can't change or confirm them" {
   play(() => {
-    Committee { chair, ann, .. } = committee()
+    Committee { chair, ann, .. } = committee_on_uneven_shifts()
     set_terms(chair, preference: :fewest_hours)
     tab = ann.open_tab("/dates/{propose(chair, 9)}")
     expect tab.texts(css(".seated b")) == ["bo", "di"]
@@ -142,7 +143,7 @@ test "a member sees the seats, but can't change or confirm them" {
 
 test "the chair gives a confirmed session its place" {
   play(() => {
-    Committee { chair, ann, cy, .. } = committee()
+    Committee { chair, ann, cy, .. } = committee_on_uneven_shifts()
     id = propose(chair, 9)
     chair.send(reviewed(chair, id, [ann, cy]))
     tab = chair.open_tab("/dates/{id}")
@@ -161,7 +162,7 @@ fn change_place(tab: BrowserTab, place: Str) {
 
 test "the place of a date that overlaps a session can be changed, by a chair" {
   play(() => {
-    Committee { chair, ann, di, .. } = hospital(longest_day: none)
+    Committee { chair, ann, di, .. } = committee_on_8_hour_shifts()
     chair.send(reviewed(chair, nine_to_five(chair, 9), [ann, di]))
     offer = Offer { day: march(9), starts: clock("12:00"), ends: clock("13:00"), place: "Rom 5" }
     id = chair.send(Server.dates.add(offer))
@@ -177,11 +178,11 @@ test "the place of a date that overlaps a session can be changed, by a chair" {
 
 test "the place of a session in which the clocks change can be changed, until it's canceled" {
   play(() => {
-    Committee { chair, ann, di, .. } = hospital(longest_day: none)
+    Committee { chair, ann, di, .. } = committee_on_8_hour_shifts()
     day = Date { year: 2027, month: 11, day: 6 }
     id = chair.send(Server.dates.add(Offer { day, starts: clock("20:00"), ends: clock("04:00") }))
     chair.send(reviewed(chair, id, [ann, di]))
-    set_terms(chair, hours: 40, zone: "America/New_York")
+    set_terms(chair, zone: "America/New_York")
     flagged = copy chair.send(Server.sessions.list())[0]
     expect flagged.problems == ["In this time zone, the clocks change during it."]
 
@@ -202,7 +203,7 @@ test "whatever keeps it from being confirmed, a chair can change a date until it
   (standing, hindrance) = (each(Standing.all), each(Hindrance.all))
   if standing is :confirmed and hindrance is :overlap { return }  // Sessions never overlap.
   play(() => {
-    Committee { chair, ann, bo, di, .. } = hospital(longest_day: none)
+    Committee { chair, ann, bo, di, .. } = committee_on_8_hour_shifts()
     id = propose(chair, 13, "20:00", "04:00")
     if standing is not :proposed { chair.send(reviewed(chair, id, [ann, di])) }
     if standing is :canceled { chair.send(Server.confirming.cancel(id)) }
@@ -236,7 +237,7 @@ fn changes_offered(person: TestClient, id: Str) -> List<Text> {
 
 test "a date that takes exactly what's left can be confirmed" {
   play(() => {
-    chair = committee().chair
+    chair = committee_on_uneven_shifts().chair
     set_terms(chair, hours: 2)
     _ = propose(chair, 9, "10:00")
     tab = chair.open_tab("/")

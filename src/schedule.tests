@@ -4,7 +4,7 @@ import server/scenarios { kill, start, wait }
 import ../share/schedules { Repeat, Rotation, Weekly, away, shift }
 import ../share/spans { march }
 import ./account { joined, signed_in }
-import ./fixtures { Committee, hospital, nine_to_five, propose, reviewed }
+import ./fixtures { Committee, committee_on_8_hour_shifts, nine_to_five, propose, reviewed }
 import ./main { play }
 
 with scenarios
@@ -228,7 +228,7 @@ fn hints(tab: BrowserTab) -> List<Text> { tab.texts(css("dialog p.muted")) }
 test "an absence from Friday at 3 PM to Monday at 9 AM is four nights, and the form says so"
     with test_tabs {
   play(() => {
-    Committee { chair, ann, cy, .. } = hospital(longest_day: none)
+    Committee { chair, ann, cy, .. } = committee_on_8_hour_shifts()
     tab = cy.open_tab("/schedule")
     tab.click("Add an absence")
     tab.type("When", "daily")
@@ -248,7 +248,7 @@ test "an absence from Friday at 3 PM to Monday at 9 AM is four nights, and the f
 
 test "three absences make one unbroken weekend" {
   play(() => {
-    Committee { chair, ann, cy, .. } = hospital(longest_day: none)
+    Committee { chair, ann, cy, .. } = committee_on_8_hour_shifts()
     for part in [
       Details { ..shift(19, "15:00", "00:00"), kind: :absence },
       Details { ..away(20), repeat: :daily, last_day: march(21) },

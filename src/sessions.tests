@@ -5,7 +5,9 @@ import ../share/schedules { away, shift }
 import ./account { signed_in }
 import ./confirming
 import ./departments
-import ./fixtures { Committee, committee, minutes_left, propose, reviewed, set_terms }
+import ./fixtures {
+  Committee, committee_on_uneven_shifts, minutes_left, propose, reviewed, set_terms,
+}
 import ./main { play }
 import ./people { invited }
 import ./schedule
@@ -14,7 +16,7 @@ with scenarios
 
 test "each session shows who needs time off, and each member their own part" with test_tabs {
   play(() => {
-    Committee { chair, ann, bo, cy, di } = committee()
+    Committee { chair, ann, bo, cy, di } = committee_on_uneven_shifts()
     chair.send(reviewed(chair, propose(chair, 10), [bo, di]))
     chair.send(reviewed(chair, propose(chair, 9), [ann, cy]))
     _ = propose(chair, 11)
@@ -37,7 +39,7 @@ test "each session shows who needs time off, and each member their own part" wit
 test "a later absence flags the session, and reseating keeps the chair's other picks"
     with test_tabs {
   play(() => {
-    Committee { chair, ann, di, .. } = committee()
+    Committee { chair, ann, di, .. } = committee_on_uneven_shifts()
     chair.send(reviewed(chair, propose(chair, 9), [ann, di]))
     ann.send(Server.schedule.add(away(9)))
     tab = chair.open_tab("/sessions")
@@ -78,7 +80,7 @@ test "someone whose shifts stop short of a session is warned, until it has been 
 
 test "every kind of change flags a session, until it has been held" {
   play(() => {
-    Committee { chair, bo, cy, .. } = committee()
+    Committee { chair, bo, cy, .. } = committee_on_uneven_shifts()
     cy.send(Server.schedule.add(shift(1, "06:00", "09:45")))
     chair.send(reviewed(chair, propose(chair, 1, "09:30"), [bo, cy]))
     bo.send(Server.schedule.add(shift(1, "11:00", "13:00")))
@@ -104,7 +106,7 @@ test "every kind of change flags a session, until it has been held" {
 
 test "a session is flagged if a new zone's clocks change during it" {
   play(() => {
-    Committee { chair, ann, di, .. } = committee()
+    Committee { chair, ann, di, .. } = committee_on_uneven_shifts()
     for day in [12, 13] {
       chair.send(reviewed(chair, propose(chair, day, "20:00", "04:00"), [ann, di]))
     }
@@ -118,7 +120,7 @@ test "a session is flagged if a new zone's clocks change during it" {
 
 test "the request to the employer names just those who need time off" with test_tabs {
   play(() => {
-    Committee { chair, bo, cy, .. } = committee()
+    Committee { chair, bo, cy, .. } = committee_on_uneven_shifts()
     chair.send(reviewed(chair, propose(chair, 9), [bo, cy]))
     tab = chair.open_tab("/sessions")
     tab.click("Time-off request for Tue, Mar 9, 9 AM – 12 PM")
@@ -138,7 +140,7 @@ test "the request to the employer names just those who need time off" with test_
 
 test "a request that's signed Chair says where to change that, until it's changed" with test_tabs {
   play(() => {
-    Committee { chair, bo, cy, .. } = committee()
+    Committee { chair, bo, cy, .. } = committee_on_uneven_shifts()
     chair.send(reviewed(chair, propose(chair, 9), [bo, cy]))
     tab = chair.open_tab("/sessions")
     tab.click("Time-off request for Tue, Mar 9, 9 AM – 12 PM")
@@ -158,7 +160,7 @@ test "a request that's signed Chair says where to change that, until it's change
 
 test "the request says when time off begins on the day after the session does" with test_tabs {
   play(() => {
-    Committee { chair, bo, cy, .. } = committee()
+    Committee { chair, bo, cy, .. } = committee_on_uneven_shifts()
     bo.send(Server.schedule.add(shift(10, "00:00", "01:00")))
     chair.send(reviewed(chair, propose(chair, 9, "21:00", "02:00"), [bo, cy]))
     tab = chair.open_tab("/sessions")
@@ -173,7 +175,7 @@ test "the request says when time off begins on the day after the session does" w
 
 test "a request that's open can't be sent once its session is flagged" with test_tabs {
   play(() => {
-    Committee { chair, ann, cy, .. } = committee()
+    Committee { chair, ann, cy, .. } = committee_on_uneven_shifts()
     chair.send(reviewed(chair, propose(chair, 9), [ann, cy]))
     tab = chair.open_tab("/sessions")
     tab.click("Time-off request for Tue, Mar 9, 9 AM – 12 PM")
@@ -190,7 +192,7 @@ type Change = absence | extra_shift | departure | new_department | reseating | n
 test "whatever changes, an open request reads as one that's opened afterward would" with test_tabs {
   set_time_limit(2m)
   play(() => {
-    Committee { chair, ann, bo, cy, di } = committee()
+    Committee { chair, ann, bo, cy, di } = committee_on_uneven_shifts()
     id = propose(chair, 9, "10:00", "11:00")
     chair.send(reviewed(chair, id, [ann, cy]))
     (earlier, button) =
@@ -217,7 +219,7 @@ test "whatever changes, an open request reads as one that's opened afterward wou
 
 test "a session that has started moves below those to come, and loses its buttons" with test_tabs {
   play(() => {
-    Committee { chair, ann, cy, .. } = committee()
+    Committee { chair, ann, cy, .. } = committee_on_uneven_shifts()
     for day in [1, 9] {
       chair.send(reviewed(chair, propose(chair, day, "09:10"), [ann, cy]))
     }

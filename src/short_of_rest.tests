@@ -7,8 +7,8 @@ import ./dates
 import ./departments
 import ./finder
 import ./fixtures {
-  Committee, flagged_for_rest, hospital, minutes_left, nine_to_five, propose, reviewed, set_limits,
-  set_terms, skip_shift,
+  Committee, committee_on_8_hour_shifts, flagged_for_rest, minutes_left, nine_to_five, propose,
+  reviewed, set_limits, skip_shift,
 }
 import ./main { play }
 import ./people { invited }
@@ -25,7 +25,7 @@ fn short_of_rest(chair: TestClient, id: Str) -> List<Text> {
 test "a night worker isn't suggested for the day between two shifts, and can't be seated"
     with test_tabs {
   play(() => {
-    Committee { chair, ann, cy, .. } = hospital()
+    Committee { chair, ann, cy, .. } = committee_on_8_hour_shifts(longest_day: 14)
     id = nine_to_five(chair, 9)
     tab = chair.open_tab("/")
     expect tab.texts(css(".seats span")) == ["ann", "di alt."]
@@ -46,7 +46,7 @@ test "a night worker isn't suggested for the day between two shifts, and can't b
 
 test "the ranking and the map no longer favor a date that takes someone's sleep" {
   play(() => {
-    Committee { chair, cy, .. } = hospital()
+    Committee { chair, cy, .. } = committee_on_8_hour_shifts(longest_day: 14)
     for day in [12, 13] { skip_shift(cy, day) }
     (ninth, thirteenth) = (nine_to_five(chair, 9), nine_to_five(chair, 13))
     ranked = chair.send(Server.dates.ranking()).ranked
@@ -65,7 +65,7 @@ test "the ranking and the map no longer favor a date that takes someone's sleep"
 
 test "a gap of exactly the rest is enough" {
   play(() => {
-    Committee { chair, cy, .. } = hospital()
+    Committee { chair, cy, .. } = committee_on_8_hour_shifts(longest_day: 14)
     skip_shift(cy, 10)
     (at_three, sooner) =
       (propose(chair, 10, "15:00", "17:00"), propose(chair, 10, "14:59", "17:00"))
@@ -87,7 +87,7 @@ test "someone with no schedule is short of rest if the date alone is too long" {
 
 test "the chair's pick gives way if that person becomes short of rest" with test_tabs {
   play(() => {
-    chair = hospital().chair
+    chair = committee_on_8_hour_shifts(longest_day: 14).chair
     tab = chair.open_tab("/dates/{nine_to_five(chair, 9)}")
     tab.click("Seat bo")
     set_limits(chair, 13)
@@ -103,7 +103,7 @@ test "the chair's pick gives way if that person becomes short of rest" with test
 test "a new longest day flags a session, which keeps its charge until it's confirmed again"
     with test_tabs {
   play(() => {
-    Committee { chair, ann, cy, .. } = hospital(longest_day: none)
+    Committee { chair, ann, cy, .. } = committee_on_8_hour_shifts()
     chair.send(reviewed(chair, nine_to_five(chair, 9), [ann, cy]))
     kill()
     start([])
@@ -130,7 +130,7 @@ test "a new longest day flags a session, which keeps its charge until it's confi
 
 test "a shift outside a session flags it for rest, until it starts" {
   play(() => {
-    Committee { chair, ann, di, .. } = hospital()
+    Committee { chair, ann, di, .. } = committee_on_8_hour_shifts(longest_day: 14)
     chair.send(reviewed(chair, propose(chair, 1, "10:00", "17:00"), [ann, di]))
     expect flagged_for_rest(chair) == [[]]
     for person in [ann, di] { person.send(Server.schedule.add(shift(1, "21:00", "22:01"))) }
@@ -142,7 +142,7 @@ test "a shift outside a session flags it for rest, until it starts" {
 
 test "a session that was held is still part of someone's day" {
   play(() => {
-    Committee { chair, bo, di, .. } = hospital(longest_day: none)
+    Committee { chair, bo, di, .. } = committee_on_8_hour_shifts()
     chair.send(reviewed(chair, propose(chair, 1, "09:30", "10:00"), [bo, di]))
     wait(1h)
     set_limits(chair, 13)
