@@ -5,13 +5,14 @@ import server/scenarios { Reply, TestClient, anonymous }
 import server/two_worlds
 import ../share/schedules { Entry, away, shift }
 import ../share/spans { in_march, march }
-import ./account { joined, signed_in }
+import ./account { signed_in }
 import ./fixtures {
-  Committee, change_of_times, committee_on_8_hour_shifts, committee_on_uneven_shifts, nine_to_five,
-  propose, reviewed, set_limits, set_terms,
+  Committee, add_department, change_of_times, committee_on_8_hour_shifts,
+  committee_on_uneven_shifts, edit_department, nine_to_five, propose, reviewed, set_limits,
+  set_terms,
 }
 import ./main { play }
-import ./people { invited }
+import ./people { id_of, invited }
 import ./schedule
 import ./agreement
 import ./consent
@@ -116,12 +117,11 @@ test "nobody else can tell why someone is away" with scenarios {
 
     // The chair adds a date on which Ann is away, and makes her an alternate once she has no post.
     _ = propose(chair, 9, "18:00", "20:00")
-    kitchen = copy chair.send(Server.departments.list())[0].department
-    laundry = departments.Details { name: "Laundry", alternate_id: kitchen.details.delegate_id }
-    expect chair.send(Server.departments.add(laundry)) fails e and e.field == "alternate_id"
-    vacated = departments.Details { ..kitchen.details, delegate_id: none }
-    _ = chair.send(Server.departments.update(kitchen.id, Edit.of(kitchen.details, vacated)))
-    _ = chair.send(Server.departments.add(laundry))
+    ann_id = id_of(chair, "ann")
+    expect add_department(chair, "Laundry", alternate_id: ann_id) fails e
+      and e.field == "alternate_id"
+    edit_department(chair, "Kitchen", it => { it.delegate_id = none })
+    add_department(chair, "Laundry", alternate_id: ann_id)
 
     give = Server.consent.give(afternoon, 9 * 60)
     expect [anonymous(), bo, chair].map(it => it.post_call(give).status()) == [401, 200, 400]
@@ -213,14 +213,13 @@ const not_for_members = """
 
 // This is called for each of two users, on one server.
 fn set_up_users(name: Str) -> Customer {
-  (member, signed_out, chair) = (joined(name), joined("old-{name}"), signed_in("chair"))
+  (member, signed_out, chair) = (invited(name).0, invited("old-{name}").0, signed_in("chair"))
   expect signed_out.post("/_calls/sign_out", "").status() == 204
   (leaver, leaver_id) = invited("left-{name}", :chair)
   use_schedule(member)
   (_, alternate_id) = invited("alternate-{name}")
   delegate_id = copy member.send(Server.account.me()).id
-  ward = departments.Details { name: "Ward {name.size}", delegate_id, alternate_id }
-  _ = chair.send(Server.departments.add(ward))
+  add_department(chair, "Ward {name.size}", delegate_id: delegate_id, alternate_id: alternate_id)
   (id, span) = (propose(chair, name.size), in_march(name.size, "09:00", "12:00"))
   agreed = agreement.Standing.all.map(standing => agreement.Start { id, span, standing })
   set_terms(chair, hours: 10, preference: :fewest_hours, agreed: agreed)

@@ -6,8 +6,7 @@ import ../share/spans { clock, march }
 import ./account { signed_in }
 import ./confirming
 import ./dates { Offer }
-import ./departments
-import ./fixtures { minutes_left, removal, reviewed, set_terms }
+import ./fixtures { kitchen_with_only_ann, minutes_left, removal, reviewed, set_terms }
 import ./hours
 import ./main { play }
 import ./people { invited }
@@ -87,9 +86,8 @@ test "the server refuses a longest day or a rest that's out of range" with scena
 // confirmed, with 3 hours of time off, and its id is returned. There are two dates to come.
 fn in_honolulu() -> (TestClient, Text) {
   move_clock(february(2).at(clock("04:00")) - march(1).at(clock("09:00")))
-  (chair, (ann, delegate_id)) = (signed_in("chair"), invited("ann"))
+  (chair, ann) = kitchen_with_only_ann()
   set_terms(chair, hours: 10, zone: "Pacific/Honolulu")
-  _ = chair.send(Server.departments.add(departments.Details { name: "Kitchen", delegate_id }))
   ann.send(Server.schedule.add(Details { ..shift(1, "07:00", "15:00"), first_day: february(2) }))
 
   // They're entered out of order, so that a list by id would be too.

@@ -9,11 +9,10 @@ import ./dates
 import ./departments
 import ./finder
 import ./fixtures {
-  Committee, committee_on_8_hour_shifts, flagged_for_rest, minutes_left, nine_to_five, propose,
-  removal, reviewed, set_limits, set_terms, skip_shift,
+  Committee, committee_on_8_hour_shifts, flagged_for_rest, kitchen_with_only_ann, minutes_left,
+  nine_to_five, propose, removal, remove_department, reviewed, set_limits, set_terms, skip_shift,
 }
 import ./main { play }
-import ./people { invited }
 import ./review
 import ./schedule
 
@@ -120,9 +119,7 @@ test "consent isn't asked of someone who's away or has no post, but can still be
     if each(true, false) {
       cy.send(Server.schedule.add(away(9)))
     } else {
-      chair.send(
-        Server.departments.remove(Seen.of(chair.send(Server.departments.list())[1].department))
-      )
+      remove_department(chair, "Stores")
     }
 
     expect cy.send(Server.consent.mine()) == [OwnDay { date_id: id, day: none, consented: 32 * 60 }]
@@ -176,8 +173,7 @@ test "confirming one session can flag another, until there's consent to both or 
 
 test "consent doesn't pass for having entered a schedule" {
   play(() => {
-    (chair, (ann, delegate_id)) = (signed_in("chair"), invited("ann"))
-    _ = chair.send(Server.departments.add(departments.Details { name: "Kitchen", delegate_id }))
+    (chair, ann) = kitchen_with_only_ann()
     set_limits(chair, 8)
     id = propose(chair, 9, "09:00", "18:00")
     agree(ann, id, 9)

@@ -3,8 +3,10 @@ import server/scenarios { TestClient, wait }
 import ../share/schedules { Details, away, shift }
 import ../share/spans { march }
 import ./account { signed_in }
-import ./fixtures { Committee, committee_on_uneven_shifts, propose, reviewed, set_terms }
-import ./departments
+import ./fixtures {
+  Committee, add_department, committee_on_uneven_shifts, kitchen_with_only_ann, propose, reviewed,
+  set_terms,
+}
 import ./main { play }
 import ./people { invited }
 import ./schedule
@@ -112,8 +114,7 @@ test "the chair enters two dates in a row, and removes one" with test_tabs {
 
 test "someone who has entered no shifts is flagged, and reminded" with test_tabs {
   play(() => {
-    (chair, (ann, delegate_id)) = (signed_in("chair"), invited("ann"))
-    _ = chair.send(Server.departments.add(departments.Details { name: "Kitchen", delegate_id }))
+    (chair, ann) = kitchen_with_only_ann()
     _ = propose(chair, 9)
     tab = ann.open_tab("/")
     expect tab.is_visible("No shifts entered") and tab.is_visible("Enter your shifts")
@@ -127,8 +128,7 @@ test "wherever someone is counted as free, it says if their shifts stop short" w
   play(() => {
     (chair, (ann, delegate_id), (bo, alternate_id)) =
       (signed_in("chair"), invited("ann"), invited("bo"))
-    kitchen = departments.Details { name: "Kitchen", delegate_id, alternate_id }
-    _ = chair.send(Server.departments.add(kitchen))
+    add_department(chair, "Kitchen", delegate_id: delegate_id, alternate_id: alternate_id)
     ann.send(Server.schedule.add(shift(1, "07:00", "15:00", :daily)))
 
     (entered, evenings) = (each(Entered.all), shift(1, "15:00", "23:00", :daily))

@@ -2,8 +2,9 @@ import test_tabs { css }
 import server/scenarios { wait }
 import ../share/schedules { away }
 import ./account { signed_in }
+import ./fixtures { add_department, kitchen_with_only_ann }
 import ./main { play }
-import ./people { invited }
+import ./people { id_of, invited }
 import ./schedule
 
 with scenarios
@@ -42,25 +43,23 @@ test "the chair adds, edits and removes a department" with test_tabs {
 test "nobody speaks for two departments, and no two have one name" {
   play(() => {
     (chair, (_, ann_id)) = (signed_in("chair"), invited("ann"))
-    _ = chair.send(Server.departments.add(Details { name: "Kitchen", alternate_id: ann_id }))
-    expect chair.send(Server.departments.add(Details {
-      name: "Stores",
-      delegate_id: ann_id,
-    })) fails e and e.message == "ann already speaks for Kitchen."
+    add_department(chair, "Kitchen", alternate_id: ann_id)
+    expect add_department(chair, "Stores", delegate_id: ann_id) fails e
+      and e.message == "ann already speaks for Kitchen."
 
-    expect chair.send(Server.departments.add(Details { name: "KITCHEN" })) fails e
+    expect add_department(chair, "KITCHEN") fails e
       and e.message == "There's already a department with that name."
   })
 }
 
 test "someone who is disabled loses their post, and can't be given another" {
   play(() => {
-    (chair, (_, ann_id)) = (signed_in("chair"), invited("ann"))
-    _ = chair.send(Server.departments.add(Details { name: "Kitchen", delegate_id: ann_id }))
+    (chair, _) = kitchen_with_only_ann()
+    ann_id = id_of(chair, "ann")
     chair.send(Server.people.set_disabled(ann_id, true))
     expect chair.send(Server.departments.list())[0].delegate is none
     for id in [ann_id, "a-stranger"] {
-      expect chair.send(Server.departments.add(Details { name: "Stores", delegate_id: id })) fails e
+      expect add_department(chair, "Stores", delegate_id: id) fails e
         and e.message == "That person is no longer on the committee."
     }
   })
@@ -71,7 +70,7 @@ test "withdrawing an invitation vacates the post that was waiting" {
     chair = signed_in("chair")
     chair.send(Server.people.invite("ann", "ann@example.com", :member))
     delegate_id = copy chair.send(Server.people.list()).filter(it => it.is_invited)[0].id
-    _ = chair.send(Server.departments.add(Details { name: "Kitchen", delegate_id }))
+    add_department(chair, "Kitchen", delegate_id: delegate_id)
     chair.send(Server.people.withdraw(delegate_id))
     expect chair.send(Server.departments.list())[0].delegate is none
   })

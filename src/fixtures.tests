@@ -9,7 +9,7 @@ import ./account { signed_in }
 import ./agreement { Start, Terms }
 import ./confirming
 import ./dates { Offer }
-import ./departments
+import ./departments { Department, Details }
 import ./hours
 import ./people { invited }
 import ./retiming { Times }
@@ -57,8 +57,42 @@ fn two_departments(hours: Int, cys_shift: (Str, Str), dis_shift: (Str, Str)) -> 
 
 fn staff(chair: TestClient, name: Str, first: Str, second: Str) -> (TestClient, TestClient) {
   ((delegate, delegate_id), (alternate, alternate_id)) = (invited(first), invited(second))
-  _ = chair.send(Server.departments.add(departments.Details { name, delegate_id, alternate_id }))
+  add_department(chair, name, delegate_id: delegate_id, alternate_id: alternate_id)
   (delegate, alternate)
+}
+
+// Returns the chair, and Ann, who is the only department's delegate. She has no alternate, and has
+// entered no shifts.
+pub fn kitchen_with_only_ann() -> (TestClient, TestClient) {
+  (chair, (ann, ann_id)) = (signed_in("chair"), invited("ann"))
+  add_department(chair, "Kitchen", delegate_id: ann_id)
+  (chair, ann)
+}
+
+pub fn add_department(
+  chair: TestClient,
+  name: Str,
+  delegate_id: Text? = none,
+  alternate_id: Text? = none,
+) {
+  _ = chair.send(Server.departments.add(Details { name, delegate_id, alternate_id }))
+}
+
+pub fn edit_department(chair: TestClient, name: Str, make_edit: fn(edit Details)) {
+  saved = department_named(chair, name)
+  var wanted = copy saved.details
+  make_edit(edit wanted)
+  _ = chair.send(Server.departments.update(saved.id, Edit.of(saved.details, wanted)))
+}
+
+pub fn remove_department(chair: TestClient, name: Str) {
+  chair.send(Server.departments.remove(Seen.of(department_named(chair, name))))
+}
+
+fn department_named(chair: TestClient, name: Str) -> Department {
+  listed = chair.send(Server.departments.list())
+  copy (listed.first_where(it => it.department.details.name == name)
+    else panic("not listed")).department
 }
 
 // Whatever isn't given stays as it is.

@@ -3,6 +3,7 @@ import test_tabs { css }
 import server/scenarios { TestClient, anonymous, checkpoint, kill, start, wait }
 import ./account { mailed_code, signed_in }
 import ./departments
+import ./fixtures { add_department }
 import ./main { play }
 import ./older_rows { play_with_older_rows, restart_on_older_rows }
 import ./people { id_of, invited }
@@ -44,8 +45,7 @@ test "disabling a chair withdraws the invitations that they sent" with test_tabs
   play(() => {
     (chair, (di, di_id)) = (signed_in("chair"), invited("di", :chair))
     (eds_link, flos_link) = (invite(di, "ed", :chair), invite(di, "flo"))
-    kitchen = departments.Details { name: "Kitchen", alternate_id: id_of(chair, "flo") }
-    _ = chair.send(Server.departments.add(kitchen))
+    add_department(chair, "Kitchen", alternate_id: id_of(chair, "flo"))
     guss_link = invite(chair, "gus")
 
     tab = chair.open_tab("/people")

@@ -1,4 +1,7 @@
 // Scenes run the real main on a simulated network, disk and clock.
+//
+// `Server.FILE.NAME(…)` makes the call that the page would. A client's `send` sends it and returns
+// the result, or fails as it would on the page. `post_call` returns the whole reply.
 import server/scenarios
 import ./account { signed_in }  // so that stet eval has it
 

@@ -6,7 +6,10 @@ import ../share/spans { clock, march }
 import ./account { signed_in }
 import ./dates { Offer }
 import ./departments
-import ./fixtures { Committee, committee_on_uneven_shifts, propose, reviewed }
+import ./fixtures {
+  Committee, add_department, committee_on_uneven_shifts, edit_department, kitchen_with_only_ann,
+  propose, remove_department, reviewed,
+}
 import ./main { play }
 import ./older_rows { play_with_older_rows, restart_on_older_rows }
 import ./people { id_of, invited }
@@ -67,7 +70,7 @@ test "a blank name, or one that's too long, is refused" with test_tabs {
     rename_on_screen(tab, "ann", each(" ", "n".repeat(101)))
     expect tab.is_visible("Enter a name of up to 100 characters.")
     for name in [" ", "n".repeat(61)] {
-      expect chair.send(Server.departments.add(departments.Details { name })) fails e
+      expect add_department(chair, name) fails e
         and e.message == "Enter a name of up to 60 characters."
         and e.field == "name"
     }
@@ -154,9 +157,7 @@ test "every reply shows a control character that was saved earlier as a space" {
       _ = chair.send(Server.people.rename(saved.id, Edit.of(saved.name, "{who}~~name")))
     }
 
-    kitchen = copy chair.send(Server.departments.list())[0].department
-    renamed = departments.Details { ..kitchen.details, name: "Main~kitchen" }
-    _ = chair.send(Server.departments.update(kitchen.id, Edit.of(kitchen.details, renamed)))
+    edit_department(chair, "Kitchen", it => { it.name = "Main~kitchen" })
     ids = [propose(chair, 9), propose(chair, 10)]
     for id in ids {
       _ = chair.send(Server.dates.set_place(id, Edit.of("", "Room~4")))
@@ -180,9 +181,7 @@ test "every reply shows a control character that was saved earlier as a space" {
       check_shows(reply, ["ann  name", "Main kitchen", "Room 4"])
     }
 
-    chair.send(
-      Server.departments.remove(Seen.of(chair.send(Server.departments.list())[0].department))
-    )
+    remove_department(chair, "Main kitchen")
     check_shows(chair.post_call(Server.sessions.list()), [
       "Main kitchen is no longer a department.",
     ])
@@ -192,9 +191,9 @@ test "every reply shows a control character that was saved earlier as a space" {
 test "older names and places can be edited, even if they show as nothing but spaces"
     with test_tabs {
   play_with_older_rows(() => {
-    (chair, (ann, delegate_id)) = (signed_in("chair"), invited("ann"))
-    _ = chair.send(Server.people.rename(delegate_id, Edit.of("ann", "~")))
-    _ = chair.send(Server.departments.add(departments.Details { name: "~", delegate_id }))
+    (chair, ann) = kitchen_with_only_ann()
+    _ = chair.send(Server.people.rename(id_of(chair, "ann"), Edit.of("ann", "~")))
+    edit_department(chair, "Kitchen", it => { it.name = "~" })
     id = propose(chair, 9)
     _ = chair.send(Server.dates.set_place(id, Edit.of("", "~")))
     restart_on_older_rows('\u{1}')

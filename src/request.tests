@@ -4,8 +4,10 @@ import test_tabs { BrowserTab, css }
 import server/scenarios { wait }
 import ../share/schedules { away, shift }
 import ./consent
-import ./departments
-import ./fixtures { Committee, committee_on_8_hour_shifts, nine_to_five, propose, reviewed }
+import ./fixtures {
+  Committee, add_department, committee_on_8_hour_shifts, edit_department, nine_to_five, propose,
+  reviewed,
+}
 import ./main { play }
 import ./people { id_of, invited }
 import ./schedule
@@ -82,8 +84,7 @@ test "whatever happens while a request is open, only the request is printed" {
       :absence => ann.send(Server.schedule.add(away(9)))
       :extra_shift => cy.send(Server.schedule.add(shift(9, "10:00", "11:00")))
       :withdrawal => cy.send(Server.consent.withdraw(cy.send(Server.sessions.list())[0].id))
-      :new_department =>
-        _ = chair.send(Server.departments.add(departments.Details { name: "Yard" }))
+      :new_department => add_department(chair, "Yard")
     }
 
     if event is not :copying { wait(45s) }
@@ -135,11 +136,8 @@ test "names in Arabic and Hebrew are isolated in the request, and beside a depar
       _ = chair.send(Server.people.rename(id_of(chair, who), Edit.of(who, name)))
     }
 
-    for i, name in ["3 West", "מחסן"] {
-      saved = copy chair.send(Server.departments.list())[i].department
-      renamed = departments.Details { ..saved.details, name }
-      _ = chair.send(Server.departments.update(saved.id, Edit.of(saved.details, renamed)))
-    }
+    edit_department(chair, "Kitchen", it => { it.name = "3 West" })
+    edit_department(chair, "Stores", it => { it.name = "מחסן" })
 
     chair.send(reviewed(chair, nine_to_five(chair, 9), [ann, di]))
     chair.send(reviewed(chair, propose(chair, 10, "16:00", "17:00"), [ann, cy]))

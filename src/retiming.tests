@@ -10,8 +10,9 @@ import ./consent
 import ./dates { Offer }
 import ./departments
 import ./fixtures {
-  Committee, change_of_times, committee_on_8_hour_shifts, flagged_for_rest, minutes_left,
-  nine_to_five, propose, removal, reviewed, set_limits, set_terms,
+  Committee, add_department, change_of_times, committee_on_8_hour_shifts, edit_department,
+  flagged_for_rest, minutes_left, nine_to_five, propose, removal, remove_department, reviewed,
+  set_limits, set_terms,
 }
 import ./main { play }
 import ./review
@@ -435,15 +436,10 @@ test "a session that has lost its quorum has to be seated again first" {
   play(() => {
     Committee { chair, ann, di, .. } = committee_on_8_hour_shifts()
     id = confirmed(chair, [ann, di])
-    stores = copy chair.send(Server.departments.list())[1].department
     match each(Reshuffle.all) {
-      :new_department =>
-        _ = chair.send(Server.departments.add(departments.Details { name: "Laundry" }))
-      :department_removed => chair.send(Server.departments.remove(Seen.of(stores)))
-      :post_lost => {
-        vacated = departments.Details { ..stores.details, alternate_id: none }
-        _ = chair.send(Server.departments.update(stores.id, Edit.of(stores.details, vacated)))
-      }
+      :new_department => add_department(chair, "Laundry")
+      :department_removed => remove_department(chair, "Stores")
+      :post_lost => edit_department(chair, "Stores", it => { it.alternate_id = none })
     }
 
     expect reason_against(chair, id, "11:00", "17:00") is some(reason)
@@ -455,10 +451,14 @@ test "a session keeps each department's name and each post through a change of t
   play(() => {
     Committee { chair, ann, di, .. } = committee_on_8_hour_shifts()
     id = confirmed(chair, [ann, di])
-    kitchen = copy chair.send(Server.departments.list())[0].department
-    (delegate_id, alternate_id) = (kitchen.details.alternate_id, kitchen.details.delegate_id)
-    swapped = departments.Details { name: "Canteen", delegate_id, alternate_id }
-    _ = chair.send(Server.departments.update(kitchen.id, Edit.of(kitchen.details, swapped)))
+    edit_department(chair, "Kitchen", it => {
+      it = departments.Details {
+        name: "Canteen",
+        delegate_id: it.alternate_id,
+        alternate_id: it.delegate_id,
+      }
+    })
+
     expect reason_against(chair, id, "11:00", "17:00") is none
     expect bookings(chair)[0].attendees.map(it => "{it.name}, {it.department} {it.post.name}")
       == ["ann, Kitchen delegate", "di, Stores alternate"]

@@ -3,18 +3,19 @@ import test_tabs { BrowserTab, css }
 import server/scenarios { kill, start, wait }
 import ../share/schedules { Repeat, Rotation, Weekly, away, shift }
 import ../share/spans { march }
-import ./account { joined, signed_in }
+import ./account { signed_in }
 import ./fixtures { Committee, committee_on_8_hour_shifts, nine_to_five, propose, reviewed }
 import ./main { play }
+import ./people { invited }
 
 with scenarios
 
 test "nobody else, not even the chair, can read or change someone's schedule" {
   play(() => {
-    ann = joined("ann")
+    (ann, _) = invited("ann")
     ann.send(Server.schedule.add(shift(1, "07:00", "15:00", :daily)))
     entry = copy ann.send(Server.schedule.mine())[0]
-    for other in [joined("bo"), signed_in("chair")] {
+    for other in [invited("bo").0, signed_in("chair")] {
       expect other.send(Server.schedule.mine()).is_empty()
       expect other.send(Server.schedule.remove(Seen.of(entry))) fails e and e.kind is :not_found
       expect other.send(Server.schedule.set_skipped(entry.id, march(2), true)) fails e
@@ -29,7 +30,7 @@ test "nobody else, not even the chair, can read or change someone's schedule" {
 
 test "an entry can't be edited or removed from a screen that's out of date" {
   play(() => {
-    ann = joined("ann")
+    (ann, _) = invited("ann")
     ann.send(Server.schedule.add(away(9)))
     seen = copy ann.send(Server.schedule.mine())[0]
     _ = ann.send(Server.schedule.update(seen.id, Edit.of(away(9), away(10))))
@@ -41,7 +42,7 @@ test "an entry can't be edited or removed from a screen that's out of date" {
 
 test "an edit keeps the skipped days that are still in the pattern" {
   play(() => {
-    (ann, daily) = (joined("ann"), shift(1, "07:00", "15:00", :daily))
+    (ann, daily) = (invited("ann").0, shift(1, "07:00", "15:00", :daily))
     ann.send(Server.schedule.add(daily))
     id = copy ann.send(Server.schedule.mine())[0].id
     for day in [2, 9, 9] { ann.send(Server.schedule.set_skipped(id, march(day), true)) }
@@ -70,7 +71,7 @@ fn absence_on(pattern: Pattern) -> Details {
 // The calendar only offers to put back a day of an entry that repeats.
 test "in any order of changes, each skipped day can be put back" (changes: EntryChanges) {
   play(() => {
-    ann = joined("ann")
+    (ann, _) = invited("ann")
     ann.send(Server.schedule.add(away(9)))
     for change in changes {
       Entry { id, details, .. } = copy ann.send(Server.schedule.mine())[0]
@@ -91,7 +92,7 @@ test "in any order of changes, each skipped day can be put back" (changes: Entry
 
 test "an entry is added once, even if it's sent again after the server is killed" {
   play(() => {
-    ann = joined("ann")
+    (ann, _) = invited("ann")
     same_call = ann.with_header("idempotency-key", "k1")
     same_call.send(Server.schedule.add(away(9)))
     kill()
@@ -105,7 +106,7 @@ test "an entry is added once, even if it's sent again after the server is killed
 
 test "a member adds a weekly shift, edits it and removes it" with test_tabs {
   play(() => {
-    tab = joined("ann").open_tab("/schedule")
+    tab = invited("ann").0.open_tab("/schedule")
     tab.click("Add a shift")
     tab.type("When", "weekly")
     tab.click("Save")
@@ -131,7 +132,7 @@ test "a member adds a weekly shift, edits it and removes it" with test_tabs {
 
 test "an absence can't end before it begins" with test_tabs {
   play(() => {
-    tab = joined("ann").open_tab("/schedule")
+    tab = invited("ann").0.open_tab("/schedule")
     tab.click("Add an absence")
     tab.type("When", "daily")
     tab.type("First day", "2027-03-09")
@@ -148,7 +149,7 @@ test "an absence can't end before it begins" with test_tabs {
 
 test "an absence that ends in another year says so" with test_tabs {
   play(() => {
-    tab = joined("ann").open_tab("/schedule")
+    tab = invited("ann").0.open_tab("/schedule")
     tab.click("Add an absence")
     tab.type("When", "daily")
     tab.type("First day", "2027-03-09")
@@ -160,7 +161,7 @@ test "an absence that ends in another year says so" with test_tabs {
 
 test "entries that fall in different years never read the same" with test_tabs {
   play(() => {
-    ann = joined("ann")
+    (ann, _) = invited("ann")
     repeat: Repeat =
       each(:once, :daily, :weekly(Weekly { days: [:tuesday] }), :rotation(Rotation {}))
 
@@ -184,7 +185,7 @@ test "entries that fall in different years never read the same" with test_tabs {
 
 test "the calendar shows each day's entries, and one day can be skipped" with test_tabs {
   play(() => {
-    ann = joined("ann")
+    (ann, _) = invited("ann")
     ann.send(Server.schedule.add(shift(27, "07:00", "15:00", :daily)))
     tab = ann.open_tab("/schedule")
     tab.click("Add to Tue, Mar 9")
@@ -202,7 +203,7 @@ test "the calendar shows each day's entries, and one day can be skipped" with te
 
 test "a skip that arrives after its pattern has become one day is refused" with test_tabs {
   play(() => {
-    (ann, leave) = (joined("ann"), Details { ..away(9), repeat: :daily, last_day: march(12) })
+    (ann, leave) = (invited("ann").0, Details { ..away(9), repeat: :daily, last_day: march(12) })
     ann.send(Server.schedule.add(leave))
     (tab, id) = (ann.open_tab("/schedule"), copy ann.send(Server.schedule.mine())[0].id)
     tab.click(css(`[aria-label="Tue, Mar 9"] .event`))
@@ -274,7 +275,7 @@ test "every form says just what its times mean, whether its entry is new or edit
   }
 
   play(() => {
-    tab = joined("ann").open_tab("/schedule")
+    tab = invited("ann").0.open_tab("/schedule")
     tab.click("Add {kind}")
     tab.type("When", when)
     if when == "weekly" { tab.click(css("dialog input[value=monday]")) }

@@ -2,15 +2,14 @@ import calls { Edit, Seen }
 import test_tabs { css }
 import server/scenarios { wait }
 import ../share/schedules { away, shift }
-import ./account { signed_in }
 import ./confirming
-import ./departments
 import ./fixtures {
-  Committee, committee_on_uneven_shifts, minutes_left, propose, reviewed, set_terms,
+  Committee, add_department, committee_on_uneven_shifts, kitchen_with_only_ann, minutes_left,
+  propose, remove_department, reviewed, set_terms,
 }
 import ./main { play }
-import ./people { invited }
 import ./schedule
+import ./people
 
 with scenarios
 
@@ -62,8 +61,7 @@ test "someone whose shifts stop short of a session is warned, until it has been 
     with test_tabs {
   set_time_limit(2m)
   play(() => {
-    (chair, (ann, delegate_id)) = (signed_in("chair"), invited("ann"))
-    _ = chair.send(Server.departments.add(departments.Details { name: "Kitchen", delegate_id }))
+    (chair, ann) = kitchen_with_only_ann()
     ann.send(Server.schedule.add(shift(1, "07:00", "15:00")))
     chair.send(reviewed(chair, propose(chair, 2), [ann]))
     tab = ann.open_tab("/sessions")
@@ -85,16 +83,14 @@ test "every kind of change flags a session, until it has been held" {
     chair.send(reviewed(chair, propose(chair, 1, "09:30"), [bo, cy]))
     bo.send(Server.schedule.add(shift(1, "11:00", "13:00")))
     chair.send(Server.people.set_disabled(cy.send(Server.account.me()).id, true))
-    _ = chair.send(Server.departments.add(departments.Details { name: "Laundry" }))
+    add_department(chair, "Laundry")
     expect bo.send(Server.sessions.list())[0].problems == [
       "bo's shifts have changed.",
       "cy no longer speaks for Stores.",
       "Nobody is seated for Laundry.",
     ]
 
-    chair.send(
-      Server.departments.remove(Seen.of(chair.send(Server.departments.list())[0].department))
-    )
+    remove_department(chair, "Kitchen")
     expect bo.send(Server.sessions.list())[0].problems[0] == "Kitchen is no longer a department."
 
     wait(1h)
@@ -202,8 +198,7 @@ test "whatever changes, an open request reads as one that's opened afterward wou
       :absence => cy.send(Server.schedule.add(away(9)))
       :extra_shift => cy.send(Server.schedule.add(shift(9, "10:30", "18:00")))
       :departure => chair.send(Server.people.set_disabled(ann.send(Server.account.me()).id, true))
-      :new_department =>
-        _ = chair.send(Server.departments.add(departments.Details { name: "Yard" }))
+      :new_department => add_department(chair, "Yard")
       :reseating => chair.send(reviewed(chair, id, [ann, di]))
       :no_time_off => chair.send(reviewed(chair, id, [bo, di]))
       :cancel => chair.send(Server.confirming.cancel(id))

@@ -2,16 +2,13 @@
 import test_tabs { css }
 import server/scenarios { TestClient, kill, start, wait }
 import ../share/schedules { shift }
-import ./account { signed_in }
 import ./dates
-import ./departments
 import ./finder
 import ./fixtures {
-  Committee, committee_on_8_hour_shifts, flagged_for_rest, minutes_left, nine_to_five, propose,
-  reviewed, set_limits, skip_shift,
+  Committee, committee_on_8_hour_shifts, flagged_for_rest, kitchen_with_only_ann, minutes_left,
+  nine_to_five, propose, reviewed, set_limits, skip_shift,
 }
 import ./main { play }
-import ./people { invited }
 import ./review
 import ./schedule
 
@@ -77,8 +74,7 @@ test "a gap of exactly the rest is enough" {
 
 test "someone with no schedule is short of rest if the date alone is too long" {
   play(() => {
-    (chair, (_, delegate_id)) = (signed_in("chair"), invited("ann"))
-    _ = chair.send(Server.departments.add(departments.Details { name: "Kitchen", delegate_id }))
+    (chair, _) = kitchen_with_only_ann()
     set_limits(chair, 8)
     expect short_of_rest(chair, nine_to_five(chair, 9)).is_empty()
     expect short_of_rest(chair, propose(chair, 9, "09:00", "17:01")) == ["ann"]
