@@ -1,6 +1,5 @@
 import calls { Edit }
-import tasks
-import server/scenarios { anonymous, kill, start, wait }
+import server/scenarios { anonymous, wait }
 import ../share/schedules { away }
 import ./account { signed_in }
 import ./dates
@@ -8,7 +7,7 @@ import ./fixtures {
   Committee, committee_on_uneven_shifts, minutes_left, propose, removal, reviewed, set_terms,
 }
 import ./hours { Balance }
-import ./main { play }
+import ./main { play, race, restart }
 import ./people { invited }
 import ./schedule
 import ./sessions
@@ -67,8 +66,7 @@ test "anyone's change outdates a review, even one to another day by someone who 
     id = propose(chair, 9)
     outdated = reviewed(chair, id, [ann, cy])
     bo.send(Server.schedule.add(away(30)))
-    kill()
-    start([])
+    restart()
     expect chair.send(outdated) fails e and e.code == "review_again"
     chair.send(reviewed(chair, id, [ann, cy]))
   })
@@ -134,8 +132,7 @@ test "a change of zone doesn't bring back a session that has started, or a date 
 
     for zone in ["America/New_York", "Pacific/Honolulu"] {
       set_terms(chair, zone: zone)
-      kill()
-      start([])
+      restart()
       expect chair.send(Server.confirming.cancel(held)) fails e
         and e.message.contains("has started")
       for id in [held, missed] {
@@ -160,8 +157,8 @@ test "of three confirmations at once for the last hours, just one is saved" {
   play(() => {
     Committee { chair, ann, cy, .. } = committee_on_uneven_shifts()
     set_terms(chair, hours: 4)
-    racing = [9, 10, 11].map(day => reviewed(chair, propose(chair, day), [ann, cy]))
-    replies = simulate(only: [], () => tasks.map_index(3, i => chair.post_call(racing[i])))
+    replies =
+      race([9, 10, 11].map(day => chair.new_call(reviewed(chair, propose(chair, day), [ann, cy]))))
     expect replies.count(reply => reply.status() == 200) == 1
     expect minutes_left(chair) == 15
   })
@@ -170,9 +167,8 @@ test "of three confirmations at once for the last hours, just one is saved" {
 test "an absence that races a confirmation either stops it or flags it" {
   play(() => {
     Committee { chair, ann, cy, .. } = committee_on_uneven_shifts()
-    senders = [chair, ann]
-    racing = [reviewed(chair, propose(chair, 9), [ann, cy]), Server.schedule.add(away(9))]
-    replies = simulate(only: [], () => tasks.map_index(2, i => senders[i].post_call(racing[i])))
+    confirmation = reviewed(chair, propose(chair, 9), [ann, cy])
+    replies = race([chair.new_call(confirmation), ann.new_call(Server.schedule.add(away(9)))])
     expect replies[1].status() == 200
 
     listed = chair.send(Server.sessions.list())

@@ -1,7 +1,6 @@
 import calls { Edit, Seen }
-import tasks
 import test_tabs { css }
-import server/scenarios { TestClient, becomes_true, kill, start, wait }
+import server/scenarios { TestClient, becomes_true, wait }
 import ../share/schedules { away, shift }
 import ./account { signed_in }
 import ./confirming
@@ -12,7 +11,7 @@ import ./fixtures {
   Committee, committee_on_8_hour_shifts, flagged_for_rest, kitchen_with_only_ann, minutes_left,
   nine_to_five, propose, removal, remove_department, reviewed, set_limits, set_terms, skip_shift,
 }
-import ./main { play }
+import ./main { play, race, restart }
 import ./review
 import ./schedule
 
@@ -187,8 +186,8 @@ test "a withdrawal that races a confirmation either stops it or flags it" {
     Committee { chair, ann, cy, .. } = committee_on_8_hour_shifts(longest_day: 14)
     id = nine_to_five(chair, 9)
     agree(cy, id, 32)
-    (senders, racing) = ([chair, cy], [reviewed(chair, id, [ann, cy]), Server.consent.withdraw(id)])
-    replies = simulate(only: [], () => tasks.map_index(2, i => senders[i].post_call(racing[i])))
+    confirmation = reviewed(chair, id, [ann, cy])
+    replies = race([chair.new_call(confirmation), cy.new_call(Server.consent.withdraw(id))])
     expect replies[1].status() == 200
     if replies[0].status() == 200 {
       expect flagged_for_rest(chair) == [["cy"]]
@@ -202,13 +201,12 @@ test "two consents that race a longer shift each cover just what was shown" {
   play(() => {
     Committee { chair, bo, cy, .. } = committee_on_8_hour_shifts(longest_day: 13)
     id = nine_to_five(chair, 9)
-    senders = [bo, cy, cy]
-    racing = [
-      Server.consent.give(id, 14 * 60),
-      Server.consent.give(id, 32 * 60),
-      Server.schedule.add(shift(10, "07:00", "09:00")),
-    ]
-    replies = simulate(only: [], () => tasks.map_index(3, i => senders[i].post_call(racing[i])))
+    replies = race([
+      bo.new_call(Server.consent.give(id, 14 * 60)),
+      cy.new_call(Server.consent.give(id, 32 * 60)),
+      cy.new_call(Server.schedule.add(shift(10, "07:00", "09:00"))),
+    ])
+
     expect replies.all(reply => reply.status() == 200)
     expect chair.send(Server.review.of(id)).benches.flat_map(it => it.people()).map(it => it.rest)
       == [:enough, :consented, :short, :enough]
@@ -269,8 +267,7 @@ test "a session is flagged just while Cy's consent doesn't cover the day" with t
     id = nine_to_five(chair, 9)
     agree(cy, id, 32)
     chair.send(reviewed(chair, id, [ann, cy]))
-    kill()
-    start([])
+    restart()
     expect flagged_for_rest(chair) == [[]]
 
     cy.send(Server.schedule.add(shift(10, "07:00", "09:00")))

@@ -1,10 +1,9 @@
-import tasks
 import test_tabs { css }
-import server/scenarios { TestClient, anonymous, checkpoint, kill, start, wait }
+import server/scenarios { TestClient, anonymous, checkpoint, wait }
 import ./account { mailed_code, signed_in }
 import ./departments
 import ./fixtures { add_department }
-import ./main { play }
+import ./main { play, race, restart }
 import ./older_rows { play_with_older_rows, restart_on_older_rows }
 import ./people { id_of, invited }
 import ./reset
@@ -79,8 +78,7 @@ test "making a chair a member withdraws what they were the last to send" with te
     (eds_link, flos_old_link, hals_link) = (invite(di, "ed"), invite(di, "flo"), invite(di, "hal"))
     expect is_accepted(hals_link)
     flos_link = invite(chair, "flo")
-    kill()
-    start([])
+    restart()
 
     tab = chair.open_tab("/people")
     for target in ["Change di@example.com", "Make a member"] { tab.click(target) }
@@ -167,10 +165,7 @@ fn take_step(chair: TestClient, edit links: Map<Guest, Text>, step: Step) {
     :set_role(sender, role) => chair.send(Server.people.set_role(id_of(chair, sender.name), role))
     :set_disabled(sender, is_disabled) =>
       chair.send(Server.people.set_disabled(id_of(chair, sender.name), is_disabled))
-    :restart => {
-      kill()
-      start([])
-    }
+    :restart => restart()
   }
 }
 
@@ -201,9 +196,8 @@ test "an invitation that races its sender's removal is refused or withdrawn" {
   play(() => {
     (chair, (di, di_id)) = (signed_in("chair"), invited("di", :chair))
     removal = each(Server.people.set_disabled(di_id, true), Server.people.set_role(di_id, :member))
-    senders = [chair, di]
-    racing = [removal, Server.people.invite("ed", "ed@example.com", :chair)]
-    replies = simulate(only: [], () => tasks.map_index(2, i => senders[i].post_call(racing[i])))
+    invitation = Server.people.invite("ed", "ed@example.com", :chair)
+    replies = race([chair.new_call(removal), di.new_call(invitation)])
     expect replies[0].status() == 200
     expect listed_names(chair) == ["Chair", "di"]
   })
@@ -212,10 +206,9 @@ test "an invitation that races its sender's removal is refused or withdrawn" {
 test "someone who accepts as their sender is removed either stays or is refused" {
   play(() => {
     (chair, (di, di_id)) = (signed_in("chair"), invited("di", :chair))
-    senders = [chair, anonymous()]
+    removal = Server.people.set_disabled(di_id, true)
     accepting = Server.reset.set_password(invite(di, "ed"), "a-password")
-    racing = [Server.people.set_disabled(di_id, true), accepting]
-    replies = simulate(only: [], () => tasks.map_index(2, i => senders[i].post_call(racing[i])))
+    replies = race([chair.new_call(removal), anonymous().new_call(accepting)])
     expect replies[0].status() == 200
     expect listed_names(chair).has("ed") == (replies[1].status() == 200)
   })

@@ -4,7 +4,7 @@
 // The model is written from NOTES.md, and has to use none of the server's code. Its times are
 // minutes since March 1 began.
 import calls { Edit }
-import server/scenarios { TestClient, kill, start, wait }
+import server/scenarios { TestClient, wait }
 import ../share/schedules { Details, shift }
 import ../share/spans { Span, march }
 import ./account
@@ -14,7 +14,7 @@ import ./consent
 import ./dates
 import ./fixtures { Committee, committee_on_uneven_shifts, propose, set_limits, set_terms }
 import ./hours { Balance }
-import ./main { play }
+import ./main { play, restart }
 import ./retiming { Times }
 import ./review
 import ./schedule
@@ -365,10 +365,7 @@ fn Scene.follow(edit self, step: Step) {
     :about_rest(change) => @follow_rest(change)
     :review_and_move(slot, move) | :move_on_last_review(slot, move) => @move(slot, move)
     :wait_two_hours => wait(2h)
-    :restart => {
-      kill()
-      start([])
-    }
+    :restart => restart()
   }
 }
 

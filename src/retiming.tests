@@ -1,7 +1,6 @@
 import calls { Seen }
-import tasks
 import test_tabs { BrowserTab, css }
-import server/scenarios { TestClient, becomes_true, kill, start, wait }
+import server/scenarios { TestClient, becomes_true, wait }
 import ../share/schedules { away, shift }
 import ../share/spans { clock, in_march, march }
 import ./account { signed_in }
@@ -14,7 +13,7 @@ import ./fixtures {
   flagged_for_rest, minutes_left, nine_to_five, propose, removal, remove_department, reviewed,
   set_limits, set_terms,
 }
-import ./main { play }
+import ./main { play, race, restart }
 import ./review
 import ./schedule
 import ./sessions { Booking }
@@ -236,11 +235,7 @@ test "a session starts later with the same people, and the request and the ledge
     tab.close()
 
     for is_restarted in [false, true] {
-      if is_restarted {
-        kill()
-        start([])
-      }
-
+      if is_restarted { restart() }
       list = bo.open_tab("/sessions")
       expect list.texts(css(".session-heading p")) == ["11 AM – 5 PM"]
       expect list.texts(css(".released strong")) == ["ann", "di"]
@@ -578,11 +573,11 @@ test "of two sessions that race for the same hour, only one gets it" {
     Committee { chair, ann, cy, .. } = committee_on_8_hour_shifts()
     (early, late) =
       (confirmed(chair, [ann, cy], "09:00", "11:00"), confirmed(chair, [ann, cy], "12:00", "14:00"))
-    racing = [
-      change_of_times(chair, early, "09:00", "12:00"),
-      change_of_times(chair, late, "11:00", "14:00"),
-    ]
-    replies = simulate(only: [], () => tasks.map_index(2, i => chair.post_call(racing[i])))
+    replies = race([
+      chair.new_call(change_of_times(chair, early, "09:00", "12:00")),
+      chair.new_call(change_of_times(chair, late, "11:00", "14:00")),
+    ])
+
     expect replies.map(it => it.status()).sorted() == [200, 400]
     expect bookings(chair).map(it => it.minutes)
       == replies.map(it => if it.status() == 200 { 180 } else { 120 })
@@ -596,12 +591,7 @@ test "an absence that races a change of times either stops it or flags it" {
     change = change_of_times(chair, confirmed(chair, [ann, di]), "09:00", "20:00")
     absence =
       Server.schedule.add(schedules.Details { ..shift(9, "18:00", "20:00"), kind: :absence })
-    replies = simulate(only: [], () => tasks.map_index(2, i => if i == 0 {
-      chair.post_call(change)
-    } else {
-      ann.post_call(absence)
-    }))
-
+    replies = race([chair.new_call(change), ann.new_call(absence)])
     expect replies[1].status() == 200
     booking = copy bookings(chair)[0]
     if replies[0].status() == 200 {

@@ -1,11 +1,10 @@
-import tasks
 import test_tabs { BrowserTab, css }
-import server/scenarios { kill, start, wait }
+import server/scenarios { wait }
 import ../share/schedules { Repeat, Rotation, Weekly, away, shift }
 import ../share/spans { march }
 import ./account { signed_in }
 import ./fixtures { Committee, committee_on_8_hour_shifts, nine_to_five, propose, reviewed }
-import ./main { play }
+import ./main { play, restart }
 import ./people { invited }
 
 with scenarios
@@ -95,8 +94,7 @@ test "an entry is added once, even if it's sent again after the server is killed
     (ann, _) = invited("ann")
     same_call = ann.with_header("idempotency-key", "k1")
     same_call.send(Server.schedule.add(away(9)))
-    kill()
-    start([])
+    restart()
     same_call.send(Server.schedule.add(away(9)))
     expect ann.send(Server.schedule.mine()).size == 1
   })

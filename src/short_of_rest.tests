@@ -1,6 +1,6 @@
 // Scenes in which a date would make someone's day too long.
 import test_tabs { css }
-import server/scenarios { TestClient, kill, start, wait }
+import server/scenarios { TestClient, wait }
 import ../share/schedules { shift }
 import ./dates
 import ./finder
@@ -8,7 +8,7 @@ import ./fixtures {
   Committee, committee_on_8_hour_shifts, flagged_for_rest, kitchen_with_only_ann, minutes_left,
   nine_to_five, propose, reviewed, set_limits, skip_shift,
 }
-import ./main { play }
+import ./main { play, restart }
 import ./review
 import ./schedule
 
@@ -101,8 +101,7 @@ test "a new longest day flags a session, which keeps its charge until it's confi
   play(() => {
     Committee { chair, ann, cy, .. } = committee_on_8_hour_shifts()
     chair.send(reviewed(chair, nine_to_five(chair, 9), [ann, cy]))
-    kill()
-    start([])
+    restart()
     tab = chair.open_tab("/sessions")
     expect tab.count(css(".alert, .attention")) == 0
     tab.click("Time-off request for Tue, Mar 9, 9 AM – 5 PM")
