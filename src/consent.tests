@@ -12,6 +12,7 @@ import ./fixtures {
   nine_to_five, propose, removal, remove_department, reviewed, set_limits, set_terms, skip_shift,
 }
 import ./main { play, race, restart }
+import ./request { copied_lines, open_request }
 import ./review
 import ./schedule
 
@@ -244,9 +245,7 @@ test "Cy consents, the chair reviews again, and only the overlap is charged" wit
     review.click("Confirm this session")
     expect minutes_left(chair) == (40 - 6) * 60
 
-    review.click("Time-off request for Tue, Mar 9, 9 AM – 5 PM")
-    review.click("Copy")
-    expect review.copied() == """
+    expect copied_lines(open_request(chair)).join("\n") == """
       Please release these members from work for the bargaining session on Tuesday, March 9, 2027:
 
       - ann, Kitchen: 9 AM – 3 PM (6 h)

@@ -13,6 +13,7 @@ import ./fixtures {
 import ./main { play }
 import ./older_rows { play_with_older_rows, restart_on_older_rows }
 import ./people { id_of, invited }
+import ./request { copied_lines, open_request }
 import ./review
 import ./schedule
 import ./sessions
@@ -23,14 +24,6 @@ fn rename_on_screen(tab: BrowserTab, who: Str, name: Str) {
   for target in ["Change {who}@example.com", "Rename"] { tab.click(target) }
   tab.type("Name", name)
   tab.click("Save")
-}
-
-// Returns the lines of the request for the session on the 9th.
-fn request_lines(chair: TestClient, ends: Str = "12 PM") -> List<Text> {
-  tab = chair.open_tab("/sessions")
-  tab.click("Time-off request for Tue, Mar 9, 9 AM – {ends}")
-  tab.click("Copy")
-  (tab.copied() else "").lines().map(line => Text(line))
 }
 
 test "only a chair changes the names on a session and its request" with test_tabs {
@@ -48,7 +41,7 @@ test "only a chair changes the names on a session and its request" with test_tab
     rename_on_screen(tab, "chair", "Rosa Diaz")
     expect tab.has_text(css(".me"), "Rosa Diaz")
     expect ann.open_tab("/sessions").texts(css(".released strong")) == ["Ann Okafor", "cy"]
-    lines = request_lines(chair)
+    lines = copied_lines(open_request(chair, "9 AM – 12 PM"))
     expect lines[2] == "- Ann Okafor, Kitchen: 9 AM – 12 PM (3 h)"
     expect lines[7..] == ["Rosa Diaz", "for the bargaining committee"]
   })
@@ -121,7 +114,7 @@ test "a name that was saved with a line break takes one line of the request" wit
     _ = chair.send(Server.people.rename(id_of(chair, "ann"), Edit.of("ann", "Ann~- Zed")))
     chair.send(reviewed(chair, propose(chair, 9, "09:00", "11:00"), [ann, di]))
     restart_on_older_rows('\n')
-    expect request_lines(chair, "11 AM")[1..4]
+    expect copied_lines(open_request(chair, "9 AM – 11 AM"))[1..4]
       == ["", "- Ann - Zed, Kitchen: 9 AM – 11 AM (2 h)", ""]
 
     rename_on_screen(chair.open_tab("/people"), "ann", "Ann Okafor")

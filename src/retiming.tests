@@ -14,6 +14,7 @@ import ./fixtures {
   set_limits, set_terms,
 }
 import ./main { play, race, restart }
+import ./request { copied_lines, open_request }
 import ./review
 import ./schedule
 import ./sessions { Booking }
@@ -214,12 +215,6 @@ fn reason_against(chair: TestClient, id: Str, starts: Str, ends: Str) -> Text? {
   none
 }
 
-fn letter(chair: TestClient, times: Str) -> List<Text> {
-  tab = chair.open_tab("/sessions")
-  tab.click("Time-off request for Tue, Mar 9, {times}")
-  tab.texts(css(".letter"))
-}
-
 test "a session starts later with the same people, and the request and the ledger follow"
     with test_tabs {
   set_time_limit(2m)
@@ -248,9 +243,17 @@ test "a session starts later with the same people, and the request and the ledge
         "Mar 9, 2027", "di", "Stores", "11 AM – 4 PM", "Booked", "5 h",
       ]
 
-      expect letter(chair, "11 AM – 5 PM") == [
-        "Please release these members from work for the bargaining session on Tuesday, March 9, 2027: - ann, Kitchen: 11 AM – 3 PM (4 h) - di, Stores: 11 AM – 4 PM (5 h) That uses 9 h of the committee's paid allowance. Chair for the bargaining committee",
-      ]
+      expect copied_lines(open_request(chair, "11 AM – 5 PM")).join("\n") == """
+        Please release these members from work for the bargaining session on Tuesday, March 9, 2027:
+
+        - ann, Kitchen: 11 AM – 3 PM (4 h)
+        - di, Stores: 11 AM – 4 PM (5 h)
+
+        That uses 9 h of the committee's paid allowance.
+
+        Chair
+        for the bargaining committee
+        """
     }
   })
 }

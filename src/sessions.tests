@@ -2,7 +2,6 @@ import calls { Edit, Seen }
 import test_tabs { css }
 import server/scenarios { wait }
 import ../share/schedules { away, shift }
-import ./confirming
 import ./fixtures {
   Committee, add_department, committee_on_uneven_shifts, kitchen_with_only_ann, minutes_left,
   propose, remove_department, reviewed, set_terms,
@@ -111,104 +110,6 @@ test "a session is flagged if a new zone's clocks change during it" {
     listed = chair.send(Server.sessions.list())
     expect listed[0].problems.is_empty()
     expect listed[1].problems == ["In this time zone, the clocks change during it."]
-  })
-}
-
-test "the request to the employer names just those who need time off" with test_tabs {
-  play(() => {
-    Committee { chair, bo, cy, .. } = committee_on_uneven_shifts()
-    chair.send(reviewed(chair, propose(chair, 9), [bo, cy]))
-    tab = chair.open_tab("/sessions")
-    tab.click("Time-off request for Tue, Mar 9, 9 AM – 12 PM")
-    tab.click("Copy")
-    expect tab.copied() == """
-      Please release these members from work for the bargaining session on Tuesday, March 9, 2027:
-
-      - cy, Stores: 9 AM – 9:45 AM (45 min)
-
-      That uses 45 min of the committee's paid allowance.
-
-      Chair
-      for the bargaining committee
-      """
-  })
-}
-
-test "a request that's signed Chair says where to change that, until it's changed" with test_tabs {
-  play(() => {
-    Committee { chair, bo, cy, .. } = committee_on_uneven_shifts()
-    chair.send(reviewed(chair, propose(chair, 9), [bo, cy]))
-    tab = chair.open_tab("/sessions")
-    tab.click("Time-off request for Tue, Mar 9, 9 AM – 12 PM")
-    expect tab.texts(css(".signature-note"))
-      == ["It's signed “Chair”. To use your own name, rename yourself in the list of people."]
-    tab.click("list of people")
-    expect tab.address() == "/people"
-
-    _ = chair.send(
-      Server.people.rename(chair.send(Server.account.me()).id, Edit.of("Chair", "Pat"))
-    )
-    tab.visit("/sessions")
-    tab.click("Time-off request for Tue, Mar 9, 9 AM – 12 PM")
-    expect tab.has_text(css(".letter"), "Pat") and tab.count(css(".signature-note")) == 0
-  })
-}
-
-test "the request says when time off begins on the day after the session does" with test_tabs {
-  play(() => {
-    Committee { chair, bo, cy, .. } = committee_on_uneven_shifts()
-    bo.send(Server.schedule.add(shift(10, "00:00", "01:00")))
-    chair.send(reviewed(chair, propose(chair, 9, "21:00", "02:00"), [bo, cy]))
-    tab = chair.open_tab("/sessions")
-    tab.click("Time-off request for Tue, Mar 9, 9 PM – 2 AM")
-    tab.click("Copy")
-    expect (tab.copied() else "").lines()[2..4] == [
-      "- bo, Kitchen: 9 PM – 11 PM and 12 AM – 1 AM the next day (3 h)",
-      "- cy, Stores: 10 PM – 2 AM (4 h)",
-    ]
-  })
-}
-
-test "a request that's open can't be sent once its session is flagged" with test_tabs {
-  play(() => {
-    Committee { chair, ann, cy, .. } = committee_on_uneven_shifts()
-    chair.send(reviewed(chair, propose(chair, 9), [ann, cy]))
-    tab = chair.open_tab("/sessions")
-    tab.click("Time-off request for Tue, Mar 9, 9 AM – 12 PM")
-    ann.send(Server.schedule.add(away(9)))
-    wait(15s)
-    expect not tab.is_visible("Copy") and not tab.is_visible("Print")
-    expect tab.texts(css("dialog p"))
-      == ["ann is now away. Review the seats before you ask for time off."]
-  })
-}
-
-type Change = absence | extra_shift | departure | new_department | reseating | no_time_off | cancel
-
-test "whatever changes, an open request reads as one that's opened afterward would" with test_tabs {
-  set_time_limit(2m)
-  play(() => {
-    Committee { chair, ann, bo, cy, di } = committee_on_uneven_shifts()
-    id = propose(chair, 9, "10:00", "11:00")
-    chair.send(reviewed(chair, id, [ann, cy]))
-    (earlier, button) =
-      (chair.open_tab("/sessions"), "Time-off request for Tue, Mar 9, 10 AM – 11 AM")
-    earlier.click(button)
-    match each(Change.all) {
-      :absence => cy.send(Server.schedule.add(away(9)))
-      :extra_shift => cy.send(Server.schedule.add(shift(9, "10:30", "18:00")))
-      :departure => chair.send(Server.people.set_disabled(ann.send(Server.account.me()).id, true))
-      :new_department => add_department(chair, "Yard")
-      :reseating => chair.send(reviewed(chair, id, [ann, di]))
-      :no_time_off => chair.send(reviewed(chair, id, [bo, di]))
-      :cancel => chair.send(Server.confirming.cancel(id))
-    }
-
-    wait(15s)
-    later = chair.open_tab("/sessions")
-    if later.is_visible(button) { later.click(button) }
-    expect earlier.texts(css(".letter")) == later.texts(css(".letter"))
-    expect earlier.is_visible("Copy") == later.is_visible("Copy")
   })
 }
 

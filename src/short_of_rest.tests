@@ -9,6 +9,7 @@ import ./fixtures {
   nine_to_five, propose, reviewed, set_limits, skip_shift,
 }
 import ./main { play, restart }
+import ./request { open_request }
 import ./review
 import ./schedule
 
@@ -102,9 +103,8 @@ test "a new longest day flags a session, which keeps its charge until it's confi
     Committee { chair, ann, cy, .. } = committee_on_8_hour_shifts()
     chair.send(reviewed(chair, nine_to_five(chair, 9), [ann, cy]))
     restart()
-    tab = chair.open_tab("/sessions")
+    tab = open_request(chair)
     expect tab.count(css(".alert, .attention")) == 0
-    tab.click("Time-off request for Tue, Mar 9, 9 AM – 5 PM")
 
     set_limits(chair, 14)
     wait(15s)
