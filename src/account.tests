@@ -1,7 +1,7 @@
 // Scenes get their users from `signed_in`, and from `invited` in people.tests.
 import test_tabs { BrowserTab, css, open_tab }
 import server/scenarios {
-  Checkpoint, Reply, TestClient, anonymous, as_user, becomes_true, checkpoint, last_as_reply,
+  Checkpoint, Reply, TestClient, anonymous, as_user, becomes_true, checkpoint, last_as_reply, wait,
 }
 import ./main { play }
 import ./people { invited }
@@ -52,6 +52,26 @@ test "nobody joins without the code that was mailed to their address" with scena
     code = if anyone_may_join { mailed_code("ann", since) } else { "" }
     refusal = if anyone_may_join { "That code is wrong" } else { "You need an invitation" }
     expect post_join("bo", code).contains(refusal)
+    expect anonymous().send(Server.account.sign_in("bo@example.com", "a-password")) fails _
+  })
+}
+
+test "a visitor can only sign in, and a request to join makes no account and sends no mail"
+    with scenarios, test_tabs {
+  play(() => {
+    tab = open_tab("/")
+    expect tab.is_visible("New to the committee? Ask your chair for an invitation.")
+    expect tab.texts(css("button")) == ["Sign in"]
+
+    since = checkpoint()
+    for code in ["null", `"k7qm-2x9d-ht4b"`] {
+      body = `{"name":"Bo","email":"bo@example.com","password":"a-password","code":CODE}`
+      expect anonymous().post("/_calls/account/join", body.replace("CODE", code)).status() == 403
+    }
+
+    wait(1m)
+    expect since.outgoing_calls("MAIL").is_empty()
+    expect signed_in("chair").send(Server.people.list()).map(it => it.name) == ["Chair"]
     expect anonymous().send(Server.account.sign_in("bo@example.com", "a-password")) fails _
   })
 }

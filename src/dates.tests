@@ -112,6 +112,27 @@ test "the chair enters two dates in a row, and removes one" with test_tabs {
   })
 }
 
+test "the form for a date starts from 9 to 12 next week, and gives each reason at its field"
+    with test_tabs {
+  play(() => {
+    tab = signed_in("chair").open_tab("/")
+    tab.click("Add dates")
+    expect ["Day", "Starts", "Ends"].map(it => tab.value(it)) == ["2027-03-08", "09:00", "12:00"]
+    tab.type("Ends", "09:00")
+    tab.click("Add this date")
+    expect tab.is_visible("A session can't end at the time that it starts.")
+    expect tab.attribute("Ends", "aria-invalid") == "true"
+      and tab.count(css("[aria-invalid=true]")) == 1
+
+    tab.type("Ends", "12:00")
+    tab.type("Day", "2027-02-28")
+    tab.click("Add this date")
+    expect tab.is_visible("That time has already passed.")
+    expect tab.attribute("Day", "aria-invalid") == "true"
+      and tab.count(css("[aria-invalid=true]")) == 1
+  })
+}
+
 test "someone who has entered no shifts is flagged, and reminded" with test_tabs {
   play(() => {
     (chair, ann) = kitchen_with_only_ann()

@@ -3,7 +3,9 @@ import server/scenarios
 import ../share/schedules { away }
 import ../share/spans { in_march }
 import ./dates
-import ./fixtures { Committee, committee_on_uneven_shifts, propose, reviewed }
+import ./fixtures {
+  Committee, committee_on_8_hour_shifts, committee_on_uneven_shifts, propose, reviewed, set_terms,
+}
 import ./main { play }
 import ./schedule
 
@@ -29,5 +31,15 @@ test "the chair sees what each hour would cost, and adds one to the dates"
     tab.click("Add this date")
     expect chair.send(Server.dates.ranking()).ranked.map(it => it.span)
       == [in_march(20, "15:00", "23:00")]
+  })
+}
+
+test "the map closes each time in which the clocks change" with scenarios, test_tabs {
+  play(() => {
+    chair = committee_on_8_hour_shifts().chair
+    set_terms(chair, zone: "America/New_York")
+    tab = chair.open_tab("/find?from=2027-03-13&hours=12")
+    expect tab.texts(css(`[aria-label="Sat, Mar 13"] .slot`))
+      == ["8h", "7h", "6h", "5h", "4h", "4h", "4h", "4h", "–", "–", "–", "–"]
   })
 }

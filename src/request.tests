@@ -7,8 +7,8 @@ import ./account
 import ./confirming
 import ./consent
 import ./fixtures {
-  Committee, add_department, committee_on_8_hour_shifts, committee_on_uneven_shifts,
-  edit_department, nine_to_five, propose, reviewed,
+  Committee, add_department, change_of_times, committee_on_8_hour_shifts,
+  committee_on_uneven_shifts, edit_department, nine_to_five, propose, reviewed,
 }
 import ./main { play }
 import ./people { id_of, invited }
@@ -125,6 +125,42 @@ test "a request that's open can't be sent once its session is flagged" {
     expect not tab.is_visible("Copy") and not tab.is_visible("Print")
     expect tab.texts(css("dialog p"))
       == ["ann is now away. Review the seats before you ask for time off."]
+  })
+}
+
+test "an open request gives every flag but rest, and the card gives them all" {
+  play(() => {
+    Committee { chair, ann, di, .. } = committee_on_8_hour_shifts(longest_day: 14)
+    chair.send(reviewed(chair, nine_to_five(chair, 9), [ann, di]))
+    tab = open_request(chair)
+    ann.send(Server.schedule.add(shift(9, "21:00", "22:00")))
+    di.send(Server.schedule.add(away(9)))
+    add_department(chair, "Laundry")
+    wait(15s)
+    expect tab.texts(css("dialog p")) == [
+      "di is now away. Nobody is seated for Laundry. Review the seats before you ask for time off.",
+    ]
+    expect printed(tab) == ["Time-off request Review the seats before you ask for time off."]
+
+    tab.click("Close")
+    expect tab.texts(css(".alert")) == [
+      "di is now away. Nobody is seated for Laundry. ann is short of rest, and hasn't consented. The chair needs to review this session.",
+    ]
+  })
+}
+
+test "a request that's open can't be sent once new times need no time off" {
+  play(() => {
+    Committee { chair, ann, di, .. } = committee_on_8_hour_shifts()
+    (id, (co_chair, _)) = (nine_to_five(chair, 9), invited("eve", :chair))
+    chair.send(reviewed(chair, id, [ann, di]))
+    tab = open_request(chair)
+    _ = co_chair.send(change_of_times(co_chair, id, "16:00", "20:00"))
+    wait(15s)
+    expect tab.texts(css("dialog p, dialog button")) == ["Nobody needs time off.", "Close"]
+    expect ann.open_tab("/sessions").texts(css(".own-part"))
+      == ["You're attending in your own time."]
+    expect ann.open_tab("/hours").is_visible("Nothing has been charged yet.")
   })
 }
 

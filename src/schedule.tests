@@ -6,6 +6,7 @@ import ./account { signed_in }
 import ./fixtures { Committee, committee_on_8_hour_shifts, nine_to_five, propose, reviewed }
 import ./main { play, restart }
 import ./people { invited }
+import ./review
 
 with scenarios
 
@@ -145,6 +146,29 @@ test "an absence can't end before it begins" with test_tabs {
   })
 }
 
+test "an absence on every other Tuesday is saved once its weeks and its note fit" with test_tabs {
+  play(() => {
+    Committee { chair, bo, .. } = committee_on_8_hour_shifts()
+    tab = bo.open_tab("/schedule")
+    tab.click("Add an absence")
+    tab.type("When", "weekly")
+    tab.click(css("dialog input[value=tuesday]"))
+    tab.type("Every how many weeks", "53")
+    tab.type("Note, which only you see", "n".repeat(201))
+    tab.click("Save")
+    expect tab.texts(css(".field-error"))
+      == ["Enter from 1 to 52 weeks.", "Keep the note to 200 characters."]
+
+    tab.type("Every how many weeks", "2")
+    tab.type("Note, which only you see", "n".repeat(200))
+    tab.click("Save")
+    expect tab.is_visible("Tue every 2 weeks, from Mar 1")
+    kitchens =
+      [2, 9, 16].map(day => copy chair.send(Server.review.of(nine_to_five(chair, day))).benches[0])
+    expect kitchens.map(it => it.alternate?.availability.is_away) == [true, false, true]
+  })
+}
+
 test "an absence that ends in another year says so" with test_tabs {
   play(() => {
     tab = invited("ann").0.open_tab("/schedule")
@@ -196,6 +220,29 @@ test "the calendar shows each day's entries, and one day can be skipped" with te
     expect tab.texts(css(".shift")) == ["Skipped: 7 AM – 3 PM", "7 AM – 3 PM"]
     tab.click("Later weeks")
     expect tab.is_visible("Mar 29 – Apr 25, 2027") and tab.count(css(".shift")) == 28
+  })
+}
+
+test "a pattern can skip 500 days, and another once one is put back" with test_tabs {
+  set_time_limit(2m)
+  play(() => {
+    Committee { chair, ann, .. } = committee_on_8_hour_shifts()
+    _ = nine_to_five(chair, 9)
+    id = copy ann.send(Server.schedule.mine())[0].id
+    skips = List.filled_by(501, i => {
+      Server.schedule.set_skipped(id, march(9).plus_days(i) else panic("that's a date"), true)
+    })
+
+    for skip in skips[..500] { ann.send(skip) }
+    expect chair.open_tab("/").texts(css(".cost strong")) == ["0 h"]
+    expect ann.send(skips[500]) fails e
+      and e.message == "That pattern has too many skipped days. End it, and add a new one."
+
+    tab = ann.open_tab("/schedule")
+    tab.click(css(`[aria-label="Tue, Mar 9"] .event`))
+    tab.click("Put this day back")
+    expect chair.open_tab("/").texts(css(".cost strong")) == ["6 h"]
+    ann.send(skips[500])
   })
 }
 
