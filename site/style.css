@@ -39,7 +39,6 @@ nav a { position: relative }
 .sign-in-again[open] { display: grid; gap: 1rem }
 .sign-in-again > .row { order: -1 }
 .sign-in-again::backdrop { background: var(--background) }
-fieldset[name=code] { display: contents }
 
 /* Printing a dialog. The look only covers the screen behind it, whose text a PDF would keep. */
 @media print {

@@ -38,7 +38,6 @@ test "each route refuses those whom it isn't for" with scenarios {
     // The dates are the whole committee's, though each consent is the caller's own.
     :shared_input("POST /_calls/consent/give", "id"),
     :shared_input("POST /_calls/consent/withdraw", "id"),
-    :untested("/_calls/account/join"),  // It refuses everyone, as account.tests shows.
   ])
 }
 

@@ -1,11 +1,8 @@
-// Joining, signing in, and a user's own account.
-import calls
+// Signing in, and a user's own account. people.stet invites them.
 import time
 import server/backend { Now, Password, Session, User }
-import ../share/joining { anyone_may_join }
 import ../share/lines { Line }
 import ./access
-import ./account_mail
 import ./state { database, State }
 import ./workplace
 
@@ -20,26 +17,6 @@ pub data Me { id: Text, name: Line, is_chair: Bool, today: time.Date }
 export query me(user: User, db: State, now: Now) -> Me {
   today = workplace.today(db.terms, now)
   Me { id: user.id, name: name_of(db, user.id), is_chair: access.is_chair(user), today }
-}
-
-// The page calls this twice: the first call mails a code, and the second brings it. Without that, a
-// stranger could take someone's address, and be given their records by a chair who goes by it. The
-// function that's passed last runs in the transaction that adds the user. It can refuse them or
-// save rows.
-export mutation join(
-  edit session: Session,
-  name: UserName,
-  email: Text,
-  password: Password,
-  code: Text?,
-) by anyone {
-  safe to repeat
-
-  if not anyone_may_join { fail calls.forbidden("You need an invitation to join.") }
-  account_mail.check_can_send()
-  backend.sign_up_with_code(edit session, email, password, code, database, (draft, user) => {
-    draft.state.names.insert(user.id, name)
-  })
 }
 
 export mutation sign_in(edit session: Session, email: Text, password: Password) by anyone {

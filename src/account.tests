@@ -1,22 +1,17 @@
 // Scenes get their users from `signed_in`, and from `invited` in people.tests.
 import test_tabs { BrowserTab, css, open_tab }
 import server/scenarios {
-  Checkpoint, Reply, TestClient, anonymous, as_user, becomes_true, checkpoint, last_as_reply, wait,
+  Checkpoint, TestClient, anonymous, as_user, becomes_true, checkpoint, last_as_reply, wait,
 }
 import ./main { play }
 import ./people { invited }
 
-fn post_join(name: Str, code: Text?) -> Reply {
-  anonymous().post_call(Server.account.join(name, "{name}@example.com", "a-password", code))
-}
-
-// Returns the code in the newest mail to them, which starts with that or with a link that ends in
-// it.
+// Returns the code in the newest mail to them, which starts with a link that ends in it.
 pub fn mailed_code(name: Str, since: Checkpoint) -> Text {
   to_them: Text = "MAIL {name.lower_ascii()}@example.com"
   expect becomes_true(20s, () => not since.outgoing_calls(to_them).is_empty())
   line = copy last_as_reply(since.outgoing_calls(to_them)).body.lines()[0]
-  Text(line.cut('#').1 else line)
+  Text(line.cut('#').1 else panic("the mail has no link"))
 }
 
 // The settings in `play` add a chair, who is `signed_in("chair")`.
@@ -45,17 +40,6 @@ test "signing in takes the right password, which its owner can change" with scen
   })
 }
 
-test "nobody joins without the code that was mailed to their address" with scenarios {
-  play(() => {
-    since = checkpoint()
-    _ = post_join("ann", none)
-    code = if anyone_may_join { mailed_code("ann", since) } else { "" }
-    refusal = if anyone_may_join { "That code is wrong" } else { "You need an invitation" }
-    expect post_join("bo", code).contains(refusal)
-    expect anonymous().send(Server.account.sign_in("bo@example.com", "a-password")) fails _
-  })
-}
-
 test "a visitor can only sign in, and a request to join makes no account and sends no mail"
     with scenarios, test_tabs {
   play(() => {
@@ -66,7 +50,10 @@ test "a visitor can only sign in, and a request to join makes no account and sen
     since = checkpoint()
     for code in ["null", `"k7qm-2x9d-ht4b"`] {
       body = `{"name":"Bo","email":"bo@example.com","password":"a-password","code":CODE}`
-      expect anonymous().post("/_calls/account/join", body.replace("CODE", code)).status() == 403
+      reply = anonymous().post("/_calls/account/join", body.replace("CODE", code))
+
+      // There's no such call.
+      expect reply.status() == 400 and reply.text_at("kind") == "out_of_date"
     }
 
     wait(1m)

@@ -8,7 +8,7 @@ import fields
 import server/backend { After, Staff, Tx }
 import server/members { Member }
 import server/password_reset
-import ../share/joining
+import ../share/first_chair
 import ../share/lines { Line }
 import ./account
 import ./account { UserName }
@@ -18,17 +18,15 @@ import ./roles
 import ./roles { Role }
 import ./state { database, State }
 
-// If the role went to whoever joined first, a stranger could take over a new server. If no chair
-// can sign in, a new ADMIN_EMAIL adds another, who can then disable the old ones.
+// Nobody is there to invite the first chair. If no chair can sign in, a new ADMIN_EMAIL adds
+// another, who can then disable the old ones.
 pub fn add_first_chair() {
   members.add_admin_from_env_with(
     "ADMIN_EMAIL",
     "ADMIN_PASSWORD",
     database,
     Role.chair.rank(),
-    (draft, chair) => {
-      draft.state.names.insert(chair.id, joining.first_chairs_name)
-    },
+    (draft, chair) => { draft.state.names.insert(chair.id, first_chair.default_name) },
   )
 }
 

@@ -4,7 +4,7 @@ import widgets/dialog
 import widgets/toasts
 import ../../share/directions
 import ../../share/durations
-import ../../share/joining
+import ../../share/first_chair
 import ../../share/spans
 import ../../src/sessions { Booking }
 import ./wording
@@ -45,7 +45,7 @@ pub view RequestDialog(booking: Booking, signed_by: Str, on.close) {
         </p>
       } else {
         <p class="letter">{@text}</p>
-        if signed_by == joining.first_chairs_name {
+        if signed_by == first_chair.default_name {
           <p class="muted signature-note">
             "It's signed “{signed_by}”. To use your own name, rename yourself in the "
             <a href="/people">"list of people"</a> "."
