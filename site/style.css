@@ -40,17 +40,12 @@ nav a { position: relative }
 .sign-in-again > .row { order: -1 }
 .sign-in-again::backdrop { background: var(--background) }
 
-/* Printing a dialog. The look only covers the screen behind it, whose text a PDF would keep. */
+/* Printing a dialog. The look only covers the screen behind it, whose text a PDF would keep.
+   The time-off request has more rules of its own, in src/request_letter.css. */
 @media print {
   :has(:modal) > :not(:modal, :has(:modal)), .signed-out { display: none !important }
   body :has(:modal):not(.signed-out) { display: contents !important }
-  /* Toasts and notices move into the open dialog. */
-  .request > :not(.stack) { display: none !important }
 }
-
-/* A browser leaves out its header and its footer where the page has its own. */
-:root:has(.request) { page: request }
-@page request { @top-center { content: "" } @bottom-center { content: "" } }
 
 /* What several screens share */
 .card p, .notice p, .session-heading h3 { max-width: none; margin-block: 0 }

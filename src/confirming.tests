@@ -4,7 +4,8 @@ import ../share/schedules { away }
 import ./account { signed_in }
 import ./dates
 import ./fixtures {
-  Committee, committee_on_uneven_shifts, minutes_left, propose, removal, reviewed, set_terms,
+  Committee, committee_on_uneven_shifts, flags_of, minutes_left, propose, removal, reviewed,
+  set_terms,
 }
 import ./hours { Balance }
 import ./main { play, race, restart }
@@ -173,7 +174,7 @@ test "an absence that races a confirmation either stops it or flags it" {
 
     listed = chair.send(Server.sessions.list())
     if replies[0].status() == 200 {
-      expect listed[0].problems == ["ann is now away."]
+      expect flags_of(listed[0]) == ["ann is now away."]
     } else {
       expect replies[0].text_at("code") == "review_again" and listed.is_empty()
     }

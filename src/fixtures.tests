@@ -15,7 +15,7 @@ import ./people { invited }
 import ./retiming { Times }
 import ./review
 import ./schedule
-import ./sessions
+import ./sessions { Booking }
 
 pub data Committee {
   chair: TestClient,
@@ -153,9 +153,18 @@ pub fn removal(chair: TestClient, id: Str) -> ExportCall<()> {
 
 pub fn minutes_left(member: TestClient) -> Int { member.send(Server.hours.balance()).left }
 
+// Returns the sentence for each of a session's flags.
+pub fn flags_of(booking: Booking) -> List<Text> { booking.flags.map(flag => flag.sentence()) }
+
 // Returns whose rest each session is flagged for, with the earliest session first.
 pub fn flagged_for_rest(member: TestClient) -> List<List<Text>> {
-  member.send(Server.sessions.list()).map(booking => {
-    booking.attendees.filter(person => person.lacks_rest).map(person => copy person.name)
+  member.send(Server.sessions.list()).map(names_short_of_rest)
+}
+
+pub fn names_short_of_rest(booking: Booking) -> List<Text> {
+  booking.flags.filter_map(flag => if flag is :short_of_rest(_, name) {
+    some(copy name)
+  } else {
+    none
   })
 }

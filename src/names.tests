@@ -7,8 +7,8 @@ import ./account { signed_in }
 import ./dates { Offer }
 import ./departments
 import ./fixtures {
-  Committee, add_department, committee_on_uneven_shifts, edit_department, kitchen_with_only_ann,
-  propose, remove_department, reviewed,
+  Committee, add_department, committee_on_uneven_shifts, edit_department, flags_of,
+  kitchen_with_only_ann, propose, remove_department, reviewed,
 }
 import ./main { play }
 import ./older_rows { play_with_older_rows, restart_on_older_rows }
@@ -175,9 +175,9 @@ test "every reply shows a control character that was saved earlier as a space" {
     }
 
     remove_department(chair, "Main kitchen")
-    check_shows(chair.post_call(Server.sessions.list()), [
-      "Main kitchen is no longer a department.",
-    ])
+    check_shows(chair.post_call(Server.sessions.list()), ["Main kitchen"])
+    expect flags_of(chair.send(Server.sessions.list())[0])
+      == ["Main kitchen is no longer a department."]
   })
 }
 

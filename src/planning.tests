@@ -12,7 +12,9 @@ import ./agreement { Start }
 import ./confirming
 import ./consent
 import ./dates
-import ./fixtures { Committee, committee_on_uneven_shifts, propose, set_limits, set_terms }
+import ./fixtures {
+  Committee, committee_on_uneven_shifts, names_short_of_rest, propose, set_limits, set_terms,
+}
 import ./hours { Balance }
 import ./main { play, restart }
 import ./retiming { Times }
@@ -383,17 +385,12 @@ fn Scene.compare(self, model: Model) {
       some((copy @date_ids[Int(slot)], try model.charges.get(slot), model.started.has(slot)))
     })
 
-  expect booked.map(it => it.attendees.map(person => (Text(person.name), person.lacks_rest)))
+  expect booked.map(it => (it.attendees.map(person => Text(person.name)), names_short_of_rest(it)))
     == model.in_order().filter_map(slot => {
       seated = people_in(try model.seatings.get(slot))
-      some(
-        seated.map(
-          member => (
-            Text(member.name),
-            not model.started.has(slot) and model.lacks_rest(member, slot),
-          )
-        )
-      )
+      short =
+        seated.filter(member => not model.started.has(slot) and model.lacks_rest(member, slot))
+      some((seated.map(member => Text(member.name)), short.map(member => Text(member.name))))
     })
 
   expect booked.map(it => it.was.map(period_of))

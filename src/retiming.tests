@@ -10,8 +10,8 @@ import ./dates { Offer }
 import ./departments
 import ./fixtures {
   Committee, add_department, change_of_times, committee_on_8_hour_shifts, edit_department,
-  flagged_for_rest, minutes_left, nine_to_five, propose, removal, remove_department, reviewed,
-  set_limits, set_terms,
+  flagged_for_rest, flags_of, minutes_left, nine_to_five, propose, removal, remove_department,
+  reviewed, set_limits, set_terms,
 }
 import ./main { play, race, restart }
 import ./request { copied_lines, open_request }
@@ -392,11 +392,11 @@ test "a session can be moved out of someone's absence, and not into it" {
     }))
 
     flagged = bookings(chair)
-    expect flagged[0].problems == ["ann is now away."]
+    expect flags_of(flagged[0]) == ["ann is now away."]
     expect reason_against(chair, id, "09:00", "17:00") is none and bookings(chair) == flagged
     expect reason_against(chair, id, "10:59", "17:00") == "ann is away then."
     expect reason_against(chair, id, "11:00", "17:00") is none
-    expect bookings(chair)[0].problems.is_empty()
+    expect bookings(chair)[0].flags.is_empty()
   })
 }
 
@@ -598,10 +598,10 @@ test "an absence that races a change of times either stops it or flags it" {
     expect replies[1].status() == 200
     booking = copy bookings(chair)[0]
     if replies[0].status() == 200 {
-      expect booking.problems == ["ann is now away."]
+      expect flags_of(booking) == ["ann is now away."]
     } else {
       expect replies[0].text_at("code") == "review_again"
-      expect booking.problems.is_empty() and booking.span == in_march(9, "09:00", "17:00")
+      expect booking.flags.is_empty() and booking.span == in_march(9, "09:00", "17:00")
     }
   })
 }

@@ -5,8 +5,8 @@ import ../share/schedules { away, shift }
 import ../share/spans { clock, march }
 import ./dates { Offer }
 import ./fixtures {
-  Committee, committee_on_8_hour_shifts, committee_on_uneven_shifts, minutes_left, nine_to_five,
-  propose, reviewed, set_terms,
+  Committee, committee_on_8_hour_shifts, committee_on_uneven_shifts, flags_of, minutes_left,
+  nine_to_five, propose, reviewed, set_terms,
 }
 import ./main { play }
 import ./schedule
@@ -184,7 +184,7 @@ test "the place of a session in which the clocks change can be changed, until it
     chair.send(reviewed(chair, id, [ann, di]))
     set_terms(chair, zone: "America/New_York")
     flagged = copy chair.send(Server.sessions.list())[0]
-    expect flagged.problems == ["In this time zone, the clocks change during it."]
+    expect flags_of(flagged) == ["In this time zone, the clocks change during it."]
 
     tab = chair.open_tab("/dates/{id}")
     change_place(tab, "Room 5")

@@ -1,5 +1,6 @@
 // The sessions that the chair has confirmed, and who needs time off for each.
 import server/backend { Now, User }
+import ../share/flags { Flag }
 import ../share/lines { Line }
 import ../share/seating { Bench, Post }
 import ../share/spans { Span }
@@ -19,7 +20,6 @@ pub data Attendee {
   post: Post,
   time_off: List<Span>,
   lacks_shifts: Bool,  // It's still to come, and they've entered no shifts that far ahead.
-  lacks_rest: Bool,    // It's still to come, and they're short of rest without consent.
 }
 
 pub data Booking {
@@ -30,9 +30,7 @@ pub data Booking {
   stage: Stage,
   attendees: List<Attendee>,
   minutes: Int,
-  // What has changed since it was confirmed, if it's still to come. A lack of rest flags it too,
-  // but isn't among these, since the request's dialog shows them.
-  problems: List<Text>,
+  flags: List<Flag>,  // Only a session that's still to come has any.
 }
 
 // Gives the earliest first. A canceled session is listed until its time, so that nobody turns up.
@@ -72,12 +70,19 @@ spec fn shows(shown: Booking, session: Session) -> Bool {
     }
 }
 
-// Whether it marks just those who are short of rest without consent, and only while it's to come.
+// Whether it's flagged for the rest of just those seated who are short of it without consent, and
+// only while it's to come.
 spec fn marks_rest(db: State, shown: Booking, is_to_come: Bool) -> Bool {
-  every person in shown.attendees {
-    person.lacks_rest
-      == (is_to_come and access.true_rest(db, person.id, shown.id, shown.span) is :short)
+  every person_id: Text {
+    is_flagged_for_rest(shown.flags, person_id)
+      == (is_to_come
+        and (any person in shown.attendees { person.id == person_id })
+        and access.true_rest(db, person_id, shown.id, shown.span) is :short)
   }
+}
+
+spec fn is_flagged_for_rest(found: [Flag], person_id: Str) -> Bool {
+  any flag in found { flag is :short_of_rest(id, _) and id == person_id }
 }
 
 fn stage_of(session: Session, present: Present) -> Stage? {
@@ -101,11 +106,8 @@ fn booking(db: State, id: Str, session: Session, stage: Stage, present: Present)
     time_off: seat.time_off,
     lacks_shifts: stage is :upcoming
       and not access.availability(db, seat.person_id, session.span).has_entered_shifts,
-    lacks_rest: stage is :upcoming
-      and access.rest_of(db, seat.person_id, id, session.span) is :short,
   })
 
-  problems: List<Text> = if stage is :upcoming { problems_with(db, id, session) } else { [] }
   Booking {
     id,
     span: session.span,
@@ -114,36 +116,41 @@ fn booking(db: State, id: Str, session: Session, stage: Stage, present: Present)
     stage,
     attendees,
     minutes: session.charge(),
-    problems,
+    flags: if stage is :upcoming { flags_for(db, id, session) } else { [] },
   }
 }
 
-fn problems_with(db: State, id: Str, session: Session) -> List<Text> {
+fn flags_for(db: State, id: Str, session: Session) -> List<Flag> {
   (seats, benches) = (session.seats(), planning.benches(db, id, session.span))
-  var problems =
-    seats.filter_map(seat => problem_with(seat, account.name_of(db, seat.person_id), benches))
+  var found =
+    seats.filter_map(seat => change_to(seat, account.name_of(db, seat.person_id), benches))
   for bench in benches {
     if not seats.any(seat => seat.department_id == bench.department_id) {
-      problems.push("Nobody is seated for {bench.department}.")
+      found.push(:nobody_seated(bench.department))
     }
   }
 
   // It was confirmed in another zone, and its minutes may no longer be the true ones.
-  if not workplace.runs_evenly(db.terms, session.span) {
-    problems.push("In this time zone, the clocks change during it.")
+  if not workplace.runs_evenly(db.terms, session.span) { found.push(:clock_change) }
+
+  for seat in seats {
+    if access.rest_of(db, seat.person_id, id, session.span) is :short {
+      found.push(:short_of_rest(seat.person_id, account.name_of(db, seat.person_id)))
+    }
   }
 
-  problems
+  found
 }
 
-fn problem_with(seat: Seat, name: Str, benches: [Bench]) -> Text? {
+// Returns the first way in which a seat is no longer as it was confirmed, if there is one.
+fn change_to(seat: Seat, name: Str, benches: [Bench]) -> Flag? {
   department = lines.flatten(seat.department)
   bench = benches.first_where(it => it.department_id == seat.department_id)
-    else return "{department} is no longer a department."
+    else return :department_removed(department)
   people = bench.people()
-  person = people.first_where(it => it.id == seat.person_id)
-    else return "{name} no longer speaks for {department}."
-  if person.availability.is_away { return "{name} is now away." }
-  if person.availability.time_off != seat.time_off { return "{name}'s shifts have changed." }
+  person =
+    people.first_where(it => it.id == seat.person_id) else return :post_lost(name, department)
+  if person.availability.is_away { return :away(name) }
+  if person.availability.time_off != seat.time_off { return :shifts_changed(name) }
   none
 }

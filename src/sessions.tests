@@ -3,8 +3,8 @@ import test_tabs { css }
 import server/scenarios { wait }
 import ../share/schedules { away, shift }
 import ./fixtures {
-  Committee, add_department, committee_on_uneven_shifts, kitchen_with_only_ann, minutes_left,
-  propose, remove_department, reviewed, set_terms,
+  Committee, add_department, committee_on_uneven_shifts, flags_of, kitchen_with_only_ann,
+  minutes_left, propose, remove_department, reviewed, set_terms,
 }
 import ./main { play }
 import ./schedule
@@ -83,18 +83,18 @@ test "every kind of change flags a session, until it has been held" {
     bo.send(Server.schedule.add(shift(1, "11:00", "13:00")))
     chair.send(Server.people.set_disabled(cy.send(Server.account.me()).id, true))
     add_department(chair, "Laundry")
-    expect bo.send(Server.sessions.list())[0].problems == [
+    expect flags_of(bo.send(Server.sessions.list())[0]) == [
       "bo's shifts have changed.",
       "cy no longer speaks for Stores.",
       "Nobody is seated for Laundry.",
     ]
 
     remove_department(chair, "Kitchen")
-    expect bo.send(Server.sessions.list())[0].problems[0] == "Kitchen is no longer a department."
+    expect flags_of(bo.send(Server.sessions.list())[0])[0] == "Kitchen is no longer a department."
 
     wait(1h)
     held = copy bo.send(Server.sessions.list())[0]
-    expect held.stage is :held and held.problems.is_empty() and held.minutes == 15
+    expect held.stage is :held and held.flags.is_empty() and held.minutes == 15
     expect held.attendees.map(it => it.department) == ["Kitchen", "Stores"]
   })
 }
@@ -108,8 +108,8 @@ test "a session is flagged if a new zone's clocks change during it" {
 
     set_terms(chair, zone: "America/New_York")
     listed = chair.send(Server.sessions.list())
-    expect listed[0].problems.is_empty()
-    expect listed[1].problems == ["In this time zone, the clocks change during it."]
+    expect listed[0].flags.is_empty()
+    expect flags_of(listed[1]) == ["In this time zone, the clocks change during it."]
   })
 }
 

@@ -101,7 +101,7 @@ def plan_with_rest(chair, delegates):
 
     timed(delegates[0], "consent/withdraw", id=asked[0]["date_id"])
     bookings = timed(chair, "sessions/list")
-    assert sum(person["lacks_rest"] for it in bookings for person in it["attendees"]) == 1
+    assert [list(flag) for it in bookings for flag in it["flags"]] == [["short_of_rest"]]
     assert len(timed(chair, "dates/ranking")["ranked"]) == DATES // 2
     assert len(timed(chair, "finder/search", hours=12, **{"from": day(DATES // 2)})) == 14
 

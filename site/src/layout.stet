@@ -8,7 +8,6 @@ import widgets/tooltips
 import ../../src/account
 import ../../src/sessions
 import ./sign_in { SignInAgain }
-import ./wording
 
 // Goes around every screen.
 pub view Layout(children: view()) {
@@ -41,7 +40,7 @@ pub view Shell(children: view()) in Layout {
         </NavLink>
         <NavLink href="/sessions" sections={["sessions"]}>
           <Icon name={icons.calendar_check}/>"Sessions"
-          if @bookings.any(booking => not wording.flags(booking).is_empty()) {
+          if @bookings.any(booking => not booking.flags.is_empty()) {
             <i class="attention" role="img" aria-label="A session needs review"></i>
           }
         </NavLink>

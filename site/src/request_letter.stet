@@ -1,4 +1,7 @@
 // A letter that asks the employer to release people for a session.
+//
+// The employer can get only the dialog's heading, and the letter or the reason that it's withheld.
+// All else in the dialog is marked `for-chair`, which request_letter.css leaves out of a printout.
 import locale
 import widgets/dialog
 import widgets/toasts
@@ -12,9 +15,7 @@ import ./wording
 // Returns why there's no request to send, if that's so. This can be printed in the request's
 // place, so it says nothing about anyone.
 pub fn reason_to_withhold(booking: Booking) -> Text? {
-  if not wording.flags(booking).is_empty() {
-    return "Review the seats before you ask for time off."
-  }
+  if not booking.flags.is_empty() { return "Review the seats before you ask for time off." }
 
   if booking.minutes == 0 { return "Nobody needs time off." }
   none
@@ -40,19 +41,21 @@ pub view RequestDialog(booking: Booking, signed_by: Str, on.close) {
       <h2>"Time-off request"</h2>
       if @withheld is some(reason) {
         <p class="alert warning" role="alert">
-          for i, problem in booking.problems key i { <span class="problem">"{problem} "</span> }
+          for i, flag in booking.flags if flag.is_shown_in_request() key i {
+            <span class="for-chair">"{flag.sentence()} "</span>
+          }
           {reason}
         </p>
       } else {
         <p class="letter">{@text}</p>
         if signed_by == first_chair.default_name {
-          <p class="muted signature-note">
+          <p class="muted signature-note for-chair">
             "It's signed “{signed_by}”. To use your own name, rename yourself in the "
             <a href="/people">"list of people"</a> "."
           </p>
         }
       }
-      <div class="row buttons">
+      <div class="row buttons for-chair">
         <button class="ghost" on.click={on.close()}>"Close"</button>
         if @withheld is none {
           <button class="end" on.click={Window.print()}>"Print"</button>

@@ -46,7 +46,7 @@ view SessionsScreen() at "/sessions" in Shell {
 
 view BookingCard(booking: Booking, me: Me, own_days: [OwnDay]) {
   live is_upcoming = booking.stage is :upcoming
-  live flags = wording.flags(booking)
+  live reasons = booking.flags.map(flag => flag.sentence()).join(" ")
 
   <li class="card stack">
     <div class="row">
@@ -62,8 +62,8 @@ view BookingCard(booking: Booking, me: Me, own_days: [OwnDay]) {
         </p>
       }
     </div>
-    if not @flags.is_empty() {
-      <p class="alert warning">"{@flags.join(" ")} The chair needs to review this session."</p>
+    if not booking.flags.is_empty() {
+      <p class="alert warning">"{@reasons} The chair needs to review this session."</p>
     }
     if @is_upcoming and booking.attendees.first_where(person => person.id == me.id) is some(own) {
       <p class="own-part">
@@ -141,7 +141,7 @@ view ChairsButtons(booking: Booking, me: Me) {
   <div class="row buttons">
     <a
       class="button"
-      class.primary={not wording.flags(booking).is_empty()}
+      class.primary={not booking.flags.is_empty()}
       href="/dates/{booking.id}"
       aria-label="Review {@name}"
     >

@@ -5,7 +5,6 @@ import time { Date, TimeOfDay }
 import ../../share/schedules { Details, Rotation, Weekday, Weekly }
 import ../../share/seating { Bench }
 import ../../share/spans { Span }
-import ../../src/sessions { Booking }
 
 // As in "Tue, Mar 9".
 pub fn day(date: Date) -> Text {
@@ -37,13 +36,6 @@ pub fn all_times(session: Span, parts: [Span]) -> Text {
     if spans.day_of(part.from) != spans.day_of(session.from) { text.add(" the next day") }
     text
   }))
-}
-
-// Returns a sentence for each thing that a session is flagged for.
-pub fn flags(booking: Booking) -> List<Text> {
-  booking.problems + booking.attendees
-    .filter(person => person.lacks_rest)
-    .map(person => Text("{person.name} is short of rest, and hasn't consented."))
 }
 
 // Says why a department has no seat.
