@@ -38,8 +38,9 @@ pub fn own_consent(db: State, user: User, date_id: Str) -> DayLength? {
   consent.length
 }
 
-// This never gives the day's length or its times, or the length that was consented to.
-pub fn rest_of(db: State, person_id: Str, date_id: Str, date: Span) -> Rest {
+// This never gives the day's length or its times, or the length that was consented to. `date_id` is
+// none for times that no date has, to which nobody can have consented.
+pub fn rest_of(db: State, person_id: Str, date_id: Str?, date: Span) -> Rest {
   claim result == true_rest(db, person_id, date_id, date)
 
   if db.terms.limits.longest_day_hours is none { return :enough }
@@ -56,15 +57,17 @@ pub fn rest_of(db: State, person_id: Str, date_id: Str, date: Span) -> Rest {
   )
 
   day = rest.long_day(schedule.entries, sessions, date, limits) else return :enough
-  given = db.consents.get((date_id, person_id)) else return :short
+  id = date_id else return :short
+  given = db.consents.get((id, person_id)) else return :short
   consent = given.read(reader) else panic("a consent is saved under its owner's id")
   if day <= consent.length { :consented } else { :short }
 }
 
-pub spec fn true_rest(db: State, person_id: Str, date_id: Str, date: Span) -> Rest {
+pub spec fn true_rest(db: State, person_id: Str, date_id: Str?, date: Span) -> Rest {
   (entries, sessions) = (saved_entries(db, person_id), db.times_seated(person_id, date_id))
   if not rest.is_short(entries, sessions, date, db.terms.limits) { return :enough }
-  agreed = saved_consent(db, person_id, date_id) else return :short
+  id = date_id else return :short
+  agreed = saved_consent(db, person_id, id) else return :short
   gap = db.terms.limits.rest_hours * 60
   if agreed > 48 * 60 or rest.lasts_at_most(entries, sessions, date, gap, agreed) {
     :consented

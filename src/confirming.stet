@@ -11,7 +11,7 @@ import ../share/seating { Post }
 import ../share/spans { Span }
 import ./access
 import ./account
-import ./planning
+import ./open_dates
 import ./state { Confirmation, Department, Seat, Session, State }
 import ./workplace
 
@@ -49,8 +49,8 @@ export mutation confirm(
   // A server that refused everything would keep every rule, but not this.
   claim if is_sound(old db, (old tx).now, id, revision, attendee_ids) { succeeds }
 
-  session = planning.find_session(db, id)
-  if planning.refusal(db, id, session, tx.now) is some(reason) { fail calls.invalid(reason) }
+  session = open_dates.find(db, id)
+  open_dates.refuse_for(open_dates.obstacle_to_confirming(db, id, session, tx.now))
   check_reviewed(db, revision)
 
   seats = seats_for(db, id, session.span, db.departments.all().to_list(), attendee_ids)
@@ -77,13 +77,9 @@ pub fn within_allowance(db: State, session: Session, take seats: List<Seat>) -> 
 }
 
 export mutation cancel(_: Staff, edit db: State, edit tx: Tx, id: Text) {
-  session = planning.find_session(db, id)
+  session = open_dates.find(db, id)
+  open_dates.refuse_for(open_dates.obstacle_to_canceling(db, session, tx.now))
   if session.status is :canceled { return }
-  if session.status is :proposed { fail calls.invalid("That session hasn't been confirmed.") }
-  if workplace.has_started(db.terms, session.span, tx.now) {
-    fail calls.invalid("That session has started, so it can't be canceled.")
-  }
-
   db.replace_session(id, session, Session { ..session, status: :canceled })
 }
 

@@ -4,7 +4,7 @@ import calls
 import server/backend { Now, Tx, User }
 import ../share/rest { DayLength }
 import ./access
-import ./planning
+import ./open_dates
 import ./state { Session, State }
 import ./workplace
 
@@ -34,7 +34,7 @@ export mutation give(user: User, edit db: State, edit tx: Tx, id: Text, shown: D
       == max(shown, access.saved_consent(old db, user.id, id) else 0)
   }
 
-  session = open_session(db, id, tx.now)
+  session = open_dates.find_unstarted(db, id, tx.now)
   if day_to_ask_about(db, user, id, session) is none {
     fail calls.invalid("Your consent isn't needed for that date.")
   }
@@ -48,18 +48,9 @@ export mutation withdraw(user: User, edit db: State, edit tx: Tx, id: Text) {
     access.saved_consent(db, user.id, id) is none
   }
 
-  _ = open_session(db, id, tx.now)
+  _ = open_dates.find_unstarted(db, id, tx.now)
   if access.own_consent(db, user, id) is none { return }
   db.save_own_consent(tx, id, none)
-}
-
-fn open_session(db: State, id: Str, now: Moment) -> Session {
-  session = planning.find_session(db, id)
-  if workplace.has_started(db.terms, session.span, now) {
-    fail calls.invalid("That time has already passed.")
-  }
-
-  session
 }
 
 fn day_to_ask_about(db: State, user: User, date_id: Str, session: Session) -> DayLength? {

@@ -5,6 +5,7 @@ import server/backend { Now, Staff, Tx, User }
 import ../share/lines
 import ../share/seating { Bench, Preference }
 import ../share/spans { Span }
+import ./open_dates { Conflict }
 import ./planning
 import ./state { Session, State }
 import ./workplace
@@ -13,10 +14,6 @@ pub type Place = state.Place
   where lines.is_one_line(it), "Leave out line breaks and other control characters."
 
 pub data Offer { day: Date, starts: TimeOfDay, ends: TimeOfDay, place: Place = "" }
-
-// What keeps a session from being held at a time, whoever is seated. A date is tested for a change
-// of the clocks when it's entered, but a new zone can put one in it.
-pub type Conflict = confirmed_session | clock_change
 
 // `minutes` is none if there's no quorum.
 pub data Proposal {
@@ -45,7 +42,7 @@ export query ranking(_: User, db: State, now: Now) -> Ranking {
   claim succeeds and every date in result.ranked {
     db.sessions.row(date.id) is some(session)
       and session.status is :proposed
-      and planning.refusal(db, date.id, session, now) is none
+      and open_dates.obstacle_to_confirming(db, date.id, session, now) is none
   }
 
   // No date that's still to come is left out.
@@ -98,14 +95,8 @@ fn proposal(db: State, id: Str, session: Session) -> Proposal {
     place: lines.flatten(session.place),
     benches,
     minutes,
-    conflict: conflict_with(db, id, session.span),
+    conflict: open_dates.conflict_with(db, id, session.span),
   }
-}
-
-fn conflict_with(db: State, id: Str, span: Span) -> Conflict? {
-  if db.has_clash(id, span) { return :confirmed_session }
-  if not workplace.runs_evenly(db.terms, span) { return :clock_change }
-  none
 }
 
 spec fn is_costed(db: State, date: Proposal) -> Bool {
@@ -137,7 +128,7 @@ fn rank(proposals: [Proposal]) -> List<Proposal> {
 
 export mutation add(_: Staff, edit db: State, edit tx: Tx, offer: Offer) -> Text {
   span = spans.on_day(offer.day, offer.starts, offer.ends)
-  planning.check_new_times(db, span, tx.now, field: "day")
+  open_dates.check_new_times(db, span, tx.now, field: "day")
 
   id = tx.new_id()
   db.sessions.insert(id, Session { span, place: offer.place, status: :proposed })
@@ -152,11 +143,7 @@ export mutation set_place(
   id: Text,
   change: Edit<Place>,
 ) -> Place {
-  session = planning.find_session(db, id)
-  if workplace.has_started(db.terms, session.span, tx.now) {
-    fail calls.invalid("That time has already passed.")
-  }
-
+  session = open_dates.find_unstarted(db, id, tx.now)
   place = change.over(lines.flatten(session.place))
   db.sessions.put(id, Session { ..session, place })
   place
@@ -164,10 +151,7 @@ export mutation set_place(
 
 export mutation remove(_: Staff, edit db: State, id: Text, shown: Seen<Span>) {
   session = db.sessions.get(id) else return
-  if session.status is not :proposed {
-    fail calls.invalid("That date has been confirmed since you saw it, so it can't be removed.")
-  }
-
+  open_dates.refuse_for(open_dates.obstacle_to_removing(session))
   shown.check_unchanged(session.span)
   db.sessions.remove(id)
   _ = db.consents.remove_range(:under(id))

@@ -3,13 +3,15 @@ import time { Date }
 import server/backend { Now, Staff }
 import ../share/seating
 import ../share/spans { Span }
+import ./open_dates
 import ./planning
 import ./state { State }
 import ./workplace
 
 pub type SessionHours = Int where 1 <= it <= 12, "Choose from 1 to 12 hours."
 
-// A time is closed if it has passed, or overlaps a confirmed session.
+// A time is closed if it has passed, if it overlaps a confirmed session, or if the clocks change in
+// it.
 pub type Outcome = costs(Int) | needs_consent | no_quorum | closed
 
 pub data Slot { span: Span, outcome: Outcome }
@@ -32,8 +34,8 @@ export query search(_: Staff, db: State, now: Now, from: Date?, hours: SessionHo
 }
 
 fn outcome_of(db: State, span: Span, now: Moment) -> Outcome {
-  if db.has_clash("", span) or workplace.refusal(db.terms, span, now) is not none { return :closed }
-  benches = planning.benches(db, date_at(db, span) else "", span)
+  if open_dates.obstacle_to_meeting(db, none, span, now) is not none { return :closed }
+  benches = planning.benches(db, date_at(db, span), span)
   if seating.lacks_only_consent(benches) { return :needs_consent }
   minutes = seating.minutes_used(benches, db.terms.preference) else return :no_quorum
   :costs(minutes)

@@ -6,24 +6,13 @@ import ../share/schedules
 import ../share/spans { Span }
 import ./access
 import ./confirming
-import ./planning
+import ./open_dates
 import ./state { Confirmation, Seat, Session, State }
-import ./workplace
 
 pub data Times { starts: TimeOfDay, ends: TimeOfDay }
 
 pub fn times_of(span: Span) -> Times {
   Times { starts: spans.time_of(span.from), ends: spans.time_of(span.to) }
-}
-
-// Returns why its times can no longer be changed, if that's so.
-pub fn refusal(db: State, session: Session, now: Moment) -> Text? {
-  if session.status is :canceled { return "That session has been canceled." }
-  if workplace.has_started(db.terms, session.span, now) {
-    return "It has started, so its times can't be changed."
-  }
-
-  none
 }
 
 spec fn charge_at(db: State, session: Session, span: Span) -> Int {
@@ -46,7 +35,7 @@ export query quote(_: Staff, db: State, id: Text, times: Times) -> Quote {
       and result.minutes == charge_at(db, session, on_same_day(session.span, times))
   }
 
-  session = planning.find_session(db, id)
+  session = open_dates.find(db, id)
   span = on_same_day(session.span, times)
 
   // Saving the times that it has changes nothing, even if someone's shifts have changed.
@@ -107,13 +96,13 @@ export mutation save(
     }
   }
 
-  session = planning.find_session(db, id)
-  if refusal(db, session, tx.now) is some(reason) { fail calls.invalid(reason) }
+  session = open_dates.find(db, id)
+  open_dates.refuse_for(open_dates.obstacle_to_retiming(db, session, tx.now))
 
   times = change.over(times_of(session.span))
   span = on_same_day(session.span, times)
   if span == session.span { return times_of(span) }
-  planning.check_new_times(db, span, tx.now, field: "starts")
+  open_dates.check_new_times(db, span, tx.now, field: "starts")
 
   var changed = Session { ..session, span }
   if session.status is :confirmed(_) {
@@ -128,7 +117,7 @@ export mutation save(
 
 // The same people are confirmed for the new times, so whatever would stop that stops this.
 fn confirmation_for(db: State, id: Str, session: Session, span: Span) -> Confirmation {
-  if db.has_clash(id, span) { fail calls.invalid("It overlaps a confirmed session.") }
+  if db.has_clash(id, span) { open_dates.refuse_for(:overlap) }
   if not state.is_quorum(db.departments.all().to_list(), session.seats()) {
     fail calls.invalid(
       "The committee has changed since this was confirmed. Review the seats, and confirm it again first."

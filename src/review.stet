@@ -5,8 +5,8 @@ import ../share/seating { Bench, Preference }
 import ../share/spans { Span }
 import ./account
 import ./dates { Place }
+import ./open_dates
 import ./planning
-import ./retiming
 import ./state { State }
 
 // Someone's last change of availability, which a review at `previous_revision` or earlier missed.
@@ -35,7 +35,7 @@ export query of(_: User, db: State, now: Now, id: Text) -> Review {
       and planning.are_benches_for(db, id, result.span, result.benches)
   }
 
-  session = planning.find_session(db, id)
+  session = open_dates.find(db, id)
   Review {
     span: session.span,
     place: lines.flatten(session.place),
@@ -44,8 +44,8 @@ export query of(_: User, db: State, now: Now, id: Text) -> Review {
     confirmed_ids: session.seats().map(seat => copy seat.person_id),
     charge: if session.status is :confirmed(made) { made.minutes } else { none },
     minutes_available: db.minutes_left() + session.charge(),
-    refusal: planning.refusal(db, id, session, now),
-    can_be_edited: retiming.refusal(db, session, now) is none,
+    refusal: open_dates.obstacle_to_confirming(db, id, session, now).map(it => Text(it.sentence())),
+    can_be_edited: open_dates.obstacle_to_retiming(db, session, now) is none,
     revision: db.revision,
     changes: db.updates.all().map(row => Change {
       person_id: row.key(),

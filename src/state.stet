@@ -134,8 +134,8 @@ pub State is store.Tables
 
 pub fn State.minutes_left(self) -> Int { @terms.allowance_hours * 60 - @charged_minutes }
 
-// Whether a confirmed session, apart from the one with this id, overlaps `span`.
-pub fn State.has_clash(self, id: Str, span: Span) -> Bool {
+// Whether a confirmed session, apart from any with this id, overlaps `span`.
+pub fn State.has_clash(self, id: Str?, span: Span) -> Bool {
   claim result != every (other_id, other) in @sessions.entries() {
     other_id == id
       or other.status is not :confirmed(_)
@@ -155,7 +155,7 @@ pub fn State.has_clash(self, id: Str, span: Span) -> Bool {
 // Returns the times of the confirmed sessions that seat this person, apart from the one with
 // `date_id`. A day is worked out for the times that a date would have, and not those that it
 // leaves.
-pub fn State.sessions_of(self, person_id: Str, date_id: Str) -> List<Span> {
+pub fn State.sessions_of(self, person_id: Str, date_id: Str?) -> List<Span> {
   claim every span in result { @times_seated(person_id, date_id).has(span) }
   claim every span in @times_seated(person_id, date_id) { result.has(span) }
 
@@ -187,7 +187,7 @@ fn Session.span_if_seating(self, person_id: Str) -> Span? {
   if made.seats.any(seat => seat.person_id == person_id) { @span } else { none }
 }
 
-pub spec fn State.times_seated(self, person_id: Str, date_id: Str) -> [Span] {
+pub spec fn State.times_seated(self, person_id: Str, date_id: Str?) -> [Span] {
   @sessions.entries()
     .filter(
       ((id, it)) => id != date_id

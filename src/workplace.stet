@@ -37,16 +37,6 @@ pub proof fn waiting_never_undoes_a_start(terms: Terms, session: Span, now: Mome
   claim if has_started(terms, session, now) { has_started(terms, session, later) }
 }
 
-// Returns why no session can be held at this time, if that's so.
-pub fn refusal(terms: Terms, session: Span, now: Moment) -> Text? {
-  if has_started(terms, session, now) { return "That time has already passed." }
-  if not runs_evenly(terms, session) {
-    return "The clocks change during that session. Enter the parts before and after as two."
-  }
-
-  none
-}
-
 // Minutes are counted on the clock, which gives the true number unless it's put forward or back.
 pub fn runs_evenly(terms: Terms, session: Span) -> Bool {
   place = zone_of(terms)

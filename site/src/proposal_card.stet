@@ -5,7 +5,8 @@ import widgets/dialog
 import ../../share/durations
 import ../../share/seating { Bench, Preference }
 import ../../src/consent { OwnDay }
-import ../../src/dates { Conflict, Proposal }
+import ../../src/dates { Proposal }
+import ../../src/open_dates { Conflict }
 import ./consent_notice { ConsentNotice }
 import ./parts { SessionHeading }
 import ./wording
