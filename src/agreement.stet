@@ -107,7 +107,7 @@ fn started_by(db: State, new_terms: state.Terms, now: Moment) -> List<Start> {
   (before, after) = (workplace.present(db.terms, now), workplace.present(new_terms, now))
   db.sessions.all()
     .to_list()
-    .filter(((_, it)) => after.has_reached(it.span.from) and not before.has_reached(it.span.from))
+    .filter(((_, it)) => after.has_started(it.span) and not before.has_started(it.span))
     .map(((id, session)) => Start { id, span: session.span, standing: standing_of(session.status) })
     .sorted_by(start => start.span.from)
 }

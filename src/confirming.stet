@@ -86,21 +86,21 @@ export mutation cancel(_: Staff, edit db: State, edit tx: Tx, id: Text) {
 fn seats_for(
   db: State,
   date_id: Str,
-  session: Span,
+  span: Span,
   departments: [(Text, Department)],
   attendee_ids: [Text],
 ) -> List<Seat> {
-  claim succeeds == makes_quorum(db, date_id, session, departments, attendee_ids)
+  claim succeeds == makes_quorum(db, date_id, span, departments, attendee_ids)
   claim if succeeds {
-    minutes_on_shift(db, session, result) == cost(db, session, departments, attendee_ids)
+    minutes_on_shift(db, span, result) == cost(db, span, departments, attendee_ids)
   }
 
   claim if succeeds {
     result.size == departments.size and result.size > 0 and every i in 0..result.size {
       result[i].department_id == departments[i].0
         and departments[i].1.holder(result[i].post) == result[i].person_id
-        and state.fits_schedule(db, session, result[i])
-        and access.true_rest(db, result[i].person_id, date_id, session) is not :short
+        and state.fits_schedule(db, span, result[i])
+        and access.true_rest(db, result[i].person_id, date_id, span) is not :short
     }
   }
 
@@ -109,14 +109,14 @@ fn seats_for(
   }
 
   claim if succeeds {
-    result.sum(seat => spans.length(seat.time_off)) == minutes_on_shift(db, session, result)
+    result.sum(seat => spans.length(seat.time_off)) == minutes_on_shift(db, span, result)
   }
 
   if departments.is_empty() { fail calls.invalid("Add the committee's departments first.") }
 
   var seats = List<Seat>()
   for (id, department) in departments {
-    seats.push(seat_for(db, date_id, session, id, department, attendee_ids))
+    seats.push(seat_for(db, date_id, span, id, department, attendee_ids))
   }
 
   if attendee_ids.size != seats.size {
@@ -129,33 +129,33 @@ fn seats_for(
 fn seat_for(
   db: State,
   date_id: Str,
-  session: Span,
+  span: Span,
   department_id: Str,
   department: Department,
   attendee_ids: [Text],
 ) -> Seat {
   claim succeeds
     == (sole_attendee(department, attendee_ids) is some(id)
-      and not schedules.is_away_during(access.saved_entries(db, id), session)
-      and access.true_rest(db, id, date_id, session) is not :short)
+      and not schedules.is_away_during(access.saved_entries(db, id), span)
+      and access.true_rest(db, id, date_id, span) is not :short)
   claim if succeeds { sole_attendee(department, attendee_ids) == result.person_id }
 
   attending = Post.all.filter(post => department.holder(post) is some(id) and attendee_ids.has(id))
   [post] = attending
     else fail calls.invalid("Seat exactly one person from {lines.flatten(department.name)}.")
   person_id = department.holder(post) else panic("only a post that's filled can attend")
-  time_off = time_off_to_attend(db, date_id, session, person_id)
+  time_off = time_off_to_attend(db, date_id, span, person_id)
   Seat { department_id, department: department.name, person_id, post, time_off }
 }
 
 // Refuses someone who can't be seated at these times.
-pub fn time_off_to_attend(db: State, date_id: Str, session: Span, person_id: Str) -> List<Span> {
-  availability = access.availability(db, person_id, session)
+pub fn time_off_to_attend(db: State, date_id: Str, span: Span, person_id: Str) -> List<Span> {
+  availability = access.availability(db, person_id, span)
   if availability.is_away {
     fail calls.invalid("{account.name_of(db, person_id)} is away then.")
   }
 
-  if access.rest_of(db, person_id, date_id, session) is :short {
+  if access.rest_of(db, person_id, date_id, span) is :short {
     fail calls.invalid("{account.name_of(db, person_id)} is short of rest, and hasn't consented.")
   }
 

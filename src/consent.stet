@@ -17,7 +17,7 @@ export query mine(user: User, db: State, now: Now) -> List<OwnDay> {
   present = workplace.present(db.terms, now)
   db.sessions.all()
     .to_list()
-    .filter(((_, it)) => it.status is not :canceled and not present.has_reached(it.span.from))
+    .filter(((_, it)) => it.status is not :canceled and not present.has_started(it.span))
     .map(((date_id, session)) => OwnDay {
       date_id,
       day: day_to_ask_about(db, user, date_id, session),
@@ -59,7 +59,7 @@ fn day_to_ask_about(db: State, user: User, date_id: Str, session: Session) -> Da
   if access.availability(db, user.id, session.span).is_away { return none }
   rest.long_day(
     access.own_entries(db, user),
-    db.sessions_of(user.id, date_id),
+    db.seated_spans(user.id, date_id),
     session.span,
     db.terms.limits,
   )

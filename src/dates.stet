@@ -55,13 +55,11 @@ export query ranking(_: User, db: State, now: Now) -> Ranking {
   present = workplace.present(db.terms, now)
   proposals = db.sessions.all()
     .to_list()
-    .filter(
-      ((_, session)) => session.status is :proposed and not present.has_reached(session.span.from)
-    )
+    .filter(((_, session)) => session.status is :proposed and not present.has_started(session.span))
     .map(((id, session)) => proposal(db, id, session))
 
   prove every (id, session) in db.sessions.entries() {
-    if session.status is :proposed and not present.has_reached(session.span.from) {
+    if session.status is :proposed and not present.has_started(session.span) {
       is_listed(proposals, id, session)
     }
   }
@@ -70,7 +68,7 @@ export query ranking(_: User, db: State, now: Now) -> Ranking {
     db.sessions.row(date.id) is some(session)
       and session.status is :proposed
       and session.span == date.span
-      and not present.has_reached(session.span.from)
+      and not present.has_started(session.span)
   }
 
   ranked = rank(proposals.filter(it => it.is_workable()))

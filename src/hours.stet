@@ -10,7 +10,7 @@ export query balance(_: User, db: State, now: Now) -> Balance {
   present = workplace.present(db.terms, now)
   used = db.sessions.all()
     .values()
-    .filter(session => present.has_reached(session.span.from))
+    .filter(session => present.has_started(session.span))
     .sum(session => session.charge())
   Balance {
     allowance: db.terms.allowance_hours * 60,

@@ -241,7 +241,7 @@ fn keeps_starts(db: State, new_terms: Terms, now: Moment) -> Bool {
 
   (before, after) = (workplace.present(db.terms, now), workplace.present(new_terms, now))
   db.sessions.all().to_list().all(((_, session)) => {
-    after.has_reached(session.span.from) or not before.has_reached(session.span.from)
+    after.has_started(session.span) or not before.has_started(session.span)
   })
 }
 
@@ -282,16 +282,16 @@ pub fn is_quorum(departments: [(Text, Department)], seats: [Seat]) -> Bool {
   true
 }
 
-pub fn fits_schedule(db: State, session: Span, seat: Seat) -> Bool {
+pub fn fits_schedule(db: State, span: Span, seat: Seat) -> Bool {
   spec entries = access.saved_entries(db, seat.person_id)
 
   // A confirmation calls `availability` too, so only this claim would notice a mistake there.
   claim if result {
-    not schedules.is_away_during(entries, session)
-      and schedules.is_time_off_for(entries, session, seat.time_off)
+    not schedules.is_away_during(entries, span)
+      and schedules.is_time_off_for(entries, span, seat.time_off)
   }
 
-  availability = access.availability(db, seat.person_id, session)
+  availability = access.availability(db, seat.person_id, span)
   not availability.is_away and seat.time_off == availability.time_off
 }
 

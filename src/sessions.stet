@@ -87,7 +87,7 @@ spec fn is_flagged_for_rest(found: [Flag], person_id: Str) -> Bool {
 
 fn stage_of(session: Session, present: Present) -> Stage? {
   match session.status {
-    :confirmed(_) => if present.has_reached(session.span.from) { :held } else { :upcoming }
+    :confirmed(_) => if present.has_started(session.span) { :held } else { :upcoming }
     :canceled if not present.has_reached(session.span.to) => :canceled
     :canceled | :proposed => none
   }
@@ -96,7 +96,7 @@ fn stage_of(session: Session, present: Present) -> Stage? {
 fn booking(db: State, id: Str, session: Session, stage: Stage, present: Present) -> Booking {
   claim result.id == id and shows(result, session)
   claim result.span == session.span and marks_rest(db, result, stage is :upcoming)
-  claim result.was == if present.has_reached(session.span.from) { none } else { session.was }
+  claim result.was == if present.has_started(session.span) { none } else { session.was }
 
   attendees = session.seats().map(seat => Attendee {
     id: seat.person_id,
@@ -111,7 +111,7 @@ fn booking(db: State, id: Str, session: Session, stage: Stage, present: Present)
   Booking {
     id,
     span: session.span,
-    was: if present.has_reached(session.span.from) { none } else { session.was },
+    was: if present.has_started(session.span) { none } else { session.was },
     place: lines.flatten(session.place),
     stage,
     attendees,

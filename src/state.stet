@@ -155,7 +155,7 @@ pub fn State.has_clash(self, id: Str?, span: Span) -> Bool {
 // Returns the times of the confirmed sessions that seat this person, apart from the one with
 // `date_id`. A day is worked out for the times that a date would have, and not those that it
 // leaves.
-pub fn State.sessions_of(self, person_id: Str, date_id: Str?) -> List<Span> {
+pub fn State.seated_spans(self, person_id: Str, date_id: Str?) -> List<Span> {
   claim every span in result { @times_seated(person_id, date_id).has(span) }
   claim every span in @times_seated(person_id, date_id) { result.has(span) }
 

@@ -19,6 +19,8 @@ pub fn Present.has_reached(self, minute: Minute) -> Bool {
   (@started_through is some(last) and minute <= last) or first_reached(@place, minute) <= @now
 }
 
+pub fn Present.has_started(self, span: Span) -> Bool { @has_reached(span.from) }
+
 fn first_reached(place: Zone, minute: Minute) -> Moment {
   match place.to_moment(local_time(minute)) {
     :unique(moment) | :ambiguous(moment, _) => moment
@@ -26,23 +28,23 @@ fn first_reached(place: Zone, minute: Minute) -> Moment {
   }
 }
 
-pub fn has_started(terms: Terms, session: Span, now: Moment) -> Bool {
-  present(terms, now).has_reached(session.from)
+pub fn has_started(terms: Terms, span: Span, now: Moment) -> Bool {
+  present(terms, now).has_started(span)
 }
 
 // This covers the time between two changes, and a rule in rules.stet covers each change.
-pub proof fn waiting_never_undoes_a_start(terms: Terms, session: Span, now: Moment, later: Moment) {
+pub proof fn waiting_never_undoes_a_start(terms: Terms, span: Span, now: Moment, later: Moment) {
   require now <= later
 
-  claim if has_started(terms, session, now) { has_started(terms, session, later) }
+  claim if has_started(terms, span, now) { has_started(terms, span, later) }
 }
 
 // Minutes are counted on the clock, which gives the true number unless it's put forward or back.
-pub fn runs_evenly(terms: Terms, session: Span) -> Bool {
+pub fn runs_evenly(terms: Terms, span: Span) -> Bool {
   place = zone_of(terms)
-  :unique(first) = place.to_moment(local_time(session.from)) else return false
-  :unique(last) = place.to_moment(local_time(session.to - 1)) else return false
-  last - first == 1m * (session.minutes() - 1)
+  :unique(first) = place.to_moment(local_time(span.from)) else return false
+  :unique(last) = place.to_moment(local_time(span.to - 1)) else return false
+  last - first == 1m * (span.minutes() - 1)
 }
 
 fn local_time(minute: Minute) -> LocalTime {
