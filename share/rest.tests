@@ -1,5 +1,5 @@
 import time { Date }
-import ./schedules { Details, Hours, away, shift }
+import ./schedules { Details, away, shift }
 import ./spans { in_march, march }
 
 fn entered(details: [Details]) -> List<Entry> { details.map(it => Entry { id: "1", details: it }) }

@@ -2,7 +2,7 @@
 part schedules_spec
 
 import time { Date, TimeOfDay }
-import ./spans { Span }
+import ./spans { Span, Times }
 
 // Someone can attend during a shift, at a cost to the allowance. During an absence they can't.
 pub type Kind = shift | absence
@@ -21,14 +21,12 @@ pub data Rotation { days_on: DayCount = 4, days_off: DayCount = 4 }
 
 pub type Repeat = once | daily | weekly(Weekly) | rotation(Rotation)
 
-pub data Hours { starts: TimeOfDay, ends: TimeOfDay }
-
 pub data Details {
   kind: Kind,
   repeat: Repeat = :once,
   first_day: Date,
   last_day: Date? = none,  // With none, it repeats for good.
-  hours: Hours? = none,    // With none, it lasts all day.
+  hours: Times? = none,    // With none, it lasts all day.
   note: Note = "",
 }
 
@@ -59,7 +57,7 @@ pub fn Details.span_on(self, day: Date) -> Span {
   claim result.from == first_minute(self, day) and result.to == result.from + duration(self)
 
   hours = @hours else return spans.whole_day(day)
-  spans.on_day(day, hours.starts, hours.ends)
+  spans.on_day(day, hours)
 }
 
 // Returns each shift, or each absence, that overlaps `window`.

@@ -1,12 +1,7 @@
-import ./spans { clock, in_march, march }
+import ./spans { from_to, in_march, march }
 
 pub fn shift(day: Int, starts: Str, ends: Str, repeat: Repeat = :once) -> Details {
-  Details {
-    kind: :shift,
-    repeat,
-    first_day: march(day),
-    hours: Hours { starts: clock(starts), ends: clock(ends) },
-  }
+  Details { kind: :shift, repeat, first_day: march(day), hours: from_to(starts, ends) }
 }
 
 pub fn away(day: Int, note: Note = "") -> Details {
@@ -71,7 +66,7 @@ test "it's noticed when someone's shifts stop short of a date" {
   expect with_only(shift(10, "07:00", "15:00"), session).has_entered_shifts
 }
 
-test "any schedule can be read on any date" (entries: List<Entry>, day: Date, hours: Hours) {
-  session = spans.on_day(day, hours.starts, hours.ends)
+test "any schedule can be read on any date" (entries: List<Entry>, day: Date, times: Times) {
+  session = spans.on_day(day, times)
   expect spans.total_minutes(availability(entries, session).time_off) <= session.minutes()
 }

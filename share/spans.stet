@@ -10,9 +10,14 @@ pub type Minute = Int where -5_000_000_000 <= it <= 5_000_000_000
 // This includes the minute `from`, and not the minute `to`.
 pub data Span { from: Minute, to: Minute } where from < to
 
-// An end that isn't after the start is on the next day, as a night shift's is.
-pub fn on_day(day: Date, starts: TimeOfDay, ends: TimeOfDay) -> Span {
-  (from, to) = (minute_at(day, starts), minute_at(day, ends))
+// A start and an end on the clock, with no day. An end that isn't after the start is on the next
+// day, as a night shift's is.
+pub data Times { starts: TimeOfDay, ends: TimeOfDay }
+
+pub fn Span.times(self) -> Times { Times { starts: time_of(@from), ends: time_of(@to) } }
+
+pub fn on_day(day: Date, times: Times) -> Span {
+  (from, to) = (minute_at(day, times.starts), minute_at(day, times.ends))
   Span { from, to: if to > from { to } else { to + minutes_a_day } }
 }
 

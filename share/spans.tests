@@ -2,8 +2,12 @@
 pub fn march(day: Int) -> Date { Date.of(2027, 3, day) else panic("March has no such day") }
 pub fn clock(text: Str) -> TimeOfDay { TimeOfDay.parse(text) else panic("that isn't a time") }
 
+pub fn from_to(starts: Str, ends: Str) -> Times {
+  Times { starts: clock(starts), ends: clock(ends) }
+}
+
 pub fn in_march(day: Int, starts: Str, ends: Str) -> Span {
-  on_day(march(day), clock(starts), clock(ends))
+  on_day(march(day), from_to(starts, ends))
 }
 
 fn span(from: Minute, to: Minute) -> Span { Span { from, to } }
@@ -12,6 +16,7 @@ test "a span that ends before it starts runs past midnight" {
   night = in_march(2, "22:00", "06:30")
   expect night.minutes() == 510
   expect (day_of(night.to), time_of(night.to)) == (march(3), clock("06:30"))
+  expect night.times() == from_to("22:00", "06:30")
   expect in_march(2, "08:00", "08:00").minutes() == 1440
   expect whole_day(march(2)) == in_march(2, "00:00", "00:00")
 }

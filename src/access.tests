@@ -4,7 +4,7 @@ import server/access_test { Customer }
 import server/scenarios { Reply, TestClient, anonymous }
 import server/two_worlds
 import ../share/schedules { Entry, away, shift }
-import ../share/spans { in_march, march }
+import ../share/spans { from_to, in_march, march }
 import ./account { signed_in }
 import ./fixtures {
   Committee, add_department, change_of_times, committee_on_8_hour_shifts,
@@ -195,7 +195,7 @@ test "of that date, the chair is told the same whether Cy's day is 32 hours or 3
 
 // Each of them asks what a session would be charged if it ran late into the evening.
 fn quote_statuses(askers: [TestClient], id: Str) -> List<Int> {
-  call = Server.retiming.quote(id, retiming.times_of(in_march(9, "09:00", "23:00")))
+  call = Server.retiming.quote(id, from_to("09:00", "23:00"))
   askers.map(it => Int(it.post_call(call).status()))
 }
 

@@ -2,10 +2,10 @@ import test_tabs { BrowserTab, css }
 import time { Date }
 import server/scenarios { TestClient, move_clock }
 import ../share/schedules { Details, shift }
-import ../share/spans { clock, march }
+import ../share/spans { clock, from_to, march }
 import ./account { signed_in }
 import ./confirming
-import ./dates { Offer }
+import ./dates
 import ./fixtures { kitchen_with_only_ann, minutes_left, removal, reviewed, set_terms }
 import ./hours
 import ./main { play }
@@ -102,11 +102,7 @@ fn february(day: Int) -> Date {
 }
 
 fn offer(chair: TestClient, day: Int, starts: Str, ends: Str) -> Text {
-  chair.send(Server.dates.add(Offer {
-    day: february(day),
-    starts: clock(starts),
-    ends: clock(ends),
-  }))
+  chair.send(Server.dates.add(february(day), from_to(starts, ends)))
 }
 
 fn proposed_days(chair: TestClient) -> List<Int> {

@@ -1,10 +1,10 @@
 // The dates that the employer has proposed, ranked by the paid hours that each would use.
 import calls { Edit, Seen }
-import time { Date, TimeOfDay }
+import time { Date }
 import server/backend { Now, Staff, Tx, User }
 import ../share/lines
 import ../share/seating { Bench, Preference }
-import ../share/spans { Span }
+import ../share/spans { Span, Times }
 import ./open_dates { Conflict }
 import ./planning
 import ./state { Session, State }
@@ -12,8 +12,6 @@ import ./workplace
 
 pub type Place = state.Place
   where lines.is_one_line(it), "Leave out line breaks and other control characters."
-
-pub data Offer { day: Date, starts: TimeOfDay, ends: TimeOfDay, place: Place = "" }
 
 // `minutes` is none if there's no quorum.
 pub data Proposal {
@@ -124,12 +122,19 @@ fn rank(proposals: [Proposal]) -> List<Proposal> {
   proposals.sorted_by(it => (it.minutes else 0, it.span.from))
 }
 
-export mutation add(_: Staff, edit db: State, edit tx: Tx, offer: Offer) -> Text {
-  span = spans.on_day(offer.day, offer.starts, offer.ends)
+export mutation add(
+  _: Staff,
+  edit db: State,
+  edit tx: Tx,
+  day: Date,
+  times: Times,
+  place: Place = "",
+) -> Text {
+  span = spans.on_day(day, times)
   open_dates.check_new_times(db, span, tx.now, field: "day")
 
   id = tx.new_id()
-  db.sessions.insert(id, Session { span, place: offer.place, status: :proposed })
+  db.sessions.insert(id, Session { span, place, status: :proposed })
   id
 }
 

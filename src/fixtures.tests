@@ -4,15 +4,15 @@ import server/scenarios { TestClient }
 import ../share/rest { Limits, LongestDayHours }
 import ../share/schedules { shift }
 import ../share/seating { Preference }
-import ../share/spans { clock, march }
+import ../share/spans { Times, from_to, march }
 import ./account { signed_in }
 import ./agreement { Start, Terms }
 import ./confirming
-import ./dates { Offer }
+import ./dates
 import ./departments { Department, Details }
 import ./hours
 import ./people { invited }
-import ./retiming { Times }
+import ./retiming
 import ./review
 import ./schedule
 import ./sessions { Booking }
@@ -122,7 +122,7 @@ pub fn set_limits(chair: TestClient, longest_day: LongestDayHours?, rest_hours: 
 
 // Adds a date in March, and returns its id.
 pub fn propose(chair: TestClient, day: Int, starts: Str = "09:00", ends: Str = "12:00") -> Text {
-  chair.send(Server.dates.add(Offer { day: march(day), starts: clock(starts), ends: clock(ends) }))
+  chair.send(Server.dates.add(march(day), from_to(starts, ends)))
 }
 
 pub fn nine_to_five(chair: TestClient, day: Int) -> Text { propose(chair, day, "09:00", "17:00") }
@@ -142,8 +142,8 @@ pub fn reviewed(chair: TestClient, id: Str, attendees: [TestClient]) -> ExportCa
 // Reviews a date or a session now, and returns the call that would give it these times.
 pub fn change_of_times(chair: TestClient, id: Str, starts: Str, ends: Str) -> ExportCall<Times> {
   plan = chair.send(Server.review.of(id))
-  wanted = Times { starts: clock(starts), ends: clock(ends) }
-  Server.retiming.save(id, plan.revision, Edit.of(retiming.times_of(plan.span), wanted))
+  wanted = from_to(starts, ends)
+  Server.retiming.save(id, plan.revision, Edit.of(plan.span.times(), wanted))
 }
 
 // Looks at a date now, and returns the call that would remove it.

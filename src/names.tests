@@ -2,9 +2,9 @@ import calls { Edit, Seen }
 import test_tabs { BrowserTab, css }
 import server/scenarios { Reply, TestClient }
 import ../share/schedules { away }
-import ../share/spans { clock, march }
+import ../share/spans { from_to, march }
 import ./account { signed_in }
-import ./dates { Offer }
+import ./dates
 import ./departments
 import ./fixtures {
   Committee, add_department, committee_on_uneven_shifts, edit_department, flags_of,
@@ -88,13 +88,12 @@ fn statuses_for(text: Str) -> List<Int> {
   kitchen = departments.Details { name: "Kitchen" }
   (kitchen_id, date_id) = (chair.send(Server.departments.add(kitchen)), propose(chair, 9))
   named = departments.Details { name: "TEXT" }
-  offer = Offer { day: march(10), starts: clock("09:00"), ends: clock("12:00"), place: "TEXT" }
   requests = [
     chair.new_call(Server.people.invite("TEXT", "bo@example.com", :member)),
     chair.new_call(Server.people.rename(ann_id, Edit.of("ann", "TEXT"))),
     chair.new_call(Server.departments.add(departments.Details { name: "TEXT 2" })),
     chair.new_call(Server.departments.update(kitchen_id, Edit.of(kitchen, named))),
-    chair.new_call(Server.dates.add(offer)),
+    chair.new_call(Server.dates.add(march(10), from_to("09:00", "12:00"), "TEXT")),
     chair.new_call(Server.dates.set_place(date_id, Edit.of("", "TEXT"))),
   ]
 

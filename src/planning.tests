@@ -6,7 +6,7 @@
 import calls { Edit }
 import server/scenarios { TestClient, wait }
 import ../share/schedules { Details, shift }
-import ../share/spans { Span, march }
+import ../share/spans { Span, Times, march }
 import ./account
 import ./agreement { Start }
 import ./confirming
@@ -17,7 +17,7 @@ import ./fixtures {
 }
 import ./hours { Balance }
 import ./main { play, restart }
-import ./retiming { Times }
+import ./retiming
 import ./review
 import ./schedule
 import ./sessions
@@ -319,9 +319,7 @@ fn Scene.move(self, slot: Slot, move: Move) {
   (starts, ends) = (spans.time_of(span.from + move.start_by), spans.time_of(span.to + move.end_by))
   wanted = Times { starts, ends }
   quoted = @chair.send(Server.retiming.quote(id, wanted)).minutes
-  _ = @chair.send(
-    Server.retiming.save(id, @reviewed_revision, Edit.of(retiming.times_of(span), wanted))
-  )
+  _ = @chair.send(Server.retiming.save(id, @reviewed_revision, Edit.of(span.times(), wanted)))
   expect quoted == (@chair.send(Server.review.of(id)).charge else 0)
 }
 

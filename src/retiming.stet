@@ -1,19 +1,13 @@
 // Changing the times of a date or a session, which stays the same one.
 import calls { Edit }
-import time { Date, TimeOfDay }
+import time { Date }
 import server/backend { Staff, Tx }
 import ../share/schedules
-import ../share/spans { Span }
+import ../share/spans { Span, Times }
 import ./access
 import ./confirming
 import ./open_dates
 import ./state { Confirmation, Seat, Session, State }
-
-pub data Times { starts: TimeOfDay, ends: TimeOfDay }
-
-pub fn times_of(span: Span) -> Times {
-  Times { starts: spans.time_of(span.from), ends: spans.time_of(span.to) }
-}
 
 spec fn charge_at(db: State, session: Session, span: Span) -> Int {
   :confirmed(made) = session.status else return 0
@@ -99,9 +93,9 @@ export mutation save(
   session = open_dates.find(db, id)
   open_dates.refuse_for(open_dates.obstacle_to_retiming(db, session, tx.now))
 
-  times = change.over(times_of(session.span))
+  times = change.over(session.span.times())
   span = on_same_day(session.span, times)
-  if span == session.span { return times_of(span) }
+  if span == session.span { return span.times() }
   open_dates.check_new_times(db, span, tx.now, field: "starts")
 
   var changed = Session { ..session, span }
@@ -112,7 +106,7 @@ export mutation save(
   }
 
   db.replace_session(id, session, changed)
-  times_of(span)
+  span.times()
 }
 
 // The same people are confirmed for the new times, so whatever would stop that stops this.
@@ -150,9 +144,7 @@ fn seats_at(db: State, id: Str, span: Span, seats: [Seat]) -> List<Seat> {
   moved
 }
 
-fn on_same_day(saved: Span, times: Times) -> Span {
-  spans.on_day(spans.day_of(saved.from), times.starts, times.ends)
-}
+fn on_same_day(saved: Span, times: Times) -> Span { spans.on_day(spans.day_of(saved.from), times) }
 
 spec fn starts_on(span: Span, day: Date) -> Bool {
   span.from.floor_div(1440) == time.epoch_day(day)

@@ -2,11 +2,11 @@ import calls { Seen }
 import test_tabs { BrowserTab, css }
 import server/scenarios { TestClient, becomes_true, wait }
 import ../share/schedules { away, shift }
-import ../share/spans { clock, in_march, march }
+import ../share/spans { from_to, in_march, march }
 import ./account { signed_in }
 import ./confirming
 import ./consent
-import ./dates { Offer }
+import ./dates
 import ./departments
 import ./fixtures {
   Committee, add_department, change_of_times, committee_on_8_hour_shifts, edit_department,
@@ -43,8 +43,7 @@ test "a date that starts later keeps its place and its link, and is ranked again
   play(() => {
     chair = committee_on_8_hour_shifts().chair
     ninth = nine_to_five(chair, 9)
-    offer = Offer { day: march(10), starts: clock("09:00"), ends: clock("17:00"), place: "Room 4" }
-    tenth = chair.send(Server.dates.add(offer))
+    tenth = chair.send(Server.dates.add(march(10), from_to("09:00", "17:00"), "Room 4"))
     expect chair.send(Server.dates.ranking()).ranked.map(it => (copy it.id, it.minutes))
       == [(ninth, some(360)), (tenth, some(360))]
 
@@ -338,7 +337,7 @@ test "the times that a session has are quoted at its charge, even if shifts have
     Committee { chair, ann, di, .. } = committee_on_8_hour_shifts()
     id = confirmed(chair, [ann, di])
     ann.send(Server.schedule.add(shift(9, "15:00", "16:00")))
-    same = Times { starts: clock("09:00"), ends: clock("17:00") }
+    same = from_to("09:00", "17:00")
     expect chair.send(Server.retiming.quote(id, same)).minutes == 13 * 60
     expect reason_against(chair, id, "09:00", "17:00") is none and minutes_left(chair) == 27 * 60
   })

@@ -2,8 +2,8 @@ import test_tabs { BrowserTab, css, role }
 import time { Date }
 import server/scenarios { TestClient, becomes_true, wait }
 import ../share/schedules { away, shift }
-import ../share/spans { clock, march }
-import ./dates { Offer }
+import ../share/spans { from_to, march }
+import ./dates
 import ./fixtures {
   Committee, committee_on_8_hour_shifts, committee_on_uneven_shifts, flags_of, minutes_left,
   nine_to_five, propose, reviewed, set_terms,
@@ -164,8 +164,7 @@ test "the place of a date that overlaps a session can be changed, by a chair" {
   play(() => {
     Committee { chair, ann, di, .. } = committee_on_8_hour_shifts()
     chair.send(reviewed(chair, nine_to_five(chair, 9), [ann, di]))
-    offer = Offer { day: march(9), starts: clock("12:00"), ends: clock("13:00"), place: "Rom 5" }
-    id = chair.send(Server.dates.add(offer))
+    id = chair.send(Server.dates.add(march(9), from_to("12:00", "13:00"), "Rom 5"))
     tab = chair.open_tab("/dates/{id}")
     change_place(tab, "Room 5")
     expect tab.texts(css(".obstacle")) == ["It overlaps a confirmed session."]
@@ -180,7 +179,7 @@ test "the place of a session in which the clocks change can be changed, until it
   play(() => {
     Committee { chair, ann, di, .. } = committee_on_8_hour_shifts()
     day = Date { year: 2027, month: 11, day: 6 }
-    id = chair.send(Server.dates.add(Offer { day, starts: clock("20:00"), ends: clock("04:00") }))
+    id = chair.send(Server.dates.add(day, from_to("20:00", "04:00")))
     chair.send(reviewed(chair, id, [ann, di]))
     set_terms(chair, zone: "America/New_York")
     flagged = copy chair.send(Server.sessions.list())[0]

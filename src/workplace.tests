@@ -1,9 +1,9 @@
-import ../share/spans { clock }
+import ../share/spans { clock, from_to }
 
 // Whether a session in New York has started, when it's `utc_time` on the same day.
 fn has_started_in_new_york(day: Str, starts: Str, utc_time: Str) -> Bool {
   date = Date.parse(day) else panic("that isn't a date")
-  span = spans.on_day(date, clock(starts), clock("12:00"))
+  span = spans.on_day(date, from_to(starts, "12:00"))
   has_started(Terms { zone: "America/New_York" }, span, date.at(clock(utc_time)))
 }
 

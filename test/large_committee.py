@@ -73,8 +73,8 @@ def start_dates_by_zone(chair):
     for number in range(DATES):
         starts = in_pago_pago + datetime.timedelta(minutes=60 + 10 * number)
         ends = starts + datetime.timedelta(hours=1)
-        offer = {"day": f"{starts:%F}", "starts": f"{starts:%R}", "ends": f"{ends:%R}"}
-        chair.call("dates/add", offer=offer)
+        times = {"starts": f"{starts:%R}", "ends": f"{ends:%R}"}
+        chair.call("dates/add", day=f"{starts:%F}", times=times)
     listed = timed(chair, "agreement/would_start", zone="Pacific/Kiritimati")
     assert len(listed) == DATES
     set_zone(chair, "Pacific/Kiritimati", listed)
@@ -128,7 +128,7 @@ def play(chair):
     check_is_full(delegates[0])
     delegates += [add_department(chair, f"ward{number}", DATES) for number in range(1, DEPARTMENTS)]
     for number in range(DATES):
-        chair.call("dates/add", offer={"day": day(number), "starts": "09:00", "ends": "21:00"})
+        chair.call("dates/add", day=day(number), times={"starts": "09:00", "ends": "21:00"})
 
     ranked = timed(chair, "dates/ranking")["ranked"]
     assert [date["minutes"] for date in ranked] == [45 * DEPARTMENTS] * DATES

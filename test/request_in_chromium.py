@@ -53,7 +53,7 @@ def seat_committee(chair):
 
     for number in range(SESSIONS):
         day = FIRST_DAY + datetime.timedelta(days=3 * number)
-        date_id = chair.call("dates/add", offer={"day": str(day), "starts": "09:00", "ends": "17:00"})
+        date_id = chair.call("dates/add", day=str(day), times={"starts": "09:00", "ends": "17:00"})
         chair.call("consent/give", id=date_id, shown=32 * 60)
         revision = chair.call("review/of", id=date_id)["revision"]
         chair.call("confirming/confirm", id=date_id, revision=revision, attendee_ids=attendee_ids)

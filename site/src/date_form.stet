@@ -1,31 +1,37 @@
 // The forms with which the chair enters a date, and changes its place.
 import editing { Draft }
-import time { Date, TimeOfDay }
+import time { Date }
 import widgets/dialog
 import widgets/toasts
-import ../../share/spans
+import ../../share/spans { Span, Times }
 import ../../src/dates { Place }
 import ./layout { DialogButtons, Field }
 import ./wording
 
 // It stays open and keeps its times, since an employer usually offers several dates at once.
-pub view NewDateDialog(day: Date, starts: TimeOfDay, ends: TimeOfDay, on.close) {
-  fn add(offer: dates.Offer) {
-    _ = await Server.dates.add(offer)
-    toasts.show(
-      "Added {wording.day_and_times(spans.on_day(offer.day, offer.starts, offer.ends))}.",
-      kind: :success,
-    )
+pub view NewDateDialog(suggested: Span, on.close) {
+  live initial = suggested.times()
+
+  fn add(day: Date, times: Times, place: Place) {
+    _ = await Server.dates.add(day, times, place)
+    toasts.show("Added {wording.day_and_times(spans.on_day(day, times))}.", kind: :success)
   }
 
   <dialog.Dialog aria-label="Proposed dates" on.close={on.close()}>
     // allow(unchecked-edit): it only adds, and its day and times are suggestions.
     <form on.submit={await add(form)} data-never-store="">
       <h2>"Add a proposed date"</h2>
-      <Field label="Day" name="day" type="date" value={day} required autofocus/>
+      <Field
+        label="Day"
+        name="day"
+        type="date"
+        value={spans.day_of(suggested.from)}
+        required
+        autofocus
+      />
       <div class="pair">
-        <Field label="Starts" name="starts" type="time" value={starts} required/>
-        <Field label="Ends" name="ends" type="time" value={ends} required/>
+        <Field label="Starts" name="starts" type="time" value={@initial.starts} required/>
+        <Field label="Ends" name="ends" type="time" value={@initial.ends} required/>
       </div>
       <Field label="Place, if it's known" name="place"/>
       <footer>

@@ -1,6 +1,6 @@
 // The first screen: the employer's dates, with the cheapest first.
 import icons { Icon }
-import ../../share/spans
+import ../../share/spans { Times }
 import ../../src/account
 import ../../src/consent
 import ../../src/dates
@@ -12,6 +12,8 @@ import ./layout { Shell }
 import ./parts { AllowanceMeter }
 import ./proposal_card { ProposalCard }
 import ../../share/schedules
+
+const morning = Times { starts: spans.time_of(9 * 60), ends: spans.time_of(12 * 60) }
 
 view DatesScreen() at "/" in Shell {
   live me = await Server.account.me()
@@ -95,9 +97,7 @@ view DatesScreen() at "/" in Shell {
   }
   if @is_adding {
     <NewDateDialog
-      day={@me.today.plus_days(7) else @me.today}
-      starts={spans.time_of(9 * 60)}
-      ends={spans.time_of(12 * 60)}
+      suggested={spans.on_day(@me.today.plus_days(7) else @me.today, morning)}
       on.close={@is_adding = false}
     />
   }

@@ -2,14 +2,14 @@
 import editing { Draft }
 import time { Date }
 import widgets/dialog
-import ../../share/schedules { Details, Hours, Kind, Repeat, Weekday }
-import ../../share/spans
+import ../../share/schedules { Details, Kind, Repeat, Weekday }
+import ../../share/spans { Times }
 import ../../src/schedule
 import ./layout { DialogButtons, Field }
 import ./wording
 
 pub view NewEntryDialog(kind: Kind, day: Date, on.close) {
-  live hours: Hours? = if kind is :shift { office_hours } else { none }
+  live hours: Times? = if kind is :shift { office_hours } else { none }
   var draft = Draft<Details>.blank()
     .preset((edit new) => new.set(Details { kind, first_day: day, hours: @hours }))
 
@@ -48,7 +48,7 @@ pub view EditEntryDialog(id: Text, saved: Details, on.close) {
   </dialog.Dialog>
 }
 
-const office_hours = Hours { starts: spans.time_of(9 * 60), ends: spans.time_of(17 * 60) }
+const office_hours = Times { starts: spans.time_of(9 * 60), ends: spans.time_of(17 * 60) }
 
 view EntryFields(kind: Kind, edit details: Draft<Details>) {
   is_once = @details.repeat.text() == "once"

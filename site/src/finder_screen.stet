@@ -40,12 +40,7 @@ view FinderScreen(edit from: Date? = none, edit hours: Int = 3) at "/find" in Sh
     "Someone who hasn't entered their shifts looks free here. A date says so once it's added."
   </p>
   if @chosen is some(span) {
-    <NewDateDialog
-      day={spans.day_of(span.from)}
-      starts={spans.time_of(span.from)}
-      ends={spans.time_of(span.to)}
-      on.close={@chosen = none}
-    />
+    <NewDateDialog suggested={span} on.close={@chosen = none}/>
   }
 }
 

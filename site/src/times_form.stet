@@ -4,8 +4,8 @@ import editing { Draft }
 import form_state
 import widgets/dialog
 import ../../share/durations
-import ../../share/spans
-import ../../src/retiming { Times }
+import ../../share/spans { Times }
+import ../../src/retiming
 import ../../src/review { Review }
 import ./layout { DialogButtons, Field }
 import ./wording
@@ -20,7 +20,7 @@ pub view TimesDialog(
   on.change,
   on.close,
 ) {
-  live saved = Times { starts: spans.time_of(plan.span.from), ends: spans.time_of(plan.span.to) }
+  live saved = plan.span.times()
   var draft = Draft.of(@saved)
   live quote = Server.retiming.quote(id, @draft.value() else @saved)
 
