@@ -12,6 +12,8 @@ pub fn is_one_line(text: Str) -> Bool {
 
 // Puts a space in place of each control character, which an older name or place may have.
 pub fn flatten(text: Str) -> Line {
+  claim result.char_count() == text.char_count()
+
   var line = ""
   for character in text.chars {
     line.push_char(if is_control(character) { ' ' } else { character })

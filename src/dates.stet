@@ -147,9 +147,21 @@ export mutation set_place(
   change: Edit<Place>,
 ) -> Place {
   session = open_dates.find_unstarted(db, id, tx.now)
-  place = change.over(lines.flatten(session.place))
+  place = change.over(shown_place(session))
   db.sessions.put(id, Session { ..session, place })
   place
+}
+
+// The review shows this, and an edit of the place is compared with it.
+pub fn shown_place(session: Session) -> Place {
+  claim never panics except [lines.flatten]
+
+  line = lines.flatten(session.place)
+  prove line.char_count() == session.place.char_count()
+  prove session.place.char_count() <= 100
+
+  // allow(slow-guard): it counts at most 100 characters, and the claim shows that it can't fail.
+  line
 }
 
 export mutation remove(_: Staff, edit db: State, id: Text, shown: Seen<Span>) {

@@ -180,6 +180,17 @@ test "every reply shows a control character that was saved earlier as a space" {
   })
 }
 
+test "an older place of the greatest length can still be shown and edited" {
+  play_with_older_rows(() => {
+    chair = signed_in("chair")
+    id = chair.send(Server.dates.add(march(9), from_to("09:00", "12:00"), "é~".repeat(50)))
+    restart_on_older_rows('\u{2028}')
+    shown = copy chair.send(Server.review.of(id)).place
+    expect shown == "é ".repeat(50)
+    expect chair.send(Server.dates.set_place(id, Edit.of(shown, "Room 4"))) == "Room 4"
+  })
+}
+
 test "older names and places can be edited, even if they show as nothing but spaces"
     with test_tabs {
   play_with_older_rows(() => {

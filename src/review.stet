@@ -1,6 +1,5 @@
 // What the chair looks at before confirming a session.
 import server/backend { Now, User }
-import ../share/lines
 import ../share/seating { Bench, Preference }
 import ../share/spans { Span }
 import ./account
@@ -38,7 +37,7 @@ export query of(_: User, db: State, now: Now, id: Text) -> Review {
   session = open_dates.find(db, id)
   Review {
     span: session.span,
-    place: lines.flatten(session.place),
+    place: dates.shown_place(session),
     benches: planning.benches(db, id, session.span),
     preference: db.terms.preference,
     confirmed_ids: session.seats().map(seat => copy seat.person_id),
