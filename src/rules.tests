@@ -76,21 +76,23 @@ fn broken_by(
   tx.broken_rule.map(rule => "{rule.text()}")
 }
 
-test "only the chair can set someone else's name" {
+const names_rule = "only a chair changes a name, or names someone else"
+const review_rule = "a change to what's reviewed outdates every review"
+
+test "only a chair names someone else" {
   expect broken_by(each("ann", "chair"), db => db.names.put("ann", "Ann")) is none
-  expect broken_by("bo", db => db.names.put("ann", "Ann"))
-    == "only the chair can set someone else's name"
+  expect broken_by("bo", db => db.names.put("ann", "Ann")) == names_rule
 }
 
 test "only a chair changes a name" {
-  user_id = each("cy", "chair")
+  user_id = each("cy", "bo", "chair")
   broken = if each(true, false) {
     broken_by(user_id, db => db.names.put("cy", "Ann"))
   } else {
     broken_by(user_id, db => db.names.remove("cy"))
   }
 
-  expect broken == if user_id == "chair" { none } else { some("only a chair changes a name") }
+  expect broken == if user_id == "chair" { none } else { some(names_rule) }
 }
 
 test "an invitation only waits while its sender is a chair" {
@@ -150,18 +152,26 @@ test "only you can change your schedule" {
 }
 
 test "a change of availability outdates every review" {
-  rule = "a change of availability outdates every review"
-  expect broken_by("ann", db => db.schedules.put("ann", empty_schedule("ann"))) == rule
+  expect broken_by("ann", db => db.schedules.put("ann", empty_schedule("ann"))) == review_rule
   expect broken_by("chair", db => db.departments.put("stores", Department { name: "Stores" }))
-    == rule
-  expect broken_by("chair", db => { db.revision -= 1 }) == rule
+    == review_rule
+  expect broken_by("chair", db => { db.revision -= 1 }) == review_rule
 }
 
 test "a chair's decision outdates every review" {
-  rule = "a chair's decision outdates every review"
-  expect broken_by("chair", db => { db.terms.preference = :fewest_hours }) == rule
-  expect broken_by("chair", db => force_confirm(edit db, "new", 9, sound())) == rule
+  expect broken_by("chair", db => { db.terms.preference = :fewest_hours }) == review_rule
+  expect broken_by("chair", db => force_confirm(edit db, "new", 9, sound())) == review_rule
+}
+
+test "a name, a place, and adding or removing a proposed date outdate no review" {
+  expect broken_by("chair", db => db.names.put("cy", "Cyril")) is none
+  expect broken_by("chair", db => db.sessions.put("offered", Session {
+    ..proposed_on(10),
+    place: "Room 4",
+  })) is none
+
   expect broken_by("chair", db => db.sessions.put("another", proposed_on(11))) is none
+  expect broken_by("chair", db => db.sessions.remove("offered")) is none
 }
 
 fn set_times(edit db: State, id: Str, span: Span) {
@@ -173,8 +183,7 @@ test "only a chair changes a date's times, which outdates every review" {
   expect broken_by_deciding(db => set_times(edit db, "offered", later)) is none
   expect broken_by("ann", db => set_times(edit db, "offered", later))
     == "only the chair changes the committee's plans"
-  expect broken_by("chair", db => set_times(edit db, "offered", later))
-    == "a change of times outdates every review"
+  expect broken_by("chair", db => set_times(edit db, "offered", later)) == review_rule
 }
 
 test "only times that are still to come are changed" {
@@ -302,8 +311,7 @@ test "only you give or withdraw your consent" {
 }
 
 test "a change of consent outdates every review, and comes before its date starts" {
-  expect broken_by("ann", db => put_consent(edit db, "offered", "ann"))
-    == "a change of consent outdates every review"
+  expect broken_by("ann", db => put_consent(edit db, "offered", "ann")) == review_rule
   expect broken_by("ann", db => {
     put_consent(edit db, "held", "ann")
     db.revision += 1

@@ -125,8 +125,7 @@ pub type State {
   // By the date's id, and then the user's.
   pub consents: store.Table<(Text, Text), Private<Consent>> = store.Table(),
   pub charged_minutes: Int = 0,
-  // This goes up whenever a schedule, a consent, a department, the terms, a confirmation or a
-  // date's times change, and so dates a review.
+  // This dates a review. It goes up with each change that `outdates_reviews` lists, in rules.stet.
   pub revision: Int = 0,
 }
 
