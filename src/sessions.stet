@@ -121,6 +121,25 @@ fn booking(db: State, id: Str, session: Session, stage: Stage, present: Present)
 }
 
 fn flags_for(db: State, id: Str, session: Session) -> List<Flag> {
+  claim every person_id: Text {
+    is_flagged_for_rest(result, person_id)
+      == ((any seat in session.seats() { seat.person_id == person_id })
+        and access.true_rest(db, person_id, id, session.span) is :short)
+  }
+
+  var found = changes_since_confirmed(db, id, session)
+  for seat in session.seats() {
+    if access.rest_of(db, seat.person_id, id, session.span) is :short {
+      found.push(:short_of_rest(seat.person_id, account.name_of(db, seat.person_id)))
+    }
+  }
+
+  found
+}
+
+fn changes_since_confirmed(db: State, id: Str, session: Session) -> List<Flag> {
+  claim every flag in result { flag is not :short_of_rest(_, _) }
+
   (seats, benches) = (session.seats(), planning.benches(db, id, session.span))
   var found =
     seats.filter_map(seat => change_to(seat, account.name_of(db, seat.person_id), benches))
@@ -132,13 +151,6 @@ fn flags_for(db: State, id: Str, session: Session) -> List<Flag> {
 
   // It was confirmed in another zone, and its minutes may no longer be the true ones.
   if not workplace.runs_evenly(db.terms, session.span) { found.push(:clock_change) }
-
-  for seat in seats {
-    if access.rest_of(db, seat.person_id, id, session.span) is :short {
-      found.push(:short_of_rest(seat.person_id, account.name_of(db, seat.person_id)))
-    }
-  }
-
   found
 }
 
