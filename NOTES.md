@@ -21,7 +21,7 @@ Sessions, where changing a session's times has to pass every rule for confirming
 - The chair must review again before confirming if any of these has changed since their screen was loaded: a schedule, a consent, a department, the settings, any date's times, or any session's confirmation or cancellation. The one exception is their own change of times on that screen.
 - Two confirmed sessions never overlap.
 - The hours charged are the sum of the confirmed sessions' hours, and the allowance is never overdrawn.
-- A later change flags a confirmed session, and is never blocked by it, even if that change is confirming another session or changing its times. Until it starts, a session is flagged while anyone seated is away, has other time off, has lost their post or is short of rest without consent, while a department has been added or removed, or while a new zone's clocks change in it. It keeps its people and its charge until the chair confirms it again or cancels it.
+- A later change flags a confirmed session, and is never blocked by it, even if that change is confirming another session or changing its times. Until it starts, a session is flagged while anyone seated is away, has other time off, has lost their post or is short of rest without consent, while a department has been added or removed, or while a new zone's clocks change in it. It keeps its people and its charge until the chair confirms it again or cancels it, apart from a change of its own times.
 - A change of times keeps a session's people, and works out their time off and the charge again. It's saved whole or not at all, and leaves every other date's and session's times, people and charge as they were.
 - Once a session has started it can't be confirmed, changed or canceled. It stays as it was confirmed, and stays charged, even if it was flagged or falls through. It stays started if the zone is changed, or the clocks go back.
 - No change of zone starts a session or a date, unless the chair was shown that one and agreed.
@@ -70,7 +70,7 @@ The request:
 - While a request is open, the page's title is "Time-off request", and so is its PDF's. Any other open dialog is also printed without the screen behind it.
 
 Changing the times or the place:
-- A chair is offered "Change the times" and "Change the place" on every date and session that hasn't started and isn't canceled, even one that's flagged or can't be confirmed. It keeps its link.
+- A chair is offered "Change the times" and "Change the place" on every date and session that hasn't started and isn't canceled, even one that's flagged or can't be confirmed. Its link stays the same.
 - For a session, the form shows the present charge and the new one, and can't be saved until it does. If new times are refused, the form says why, and stays as it was typed.
 - Until it starts, a session whose times were changed after it was confirmed is marked "Was 9 AM – 5 PM" in the list of sessions, with the times before the latest change. The request and the ledger give only the new times.
 

@@ -120,7 +120,7 @@ type Step =
 
 type Steps = List<Step> where 6 <= it.size <= 16
 
-// This is written from NOTES.md, and has to use none of the server's code.
+// This is written from NOTES.md and README.md, and has to use none of the server's code.
 data Model {
   demoted: List<Sender> = [],
   disabled: List<Sender> = [],

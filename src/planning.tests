@@ -1,8 +1,8 @@
 // Plays generated steps on the server and on a plain model, and compares the two after each. The
 // store's rules see one change at a time, and this looks for what takes several.
 //
-// The model is written from NOTES.md, and has to use none of the server's code. Its times are
-// minutes since March 1 began.
+// The model is written from NOTES.md and README.md, and has to use none of the server's code. Its
+// times are minutes since March 1 began.
 import calls { Edit }
 import server/scenarios { TestClient, wait }
 import ../share/schedules { Details, shift }
