@@ -5,7 +5,7 @@ Quorum is a date planner for a union's bargaining committee. It finds when every
 Each department has a delegate and a backup, called an alternate. Attending a session during a shift uses up an allowance of paid hours that the whole committee shares. Members enter their shifts and absences, and the chair enters the dates that the employer proposes. Quorum seats one person from each department, and ranks the dates by the paid hours that they'd use. When the chair confirms a session, it shows who needs time off, and writes the request to the employer.
 
 ## Try it
-This example seats three people for a session next week. You need Stet, and Node 22.15 or later. From this folder, start Quorum with no data:
+In this example, a committee of three plans a session for next week. You need Stet, and Node 22.15 or later. From this folder, start Quorum with no data:
 
     DATA=$(mktemp -d) ADMIN_EMAIL=chair@example.com ADMIN_PASSWORD=solidarity-forever stet run --watch
 

@@ -1,4 +1,4 @@
-// Signing in, and a user's own account. people.stet invites them.
+// Signing in, and a user's own account. Invitations are in people.stet.
 import time
 import server/backend { Now, Password, Session, User }
 import ../share/lines { Line }

@@ -70,8 +70,8 @@ spec fn shows(shown: Booking, session: Session) -> Bool {
     }
 }
 
-// Whether it's flagged for the rest of just those seated who are short of it without consent, and
-// only while it's to come.
+// Whether its flags name just those seated who are short of rest without consent, and only while
+// it's to come.
 spec fn marks_rest(db: State, shown: Booking, is_to_come: Bool) -> Bool {
   every person_id: Text {
     is_flagged_for_rest(shown.flags, person_id)
